@@ -1,0 +1,17 @@
+# Notes
+
+## Open questions about the spec
+- **Must a route end on the outside of its bundle?** The spec doesn't say so, and here it needn't. A route stops where its last edge meets the node, in whichever slot it has, and crosses nothing at that node.
+- **What does "the routes' branching forces it" cover?** Here it's the branching of the two routes that cross. Three or more routes can also force a crossing among them without forcing it on any one pair. Such a crossing is reported, but isn't called unavoidable.
+- **May a route use an edge twice, or fork?** Here it may not, since an edge's order has each route once. It may come back to a node, and it may be a ring. Give each arm of a forked line as a route of its own.
+
+## Rules that must always hold
+1. Each edge's order has exactly the routes that use the edge, once each, and a route's slot is its place in that order.
+2. Two routes never cross twice along one continuous shared stretch.
+3. The reported crossings are the ones that I'd count from the orders: none is missing, made up or listed twice.
+4. A crossing is called unavoidable only if no choice of orders could keep those two routes from crossing on that stretch.
+5. A network that doesn't make sense is refused with the reason, and any other network gets a layout.
+
+## Other rules
+- A route with no edges is accepted, and appears nowhere in the layout.
+- The same network always gets the same layout.
