@@ -1,0 +1,118 @@
+// The drawn network and its routes, checked once so that the rest of the package can rely on them.
+
+// An edge between two nodes. Routes may travel it either way, and its direction only says which
+// side is left.
+pub data Edge { from: Int, to: Int }
+
+// A route sets out from a node and follows these edges in turn. A ring comes back to its start and
+// carries on through it, so it has no ends.
+pub data Route { start: Int, edges: List<Int>, is_ring: Bool = false }
+
+// Why a network was refused. Nodes, edges and routes are named by their positions in the input.
+pub type Problem =
+  | unknown_node(edge: Int, node: Int)
+  | loop_edge(edge: Int)
+  | stray_edge(node: Int, edge: Int)
+  | listed_twice(node: Int, edge: Int)
+  | not_listed(node: Int, edge: Int)
+  | unknown_start(route: Int, node: Int)
+  | unknown_edge(route: Int, edge: Int)
+  | broken_route(route: Int, step: Int)
+  | used_twice(route: Int, edge: Int)
+  | open_ring(route: Int)
+
+Problem is Shown {
+  fn text(self) -> Text {
+    match self {
+      :unknown_node(edge, node) => "edge {edge} ends at node {node}, which doesn't exist"
+      :loop_edge(edge) => "edge {edge} has both ends at one node, so put another node along it"
+      :stray_edge(node, edge) => "node {node} lists edge {edge}, which doesn't end there"
+      :listed_twice(node, edge) => "node {node} lists edge {edge} twice"
+      :not_listed(node, edge) => "node {node} doesn't list edge {edge}, which ends there"
+      :unknown_start(route, node) => "route {route} starts at node {node}, which doesn't exist"
+      :unknown_edge(route, edge) => "route {route} uses edge {edge}, which doesn't exist"
+      :broken_route(route, step) => "step {step} of route {route} doesn't start where the route is"
+      :used_twice(route, edge) => "route {route} uses edge {edge} twice"
+      :open_ring(route) => "route {route} is a ring, but doesn't come back to its start"
+    }
+  }
+}
+
+// An edge's positions in the clockwise lists of its two nodes.
+data Ranks { at_from: Int, at_to: Int }
+
+pub type Network {
+  pub readonly edges: List<Edge>,
+  // For each node, the edges that meet there.
+  pub readonly clockwise: List<List<Int>>,
+  pub readonly routes: List<Route>,
+  // For each route, the nodes that it visits. Its edge i leads from stop i to stop i + 1.
+  pub readonly stops: List<List<Int>>,
+  ranks: List<Ranks>,
+}
+
+// There's a node for each list in `clockwise`, which may begin at any of that node's edges.
+pub fn Network.new(
+  take edges: List<Edge>,
+  take clockwise: List<List<Int>>,
+  take routes: List<Route>,
+) -> Network fails Problem {
+  check_edges(edges, clockwise.size)
+  ranks = rank_edges(edges, clockwise)
+  var stops = List<List<Int>>()
+  for number, route in routes {
+    if not 0 <= route.start < clockwise.size { fail :unknown_start(number, route.start) }
+    stops.push(trace_route(edges, route, number))
+  }
+
+  Network { edges, clockwise, routes, stops, ranks }
+}
+
+fn check_edges(edges: [Edge], node_count: Int) fails Problem {
+  for number, edge in edges {
+    if not 0 <= edge.from < node_count { fail :unknown_node(number, edge.from) }
+    if not 0 <= edge.to < node_count { fail :unknown_node(number, edge.to) }
+
+    // Neither a clockwise list nor a route could say which end of a loop it meant.
+    if edge.from == edge.to { fail :loop_edge(number) }
+  }
+}
+
+fn rank_edges(edges: [Edge], clockwise: [List<Int>]) -> List<Ranks> fails Problem {
+  var at_from = List<Int?>.filled(edges.size, none), at_to = List<Int?>.filled(edges.size, none)
+  for node, around in clockwise {
+    for rank, edge in around {
+      ends = edges.get(edge) else fail :stray_edge(node, edge)
+      if node != ends.from and node != ends.to { fail :stray_edge(node, edge) }
+      edit found = if node == ends.from { at_from[edge] } else { at_to[edge] }
+      if found is not none { fail :listed_twice(node, edge) }
+      found = rank
+    }
+  }
+
+  var ranks = List<Ranks>()
+  for edge, ends in edges {
+    ranks.push(Ranks {
+      at_from: at_from[edge] else fail :not_listed(ends.from, edge),
+      at_to: at_to[edge] else fail :not_listed(ends.to, edge),
+    })
+  }
+
+  ranks
+}
+
+// Returns the nodes that a route visits.
+fn trace_route(edges: [Edge], route: Route, number: Int) -> List<Int> fails Problem {
+  var stops: List<Int> = [route.start], used = Set<Int>()
+  for step, edge in route.edges {
+    ends = edges.get(edge) else fail :unknown_edge(number, edge)
+    if used.has(edge) { fail :used_twice(number, edge) }
+    used.add(edge)
+    here = stops[step]
+    if here != ends.from and here != ends.to { fail :broken_route(number, step) }
+    stops.push(if here == ends.from { ends.to } else { ends.from })
+  }
+
+  if route.is_ring and stops[route.edges.size] != route.start { fail :open_ring(number) }
+  stops
+}
