@@ -3,9 +3,24 @@
 
 pub module
 
-import ./src/network
+import ./board { Board }
+import ./compare
+import ./network as networks
 
-pub type Edge = network.Edge
-pub type Route = network.Route
-pub type Network = network.Network
-pub type Problem = network.Problem
+pub type Edge = networks.Edge
+pub type Route = networks.Route
+pub type Network = networks.Network
+pub type Problem = networks.Problem
+
+pub data Layout {
+  // For each edge, the routes on it from left to right, looking from its `from` to its `to`.
+  orders: List<List<Int>>,
+  // For each route, its position in the order of each of its edges.
+  slots: List<List<Int>>,
+}
+
+pub fn order_lines(network: Network) -> Layout {
+  var board = Board(network)
+  compare.sort_edges(edit board)
+  Layout { orders: board.orders.map(order => order.map(leg => leg.route)), slots: board.slots }
+}

@@ -8,6 +8,14 @@ pub data Edge { from: Int, to: Int }
 // carries on through it, so it has no ends.
 pub data Route { start: Int, edges: List<Int>, is_ring: Bool = false }
 
+// The part of a route that runs along one edge: `routes[route].edges[step]`.
+internal data Leg { route: Int, step: Int }
+
+// One of a leg's two ends. It also stands for a heading: away from its node, along the leg.
+internal data Tip { leg: Leg, is_start: Bool }
+
+internal fn Tip.opposite(self) -> Tip { Tip { leg: @leg, is_start: not @is_start } }
+
 // Why a network was refused. Nodes, edges and routes are named by their positions in the input.
 pub type Problem =
   | unknown_node(edge: Int, node: Int)
@@ -115,4 +123,51 @@ fn trace_route(edges: [Edge], route: Route, number: Int) -> List<Int> fails Prob
 
   if route.is_ring and stops[route.edges.size] != route.start { fail :open_ring(number) }
   stops
+}
+
+internal fn Network.length(self, route: Int) -> Size { @routes[route].edges.size }
+
+internal fn Network.edge_of(self, leg: Leg) -> Int { @routes[leg.route].edges[leg.step] }
+
+internal fn Network.node_of(self, tip: Tip) -> Int {
+  @stops[tip.leg.route][if tip.is_start { tip.leg.step } else { tip.leg.step + 1 }]
+}
+
+// Returns the end of a leg that's at this node, which has to be one of its two.
+internal fn Network.tip_at(self, leg: Leg, node: Int) -> Tip {
+  Tip { leg, is_start: @stops[leg.route][leg.step] == node }
+}
+
+// Whether a tip heads the way that its edge points.
+internal fn Network.is_forward(self, tip: Tip) -> Bool {
+  @node_of(tip) == @edges[@edge_of(tip.leg)].from
+}
+
+// Where a tip's edge comes in the clockwise list of its node.
+internal fn Network.rank_of(self, tip: Tip) -> Int {
+  ranks = @ranks[@edge_of(tip.leg)]
+  if @is_forward(tip) { ranks.at_from } else { ranks.at_to }
+}
+
+// Returns the tip that this one is joined to across its node, or none if the route ends there.
+internal fn Network.joined(self, tip: Tip) -> Tip? {
+  route = tip.leg.route
+  last = @length(route) - 1
+  var step = if tip.is_start { tip.leg.step - 1 } else { tip.leg.step + 1 }
+  if step < 0 or step > last {
+    if not @routes[route].is_ring { return none }
+    step = if tip.is_start { last } else { 0 }
+  }
+
+  Tip { leg: Leg { route, step }, is_start: not tip.is_start }
+}
+
+// Follows a tip along its leg and through the next node.
+internal fn Network.onward(self, tip: Tip) -> Tip? { @joined(tip.opposite()) }
+
+// Whether `a` is the left branch and `b` the right one, for someone who comes to their node by the
+// edge of `behind`. Going clockwise from the way in, the left branch comes first.
+internal fn Network.branches_left(self, behind: Tip, a: Tip, b: Tip) -> Bool {
+  (way_in, first, second) = (@rank_of(behind), @rank_of(a), @rank_of(b))
+  way_in < first < second or first < second < way_in or second < way_in < first
 }

@@ -1,0 +1,35 @@
+import lineorder { order_lines }
+import ./samples { random_network, route, trunk }
+
+test "routes keep to the sides that they come from and leave by" {
+  south = route(1, [1, 2, 3, 5])
+  north = route(5, [4, 3, 2, 0])
+  layout = order_lines(trunk([south, north]))
+  expect layout.orders == [[1], [0], [1, 0], [1, 0], [1], [0]]
+  expect layout.slots == [[0, 1, 1, 0], [0, 0, 0, 0]]
+}
+
+test "routes that have to change sides keep theirs until they part" {
+  layout = order_lines(trunk([route(0, [0, 2, 3, 5]), route(1, [1, 2, 3, 4])]))
+  expect layout.orders[2] == [0, 1] and layout.orders[3] == [0, 1]
+}
+
+test "an unused edge has an empty order, and a route with no edges has no slots" {
+  layout = order_lines(trunk([route(3, []), route(3, [3])]))
+  expect layout.orders == [[], [], [], [1], [], []]
+  expect layout.slots == [[], [0]]
+}
+
+test "each edge's order has exactly the routes that use it, in their slots" (seed: u64) {
+  network = random_network(seed, 12, 12)
+  layout = order_lines(network)
+  numbers = List.filled_by(network.routes.size, number => number)
+  expect layout.orders.size == network.edges.size and layout.slots.size == numbers.size
+  for edge, order in layout.orders {
+    expect order.sorted() == numbers.filter(number => network.routes[number].edges.has(edge))
+  }
+
+  for number, each in network.routes {
+    expect layout.slots[number] == each.edges.filter_map(edge => layout.orders[edge].find(number))
+  }
+}
