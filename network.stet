@@ -9,7 +9,9 @@ pub data Edge { from: Int, to: Int }
 pub data Route { start: Int, edges: List<Int>, is_ring: Bool = false }
 
 // The part of a route that runs along one edge: `routes[route].edges[step]`.
-internal data Leg { route: Int, step: Int }
+pub data Leg { route: Int, step: Int }
+
+internal fn Leg.start(self) -> Tip { Tip { leg: self, is_start: true } }
 
 // One of a leg's two ends. It also stands for a heading: away from its node, along the leg.
 internal data Tip { leg: Leg, is_start: Bool }
@@ -56,6 +58,8 @@ pub type Network {
   pub readonly routes: List<Route>,
   // For each route, the nodes that it visits. Its edge i leads from stop i to stop i + 1.
   pub readonly stops: List<List<Int>>,
+  // For each node, the legs by which routes leave it after passing through, by route and step.
+  internal readonly passes: List<List<Leg>>,
   ranks: List<Ranks>,
 }
 
@@ -73,7 +77,8 @@ pub fn Network.new(
     stops.push(trace_route(edges, route, number))
   }
 
-  Network { edges, clockwise, routes, stops, ranks }
+  passes = list_passes(routes, stops, clockwise.size)
+  Network { edges, clockwise, routes, stops, passes, ranks }
 }
 
 fn check_edges(edges: [Edge], node_count: Int) fails Problem {
@@ -125,6 +130,19 @@ fn trace_route(edges: [Edge], route: Route, number: Int) -> List<Int> fails Prob
   stops
 }
 
+fn list_passes(routes: [Route], stops: [List<Int>], node_count: Size) -> List<List<Leg>> {
+  var passes = List.filled(node_count, List<Leg>())
+  for number, route in routes {
+    for step in 0..route.edges.size {
+      if step > 0 or route.is_ring {
+        passes[stops[number][step]].push(Leg { route: number, step })
+      }
+    }
+  }
+
+  passes
+}
+
 internal fn Network.length(self, route: Int) -> Size { @routes[route].edges.size }
 
 internal fn Network.edge_of(self, leg: Leg) -> Int { @routes[leg.route].edges[leg.step] }
@@ -160,6 +178,11 @@ internal fn Network.joined(self, tip: Tip) -> Tip? {
   }
 
   Tip { leg: Leg { route, step }, is_start: not tip.is_start }
+}
+
+// The same, for a tip whose route is known to pass through its node.
+internal fn Network.across(self, tip: Tip) -> Tip {
+  @joined(tip) else panic("the route passes through this node")
 }
 
 // Follows a tip along its leg and through the next node.

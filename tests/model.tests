@@ -1,0 +1,90 @@
+// A slow, plain account of the spec. It reads only the caller's input and a set of orders, and
+// calls nothing of the package's.
+
+import lineorder { Leg, Network }
+
+// A route goes through a node from one edge to another, and leaves by `leg`.
+pub data Turn { leg: Leg, node: Int, way_in: Int, way_out: Int }
+
+pub data Meeting { first: Turn, second: Turn }
+
+fn turns(network: Network) -> List<Turn> {
+  var found = List<Turn>()
+  for number, route in network.routes {
+    var node = route.start
+    for step, way_out in route.edges {
+      if step > 0 or route.is_ring {
+        way_in = route.edges[(step - 1).floor_mod(route.edges.size)]
+        found.push(Turn { leg: Leg { route: number, step }, node, way_in, way_out })
+      }
+
+      node = network.edges[way_out].from + network.edges[way_out].to - node
+    }
+  }
+
+  found
+}
+
+// Every pair of turns at the same node.
+pub fn meetings(network: Network) -> List<Meeting> {
+  all = turns(network)
+  var found = List<Meeting>()
+  for at, first in all {
+    for second in all[at + 1..] {
+      if first.node == second.node { found.push(Meeting { first, second }) }
+    }
+  }
+
+  found
+}
+
+// Walks clockwise around the node, noting which of the two turns each line belongs to. They cross
+// if that reads 1 2 1 2 or 2 1 2 1.
+pub fn crosses(network: Network, orders: [List<Int>], meeting: Meeting) -> Bool {
+  node = meeting.first.node
+  var seen = List<Int>()
+  for edge in network.clockwise[node] {
+    outward = if network.edges[edge].from == node { orders[edge] } else { orders[edge].reversed() }
+    for route in outward {
+      if is_part_of(meeting.first, route, edge) { seen.push(1) }
+      if is_part_of(meeting.second, route, edge) { seen.push(2) }
+    }
+  }
+
+  seen == [1, 2, 1, 2] or seen == [2, 1, 2, 1]
+}
+
+fn is_part_of(turn: Turn, route: Int, edge: Int) -> Bool {
+  turn.leg.route == route and (turn.way_in == edge or turn.way_out == edge)
+}
+
+// Groups the meetings by the continuous stretch that they're on. Two meetings of the same routes
+// are linked if both routes run along one edge between them. Where routes only touch at a node,
+// that meeting is a stretch by itself.
+pub fn stretches(network: Network) -> List<List<Meeting>> {
+  var left = meetings(network), found = List<List<Meeting>>()
+  while left.pop() is some(seed) {
+    var stretch: List<Meeting> = [seed]
+    while left.find_where(next => stretch.any(known => are_linked(known, next))) is some(at) {
+      stretch.push(left.remove(at))
+    }
+
+    found.push(stretch)
+  }
+
+  found
+}
+
+fn are_linked(a: Meeting, b: Meeting) -> Bool {
+  if a.first.leg.route != b.first.leg.route or a.second.leg.route != b.second.leg.route {
+    return false
+  }
+
+  shared_edges(a).any(edge => shared_edges(b).has(edge))
+}
+
+fn shared_edges(meeting: Meeting) -> List<Int> {
+  [meeting.first.way_in, meeting.first.way_out].filter(
+    edge => edge == meeting.second.way_in or edge == meeting.second.way_out
+  )
+}
