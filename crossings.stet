@@ -6,10 +6,17 @@
 
 import ./board { Board }
 import ./network { Leg, Tip }
+import ./stretches
 
 // Two routes cross in a node, and leave it by these legs. `first` has the lower route number, or
 // the lower step if a route crosses itself.
-pub data Crossing { first: Leg, second: Leg }
+pub data Crossing {
+  first: Leg,
+  second: Leg,
+  // The way that the two routes come together and part makes them cross, here or elsewhere on this
+  // stretch, whatever the orders are.
+  is_unavoidable: Bool,
+}
 
 // A place on a node's rim, going clockwise: the edge's rank, and then the lane within that edge.
 type Place = (Int, Int)
@@ -35,7 +42,10 @@ fn at_node(board: Board, node: Int) -> List<Crossing> {
   var found = List<Crossing>()
   for i, first in passes {
     for j in i + 1..passes.size {
-      if chords[i].crosses(chords[j]) { found.push(Crossing { first, second: passes[j] }) }
+      if not chords[i].crosses(chords[j]) { continue }
+      second = passes[j]
+      is_unavoidable = stretches.is_forced(board.network, first.start(), second.start())
+      found.push(Crossing { first, second, is_unavoidable })
     }
   }
 

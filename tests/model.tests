@@ -88,3 +88,19 @@ fn shared_edges(meeting: Meeting) -> List<Int> {
     edge => edge == meeting.second.way_in or edge == meeting.second.way_out
   )
 }
+
+// Tries the stretch's two routes both ways round on each of its edges, to see if they always cross.
+pub fn always_cross(network: Network, orders: [List<Int>], stretch: [Meeting]) -> Bool {
+  edges = Set.of(stretch.flat_map(meeting => shared_edges(meeting))).keys()
+  (a, b) = (stretch[0].first.leg.route, stretch[0].second.leg.route)
+  var trial = copy orders
+  for choice in 0..1 << edges.size {
+    for bit, edge in edges {
+      trial[edge] = if (choice >> bit) % 2 == 0 { [a, b] } else { [b, a] }
+    }
+
+    if not stretch.any(meeting => crosses(network, trial, meeting)) { return false }
+  }
+
+  true
+}
