@@ -36,20 +36,29 @@ fn Chord.spans(self, place: Place) -> Bool { (@from < place) != (@to < place) }
 
 fn Chord.crosses(self, other: Chord) -> Bool { @spans(other.from) != @spans(other.to) }
 
-fn at_node(board: Board, node: Int) -> List<Crossing> {
+// Whether two routes cross in the node that they pass through at these tips.
+internal fn cross(board: Board, a: Tip, b: Tip) -> Bool { chord(board, a).crosses(chord(board, b)) }
+
+// Returns the legs by which each pair of routes that cross in a node leave it.
+internal fn crossing_legs(board: Board, node: Int) -> List<(Leg, Leg)> {
   passes = board.network.passes[node]
   chords = passes.map(leg => chord(board, leg.start()))
-  var found = List<Crossing>()
-  for i, first in passes {
+  var found = List<(Leg, Leg)>()
+  for i in 0..passes.size {
     for j in i + 1..passes.size {
-      if not chords[i].crosses(chords[j]) { continue }
-      second = passes[j]
-      is_unavoidable = stretches.is_forced(board.network, first.start(), second.start())
-      found.push(Crossing { first, second, is_unavoidable })
+      if chords[i].crosses(chords[j]) { found.push((passes[i], passes[j])) }
     }
   }
 
   found
+}
+
+fn at_node(board: Board, node: Int) -> List<Crossing> {
+  crossing_legs(board, node).map(((first, second)) => Crossing {
+    first,
+    second,
+    is_unavoidable: stretches.is_forced(board.network, first.start(), second.start()),
+  })
 }
 
 internal fn by_node(board: Board) -> List<List<Crossing>> {
