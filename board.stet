@@ -36,10 +36,29 @@ internal fn Board.lane(self, tip: Tip) -> Int {
   if @network.is_forward(tip) { slot } else { width - 1 - slot }
 }
 
+// Returns the other lines that set out beside a tip, from left to right.
+internal fn Board.neighbors(self, tip: Tip) -> List<Tip> {
+  node = @network.node_of(tip)
+  var tips = @orders[@network.edge_of(tip.leg)].map(leg => @network.tip_at(leg, node))
+  _ = tips.remove(@slot(tip.leg))
+  if not @network.is_forward(tip) { tips.reverse() }
+  tips
+}
+
 // Exchanges the lines in two of an edge's slots.
 internal fn Board.swap(edit self, edge: Int, first: Int, second: Int) {
   (a, b) = (@orders[edge][first], @orders[edge][second])
   @orders[edge].swap(first, second)
   @slots[a.route][a.step] = second
   @slots[b.route][b.step] = first
+}
+
+// Moves a line to another lane, and leaves the others in their order.
+internal fn Board.move(edit self, tip: Tip, lane: Int) {
+  edge = @network.edge_of(tip.leg)
+  target = if @network.is_forward(tip) { lane } else { @orders[edge].size - 1 - lane }
+  while @slot(tip.leg) != target {
+    slot = @slot(tip.leg)
+    @swap(edge, slot, slot + (target - slot).sign())
+  }
 }

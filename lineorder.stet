@@ -6,6 +6,7 @@ pub module
 import ./board { Board }
 import ./compare
 import ./crossings
+import ./improve { improve }
 import ./network as networks
 
 pub type Edge = networks.Edge
@@ -27,6 +28,7 @@ pub data Layout {
 pub fn order_lines(network: Network) -> Layout {
   var board = Board(network)
   compare.sort_edges(edit board)
+  improve(edit board)
   Layout {
     orders: board.orders.map(order => order.map(leg => leg.route)),
     slots: board.slots,

@@ -1,8 +1,6 @@
-import random
+import ./tests/boards { count_crossings, shuffled_board }
 import ./tests/model
 import ./tests/samples { random_network, route, trunk }
-
-fn count_crossings(board: Board) -> Int { crossings.by_node(board).sum(here => here.size) }
 
 test "a route that swerves around another is put back" {
   roads = trunk([route(0, [0, 2, 3, 4]), route(1, [1, 2, 3, 5])])
@@ -17,11 +15,7 @@ test "a route that swerves around another is put back" {
 
 test "shuffled orders lose crossings on each pass, until no stretch has two" (seed: u64) {
   roads = random_network(seed, 10, 8)
-  var shuffled = Board(roads), rng = random.new(seed)
-  for edge in 0..roads.edges.size {
-    for slot in 0..shuffled.orders[edge].size { shuffled.swap(edge, slot, rng.below(slot + 1)) }
-  }
-
+  var shuffled = shuffled_board(roads, seed)
   var count = count_crossings(shuffled)
   while untangle(edit shuffled) {
     expect count_crossings(shuffled) <= count - 2

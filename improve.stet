@@ -1,0 +1,88 @@
+// Improves the choices left open by routes that end midway.
+
+import ./board { Board }
+import ./crossings
+import ./junction { Junction, Link, Way }
+import ./network { Leg, Tip }
+import ./untangle { untangle }
+
+// Each change lowers the number of crossings, so this comes to an end.
+internal fn improve(edit board: Board) {
+  loop {
+    var has_changed = false
+    for route in routes_to_redraw(board) {
+      if redraw(edit board, route) { has_changed = true }
+    }
+
+    if not untangle(edit board) and not has_changed { return }
+  }
+}
+
+// Returns the routes that have ends, and a crossing that they might do without.
+fn routes_to_redraw(board: Board) -> List<Int> {
+  var routes = Set<Int>()
+  for here in crossings.by_node(board) {
+    for crossing in here {
+      if not crossing.is_unavoidable {
+        routes.extend([crossing.first.route, crossing.second.route])
+      }
+    }
+  }
+
+  routes.filter(route => not board.network.routes[route].is_ring).keys()
+}
+
+// Lifts a route out and lays it back in the lanes where it crosses the fewest other lines. Returns
+// false, and leaves it alone, if that's no fewer than before.
+fn redraw(edit board: Board, route: Int) -> Bool {
+  tips = List.filled_by(board.network.length(route), step => Leg { route, step }.start())
+
+  // For each step, the cheapest way into each lane. The route may start in any.
+  var ways: List<List<Way>> = [
+    List.filled(board.neighbors(tips[0]).size + 1, Way { from: 0, cost: 0 }),
+  ]
+  var present_cost = 0
+  for step in 1..tips.size {
+    junction = survey(board, tips[step - 1], tips[step])
+    present_cost += junction.cost(board.lane(tips[step - 1]), board.lane(tips[step]))
+    ways.push(junction.cheapest_ways(ways[step - 1]))
+  }
+
+  last = ways[tips.size - 1]
+  var lane = last.find_min_by(way => way.cost) else panic("the route's own lane is there")
+  if last[lane].cost == present_cost { return false }
+  for step, tip in reverse tips {
+    board.move(tip, lane)
+    lane = ways[step][lane].from
+  }
+
+  true
+}
+
+// Describes the other lines at the node between two legs of a route.
+fn survey(board: Board, arriving: Tip, leaving: Tip) -> Junction {
+  Junction {
+    incoming: board.neighbors(arriving)
+      .map(line => link(board, line.opposite(), arriving, leaving)),
+    outgoing: board.neighbors(leaving).map(line => link(board, line, arriving, leaving)),
+  }
+}
+
+// Where another line leads from its tip in that node.
+fn link(board: Board, line: Tip, arriving: Tip, leaving: Tip) -> Link {
+  network = board.network
+  far = network.joined(line) else return :ends
+  edge = network.edge_of(far.leg)
+  if edge == network.edge_of(leaving.leg) { return :alongside(position(board, far, leaving)) }
+  if edge == network.edge_of(arriving.leg) {
+    return :alongside(position(board, far.opposite(), arriving))
+  }
+
+  if network.branches_left(arriving.opposite(), far, leaving) { :left } else { :right }
+}
+
+// A line's lane once the route beside it has been lifted out.
+fn position(board: Board, line: Tip, lifted: Tip) -> Int {
+  lane = board.lane(line)
+  if lane > board.lane(lifted) { lane - 1 } else { lane }
+}

@@ -1,0 +1,50 @@
+import ./compare
+import ./tests/boards { count_crossings, shuffled_board }
+import ./tests/samples { random_network, route, trunk }
+
+test "a route that ends midway moves to the side where it crosses nothing" {
+  roads = trunk([route(0, [0, 2, 3, 4]), route(1, [1, 2])])
+  var state = Board(roads)
+  state.swap(2, 0, 1)
+  expect count_crossings(state) == 1
+  improve(edit state)
+  expect count_crossings(state) == 0
+}
+
+// Tries every lane for each of a route's legs from `step` on.
+fn fewest_crossings(edit state: Board, number: Int, step: Int) -> Int {
+  if step == state.network.length(number) { return count_crossings(state) }
+  tip = Leg { route: number, step }.start()
+  var fewest = Int.max_value()
+  for lane in 0..=state.neighbors(tip).size {
+    state.move(tip, lane)
+    fewest = min(fewest, fewest_crossings(edit state, number, step + 1))
+  }
+
+  fewest
+}
+
+test "a redrawn route has as few crossings as in any choice of lanes" (seed: u64) {
+  roads = random_network(seed, 4, 4)
+  var state = shuffled_board(roads, seed)
+  for number, each in roads.routes {
+    if each.is_ring or each.edges.is_empty() { continue }
+    before = count_crossings(state)
+    var trial = copy state
+    fewest = fewest_crossings(edit trial, number, 0)
+    expect redraw(edit state, number) == (fewest < before)
+    expect count_crossings(state) == fewest
+  }
+}
+
+test "improving adds no crossings, and leaves no route that could do better alone" (seed: u64) {
+  roads = random_network(seed, 14, 14)
+  var state = Board(roads)
+  compare.sort_edges(edit state)
+  before = count_crossings(state)
+  improve(edit state)
+  expect count_crossings(state) <= before
+  for number, each in roads.routes {
+    if not each.is_ring and not each.edges.is_empty() { expect not redraw(edit state, number) }
+  }
+}

@@ -1,0 +1,51 @@
+import random
+
+fn random_junction(edit rng: random.Rng) -> Junction {
+  others: List<Link> = [:ends, :left, :right]
+  var incoming = List<Link>(), outgoing = List<Link>()
+  for _ in 0..rng.below(12) { incoming.push(others[rng.below(3)]) }
+  for _ in 0..rng.below(12) { outgoing.push(others[rng.below(3)]) }
+  var lanes = List.filled_by(outgoing.size, lane => lane)
+  rng.shuffle(edit lanes)
+  for from in 0..incoming.size {
+    if rng.chance(0.3) { continue }
+    to = lanes.pop() else break
+    incoming[from] = :alongside(to)
+    outgoing[to] = :alongside(from)
+  }
+
+  Junction { incoming, outgoing }
+}
+
+// Counts the lines that are on one side of the route before the node, and on its other side after.
+fn count_crossings(junction: Junction, from: Int, to: Int) -> Int {
+  var count = 0
+  for at, link in junction.incoming {
+    if link == (if at < from { :right } else { :left }) { count += 1 }
+    if link is :alongside(next) and (at < from) != (next < to) { count += 1 }
+  }
+
+  for at, link in junction.outgoing {
+    if link == (if at < to { :right } else { :left }) { count += 1 }
+  }
+
+  count
+}
+
+test "the cheapest ways are those that trying every pair of lanes finds" (seed: u64) {
+  var rng = random.new(seed), before = List<Way>()
+  junction = random_junction(edit rng)
+  for _ in 0..=junction.incoming.size { before.push(Way { from: 0, cost: rng.below(6) }) }
+  after = junction.cheapest_ways(before)
+  expect after.size == junction.outgoing.size + 1
+  for to, way in after {
+    var ways = List<Way>()
+    for from, earlier in before {
+      cost = count_crossings(junction, from, to) - count_crossings(junction, 0, 0)
+      expect junction.cost(from, to) == cost
+      ways.push(Way { from, cost: earlier.cost + cost })
+    }
+
+    expect way == ways.min_by(each => (each.cost, each.from))
+  }
+}
