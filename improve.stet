@@ -1,8 +1,9 @@
 // Improves the choices left open by routes that end midway.
 
 import ./board { Board }
+import ./course
 import ./crossings
-import ./junction { Junction, Link, Way }
+import ./junction { Junction, Link }
 import ./network { Leg, Tip }
 import ./untangle { untangle }
 
@@ -18,7 +19,7 @@ internal fn improve(edit board: Board) {
   }
 }
 
-// Returns the routes that have ends, and a crossing that they might do without.
+// Returns the routes that have a crossing that they might do without.
 fn routes_to_redraw(board: Board) -> List<Int> {
   var routes = Set<Int>()
   for here in crossings.by_node(board) {
@@ -29,33 +30,25 @@ fn routes_to_redraw(board: Board) -> List<Int> {
     }
   }
 
-  routes.filter(route => not board.network.routes[route].is_ring).keys()
+  routes.keys()
 }
 
 // Lifts a route out and lays it back in the lanes where it crosses the fewest other lines. Returns
 // false, and leaves it alone, if that's no fewer than before.
 fn redraw(edit board: Board, route: Int) -> Bool {
-  tips = List.filled_by(board.network.length(route), step => Leg { route, step }.start())
-
-  // For each step, the cheapest way into each lane. The route may start in any.
-  var ways: List<List<Way>> = [
-    List.filled(board.neighbors(tips[0]).size + 1, Way { from: 0, cost: 0 }),
-  ]
-  var present_cost = 0
+  var tips = List.filled_by(board.network.length(route), step => Leg { route, step }.start())
+  is_ring = board.network.routes[route].is_ring
+  if is_ring { tips.push(tips[0]) }
+  var junctions = List<Junction>(), present_cost = 0
   for step in 1..tips.size {
     junction = survey(board, tips[step - 1], tips[step])
     present_cost += junction.cost(board.lane(tips[step - 1]), board.lane(tips[step]))
-    ways.push(junction.cheapest_ways(ways[step - 1]))
+    junctions.push(junction)
   }
 
-  last = ways[tips.size - 1]
-  var lane = last.find_min_by(way => way.cost) else panic("the route's own lane is there")
-  if last[lane].cost == present_cost { return false }
-  for step, tip in reverse tips {
-    board.move(tip, lane)
-    lane = ways[step][lane].from
-  }
-
+  best = if is_ring { course.cheapest_circuit(junctions) } else { course.cheapest(junctions) }
+  if best.cost == present_cost { return false }
+  for step, tip in tips { board.move(tip, best.lanes[step]) }
   true
 }
 

@@ -28,7 +28,7 @@ test "a redrawn route has as few crossings as in any choice of lanes" (seed: u64
   roads = random_network(seed, 4, 4)
   var state = shuffled_board(roads, seed)
   for number, each in roads.routes {
-    if each.is_ring or each.edges.is_empty() { continue }
+    if each.edges.size < 2 { continue }  // It passes through no node, so it's never redrawn.
     before = count_crossings(state)
     var trial = copy state
     fewest = fewest_crossings(edit trial, number, 0)
@@ -45,6 +45,6 @@ test "improving adds no crossings, and leaves no route that could do better alon
   improve(edit state)
   expect count_crossings(state) <= before
   for number, each in roads.routes {
-    if not each.is_ring and not each.edges.is_empty() { expect not redraw(edit state, number) }
+    if each.edges.size >= 2 { expect not redraw(edit state, number) }
   }
 }
