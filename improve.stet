@@ -7,16 +7,30 @@ import ./junction { Junction, Link }
 import ./network { Leg, Tip }
 import ./untangle { untangle }
 
-// Each change lowers the number of crossings, so this comes to an end.
-internal fn improve(edit board: Board) {
-  loop {
-    var has_changed = false
-    for route in routes_to_redraw(board) {
-      if redraw(edit board, route) { has_changed = true }
-    }
+// What to do with a route that can't gain by moving: leave it, or move it as far to one side as it
+// can go for free.
+type Tie = stay | keep_left | keep_right
 
-    if not untangle(edit board) and not has_changed { return }
+// Each gain lowers the number of crossings, and nothing raises it, so these loops come to an end.
+internal fn improve(edit board: Board) {
+  // A move that gains nothing can clear the way for one that does.
+  loop {
+    gained_left = sweep(edit board, :keep_left)
+    gained_right = sweep(edit board, :keep_right)
+    if not gained_left and not gained_right { break }
   }
+
+  while sweep(edit board, :stay) {}
+}
+
+// Returns whether it got rid of any crossings.
+fn sweep(edit board: Board, tie: Tie) -> Bool {
+  var has_gained = false
+  for route in routes_to_redraw(board) {
+    if redraw(edit board, route, tie) { has_gained = true }
+  }
+
+  untangle(edit board) or has_gained
 }
 
 // Returns the routes that have a crossing that they might do without.
@@ -34,9 +48,12 @@ fn routes_to_redraw(board: Board) -> List<Int> {
 }
 
 // Lifts a route out and lays it back in the lanes where it crosses the fewest other lines. Returns
-// false, and leaves it alone, if that's no fewer than before.
-fn redraw(edit board: Board, route: Int) -> Bool {
+// whether that's fewer than before.
+fn redraw(edit board: Board, route: Int, tie: Tie) -> Bool {
   var tips = List.filled_by(board.network.length(route), step => Leg { route, step }.start())
+
+  // The search keeps left, so to keep right, the route is followed backward.
+  if tie == :keep_right { tips = tips.reversed().map(tip => tip.opposite()) }
   is_ring = board.network.routes[route].is_ring
   if is_ring { tips.push(tips[0]) }
   var junctions = List<Junction>(), present_cost = 0
@@ -47,9 +64,12 @@ fn redraw(edit board: Board, route: Int) -> Bool {
   }
 
   best = if is_ring { course.cheapest_circuit(junctions) } else { course.cheapest(junctions) }
-  if best.cost == present_cost { return false }
-  for step, tip in tips { board.move(tip, best.lanes[step]) }
-  true
+  has_gained = best.cost < present_cost
+  if has_gained or tie != :stay {
+    for step, tip in tips { board.move(tip, best.lanes[step]) }
+  }
+
+  has_gained
 }
 
 // Describes the other lines at the node between two legs of a route.

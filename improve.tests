@@ -1,6 +1,7 @@
 import ./compare
+import ./network { Network }
 import ./tests/boards { count_crossings, shuffled_board }
-import ./tests/samples { random_network, route, trunk }
+import ./tests/samples { edges_of, random_network, route, trunk }
 
 test "a route that ends midway moves to the side where it crosses nothing" {
   roads = trunk([route(0, [0, 2, 3, 4]), route(1, [1, 2])])
@@ -9,6 +10,27 @@ test "a route that ends midway moves to the side where it crosses nothing" {
   expect count_crossings(state) == 1
   improve(edit state)
   expect count_crossings(state) == 0
+}
+
+test "a move that gains nothing clears the way for one that does" {
+  roads = Network(
+    edges_of([(1, 0), (0, 2), (2, 3), (4, 3), (4, 0), (4, 1)]),
+    [[4, 0, 1], [5, 0], [1, 2], [3, 2], [4, 3, 5]],
+    [
+      route(4, [5, 0, 4]),
+      route(1, [0, 1, 2, 3, 4]),
+      route(4, [3, 2, 1, 4, 5, 0]),
+      route(4, [5, 0, 4, 3, 2, 1]),
+      route(4, [4]),
+    ],
+  )
+
+  var state = Board(roads)
+  compare.sort_edges(edit state)
+  while sweep(edit state, :stay) {}
+  expect count_crossings(state) == 2
+  improve(edit state)
+  expect count_crossings(state) == 1
 }
 
 // Tries every lane for each of a route's legs from `step` on.
@@ -24,7 +46,7 @@ fn fewest_crossings(edit state: Board, number: Int, step: Int) -> Int {
   fewest
 }
 
-test "a redrawn route has as few crossings as in any choice of lanes" (seed: u64) {
+test "a redrawn route has as few crossings as in any choice of lanes" (seed: u64, tie: Tie) {
   roads = random_network(seed, 4, 4)
   var state = shuffled_board(roads, seed)
   for number, each in roads.routes {
@@ -32,7 +54,7 @@ test "a redrawn route has as few crossings as in any choice of lanes" (seed: u64
     before = count_crossings(state)
     var trial = copy state
     fewest = fewest_crossings(edit trial, number, 0)
-    expect redraw(edit state, number) == (fewest < before)
+    expect redraw(edit state, number, tie) == (fewest < before)
     expect count_crossings(state) == fewest
   }
 }
@@ -45,6 +67,6 @@ test "improving adds no crossings, and leaves no route that could do better alon
   improve(edit state)
   expect count_crossings(state) <= before
   for number, each in roads.routes {
-    if each.edges.size >= 2 { expect not redraw(edit state, number) }
+    if each.edges.size >= 2 { expect not redraw(edit state, number, :stay) }
   }
 }
