@@ -1,5 +1,4 @@
-import ./tests/boards { count_crossings, shuffled_board }
-import ./tests/model
+import ./tests/boards { count_crossings, has_double_crossing, shuffled_board }
 import ./tests/samples { random_network, route, trunk }
 
 test "a route that swerves around another is put back" {
@@ -22,8 +21,5 @@ test "shuffled orders lose crossings on each pass, until no stretch has two" (se
     count = count_crossings(shuffled)
   }
 
-  orders = shuffled.orders.map(order => order.map(leg => leg.route))
-  for stretch in model.stretches(roads) {
-    expect stretch.count(meeting => model.crosses(roads, orders, meeting)) <= 1
-  }
+  expect not has_double_crossing(shuffled)
 }

@@ -1,6 +1,7 @@
 // Helpers for the tests of the modules that change a board.
 
 import random
+import ./model
 import ../board { Board }
 import ../crossings
 import ../network { Network }
@@ -14,4 +15,16 @@ pub fn shuffled_board(network: Network, seed: u64) -> Board {
   }
 
   board
+}
+
+// The orders as a caller would see them.
+pub fn route_orders(state: Board) -> List<List<Int>> {
+  state.orders.map(order => order.map(leg => leg.route))
+}
+
+pub fn has_double_crossing(state: Board) -> Bool {
+  orders = route_orders(state)
+
+  model.stretches(state.network)
+    .any(stretch => stretch.count(meeting => model.crosses(state.network, orders, meeting)) > 1)
 }

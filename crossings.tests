@@ -1,0 +1,26 @@
+// A finished layout seldom has a crossing that could be avoided, so these orders are shuffled.
+
+import ./tests/boards { route_orders, shuffled_board }
+import ./tests/model
+import ./tests/samples { random_network }
+
+test "in any orders, the crossings and their verdicts are the model's" (seed: u64) {
+  roads = random_network(seed, 8, 7)
+  state = shuffled_board(roads, seed)
+  orders = route_orders(state)
+  var expected = List.filled(roads.clockwise.size, List<Crossing>())
+  for stretch in model.stretches(roads) {
+    is_unavoidable = model.always_cross(roads, orders, stretch)
+    for meeting in stretch {
+      if not model.crosses(roads, orders, meeting) { continue }
+      crossing = Crossing { first: meeting.first.leg, second: meeting.second.leg, is_unavoidable }
+      expected[meeting.first.node].push(crossing)
+    }
+  }
+
+  for edit here in expected {
+    here.sort_by(each => (each.first.route, each.first.step, each.second.route, each.second.step))
+  }
+
+  expect by_node(state) == expected
+}
