@@ -62,21 +62,33 @@ data Span { low: Int, high: Int }
 // right is never best reached from one further left, so the middle lane's answer splits the search
 // in two, and n lanes take n log n steps.
 fn Junction.fill(self, before: [Way], edit after: [Way], edit probe: Probe, to: Span, from: Span) {
+  claim terminates
+  decreases to.high - to.low + 1
+
   if to.low > to.high { return }
-  middle = (to.low + to.high) / 2
-  for lane in from.low..=from.high {
-    probe.move(self, lane, middle)
-    cost = before[lane].cost + probe.cost
-    if lane == from.low or cost < after[middle].cost { after[middle] = Way { from: lane, cost } }
+  middle = to.low + (to.high - to.low) / 2
+  probe.move(self, from.low, middle)
+  var best = Way { from: from.low, cost: before[from.low].cost + probe.cost }
+  for line in from.low..from.high {
+    probe.cost += cost_to_pass(@incoming[line], middle)
+    cost = before[line + 1].cost + probe.cost
+    if cost < best.cost { best = Way { from: line + 1, cost } }
   }
 
-  split = after[middle].from
+  probe.from = from.high
+  after[middle] = best
   @fill(
     before,
     edit after,
     edit probe,
     Span { ..to, high: middle - 1 },
-    Span { ..from, high: split },
+    Span { ..from, high: best.from },
   )
-  @fill(before, edit after, edit probe, Span { ..to, low: middle + 1 }, Span { ..from, low: split })
+  @fill(
+    before,
+    edit after,
+    edit probe,
+    Span { ..to, low: middle + 1 },
+    Span { ..from, low: best.from },
+  )
 }

@@ -1,0 +1,101 @@
+// Times the package on large networks of several shapes.
+
+import lineorder { Edge, Network, Route, order_lines }
+import random
+
+// A square grid of streets. Each route is a staircase that heads east and south from a random node.
+fn city(side: Int, route_count: Int, longest: Int) -> Network {
+  var edges = List<Edge>(), clockwise = List.filled(side * side, List<Int>())
+  var east = Map<Int, Int>(), south = Map<Int, Int>()
+  for node in 0..side * side {
+    if node >= side { clockwise[node].push(south[node - side]) }
+    if node % side < side - 1 {
+      east[node] = edges.size
+      clockwise[node].push(edges.size)
+      edges.push(Edge { from: node, to: node + 1 })
+    }
+
+    if node / side < side - 1 {
+      south[node] = edges.size
+      clockwise[node].push(edges.size)
+      edges.push(Edge { from: node, to: node + side })
+    }
+
+    if node % side > 0 { clockwise[node].push(east[node - 1]) }
+  }
+
+  var rng = random.new(1), routes = List<Route>()
+  for _ in 0..route_count {
+    start = rng.below(side * side)
+    var node = start, taken = List<Int>(), is_eastward = rng.chance(0.5)
+    for _ in 0..rng.between(1, longest) {
+      if rng.chance(0.15) { is_eastward = not is_eastward }
+      edge = (if is_eastward { east.get(node) } else { south.get(node) }) else break
+      taken.push(edge)
+      node = edges[edge].to
+    }
+
+    routes.push(Route { start, edges: taken })
+  }
+
+  Network(edges, clockwise, routes)
+}
+
+// A circular trunk with a spur at each node, on alternate sides. Each wire runs some way around it,
+// and at each end it takes the spur or stops short. The first few are rings.
+fn harness(length: Int, wire_count: Int, ring_count: Int) -> Network {
+  var edges = List<Edge>(), clockwise = List<List<Int>>()
+  for node in 0..length {
+    (behind, spur) = ((node - 1).floor_mod(length), length + node)
+    edges.push(Edge { from: node, to: (node + 1) % length })
+    clockwise.push(if node % 2 == 0 { [behind, spur, node] } else { [behind, node, spur] })
+  }
+
+  for node in 0..length {
+    edges.push(Edge { from: node, to: length + node })
+    clockwise.push([length + node])
+  }
+
+  var rng = random.new(1)
+  var routes = List.filled(ring_count, Route {
+    start: 0,
+    edges: List.filled_by(length, at => at),
+    is_ring: true,
+  })
+
+  for _ in 0..wire_count {
+    (first, steps) = (rng.below(length), rng.between(1, length - 1))
+    var wire = Route { start: first, edges: List.filled_by(steps, step => (first + step) % length) }
+    if rng.chance(0.7) { wire.edges.push(length + (first + steps) % length) }
+    if rng.chance(0.7) {
+      wire.start = length + first
+      wire.edges.insert(0, length + first)
+    }
+
+    routes.push(wire)
+  }
+
+  Network(edges, clockwise, routes)
+}
+
+fn measure(name: Str, network: Network) {
+  started = Clock.monotonic()
+  layout = order_lines(network)
+  elapsed = Clock.monotonic() - started
+  widest = layout.orders.map(order => order.size).max() else 0
+  crossings = layout.crossings.sum(here => here.size)
+  unavoidable = layout.crossings.sum(here => here.count(crossing => crossing.is_unavoidable))
+  Console.print(
+    "{name}: {network.edges.size} edges, {network.routes.size} routes, up to {widest} abreast"
+  )
+  Console.print("  {crossings} crossings, {unavoidable} unavoidable, in {elapsed.ms()} ms")
+}
+
+fn main() {
+  measure("town", city(30, 300, 40))
+  measure("region", city(200, 10_000, 150))
+  measure("harness", harness(100, 200, 0))
+  measure("thick harness", harness(100, 1_000, 0))
+  measure("rings", harness(100, 100, 50))
+  measure("long trunk", harness(50_000, 20, 2))
+}
