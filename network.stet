@@ -62,6 +62,10 @@ pub type Network {
   internal readonly passes: List<List<Leg>>,
   ranks: List<Ranks>,
 }
+  claim are_ranks_of(@ranks, @edges, @clockwise)
+  claim @stops.size == @routes.size
+  claim every number, route in @routes { are_stops_of(@stops[number], route, @edges) }
+  claim are_passes_of(@passes, @routes, @stops, @clockwise.size)
 
 // There's a node for each list in `clockwise`, which may begin at any of that node's edges.
 pub fn Network.new(
@@ -69,10 +73,17 @@ pub fn Network.new(
   take clockwise: List<List<Int>>,
   take routes: List<Route>,
 ) -> Network fails Problem {
+  claim if succeeds {
+    result.edges == old edges and result.clockwise == old clockwise and result.routes == old routes
+  }
+
   check_edges(edges, clockwise.size)
   ranks = rank_edges(edges, clockwise)
   var stops = List<List<Int>>()
   for number, route in routes {
+    invariant stops.size == number
+    invariant every earlier in 0..number { are_stops_of(stops[earlier], routes[earlier], edges) }
+
     if not 0 <= route.start < clockwise.size { fail :unknown_start(number, route.start) }
     stops.push(trace_route(edges, route, number))
   }
@@ -82,6 +93,8 @@ pub fn Network.new(
 }
 
 fn check_edges(edges: [Edge], node_count: Int) fails Problem {
+  claim succeeds == every edge in edges { joins_two_nodes(edge, node_count) }
+
   for number, edge in edges {
     if not 0 <= edge.from < node_count { fail :unknown_node(number, edge.from) }
     if not 0 <= edge.to < node_count { fail :unknown_node(number, edge.to) }
@@ -92,9 +105,16 @@ fn check_edges(edges: [Edge], node_count: Int) fails Problem {
 }
 
 fn rank_edges(edges: [Edge], clockwise: [List<Int>]) -> List<Ranks> fails Problem {
+  proved require every edge in edges { joins_two_nodes(edge, clockwise.size) }
+  claim if succeeds { are_ranks_of(result, edges, clockwise) }
+
   var at_from = List<Int?>.filled(edges.size, none), at_to = List<Int?>.filled(edges.size, none)
   for node, around in clockwise {
+    invariant ranks_so_far(at_from, at_to, edges, clockwise)
+
     for rank, edge in around {
+      invariant ranks_so_far(at_from, at_to, edges, clockwise)
+
       ends = edges.get(edge) else fail :stray_edge(node, edge)
       if node != ends.from and node != ends.to { fail :stray_edge(node, edge) }
       edit found = if node == ends.from { at_from[edge] } else { at_to[edge] }
@@ -105,6 +125,8 @@ fn rank_edges(edges: [Edge], clockwise: [List<Int>]) -> List<Ranks> fails Proble
 
   var ranks = List<Ranks>()
   for edge, ends in edges {
+    invariant are_ranks_of(ranks, edges[..edge], clockwise)
+
     ranks.push(Ranks {
       at_from: at_from[edge] else fail :not_listed(ends.from, edge),
       at_to: at_to[edge] else fail :not_listed(ends.to, edge),
@@ -116,6 +138,8 @@ fn rank_edges(edges: [Edge], clockwise: [List<Int>]) -> List<Ranks> fails Proble
 
 // Returns the nodes that a route visits.
 fn trace_route(edges: [Edge], route: Route, number: Int) -> List<Int> fails Problem {
+  claim if succeeds { are_stops_of(result, route, edges) }
+
   var stops: List<Int> = [route.start], used = Set<Int>()
   for step, edge in route.edges {
     ends = edges.get(edge) else fail :unknown_edge(number, edge)
@@ -131,9 +155,17 @@ fn trace_route(edges: [Edge], route: Route, number: Int) -> List<Int> fails Prob
 }
 
 fn list_passes(routes: [Route], stops: [List<Int>], node_count: Size) -> List<List<Leg>> {
+  claim are_passes_of(result, routes, stops, node_count)
+
   var passes = List.filled(node_count, List<Leg>())
   for number, route in routes {
+    invariant passes.size == node_count
+    invariant passes_so_far(passes, routes, stops, number, 0)
+
     for step in 0..route.edges.size {
+      invariant passes.size == node_count
+      invariant passes_so_far(passes, routes, stops, number, step)
+
       if step > 0 or route.is_ring {
         passes[stops[number][step]].push(Leg { route: number, step })
       }
@@ -193,4 +225,100 @@ internal fn Network.onward(self, tip: Tip) -> Tip? { @joined(tip.opposite()) }
 internal fn Network.branches_left(self, behind: Tip, a: Tip, b: Tip) -> Bool {
   (way_in, first, second) = (@rank_of(behind), @rank_of(a), @rank_of(b))
   way_in < first < second or first < second < way_in or second < way_in < first
+}
+
+// What a checked network is known to be like. These definitions are only for claims.
+
+spec fn joins_two_nodes(edge: Edge, node_count: Int) -> Bool {
+  0 <= edge.from < node_count and 0 <= edge.to < node_count and edge.from != edge.to
+}
+
+spec fn is_listed(clockwise: [List<Int>], node: Int, rank: Int, edge: Int) -> Bool {
+  0 <= node < clockwise.size and 0 <= rank < clockwise[node].size and clockwise[node][rank] == edge
+}
+
+spec fn are_ranks_of(ranks: [Ranks], edges: [Edge], clockwise: [List<Int>]) -> Bool {
+  ranks.size == edges.size and every edge, ends in edges {
+    ends.from != ends.to
+      and is_listed(clockwise, ends.from, ranks[edge].at_from, edge)
+      and is_listed(clockwise, ends.to, ranks[edge].at_to, edge)
+  }
+}
+
+spec fn leads(edges: [Edge], edge: Int, from: Int, to: Int) -> Bool {
+  0 <= edge < edges.size
+    and ((edges[edge].from == from and edges[edge].to == to)
+      or (edges[edge].from == to and edges[edge].to == from))
+}
+
+spec fn are_stops_of(stops: [Int], route: Route, edges: [Edge]) -> Bool {
+  stops.size == route.edges.size + 1
+    and stops[0] == route.start
+    and (not route.is_ring or stops[route.edges.size] == route.start)
+    and (every step, edge in route.edges { leads(edges, edge, stops[step], stops[step + 1]) })
+    and every step, edge in route.edges {
+      every earlier in 0..step { route.edges[earlier] != edge }
+    }
+}
+
+internal spec fn is_leg(routes: [Route], leg: Leg) -> Bool {
+  0 <= leg.route < routes.size and 0 <= leg.step < routes[leg.route].edges.size
+}
+
+// Whether a route passes through this node, and leaves it by this leg.
+internal spec fn is_pass(routes: [Route], stops: [List<Int>], leg: Leg, node: Int) -> Bool {
+  is_leg(routes, leg)
+    and (leg.step > 0 or routes[leg.route].is_ring)
+    and leg.route < stops.size
+    and leg.step < stops[leg.route].size
+    and stops[leg.route][leg.step] == node
+}
+
+internal spec fn comes_before(a: Leg, b: Leg) -> Bool {
+  a.route < b.route or (a.route == b.route and a.step < b.step)
+}
+
+spec fn are_passes_of(
+  passes: [List<Leg>],
+  routes: [Route],
+  stops: [List<Int>],
+  node_count: Int,
+) -> Bool {
+  passes.size == node_count and every node, legs in passes {
+    (every leg: Leg { legs.has(leg) == is_pass(routes, stops, leg, node) }) and is_ascending(legs)
+  }
+}
+
+spec fn is_ascending(legs: [Leg]) -> Bool {
+  every j, later in legs {
+    every i in 0..j { comes_before(legs[i], later) }
+  }
+}
+
+spec fn ranks_so_far(
+  at_from: [Int?],
+  at_to: [Int?],
+  edges: [Edge],
+  clockwise: [List<Int>],
+) -> Bool {
+  at_from.size == edges.size and at_to.size == edges.size and every edge, ends in edges {
+    (if at_from[edge] is some(rank) { is_listed(clockwise, ends.from, rank, edge) })
+      and (if at_to[edge] is some(rank) { is_listed(clockwise, ends.to, rank, edge) })
+  }
+}
+
+spec fn passes_so_far(
+  passes: [List<Leg>],
+  routes: [Route],
+  stops: [List<Int>],
+  route: Int,
+  step: Int,
+) -> Bool {
+  every node, legs in passes {
+    is_ascending(legs) and every leg: Leg {
+      legs.has(leg)
+        == (is_pass(routes, stops, leg, node)
+          and (leg.route < route or (leg.route == route and leg.step < step)))
+    }
+  }
 }
