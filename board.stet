@@ -1,7 +1,7 @@
 // The orders while they're being worked out. The only way to change one is to swap two of its
 // lines, so no other module can lose a line or repeat one.
 
-import ./network { Leg, Network, Tip }
+import ./network { Leg, Network, Route, Tip, is_leg }
 
 internal type Board {
   pub readonly network: read Network,
@@ -10,18 +10,33 @@ internal type Board {
   // For each route and step, that leg's position in its edge's order.
   pub readonly slots: List<List<Int>>,
 }
+  claim @orders.size == @network.edges.size and @slots.size == @network.routes.size
+  claim every number, row in @slots { row.size == @network.routes[number].edges.size }
+  claim legs_are_in_their_slots(@orders, @slots, @network.routes)
+  claim orders_have_only_their_legs(@orders, @slots, @network.routes)
 
 // Starts with each edge's lines in the order of their routes' numbers.
 internal fn Board.new(network: Network) -> Board {
+  claim identical(result.network, network)
+
   var orders = List.filled(network.edges.size, List<Leg>()), slots = List<List<Int>>()
   for number, route in network.routes {
-    var row = List<Int>()
+    invariant slots.size == number and orders.size == network.edges.size
+    invariant every at, done in slots { done.size == network.routes[at].edges.size }
+    invariant legs_are_in_their_slots(orders, slots, network.routes)
+    invariant orders_have_only_their_legs(orders, slots, network.routes)
+
+    slots.push([])
     for step, edge in route.edges {
-      row.push(orders[edge].size)
+      invariant slots.size == number + 1 and orders.size == network.edges.size
+      invariant slots[number].size == step
+      invariant every at in 0..number { slots[at].size == network.routes[at].edges.size }
+      invariant legs_are_in_their_slots(orders, slots, network.routes)
+      invariant orders_have_only_their_legs(orders, slots, network.routes)
+
+      slots[number].push(orders[edge].size)
       orders[edge].push(Leg { route: number, step })
     }
-
-    slots.push(row)
   }
 
   Board { network, orders, slots }
@@ -60,5 +75,34 @@ internal fn Board.move(edit self, tip: Tip, lane: Int) {
   while @slot(tip.leg) != target {
     slot = @slot(tip.leg)
     @swap(edge, slot, slot + (target - slot).sign())
+  }
+}
+
+spec fn legs_are_in_their_slots(orders: [List<Leg>], slots: [List<Int>], routes: [Route]) -> Bool {
+  every route, row in slots {
+    every step, slot in row {
+      route < routes.size
+        and step < routes[route].edges.size
+        and 0 <= routes[route].edges[step] < orders.size
+        and 0 <= slot < orders[routes[route].edges[step]].size
+        and orders[routes[route].edges[step]][slot].route == route
+        and orders[routes[route].edges[step]][slot].step == step
+    }
+  }
+}
+
+spec fn orders_have_only_their_legs(
+  orders: [List<Leg>],
+  slots: [List<Int>],
+  routes: [Route],
+) -> Bool {
+  every edge, order in orders {
+    every slot, leg in order {
+      is_leg(routes, leg)
+        and routes[leg.route].edges[leg.step] == edge
+        and leg.route < slots.size
+        and leg.step < slots[leg.route].size
+        and slots[leg.route][leg.step] == slot
+    }
   }
 }

@@ -26,6 +26,28 @@ pub data Layout {
 }
 
 pub fn order_lines(network: Network) -> Layout {
+  // Each edge's order has exactly the routes that use it, once each.
+  claim result.orders.size == network.edges.size
+  claim every edge, order in result.orders {
+    every number in order {
+      0 <= number < network.routes.size and network.routes[number].edges.has(edge)
+    }
+  }
+
+  claim every order in result.orders {
+    every slot, number in order {
+      every earlier in 0..slot { order[earlier] != number }
+    }
+  }
+
+  // Each route is in the order of each of its edges, in the slot that's given for it.
+  claim result.slots.size == network.routes.size
+  claim every number, route in network.routes {
+    result.slots[number].size == route.edges.size and every step, edge in route.edges {
+      result.orders[edge].get(result.slots[number][step]) == number
+    }
+  }
+
   var board = Board(network)
   compare.sort_edges(edit board)
   improve(edit board)
