@@ -2,6 +2,7 @@
 // lines, so no other module can lose a line or repeat one.
 
 import ./network { Leg, Network, Route, Tip, is_leg }
+import ./rules
 
 internal type Board {
   pub readonly network: read Network,
@@ -14,6 +15,7 @@ internal type Board {
   claim every number, row in @slots { row.size == @network.routes[number].edges.size }
   claim legs_are_in_their_slots(@orders, @slots, @network.routes)
   claim orders_have_only_their_legs(@orders, @slots, @network.routes)
+  claim rules.are_slots_for(@network, @slots)
 
 // Starts with each edge's lines in the order of their routes' numbers.
 internal fn Board.new(network: Network) -> Board {

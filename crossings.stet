@@ -5,7 +5,8 @@
 // ends alternate. A route that ends at the node stops at the rim.
 
 import ./board { Board }
-import ./network { Leg, Tip }
+import ./network { Leg, Network, Tip, comes_before, is_leg }
+import ./rules { are_slots_for, cross_at, is_crossing }
 import ./stretches
 
 // Two routes cross in a node, and leave it by these legs. `first` has the lower route number, or
@@ -41,11 +42,36 @@ internal fn cross(board: Board, a: Tip, b: Tip) -> Bool { chord(board, a).crosse
 
 // Returns the legs by which each pair of routes that cross in a node leave it.
 internal fn crossing_legs(board: Board, node: Int) -> List<(Leg, Leg)> {
+  claim every pair in result {
+    is_crossing(board.network, board.slots, node, pair.0, pair.1)
+  }
+
+  claim every pair: (Leg, Leg) {
+    if is_crossing(board.network, board.slots, node, pair.0, pair.1) { result.has(pair) }
+  }
+
+  claim every j, later in result {
+    every i in 0..j { is_listed_before(result[i], later) }
+  }
+
   passes = board.network.passes[node]
   chords = passes.map(leg => chord(board, leg.start()))
   var found = List<(Leg, Leg)>()
+  prove every i, first in passes {
+    every j in i + 1..passes.size {
+      chords[i].crosses(chords[j])
+        == is_crossing(board.network, board.slots, node, first, passes[j])
+    }
+  } by {
+    chords_cross_as_defined(board, first.start(), passes[j].start())
+  }
+
   for i in 0..passes.size {
+    invariant found_so_far(board, node, found, i, 0)
+
     for j in i + 1..passes.size {
+      invariant found_so_far(board, node, found, i, j)
+
       if chords[i].crosses(chords[j]) { found.push((passes[i], passes[j])) }
     }
   }
@@ -54,6 +80,8 @@ internal fn crossing_legs(board: Board, node: Int) -> List<(Leg, Leg)> {
 }
 
 fn at_node(board: Board, node: Int) -> List<Crossing> {
+  claim is_recount(board.network, board.slots, node, result)
+
   crossing_legs(board, node).map(((first, second)) => Crossing {
     first,
     second,
@@ -62,5 +90,67 @@ fn at_node(board: Board, node: Int) -> List<Crossing> {
 }
 
 internal fn by_node(board: Board) -> List<List<Crossing>> {
+  claim result.size == board.network.clockwise.size
+  claim every node, here in result { is_recount(board.network, board.slots, node, here) }
+
   List.filled_by(board.network.clockwise.size, node => at_node(board, node))
+}
+
+// Whether these are all of a node's crossings and nothing else, in order and once each.
+internal spec fn is_recount(
+  network: Network,
+  slots: [List<Int>],
+  node: Int,
+  listed: [Crossing],
+) -> Bool {
+  require are_slots_for(network, slots)
+
+  (every each in listed { is_crossing(network, slots, node, each.first, each.second) })
+    and (every pair: (Leg, Leg) {
+      if is_crossing(network, slots, node, pair.0, pair.1) {
+        any each in listed { each.first == pair.0 and each.second == pair.1 }
+      }
+    })
+    and every j, later in listed {
+      every i in 0..j {
+        is_listed_before((listed[i].first, listed[i].second), (later.first, later.second))
+      }
+    }
+}
+
+spec fn is_listed_before(a: (Leg, Leg), b: (Leg, Leg)) -> Bool {
+  comes_before(a.0, b.0) or (a.0 == b.0 and comes_before(a.1, b.1))
+}
+
+// Whether `found` has the crossings among a node's pairs of passes that come before (i, j).
+spec fn found_so_far(board: Board, node: Int, found: [(Leg, Leg)], i: Int, j: Int) -> Bool {
+  require 0 <= node < board.network.passes.size
+
+  passes = board.network.passes[node]
+  (every pair in found {
+    is_crossing(board.network, board.slots, node, pair.0, pair.1)
+  })
+    and (every y, later in found {
+      every x in 0..y { is_listed_before(found[x], later) }
+    })
+    and every x, first in passes {
+      every y in x + 1..passes.size {
+        if x < i or (x == i and y < j) {
+          if is_crossing(board.network, board.slots, node, first, passes[y]) {
+            found.has((first, passes[y]))
+          }
+        } else {
+          every pair in found { is_listed_before(pair, (first, passes[y])) }
+        }
+      }
+    }
+}
+
+proof fn chords_cross_as_defined(board: Board, a: Tip, b: Tip) {
+  require is_leg(board.network.routes, a.leg), is_leg(board.network.routes, b.leg)
+  require board.network.node_of(a) == board.network.node_of(b)
+  require board.network.joined(a) is not none, board.network.joined(b) is not none
+  require a != b, board.network.joined(a) != b
+
+  claim chord(board, a).crosses(chord(board, b)) == cross_at(board.network, board.slots, a, b)
 }

@@ -8,6 +8,7 @@ import ./compare
 import ./crossings
 import ./improve { improve }
 import ./network as networks
+import ./rules
 
 pub type Edge = networks.Edge
 pub type Route = networks.Route
@@ -46,6 +47,13 @@ pub fn order_lines(network: Network) -> Layout {
     result.slots[number].size == route.edges.size and every step, edge in route.edges {
       result.orders[edge].get(result.slots[number][step]) == number
     }
+  }
+
+  // The crossings are those that a recount from the slots finds.
+  claim rules.are_slots_for(network, result.slots)
+  claim result.crossings.size == network.clockwise.size
+  claim every node, here in result.crossings {
+    crossings.is_recount(network, result.slots, node, here)
   }
 
   var board = Board(network)

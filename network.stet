@@ -195,6 +195,10 @@ internal fn Network.is_forward(self, tip: Tip) -> Bool {
 
 // Where a tip's edge comes in the clockwise list of its node.
 internal fn Network.rank_of(self, tip: Tip) -> Int {
+  claim if is_leg(@routes, tip.leg) {
+    is_listed(@clockwise, @node_of(tip), result, @edge_of(tip.leg))
+  }
+
   ranks = @ranks[@edge_of(tip.leg)]
   if @is_forward(tip) { ranks.at_from } else { ranks.at_to }
 }
