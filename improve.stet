@@ -5,6 +5,7 @@ import ./course
 import ./crossings
 import ./junction { Junction, Link }
 import ./network { Leg, Tip }
+import ./rules { never_cross_twice }
 import ./untangle { untangle }
 
 // What to do with a route that can't gain by moving: leave it, or move it as far to one side as it
@@ -13,6 +14,8 @@ type Tie = stay | keep_left | keep_right
 
 // Each gain lowers the number of crossings, and nothing raises it, so these loops come to an end.
 internal fn improve(edit board: Board) {
+  claim never_cross_twice(board.network, board.slots)
+
   // A move that gains nothing can clear the way for one that does.
   loop {
     gained_left = sweep(edit board, :keep_left)
@@ -25,6 +28,8 @@ internal fn improve(edit board: Board) {
 
 // Returns whether it got rid of any crossings.
 fn sweep(edit board: Board, tie: Tie) -> Bool {
+  claim if not result { never_cross_twice(board.network, board.slots) }
+
   var has_gained = false
   for route in routes_to_redraw(board) {
     if redraw(edit board, route, tie) { has_gained = true }

@@ -56,6 +56,8 @@ pub fn order_lines(network: Network) -> Layout {
     crossings.is_recount(network, result.slots, node, here)
   }
 
+  claim rules.never_cross_twice(network, result.slots)
+
   var board = Board(network)
   compare.sort_edges(edit board)
   improve(edit board)

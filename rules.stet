@@ -71,3 +71,66 @@ internal spec fn is_crossing(
     and cross_at(network, slots, first.start(), second.start())
     and network.node_of(first.start()) == node
 }
+
+// Whether two routes set out along the same edge from these tips, and cross before they part or one
+// of them ends. It looks no further than `limit` edges ahead.
+internal spec fn cross_ahead(
+  network: Network,
+  slots: [List<Int>],
+  a: Tip,
+  b: Tip,
+  limit: Int,
+) -> Bool {
+  require are_slots_for(network, slots)
+  decreases limit
+
+  if limit <= 0 or not are_side_by_side(network, a, b) { return false }
+  next_a = network.onward(a) else return false
+  next_b = network.onward(b) else return false
+  cross_at(network, slots, next_a, next_b) or cross_ahead(network, slots, next_a, next_b, limit - 1)
+}
+
+internal spec fn are_side_by_side(network: Network, a: Tip, b: Tip) -> Bool {
+  is_leg(network.routes, a.leg)
+    and is_leg(network.routes, b.leg)
+    and network.node_of(a) == network.node_of(b)
+    and network.edge_of(a.leg) == network.edge_of(b.leg)
+}
+
+// Whether two routes that pass through a node cross further along the stretch that they share
+// there, in either direction. No stretch has more edges than the network does.
+internal spec fn cross_elsewhere(
+  network: Network,
+  slots: [List<Int>],
+  first: Leg,
+  second: Leg,
+) -> Bool {
+  require are_slots_for(network, slots)
+
+  if not is_leg(network.routes, first) or not is_leg(network.routes, second) { return false }
+  (a, b) = (first.start(), second.start())
+  other_a = network.joined(a) else return false
+  other_b = network.joined(b) else return false
+
+  cross_ahead(network, slots, a, b, network.edges.size)
+    or cross_ahead(network, slots, a, other_b, network.edges.size)
+    or cross_ahead(network, slots, other_a, b, network.edges.size)
+    or cross_ahead(network, slots, other_a, other_b, network.edges.size)
+}
+
+internal spec fn never_cross_twice(network: Network, slots: [List<Int>]) -> Bool {
+  require are_slots_for(network, slots)
+
+  every node in 0..network.clockwise.size { is_clear(network, slots, node) }
+}
+
+// Whether each crossing in a node is the only one on its stretch.
+internal spec fn is_clear(network: Network, slots: [List<Int>], node: Int) -> Bool {
+  require are_slots_for(network, slots)
+
+  every pair: (Leg, Leg) {
+    if is_crossing(network, slots, node, pair.0, pair.1) {
+      not cross_elsewhere(network, slots, pair.0, pair.1)
+    }
+  }
+}

@@ -3,34 +3,76 @@
 
 import ./board { Board }
 import ./crossings
+import ./network { Leg }
+import ./rules { cross_ahead, cross_at, cross_elsewhere, is_clear, never_cross_twice }
 import ./stretches { Pair }
 
 // Returns whether it changed anything. A trade can leave another pair crossing twice, so the board
 // is only known to be clear once this returns false.
 internal fn untangle(edit board: Board) -> Bool {
+  claim if not result {
+    identical(board, old board) and never_cross_twice(board.network, board.slots)
+  }
+
   var has_changed = false
   for node in 0..board.network.clockwise.size {
-    for (first, second) in crossings.crossing_legs(board, node) {
-      (a, b) = (first.start(), second.start())
-      (other_a, other_b) = (board.network.across(a), board.network.across(b))
-      for pair in [
-        Pair { a, b },
-        Pair { a, b: other_b },
-        Pair { a: other_a, b },
-        Pair { a: other_a, b: other_b },
-      ] {
-        if untangle_from(edit board, pair) { has_changed = true }
-      }
+    invariant if not has_changed {
+      identical(board, old board)
+        and every done in 0..node { is_clear(board.network, board.slots, done) }
     }
+
+    if untangle_node(edit board, node) { has_changed = true }
   }
 
   has_changed
 }
 
-// If two routes cross here and again further on, trades their slots in between.
-fn untangle_from(edit board: Board, pair: Pair) -> Bool {
+fn untangle_node(edit board: Board, node: Int) -> Bool {
+  claim if not result {
+    identical(board, old board) and is_clear(board.network, board.slots, node)
+  }
+
+  found = crossings.crossing_legs(board, node)
+  var has_changed = false
+  for at, (first, second) in found {
+    invariant if not has_changed {
+      identical(board, old board) and every done in found[..at] {
+        not cross_elsewhere(board.network, board.slots, done.0, done.1)
+      }
+    }
+
+    if untangle_crossing(edit board, first, second) { has_changed = true }
+  }
+
+  has_changed
+}
+
+// The stretch may lead off along either edge of each route.
+fn untangle_crossing(edit board: Board, first: Leg, second: Leg) -> Bool {
+  claim if not result { identical(board, old board) }
+  claim if not result and cross_at(board.network, board.slots, first.start(), second.start()) {
+    not cross_elsewhere(board.network, board.slots, first, second)
+  }
+
+  (a, b) = (first.start(), second.start())
+
   // An earlier trade may have undone this crossing.
-  if not crossings.cross(board, pair.a, pair.b) { return false }
+  if not crossings.cross(board, a, b) { return false }
+  (other_a, other_b) = (board.network.across(a), board.network.across(b))
+
+  trade_ahead(edit board, Pair { a, b })
+    or trade_ahead(edit board, Pair { a, b: other_b })
+    or trade_ahead(edit board, Pair { a: other_a, b })
+    or trade_ahead(edit board, Pair { a: other_a, b: other_b })
+}
+
+// If two routes cross further on, trades their slots from here to there.
+fn trade_ahead(edit board: Board, pair: Pair) -> Bool {
+  claim if not result {
+    identical(board, old board)
+      and not cross_ahead(board.network, board.slots, pair.a, pair.b, board.network.edges.size)
+  }
+
   distance = edges_to_next_crossing(board, pair) else return false
   var a = pair.a, b = pair.b
   for _ in 0..distance {
@@ -44,8 +86,17 @@ fn untangle_from(edit board: Board, pair: Pair) -> Bool {
 
 // Returns none if the routes part, or one of them ends, before they cross.
 fn edges_to_next_crossing(board: Board, pair: Pair) -> Int? {
+  spec will_cross =
+    cross_ahead(board.network, board.slots, pair.a, pair.b, board.network.edges.size)
+
+  claim if result is none { not will_cross }
+
   var a = pair.a, b = pair.b
-  for passed in 0..board.network.length(a.leg.route) {
+  for passed in 0..board.network.edges.size {
+    invariant if will_cross {
+      cross_ahead(board.network, board.slots, a, b, board.network.edges.size - passed)
+    }
+
     if not stretches.share_an_edge(board.network, a, b) { return none }
     a = try board.network.onward(a)
     b = try board.network.onward(b)
