@@ -6,7 +6,7 @@
 
 import ./board { Board }
 import ./network { Leg, Network, Tip, comes_before, is_leg }
-import ./rules { are_slots_for, cross_at, is_crossing }
+import ./rules { always_cross, are_slots_for, cross_at, is_crossing }
 import ./stretches
 
 // Two routes cross in a node, and leave it by these legs. `first` has the lower route number, or
@@ -81,17 +81,19 @@ internal fn crossing_legs(board: Board, node: Int) -> List<(Leg, Leg)> {
 
 fn at_node(board: Board, node: Int) -> List<Crossing> {
   claim is_recount(board.network, board.slots, node, result)
+  claim are_verdicts_sound(board.network, result)
 
   crossing_legs(board, node).map(((first, second)) => Crossing {
     first,
     second,
-    is_unavoidable: stretches.is_forced(board.network, first.start(), second.start()),
+    is_unavoidable: stretches.is_forced(board.network, first, second),
   })
 }
 
 internal fn by_node(board: Board) -> List<List<Crossing>> {
   claim result.size == board.network.clockwise.size
   claim every node, here in result { is_recount(board.network, board.slots, node, here) }
+  claim every here in result { are_verdicts_sound(board.network, here) }
 
   List.filled_by(board.network.clockwise.size, node => at_node(board, node))
 }
@@ -116,6 +118,13 @@ internal spec fn is_recount(
         is_listed_before((listed[i].first, listed[i].second), (later.first, later.second))
       }
     }
+}
+
+// Whether each crossing that's called unavoidable really is.
+internal spec fn are_verdicts_sound(network: Network, listed: [Crossing]) -> Bool {
+  every each in listed {
+    if each.is_unavoidable { always_cross(network, each.first, each.second) }
+  }
 }
 
 spec fn is_listed_before(a: (Leg, Leg), b: (Leg, Leg)) -> Bool {

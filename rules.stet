@@ -134,3 +134,13 @@ internal spec fn is_clear(network: Network, slots: [List<Int>], node: Int) -> Bo
     }
   }
 }
+
+// Whether two routes cross at this node or elsewhere on their stretch, however the slots are given.
+internal spec fn always_cross(network: Network, first: Leg, second: Leg) -> Bool {
+  every slots: List<List<Int>> {
+    if are_slots_for(network, slots) {
+      cross_at(network, slots, first.start(), second.start())
+        or cross_elsewhere(network, slots, first, second)
+    }
+  }
+}

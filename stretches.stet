@@ -1,20 +1,35 @@
 // Follows two routes along a stretch that they share, to see whether they have to cross on it.
 // Nothing here depends on the orders.
 
-import ./network { Network, Tip }
+part proofs/stretches
+
+import ./network { Leg, Network, Tip, is_leg }
+import ./rules {
+  always_cross, are_side_by_side, are_slots_for, cross_ahead, cross_at, cross_elsewhere,
+}
 
 // Two tips at the same end of the same edge.
 internal data Pair { a: Tip, b: Tip }
 
-// Whether the two routes that cross at these tips' node would cross, there or elsewhere on their
-// stretch, whatever the orders were.
-internal fn is_forced(network: Network, a: Tip, b: Tip) -> Bool {
-  // If they share neither of their edges, the clockwise order of those edges is all that counts.
-  pair = shared_edge(network, a, b) else return true
+// Whether two routes that pass through a node, and leave by these legs, have to cross there or
+// elsewhere on their stretch.
+internal fn is_forced(network: Network, first: Leg, second: Leg) -> Bool {
+  claim if result and meet(network, first, second) { always_cross(network, first, second) }
+
+  (a, b) = (first.start(), second.start())
+  pair = shared_edge(network, a, b) else {
+    // The stretch is just this node, and its four edges alternate or they don't.
+    (other_a, other_b) = (network.across(a), network.across(b))
+    return network.branches_left(a, b, other_a) != network.branches_left(a, other_b, other_a)
+  }
 
   // A route that's on the left as they part at one end is on the right, seen from the other.
   ahead = parting(network, pair) else return false
   behind = parting(network, Pair { a: pair.a.opposite(), b: pair.b.opposite() }) else return false
+  proof if ahead == behind and meet(network, first, second) {
+    same_sides_force_a_crossing(network, first, second, pair)
+  }
+
   ahead == behind
 }
 
@@ -37,8 +52,18 @@ type Side = left | right
 // Returns the side that `a` takes where the pair parts. There's none if either route ends first, or
 // if they're rings that never part.
 fn parting(network: Network, pair: Pair) -> Side? {
+  spec is_pair = are_side_by_side(network, pair.a, pair.b)
+  spec side = side_ahead(network, pair.a, pair.b, network.edges.size)
+
+  claim if is_pair { result == side }
+
   var a = pair.a, b = pair.b
-  for _ in 0..network.length(a.leg.route) {
+  for passed in 0..network.edges.size {
+    invariant if is_pair {
+      are_side_by_side(network, a, b)
+        and side == side_ahead(network, a, b, network.edges.size - passed)
+    }
+
     behind = a.opposite()
     a = try network.onward(a)
     b = try network.onward(b)
@@ -48,4 +73,12 @@ fn parting(network: Network, pair: Pair) -> Side? {
   }
 
   none
+}
+
+// Whether these legs leave the same node, and aren't the same leg.
+spec fn meet(network: Network, first: Leg, second: Leg) -> Bool {
+  is_leg(network.routes, first)
+    and is_leg(network.routes, second)
+    and first != second
+    and network.node_of(first.start()) == network.node_of(second.start())
 }
