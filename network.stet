@@ -205,6 +205,19 @@ internal fn Network.rank_of(self, tip: Tip) -> Int {
 
 // Returns the tip that this one is joined to across its node, or none if the route ends there.
 internal fn Network.joined(self, tip: Tip) -> Tip? {
+  spec length = @length(tip.leg.route)
+  spec next_step = if tip.is_start { tip.leg.step - 1 } else { tip.leg.step + 1 }
+
+  claim if is_leg(@routes, tip.leg) {
+    (result is not none) == (0 <= next_step < length or @routes[tip.leg.route].is_ring)
+  }
+
+  claim if is_leg(@routes, tip.leg) and result is some(other) {
+    other.leg.route == tip.leg.route
+      and other.leg.step == next_step.floor_mod(length)
+      and @node_of(other) == @node_of(tip)
+  }
+
   route = tip.leg.route
   last = @length(route) - 1
   var step = if tip.is_start { tip.leg.step - 1 } else { tip.leg.step + 1 }
