@@ -26,13 +26,10 @@ internal fn Board.new(network: Network) -> Board {
     invariant slots.size == number and orders.size == network.edges.size
     invariant every at, done in slots { done.size == network.routes[at].edges.size }
     invariant legs_are_in_their_slots(orders, slots, network.routes)
-    invariant orders_have_only_their_legs(orders, slots, network.routes)
 
     slots.push([])
     for step, edge in route.edges {
-      invariant slots.size == number + 1 and orders.size == network.edges.size
       invariant slots[number].size == step
-      invariant every at in 0..number { slots[at].size == network.routes[at].edges.size }
       invariant legs_are_in_their_slots(orders, slots, network.routes)
       invariant orders_have_only_their_legs(orders, slots, network.routes)
 

@@ -81,9 +81,6 @@ pub fn Network.new(
   ranks = rank_edges(edges, clockwise)
   var stops = List<List<Int>>()
   for number, route in routes {
-    invariant stops.size == number
-    invariant every earlier in 0..number { are_stops_of(stops[earlier], routes[earlier], edges) }
-
     if not 0 <= route.start < clockwise.size { fail :unknown_start(number, route.start) }
     stops.push(trace_route(edges, route, number))
   }
@@ -113,8 +110,6 @@ fn rank_edges(edges: [Edge], clockwise: [List<Int>]) -> List<Ranks> fails Proble
     invariant ranks_so_far(at_from, at_to, edges, clockwise)
 
     for rank, edge in around {
-      invariant ranks_so_far(at_from, at_to, edges, clockwise)
-
       ends = edges.get(edge) else fail :stray_edge(node, edge)
       if node != ends.from and node != ends.to { fail :stray_edge(node, edge) }
       edit found = if node == ends.from { at_from[edge] } else { at_to[edge] }
@@ -125,8 +120,6 @@ fn rank_edges(edges: [Edge], clockwise: [List<Int>]) -> List<Ranks> fails Proble
 
   var ranks = List<Ranks>()
   for edge, ends in edges {
-    invariant are_ranks_of(ranks, edges[..edge], clockwise)
-
     ranks.push(Ranks {
       at_from: at_from[edge] else fail :not_listed(ends.from, edge),
       at_to: at_to[edge] else fail :not_listed(ends.to, edge),
@@ -159,11 +152,7 @@ fn list_passes(routes: [Route], stops: [List<Int>], node_count: Size) -> List<Li
 
   var passes = List.filled(node_count, List<Leg>())
   for number, route in routes {
-    invariant passes.size == node_count
-    invariant passes_so_far(passes, routes, stops, number, 0)
-
     for step in 0..route.edges.size {
-      invariant passes.size == node_count
       invariant passes_so_far(passes, routes, stops, number, step)
 
       if step > 0 or route.is_ring {

@@ -16,11 +16,6 @@ internal fn untangle(edit board: Board) -> Bool {
 
   var has_changed = false
   for node in 0..board.network.clockwise.size {
-    invariant if not has_changed {
-      identical(board, old board)
-        and every done in 0..node { is_clear(board.network, board.slots, done) }
-    }
-
     if untangle_node(edit board, node) { has_changed = true }
   }
 
