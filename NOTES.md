@@ -15,3 +15,7 @@
 ## Other rules
 - A route with no edges is accepted, and appears nowhere in the layout.
 - The same network always gets the same layout.
+- An edge with both ends at one node is refused, since neither a clockwise list nor a route could say which end it meant.
+- A route that comes back to its start has two ends there, unless it's marked as a ring.
+- Two routes that cross at a node without sharing an edge there have an unavoidable crossing. So does a route that crosses itself, and it's then both `first` and `second`.
+- An unavoidable crossing may be put in any node of its stretch.
