@@ -1,7 +1,7 @@
 import ./compare
 import ./network { Network }
 import ./tests/boards { count_crossings, shuffled_board }
-import ./tests/samples { edges_of, random_network, route, trunk }
+import ./tests/samples { edges_of, hard_network, random_network, route, trunk }
 
 test "a route that ends midway moves to the side where it crosses nothing" {
   roads = trunk([route(0, [0, 2, 3, 4]), route(1, [1, 2])])
@@ -60,7 +60,7 @@ test "a redrawn route has as few crossings as in any choice of lanes" (seed: u64
 }
 
 test "improving adds no crossings, and leaves no route that could do better alone" (seed: u64) {
-  roads = random_network(seed, 14, 14)
+  roads = if each(false, true) { hard_network(seed) } else { random_network(seed, 14, 14) }
   var state = Board(roads)
   compare.sort_edges(edit state)
   before = count_crossings(state)

@@ -1,5 +1,5 @@
 import lineorder { order_lines }
-import ./samples { random_network, route, trunk }
+import ./samples { hard_network, random_network, route, trunk }
 
 test "routes keep to the sides that they come from and leave by" {
   south = route(1, [1, 2, 3, 5])
@@ -21,7 +21,7 @@ test "an unused edge has an empty order, and a route with no edges has no slots"
 }
 
 test "each edge's order has exactly the routes that use it, in their slots" (seed: u64) {
-  network = random_network(seed, 12, 12)
+  network = if each(false, true) { hard_network(seed) } else { random_network(seed, 12, 12) }
   layout = order_lines(network)
   numbers = List.filled_by(network.routes.size, number => number)
   expect layout.orders.size == network.edges.size and layout.slots.size == numbers.size

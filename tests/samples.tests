@@ -1,6 +1,6 @@
 // Networks for the other tests.
 
-import lineorder { Edge, Network, Route }
+import lineorder { Edge, Network, Route, order_lines }
 import random
 
 // A trunk that forks at both ends. Every edge points east.
@@ -11,6 +11,20 @@ import random
 pub fn trunk(routes: List<Route>) -> Network {
   edges = edges_of([(0, 2), (1, 2), (2, 3), (3, 4), (4, 5), (4, 6)])
   Network(edges, [[0], [1], [0, 2, 1], [2, 3], [3, 4, 5], [4], [5]], routes)
+}
+
+// Routes 0 and 1 change sides on edge 0. Route 2 comes in between them, and route 3 leaves between
+// them, so wherever they cross, one of those is in the way.
+//
+//   (2) -1-.           .-4- (5)
+//   (3) -2- (0) -0- (1) -5- (6)
+//   (4) -3-'           '-6- (7)
+pub fn squeeze() -> Network {
+  Network(
+    edges_of([(0, 1), (2, 0), (3, 0), (4, 0), (1, 5), (1, 6), (1, 7)]),
+    [[0, 3, 2, 1], [0, 4, 5, 6], [1], [2], [3], [4], [5], [6]],
+    [route(2, [1, 0, 6]), route(4, [3, 0, 4]), route(3, [2, 0]), route(0, [0, 5])],
+  )
 }
 
 pub fn edges_of(pairs: [(Int, Int)]) -> List<Edge> { pairs.map(((from, to)) => Edge { from, to }) }
@@ -50,4 +64,92 @@ fn random_route(edit rng: random.Rng, edges: [Edge], clockwise: [List<Int>]) -> 
   }
 
   route(start, taken)
+}
+
+// Few drawn networks end up with an avoidable crossing, so this draws until one does. It may be a
+// corridor or a crowded network with rings.
+pub fn hard_network(seed: u64) -> Network {
+  if seed % 2 == 0 {
+    hard_corridor(seed, 6)
+  } else {
+    first_hard(seed, next => random_network(next, 5, 16))
+  }
+}
+
+pub fn hard_corridor(seed: u64, width: Int) -> Network {
+  first_hard(seed, next => corridor(next, 8, width))
+}
+
+fn first_hard(seed: u64, draw: fn(u64) -> Network) -> Network {
+  var rng = random.new(seed)
+  for _ in 0..10_000 {
+    network = draw(rng.next())
+    if order_lines(network).crossings.any(here => here.any(each => not each.is_unavoidable)) {
+      return network
+    }
+  }
+
+  panic("about one of these networks in a hundred has an avoidable crossing")
+}
+
+// A trunk whose lines keep changing, with at most `width` abreast. Each one starts and stops on the
+// trunk or on a spur of its own. Many pairs part at one end of their stretch and not at the other,
+// and such pairs can want sides that no order gives them.
+pub fn corridor(seed: u64, length: Int, width: Int) -> Network {
+  var rng = random.new(seed), trunk = Trunk.new(edit rng, length)
+  var running = List<Route>(), routes = List<Route>()
+  for node in 0..=length {
+    leaving = if node == length { running.size } else { min(rng.between(0, 2), running.size) }
+    for _ in 0..leaving {
+      var line = running.remove(rng.below(running.size))
+      if rng.chance(0.6) { line.edges.push(trunk.add_spur(edit rng, node)) }
+      routes.push(if rng.chance(0.5) { line } else { trunk.reversed(line) })
+    }
+
+    if node == length { break }
+    while running.size < width {
+      if rng.chance(0.6) {
+        spur = trunk.add_spur(edit rng, node)
+        running.push(route(trunk.edges[spur].to, [spur]))
+      } else {
+        running.push(route(node, []))
+      }
+    }
+
+    for edit line in running { line.edges.push(node) }
+  }
+
+  rng.shuffle(edit routes)
+  Network(trunk.edges, trunk.clockwise, routes)
+}
+
+// Edge i joins nodes i and i + 1, and may point either way. The spurs come after those.
+type Trunk { edges: List<Edge>, clockwise: List<List<Int>> }
+
+fn Trunk.new(edit rng: random.Rng, length: Int) -> Trunk {
+  var edges = List<Edge>(), clockwise = List.filled(length + 1, List<Int>())
+  for at in 0..length {
+    edges.push(
+      if rng.chance(0.5) { Edge { from: at, to: at + 1 } } else { Edge { from: at + 1, to: at } }
+    )
+    clockwise[at].push(at)
+    clockwise[at + 1].push(at)
+  }
+
+  Trunk { edges, clockwise }
+}
+
+// Returns a new edge, which leads from this node to a new one.
+fn Trunk.add_spur(edit self, edit rng: random.Rng, node: Int) -> Int {
+  spur = @edges.size
+  @edges.push(Edge { from: node, to: @clockwise.size })
+  @clockwise.push([spur])
+  @clockwise[node].insert(rng.between(0, @clockwise[node].size), spur)
+  spur
+}
+
+fn Trunk.reversed(self, line: Route) -> Route {
+  var node = line.start
+  for edge in line.edges { node = @edges[edge].from + @edges[edge].to - node }
+  route(node, line.edges.reversed())
 }

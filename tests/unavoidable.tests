@@ -1,6 +1,6 @@
 import lineorder { Network, Route, order_lines }
 import ./model
-import ./samples { edges_of, random_network, ring, route, trunk }
+import ./samples { edges_of, hard_network, random_network, ring, route, squeeze, trunk }
 
 // Whether each of a network's crossings is called unavoidable.
 fn verdicts(network: Network) -> List<Bool> {
@@ -20,10 +20,14 @@ test "a route that goes all the way round a ring has to cross it to leave from t
   expect verdicts(Network(edges, [[4, 3, 0, 2], [0, 1], [1, 2], [3], [4]], routes)) == []
 }
 
+test "a crossing that no one pair of routes forces isn't called unavoidable" {
+  expect verdicts(squeeze()).sorted() == [false, true]
+}
+
 test "a crossing is unavoidable exactly if every choice of orders has one on its stretch" (
   seed: u64,
 ) {
-  network = random_network(seed, 8, 7)
+  network = if each(false, true) { hard_network(seed) } else { random_network(seed, 8, 7) }
   layout = order_lines(network)
   for stretch in model.stretches(network) {
     is_forced = model.always_cross(network, layout.orders, stretch)
