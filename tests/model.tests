@@ -104,3 +104,56 @@ pub fn always_cross(network: Network, orders: [List<Int>], stretch: [Meeting]) -
 
   true
 }
+
+// The fewest crossings in any choice of orders. It tries every order of each edge in turn, and of
+// the choices that differ only on edges that no later meeting shares, it keeps the best.
+pub fn fewest_crossings(network: Network) -> Int {
+  all = meetings(network)
+  numbers = List.filled_by(network.routes.size, number => number)
+  plain = List.filled_by(
+    network.edges.size,
+    edge => numbers.filter(number => network.routes[number].edges.has(edge)),
+  )
+
+  var fewest = Map.of_pairs([(plain, 0)])
+  for edge in 0..network.edges.size {
+    due = all.filter(meeting => last_shared_edge(meeting) == edge)
+    needed = all
+      .filter(meeting => last_shared_edge(meeting) > edge)
+      .flat_map(meeting => shared_edges(meeting))
+    var next = Map<List<List<Int>>, Int>()
+    for chosen, so_far in fewest {
+      var orders = copy chosen
+      var kept =
+        List.filled_by(plain.size, at => if needed.has(at) { chosen[at] } else { plain[at] })
+      for order in permutations(plain[edge]) {
+        orders[edge] = order
+        if needed.has(edge) { kept[edge] = order }
+        count = so_far + due.count(meeting => crosses(network, orders, meeting))
+        edit best = next.get_or_insert(kept, count)
+        best = min(best, count)
+      }
+    }
+
+    fewest = next
+  }
+
+  fewest[plain]
+}
+
+// A meeting that shares no edge is the same in any orders, and is counted with the first edge.
+fn last_shared_edge(meeting: Meeting) -> Int { shared_edges(meeting).max() else 0 }
+
+fn permutations(items: [Int]) -> List<List<Int>> {
+  if items.is_empty() { return [[]] }
+  var found = List<List<Int>>()
+  for rest in permutations(items[1..]) {
+    for at in 0..=rest.size {
+      var order = copy rest
+      order.insert(at, items[0])
+      found.push(order)
+    }
+  }
+
+  found
+}

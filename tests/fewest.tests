@@ -1,0 +1,39 @@
+// Compares finished layouts with the best that there are.
+
+import lineorder { Network, order_lines }
+import ./model
+import ./samples { corridor, hard_corridor, random_network, squeeze }
+
+// How many crossings a network's layout has, and how many of them are called unavoidable.
+fn counts(network: Network) -> (Int, Int) {
+  crossings = order_lines(network).crossings.flat_map(here => here)
+  (crossings.size, crossings.count(each => each.is_unavoidable))
+}
+
+test "the fewest crossings can be more than the unavoidable ones" {
+  expect model.fewest_crossings(squeeze()) == 2
+  expect counts(squeeze()) == (2, 1)
+}
+
+// So if every crossing is unavoidable, no layout has fewer.
+test "no layout has fewer crossings than are called unavoidable" (seed: u64) {
+  network = if each(false, true) { hard_corridor(seed, 4) } else { random_network(seed, 6, 4) }
+  (found, unavoidable) = counts(network)
+  expect unavoidable <= model.fewest_crossings(network) <= found
+}
+
+// The search is local, so it may miss the best. The limit is what it does today, so that a change
+// which makes layouts worse is noticed.
+test "few layouts have more crossings than they need, and none has two more" {
+  var missed = 0
+  for seed in 0..2_000 {
+    network = corridor(u64(seed), 12, 4)
+    (found, unavoidable) = counts(network)
+    if found == unavoidable { continue }
+    extra = found - model.fewest_crossings(network)
+    expect extra <= 1
+    missed += extra
+  }
+
+  expect missed <= 15
+}
