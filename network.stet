@@ -1,5 +1,7 @@
 // The drawn network and its routes, checked once so that the rest of the package can rely on them.
 
+import ./sense { has_problem, joins_two_nodes, makes_sense }
+
 // An edge between two nodes. Routes may travel it either way, and its direction only says which
 // side is left.
 pub data Edge { from: Int, to: Int }
@@ -73,6 +75,8 @@ pub fn Network.new(
   take clockwise: List<List<Int>>,
   take routes: List<Route>,
 ) -> Network fails Problem {
+  claim succeeds == makes_sense(edges, clockwise, routes)
+  claim if fails Problem(problem) { has_problem(edges, clockwise, routes, problem) }
   claim if succeeds {
     result.edges == old edges and result.clockwise == old clockwise and result.routes == old routes
   }
@@ -91,6 +95,13 @@ pub fn Network.new(
 
 fn check_edges(edges: [Edge], node_count: Int) fails Problem {
   claim succeeds == every edge in edges { joins_two_nodes(edge, node_count) }
+  claim if fails Problem(problem) {
+    match problem {
+      :unknown_node(edge, node) => sense.ends_at(edges, edge, node) and not 0 <= node < node_count
+      :loop_edge(edge) => edges.get(edge) is some(ends) and ends.from == ends.to
+      else => false
+    }
+  }
 
   for number, edge in edges {
     if not 0 <= edge.from < node_count { fail :unknown_node(number, edge.from) }
@@ -104,12 +115,16 @@ fn check_edges(edges: [Edge], node_count: Int) fails Problem {
 fn rank_edges(edges: [Edge], clockwise: [List<Int>]) -> List<Ranks> fails Problem {
   proved require every edge in edges { joins_two_nodes(edge, clockwise.size) }
   claim if succeeds { are_ranks_of(result, edges, clockwise) }
+  claim succeeds == sense.lists_its_own_edges(edges, clockwise)
+  claim if fails Problem(problem) { has_problem(edges, clockwise, [], problem) }
 
   var at_from = List<Int?>.filled(edges.size, none), at_to = List<Int?>.filled(edges.size, none)
   for node, around in clockwise {
-    invariant ranks_so_far(at_from, at_to, edges, clockwise)
+    invariant ranks_so_far(at_from, at_to, edges, clockwise, node, 0)
 
     for rank, edge in around {
+      invariant ranks_so_far(at_from, at_to, edges, clockwise, node, rank)
+
       ends = edges.get(edge) else fail :stray_edge(node, edge)
       if node != ends.from and node != ends.to { fail :stray_edge(node, edge) }
       edit found = if node == ends.from { at_from[edge] } else { at_to[edge] }
@@ -120,6 +135,8 @@ fn rank_edges(edges: [Edge], clockwise: [List<Int>]) -> List<Ranks> fails Proble
 
   var ranks = List<Ranks>()
   for edge, ends in edges {
+    prove if sense.lists(clockwise, ends.from, edge) { at_from[edge] is not none }
+    prove if sense.lists(clockwise, ends.to, edge) { at_to[edge] is not none }
     ranks.push(Ranks {
       at_from: at_from[edge] else fail :not_listed(ends.from, edge),
       at_to: at_to[edge] else fail :not_listed(ends.to, edge),
@@ -132,9 +149,23 @@ fn rank_edges(edges: [Edge], clockwise: [List<Int>]) -> List<Ranks> fails Proble
 // Returns the nodes that a route visits.
 fn trace_route(edges: [Edge], route: Route, number: Int) -> List<Int> fails Problem {
   claim if succeeds { are_stops_of(result, route, edges) }
+  claim succeeds == sense.is_trail(edges, route)
+  claim if fails Problem(problem) {
+    match problem {
+      :unknown_edge(at, edge) => at == number and route.edges.has(edge) and edges.get(edge) is none
+      :used_twice(at, edge) => at == number and sense.has_twice(route.edges, edge)
+      :broken_route(at, step) => at == number and sense.breaks_at(edges, route, step)
+      :open_ring(at) => at == number and sense.is_open_ring(edges, route)
+      else => false
+    }
+  }
 
   var stops: List<Int> = [route.start], used = Set<Int>()
   for step, edge in route.edges {
+    invariant stops.size == step + 1 and sense.stop(edges, route, step) == stops[step]
+    invariant every other: Int { used.has(other) == route.edges[..step].has(other) }
+
+    proof sense.stays_broken(edges, route, step + 1, route.edges.size)
     ends = edges.get(edge) else fail :unknown_edge(number, edge)
     if used.has(edge) { fail :used_twice(number, edge) }
     used.add(edge)
@@ -235,10 +266,6 @@ internal fn Network.branches_left(self, behind: Tip, a: Tip, b: Tip) -> Bool {
 
 // What a checked network is known to be like. These definitions are only for claims.
 
-spec fn joins_two_nodes(edge: Edge, node_count: Int) -> Bool {
-  0 <= edge.from < node_count and 0 <= edge.to < node_count and edge.from != edge.to
-}
-
 spec fn is_listed(clockwise: [List<Int>], node: Int, rank: Int, edge: Int) -> Bool {
   0 <= node < clockwise.size and 0 <= rank < clockwise[node].size and clockwise[node][rank] == edge
 }
@@ -301,16 +328,37 @@ spec fn is_ascending(legs: [Leg]) -> Bool {
   }
 }
 
+// Whether these are the ranks of the listings that come before `clockwise[node][rank]`.
 spec fn ranks_so_far(
   at_from: [Int?],
   at_to: [Int?],
   edges: [Edge],
   clockwise: [List<Int>],
+  node: Int,
+  rank: Int,
 ) -> Bool {
-  at_from.size == edges.size and at_to.size == edges.size and every edge, ends in edges {
-    (if at_from[edge] is some(rank) { is_listed(clockwise, ends.from, rank, edge) })
-      and (if at_to[edge] is some(rank) { is_listed(clockwise, ends.to, rank, edge) })
-  }
+  at_from.size == edges.size
+    and at_to.size == edges.size
+    and (every edge, ends in edges {
+      (if at_from[edge] is some(at) {
+        is_listed(clockwise, ends.from, at, edge) and is_done(ends.from, at, node, rank)
+      })
+        and (if at_to[edge] is some(at) {
+          is_listed(clockwise, ends.to, at, edge) and is_done(ends.to, at, node, rank)
+        })
+    })
+    and every earlier, around in clockwise {
+      every at, edge in around {
+        if is_done(earlier, at, node, rank) {
+          sense.ends_at(edges, edge, earlier)
+            and (if edges[edge].from == earlier { at_from[edge] } else { at_to[edge] }) == at
+        }
+      }
+    }
+}
+
+spec fn is_done(node: Int, rank: Int, next_node: Int, next_rank: Int) -> Bool {
+  node < next_node or (node == next_node and rank < next_rank)
 }
 
 spec fn passes_so_far(
