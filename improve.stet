@@ -61,7 +61,7 @@ fn redraw(edit board: Board, route: Int, tie: Tie) -> Bool {
   if tie == :keep_right { tips = tips.reversed().map(tip => tip.opposite()) }
   is_ring = board.network.routes[route].is_ring
   if is_ring { tips.push(tips[0]) }
-  var junctions = List<Junction>(), present_cost = 0
+  var junctions = List<Junction>(), present_cost: i128 = 0
   for step in 1..tips.size {
     junction = survey(board, tips[step - 1], tips[step])
     present_cost += junction.cost(board.lane(tips[step - 1]), board.lane(tips[step]))

@@ -1,6 +1,8 @@
 // Counts what it costs one route to go through a node, from any lane into any lane, while the other
 // lines stay put. A route in lane i has i of the other lines to its left.
 
+must not panic
+
 // For each other line on the edge before the node, from left to right, where it goes, and for each
 // on the edge after it, where it came from.
 internal data Junction { incoming: List<Link>, outgoing: List<Link> }
@@ -18,77 +20,114 @@ table cost_to_pass(link: Link, far_lane: Int) -> Int {
   :alongside(at) | _ => if at < far_lane { -1 } else { 1 }
 }
 
-// A way through the node, and how many more crossings it has than the way from lane 0 to lane 0.
-type Probe { from: Int = 0, to: Int = 0, cost: Int = 0 }
+// A way through the node, and how many more crossings it has than the way from lane 0 to lane 0. It
+// only moves right, and each line that it passes adds or removes one crossing at most.
+type Probe { from: Size = 0, to: Size = 0, cost: Int = 0 }
+  claim @cost.abs() <= @from + @to
 
-// Takes time in proportion to the distance moved.
-fn Probe.move(edit self, junction: Junction, from: Int, to: Int) {
-  for line in @from..from { @cost += cost_to_pass(junction.incoming[line], @to) }
-  for line in from..@from { @cost -= cost_to_pass(junction.incoming[line], @to) }
-  for line in @to..to { @cost += cost_to_pass(junction.outgoing[line], from) }
-  for line in to..@to { @cost -= cost_to_pass(junction.outgoing[line], from) }
+fn Probe.move_from(edit self, junction: Junction, from: Size) {
+  proved require @from <= from <= junction.incoming.size, @to <= junction.outgoing.size
+  claim @from == from and @to == old @to
+
+  for line in @from..from {
+    invariant @cost.abs() <= line + @to
+
+    @cost += cost_to_pass(junction.incoming[line], @to)
+  }
+
   @from = from
+}
+
+fn Probe.move_to(edit self, junction: Junction, to: Size) {
+  proved require @to <= to <= junction.outgoing.size, @from <= junction.incoming.size
+  claim @to == to and @from == old @from
+
+  for line in @to..to {
+    invariant @cost.abs() <= @from + line
+
+    @cost += cost_to_pass(junction.outgoing[line], @from)
+  }
+
   @to = to
 }
 
 // How many more crossings there are this way than from lane 0 to lane 0.
 internal fn Junction.cost(self, from: Int, to: Int) -> Int {
+  require 0 <= from <= @incoming.size, 0 <= to <= @outgoing.size
+
   var probe = Probe {}
-  probe.move(self, from, to)
+  probe.move_from(self, from)
+  probe.move_to(self, to)
   probe.cost
 }
 
-// The cheapest way into a lane: the lane that it comes from, and its cost so far.
-internal data Way { from: Int, cost: Int }
+// The cheapest way into a lane: the lane that it comes from, and its cost so far. That's a sum over
+// a route's junctions, and nothing but memory limits their number or their width, so it has room
+// for the product of two sizes.
+internal data Way { from: Size, cost: i128 }
 
 // Given the ways into the lanes before the node, returns the cheapest into each lane after it. Of
 // equally cheap ones, it takes the leftmost.
+//
+// A lane further right is never best reached from one further left. So each pass fills in the lanes
+// midway between those that are done, and only searches between their answers. That takes one probe
+// across the node, and n lanes take log n passes.
 internal fn Junction.cheapest_ways(self, before: [Way]) -> List<Way> {
-  var after = List.filled(@outgoing.size + 1, Way { from: 0, cost: 0 }), probe = Probe {}
-  @fill(
-    before,
-    edit after,
-    edit probe,
-    Span { low: 0, high: @outgoing.size },
-    Span { low: 0, high: @incoming.size },
-  )
+  proved require before.size == @incoming.size + 1, have_room(before)
+  claim result.size == @outgoing.size + 1
+  claim every way in result { follows(way, before) }
+  claim terminates
+
+  var after = List.filled(@outgoing.size + 1, Way { from: 0, cost: before[0].cost }), gap = 1
+  while 2 * gap <= after.size { gap *= 2 }
+  while gap > 0 {
+    invariant every way in after { follows(way, before) }
+
+    var probe = Probe {}
+    for lane in gap - 1..after.size by 2 * gap {
+      invariant probe.to <= lane and probe.from <= @incoming.size
+      invariant every way in after { follows(way, before) }
+
+      last = if after.get(lane + gap) is some(right) { right.from } else { @incoming.size }
+      probe.move_to(self, lane)
+      after[lane] = probe.cheapest_up_to(self, before, last)
+    }
+
+    gap /= 2
+  }
+
   after
 }
 
-// The lanes from `low` to `high`, both included.
-data Span { low: Int, high: Int }
+// Tries each lane that the route could come from, from the probe's own up to `last`.
+fn Probe.cheapest_up_to(edit self, junction: Junction, before: [Way], last: Size) -> Way {
+  proved require before.size == junction.incoming.size + 1, have_room(before)
+  proved require @from < before.size, last < before.size, @to <= junction.outgoing.size
+  claim follows(result, before)
+  claim @from < before.size and @to == old @to
 
-// Finds the ways into the lanes `to`, which are known to come from the lanes `from`. A lane further
-// right is never best reached from one further left, so the middle lane's answer splits the search
-// in two, and n lanes take n log n steps.
-fn Junction.fill(self, before: [Way], edit after: [Way], edit probe: Probe, to: Span, from: Span) {
-  claim terminates
-  decreases to.high - to.low + 1
+  var best = Way { from: @from, cost: before[@from].cost + @cost }
+  for line in @from..last {
+    invariant follows(best, before) and @from == line and @cost.abs() <= line + @to
 
-  if to.low > to.high { return }
-  middle = to.low + (to.high - to.low) / 2
-  probe.move(self, from.low, middle)
-  var best = Way { from: from.low, cost: before[from.low].cost + probe.cost }
-  for line in from.low..from.high {
-    probe.cost += cost_to_pass(@incoming[line], middle)
-    cost = before[line + 1].cost + probe.cost
-    if cost < best.cost { best = Way { from: line + 1, cost } }
+    @cost += cost_to_pass(junction.incoming[line], @to)
+    @from = line + 1
+    cost = before[@from].cost + @cost
+    if cost < best.cost { best = Way { from: @from, cost } }
   }
 
-  probe.from = from.high
-  after[middle] = best
-  @fill(
-    before,
-    edit after,
-    edit probe,
-    Span { ..to, high: middle - 1 },
-    Span { ..from, high: best.from },
-  )
-  @fill(
-    before,
-    edit after,
-    edit probe,
-    Span { ..to, low: middle + 1 },
-    Span { ..from, low: best.from },
-  )
+  best
+}
+
+// The most that one junction can change a cost by, since a list has at most 2^48 items.
+internal const most_per_junction = 1 << 49
+
+// Whether a way comes from one of these, by one more junction.
+internal spec fn follows(way: Way, before: [Way]) -> Bool {
+  way.from < before.size
+    and -most_per_junction <= way.cost - before[way.from].cost <= most_per_junction
+}
+
+spec fn have_room(ways: [Way]) -> Bool {
+  every way in ways { -(1 << 126) <= way.cost <= 1 << 126 }
 }
