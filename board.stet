@@ -41,17 +41,34 @@ internal fn Board.new(network: Network) -> Board {
   Board { network, orders, slots }
 }
 
-internal fn Board.slot(self, leg: Leg) -> Int { @slots[leg.route][leg.step] }
+internal fn Board.slot(self, leg: Leg) -> Int {
+  proved require is_leg(@network.routes, leg)
+
+  @slots[leg.route][leg.step]
+}
+
+// How many lines are on a leg's edge, including its own.
+internal fn Board.width(self, leg: Leg) -> Size {
+  proved require is_leg(@network.routes, leg)
+
+  @orders[@network.edge_of(leg)].size
+}
 
 // How many lines are to the left of a tip's own, looking the way that it heads.
 internal fn Board.lane(self, tip: Tip) -> Int {
+  proved require is_leg(@network.routes, tip.leg)
+  claim 0 <= result < @width(tip.leg)
+
   slot = @slot(tip.leg)
-  width = @orders[@network.edge_of(tip.leg)].size
-  if @network.is_forward(tip) { slot } else { width - 1 - slot }
+  if @network.is_forward(tip) { slot } else { @width(tip.leg) - 1 - slot }
 }
 
 // Returns the other lines that set out beside a tip, from left to right.
 internal fn Board.neighbors(self, tip: Tip) -> List<Tip> {
+  proved require is_leg(@network.routes, tip.leg)
+  claim result.size == @width(tip.leg) - 1
+  claim every other in result { is_leg(@network.routes, other.leg) }
+
   node = @network.node_of(tip)
   var tips = @orders[@network.edge_of(tip.leg)].map(leg => @network.tip_at(leg, node))
   _ = tips.remove(@slot(tip.leg))
@@ -61,6 +78,10 @@ internal fn Board.neighbors(self, tip: Tip) -> List<Tip> {
 
 // Exchanges the lines in two of an edge's slots.
 internal fn Board.swap(edit self, edge: Int, first: Int, second: Int) {
+  proved require 0 <= edge < @orders.size
+  proved require 0 <= first < @orders[edge].size, 0 <= second < @orders[edge].size
+  claim has_same_edges(self, old self)
+
   (a, b) = (@orders[edge][first], @orders[edge][second])
   @orders[edge].swap(first, second)
   @slots[a.route][a.step] = second
@@ -69,12 +90,29 @@ internal fn Board.swap(edit self, edge: Int, first: Int, second: Int) {
 
 // Moves a line to another lane, and leaves the others in their order.
 internal fn Board.move(edit self, tip: Tip, lane: Int) {
+  proved require is_leg(@network.routes, tip.leg), 0 <= lane < @width(tip.leg)
+  claim has_same_edges(self, old self)
+
   edge = @network.edge_of(tip.leg)
-  target = if @network.is_forward(tip) { lane } else { @orders[edge].size - 1 - lane }
-  while @slot(tip.leg) != target {
-    slot = @slot(tip.leg)
-    @swap(edge, slot, slot + (target - slot).sign())
+  slot = @slot(tip.leg)
+  target = if @network.is_forward(tip) { lane } else { @width(tip.leg) - 1 - lane }
+  for at in slot..target {
+    invariant has_same_edges(self, old self)
+
+    @swap(edge, at, at + 1)
   }
+
+  for at in reverse target..slot {
+    invariant has_same_edges(self, old self)
+
+    @swap(edge, at + 1, at)
+  }
+}
+
+// Whether two boards are of the same network, and so have as many lines on each edge.
+internal spec fn has_same_edges(board: Board, other: Board) -> Bool {
+  identical(board.network, other.network)
+    and every edge, order in board.orders { order.size == other.orders[edge].size }
 }
 
 spec fn legs_are_in_their_slots(orders: [List<Leg>], slots: [List<Int>], routes: [Route]) -> Bool {

@@ -1,7 +1,5 @@
 // Finds the cheapest lanes for a route that goes through one junction after another.
 
-must not panic
-
 import ./junction { Junction, Way, most_per_junction }
 
 // A lane before each junction and one after the last, and the sum of the junctions' costs.
@@ -12,7 +10,7 @@ const out_of_reach: i128 = 1 << 100
 
 // The route may start and end in any lanes.
 internal fn cheapest(junctions: [Junction]) -> Course {
-  require are_in_a_row(junctions)
+  proved require are_in_a_row(junctions)
   claim fits(result, junctions)
 
   ways = search(junctions, none)
@@ -21,7 +19,7 @@ internal fn cheapest(junctions: [Junction]) -> Course {
 
 // The route has to end in the lane that it started in.
 internal fn cheapest_circuit(junctions: [Junction]) -> Course {
-  require are_in_a_row(junctions)
+  proved require are_in_a_row(junctions)
   claim fits(result, junctions)
 
   // A circuit costs at least as much as the cheapest way into its lane from anywhere, so most lanes
@@ -79,7 +77,7 @@ fn trace_back(junctions: [Junction], ways: [List<Way>], last_lane: Int) -> Cours
 }
 
 // Whether there's a junction, and each one leads onto the edge that the next one is reached by.
-internal fn are_in_a_row(junctions: [Junction]) -> Bool {
+internal spec fn are_in_a_row(junctions: [Junction]) -> Bool {
   junctions.size > 0 and every step in 1..junctions.size {
     junctions[step - 1].outgoing.size == junctions[step].incoming.size
   }

@@ -5,8 +5,8 @@
 // ends alternate. A route that ends at the node stops at the rim.
 
 import ./board { Board }
-import ./network { Leg, Network, Tip, comes_before, is_leg }
-import ./rules { always_cross, are_slots_for, cross_at, is_crossing }
+import ./network { Leg, Network, Tip, comes_before, passes_through }
+import ./rules { always_cross, are_slots_for, cross_at, is_crossing, meet }
 import ./stretches
 
 // Two routes cross in a node, and leave it by these legs. `first` has the lower route number, or
@@ -25,6 +25,8 @@ type Place = (Int, Int)
 data Chord { from: Place, to: Place }
 
 fn chord(board: Board, tip: Tip) -> Chord {
+  proved require passes_through(board.network, tip)
+
   other = board.network.across(tip)
 
   Chord {
@@ -38,10 +40,18 @@ fn Chord.spans(self, place: Place) -> Bool { (@from < place) != (@to < place) }
 fn Chord.crosses(self, other: Chord) -> Bool { @spans(other.from) != @spans(other.to) }
 
 // Whether two routes cross in the node that they pass through at these tips.
-internal fn cross(board: Board, a: Tip, b: Tip) -> Bool { chord(board, a).crosses(chord(board, b)) }
+internal fn cross(board: Board, a: Tip, b: Tip) -> Bool {
+  proved require meet(board.network, a, b)
+  claim result == cross_at(board.network, board.slots, a, b) by {
+    chords_cross_as_defined(board, a, b)
+  }
+
+  chord(board, a).crosses(chord(board, b))
+}
 
 // Returns the legs by which each pair of routes that cross in a node leave it.
 internal fn crossing_legs(board: Board, node: Int) -> List<(Leg, Leg)> {
+  proved require 0 <= node < board.network.clockwise.size
   claim every pair in result {
     is_crossing(board.network, board.slots, node, pair.0, pair.1)
   }
@@ -80,6 +90,7 @@ internal fn crossing_legs(board: Board, node: Int) -> List<(Leg, Leg)> {
 }
 
 fn at_node(board: Board, node: Int) -> List<Crossing> {
+  proved require 0 <= node < board.network.clockwise.size
   claim is_recount(board.network, board.slots, node, result)
   claim are_verdicts_sound(board.network, result)
 
@@ -156,10 +167,7 @@ spec fn found_so_far(board: Board, node: Int, found: [(Leg, Leg)], i: Int, j: In
 }
 
 proof fn chords_cross_as_defined(board: Board, a: Tip, b: Tip) {
-  require is_leg(board.network.routes, a.leg), is_leg(board.network.routes, b.leg)
-  require board.network.node_of(a) == board.network.node_of(b)
-  require board.network.joined(a) is not none, board.network.joined(b) is not none
-  require a != b, board.network.joined(a) != b
+  require meet(board.network, a, b)
 
   claim chord(board, a).crosses(chord(board, b)) == cross_at(board.network, board.slots, a, b)
 }

@@ -1,10 +1,10 @@
 // Improves the choices left open by routes that end midway.
 
-import ./board { Board }
+import ./board { Board, has_same_edges }
 import ./course
 import ./crossings
 import ./junction { Junction, Link }
-import ./network { Leg, Tip }
+import ./network { Leg, Network, Tip, is_leg }
 import ./rules { never_cross_twice }
 import ./untangle { untangle }
 
@@ -40,9 +40,17 @@ fn sweep(edit board: Board, tie: Tie) -> Bool {
 
 // Returns the routes that have a crossing that they might do without.
 fn routes_to_redraw(board: Board) -> List<Int> {
+  claim every route in result { has_a_junction(board.network, route) }
+
   var routes = Set<Int>()
   for here in crossings.by_node(board) {
+    invariant every route in routes { has_a_junction(board.network, route) }
+
     for crossing in here {
+      invariant every route in routes { has_a_junction(board.network, route) }
+
+      prove has_a_junction(board.network, crossing.first.route)
+      prove has_a_junction(board.network, crossing.second.route)
       if not crossing.is_unavoidable {
         routes.extend([crossing.first.route, crossing.second.route])
       }
@@ -55,6 +63,9 @@ fn routes_to_redraw(board: Board) -> List<Int> {
 // Lifts a route out and lays it back in the lanes where it crosses the fewest other lines. Returns
 // whether that's fewer than before.
 fn redraw(edit board: Board, route: Int, tie: Tie) -> Bool {
+  proved require has_a_junction(board.network, route)
+  claim identical(board.network, old board.network)
+
   var tips = List.filled_by(board.network.length(route), step => Leg { route, step }.start())
 
   // The search keeps left, so to keep right, the route is followed backward.
@@ -62,7 +73,14 @@ fn redraw(edit board: Board, route: Int, tie: Tie) -> Bool {
   is_ring = board.network.routes[route].is_ring
   if is_ring { tips.push(tips[0]) }
   var junctions = List<Junction>(), present_cost: i128 = 0
+  prove tips.size >= 2 and every tip in tips { is_leg(board.network.routes, tip.leg) }
   for step in 1..tips.size {
+    invariant junctions.size == step - 1 and -(step << 63) <= present_cost <= step << 63
+    invariant every at, done in junctions {
+      done.incoming.size == board.width(tips[at].leg) - 1
+        and done.outgoing.size == board.width(tips[at + 1].leg) - 1
+    }
+
     junction = survey(board, tips[step - 1], tips[step])
     present_cost += junction.cost(board.lane(tips[step - 1]), board.lane(tips[step]))
     junctions.push(junction)
@@ -71,7 +89,11 @@ fn redraw(edit board: Board, route: Int, tie: Tie) -> Bool {
   best = if is_ring { course.cheapest_circuit(junctions) } else { course.cheapest(junctions) }
   has_gained = best.cost < present_cost
   if has_gained or tie != :stay {
-    for step, tip in tips { board.move(tip, best.lanes[step]) }
+    for step, tip in tips {
+      invariant has_same_edges(board, old board)
+
+      board.move(tip, best.lanes[step])
+    }
   }
 
   has_gained
@@ -79,6 +101,11 @@ fn redraw(edit board: Board, route: Int, tie: Tie) -> Bool {
 
 // Describes the other lines at the node between two legs of a route.
 fn survey(board: Board, arriving: Tip, leaving: Tip) -> Junction {
+  proved require is_leg(board.network.routes, arriving.leg),
+    is_leg(board.network.routes, leaving.leg)
+  claim result.incoming.size == board.width(arriving.leg) - 1
+  claim result.outgoing.size == board.width(leaving.leg) - 1
+
   Junction {
     incoming: board.neighbors(arriving)
       .map(line => link(board, line.opposite(), arriving, leaving)),
@@ -88,6 +115,8 @@ fn survey(board: Board, arriving: Tip, leaving: Tip) -> Junction {
 
 // Where another line leads from its tip in that node.
 fn link(board: Board, line: Tip, arriving: Tip, leaving: Tip) -> Link {
+  proved require every tip in [line, arriving, leaving] { is_leg(board.network.routes, tip.leg) }
+
   network = board.network
   far = network.joined(line) else return :ends
   edge = network.edge_of(far.leg)
@@ -101,6 +130,12 @@ fn link(board: Board, line: Tip, arriving: Tip, leaving: Tip) -> Link {
 
 // A line's lane once the route beside it has been lifted out.
 fn position(board: Board, line: Tip, lifted: Tip) -> Int {
+  proved require is_leg(board.network.routes, line.leg), is_leg(board.network.routes, lifted.leg)
+
   lane = board.lane(line)
   if lane > board.lane(lifted) { lane - 1 } else { lane }
+}
+
+spec fn has_a_junction(network: Network, route: Int) -> Bool {
+  0 <= route < network.routes.size and network.length(route) >= 2
 }

@@ -1,8 +1,6 @@
 // Counts what it costs one route to go through a node, from any lane into any lane, while the other
 // lines stay put. A route in lane i has i of the other lines to its left.
 
-must not panic
-
 // For each other line on the edge before the node, from left to right, where it goes, and for each
 // on the edge after it, where it came from.
 internal data Junction { incoming: List<Link>, outgoing: List<Link> }

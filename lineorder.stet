@@ -3,6 +3,8 @@
 
 pub module
 
+must not panic
+
 import ./board { Board }
 import ./compare
 import ./crossings

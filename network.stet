@@ -179,6 +179,12 @@ fn trace_route(edges: [Edge], route: Route, number: Int) -> List<Int> fails Prob
 }
 
 fn list_passes(routes: [Route], stops: [List<Int>], node_count: Size) -> List<List<Leg>> {
+  proved require stops.size == routes.size
+  proved require every number, route in routes {
+    stops[number].size == route.edges.size + 1
+      and every node in stops[number] { 0 <= node < node_count }
+  }
+
   claim are_passes_of(result, routes, stops, node_count)
 
   var passes = List.filled(node_count, List<Leg>())
@@ -195,29 +201,43 @@ fn list_passes(routes: [Route], stops: [List<Int>], node_count: Size) -> List<Li
   passes
 }
 
-internal fn Network.length(self, route: Int) -> Size { @routes[route].edges.size }
+internal fn Network.length(self, route: Int) -> Size {
+  proved require 0 <= route < @routes.size
 
-internal fn Network.edge_of(self, leg: Leg) -> Int { @routes[leg.route].edges[leg.step] }
+  @routes[route].edges.size
+}
+
+internal fn Network.edge_of(self, leg: Leg) -> Int {
+  proved require is_leg(@routes, leg)
+  claim 0 <= result < @edges.size
+
+  @routes[leg.route].edges[leg.step]
+}
 
 internal fn Network.node_of(self, tip: Tip) -> Int {
+  proved require is_leg(@routes, tip.leg)
+
   @stops[tip.leg.route][if tip.is_start { tip.leg.step } else { tip.leg.step + 1 }]
 }
 
 // Returns the end of a leg that's at this node, which has to be one of its two.
 internal fn Network.tip_at(self, leg: Leg, node: Int) -> Tip {
+  proved require is_leg(@routes, leg)
+
   Tip { leg, is_start: @stops[leg.route][leg.step] == node }
 }
 
 // Whether a tip heads the way that its edge points.
 internal fn Network.is_forward(self, tip: Tip) -> Bool {
+  proved require is_leg(@routes, tip.leg)
+
   @node_of(tip) == @edges[@edge_of(tip.leg)].from
 }
 
 // Where a tip's edge comes in the clockwise list of its node.
 internal fn Network.rank_of(self, tip: Tip) -> Int {
-  claim if is_leg(@routes, tip.leg) {
-    is_listed(@clockwise, @node_of(tip), result, @edge_of(tip.leg))
-  }
+  proved require is_leg(@routes, tip.leg)
+  claim is_listed(@clockwise, @node_of(tip), result, @edge_of(tip.leg))
 
   ranks = @ranks[@edge_of(tip.leg)]
   if @is_forward(tip) { ranks.at_from } else { ranks.at_to }
@@ -228,11 +248,9 @@ internal fn Network.joined(self, tip: Tip) -> Tip? {
   spec length = @length(tip.leg.route)
   spec next_step = if tip.is_start { tip.leg.step - 1 } else { tip.leg.step + 1 }
 
-  claim if is_leg(@routes, tip.leg) {
-    (result is not none) == (0 <= next_step < length or @routes[tip.leg.route].is_ring)
-  }
-
-  claim if is_leg(@routes, tip.leg) and result is some(other) {
+  proved require is_leg(@routes, tip.leg)
+  claim (result is not none) == (0 <= next_step < length or @routes[tip.leg.route].is_ring)
+  claim if result is some(other) {
     other.leg.route == tip.leg.route
       and other.leg.step == next_step.floor_mod(length)
       and @node_of(other) == @node_of(tip)
@@ -251,15 +269,23 @@ internal fn Network.joined(self, tip: Tip) -> Tip? {
 
 // The same, for a tip whose route is known to pass through its node.
 internal fn Network.across(self, tip: Tip) -> Tip {
-  @joined(tip) else panic("the route passes through this node")
+  proved require passes_through(self, tip)
+
+  @joined(tip) else never
 }
 
 // Follows a tip along its leg and through the next node.
-internal fn Network.onward(self, tip: Tip) -> Tip? { @joined(tip.opposite()) }
+internal fn Network.onward(self, tip: Tip) -> Tip? {
+  proved require is_leg(@routes, tip.leg)
+
+  @joined(tip.opposite())
+}
 
 // Whether `a` is the left branch and `b` the right one, for someone who comes to their node by the
 // edge of `behind`. Going clockwise from the way in, the left branch comes first.
 internal fn Network.branches_left(self, behind: Tip, a: Tip, b: Tip) -> Bool {
+  proved require is_leg(@routes, behind.leg), is_leg(@routes, a.leg), is_leg(@routes, b.leg)
+
   (way_in, first, second) = (@rank_of(behind), @rank_of(a), @rank_of(b))
   way_in < first < second or first < second < way_in or second < way_in < first
 }
@@ -296,6 +322,11 @@ spec fn are_stops_of(stops: [Int], route: Route, edges: [Edge]) -> Bool {
 
 internal spec fn is_leg(routes: [Route], leg: Leg) -> Bool {
   0 <= leg.route < routes.size and 0 <= leg.step < routes[leg.route].edges.size
+}
+
+// Whether a route goes on beyond this tip.
+internal spec fn passes_through(network: Network, tip: Tip) -> Bool {
+  is_leg(network.routes, tip.leg) and network.joined(tip) is not none
 }
 
 // Whether a route passes through this node, and leaves it by this leg.

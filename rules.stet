@@ -1,7 +1,7 @@
 // What it means for two routes to cross, in terms of a network and a slot for each leg. These
 // definitions are only for claims, and the code that finds crossings doesn't use them.
 
-import ./network { Leg, Network, Tip, comes_before, is_leg }
+import ./network { Leg, Network, Tip, comes_before, is_leg, passes_through }
 
 // Whether there's a slot for each leg, and no two legs have the same slot on the same edge.
 internal spec fn are_slots_for(network: Network, slots: [List<Int>]) -> Bool {
@@ -40,6 +40,15 @@ internal spec fn are_clockwise(a: Spot, b: Spot, c: Spot) -> Bool {
   (is_earlier(a, b) and is_earlier(b, c))
     or (is_earlier(b, c) and is_earlier(c, a))
     or (is_earlier(c, a) and is_earlier(a, b))
+}
+
+// Whether these tips belong to two different passes through one node.
+internal spec fn meet(network: Network, a: Tip, b: Tip) -> Bool {
+  passes_through(network, a)
+    and passes_through(network, b)
+    and network.node_of(a) == network.node_of(b)
+    and a != b
+    and network.joined(a) != b
 }
 
 // Whether two routes pass through one node at these tips, and their lines alternate around it.

@@ -3,9 +3,9 @@
 
 part proofs/stretches
 
-import ./network { Leg, Network, Tip, is_leg }
+import ./network { Leg, Network, Tip, is_leg, passes_through }
 import ./rules {
-  always_cross, are_side_by_side, are_slots_for, cross_ahead, cross_at, cross_elsewhere,
+  always_cross, are_side_by_side, are_slots_for, cross_ahead, cross_at, cross_elsewhere, meet,
 }
 
 // Two tips at the same end of the same edge.
@@ -14,7 +14,8 @@ internal data Pair { a: Tip, b: Tip }
 // Whether two routes that pass through a node, and leave by these legs, have to cross there or
 // elsewhere on their stretch.
 internal fn is_forced(network: Network, first: Leg, second: Leg) -> Bool {
-  claim if result and meet(network, first, second) { always_cross(network, first, second) }
+  proved require meet(network, first.start(), second.start())
+  claim if result { always_cross(network, first, second) }
 
   (a, b) = (first.start(), second.start())
   pair = shared_edge(network, a, b) else {
@@ -26,15 +27,15 @@ internal fn is_forced(network: Network, first: Leg, second: Leg) -> Bool {
   // A route that's on the left as they part at one end is on the right, seen from the other.
   ahead = parting(network, pair) else return false
   behind = parting(network, Pair { a: pair.a.opposite(), b: pair.b.opposite() }) else return false
-  proof if ahead == behind and meet(network, first, second) {
-    same_sides_force_a_crossing(network, first, second, pair)
-  }
+  proof if ahead == behind { same_sides_force_a_crossing(network, first, second, pair) }
 
   ahead == behind
 }
 
 // Returns an edge that two routes both take to or from the node that they pass through.
 fn shared_edge(network: Network, a: Tip, b: Tip) -> Pair? {
+  proved require passes_through(network, a), passes_through(network, b)
+
   (other_a, other_b) = (network.across(a), network.across(b))
   if share_an_edge(network, a, b) { return Pair { a, b } }
   if share_an_edge(network, a, other_b) { return Pair { a, b: other_b } }
@@ -44,6 +45,8 @@ fn shared_edge(network: Network, a: Tip, b: Tip) -> Pair? {
 }
 
 internal fn share_an_edge(network: Network, a: Tip, b: Tip) -> Bool {
+  proved require is_leg(network.routes, a.leg), is_leg(network.routes, b.leg)
+
   network.edge_of(a.leg) == network.edge_of(b.leg)
 }
 
@@ -52,17 +55,15 @@ type Side = left | right
 // Returns the side that `a` takes where the pair parts. There's none if either route ends first, or
 // if they're rings that never part.
 fn parting(network: Network, pair: Pair) -> Side? {
-  spec is_pair = are_side_by_side(network, pair.a, pair.b)
   spec side = side_ahead(network, pair.a, pair.b, network.edges.size)
 
-  claim if is_pair { result == side }
+  proved require are_side_by_side(network, pair.a, pair.b)
+  claim result == side
 
   var a = pair.a, b = pair.b
   for passed in 0..network.edges.size {
-    invariant if is_pair {
-      are_side_by_side(network, a, b)
-        and side == side_ahead(network, a, b, network.edges.size - passed)
-    }
+    invariant are_side_by_side(network, a, b)
+    invariant side == side_ahead(network, a, b, network.edges.size - passed)
 
     behind = a.opposite()
     a = try network.onward(a)
@@ -73,12 +74,4 @@ fn parting(network: Network, pair: Pair) -> Side? {
   }
 
   none
-}
-
-// Whether these legs leave the same node, and aren't the same leg.
-spec fn meet(network: Network, first: Leg, second: Leg) -> Bool {
-  is_leg(network.routes, first)
-    and is_leg(network.routes, second)
-    and first != second
-    and network.node_of(first.start()) == network.node_of(second.start())
 }

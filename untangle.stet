@@ -1,15 +1,21 @@
 // Removes double crossings. Where two routes cross twice on one stretch, they trade slots on the
 // edges in between. That undoes both crossings, and gives the other lines no more than they had.
 
+part proofs/untangle
+
 import ./board { Board }
 import ./crossings
-import ./network { Leg }
-import ./rules { cross_ahead, cross_at, cross_elsewhere, is_clear, never_cross_twice }
+import ./network { Leg, Network, Tip }
+import ./rules {
+  are_side_by_side, are_slots_for, cross_ahead, cross_at, cross_elsewhere, is_clear, meet,
+  never_cross_twice,
+}
 import ./stretches { Pair }
 
 // Returns whether it changed anything. A trade can leave another pair crossing twice, so the board
 // is only known to be clear once this returns false.
 internal fn untangle(edit board: Board) -> Bool {
+  claim identical(board.network, old board.network)
   claim if not result {
     identical(board, old board) and never_cross_twice(board.network, board.slots)
   }
@@ -23,6 +29,8 @@ internal fn untangle(edit board: Board) -> Bool {
 }
 
 fn untangle_node(edit board: Board, node: Int) -> Bool {
+  proved require 0 <= node < board.network.clockwise.size
+  claim identical(board.network, old board.network)
   claim if not result {
     identical(board, old board) and is_clear(board.network, board.slots, node)
   }
@@ -44,6 +52,8 @@ fn untangle_node(edit board: Board, node: Int) -> Bool {
 
 // The stretch may lead off along either edge of each route.
 fn untangle_crossing(edit board: Board, first: Leg, second: Leg) -> Bool {
+  proved require meet(board.network, first.start(), second.start())
+  claim identical(board.network, old board.network)
   claim if not result { identical(board, old board) }
   claim if not result and cross_at(board.network, board.slots, first.start(), second.start()) {
     not cross_elsewhere(board.network, board.slots, first, second)
@@ -63,6 +73,8 @@ fn untangle_crossing(edit board: Board, first: Leg, second: Leg) -> Bool {
 
 // If two routes cross further on, trades their slots from here to there.
 fn trade_ahead(edit board: Board, pair: Pair) -> Bool {
+  proved require meet(board.network, pair.a, pair.b)
+  claim identical(board.network, old board.network)
   claim if not result {
     identical(board, old board)
       and not cross_ahead(board.network, board.slots, pair.a, pair.b, board.network.edges.size)
@@ -70,7 +82,10 @@ fn trade_ahead(edit board: Board, pair: Pair) -> Bool {
 
   distance = edges_to_next_crossing(board, pair) else return false
   var a = pair.a, b = pair.b
-  for _ in 0..distance {
+  for traded in 0..distance {
+    invariant identical(board.network, old board.network)
+    invariant run_together(board.network, a, b, distance - traded)
+
     board.swap(board.network.edge_of(a.leg), board.slot(a.leg), board.slot(b.leg))
     a = board.network.across(a.opposite())
     b = board.network.across(b.opposite())
@@ -81,16 +96,17 @@ fn trade_ahead(edit board: Board, pair: Pair) -> Bool {
 
 // Returns none if the routes part, or one of them ends, before they cross.
 fn edges_to_next_crossing(board: Board, pair: Pair) -> Int? {
-  spec will_cross =
-    cross_ahead(board.network, board.slots, pair.a, pair.b, board.network.edges.size)
+  spec limit = board.network.edges.size
+  spec distance = next_crossing(board.network, board.slots, pair.a, pair.b, limit)
 
-  claim if result is none { not will_cross }
+  proved require meet(board.network, pair.a, pair.b)
+  claim result == distance
 
   var a = pair.a, b = pair.b
   for passed in 0..board.network.edges.size {
-    invariant if will_cross {
-      cross_ahead(board.network, board.slots, a, b, board.network.edges.size - passed)
-    }
+    invariant meet(board.network, a, b)
+    invariant distance
+      == plus(next_crossing(board.network, board.slots, a, b, limit - passed), passed)
 
     if not stretches.share_an_edge(board.network, a, b) { return none }
     a = try board.network.onward(a)

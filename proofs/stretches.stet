@@ -44,8 +44,7 @@ proof fn sides_are_kept(network: Network, slots: [List<Int>], a: Tip, b: Tip, li
 }
 
 proof fn same_sides_force_a_crossing(network: Network, first: Leg, second: Leg, pair: Pair) {
-  require meet(network, first, second), are_side_by_side(network, pair.a, pair.b)
-  require network.joined(first.start()) is not none, network.joined(second.start()) is not none
+  require meet(network, first.start(), second.start()), are_side_by_side(network, pair.a, pair.b)
   require pair.a == first.start() or pair.a == network.joined(first.start())
   require pair.b == second.start() or pair.b == network.joined(second.start())
   require side_ahead(network, pair.a, pair.b, network.edges.size) is not none
