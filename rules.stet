@@ -107,7 +107,7 @@ internal spec fn are_side_by_side(network: Network, a: Tip, b: Tip) -> Bool {
 }
 
 // Whether two routes that pass through a node cross further along the stretch that they share
-// there, in either direction. No stretch has more edges than the network does.
+// there, in either direction. `walks.limit_misses_nothing` shows that it looks far enough.
 internal spec fn cross_elsewhere(
   network: Network,
   slots: [List<Int>],

@@ -1,16 +1,12 @@
 // Removes double crossings. Where two routes cross twice on one stretch, they trade slots on the
 // edges in between. That undoes both crossings, and gives the other lines no more than they had.
 
-part proofs/untangle
-
 import ./board { Board }
 import ./crossings
-import ./network { Leg, Network, Tip }
-import ./rules {
-  are_side_by_side, are_slots_for, cross_ahead, cross_at, cross_elsewhere, is_clear, meet,
-  never_cross_twice,
-}
+import ./network { Leg }
+import ./rules { cross_ahead, cross_at, cross_elsewhere, is_clear, meet, never_cross_twice }
 import ./stretches { Pair }
+import ./walks { after, next_crossing, plus }
 
 // Returns whether it changed anything. A trade can leave another pair crossing twice, so the board
 // is only known to be clear once this returns false.
@@ -84,7 +80,7 @@ fn trade_ahead(edit board: Board, pair: Pair) -> Bool {
   var a = pair.a, b = pair.b
   for traded in 0..distance {
     invariant identical(board.network, old board.network)
-    invariant run_together(board.network, a, b, distance - traded)
+    invariant after(board.network, a, b, distance - traded) is not none
 
     board.swap(board.network.edge_of(a.leg), board.slot(a.leg), board.slot(b.leg))
     a = board.network.across(a.opposite())
