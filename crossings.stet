@@ -92,7 +92,7 @@ internal fn crossing_legs(board: Board, node: Int) -> List<(Leg, Leg)> {
 fn at_node(board: Board, node: Int) -> List<Crossing> {
   proved require 0 <= node < board.network.clockwise.size
   claim is_recount(board.network, board.slots, node, result)
-  claim are_verdicts_sound(board.network, result)
+  claim are_verdicts_right(board.network, result)
 
   crossing_legs(board, node).map(((first, second)) => Crossing {
     first,
@@ -104,7 +104,7 @@ fn at_node(board: Board, node: Int) -> List<Crossing> {
 internal fn by_node(board: Board) -> List<List<Crossing>> {
   claim result.size == board.network.clockwise.size
   claim every node, here in result { is_recount(board.network, board.slots, node, here) }
-  claim every here in result { are_verdicts_sound(board.network, here) }
+  claim every here in result { are_verdicts_right(board.network, here) }
 
   List.filled_by(board.network.clockwise.size, node => at_node(board, node))
 }
@@ -131,10 +131,10 @@ internal spec fn is_recount(
     }
 }
 
-// Whether each crossing that's called unavoidable really is.
-internal spec fn are_verdicts_sound(network: Network, listed: [Crossing]) -> Bool {
+// Whether a crossing is called unavoidable exactly if it is.
+internal spec fn are_verdicts_right(network: Network, listed: [Crossing]) -> Bool {
   every each in listed {
-    if each.is_unavoidable { always_cross(network, each.first, each.second) }
+    each.is_unavoidable == always_cross(network, each.first, each.second)
   }
 }
 

@@ -59,7 +59,7 @@ pub fn order_lines(network: Network) -> Layout {
   }
 
   claim rules.never_cross_twice(network, result.slots)
-  claim every here in result.crossings { crossings.are_verdicts_sound(network, here) }
+  claim every here in result.crossings { crossings.are_verdicts_right(network, here) }
 
   var board = Board(network)
   compare.sort_edges(edit board)

@@ -144,12 +144,23 @@ internal spec fn is_clear(network: Network, slots: [List<Int>], node: Int) -> Bo
   }
 }
 
-// Whether two routes cross at this node or elsewhere on their stretch, however the slots are given.
+// Whether two routes cross in the node that they leave by these legs, or elsewhere on their
+// stretch.
+internal spec fn cross_on_stretch(
+  network: Network,
+  slots: [List<Int>],
+  first: Leg,
+  second: Leg,
+) -> Bool {
+  require are_slots_for(network, slots)
+
+  cross_at(network, slots, first.start(), second.start())
+    or cross_elsewhere(network, slots, first, second)
+}
+
+// Whether they do so however the slots are given.
 internal spec fn always_cross(network: Network, first: Leg, second: Leg) -> Bool {
   every slots: List<List<Int>> {
-    if are_slots_for(network, slots) {
-      cross_at(network, slots, first.start(), second.start())
-        or cross_elsewhere(network, slots, first, second)
-    }
+    if are_slots_for(network, slots) { cross_on_stretch(network, slots, first, second) }
   }
 }

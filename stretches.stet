@@ -5,8 +5,10 @@ part proofs/stretches
 
 import ./network { Leg, Network, Tip, is_leg, passes_through }
 import ./rules {
-  always_cross, are_side_by_side, are_slots_for, cross_ahead, cross_at, cross_elsewhere, meet,
+  always_cross, are_side_by_side, are_slots_for, cross_ahead, cross_at, cross_elsewhere,
+  cross_on_stretch, meet,
 }
+import ./walks
 
 // Two tips at the same end of the same edge.
 internal data Pair { a: Tip, b: Tip }
@@ -15,20 +17,21 @@ internal data Pair { a: Tip, b: Tip }
 // elsewhere on their stretch.
 internal fn is_forced(network: Network, first: Leg, second: Leg) -> Bool {
   proved require meet(network, first.start(), second.start())
-  claim if result { always_cross(network, first, second) }
+  claim result == always_cross(network, first, second)
 
   (a, b) = (first.start(), second.start())
   pair = shared_edge(network, a, b) else {
     // The stretch is just this node, and its four edges alternate or they don't.
+    proof four_edges_decide(network, first, second)
     (other_a, other_b) = (network.across(a), network.across(b))
     return network.branches_left(a, b, other_a) != network.branches_left(a, other_b, other_a)
   }
 
   // A route that's on the left as they part at one end is on the right, seen from the other.
+  proof other_sides_leave_a_way(network, first, second, pair)
   ahead = parting(network, pair) else return false
   behind = parting(network, Pair { a: pair.a.opposite(), b: pair.b.opposite() }) else return false
   proof if ahead == behind { same_sides_force_a_crossing(network, first, second, pair) }
-
   ahead == behind
 }
 

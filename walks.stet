@@ -113,6 +113,27 @@ internal proof fn limit_misses_nothing(
   }
 }
 
+internal proof fn one_more_edge_changes_nothing(
+  network: Network,
+  slots: [List<Int>],
+  a: Tip,
+  b: Tip,
+) {
+  require are_slots_for(network, slots)
+
+  spec limit = network.edges.size
+
+  claim cross_ahead(network, slots, a, b, limit + 1) == cross_ahead(network, slots, a, b, limit)
+
+  if next_crossing(network, slots, a, b, limit + 1) is some(distance) {
+    limit_misses_nothing(network, slots, a, b, distance)
+  }
+
+  if next_crossing(network, slots, a, b, limit) is some(distance) {
+    is_seen_within_limit(network, slots, a, b, distance, limit + 1)
+  }
+}
+
 proof fn is_seen_within_limit(
   network: Network,
   slots: [List<Int>],

@@ -1,5 +1,7 @@
 // Why the sides on which two routes part can force them to cross. Routes that don't cross keep
 // their sides from one edge to the next, so each end of a stretch fixes their sides all along it.
+// And why nothing else can: unless the two ends disagree, one route can keep to one side
+// throughout.
 
 part of stretches
 
@@ -43,10 +45,50 @@ proof fn sides_are_kept(network: Network, slots: [List<Int>], a: Tip, b: Tip, li
   }
 }
 
+// Whether this is an edge that two routes both take to or from a node, which they leave by these
+// legs.
+spec fn is_shared(network: Network, first: Leg, second: Leg, pair: Pair) -> Bool {
+  meet(network, first.start(), second.start())
+    and are_side_by_side(network, pair.a, pair.b)
+    and (pair.a == first.start() or pair.a == network.joined(first.start()))
+    and (pair.b == second.start() or pair.b == network.joined(second.start()))
+}
+
+// All of a stretch can be reached by walking each way from one of its edges.
+proof fn stretch_is_two_walks(
+  network: Network,
+  slots: [List<Int>],
+  first: Leg,
+  second: Leg,
+  pair: Pair,
+) {
+  require are_slots_for(network, slots), is_shared(network, first, second, pair)
+
+  spec limit = network.edges.size
+
+  claim cross_on_stretch(network, slots, first, second)
+    == (cross_ahead(network, slots, pair.a, pair.b, limit)
+      or cross_ahead(network, slots, pair.a.opposite(), pair.b.opposite(), limit))
+
+  walks.is_joined_both_ways(network, first.start())
+  walks.is_joined_both_ways(network, second.start())
+  walks.either_tip_will_do(network, slots, first.start(), second.start())
+  (a, b) = (network.across(pair.a), network.across(pair.b))
+  prove cross_at(network, slots, a, b) == cross_at(network, slots, first.start(), second.start())
+  prove not are_side_by_side(network, a, pair.b) and not are_side_by_side(network, pair.a, b)
+  prove cross_elsewhere(network, slots, first, second)
+    == (cross_ahead(network, slots, pair.a, pair.b, limit)
+      or cross_ahead(network, slots, a, b, limit))
+
+  prove are_side_by_side(network, pair.a.opposite(), pair.b.opposite())
+  prove cross_ahead(network, slots, pair.a.opposite(), pair.b.opposite(), limit + 1)
+    == (cross_at(network, slots, a, b) or cross_ahead(network, slots, a, b, limit))
+
+  walks.one_more_edge_changes_nothing(network, slots, pair.a.opposite(), pair.b.opposite())
+}
+
 proof fn same_sides_force_a_crossing(network: Network, first: Leg, second: Leg, pair: Pair) {
-  require meet(network, first.start(), second.start()), are_side_by_side(network, pair.a, pair.b)
-  require pair.a == first.start() or pair.a == network.joined(first.start())
-  require pair.b == second.start() or pair.b == network.joined(second.start())
+  require is_shared(network, first, second, pair)
   require side_ahead(network, pair.a, pair.b, network.edges.size) is not none
   require side_ahead(network, pair.a, pair.b, network.edges.size)
     == side_ahead(network, pair.a.opposite(), pair.b.opposite(), network.edges.size)
@@ -55,27 +97,130 @@ proof fn same_sides_force_a_crossing(network: Network, first: Leg, second: Leg, 
 
   prove pair.a.leg.route != pair.b.leg.route
   prove every slots: List<List<Int>> {
-    if are_slots_for(network, slots) {
-      cross_at(network, slots, first.start(), second.start())
-        or cross_elsewhere(network, slots, first, second)
-    }
+    if are_slots_for(network, slots) { cross_on_stretch(network, slots, first, second) }
   } by {
     sides_are_kept(network, slots, pair.a, pair.b, network.edges.size)
     sides_are_kept(network, slots, pair.a.opposite(), pair.b.opposite(), network.edges.size)
-    if network.joined(pair.a) is some(a) and network.joined(pair.b) is some(b) {
-      one_more_edge_does_no_harm(network, slots, a, b, network.edges.size - 1)
+    stretch_is_two_walks(network, slots, first, second, pair)
+  }
+}
+
+// Slots in which one route stays on one side of all the others, looking the way that a tip of it
+// heads.
+spec fn hugging(network: Network, tip: Tip, side: Side) -> List<List<Int>> {
+  claim result.size == network.routes.size
+  claim every number, row in result {
+    row.size == network.length(number) and every step, slot in row {
+      slot == hugging_slot(network, tip, side, Leg { route: number, step })
+    }
+  }
+
+  range_list(0, network.routes.size).map(route => {
+    range_list(0, network.length(route))
+      .map(step => hugging_slot(network, tip, side, Leg { route, step }))
+  })
+}
+
+spec fn hugging_slot(network: Network, tip: Tip, side: Side, leg: Leg) -> Int {
+  require is_leg(network.routes, leg)
+
+  if leg.route != tip.leg.route { return leg.route }
+  if network.is_forward(Tip { leg, is_start: tip.is_start }) == (side == :left) {
+    -1
+  } else {
+    network.routes.size
+  }
+}
+
+// A route that hugs one side only crosses another where it leaves it by the other side.
+proof fn hugging_is_safe(network: Network, tip: Tip, side: Side, a: Tip, b: Tip, limit: Int) {
+  require a.leg.route == tip.leg.route, b.leg.route != tip.leg.route
+  require are_slots_for(network, hugging(network, tip, side))
+  decreases limit
+
+  spec slots = hugging(network, tip, side)
+
+  claim if cross_ahead(network, slots, a, b, limit) {
+    side_ahead(network, a, b, limit) is some(taken)
+      and (taken == side) != (a.is_start == tip.is_start)
+  }
+
+  if limit > 0
+      and are_side_by_side(network, a, b)
+      and network.onward(a) is some(next_a)
+      and network.onward(b) is some(next_b) {
+    hugging_gives_the_side(network, tip, side, a, b)
+    crossing_changes_sides(network, slots, a, b)
+    if share_an_edge(network, next_a, next_b) {
+      hugging_gives_the_side(network, tip, side, next_a, next_b)
+      hugging_is_safe(network, tip, side, next_a, next_b, limit - 1)
     }
   }
 }
 
-proof fn one_more_edge_does_no_harm(
-  network: Network,
-  slots: [List<Int>],
-  a: Tip,
-  b: Tip,
-  limit: Int,
-) {
-  require are_slots_for(network, slots)
+proof fn hugging_gives_the_side(network: Network, tip: Tip, side: Side, a: Tip, b: Tip) {
+  require a.leg.route == tip.leg.route,
+    b.leg.route != tip.leg.route,
+    are_side_by_side(network, a, b)
+  require are_slots_for(network, hugging(network, tip, side))
 
-  claim if cross_ahead(network, slots, a, b, limit) { cross_ahead(network, slots, a, b, limit + 1) }
+  claim (side_here(network, hugging(network, tip, side), a, b) == side)
+    == (a.is_start == tip.is_start)
+}
+
+// Two routes cross in the next node exactly if they leave it on other sides than they came in on.
+proof fn crossing_changes_sides(network: Network, slots: [List<Int>], a: Tip, b: Tip) {
+  require are_slots_for(network, slots), are_side_by_side(network, a, b), a.leg.route != b.leg.route
+
+  claim if network.onward(a) is some(next_a) and network.onward(b) is some(next_b) {
+    cross_at(network, slots, next_a, next_b)
+      == (side_here(network, slots, a, b)
+        != if share_an_edge(network, next_a, next_b) {
+          side_here(network, slots, next_a, next_b)
+        } else if network.branches_left(a.opposite(), next_a, next_b) {
+          Side.left
+        } else {
+          Side.right
+        })
+  }
+}
+
+proof fn other_sides_leave_a_way(network: Network, first: Leg, second: Leg, pair: Pair) {
+  require is_shared(network, first, second, pair)
+
+  spec ahead = side_ahead(network, pair.a, pair.b, network.edges.size)
+  spec behind = side_ahead(network, pair.a.opposite(), pair.b.opposite(), network.edges.size)
+
+  claim if ahead is none or ahead != behind { not always_cross(network, first, second) }
+
+  prove pair.a.leg.route != pair.b.leg.route
+  side: Side = if ahead == :left or (ahead is none and behind == :right) { :left } else { :right }
+  slots = hugging(network, pair.a, side)
+  prove are_slots_for(network, slots)
+  hugging_is_safe(network, pair.a, side, pair.a, pair.b, network.edges.size)
+  hugging_is_safe(network, pair.a, side, pair.a.opposite(), pair.b.opposite(), network.edges.size)
+  stretch_is_two_walks(network, slots, first, second, pair)
+  prove if ahead is none or ahead != behind { not cross_on_stretch(network, slots, first, second) }
+}
+
+// Where two routes meet without sharing an edge, the slots make no difference.
+proof fn four_edges_decide(network: Network, first: Leg, second: Leg) {
+  spec a = first.start()
+  spec b = second.start()
+
+  require meet(network, a, b), shared_edge(network, a, b) is none
+
+  spec do_alternate = network.branches_left(a, b, network.across(a))
+    != network.branches_left(a, network.across(b), network.across(a))
+
+  claim always_cross(network, first, second) == do_alternate
+
+  prove every slots: List<List<Int>> {
+    if are_slots_for(network, slots) {
+      cross_on_stretch(network, slots, first, second) == do_alternate
+    }
+  }
+
+  prove are_slots_for(network, hugging(network, a, :left))
+  prove cross_on_stretch(network, hugging(network, a, :left), first, second) == do_alternate
 }
