@@ -102,20 +102,26 @@ fn at_node(board: Board, node: Int) -> List<Crossing> {
 }
 
 internal fn by_node(board: Board) -> List<List<Crossing>> {
-  claim result.size == board.network.clockwise.size
-  claim every node, here in result { is_recount(board.network, board.slots, node, here) }
+  claim is_full_recount(board.network, board.slots, result)
   claim every here in result { are_verdicts_right(board.network, here) }
 
   List.filled_by(board.network.clockwise.size, node => at_node(board, node))
 }
 
-// Whether these are all of a node's crossings and nothing else, in order and once each.
-internal spec fn is_recount(
+// Whether these are the crossings of each node in turn.
+internal spec fn is_full_recount(
   network: Network,
   slots: [List<Int>],
-  node: Int,
-  listed: [Crossing],
+  listed: [List<Crossing>],
 ) -> Bool {
+  require are_slots_for(network, slots)
+
+  listed.size == network.clockwise.size
+    and every node, here in listed { is_recount(network, slots, node, here) }
+}
+
+// Whether these are all of a node's crossings and nothing else, in order and once each.
+spec fn is_recount(network: Network, slots: [List<Int>], node: Int, listed: [Crossing]) -> Bool {
   require are_slots_for(network, slots)
 
   (every each in listed { is_crossing(network, slots, node, each.first, each.second) })
@@ -136,6 +142,21 @@ internal spec fn are_verdicts_right(network: Network, listed: [Crossing]) -> Boo
   every each in listed {
     each.is_unavoidable == always_cross(network, each.first, each.second)
   }
+}
+
+// Whether every choice of slots has at least this many crossings.
+internal spec fn is_lower_bound(network: Network, bound: Int) -> Bool {
+  every slots: List<List<Int>> {
+    every recount: List<List<Crossing>> {
+      if are_slots_for(network, slots) and is_full_recount(network, slots, recount) {
+        recount.sum(here => here.size) >= bound
+      }
+    }
+  }
+}
+
+internal spec fn count_unavoidable(listed: [List<Crossing>]) -> Int {
+  listed.sum(here => here.count(each => each.is_unavoidable))
 }
 
 spec fn is_listed_before(a: (Leg, Leg), b: (Leg, Leg)) -> Bool {

@@ -8,6 +8,7 @@ must not panic
 import ./board { Board }
 import ./compare
 import ./crossings
+import ./proofs/fewest
 import ./improve { improve }
 import ./network as networks
 import ./rules
@@ -53,20 +54,22 @@ pub fn order_lines(network: Network) -> Layout {
 
   // The crossings are those that a recount from the slots finds.
   claim rules.are_slots_for(network, result.slots)
-  claim result.crossings.size == network.clockwise.size
-  claim every node, here in result.crossings {
-    crossings.is_recount(network, result.slots, node, here)
-  }
+  claim crossings.is_full_recount(network, result.slots, result.crossings)
 
   claim rules.never_cross_twice(network, result.slots)
   claim every here in result.crossings { crossings.are_verdicts_right(network, here) }
 
+  // No choice of orders has fewer crossings than are called unavoidable.
+  claim crossings.is_lower_bound(network, crossings.count_unavoidable(result.crossings))
+
   var board = Board(network)
   compare.sort_edges(edit board)
   improve(edit board)
+  found = crossings.by_node(board)
+  proof fewest.unavoidable_ones_are_a_lower_bound(network, board.slots, found)
   Layout {
     orders: board.orders.map(order => order.map(leg => leg.route)),
     slots: board.slots,
-    crossings: crossings.by_node(board),
+    crossings: found,
   }
 }

@@ -8,7 +8,7 @@ import ./rules {
   always_cross, are_side_by_side, are_slots_for, cross_ahead, cross_at, cross_elsewhere,
   cross_on_stretch, meet,
 }
-import ./walks
+import ./proofs/walks
 
 // Two tips at the same end of the same edge.
 internal data Pair { a: Tip, b: Tip }

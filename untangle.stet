@@ -6,7 +6,7 @@ import ./crossings
 import ./network { Leg }
 import ./rules { cross_ahead, cross_at, cross_elsewhere, is_clear, meet, never_cross_twice }
 import ./stretches { Pair }
-import ./walks { after, next_crossing, plus }
+import ./proofs/walks { after, next_crossing, plus }
 
 // Returns whether it changed anything. A trade can leave another pair crossing twice, so the board
 // is only known to be clear once this returns false.

@@ -1,11 +1,11 @@
 // Facts about following two routes along a stretch that they share. These are only for proofs.
 
-import ./network { Network, Tip, is_leg, passes_through }
-import ./rules { are_side_by_side, are_slots_for, cross_ahead, cross_at, meet }
-import ./stretches { Pair }
+import ../network { Network, Tip, is_leg, passes_through }
+import ../rules { are_side_by_side, are_slots_for, cross_ahead, cross_at, meet }
+import ../stretches { Pair }
 
 // Where two routes set out from after sharing this many edges, if they do and both go on.
-internal spec fn after(network: Network, a: Tip, b: Tip, distance: Int) -> Pair? {
+pub spec fn after(network: Network, a: Tip, b: Tip, distance: Int) -> Pair? {
   decreases distance
 
   claim if result is some(pair) { is_same_way(pair.a, a) and is_same_way(pair.b, b) }
@@ -19,12 +19,12 @@ internal spec fn after(network: Network, a: Tip, b: Tip, distance: Int) -> Pair?
 }
 
 // Whether two tips head the same way along one route.
-internal spec fn is_same_way(a: Tip, b: Tip) -> Bool {
+pub spec fn is_same_way(a: Tip, b: Tip) -> Bool {
   a.leg.route == b.leg.route and a.is_start == b.is_start
 }
 
 // How many edges two routes share before they next cross, if that's within `limit`.
-internal spec fn next_crossing(
+pub spec fn next_crossing(
   network: Network,
   slots: [List<Int>],
   a: Tip,
@@ -46,11 +46,11 @@ internal spec fn next_crossing(
   plus(next_crossing(network, slots, next_a, next_b, limit - 1), 1)
 }
 
-internal spec fn plus(distance: Int?, more: Int) -> Int? {
+pub spec fn plus(distance: Int?, more: Int) -> Int? {
   if distance is some(edges) { edges + more } else { none }
 }
 
-internal spec fn cross_after(
+pub spec fn cross_after(
   network: Network,
   slots: [List<Int>],
   a: Tip,
@@ -62,7 +62,7 @@ internal spec fn cross_after(
   after(network, a, b, distance) is some(pair) and cross_at(network, slots, pair.a, pair.b)
 }
 
-internal proof fn walks_add_up(network: Network, a: Tip, b: Tip, first: Int, second: Int) {
+pub proof fn walks_add_up(network: Network, a: Tip, b: Tip, first: Int, second: Int) {
   require first >= 0, second >= 0
   decreases first
 
@@ -81,9 +81,34 @@ internal proof fn walks_add_up(network: Network, a: Tip, b: Tip, first: Int, sec
   }
 }
 
+pub proof fn can_be_walked_back(network: Network, a: Tip, b: Tip, distance: Int) {
+  require meet(network, a, b), distance >= 0
+  decreases distance
+
+  claim if after(network, a, b, distance) is some(end) {
+    after(network, network.across(end.a), network.across(end.b), distance)
+      == Pair { a: network.across(a), b: network.across(b) }
+  }
+
+  if distance > 0
+      and after(network, a, b, distance) is some(end)
+      and after(network, a, b, 1) is some(next) {
+    walks_add_up(network, a, b, 1, distance - 1)
+    can_be_walked_back(network, next.a, next.b, distance - 1)
+    walks_add_up(network, network.across(end.a), network.across(end.b), distance - 1, 1)
+    prove are_side_by_side(network, a, b)
+    prove network.onward(a) == next.a and network.onward(b) == next.b
+    is_joined_both_ways(network, a.opposite())
+    is_joined_both_ways(network, b.opposite())
+    prove are_side_by_side(network, a.opposite(), b.opposite())
+    prove after(network, a.opposite(), b.opposite(), 1)
+      == Pair { a: network.across(a), b: network.across(b) }
+  }
+}
+
 // The rules look no further along a stretch than the network has edges. That misses nothing, since
 // a longer walk has been round a ring, and only repeats itself.
-internal proof fn limit_misses_nothing(
+pub proof fn limit_misses_nothing(
   network: Network,
   slots: [List<Int>],
   a: Tip,
@@ -113,12 +138,7 @@ internal proof fn limit_misses_nothing(
   }
 }
 
-internal proof fn one_more_edge_changes_nothing(
-  network: Network,
-  slots: [List<Int>],
-  a: Tip,
-  b: Tip,
-) {
+pub proof fn one_more_edge_changes_nothing(network: Network, slots: [List<Int>], a: Tip, b: Tip) {
   require are_slots_for(network, slots)
 
   spec limit = network.edges.size
@@ -178,7 +198,7 @@ proof fn counts_steps(network: Network, a: Tip, b: Tip, distance: Int) {
 }
 
 // Either of its tips stands for a route's pass through a node.
-internal proof fn either_tip_will_do(network: Network, slots: [List<Int>], a: Tip, b: Tip) {
+pub proof fn either_tip_will_do(network: Network, slots: [List<Int>], a: Tip, b: Tip) {
   require are_slots_for(network, slots), passes_through(network, a), passes_through(network, b)
 
   spec other_a = network.across(a)
@@ -192,7 +212,13 @@ internal proof fn either_tip_will_do(network: Network, slots: [List<Int>], a: Ti
   is_joined_both_ways(network, b)
 }
 
-internal proof fn is_joined_both_ways(network: Network, tip: Tip) {
+pub proof fn neighbors_are_other_routes(network: Network, a: Tip, b: Tip) {
+  require are_side_by_side(network, a, b), a != b
+
+  claim a.leg.route != b.leg.route
+}
+
+pub proof fn is_joined_both_ways(network: Network, tip: Tip) {
   require passes_through(network, tip)
 
   spec other = network.across(tip)
