@@ -10,7 +10,7 @@ import ../rules {
   are_side_by_side, are_slots_for, cross_at, cross_elsewhere, cross_on_stretch, is_crossing, meet,
   never_cross_twice,
 }
-import ./walks { after, cross_after, next_crossing }
+import ./walks { after, cross_after, leaving, next_crossing }
 
 pub proof fn unavoidable_ones_are_a_lower_bound(
   network: Network,
@@ -209,11 +209,6 @@ spec fn counterpart(network: Network, slots: [List<Int>], legs: (Leg, Leg)) -> (
   walk = walk_to_crossing(network, slots, legs)
   end = after(network, walk.a, walk.b, walk.distance) else return legs
   (leaving(network, end.a), leaving(network, end.b))
-}
-
-// The leg by which a tip's route leaves its node.
-spec fn leaving(network: Network, tip: Tip) -> Leg {
-  if not tip.is_start and passes_through(network, tip) { network.across(tip).leg } else { tip.leg }
 }
 
 proof fn finds_a_crossing(

@@ -1,6 +1,6 @@
 // Facts about following two routes along a stretch that they share. These are only for proofs.
 
-import ../network { Network, Tip, is_leg, passes_through }
+import ../network { Leg, Network, Tip, is_leg, passes_through }
 import ../rules { are_side_by_side, are_slots_for, cross_ahead, cross_at, meet }
 import ../stretches { Pair }
 
@@ -227,4 +227,19 @@ pub proof fn is_joined_both_ways(network: Network, tip: Tip) {
   claim network.node_of(other) == network.node_of(tip)
   claim network.edge_of(other.leg) != network.edge_of(tip.leg)
   claim network.rank_of(other) != network.rank_of(tip)
+}
+
+// The leg by which a tip's route leaves its node.
+pub spec fn leaving(network: Network, tip: Tip) -> Leg {
+  if not tip.is_start and passes_through(network, tip) { network.across(tip).leg } else { tip.leg }
+}
+
+pub proof fn is_a_pass(network: Network, tip: Tip) {
+  require passes_through(network, tip)
+
+  claim 0 <= network.node_of(tip) < network.passes.size
+  claim network.passes[network.node_of(tip)].has(leaving(network, tip))
+  claim tip == leaving(network, tip).start() or tip == network.joined(leaving(network, tip).start())
+
+  is_joined_both_ways(network, tip)
 }

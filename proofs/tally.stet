@@ -1,0 +1,398 @@
+// What becomes of the number of crossings in a node when two lines exchange their places on its
+// rim. This is only for proofs.
+
+import ../network { Leg, Network, Tip, is_leg, passes_through }
+import ../rules { Spot, are_clockwise, are_slots_for, cross_at, meet, spot }
+import ./walks
+
+// Twice the number of crossings, since each is counted from both of its lines.
+pub spec fn tally(network: Network, slots: [List<Int>]) -> Int {
+  require are_slots_for(network, slots)
+
+  claim result >= 0
+
+  range_list(0, network.passes.size).sum(node => tally_at(network, slots, node))
+}
+
+pub spec fn tally_at(network: Network, slots: [List<Int>], node: Int) -> Int {
+  opaque
+
+  require are_slots_for(network, slots), 0 <= node < network.passes.size
+
+  claim result >= 0
+
+  total(chart(network, slots, node))
+}
+
+// A row and a column for each pass through a node, with a 1 wherever those two cross.
+spec fn chart(network: Network, slots: [List<Int>], node: Int) -> List<List<Int>> {
+  require are_slots_for(network, slots), 0 <= node < network.passes.size
+
+  spec passes = network.passes[node]
+
+  claim is_square(result, passes.size)
+  claim every i, row in result {
+    every j, cell in row {
+      cell == mark(network, slots, passes[i].start(), passes[j].start())
+    }
+  }
+
+  network.passes[node].map(
+    first => network.passes[node].map(second => mark(network, slots, first.start(), second.start()))
+  )
+}
+
+spec fn mark(network: Network, slots: [List<Int>], a: Tip, b: Tip) -> Int {
+  opaque
+
+  require are_slots_for(network, slots)
+
+  claim 0 <= result <= 1
+
+  Int(cross_at(network, slots, a, b))
+}
+
+spec fn is_square(rows: [List<Int>], size: Int) -> Bool {
+  rows.size == size and every row in rows { row.size == size }
+}
+
+spec fn total(rows: [List<Int>]) -> Int { rows.map(row => row.sum()).sum() }
+
+// Two lines exchange their places on one side of a node, or on both.
+pub spec data Exchange { a: Tip, b: Tip, is_on_both_sides: Bool }
+
+// Whether that's all that has changed in their node.
+pub spec fn is_exchange(
+  network: Network,
+  before: [List<Int>],
+  now: [List<Int>],
+  exchange: Exchange,
+) -> Bool {
+  require are_slots_for(network, before), are_slots_for(network, now)
+
+  meet(network, exchange.a, exchange.b) and every tip: Tip {
+    if is_leg(network.routes, tip.leg) and network.node_of(tip) == network.node_of(exchange.a) {
+      spot(network, now, tip) == spot(network, before, replaced(network, exchange, tip))
+    }
+  }
+}
+
+// The tip whose place this one takes.
+pub spec fn replaced(network: Network, exchange: Exchange, tip: Tip) -> Tip {
+  require meet(network, exchange.a, exchange.b)
+
+  claim if is_leg(network.routes, tip.leg) { is_leg(network.routes, result.leg) }
+
+  (a, b) = (exchange.a, exchange.b)
+  if tip == a { return b }
+  if tip == b { return a }
+  if exchange.is_on_both_sides and tip == network.across(a) { return network.across(b) }
+  if exchange.is_on_both_sides and tip == network.across(b) { return network.across(a) }
+  tip
+}
+
+// An exchange on both sides only renames two lines. One on one side undoes their crossing, and any
+// other line crosses the two of them no more often than it did.
+pub proof fn exchange_adds_nothing(
+  network: Network,
+  before: [List<Int>],
+  now: [List<Int>],
+  exchange: Exchange,
+) {
+  require are_slots_for(network, before),
+    are_slots_for(network, now),
+    is_exchange(network, before, now, exchange)
+  require exchange.is_on_both_sides or cross_at(network, before, exchange.a, exchange.b)
+
+  spec node = network.node_of(exchange.a)
+
+  claim tally_at(network, now, node)
+    <= tally_at(network, before, node) - if exchange.is_on_both_sides { 0 } else { 2 }
+
+  passes = network.passes[node]
+  (first, second) = (walks.leaving(network, exchange.a), walks.leaving(network, exchange.b))
+  walks.is_a_pass(network, exchange.a)
+  walks.is_a_pass(network, exchange.b)
+  if passes.find(first) is some(i) and passes.find(second) is some(j) {
+    (was, is_now) = (chart(network, before, node), chart(network, now, node))
+    prove every x in 0..passes.size {
+      every y in 0..passes.size {
+        was[x][y] == was[y][x]
+          and is_now[x][y] == is_now[y][x]
+          and was[x][x] == 0
+          and is_now[x][x] == 0
+      }
+    } by {
+      marks_are_mutual(network, before, passes[x].start(), passes[y].start())
+      marks_are_mutual(network, now, passes[x].start(), passes[y].start())
+    }
+
+    prove every x in 0..passes.size {
+      if x != i and x != j { is_bystander(network, exchange, passes[x].start()) }
+    } by {
+      other_passes_stand_by(network, exchange, passes[x])
+    }
+
+    prove every x in 0..passes.size {
+      every y in 0..passes.size {
+        if x != i and x != j and y != i and y != j { is_now[x][y] == was[x][y] }
+      }
+    } by {
+      bystanders_are_unchanged(network, before, now, exchange, passes[x].start(), passes[y].start())
+    }
+
+    prove every x in 0..passes.size {
+      if x != i and x != j { is_now[x][i] + is_now[x][j] <= was[x][i] + was[x][j] }
+    } by {
+      bystander_gains_nothing(network, before, now, exchange, passes[x].start())
+      marks_are_by_pass(network, before, passes[x].start(), exchange.a)
+      marks_are_by_pass(network, before, passes[x].start(), exchange.b)
+      marks_are_by_pass(network, now, passes[x].start(), exchange.a)
+      marks_are_by_pass(network, now, passes[x].start(), exchange.b)
+    }
+
+    pair_gains_nothing(network, before, now, exchange)
+    marks_are_by_pass(network, before, exchange.a, exchange.b)
+    marks_are_by_pass(network, now, exchange.a, exchange.b)
+    prove i != j
+    prove is_now[i][j] <= was[i][j] - if exchange.is_on_both_sides { 0 } else { 1 }
+    two_lines_change(was, is_now, i, j)
+    prove tally_at(network, before, node) == total(was) by {
+      unfold tally_at(network, before, node)
+    }
+
+    prove tally_at(network, now, node) == total(is_now) by { unfold tally_at(network, now, node) }
+  }
+}
+
+// Whether a third line passes through the node at this tip.
+spec fn is_bystander(network: Network, exchange: Exchange, tip: Tip) -> Bool {
+  meet(network, tip, exchange.a) and meet(network, tip, exchange.b)
+}
+
+proof fn other_passes_stand_by(network: Network, exchange: Exchange, leg: Leg) {
+  require meet(network, exchange.a, exchange.b),
+    network.passes[network.node_of(exchange.a)].has(leg)
+  require leg != walks.leaving(network, exchange.a), leg != walks.leaving(network, exchange.b)
+
+  claim is_bystander(network, exchange, leg.start())
+
+  prove passes_through(network, leg.start())
+
+  walks.is_joined_both_ways(network, leg.start())
+}
+
+proof fn marks_are_mutual(network: Network, slots: [List<Int>], a: Tip, b: Tip) {
+  require are_slots_for(network, slots)
+
+  claim mark(network, slots, a, b) == mark(network, slots, b, a) and mark(network, slots, a, a) == 0
+
+  prove cross_at(network, slots, a, b) == cross_at(network, slots, b, a)
+  prove not cross_at(network, slots, a, a)
+}
+
+proof fn marks_are_by_pass(network: Network, slots: [List<Int>], a: Tip, b: Tip) {
+  require are_slots_for(network, slots), passes_through(network, a), passes_through(network, b)
+
+  spec (first, second) = (walks.leaving(network, a), walks.leaving(network, b))
+
+  claim mark(network, slots, a, second.start()) == mark(network, slots, a, b)
+  claim mark(network, slots, first.start(), second.start()) == mark(network, slots, a, b)
+
+  walks.either_tip_will_do(network, slots, a, b)
+}
+
+proof fn bystanders_are_unchanged(
+  network: Network,
+  before: [List<Int>],
+  now: [List<Int>],
+  exchange: Exchange,
+  c: Tip,
+  d: Tip,
+) {
+  require are_slots_for(network, before),
+    are_slots_for(network, now),
+    is_exchange(network, before, now, exchange)
+  require is_bystander(network, exchange, c), is_bystander(network, exchange, d)
+
+  claim mark(network, now, c, d) == mark(network, before, c, d)
+
+  bystander_stays(network, before, now, exchange, c)
+  bystander_stays(network, before, now, exchange, d)
+  prove cross_at(network, now, c, d) == cross_at(network, before, c, d)
+}
+
+// The two places where a line meets the rim.
+spec data Chord { from: Spot, to: Spot }
+
+spec fn chord(network: Network, slots: [List<Int>], tip: Tip) -> Chord {
+  require are_slots_for(network, slots), passes_through(network, tip)
+
+  Chord { from: spot(network, slots, tip), to: spot(network, slots, network.across(tip)) }
+}
+
+spec fn Chord.crosses(self, other: Chord) -> Bool {
+  (are_clockwise(@from, other.from, @to) and are_clockwise(@to, other.to, @from))
+    or (are_clockwise(@from, other.to, @to) and are_clockwise(@to, other.from, @from))
+}
+
+spec fn Chord.is_apart_from(self, other: Chord) -> Bool {
+  @from != other.from and @from != other.to and @to != other.from and @to != other.to
+}
+
+proof fn marks_are_by_chord(network: Network, slots: [List<Int>], a: Tip, b: Tip) {
+  require are_slots_for(network, slots), meet(network, a, b)
+
+  claim mark(network, slots, a, b)
+    == Int(chord(network, slots, a).crosses(chord(network, slots, b)))
+  claim chord(network, slots, a).is_apart_from(chord(network, slots, b))
+
+  walks.is_joined_both_ways(network, a)
+  walks.is_joined_both_ways(network, b)
+}
+
+proof fn bystander_stays(
+  network: Network,
+  before: [List<Int>],
+  now: [List<Int>],
+  exchange: Exchange,
+  c: Tip,
+) {
+  require are_slots_for(network, before),
+    are_slots_for(network, now),
+    is_exchange(network, before, now, exchange)
+  require is_bystander(network, exchange, c)
+
+  claim chord(network, now, c) == chord(network, before, c)
+
+  walks.is_joined_both_ways(network, exchange.a)
+  walks.is_joined_both_ways(network, exchange.b)
+  walks.is_joined_both_ways(network, c)
+  prove replaced(network, exchange, c) == c
+  prove replaced(network, exchange, network.across(c)) == network.across(c)
+}
+
+proof fn pair_gains_nothing(
+  network: Network,
+  before: [List<Int>],
+  now: [List<Int>],
+  exchange: Exchange,
+) {
+  require are_slots_for(network, before),
+    are_slots_for(network, now),
+    is_exchange(network, before, now, exchange)
+  require exchange.is_on_both_sides or cross_at(network, before, exchange.a, exchange.b)
+
+  spec a = chord(network, before, exchange.a)
+  spec b = chord(network, before, exchange.b)
+
+  claim chord(network, now, exchange.a)
+    == if exchange.is_on_both_sides { b } else { Chord { ..a, from: b.from } }
+  claim chord(network, now, exchange.b)
+    == if exchange.is_on_both_sides { a } else { Chord { ..b, from: a.from } }
+  claim exchange.is_on_both_sides or a.crosses(b)
+  claim mark(network, now, exchange.a, exchange.b)
+    <= mark(network, before, exchange.a, exchange.b) - if exchange.is_on_both_sides { 0 } else { 1 }
+
+  walks.is_joined_both_ways(network, exchange.a)
+  walks.is_joined_both_ways(network, exchange.b)
+  marks_are_by_chord(network, before, exchange.a, exchange.b)
+  marks_are_by_chord(network, now, exchange.a, exchange.b)
+}
+
+proof fn bystander_gains_nothing(
+  network: Network,
+  before: [List<Int>],
+  now: [List<Int>],
+  exchange: Exchange,
+  c: Tip,
+) {
+  require are_slots_for(network, before),
+    are_slots_for(network, now),
+    is_exchange(network, before, now, exchange)
+  require exchange.is_on_both_sides or cross_at(network, before, exchange.a, exchange.b)
+  require is_bystander(network, exchange, c)
+
+  claim mark(network, now, c, exchange.a) + mark(network, now, c, exchange.b)
+    <= mark(network, before, c, exchange.a) + mark(network, before, c, exchange.b)
+
+  pair_gains_nothing(network, before, now, exchange)
+  bystander_stays(network, before, now, exchange, c)
+  marks_are_by_chord(network, before, c, exchange.a)
+  marks_are_by_chord(network, before, c, exchange.b)
+  marks_are_by_chord(network, now, c, exchange.a)
+  marks_are_by_chord(network, now, c, exchange.b)
+  if not exchange.is_on_both_sides {
+    uncrossing_adds_nothing(
+      chord(network, before, exchange.a),
+      chord(network, before, exchange.b),
+      chord(network, before, c),
+    )
+  }
+}
+
+proof fn uncrossing_adds_nothing(a: Chord, b: Chord, c: Chord) {
+  require a.crosses(b), c.is_apart_from(a), c.is_apart_from(b)
+
+  claim Int(c.crosses(Chord { ..a, from: b.from })) + Int(c.crosses(Chord { ..b, from: a.from }))
+    <= Int(c.crosses(a)) + Int(c.crosses(b))
+}
+
+// A chart changes only in the rows and columns i and j, and no other row's sum goes up.
+proof fn two_lines_change(was: [List<Int>], now: [List<Int>], i: Int, j: Int) {
+  require is_square(was, was.size),
+    is_square(now, was.size),
+    0 <= i < was.size,
+    0 <= j < was.size,
+    i != j
+  require every x in 0..was.size {
+    every y in 0..was.size {
+      was[x][y] == was[y][x] and now[x][y] == now[y][x] and was[x][x] == 0 and now[x][x] == 0
+    }
+  }
+
+  require every x in 0..was.size {
+    every y in 0..was.size {
+      if x != i and x != j and y != i and y != j { now[x][y] == was[x][y] }
+    }
+  }
+
+  require every x in 0..was.size {
+    if x != i and x != j { now[x][i] + now[x][j] <= was[x][i] + was[x][j] }
+  }
+
+  claim total(now) - 2 * now[i][j] <= total(was) - 2 * was[i][j]
+
+  prove every x in 0..was.size {
+    if x != i and x != j { now[x].sum() <= was[x].sum() }
+  } by {
+    rest_is_no_more(now[x], now[x], was[x], was[x], i, j, was.size)
+  }
+
+  rest_is_no_more(now[i], now[j], was[i], was[j], i, j, was.size)
+  (sums_now, sums_before) = (now.map(row => row.sum()), was.map(row => row.sum()))
+  rest_is_no_more(sums_now, sums_now, sums_before, sums_before, i, j, was.size)
+}
+
+// The sum of a row's first items, apart from those at i and j.
+spec fn rest(row: [Int], i: Int, j: Int, size: Int) -> Int {
+  require 0 <= size <= row.size, i >= 0, j >= 0
+
+  row[..size].sum() - (if i < size { row[i] } else { 0 }) - (if j < size { row[j] } else { 0 })
+}
+
+proof fn rest_is_no_more(a: [Int], b: [Int], c: [Int], d: [Int], i: Int, j: Int, size: Int) {
+  require 0 <= size <= a.size,
+    b.size == a.size,
+    c.size == a.size,
+    d.size == a.size,
+    i >= 0,
+    j >= 0,
+    i != j
+  require every x in 0..size { x == i or x == j or a[x] + b[x] <= c[x] + d[x] }
+  decreases size
+
+  claim rest(a, i, j, size) + rest(b, i, j, size) <= rest(c, i, j, size) + rest(d, i, j, size)
+
+  if size > 0 { rest_is_no_more(a, b, c, d, i, j, size - 1) }
+}
