@@ -81,6 +81,7 @@ internal fn Board.swap(edit self, edge: Int, first: Int, second: Int) {
   proved require 0 <= edge < @orders.size
   proved require 0 <= first < @orders[edge].size, 0 <= second < @orders[edge].size
   claim has_same_edges(self, old self)
+  claim @slots == swapped(old @slots, old @orders[edge][first], old @orders[edge][second])
 
   (a, b) = (@orders[edge][first], @orders[edge][second])
   @orders[edge].swap(first, second)
@@ -107,6 +108,17 @@ internal fn Board.move(edit self, tip: Tip, lane: Int) {
 
     @swap(edge, at + 1, at)
   }
+}
+
+// The slots once two legs have swapped theirs.
+internal spec fn swapped(slots: [List<Int>], a: Leg, b: Leg) -> List<List<Int>> {
+  require 0 <= a.route < slots.size, 0 <= a.step < slots[a.route].size
+  require 0 <= b.route < slots.size, 0 <= b.step < slots[b.route].size
+
+  var now = copy slots
+  now[a.route][a.step] = slots[b.route][b.step]
+  now[b.route][b.step] = slots[a.route][a.step]
+  now
 }
 
 // Whether two boards are of the same network, and so have as many lines on each edge.

@@ -1,17 +1,22 @@
 // Removes double crossings. Where two routes cross twice on one stretch, they trade slots on the
 // edges in between. That undoes both crossings, and gives the other lines no more than they had.
 
-import ./board { Board }
+import ./board { Board, swapped }
 import ./crossings
 import ./network { Leg }
-import ./rules { cross_ahead, cross_at, cross_elsewhere, is_clear, meet, never_cross_twice }
+import ./rules {
+  are_side_by_side, cross_ahead, cross_at, cross_elsewhere, is_clear, meet, never_cross_twice,
+}
 import ./stretches { Pair }
+import ./proofs/tally as tallies { tally }
+import ./proofs/trades { trade_lowers_the_tally, traded }
 import ./proofs/walks { after, next_crossing, plus }
 
 // Returns whether it changed anything. A trade can leave another pair crossing twice, so the board
 // is only known to be clear once this returns false.
 internal fn untangle(edit board: Board) -> Bool {
   claim identical(board.network, old board.network)
+  claim if result { has_fewer_crossings(board, old board) }
   claim if not result {
     identical(board, old board) and never_cross_twice(board.network, board.slots)
   }
@@ -27,6 +32,7 @@ internal fn untangle(edit board: Board) -> Bool {
 fn untangle_node(edit board: Board, node: Int) -> Bool {
   proved require 0 <= node < board.network.clockwise.size
   claim identical(board.network, old board.network)
+  claim if result { has_fewer_crossings(board, old board) }
   claim if not result {
     identical(board, old board) and is_clear(board.network, board.slots, node)
   }
@@ -34,6 +40,7 @@ fn untangle_node(edit board: Board, node: Int) -> Bool {
   found = crossings.crossing_legs(board, node)
   var has_changed = false
   for at, (first, second) in found {
+    invariant if has_changed { has_fewer_crossings(board, old board) }
     invariant if not has_changed {
       identical(board, old board) and every done in found[..at] {
         not cross_elsewhere(board.network, board.slots, done.0, done.1)
@@ -50,7 +57,7 @@ fn untangle_node(edit board: Board, node: Int) -> Bool {
 fn untangle_crossing(edit board: Board, first: Leg, second: Leg) -> Bool {
   proved require meet(board.network, first.start(), second.start())
   claim identical(board.network, old board.network)
-  claim if not result { identical(board, old board) }
+  claim if result { has_fewer_crossings(board, old board) } else { identical(board, old board) }
   claim if not result and cross_at(board.network, board.slots, first.start(), second.start()) {
     not cross_elsewhere(board.network, board.slots, first, second)
   }
@@ -60,6 +67,7 @@ fn untangle_crossing(edit board: Board, first: Leg, second: Leg) -> Bool {
   // An earlier trade may have undone this crossing.
   if not crossings.cross(board, a, b) { return false }
   (other_a, other_b) = (board.network.across(a), board.network.across(b))
+  proof walks.either_tip_will_do(board.network, board.slots, a, b)
 
   trade_ahead(edit board, Pair { a, b })
     or trade_ahead(edit board, Pair { a, b: other_b })
@@ -69,25 +77,40 @@ fn untangle_crossing(edit board: Board, first: Leg, second: Leg) -> Bool {
 
 // If two routes cross further on, trades their slots from here to there.
 fn trade_ahead(edit board: Board, pair: Pair) -> Bool {
-  proved require meet(board.network, pair.a, pair.b)
+  proved require meet(board.network, pair.a, pair.b),
+    cross_at(board.network, board.slots, pair.a, pair.b)
   claim identical(board.network, old board.network)
+  claim if result { has_fewer_crossings(board, old board) }
   claim if not result {
     identical(board, old board)
       and not cross_ahead(board.network, board.slots, pair.a, pair.b, board.network.edges.size)
   }
 
   distance = edges_to_next_crossing(board, pair) else return false
-  var a = pair.a, b = pair.b
-  for traded in 0..distance {
-    invariant identical(board.network, old board.network)
-    invariant after(board.network, a, b, distance - traded) is not none
+  proof trade_lowers_the_tally(board.network, board.slots, pair.a, pair.b, distance)
+  trade(edit board, pair, distance)
+  true
+}
 
+fn trade(edit board: Board, pair: Pair, distance: Int) {
+  spec goal = traded(old board.network, old board.slots, pair.a, pair.b, distance)
+
+  proved require after(board.network, pair.a, pair.b, distance) is not none
+  claim identical(board.network, old board.network) and board.slots == goal
+
+  var a = pair.a, b = pair.b
+  for done in 0..distance {
+    invariant identical(board.network, old board.network)
+    invariant after(board.network, a, b, distance - done) is not none
+    invariant traded(board.network, board.slots, a, b, distance - done) == goal
+
+    spec before = board.slots
+    prove are_side_by_side(board.network, a, b)
     board.swap(board.network.edge_of(a.leg), board.slot(a.leg), board.slot(b.leg))
+    prove board.slots == swapped(before, a.leg, b.leg)
     a = board.network.across(a.opposite())
     b = board.network.across(b.opposite())
   }
-
-  true
 }
 
 // Returns none if the routes part, or one of them ends, before they cross.
@@ -111,4 +134,8 @@ fn edges_to_next_crossing(board: Board, pair: Pair) -> Int? {
   }
 
   none
+}
+
+spec fn has_fewer_crossings(board: Board, before: Board) -> Bool {
+  tally(board.network, board.slots) < tally(before.network, before.slots)
 }

@@ -30,7 +30,9 @@ pub proof fn unavoidable_ones_are_a_lower_bound(
       }
     }
   } by {
-    has_as_many(network, ours, listed, slots, recount)
+    if are_slots_for(network, slots) and is_full_recount(network, slots, recount) {
+      has_as_many(network, ours, listed, slots, recount)
+    }
   }
 }
 

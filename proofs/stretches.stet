@@ -20,7 +20,7 @@ spec fn side_ahead(network: Network, a: Tip, b: Tip, limit: Int) -> Side? {
 }
 
 // The side that `a` has on this edge, looking the way that the tips head.
-spec fn side_here(network: Network, slots: [List<Int>], a: Tip, b: Tip) -> Side {
+internal spec fn side_here(network: Network, slots: [List<Int>], a: Tip, b: Tip) -> Side {
   require are_slots_for(network, slots), are_side_by_side(network, a, b)
 
   if rules.is_earlier(rules.spot(network, slots, a), rules.spot(network, slots, b)) {
@@ -169,7 +169,7 @@ proof fn hugging_gives_the_side(network: Network, tip: Tip, side: Side, a: Tip, 
 }
 
 // Two routes cross in the next node exactly if they leave it on other sides than they came in on.
-proof fn crossing_changes_sides(network: Network, slots: [List<Int>], a: Tip, b: Tip) {
+internal proof fn crossing_changes_sides(network: Network, slots: [List<Int>], a: Tip, b: Tip) {
   require are_slots_for(network, slots), are_side_by_side(network, a, b), a.leg.route != b.leg.route
 
   claim if network.onward(a) is some(next_a) and network.onward(b) is some(next_b) {

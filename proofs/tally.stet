@@ -165,6 +165,70 @@ pub proof fn exchange_adds_nothing(
   }
 }
 
+pub proof fn only_two_nodes_change(
+  network: Network,
+  before: [List<Int>],
+  now: [List<Int>],
+  near: Int,
+  far: Int,
+) {
+  require are_slots_for(network, before), are_slots_for(network, now)
+  require 0 <= near < network.passes.size, 0 <= far < network.passes.size, near != far
+  require every tip: Tip {
+    if is_leg(network.routes, tip.leg)
+        and network.node_of(tip) != near
+        and network.node_of(tip) != far {
+      spot(network, now, tip) == spot(network, before, tip)
+    }
+  }
+
+  claim tally(network, now) - tally_at(network, now, near) - tally_at(network, now, far)
+    <= tally(network, before) - tally_at(network, before, near) - tally_at(network, before, far)
+
+  nodes = range_list(0, network.passes.size)
+  prove every node in nodes {
+    if node != near and node != far {
+      tally_at(network, now, node) == tally_at(network, before, node)
+    }
+  } by {
+    same_spots_have_the_same_tally(network, before, now, node)
+  }
+
+  was = nodes.map(node => tally_at(network, before, node))
+  is_now = nodes.map(node => tally_at(network, now, node))
+  rest_is_no_more(is_now, is_now, was, was, near, far, nodes.size)
+}
+
+proof fn same_spots_have_the_same_tally(
+  network: Network,
+  before: [List<Int>],
+  now: [List<Int>],
+  node: Int,
+) {
+  require are_slots_for(network, before),
+    are_slots_for(network, now),
+    0 <= node < network.passes.size
+  require every tip: Tip {
+    if is_leg(network.routes, tip.leg) and network.node_of(tip) == node {
+      spot(network, now, tip) == spot(network, before, tip)
+    }
+  }
+
+  claim tally_at(network, now, node) == tally_at(network, before, node)
+
+  prove every first in network.passes[node] {
+    every second in network.passes[node] {
+      mark(network, now, first.start(), second.start())
+        == mark(network, before, first.start(), second.start())
+    }
+  } by {
+    prove cross_at(network, now, first.start(), second.start())
+      == cross_at(network, before, first.start(), second.start())
+  }
+
+  prove chart(network, now, node) == chart(network, before, node)
+}
+
 // Whether a third line passes through the node at this tip.
 spec fn is_bystander(network: Network, exchange: Exchange, tip: Tip) -> Bool {
   meet(network, tip, exchange.a) and meet(network, tip, exchange.b)

@@ -1,0 +1,264 @@
+// Why a trade of slots lowers the number of crossings. Swapping two lines on the edge beside their
+// crossing only moves it to the next node, and the last swap meets the other crossing and undoes
+// both. This is only for proofs.
+
+import ../board { swapped }
+import ../network { Leg, Network, Tip, is_leg, passes_through }
+import ../rules { are_side_by_side, are_slots_for, cross_at, meet, spot }
+import ../stretches { crossing_changes_sides, side_here }
+import ./tally as tallies {
+  Exchange, exchange_adds_nothing, only_two_nodes_change, tally, tally_at,
+}
+import ./walks { is_same_way, next_crossing }
+
+// The slots once two routes have traded theirs on this many edges.
+pub spec fn traded(
+  network: Network,
+  slots: [List<Int>],
+  a: Tip,
+  b: Tip,
+  distance: Int,
+) -> List<List<Int>> {
+  require are_slots_for(network, slots)
+  decreases distance
+
+  claim are_slots_for(network, result)
+
+  if distance <= 0 or not are_side_by_side(network, a, b) { return slots }
+  next_a = network.onward(a) else return slots
+  next_b = network.onward(b) else return slots
+  proof swap_exchanges_slots(network, slots, a, b)
+  traded(network, swapped(slots, a.leg, b.leg), next_a, next_b, distance - 1)
+}
+
+pub proof fn trade_lowers_the_tally(
+  network: Network,
+  slots: [List<Int>],
+  a: Tip,
+  b: Tip,
+  distance: Int,
+) {
+  require are_slots_for(network, slots), meet(network, a, b), cross_at(network, slots, a, b)
+  require next_crossing(network, slots, a, b, network.edges.size) == distance
+
+  claim tally(network, traded(network, slots, a, b, distance)) < tally(network, slots)
+
+  prove are_side_by_side(network, a, b)
+
+  swap_exchanges_slots(network, slots, a, b)
+  swap_undoes_a_crossing(network, slots, swapped(slots, a.leg, b.leg), a, b)
+  rest_of_trade_gains(network, slots, a, b, distance, network.edges.size)
+}
+
+// Leaving out what the first swap does to the node that the routes set out from, a trade gains.
+proof fn rest_of_trade_gains(
+  network: Network,
+  slots: [List<Int>],
+  a: Tip,
+  b: Tip,
+  distance: Int,
+  limit: Int,
+) {
+  require are_slots_for(network, slots), meet(network, a, b), are_side_by_side(network, a, b)
+  require cross_at(network, slots, a, b), next_crossing(network, slots, a, b, limit) == distance
+  require are_slots_for(network, swapped(slots, a.leg, b.leg))
+  decreases distance
+
+  spec node = network.node_of(a)
+
+  claim tally(network, traded(network, slots, a, b, distance))
+    < tally(network, slots)
+      - tally_at(network, slots, node)
+      + tally_at(network, swapped(slots, a.leg, b.leg), node)
+
+  once = swapped(slots, a.leg, b.leg)
+  (far_a, far_b) = (a.opposite(), b.opposite())
+  prove passes_through(network, far_a) and passes_through(network, far_b)
+  (next_a, next_b) = (network.across(far_a), network.across(far_b))
+  swap_exchanges_slots(network, slots, a, b)
+  swap_changes_two_nodes(network, slots, once, a, b)
+  walks.neighbors_are_other_routes(network, a, b)
+  prove are_side_by_side(network, far_a, far_b)
+    and meet(network, far_a, far_b)
+    and meet(network, next_a, next_b)
+  prove traded(network, slots, a, b, distance)
+    == traded(network, once, next_a, next_b, distance - 1)
+  if cross_at(network, slots, next_a, next_b) {
+    prove distance == 1
+    walks.either_tip_will_do(network, slots, far_a, far_b)
+    swap_undoes_a_crossing(network, slots, once, far_a, far_b)
+  } else {
+    prove next_crossing(network, slots, next_a, next_b, limit - 1) == distance - 1
+    prove are_side_by_side(network, next_a, next_b)
+    swap_moves_a_crossing(network, slots, once, a, b, next_a, next_b, limit - 1)
+    twice = swapped(once, next_a.leg, next_b.leg)
+    swap_exchanges_slots(network, once, next_a, next_b)
+    two_swaps_add_nothing(network, slots, once, twice, far_a, far_b)
+    rest_of_trade_gains(network, once, next_a, next_b, distance - 1, limit - 1)
+  }
+}
+
+// Whether the lines of two tips have swapped slots, and no others have moved.
+spec fn is_swap(network: Network, before: [List<Int>], now: [List<Int>], a: Tip, b: Tip) -> Bool {
+  are_slots_for(network, before)
+    and are_slots_for(network, now)
+    and are_side_by_side(network, a, b)
+    and now[a.leg.route][a.leg.step] == before[b.leg.route][b.leg.step]
+    and now[b.leg.route][b.leg.step] == before[a.leg.route][a.leg.step]
+    and every leg: Leg {
+      if is_leg(network.routes, leg) and leg != a.leg and leg != b.leg {
+        now[leg.route][leg.step] == before[leg.route][leg.step]
+      }
+    }
+}
+
+proof fn swap_exchanges_slots(network: Network, slots: [List<Int>], a: Tip, b: Tip) {
+  require are_slots_for(network, slots), are_side_by_side(network, a, b)
+
+  claim is_swap(network, slots, swapped(slots, a.leg, b.leg), a, b)
+}
+
+proof fn swap_undoes_a_crossing(
+  network: Network,
+  before: [List<Int>],
+  now: [List<Int>],
+  a: Tip,
+  b: Tip,
+) {
+  require is_swap(network, before, now, a, b), meet(network, a, b), cross_at(network, before, a, b)
+
+  claim tally_at(network, now, network.node_of(a)) < tally_at(network, before, network.node_of(a))
+
+  exchange_adds_nothing(network, before, now, Exchange { a, b, is_on_both_sides: false })
+}
+
+// Two routes swap on the edge before a node, and then on the edge after it.
+proof fn two_swaps_add_nothing(
+  network: Network,
+  before: [List<Int>],
+  once: [List<Int>],
+  twice: [List<Int>],
+  a: Tip,
+  b: Tip,
+) {
+  require meet(network, a, b), is_swap(network, before, once, a, b)
+  require is_swap(network, once, twice, network.across(a), network.across(b))
+
+  claim tally_at(network, twice, network.node_of(a))
+    <= tally_at(network, before, network.node_of(a))
+
+  walks.is_joined_both_ways(network, a)
+  walks.is_joined_both_ways(network, b)
+  exchange_adds_nothing(network, before, twice, Exchange { a, b, is_on_both_sides: true })
+}
+
+proof fn swap_changes_two_nodes(
+  network: Network,
+  before: [List<Int>],
+  now: [List<Int>],
+  a: Tip,
+  b: Tip,
+) {
+  require is_swap(network, before, now, a, b)
+
+  spec (near, far) = (network.node_of(a), network.node_of(a.opposite()))
+
+  claim tally(network, now) - tally_at(network, now, near) - tally_at(network, now, far)
+    <= tally(network, before) - tally_at(network, before, near) - tally_at(network, before, far)
+
+  prove every tip: Tip {
+    if is_leg(network.routes, tip.leg)
+        and network.node_of(tip) != near
+        and network.node_of(tip) != far {
+      spot(network, now, tip) == spot(network, before, tip)
+    }
+  }
+
+  only_two_nodes_change(network, before, now, near, far)
+}
+
+// The routes cross where they set out, and not in the next node. After a swap they cross there, and
+// the crossings further on are as they were.
+proof fn swap_moves_a_crossing(
+  network: Network,
+  before: [List<Int>],
+  now: [List<Int>],
+  a: Tip,
+  b: Tip,
+  next_a: Tip,
+  next_b: Tip,
+  limit: Int,
+) {
+  require is_swap(network, before, now, a, b), meet(network, a, b), cross_at(network, before, a, b)
+  require network.onward(a) == next_a, network.onward(b) == next_b
+  require are_side_by_side(network, next_a, next_b), not cross_at(network, before, next_a, next_b)
+
+  claim cross_at(network, now, next_a, next_b)
+  claim next_crossing(network, now, next_a, next_b, limit)
+    == next_crossing(network, before, next_a, next_b, limit)
+
+  walks.neighbors_are_other_routes(network, a, b)
+  walks.is_joined_both_ways(network, a.opposite())
+  crossing_changes_sides(network, before, a, b)
+  crossing_changes_sides(network, now, a, b)
+  prove side_here(network, now, a, b) != side_here(network, before, a, b)
+  prove side_here(network, now, next_a, next_b) == side_here(network, before, next_a, next_b)
+  way_ahead_is_unchanged(network, before, now, a, b, next_a, next_b, limit)
+}
+
+// Even around a ring, the routes can't come back to the swapped edge without crossing first, since
+// they changed sides as they came onto it.
+proof fn way_ahead_is_unchanged(
+  network: Network,
+  before: [List<Int>],
+  now: [List<Int>],
+  first_a: Tip,
+  first_b: Tip,
+  a: Tip,
+  b: Tip,
+  limit: Int,
+) {
+  require is_swap(network, before, now, first_a, first_b),
+    cross_at(network, before, first_a, first_b)
+  require is_same_way(a, first_a), is_same_way(b, first_b), a.leg.route != b.leg.route
+  require are_side_by_side(network, a, b), a != first_a
+  require side_here(network, before, a, b) == side_here(network, before, first_a, first_b)
+  decreases limit
+
+  claim next_crossing(network, now, a, b, limit) == next_crossing(network, before, a, b, limit)
+
+  if limit > 0 and network.onward(a) is some(next_a) and network.onward(b) is some(next_b) {
+    crossing_changes_sides(network, before, a, b)
+    crossing_changes_sides(network, now, a, b)
+    other_edges_keep_their_sides(network, before, now, first_a, first_b, a, b)
+    if are_side_by_side(network, next_a, next_b) {
+      prove if next_a == first_a { next_b == first_b }
+      prove next_a != first_a
+      other_edges_keep_their_sides(network, before, now, first_a, first_b, next_a, next_b)
+      prove cross_at(network, now, next_a, next_b) == cross_at(network, before, next_a, next_b)
+      if not cross_at(network, before, next_a, next_b) {
+        way_ahead_is_unchanged(network, before, now, first_a, first_b, next_a, next_b, limit - 1)
+      }
+    } else {
+      prove not stretches.share_an_edge(network, next_a, next_b)
+      prove cross_at(network, now, next_a, next_b) == cross_at(network, before, next_a, next_b)
+    }
+  }
+}
+
+proof fn other_edges_keep_their_sides(
+  network: Network,
+  before: [List<Int>],
+  now: [List<Int>],
+  first_a: Tip,
+  first_b: Tip,
+  a: Tip,
+  b: Tip,
+) {
+  require is_swap(network, before, now, first_a, first_b), are_side_by_side(network, a, b)
+  require is_same_way(a, first_a), is_same_way(b, first_b), a != first_a
+
+  claim side_here(network, now, a, b) == side_here(network, before, a, b)
+
+  prove network.edge_of(a.leg) != network.edge_of(first_a.leg)
+}
