@@ -102,10 +102,29 @@ fn at_node(board: Board, node: Int) -> List<Crossing> {
 }
 
 internal fn by_node(board: Board) -> List<List<Crossing>> {
-  claim is_full_recount(board.network, board.slots, result)
-  claim every here in result { are_verdicts_right(board.network, here) }
+  claim are_crossings_of(result, board)
 
   List.filled_by(board.network.clockwise.size, node => at_node(board, node))
+}
+
+// Nothing but memory limits the number of nodes or the crossings in each, so this needs an i128.
+internal fn count_all(found: [List<Crossing>]) -> i128 {
+  claim result >= 0 and result == found.sum(here => here.size)
+
+  var count: i128 = 0
+  for node, here in found {
+    invariant 0 <= count <= node << 56 and count == found[..node].sum(done => done.size)
+
+    count += here.size
+  }
+
+  count
+}
+
+// Whether these are a board's crossings, with the right verdicts.
+internal spec fn are_crossings_of(listed: [List<Crossing>], board: Board) -> Bool {
+  is_full_recount(board.network, board.slots, listed)
+    and every here in listed { are_verdicts_right(board.network, here) }
 }
 
 // Whether these are the crossings of each node in turn.

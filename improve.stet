@@ -2,55 +2,78 @@
 
 import ./board { Board, has_same_edges }
 import ./course
-import ./crossings
+import ./crossings { Crossing, are_crossings_of, count_all }
 import ./junction { Junction, Link }
 import ./network { Leg, Network, Tip, is_leg }
 import ./rules { never_cross_twice }
-import ./untangle { untangle }
+import ./untangle { untangle_all }
 
 // What to do with a route that can't gain by moving: leave it, or move it as far to one side as it
 // can go for free.
 type Tie = stay | keep_left | keep_right
 
-// Each gain lowers the number of crossings, and nothing raises it, so these loops come to an end.
-internal fn improve(edit board: Board) {
-  claim never_cross_twice(board.network, board.slots)
+// Returns the crossings that are left.
+internal fn improve(edit board: Board) -> ignorable List<List<Crossing>> {
+  claim identical(board.network, old board.network)
+  claim are_crossings_of(result, board) and never_cross_twice(board.network, board.slots)
 
   // A move that gains nothing can clear the way for one that does.
-  loop {
-    gained_left = sweep(edit board, :keep_left)
-    gained_right = sweep(edit board, :keep_right)
-    if not gained_left and not gained_right { break }
-  }
-
-  while sweep(edit board, :stay) {}
+  var found = crossings.by_node(board)
+  sweep_while_it_helps(edit board, edit found, [:keep_left, :keep_right])
+  sweep_while_it_helps(edit board, edit found, [:stay])
+  found
 }
 
-// Returns whether it got rid of any crossings.
-fn sweep(edit board: Board, tie: Tie) -> Bool {
-  claim if not result { never_cross_twice(board.network, board.slots) }
+// Sweeps once for each of the ties in turn, until a round of those leaves no fewer crossings. It
+// goes by a recount, so it would come to an end even if the search miscounted what a move gains.
+fn sweep_while_it_helps(edit board: Board, edit found: List<List<Crossing>>, ties: [Tie]) {
+  proved require are_crossings_of(found, board), ties.size > 0
+  claim identical(board.network, old board.network)
+  claim are_crossings_of(found, board) and never_cross_twice(board.network, board.slots)
 
-  var has_gained = false
-  for route in routes_to_redraw(board) {
-    if redraw(edit board, route, tie) { has_gained = true }
+  var count = count_all(found)
+  loop {
+    invariant identical(board.network, old board.network) and are_crossings_of(found, board)
+    invariant count >= 0
+    decreases count
+
+    for done, tie in ties {
+      invariant identical(board.network, old board.network) and are_crossings_of(found, board)
+      invariant done == 0 or never_cross_twice(board.network, board.slots)
+
+      sweep(edit board, routes_to_redraw(board, replace(edit found, [])), tie)
+      found = crossings.by_node(board)
+    }
+
+    left = count_all(found)
+    if left >= count { return }
+    count = left
   }
+}
 
-  untangle(edit board) or has_gained
+fn sweep(edit board: Board, routes: [Int], tie: Tie) {
+  proved require every route in routes { has_a_junction(board.network, route) }
+  claim identical(board.network, old board.network)
+  claim never_cross_twice(board.network, board.slots)
+
+  for route in routes { redraw(edit board, route, tie) }
+  untangle_all(edit board)
 }
 
 // Returns the routes that have a crossing that they might do without.
-fn routes_to_redraw(board: Board) -> List<Int> {
-  claim every route in result { has_a_junction(board.network, route) }
+fn routes_to_redraw(_board: Board, take found: List<List<Crossing>>) -> List<Int> {
+  proved require are_crossings_of(found, _board)
+  claim every route in result { has_a_junction(_board.network, route) }
 
   var routes = Set<Int>()
-  for here in crossings.by_node(board) {
-    invariant every route in routes { has_a_junction(board.network, route) }
+  for here in found {
+    invariant every route in routes { has_a_junction(_board.network, route) }
 
     for crossing in here {
-      invariant every route in routes { has_a_junction(board.network, route) }
+      invariant every route in routes { has_a_junction(_board.network, route) }
 
-      prove has_a_junction(board.network, crossing.first.route)
-      prove has_a_junction(board.network, crossing.second.route)
+      prove has_a_junction(_board.network, crossing.first.route)
+      prove has_a_junction(_board.network, crossing.second.route)
       if not crossing.is_unavoidable {
         routes.extend([crossing.first.route, crossing.second.route])
       }
@@ -62,7 +85,7 @@ fn routes_to_redraw(board: Board) -> List<Int> {
 
 // Lifts a route out and lays it back in the lanes where it crosses the fewest other lines. Returns
 // whether that's fewer than before.
-fn redraw(edit board: Board, route: Int, tie: Tie) -> Bool {
+fn redraw(edit board: Board, route: Int, tie: Tie) -> ignorable Bool {
   proved require has_a_junction(board.network, route)
   claim identical(board.network, old board.network)
 

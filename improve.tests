@@ -27,7 +27,8 @@ test "a move that gains nothing clears the way for one that does" {
 
   var state = Board(roads)
   compare.sort_edges(edit state)
-  while sweep(edit state, :stay) {}
+  var found = crossings.by_node(state)
+  sweep_while_it_helps(edit state, edit found, [:stay])
   expect count_crossings(state) == 2
   improve(edit state)
   expect count_crossings(state) == 1

@@ -30,6 +30,9 @@ pub data Layout {
 }
 
 pub fn order_lines(network: Network) -> Layout {
+  claim never panics
+  claim terminates
+
   // Each edge's order has exactly the routes that use it, once each.
   claim result.orders.size == network.edges.size
   claim every edge, order in result.orders {
@@ -64,8 +67,7 @@ pub fn order_lines(network: Network) -> Layout {
 
   var board = Board(network)
   compare.sort_edges(edit board)
-  improve(edit board)
-  found = crossings.by_node(board)
+  found = improve(edit board)
   proof fewest.unavoidable_ones_are_a_lower_bound(network, board.slots, found)
   Layout {
     orders: board.orders.map(order => order.map(leg => leg.route)),

@@ -75,6 +75,8 @@ pub fn Network.new(
   take clockwise: List<List<Int>>,
   take routes: List<Route>,
 ) -> Network fails Problem {
+  claim never panics
+  claim terminates
   claim succeeds == makes_sense(edges, clockwise, routes)
   claim if fails Problem(problem) { has_problem(edges, clockwise, routes, problem) }
   claim if succeeds {

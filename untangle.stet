@@ -12,9 +12,30 @@ import ./proofs/tally as tallies { tally }
 import ./proofs/trades { trade_lowers_the_tally, traded }
 import ./proofs/walks { after, next_crossing, plus }
 
+internal fn untangle_all(edit board: Board) {
+  claim identical(board.network, old board.network)
+  claim never_cross_twice(board.network, board.slots)
+
+  if not untangle(edit board) { return }
+
+  // Each pass that changes anything gets rid of a crossing, so the passes never run out. They're
+  // counted because a program that imports this can only see that the loop ends from such a count.
+  found = crossings.by_node(board)
+  proof tallies.is_at_most_twice_the_count(board.network, board.slots, found, found.size)
+  var passes_left = crossings.count_all(found)
+  while passes_left >= 0 {
+    invariant identical(board.network, old board.network)
+    invariant tally(board.network, board.slots) <= 2 * passes_left
+    decreases passes_left
+
+    if not untangle(edit board) { return }
+    passes_left -= 1
+  }
+}
+
 // Returns whether it changed anything. A trade can leave another pair crossing twice, so the board
 // is only known to be clear once this returns false.
-internal fn untangle(edit board: Board) -> Bool {
+fn untangle(edit board: Board) -> Bool {
   claim identical(board.network, old board.network)
   claim if result { has_fewer_crossings(board, old board) }
   claim if not result {
@@ -137,5 +158,5 @@ fn edges_to_next_crossing(board: Board, pair: Pair) -> Int? {
 }
 
 spec fn has_fewer_crossings(board: Board, before: Board) -> Bool {
-  tally(board.network, board.slots) < tally(before.network, before.slots)
+  tally(board.network, board.slots) <= tally(before.network, before.slots) - 2
 }

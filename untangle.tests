@@ -23,3 +23,10 @@ test "shuffled orders lose crossings on each pass, until no stretch has two" (se
 
   expect not has_double_crossing(shuffled)
 }
+
+test "untangling goes on for as many passes as it takes" (seed: u64) {
+  roads = random_network(seed, 10, 8)
+  var shuffled = shuffled_board(roads, seed)
+  untangle_all(edit shuffled)
+  expect not has_double_crossing(shuffled)
+}

@@ -1,6 +1,7 @@
 // What becomes of the number of crossings in a node when two lines exchange their places on its
 // rim. This is only for proofs.
 
+import ../crossings { Crossing, is_full_recount }
 import ../network { Leg, Network, Tip, is_leg, passes_through }
 import ../rules { Spot, are_clockwise, are_slots_for, cross_at, meet, spot }
 import ./walks
@@ -57,6 +58,88 @@ spec fn is_square(rows: [List<Int>], size: Int) -> Bool {
 }
 
 spec fn total(rows: [List<Int>]) -> Int { rows.map(row => row.sum()).sum() }
+
+pub proof fn is_at_most_twice_the_count(
+  network: Network,
+  slots: [List<Int>],
+  listed: [List<Crossing>],
+  nodes: Int,
+) {
+  require are_slots_for(network, slots),
+    is_full_recount(network, slots, listed),
+    0 <= nodes <= listed.size
+  decreases nodes
+
+  claim range_list(0, nodes).sum(node => tally_at(network, slots, node))
+    <= 2 * listed[..nodes].sum(here => here.size)
+
+  if nodes > 0 {
+    is_at_most_twice_the_count(network, slots, listed, nodes - 1)
+    each_crossing_makes_two_marks(network, slots, listed, nodes - 1)
+  }
+}
+
+proof fn each_crossing_makes_two_marks(
+  network: Network,
+  slots: [List<Int>],
+  listed: [List<Crossing>],
+  node: Int,
+) {
+  require are_slots_for(network, slots),
+    is_full_recount(network, slots, listed),
+    0 <= node < listed.size
+
+  claim tally_at(network, slots, node) <= 2 * listed[node].size
+
+  (passes, rows) = (network.passes[node], chart(network, slots, node))
+  pairs = listed[node].map(each => (each.first, each.second))
+  prove every x, first in passes {
+    every y, second in passes {
+      rows[x][y] == 0 or pairs.has((first, second)) or pairs.has((second, first))
+    }
+  } by {
+    marks_are_mutual(network, slots, first.start(), second.start())
+    prove rows[x][y] == 0
+      or rules.is_crossing(network, slots, node, first, second)
+      or rules.is_crossing(network, slots, node, second, first)
+  }
+
+  pairs_cover_two_marks_each(rows, passes, pairs)
+  prove tally_at(network, slots, node) == total(rows) by { unfold tally_at(network, slots, node) }
+}
+
+proof fn pairs_cover_two_marks_each(rows: [List<Int>], passes: [Leg], pairs: [(Leg, Leg)]) {
+  require is_square(rows, passes.size), passes.all_distinct(leg => leg)
+  require every x, first in passes {
+    every y, second in passes {
+      rows[x][y] == 0
+        or (rows[x][y] == 1 and (pairs.has((first, second)) or pairs.has((second, first))))
+    }
+  }
+
+  decreases pairs.size
+
+  claim total(rows) <= 2 * pairs.size
+
+  if pairs.last() is some(last) {
+    earlier = pairs[..pairs.size - 1]
+    if passes.find(last.0) is some(i) and passes.find(last.1) is some(j) {
+      pairs_cover_two_marks_each(erased(erased(rows, i, j), j, i), passes, earlier)
+    } else {
+      pairs_cover_two_marks_each(rows, passes, earlier)
+    }
+  } else {
+    prove every row in rows { row.sum() == 0 }
+  }
+}
+
+spec fn erased(rows: [List<Int>], i: Int, j: Int) -> List<List<Int>> {
+  require is_square(rows, rows.size), 0 <= i < rows.size, 0 <= j < rows.size
+
+  claim is_square(result, rows.size) and total(result) == total(rows) - rows[i][j]
+
+  rows.with_item_at(i, rows[i].with_item_at(j, 0))
+}
 
 // Two lines exchange their places on one side of a node, or on both.
 pub spec data Exchange { a: Tip, b: Tip, is_on_both_sides: Bool }

@@ -41,7 +41,7 @@ pub proof fn trade_lowers_the_tally(
   require are_slots_for(network, slots), meet(network, a, b), cross_at(network, slots, a, b)
   require next_crossing(network, slots, a, b, network.edges.size) == distance
 
-  claim tally(network, traded(network, slots, a, b, distance)) < tally(network, slots)
+  claim tally(network, traded(network, slots, a, b, distance)) <= tally(network, slots) - 2
 
   prove are_side_by_side(network, a, b)
 
@@ -127,7 +127,8 @@ proof fn swap_undoes_a_crossing(
 ) {
   require is_swap(network, before, now, a, b), meet(network, a, b), cross_at(network, before, a, b)
 
-  claim tally_at(network, now, network.node_of(a)) < tally_at(network, before, network.node_of(a))
+  claim tally_at(network, now, network.node_of(a))
+    <= tally_at(network, before, network.node_of(a)) - 2
 
   exchange_adds_nothing(network, before, now, Exchange { a, b, is_on_both_sides: false })
 }
