@@ -30,7 +30,6 @@ internal fn Board.new(network: Network) -> Board {
     slots.push([])
     for step, edge in route.edges {
       invariant slots[number].size == step
-      invariant legs_are_in_their_slots(orders, slots, network.routes)
       invariant orders_have_only_their_legs(orders, slots, network.routes)
 
       slots[number].push(orders[edge].size)
@@ -97,17 +96,8 @@ internal fn Board.move(edit self, tip: Tip, lane: Int) {
   edge = @network.edge_of(tip.leg)
   slot = @slot(tip.leg)
   target = if @network.is_forward(tip) { lane } else { @width(tip.leg) - 1 - lane }
-  for at in slot..target {
-    invariant has_same_edges(self, old self)
-
-    @swap(edge, at, at + 1)
-  }
-
-  for at in reverse target..slot {
-    invariant has_same_edges(self, old self)
-
-    @swap(edge, at + 1, at)
-  }
+  for at in slot..target { @swap(edge, at, at + 1) }
+  for at in reverse target..slot { @swap(edge, at + 1, at) }
 }
 
 // The slots once two legs have swapped theirs.

@@ -17,11 +17,7 @@ internal fn sort_edges(edit board: Board) {
 
   var is_sorted = List.filled(board.orders.size, false)
   for route in routes {
-    invariant has_same_edges(board, old board) and is_sorted.size == board.orders.size
-
     for step in 0..board.network.length(route) {
-      invariant has_same_edges(board, old board) and is_sorted.size == board.orders.size
-
       looking_back = Tip { leg: Leg { route, step }, is_start: false }
       edge = board.network.edge_of(looking_back.leg)
       if is_sorted[edge] { continue }
@@ -59,11 +55,7 @@ fn arrange(edit board: Board, edge: Int, tips: [Tip]) {
   proved require every tip in tips { is_on(board.network, tip.leg, edge) }
   claim has_same_edges(board, old board)
 
-  for slot, tip in tips {
-    invariant has_same_edges(board, old board)
-
-    board.swap(edge, slot, board.slot(tip.leg))
-  }
+  for slot, tip in tips { board.swap(edge, slot, board.slot(tip.leg)) }
 }
 
 // Whether `a` should be to the left of `b`, which heads the same way along the same edge.
@@ -74,8 +66,6 @@ fn belongs_left(board: Board, a: Tip, b: Tip, is_sorted: [Bool]) -> Bool {
   network = board.network
   var here_a = a, here_b = b
   for _ in 0..network.length(a.leg.route) {
-    invariant is_leg(network.routes, here_a.leg) and is_leg(network.routes, here_b.leg)
-
     // A route that ends could be on either side. It starts on the left.
     match (network.onward(here_a), network.onward(here_b)) {
       (none, none) => break

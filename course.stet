@@ -66,12 +66,7 @@ fn trace_back(junctions: [Junction], ways: [List<Way>], last_lane: Int) -> Cours
   claim fits(result, junctions)
 
   var lanes = List.filled(ways.size, last_lane)
-  for step in reverse 0..junctions.size {
-    invariant lanes.size == ways.size
-    invariant every done in step..ways.size { 0 <= lanes[done] < ways[done].size }
-
-    lanes[step] = ways[step + 1][lanes[step + 1]].from
-  }
+  for step in reverse 0..junctions.size { lanes[step] = ways[step + 1][lanes[step + 1]].from }
 
   Course { lanes, cost: ways[junctions.size][last_lane].cost }
 }

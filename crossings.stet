@@ -112,11 +112,7 @@ internal fn count_all(found: [List<Crossing>]) -> i128 {
   claim result >= 0 and result == found.sum(here => here.size)
 
   var count: i128 = 0
-  for node, here in found {
-    invariant 0 <= count <= node << 56 and count == found[..node].sum(done => done.size)
-
-    count += here.size
-  }
+  for here in found { count += here.size }
 
   count
 }
@@ -166,11 +162,15 @@ internal spec fn are_verdicts_right(network: Network, listed: [Crossing]) -> Boo
 // Whether every choice of slots has at least this many crossings.
 internal spec fn is_lower_bound(network: Network, bound: Int) -> Bool {
   every slots: List<List<Int>> {
-    every recount: List<List<Crossing>> {
-      if are_slots_for(network, slots) and is_full_recount(network, slots, recount) {
-        recount.sum(here => here.size) >= bound
-      }
-    }
+    if are_slots_for(network, slots) { has_at_least(network, slots, bound) }
+  }
+}
+
+internal spec fn has_at_least(network: Network, slots: [List<Int>], bound: Int) -> Bool {
+  require are_slots_for(network, slots)
+
+  every recount: List<List<Crossing>> {
+    if is_full_recount(network, slots, recount) { recount.sum(here => here.size) >= bound }
   }
 }
 

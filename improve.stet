@@ -33,12 +33,9 @@ fn sweep_while_it_helps(edit board: Board, edit found: List<List<Crossing>>, tie
 
   var count = count_all(found)
   loop {
-    invariant identical(board.network, old board.network) and are_crossings_of(found, board)
-    invariant count >= 0
     decreases count
 
     for done, tie in ties {
-      invariant identical(board.network, old board.network) and are_crossings_of(found, board)
       invariant done == 0 or never_cross_twice(board.network, board.slots)
 
       sweep(edit board, routes_to_redraw(board, replace(edit found, [])), tie)
@@ -112,11 +109,7 @@ fn redraw(edit board: Board, route: Int, tie: Tie) -> ignorable Bool {
   best = if is_ring { course.cheapest_circuit(junctions) } else { course.cheapest(junctions) }
   has_gained = best.cost < present_cost
   if has_gained or tie != :stay {
-    for step, tip in tips {
-      invariant has_same_edges(board, old board)
-
-      board.move(tip, best.lanes[step])
-    }
+    for step, tip in tips { board.move(tip, best.lanes[step]) }
   }
 
   has_gained

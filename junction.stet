@@ -27,12 +27,7 @@ fn Probe.move_from(edit self, junction: Junction, from: Size) {
   proved require @from <= from <= junction.incoming.size, @to <= junction.outgoing.size
   claim @from == from and @to == old @to
 
-  for line in @from..from {
-    invariant @cost.abs() <= line + @to
-
-    @cost += cost_to_pass(junction.incoming[line], @to)
-  }
-
+  for line in @from..from { @cost += cost_to_pass(junction.incoming[line], @to) }
   @from = from
 }
 
@@ -40,12 +35,7 @@ fn Probe.move_to(edit self, junction: Junction, to: Size) {
   proved require @to <= to <= junction.outgoing.size, @from <= junction.incoming.size
   claim @to == to and @from == old @from
 
-  for line in @to..to {
-    invariant @cost.abs() <= @from + line
-
-    @cost += cost_to_pass(junction.outgoing[line], @from)
-  }
-
+  for line in @to..to { @cost += cost_to_pass(junction.outgoing[line], @from) }
   @to = to
 }
 
@@ -83,9 +73,6 @@ internal fn Junction.cheapest_ways(self, before: [Way]) -> List<Way> {
 
     var probe = Probe {}
     for lane in gap - 1..after.size by 2 * gap {
-      invariant probe.to <= lane and probe.from <= @incoming.size
-      invariant every way in after { follows(way, before) }
-
       last = if after.get(lane + gap) is some(right) { right.from } else { @incoming.size }
       probe.move_to(self, lane)
       after[lane] = probe.cheapest_up_to(self, before, last)
@@ -106,8 +93,6 @@ fn Probe.cheapest_up_to(edit self, junction: Junction, before: [Way], last: Size
 
   var best = Way { from: @from, cost: before[@from].cost + @cost }
   for line in @from..last {
-    invariant follows(best, before) and @from == line and @cost.abs() <= line + @to
-
     @cost += cost_to_pass(junction.incoming[line], @to)
     @from = line + 1
     cost = before[@from].cost + @cost

@@ -122,8 +122,6 @@ fn rank_edges(edges: [Edge], clockwise: [List<Int>]) -> List<Ranks> fails Proble
 
   var at_from = List<Int?>.filled(edges.size, none), at_to = List<Int?>.filled(edges.size, none)
   for node, around in clockwise {
-    invariant ranks_so_far(at_from, at_to, edges, clockwise, node, 0)
-
     for rank, edge in around {
       invariant ranks_so_far(at_from, at_to, edges, clockwise, node, rank)
 
@@ -138,7 +136,6 @@ fn rank_edges(edges: [Edge], clockwise: [List<Int>]) -> List<Ranks> fails Proble
   var ranks = List<Ranks>()
   for edge, ends in edges {
     prove if sense.lists(clockwise, ends.from, edge) { at_from[edge] is not none }
-    prove if sense.lists(clockwise, ends.to, edge) { at_to[edge] is not none }
     ranks.push(Ranks {
       at_from: at_from[edge] else fail :not_listed(ends.from, edge),
       at_to: at_to[edge] else fail :not_listed(ends.to, edge),
@@ -211,7 +208,6 @@ internal fn Network.length(self, route: Int) -> Size {
 
 internal fn Network.edge_of(self, leg: Leg) -> Int {
   proved require is_leg(@routes, leg)
-  claim 0 <= result < @edges.size
 
   @routes[leg.route].edges[leg.step]
 }

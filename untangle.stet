@@ -24,7 +24,6 @@ internal fn untangle_all(edit board: Board) {
   proof tallies.is_at_most_twice_the_count(board.network, board.slots, found, found.size)
   var passes_left = crossings.count_all(found)
   while passes_left >= 0 {
-    invariant identical(board.network, old board.network)
     invariant tally(board.network, board.slots) <= 2 * passes_left
     decreases passes_left
 
@@ -44,6 +43,18 @@ fn untangle(edit board: Board) -> Bool {
 
   var has_changed = false
   for node in 0..board.network.clockwise.size {
+    // The prover can find these by itself, but only by a long search.
+    invariant identical(board.network, old board.network)
+    invariant if has_changed {
+      has_fewer_crossings(board, old board)
+    } else {
+      identical(board, old board)
+    }
+
+    invariant if not has_changed {
+      every done in 0..node { is_clear(board.network, board.slots, done) }
+    }
+
     if untangle_node(edit board, node) { has_changed = true }
   }
 
@@ -61,7 +72,6 @@ fn untangle_node(edit board: Board, node: Int) -> Bool {
   found = crossings.crossing_legs(board, node)
   var has_changed = false
   for at, (first, second) in found {
-    invariant if has_changed { has_fewer_crossings(board, old board) }
     invariant if not has_changed {
       identical(board, old board) and every done in found[..at] {
         not cross_elsewhere(board.network, board.slots, done.0, done.1)
@@ -88,7 +98,6 @@ fn untangle_crossing(edit board: Board, first: Leg, second: Leg) -> Bool {
   // An earlier trade may have undone this crossing.
   if not crossings.cross(board, a, b) { return false }
   (other_a, other_b) = (board.network.across(a), board.network.across(b))
-  proof walks.either_tip_will_do(board.network, board.slots, a, b)
 
   trade_ahead(edit board, Pair { a, b })
     or trade_ahead(edit board, Pair { a, b: other_b })
@@ -121,7 +130,6 @@ fn trade(edit board: Board, pair: Pair, distance: Int) {
 
   var a = pair.a, b = pair.b
   for done in 0..distance {
-    invariant identical(board.network, old board.network)
     invariant after(board.network, a, b, distance - done) is not none
     invariant traded(board.network, board.slots, a, b, distance - done) == goal
 

@@ -3,7 +3,7 @@
 // same stretch. This is only for proofs.
 
 import ../crossings {
-  Crossing, are_verdicts_right, count_unavoidable, is_full_recount, is_lower_bound,
+  Crossing, are_verdicts_right, count_unavoidable, has_at_least, is_full_recount, is_lower_bound,
 }
 import ../network { Leg, Network, Tip, passes_through }
 import ../rules {
@@ -23,41 +23,54 @@ pub proof fn unavoidable_ones_are_a_lower_bound(
 
   claim is_lower_bound(network, count_unavoidable(listed))
 
+  forced = unavoidable_legs(listed)
+  lists_each_once(network, ours, listed, listed.size)
   prove every slots: List<List<Int>> {
-    every recount: List<List<Crossing>> {
-      if are_slots_for(network, slots) and is_full_recount(network, slots, recount) {
-        recount.sum(here => here.size) >= count_unavoidable(listed)
-      }
-    }
+    if are_slots_for(network, slots) { has_at_least(network, slots, forced.size) }
   } by {
-    if are_slots_for(network, slots) and is_full_recount(network, slots, recount) {
-      has_as_many(network, ours, listed, slots, recount)
-    }
+    prove every legs in forced { cross_on_stretch(network, slots, legs.0, legs.1) }
+    has_as_many(network, ours, forced, slots)
   }
 }
 
 proof fn has_as_many(
   network: Network,
   ours: [List<Int>],
-  listed: [List<Crossing>],
+  forced: [(Leg, Leg)],
+  slots: [List<Int>],
+) {
+  require are_slots_for(network, ours),
+    are_slots_for(network, slots),
+    forced.all_distinct(legs => legs)
+  require every legs in forced { is_alone(network, ours, legs) }
+  require every legs in forced { cross_on_stretch(network, slots, legs.0, legs.1) }
+
+  claim has_at_least(network, slots, forced.size)
+
+  prove every recount: List<List<Crossing>> {
+    if is_full_recount(network, slots, recount) { recount.sum(here => here.size) >= forced.size }
+  } by {
+    recount_has_as_many(network, ours, forced, slots, recount)
+  }
+}
+
+proof fn recount_has_as_many(
+  network: Network,
+  ours: [List<Int>],
+  forced: [(Leg, Leg)],
   slots: [List<Int>],
   recount: [List<Crossing>],
 ) {
-  require are_slots_for(network, ours), is_full_recount(network, ours, listed)
-  require never_cross_twice(network, ours),
-    every here in listed { are_verdicts_right(network, here) }
-  require are_slots_for(network, slots), is_full_recount(network, slots, recount)
+  require are_slots_for(network, ours),
+    are_slots_for(network, slots),
+    forced.all_distinct(legs => legs)
+  require every legs in forced { is_alone(network, ours, legs) }
+  require every legs in forced { cross_on_stretch(network, slots, legs.0, legs.1) }
+  require is_full_recount(network, slots, recount)
 
-  claim recount.sum(here => here.size) >= count_unavoidable(listed)
+  claim recount.sum(here => here.size) >= forced.size
 
-  forced = unavoidable_legs(listed)
   theirs = all_legs(recount)
-  lists_each_once(network, ours, listed, listed.size)
-  prove listed[..listed.size] == listed
-  prove every legs in forced {
-    is_alone(network, ours, legs) and cross_on_stretch(network, slots, legs.0, legs.1)
-  }
-
   prove every legs in forced { theirs.has(counterpart(network, slots, legs)) } by {
     finds_a_crossing(network, ours, slots, legs)
   }
@@ -131,8 +144,6 @@ proof fn lists_each_once(
   if nodes > 0 {
     lists_each_once(network, ours, listed, nodes - 1)
     here = listed[nodes - 1]
-    prove listed[..nodes][..nodes - 1] == listed[..nodes - 1]
-    prove forced == unavoidable_legs(listed[..nodes - 1]) + unavoidable_here(here)
     prove here.all_distinct(each => (each.first, each.second))
     prove every legs in unavoidable_here(here) {
       is_crossing(network, ours, nodes - 1, legs.0, legs.1)
@@ -229,25 +240,13 @@ proof fn finds_a_crossing(
   claim is_crossing(network, slots, network.node_of(found.0.start()), found.0, found.1)
 
   walk = walk_to_crossing(network, slots, legs)
-  tips_stand_for_legs(network, slots, walk.a, walk.b, legs)
   if after(network, walk.a, walk.b, walk.distance) is some(end) {
     prove meet(network, end.a, end.b)
-    prove found == (leaving(network, end.a), leaving(network, end.b)) by {
-      unfold counterpart(network, slots, legs)
-    }
+    prove found == (leaving(network, end.a), leaving(network, end.b))
 
     walks.is_joined_both_ways(network, end.a)
-    walks.is_joined_both_ways(network, end.b)
-    prove is_tip_of(network, end.a, found.0) and is_tip_of(network, end.b, found.1)
-    prove meet(network, found.0.start(), found.1.start())
     tips_stand_for_legs(network, slots, end.a, end.b, found)
-    if walk.distance > 0 {
-      prove are_side_by_side(network, walk.a, walk.b)
-      walks.neighbors_are_other_routes(network, walk.a, walk.b)
-      prove legs.0.route != legs.1.route
-    } else {
-      prove found == legs
-    }
+    if walk.distance > 0 { walks.neighbors_are_other_routes(network, walk.a, walk.b) }
   }
 }
 
@@ -267,10 +266,6 @@ proof fn tips_stand_for_legs(
   claim (leaving(network, a), leaving(network, b)) == legs
   claim passes_through(network, a) and is_tip_of(network, network.across(a), legs.0)
   claim passes_through(network, b) and is_tip_of(network, network.across(b), legs.1)
-
-  walks.is_joined_both_ways(network, legs.0.start())
-  walks.is_joined_both_ways(network, legs.1.start())
-  walks.either_tip_will_do(network, slots, legs.0.start(), legs.1.start())
 }
 
 proof fn counterparts_differ(
@@ -331,7 +326,6 @@ proof fn one_stretch_has_one_crossing(
     (back_a, back_b) = (network.across(end.a), network.across(end.b))
     (near_a, near_b) = (network.across(short.a), network.across(short.b))
     if short.distance == 0 {
-      prove near == to
       leads_nowhere_else(network, slots, long, far, near)
     } else if end == other_end {
       walks.walks_add_up(network, back_a, back_b, short.distance, long.distance - short.distance)

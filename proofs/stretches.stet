@@ -74,15 +74,11 @@ proof fn stretch_is_two_walks(
   walks.is_joined_both_ways(network, second.start())
   walks.either_tip_will_do(network, slots, first.start(), second.start())
   (a, b) = (network.across(pair.a), network.across(pair.b))
-  prove cross_at(network, slots, a, b) == cross_at(network, slots, first.start(), second.start())
-  prove not are_side_by_side(network, a, pair.b) and not are_side_by_side(network, pair.a, b)
   prove cross_elsewhere(network, slots, first, second)
     == (cross_ahead(network, slots, pair.a, pair.b, limit)
       or cross_ahead(network, slots, a, b, limit))
 
   prove are_side_by_side(network, pair.a.opposite(), pair.b.opposite())
-  prove cross_ahead(network, slots, pair.a.opposite(), pair.b.opposite(), limit + 1)
-    == (cross_at(network, slots, a, b) or cross_ahead(network, slots, a, b, limit))
 
   walks.one_more_edge_changes_nothing(network, slots, pair.a.opposite(), pair.b.opposite())
 }
@@ -149,7 +145,6 @@ proof fn hugging_is_safe(network: Network, tip: Tip, side: Side, a: Tip, b: Tip,
       and are_side_by_side(network, a, b)
       and network.onward(a) is some(next_a)
       and network.onward(b) is some(next_b) {
-    hugging_gives_the_side(network, tip, side, a, b)
     crossing_changes_sides(network, slots, a, b)
     if share_an_edge(network, next_a, next_b) {
       hugging_gives_the_side(network, tip, side, next_a, next_b)
@@ -221,6 +216,5 @@ proof fn four_edges_decide(network: Network, first: Leg, second: Leg) {
     }
   }
 
-  prove are_slots_for(network, hugging(network, a, :left))
   prove cross_on_stretch(network, hugging(network, a, :left), first, second) == do_alternate
 }

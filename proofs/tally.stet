@@ -93,19 +93,8 @@ proof fn each_crossing_makes_two_marks(
 
   (passes, rows) = (network.passes[node], chart(network, slots, node))
   pairs = listed[node].map(each => (each.first, each.second))
-  prove every x, first in passes {
-    every y, second in passes {
-      rows[x][y] == 0 or pairs.has((first, second)) or pairs.has((second, first))
-    }
-  } by {
-    marks_are_mutual(network, slots, first.start(), second.start())
-    prove rows[x][y] == 0
-      or rules.is_crossing(network, slots, node, first, second)
-      or rules.is_crossing(network, slots, node, second, first)
-  }
 
   pairs_cover_two_marks_each(rows, passes, pairs)
-  prove tally_at(network, slots, node) == total(rows) by { unfold tally_at(network, slots, node) }
 }
 
 proof fn pairs_cover_two_marks_each(rows: [List<Int>], passes: [Leg], pairs: [(Leg, Leg)]) {
@@ -237,14 +226,7 @@ pub proof fn exchange_adds_nothing(
     pair_gains_nothing(network, before, now, exchange)
     marks_are_by_pass(network, before, exchange.a, exchange.b)
     marks_are_by_pass(network, now, exchange.a, exchange.b)
-    prove i != j
-    prove is_now[i][j] <= was[i][j] - if exchange.is_on_both_sides { 0 } else { 1 }
     two_lines_change(was, is_now, i, j)
-    prove tally_at(network, before, node) == total(was) by {
-      unfold tally_at(network, before, node)
-    }
-
-    prove tally_at(network, now, node) == total(is_now) by { unfold tally_at(network, now, node) }
   }
 }
 
@@ -299,16 +281,6 @@ proof fn same_spots_have_the_same_tally(
 
   claim tally_at(network, now, node) == tally_at(network, before, node)
 
-  prove every first in network.passes[node] {
-    every second in network.passes[node] {
-      mark(network, now, first.start(), second.start())
-        == mark(network, before, first.start(), second.start())
-    }
-  } by {
-    prove cross_at(network, now, first.start(), second.start())
-      == cross_at(network, before, first.start(), second.start())
-  }
-
   prove chart(network, now, node) == chart(network, before, node)
 }
 
@@ -323,19 +295,12 @@ proof fn other_passes_stand_by(network: Network, exchange: Exchange, leg: Leg) {
   require leg != walks.leaving(network, exchange.a), leg != walks.leaving(network, exchange.b)
 
   claim is_bystander(network, exchange, leg.start())
-
-  prove passes_through(network, leg.start())
-
-  walks.is_joined_both_ways(network, leg.start())
 }
 
 proof fn marks_are_mutual(network: Network, slots: [List<Int>], a: Tip, b: Tip) {
   require are_slots_for(network, slots)
 
   claim mark(network, slots, a, b) == mark(network, slots, b, a) and mark(network, slots, a, a) == 0
-
-  prove cross_at(network, slots, a, b) == cross_at(network, slots, b, a)
-  prove not cross_at(network, slots, a, a)
 }
 
 proof fn marks_are_by_pass(network: Network, slots: [List<Int>], a: Tip, b: Tip) {
@@ -366,7 +331,6 @@ proof fn bystanders_are_unchanged(
 
   bystander_stays(network, before, now, exchange, c)
   bystander_stays(network, before, now, exchange, d)
-  prove cross_at(network, now, c, d) == cross_at(network, before, c, d)
 }
 
 // The two places where a line meets the rim.
@@ -411,12 +375,6 @@ proof fn bystander_stays(
   require is_bystander(network, exchange, c)
 
   claim chord(network, now, c) == chord(network, before, c)
-
-  walks.is_joined_both_ways(network, exchange.a)
-  walks.is_joined_both_ways(network, exchange.b)
-  walks.is_joined_both_ways(network, c)
-  prove replaced(network, exchange, c) == c
-  prove replaced(network, exchange, network.across(c)) == network.across(c)
 }
 
 proof fn pair_gains_nothing(
@@ -444,7 +402,6 @@ proof fn pair_gains_nothing(
   walks.is_joined_both_ways(network, exchange.a)
   walks.is_joined_both_ways(network, exchange.b)
   marks_are_by_chord(network, before, exchange.a, exchange.b)
-  marks_are_by_chord(network, now, exchange.a, exchange.b)
 }
 
 proof fn bystander_gains_nothing(
@@ -467,8 +424,6 @@ proof fn bystander_gains_nothing(
   bystander_stays(network, before, now, exchange, c)
   marks_are_by_chord(network, before, c, exchange.a)
   marks_are_by_chord(network, before, c, exchange.b)
-  marks_are_by_chord(network, now, c, exchange.a)
-  marks_are_by_chord(network, now, c, exchange.b)
   if not exchange.is_on_both_sides {
     uncrossing_adds_nothing(
       chord(network, before, exchange.a),
@@ -509,12 +464,6 @@ proof fn two_lines_change(was: [List<Int>], now: [List<Int>], i: Int, j: Int) {
   }
 
   claim total(now) - 2 * now[i][j] <= total(was) - 2 * was[i][j]
-
-  prove every x in 0..was.size {
-    if x != i and x != j { now[x].sum() <= was[x].sum() }
-  } by {
-    rest_is_no_more(now[x], now[x], was[x], was[x], i, j, was.size)
-  }
 
   rest_is_no_more(now[i], now[j], was[i], was[j], i, j, was.size)
   (sums_now, sums_before) = (now.map(row => row.sum()), was.map(row => row.sum()))

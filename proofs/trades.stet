@@ -43,9 +43,6 @@ pub proof fn trade_lowers_the_tally(
 
   claim tally(network, traded(network, slots, a, b, distance)) <= tally(network, slots) - 2
 
-  prove are_side_by_side(network, a, b)
-
-  swap_exchanges_slots(network, slots, a, b)
   swap_undoes_a_crossing(network, slots, swapped(slots, a.leg, b.leg), a, b)
   rest_of_trade_gains(network, slots, a, b, distance, network.edges.size)
 }
@@ -73,26 +70,26 @@ proof fn rest_of_trade_gains(
 
   once = swapped(slots, a.leg, b.leg)
   (far_a, far_b) = (a.opposite(), b.opposite())
-  prove passes_through(network, far_a) and passes_through(network, far_b)
   (next_a, next_b) = (network.across(far_a), network.across(far_b))
-  swap_exchanges_slots(network, slots, a, b)
   swap_changes_two_nodes(network, slots, once, a, b)
   walks.neighbors_are_other_routes(network, a, b)
   prove are_side_by_side(network, far_a, far_b)
     and meet(network, far_a, far_b)
     and meet(network, next_a, next_b)
+
+  // What's left after the first swap is a trade that's one edge shorter.
   prove traded(network, slots, a, b, distance)
     == traded(network, once, next_a, next_b, distance - 1)
   if cross_at(network, slots, next_a, next_b) {
+    // That was the last swap.
     prove distance == 1
-    walks.either_tip_will_do(network, slots, far_a, far_b)
     swap_undoes_a_crossing(network, slots, once, far_a, far_b)
   } else {
+    // The other crossing is still ahead, so the routes stay together.
     prove next_crossing(network, slots, next_a, next_b, limit - 1) == distance - 1
     prove are_side_by_side(network, next_a, next_b)
     swap_moves_a_crossing(network, slots, once, a, b, next_a, next_b, limit - 1)
     twice = swapped(once, next_a.leg, next_b.leg)
-    swap_exchanges_slots(network, once, next_a, next_b)
     two_swaps_add_nothing(network, slots, once, twice, far_a, far_b)
     rest_of_trade_gains(network, once, next_a, next_b, distance - 1, limit - 1)
   }
@@ -167,14 +164,6 @@ proof fn swap_changes_two_nodes(
   claim tally(network, now) - tally_at(network, now, near) - tally_at(network, now, far)
     <= tally(network, before) - tally_at(network, before, near) - tally_at(network, before, far)
 
-  prove every tip: Tip {
-    if is_leg(network.routes, tip.leg)
-        and network.node_of(tip) != near
-        and network.node_of(tip) != far {
-      spot(network, now, tip) == spot(network, before, tip)
-    }
-  }
-
   only_two_nodes_change(network, before, now, near, far)
 }
 
@@ -203,7 +192,6 @@ proof fn swap_moves_a_crossing(
   crossing_changes_sides(network, before, a, b)
   crossing_changes_sides(network, now, a, b)
   prove side_here(network, now, a, b) != side_here(network, before, a, b)
-  prove side_here(network, now, next_a, next_b) == side_here(network, before, next_a, next_b)
   way_ahead_is_unchanged(network, before, now, a, b, next_a, next_b, limit)
 }
 
@@ -233,16 +221,13 @@ proof fn way_ahead_is_unchanged(
     crossing_changes_sides(network, now, a, b)
     other_edges_keep_their_sides(network, before, now, first_a, first_b, a, b)
     if are_side_by_side(network, next_a, next_b) {
+      // Back on the swapped edge, they'd have to cross and yet keep their sides.
       prove if next_a == first_a { next_b == first_b }
       prove next_a != first_a
       other_edges_keep_their_sides(network, before, now, first_a, first_b, next_a, next_b)
-      prove cross_at(network, now, next_a, next_b) == cross_at(network, before, next_a, next_b)
       if not cross_at(network, before, next_a, next_b) {
         way_ahead_is_unchanged(network, before, now, first_a, first_b, next_a, next_b, limit - 1)
       }
-    } else {
-      prove not stretches.share_an_edge(network, next_a, next_b)
-      prove cross_at(network, now, next_a, next_b) == cross_at(network, before, next_a, next_b)
     }
   }
 }
@@ -260,6 +245,4 @@ proof fn other_edges_keep_their_sides(
   require is_same_way(a, first_a), is_same_way(b, first_b), a != first_a
 
   claim side_here(network, now, a, b) == side_here(network, before, a, b)
-
-  prove network.edge_of(a.leg) != network.edge_of(first_a.leg)
 }

@@ -93,16 +93,11 @@ pub proof fn can_be_walked_back(network: Network, a: Tip, b: Tip, distance: Int)
   if distance > 0
       and after(network, a, b, distance) is some(end)
       and after(network, a, b, 1) is some(next) {
-    walks_add_up(network, a, b, 1, distance - 1)
     can_be_walked_back(network, next.a, next.b, distance - 1)
     walks_add_up(network, network.across(end.a), network.across(end.b), distance - 1, 1)
     prove are_side_by_side(network, a, b)
     prove network.onward(a) == next.a and network.onward(b) == next.b
-    is_joined_both_ways(network, a.opposite())
     is_joined_both_ways(network, b.opposite())
-    prove are_side_by_side(network, a.opposite(), b.opposite())
-    prove after(network, a.opposite(), b.opposite(), 1)
-      == Pair { a: network.across(a), b: network.across(b) }
   }
 }
 
@@ -126,8 +121,8 @@ pub proof fn limit_misses_nothing(
   if distance <= network.edges.size {
     is_seen_within_limit(network, slots, a, b, distance, network.edges.size)
   } else {
+    // A route uses no edge twice, so it's no longer than the limit.
     pigeonhole_in_range(network.routes[a.leg.route].edges, edge => edge, 0, network.edges.size)
-    prove length <= network.edges.size
     walks_add_up(network, a, b, length, distance - length)
     counts_steps(network, a, b, length)
     prove after(network, a, b, length) is some(pair)
@@ -169,8 +164,6 @@ proof fn is_seen_within_limit(
 
   claim cross_ahead(network, slots, a, b, limit)
 
-  prove are_side_by_side(network, a, b)
-
   if distance > 1 and network.onward(a) is some(next_a) and network.onward(b) is some(next_b) {
     is_seen_within_limit(network, slots, next_a, next_b, distance - 1, limit - 1)
   }
@@ -207,9 +200,6 @@ pub proof fn either_tip_will_do(network: Network, slots: [List<Int>], a: Tip, b:
   claim cross_at(network, slots, other_a, b) == cross_at(network, slots, a, b)
   claim cross_at(network, slots, a, other_b) == cross_at(network, slots, a, b)
   claim cross_at(network, slots, other_a, other_b) == cross_at(network, slots, a, b)
-
-  is_joined_both_ways(network, a)
-  is_joined_both_ways(network, b)
 }
 
 pub proof fn neighbors_are_other_routes(network: Network, a: Tip, b: Tip) {
@@ -240,6 +230,4 @@ pub proof fn is_a_pass(network: Network, tip: Tip) {
   claim 0 <= network.node_of(tip) < network.passes.size
   claim network.passes[network.node_of(tip)].has(leaving(network, tip))
   claim tip == leaving(network, tip).start() or tip == network.joined(leaving(network, tip).start())
-
-  is_joined_both_ways(network, tip)
 }
