@@ -9,8 +9,9 @@
 1. Each edge's order has exactly the routes that use the edge, once each, and a route's slot is its place in that order.
 2. Two routes never cross twice along one continuous shared stretch.
 3. The reported crossings are the ones that I'd count from the orders: none is missing, made up or listed twice.
-4. A crossing is called unavoidable only if no choice of orders could keep those two routes from crossing on that stretch.
+4. A crossing is called unavoidable exactly if no choice of orders could keep those two routes from crossing on that stretch.
 5. A network that doesn't make sense is refused with the reason, and any other network gets a layout.
+6. No layout has fewer crossings than are called unavoidable.
 
 ## Other rules
 - A route with no edges is accepted, and appears nowhere in the layout.

@@ -28,7 +28,7 @@ fn main() {
 }
 ```
 
-A route may travel an edge either way, come back to a node, or be a ring (`is_ring: true`), but it can't use an edge twice. Two nodes may have several edges between them, and the network needn't be planar. `Network(…)` fails with a `Problem` that says what's wrong with the input and where. `order_lines` can't fail.
+A route may travel an edge either way, come back to a node, or be a ring (`is_ring: true`), but it can't use an edge twice. Two nodes may have several edges between them, and the network needn't be planar. `Network(…)` fails with a `Problem` that says what's wrong with the input and where. `order_lines` can't fail or panic, and always finishes.
 
 | Result | What it holds |
 |-|-|
@@ -42,7 +42,7 @@ Lines cross only inside nodes. demo/main.stet is a whole program, which works ou
 ## How it chooses
 It sorts each edge by following pairs of lines to where they part (compare.stet). Then it lifts out each route that has an avoidable crossing and lays it back in its cheapest lanes (improve.stet), and undoes any double crossing (untangle.stet), for as long as that helps.
 
-If every crossing is unavoidable, no layout has fewer. Otherwise there may be a better one, since finding the best is NP-hard.
+If every crossing is unavoidable, no layout has fewer. Otherwise there may be a better one, since finding the best is NP-hard. Of 2,000 test corridors, whose routes often end midway, 50 end with a crossing that isn't called unavoidable, and 15 of those have one more than the best layout.
 
 The time grows with the square of the number of lines in a node. bench/main.stet measured these:
 
@@ -54,16 +54,21 @@ The time grows with the square of the number of lines in a node. bench/main.stet
 | A thick harness | 200 | 1,000 | 522 | 25 s |
 
 ## What's proved
-These hold of every layout that `order_lines` returns:
+These hold for any input, as long as memory doesn't run out:
+- `Network(…)` and `order_lines` always finish, and never panic. No limit on their time is proved.
+- `Network(…)` refuses a network exactly if it makes no sense, as sense.stet defines that. The `Problem` that it gives is true of the input, at the place that it names.
+
+These hold of every layout:
 - Each edge's order has exactly the routes that use it, once each, and each route's slot is its place in that order.
 - Two routes never cross twice along one continuous shared stretch.
 - The reported crossings are exactly those in a recount from the slots, once each.
-- If a crossing is called unavoidable, those two routes cross on that stretch in every possible choice of orders.
+- A crossing is called unavoidable exactly if those two routes cross on that stretch in every possible choice of orders.
+- No choice of orders has fewer crossings than are called unavoidable. So if they all are, no layout has fewer.
 
-rules.stet defines a crossing and a stretch for those claims. It shares a few short lookups in network.stet with the code, such as the node that a leg starts at, so the tests also check all four rules in a way that doesn't use them.
+rules.stet defines a crossing and a stretch for those claims. It shares a few short lookups in network.stet with the code, such as the node that a leg starts at, so the tests also check all five rules against a model that doesn't use them. The proofs take the claims of Stet's standard library as given.
+
+Your own code can rely on the first point by `claim never panics` and `claim terminates`, or by `must terminate`. A program that says `must not panic` is rejected for now, since Stet doesn't carry this package's proofs over to that line. `must only panic explicitly` works.
 
 ## What's only tested
-- That `order_lines` always finishes, and doesn't panic.
-- That every crossing that the branching forces is called unavoidable.
-- That crossings are few: in the end, no one route could be laid differently to lower their number.
-- That a network is refused exactly if it makes no sense, and with the right reason.
+- That crossings are few. The proofs would allow any number of avoidable ones. Tests check that in the end no one route could be laid differently to lower their number, and that no more than those 15 corridors miss the fewest possible, which a slow search finds.
+- The wording of each `Problem`.

@@ -29,7 +29,7 @@ pub data Layout {
   crossings: List<List<Crossing>>,
 }
 
-pub fn order_lines(network: Network) -> Layout {
+pub fn order_lines(network: Network) -> Layout uses nothing {
   claim never panics
   claim terminates
 
@@ -59,7 +59,10 @@ pub fn order_lines(network: Network) -> Layout {
   claim rules.are_slots_for(network, result.slots)
   claim crossings.is_full_recount(network, result.slots, result.crossings)
 
+  // No two routes cross twice on one stretch.
   claim rules.never_cross_twice(network, result.slots)
+
+  // A crossing is called unavoidable exactly if its stretch has one in every choice of orders.
   claim every here in result.crossings { crossings.are_verdicts_right(network, here) }
 
   // No choice of orders has fewer crossings than are called unavoidable.
