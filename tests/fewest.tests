@@ -2,7 +2,7 @@
 
 import lineorder { Network, order_lines }
 import ./model
-import ./samples { corridor, hard_corridor, random_network, squeeze }
+import ./samples { corridor, hard_corridor, random_network, repeating_corridor, squeeze }
 
 // How many crossings a network's layout has, and how many of them are called unavoidable.
 fn counts(network: Network) -> (Int, Int) {
@@ -20,6 +20,12 @@ test "no layout has fewer crossings than are called unavoidable" (seed: u64) {
   network = if each(false, true) { hard_corridor(seed, 4) } else { random_network(seed, 6, 4) }
   (found, unavoidable) = counts(network)
   expect unavoidable <= model.fewest_crossings(network) <= found
+}
+
+// In these, each route that moves makes room for the next one along.
+test "an improvement that spreads along a corridor is followed to its end" {
+  (found, unavoidable) = counts(repeating_corridor(each(855, 1106, 2463), 100))
+  expect found == unavoidable
 }
 
 // The search is local, so it may miss the best. The limit is what it does today, so that a change

@@ -123,6 +123,29 @@ pub fn corridor(seed: u64, length: Int, width: Int) -> Network {
   Network(trunk.edges, trunk.clockwise, routes)
 }
 
+// A corridor in which the same few short lines come again and again, as in a regular harness.
+pub fn repeating_corridor(seed: u64, repeats: Int) -> Network {
+  var rng = random.new(seed), routes = List<Route>()
+  (period, line_count, pattern) = (rng.between(1, 3), rng.between(2, 7), rng.next())
+  var trunk = Trunk.new(edit rng, (repeats + 3) * period)
+  for repeat in reverse 0..repeats {
+    rng = random.new(pattern)
+    for _ in 0..line_count {
+      (first, steps) = (repeat * period + rng.below(period), rng.between(1, 3 * period))
+      var line = route(first, List.filled_by(steps, step => first + step))
+      if rng.chance(0.6) { line.edges.push(trunk.add_spur(edit rng, first + steps)) }
+      if rng.chance(0.6) {
+        line.edges.insert(0, trunk.add_spur(edit rng, first))
+        line.start = trunk.edges[line.edges[0]].to
+      }
+
+      routes.push(if rng.chance(0.5) { line } else { trunk.reversed(line) })
+    }
+  }
+
+  Network(trunk.edges, trunk.clockwise, routes)
+}
+
 // Edge i joins nodes i and i + 1, and may point either way. The spurs come after those.
 type Trunk { edges: List<Edge>, clockwise: List<List<Int>> }
 

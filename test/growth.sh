@@ -1,0 +1,28 @@
+#!/bin/sh
+# Checks that a longer network with as many lines abreast takes work in step with its length.
+# `stet eval --cost` counts the work, so the answer doesn't depend on the machine or its load.
+set -eu
+
+# Prints the most work that any of these networks takes.
+most_work() {
+  report=$(stet eval tests/samples.tests --for 10m --cost "order_lines($1).slots.size > 0" 2>&1)
+  work=$(echo "$report" | sed -n 's/.*: \([0-9]*\) units of work.*/\1/p' | sort -n | tail -n 1)
+  if [ -z "$work" ] || echo "$report" | grep '=>' | grep -qv '=> true'; then
+    echo "$report" >&2
+    return 1
+  fi
+
+  echo "$work"
+}
+
+# Takes a function of samples.tests, some seeds and a length. At four times that length, work that
+# grows with the square is 16 times as much, and 6 times leaves room for a logarithm.
+check() {
+  short=$(most_work "$1(u64(each($2)), $3)")
+  long=$(most_work "$1(u64(each($2)), 4 * $3)")
+  echo "$1, seeds $2: $short units of work, and $long at four times the length"
+  [ "$long" -le $((6 * short)) ]
+}
+
+# In these, each route that moves makes room for the next one along.
+check repeating_corridor "855, 1106, 2463" 50
