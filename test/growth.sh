@@ -26,3 +26,6 @@ check() {
 
 # In these, each route that moves makes room for the next one along.
 check repeating_corridor "855, 1106, 2463" 50
+
+# About one pattern in a hundred does that, in one way or another.
+check repeating_corridor "0..1000" 50
