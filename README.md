@@ -40,7 +40,7 @@ A route may travel an edge either way, come back to a node, or be a ring (`is_ri
 Lines cross only inside nodes. demo/main.stet is a whole program, which works out the clockwise orders from coordinates and prints a map as SVG.
 
 ## How it chooses
-It sorts each edge by following pairs of lines to where they part (compare.stet). Then it lifts out each route that has an avoidable crossing and lays it back in its cheapest lanes (improve.stet), and undoes any double crossing (untangle.stet), for as long as that helps.
+It sorts each edge by following pairs of lines to where they part (compare.stet). Then it lifts out each route that has an avoidable crossing and lays it back in its cheapest lanes (improve.stet), and undoes any double crossing (untangle.stet). It repeats that while it helps, up to a fixed number of rounds that few networks reach.
 
 If every crossing is unavoidable, no layout has fewer. Otherwise there may be a better one, since finding the best is NP-hard. Of 2,000 test corridors, whose routes often end midway, 50 end with a crossing that isn't called unavoidable, and 15 of those have one more than the best layout.
 
@@ -70,5 +70,6 @@ rules.stet defines a crossing and a stretch for those claims. It shares a few sh
 Your own code can rely on the first point by `claim never panics` and `claim terminates`, or by `must terminate`. A program that says `must not panic` is rejected for now, since Stet doesn't carry this package's proofs over to that line. `must only panic explicitly` works.
 
 ## What's only tested
-- That crossings are few. The proofs would allow any number of avoidable ones. Tests check that in the end no one route could be laid differently to lower their number, and that no more than those 15 corridors miss the fewest possible, which a slow search finds.
+- That crossings are few. The proofs would allow any number of avoidable ones. Tests on small networks check that in the end no one route could be laid differently to lower their number, and that no more than those 15 corridors miss the fewest possible, which a slow search finds.
+- That the work grows in step with a network's length, for as many lines abreast. test/growth.sh counts it.
 - The wording of each `Problem`.

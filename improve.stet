@@ -12,6 +12,13 @@ import ./untangle { untangle_all }
 // can go for free.
 type Tie = stay | keep_left | keep_right
 
+// Each round covers the whole network, and nearly all networks settle within `plain_rounds`,
+// however large they are. If one doesn't, that's usually since each move makes room for the next
+// one along, and chasing those is much cheaper than a round for each. The few that a chase can't
+// keep up with are cut off at `most_rounds`, or their time would grow with their size squared.
+const plain_rounds = 10
+const most_rounds = 30
+
 // Returns the crossings that are left.
 internal fn improve(edit board: Board) -> ignorable List<List<Crossing>> {
   claim identical(board.network, old board.network)
@@ -24,21 +31,22 @@ internal fn improve(edit board: Board) -> ignorable List<List<Crossing>> {
   found
 }
 
-// Sweeps once for each of the ties in turn, until a round of those leaves no fewer crossings. It
-// goes by a recount, so it would come to an end even if the search miscounted what a move gains.
+// Sweeps once for each of the ties in turn, until a round of those leaves no fewer crossings.
 fn sweep_while_it_helps(edit board: Board, edit found: List<List<Crossing>>, ties: [Tie]) {
   proved require are_crossings_of(found, board), ties.size > 0
   claim identical(board.network, old board.network)
   claim are_crossings_of(found, board) and never_cross_twice(board.network, board.slots)
 
   var count = count_all(found)
-  loop {
-    decreases count
+  for round in 0..most_rounds {
+    invariant round == 0 or never_cross_twice(board.network, board.slots)
 
     for done, tie in ties {
       invariant done == 0 or never_cross_twice(board.network, board.slots)
 
-      sweep(edit board, routes_to_redraw(board, replace(edit found, [])), tie)
+      gainers = sweep(edit board, routes_to_redraw(board, replace(edit found, [])), tie)
+      if round >= plain_rounds { chase(edit board, gainers, ties) }
+      untangle_all(edit board)
       found = crossings.by_node(board)
     }
 
@@ -48,13 +56,51 @@ fn sweep_while_it_helps(edit board: Board, edit found: List<List<Crossing>>, tie
   }
 }
 
-fn sweep(edit board: Board, routes: [Int], tie: Tie) {
+// Redraws each of these routes, and returns those that gained by it.
+fn sweep(edit board: Board, routes: [Int], tie: Tie) -> List<Int> {
   proved require every route in routes { has_a_junction(board.network, route) }
   claim identical(board.network, old board.network)
-  claim never_cross_twice(board.network, board.slots)
+  claim every route in result { has_a_junction(board.network, route) }
 
-  for route in routes { redraw(edit board, route, tie) }
-  untangle_all(edit board)
+  var gainers = List<Int>()
+  for route in routes {
+    if redraw(edit board, route, tie) { gainers.push(route) }
+  }
+
+  gainers
+}
+
+// Sweeps just the routes near those that have gained, then those near the next to gain, and so on.
+fn chase(edit board: Board, take gainers: List<Int>, ties: [Tie]) {
+  proved require every route in gainers { has_a_junction(board.network, route) }
+  claim identical(board.network, old board.network)
+
+  for _ in 0..board.network.routes.size {
+    if gainers.is_empty() { return }
+
+    // A route that's further off may have to move first, though it gains nothing.
+    nearby = routes_beside(board, routes_beside(board, gainers))
+    gainers.clear()
+    for tie in ties { gainers.append(sweep(edit board, nearby, tie)) }
+  }
+}
+
+// Returns the routes to redraw on the edges of these. One that's longer than all the legs there put
+// together is left for the next round, since it would slow every step of a chase.
+fn routes_beside(board: Board, routes: [Int]) -> List<Int> {
+  proved require every route in routes { has_a_junction(board.network, route) }
+  claim every route in result { has_a_junction(board.network, route) }
+
+  edges = Set.of(routes.flat_map(route => board.network.routes[route].edges))
+  legs = edges.keys().flat_map(edge => board.orders[edge])
+  var beside = Set<Int>()
+  for leg in legs {
+    invariant every route in beside { has_a_junction(board.network, route) }
+
+    if 2 <= board.network.length(leg.route) <= legs.size { beside.add(leg.route) }
+  }
+
+  beside.keys()
 }
 
 // Returns the routes that have a crossing that they might do without.

@@ -34,6 +34,12 @@ test "a move that gains nothing clears the way for one that does" {
   expect count_crossings(state) == 1
 }
 
+test "a chase passes over a far longer route, and one that goes through no node" {
+  roads = trunk([route(0, [0, 2, 3, 4]), route(1, [1, 2]), route(5, [4, 5]), route(1, [1])])
+  expect routes_beside(Board(roads), [2]) == [2]
+  expect routes_beside(Board(roads), [1]).sorted() == [0, 1]
+}
+
 // Tries every lane for each of a route's legs from `step` on.
 fn fewest_crossings(edit state: Board, number: Int, step: Int) -> Int {
   if step == state.network.length(number) { return count_crossings(state) }
