@@ -5,9 +5,11 @@ set -eu
 
 # Prints the most work that any of these networks takes.
 most_work() {
-  report=$(stet eval tests/samples.tests --for 10m --cost "order_lines($1).slots.size > 0" 2>&1)
+  line="order_lines($1).slots.size > 0"
+  status=0
+  report=$(stet eval tests/samples.tests --for 10m --cost "$line" 2>&1) || status=$?
   work=$(echo "$report" | sed -n 's/.*: \([0-9]*\) units of work.*/\1/p' | sort -n | tail -n 1)
-  if [ -z "$work" ] || echo "$report" | grep '=>' | grep -qv '=> true'; then
+  if [ $status -ne 0 ] || [ -z "$work" ] || echo "$report" | grep '=>' | grep -qv '=> true'; then
     echo "$report" >&2
     return 1
   fi
@@ -29,3 +31,6 @@ check repeating_corridor "855, 1106, 2463" 50
 
 # About one pattern in a hundred does that, in one way or another.
 check repeating_corridor "0..1000" 50
+
+# The longest route meets the others again and again, against their direction.
+check visited_trunk "0, 3" 1000

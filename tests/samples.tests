@@ -146,6 +146,25 @@ pub fn repeating_corridor(seed: u64, repeats: Int) -> Network {
   Network(trunk.edges, trunk.clockwise, routes)
 }
 
+// A few routes run the length of a trunk. A longer one takes each of its edges too, from first to
+// last or in no order, and has edges of its own to get from one to the next.
+pub fn visited_trunk(seed: u64, length: Int) -> Network {
+  var rng = random.new(seed), visits = List.filled_by(length, edge => edge)
+  var routes = List.filled(rng.between(2, 4), route(0, visits))
+  (is_shuffled, is_backward) = (rng.chance(0.3), rng.chance(0.5))
+  if is_shuffled { rng.shuffle(edit visits) }
+  var trunk = Trunk.new(edit rng, length), visitor = route(0, []), node = 0
+  for edge in visits {
+    (from, to) = if is_backward { (edge + 1, edge) } else { (edge, edge + 1) }
+    if node != from { visitor.edges.push(trunk.add_edge(edit rng, node, from)) }
+    visitor.edges.push(edge)
+    node = to
+  }
+
+  routes.push(visitor)
+  Network(trunk.edges, trunk.clockwise, routes)
+}
+
 // Edge i joins nodes i and i + 1, and may point either way. The spurs come after those.
 type Trunk { edges: List<Edge>, clockwise: List<List<Int>> }
 
@@ -169,6 +188,16 @@ fn Trunk.add_spur(edit self, edit rng: random.Rng, node: Int) -> Int {
   @clockwise.push([spur])
   @clockwise[node].insert(rng.between(0, @clockwise[node].size), spur)
   spur
+}
+
+fn Trunk.add_edge(edit self, edit rng: random.Rng, from: Int, to: Int) -> Int {
+  edge = @edges.size
+  @edges.push(Edge { from, to })
+  for node in [from, to] {
+    @clockwise[node].insert(rng.between(0, @clockwise[node].size), edge)
+  }
+
+  edge
 }
 
 fn Trunk.reversed(self, line: Route) -> Route {
