@@ -34,3 +34,6 @@ check repeating_corridor "0..1000" 50
 
 # The longest route meets the others again and again, against their direction.
 check visited_trunk "0, 3" 1000
+
+# It may meet them in any order and direction.
+check visited_trunk "0..40" 1000
