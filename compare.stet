@@ -6,6 +6,11 @@
 
 import ./board { Board, has_same_edges }
 import ./network { Leg, Network, Tip, is_leg }
+import ./stretches { Pair }
+
+// How many edges a pair is followed one way, before it's followed the other way too. The nearer
+// answer then wins, so a long stretch isn't walked again for each of its edges.
+const head_start = 32
 
 internal fn sort_edges(edit board: Board) {
   claim has_same_edges(board, old board)
@@ -63,29 +68,43 @@ fn belongs_left(board: Board, a: Tip, b: Tip, is_sorted: [Bool]) -> Bool {
   proved require is_leg(board.network.routes, a.leg), is_leg(board.network.routes, b.leg)
   proved require is_sorted.size == board.orders.size
 
-  network = board.network
-  var here_a = a, here_b = b
-  for _ in 0..network.length(a.leg.route) {
-    // A route that ends could be on either side. It starts on the left.
-    match (network.onward(here_a), network.onward(here_b)) {
-      (none, none) => break
-      (none, some(_)) => return true
-      (some(_), none) => return false
-      (some(next_a), some(next_b)) => {
-        edge = network.edge_of(next_a.leg)
-        if edge != network.edge_of(next_b.leg) {
-          return network.branches_left(here_a.opposite(), next_a, next_b)
-        }
-
-        if is_sorted[edge] { return board.lane(next_a) < board.lane(next_b) }
-        here_a = next_a
-        here_b = next_b
-      }
+  var ahead = Pair { a, b }, behind = Pair { a: a.opposite(), b: b.opposite() }
+  for walked in 0..board.network.length(a.leg.route) {
+    if follow(board, edit ahead, is_sorted) is some(is_left) { return is_left }
+    if walked >= head_start and follow(board, edit behind, is_sorted) is some(is_left) {
+      return not is_left
     }
   }
 
-  // They end together, or are rings that never part.
+  // They're rings that never part.
   a.leg.route < b.leg.route
+}
+
+// Returns whether `a` belongs on the left, if the pair's next node settles that. Otherwise it moves
+// them on to the next edge.
+fn follow(board: Board, edit pair: Pair, is_sorted: [Bool]) -> Bool? {
+  proved require are_legs(board.network, pair), is_sorted.size == board.orders.size
+  claim are_legs(board.network, pair)
+
+  network = board.network
+
+  // A route that ends could be on either side. It starts on the left.
+  match (network.onward(pair.a), network.onward(pair.b)) {
+    (none, none) => pair.a.leg.route < pair.b.leg.route
+    (none, some(_)) => true
+    (some(_), none) => false
+    (some(a), some(b)) => {
+      edge = network.edge_of(a.leg)
+      if edge != network.edge_of(b.leg) { return network.branches_left(pair.a.opposite(), a, b) }
+      if is_sorted[edge] { return board.lane(a) < board.lane(b) }
+      pair = Pair { a, b }
+      none
+    }
+  }
+}
+
+spec fn are_legs(network: Network, pair: Pair) -> Bool {
+  is_leg(network.routes, pair.a.leg) and is_leg(network.routes, pair.b.leg)
 }
 
 spec fn is_on(network: Network, leg: Leg, edge: Int) -> Bool {
