@@ -80,6 +80,9 @@ fn chase(edit board: Board, take gainers: List<Int>, ties: [Tie]) {
 
     // A route that's further off may have to move first, though it gains nothing.
     nearby = routes_beside(board, routes_beside(board, gainers))
+
+    // In a thick bundle most routes are near, and a round is cheaper since it passes over many.
+    if nearby.size > board.network.routes.size / 2 { return }
     gainers.clear()
     for tie in ties { gainers.append(sweep(edit board, nearby, tie)) }
   }
