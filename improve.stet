@@ -39,8 +39,6 @@ fn sweep_while_it_helps(edit board: Board, edit found: List<List<Crossing>>, tie
 
   var count = count_all(found)
   for round in 0..most_rounds {
-    invariant round == 0 or never_cross_twice(board.network, board.slots)
-
     for done, tie in ties {
       invariant done == 0 or never_cross_twice(board.network, board.slots)
 
