@@ -44,14 +44,14 @@ It sorts each edge by following pairs of lines to where they part (compare.stet)
 
 If every crossing is unavoidable, no layout has fewer. Otherwise there may be a better one, since finding the best is NP-hard. Of 2,000 test corridors, whose routes often end midway, 50 end with a crossing that isn't called unavoidable, and 15 of those have one more than the best layout.
 
-The time grows with the square of the number of lines in a node. bench/main.stet measured these:
+The time grows a little faster than the square of the number of lines in a node. Where many of them are rings, it grows with the cube: 200 rings among 200 wires on one loop take 1 s, and 800 among 800 take 48 s. bench/main.stet measured these:
 
 | Network | Edges | Routes | Most abreast | Time |
 |-|-:|-:|-:|-:|
 | A town | 1,740 | 300 | 8 | 3 ms |
-| A region, with two million crossings | 79,600 | 10,000 | 23 | 9 s |
+| A region, with two million crossings | 79,600 | 10,000 | 23 | 8 s |
 | A harness | 200 | 200 | 117 | 0.5 s |
-| A thick harness | 200 | 1,000 | 522 | 25 s |
+| A thick harness | 200 | 1,000 | 522 | 33 s |
 
 ## What's proved
 These hold for any input, as long as memory doesn't run out:
@@ -67,9 +67,9 @@ These hold of every layout:
 
 rules.stet defines a crossing and a stretch for those claims. It shares a few short lookups in network.stet with the code, such as the node that a leg starts at, so the tests also check all five rules against a model that doesn't use them. The proofs take the claims of Stet's standard library as given.
 
-Your own code can rely on the first point by `claim never panics` and `claim terminates`, or by `must terminate`. A program that says `must not panic` is rejected for now, since Stet doesn't carry this package's proofs over to that line. `must only panic explicitly` works.
+Your own code can rely on the first point by `claim never panics` and `claim terminates`, or by `must terminate`. `must only panic explicitly` works too. A program that says `must not panic` is rejected for now: for that line, Stet doesn't accept a package's `proved require` that calls a function with a guard in it, and the ones here call those lookups.
 
 ## What's only tested
 - That crossings are few. The proofs would allow any number of avoidable ones. Tests on small networks check that in the end no one route could be laid differently to lower their number, and that no more than those 15 corridors miss the fewest possible, which a slow search finds.
-- That the work grows in step with a network's length, for as many lines abreast. test/growth.sh counts it.
+- That the work grows in step with a network's length, for as many lines abreast. test/growth.sh counts it on two kinds of long network.
 - The wording of each `Problem`.
