@@ -15,8 +15,10 @@ import ./rules
 
 pub type Edge = networks.Edge
 pub type Route = networks.Route
+pub type BranchedRoute = networks.BranchedRoute
 pub type Network = networks.Network
 pub type Problem = networks.Problem
+pub type BadBranch = networks.BadBranch
 pub type Leg = networks.Leg
 pub type Crossing = crossings.Crossing
 

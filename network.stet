@@ -10,6 +10,10 @@ pub data Edge { from: Int, to: Int }
 // carries on through it, so it has no ends.
 pub data Route { start: Int, edges: List<Int>, is_ring: Bool = false }
 
+// A route and its branches, each of which is given like its main run. All of those are its runs.
+// They may overlap in either direction, rejoin or never touch.
+pub data BranchedRoute { main: Route, branches: List<Route> = [] }
+
 // The part of a route that runs along one edge: `routes[route].edges[step]`.
 pub data Leg { route: Int, step: Int }
 
@@ -33,20 +37,29 @@ pub type Problem =
   | used_twice(route: Int, edge: Int)
   | open_ring(route: Int)
 
+// Why one of a route's branches was refused: the problem that it would have as that route.
+pub data BadBranch { route: Int, branch: Int, problem: Problem }
+
 Problem is Shown {
-  fn text(self) -> Text {
-    match self {
-      :unknown_node(edge, node) => "edge {edge} ends at node {node}, which doesn't exist"
-      :loop_edge(edge) => "edge {edge} has both ends at one node, so put another node along it"
-      :stray_edge(node, edge) => "node {node} lists edge {edge}, which doesn't end there"
-      :listed_twice(node, edge) => "node {node} lists edge {edge} twice"
-      :not_listed(node, edge) => "node {node} doesn't list edge {edge}, which ends there"
-      :unknown_start(route, node) => "route {route} starts at node {node}, which doesn't exist"
-      :unknown_edge(route, edge) => "route {route} uses edge {edge}, which doesn't exist"
-      :broken_route(route, step) => "step {step} of route {route} doesn't start where the route is"
-      :used_twice(route, edge) => "route {route} uses edge {edge} twice"
-      :open_ring(route) => "route {route} is a ring, but doesn't come back to its start"
-    }
+  fn text(self) -> Text { describe(self, "route") }
+}
+
+BadBranch is Shown {
+  fn text(self) -> Text { describe(@problem, "branch {@branch} of route") }
+}
+
+fn describe(problem: Problem, run_of: Str) -> Text {
+  match problem {
+    :unknown_node(edge, node) => "edge {edge} ends at node {node}, which doesn't exist"
+    :loop_edge(edge) => "edge {edge} has both ends at one node, so put another node along it"
+    :stray_edge(node, edge) => "node {node} lists edge {edge}, which doesn't end there"
+    :listed_twice(node, edge) => "node {node} lists edge {edge} twice"
+    :not_listed(node, edge) => "node {node} doesn't list edge {edge}, which ends there"
+    :unknown_start(route, node) => "{run_of} {route} starts at node {node}, which doesn't exist"
+    :unknown_edge(route, edge) => "{run_of} {route} uses edge {edge}, which doesn't exist"
+    :broken_route(route, step) => "step {step} of {run_of} {route} doesn't start where the route is"
+    :used_twice(route, edge) => "{run_of} {route} uses edge {edge} twice"
+    :open_ring(route) => "{run_of} {route} is a ring, but doesn't come back to its start"
   }
 }
 
@@ -57,16 +70,22 @@ pub type Network {
   pub readonly edges: List<Edge>,
   // For each node, the edges that meet there.
   pub readonly clockwise: List<List<Int>>,
+  // For each route, its main run.
   pub readonly routes: List<Route>,
-  // For each route, the nodes that it visits. Its edge i leads from stop i to stop i + 1.
+  // For each route, its branches.
+  pub readonly branches: List<List<Route>>,
+  // For each route, the nodes that its main run visits. Its edge i leads from stop i to stop i + 1.
   pub readonly stops: List<List<Int>>,
+  // The same for each route and branch.
+  pub readonly branch_stops: List<List<List<Int>>>,
   // For each node, the legs by which routes leave it after passing through, by route and step.
   internal readonly passes: List<List<Leg>>,
   ranks: List<Ranks>,
 }
   claim are_ranks_of(@ranks, @edges, @clockwise)
-  claim @stops.size == @routes.size
-  claim every number, route in @routes { are_stops_of(@stops[number], route, @edges) }
+  claim are_all_stops_of(@stops, @routes, @edges)
+  claim @branches.size == @routes.size and @branch_stops.size == @routes.size
+  claim every number, runs in @branches { are_all_stops_of(@branch_stops[number], runs, @edges) }
   claim are_passes_of(@passes, @routes, @stops, @clockwise.size)
 
 // There's a node for each list in `clockwise`, which may begin at any of that node's edges.
@@ -83,16 +102,66 @@ pub fn Network.new(
     result.edges == old edges and result.clockwise == old clockwise and result.routes == old routes
   }
 
+  claim if succeeds {
+    every runs in result.branches { runs.is_empty() }
+  }
+
   check_edges(edges, clockwise.size)
   ranks = rank_edges(edges, clockwise)
   var stops = List<List<Int>>()
   for number, route in routes {
-    if not 0 <= route.start < clockwise.size { fail :unknown_start(number, route.start) }
-    stops.push(trace_route(edges, route, number))
+    stops.push(trace_route(edges, clockwise.size, route, number))
   }
 
+  branches = List.filled(routes.size, List<Route>())
+  branch_stops = List.filled(routes.size, List<List<Int>>())
   passes = list_passes(routes, stops, clockwise.size)
-  Network { edges, clockwise, routes, stops, passes, ranks }
+  Network { edges, clockwise, routes, branches, stops, branch_stops, passes, ranks }
+}
+
+// The same, for routes that may have branches.
+pub fn Network.with_branches(
+  take edges: List<Edge>,
+  take clockwise: List<List<Int>>,
+  routes: [BranchedRoute],
+) -> Network fails Problem | BadBranch {
+  spec mains = routes.map(route => route.main)
+
+  claim never panics
+  claim terminates
+  claim succeeds
+    == (makes_sense(edges, clockwise, mains)
+      and every route in routes { sense.are_trails(edges, clockwise, route.branches) })
+  claim if fails Problem(problem) { has_problem(edges, clockwise, mains, problem) }
+  claim if fails BadBranch(bad) { sense.has_bad_branch(edges, clockwise, routes, bad) }
+  claim if succeeds {
+    result.edges == old edges
+      and result.clockwise == old clockwise
+      and result.routes == mains
+      and result.branches == routes.map(route => route.branches)
+  }
+
+  plain = Network(edges, clockwise, routes.map(route => route.main))
+  var branch_stops = List<List<List<Int>>>()
+  for number, route in routes {
+    branch_stops.push(trace_branches(plain.edges, plain.clockwise.size, route.branches, number))
+  }
+
+  Network { ..plain, branches: routes.map(route => route.branches), branch_stops }
+}
+
+fn trace_branches(edges: [Edge], node_count: Int, branches: [Route], route: Int) -> List<List<Int>>
+    fails BadBranch {
+  var stops = List<List<Int>>()
+  for branch, run in branches {
+    visited = trace_route(edges, node_count, run, route) catch problem {
+      fail BadBranch { route, branch, problem }
+    }
+
+    stops.push(visited)
+  }
+
+  stops
 }
 
 fn check_edges(edges: [Edge], node_count: Int) fails Problem {
@@ -145,20 +214,16 @@ fn rank_edges(edges: [Edge], clockwise: [List<Int>]) -> List<Ranks> fails Proble
   ranks
 }
 
-// Returns the nodes that a route visits.
-fn trace_route(edges: [Edge], route: Route, number: Int) -> List<Int> fails Problem {
+// Returns the nodes that one of a route's runs visits.
+fn trace_route(edges: [Edge], node_count: Int, route: Route, number: Int) -> List<Int>
+    fails Problem {
   claim if succeeds { are_stops_of(result, route, edges) }
-  claim succeeds == sense.is_trail(edges, route)
+  claim succeeds == (0 <= route.start < node_count and sense.is_trail(edges, route))
   claim if fails Problem(problem) {
-    match problem {
-      :unknown_edge(at, edge) => at == number and route.edges.has(edge) and edges.get(edge) is none
-      :used_twice(at, edge) => at == number and sense.has_twice(route.edges, edge)
-      :broken_route(at, step) => at == number and sense.breaks_at(edges, route, step)
-      :open_ring(at) => at == number and sense.is_open_ring(edges, route)
-      else => false
-    }
+    sense.run_has_problem(edges, node_count, route, number, problem)
   }
 
+  if not 0 <= route.start < node_count { fail :unknown_start(number, route.start) }
   var stops: List<Int> = [route.start], used = Set<Int>()
   for step, edge in route.edges {
     invariant stops.size == step + 1 and sense.stop(edges, route, step) == stops[step]
@@ -306,6 +371,10 @@ spec fn leads(edges: [Edge], edge: Int, from: Int, to: Int) -> Bool {
   0 <= edge < edges.size
     and ((edges[edge].from == from and edges[edge].to == to)
       or (edges[edge].from == to and edges[edge].to == from))
+}
+
+spec fn are_all_stops_of(stops: [List<Int>], runs: [Route], edges: [Edge]) -> Bool {
+  stops.size == runs.size and every number, run in runs { are_stops_of(stops[number], run, edges) }
 }
 
 spec fn are_stops_of(stops: [Int], route: Route, edges: [Edge]) -> Bool {

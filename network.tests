@@ -56,3 +56,48 @@ test "each problem says what's wrong and where" {
 
   for (problem, message) in messages { expect "{problem}" == message }
 }
+
+fn with_branch(branch: Route) -> Network {
+  main = Route { start: 0, edges: [0, 1] }
+  routes = [BranchedRoute { main }, BranchedRoute { main, branches: [main, main, branch] }]
+  Network.with_branches(triangle, corners, routes)
+}
+
+test "a branch may overlap its route in either direction, or be a ring" {
+  expect with_branch(Route { start: 2, edges: [1, 0, 2], is_ring: true }).branch_stops
+    == [[], [[0, 1, 2], [0, 1, 2], [2, 1, 0, 2]]]
+}
+
+test "a branch is refused for the same reasons as a route" {
+  cases: List<(Route, Problem)> = [
+    (Route { start: 3, edges: [] }, :unknown_start(1, 3)),
+    (Route { start: 0, edges: [0, -1] }, :unknown_edge(1, -1)),
+    (Route { start: 0, edges: [0, 2] }, :broken_route(1, 1)),
+    (Route { start: 0, edges: [0, 0] }, :used_twice(1, 0)),
+    (Route { start: 0, edges: [0, 1], is_ring: true }, :open_ring(1)),
+  ]
+
+  for (branch, problem) in cases {
+    expect with_branch(branch) fails BadBranch { route: 1, branch: 2, problem: given }
+      and given == problem
+  }
+}
+
+test "a bad main run is refused as it is without branches" {
+  routes = [BranchedRoute { main: Route { start: 0, edges: [0, 2] } }]
+  expect Network.with_branches(triangle, corners, routes) fails Problem.broken_route(0, 1)
+}
+
+test "a bad branch's message names the route and the branch" {
+  messages: List<(Problem, Text)> = [
+    (:unknown_start(1, 2), "branch 3 of route 1 starts at node 2, which doesn't exist"),
+    (:unknown_edge(1, 2), "branch 3 of route 1 uses edge 2, which doesn't exist"),
+    (:broken_route(1, 2), "step 2 of branch 3 of route 1 doesn't start where the route is"),
+    (:used_twice(1, 2), "branch 3 of route 1 uses edge 2 twice"),
+    (:open_ring(1), "branch 3 of route 1 is a ring, but doesn't come back to its start"),
+  ]
+
+  for (problem, message) in messages {
+    expect "{BadBranch { route: 1, branch: 3, problem }}" == message
+  }
+}

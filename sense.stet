@@ -1,12 +1,16 @@
 // What it means for the caller's input to make sense, and for a problem to be true of it. These
 // definitions are only for claims, and the code that checks a network doesn't use them.
 
-import ./network { Edge, Problem, Route }
+import ./network { BadBranch, BranchedRoute, Edge, Problem, Route }
 
 internal spec fn makes_sense(edges: [Edge], clockwise: [List<Int>], routes: [Route]) -> Bool {
   (every edge in edges { joins_two_nodes(edge, clockwise.size) })
     and lists_its_own_edges(edges, clockwise)
-    and every route in routes { 0 <= route.start < clockwise.size and is_trail(edges, route) }
+    and are_trails(edges, clockwise, routes)
+}
+
+internal spec fn are_trails(edges: [Edge], clockwise: [List<Int>], runs: [Route]) -> Bool {
+  every run in runs { 0 <= run.start < clockwise.size and is_trail(edges, run) }
 }
 
 internal spec fn joins_two_nodes(edge: Edge, node_count: Int) -> Bool {
@@ -62,6 +66,36 @@ internal spec fn has_problem(
       routes.get(number) is some(route) and breaks_at(edges, route, step)
     :used_twice(number, edge) => routes.get(number) is some(route) and has_twice(route.edges, edge)
     :open_ring(number) => routes.get(number) is some(route) and is_open_ring(edges, route)
+  }
+}
+
+// The same for a branch.
+internal spec fn has_bad_branch(
+  edges: [Edge],
+  clockwise: [List<Int>],
+  routes: [BranchedRoute],
+  bad: BadBranch,
+) -> Bool {
+  routes.get(bad.route) is some(route)
+    and route.branches.get(bad.branch) is some(run)
+    and run_has_problem(edges, clockwise.size, run, bad.route, bad.problem)
+}
+
+// Whether this run of route `number` has this problem.
+internal spec fn run_has_problem(
+  edges: [Edge],
+  node_count: Int,
+  run: Route,
+  number: Int,
+  problem: Problem,
+) -> Bool {
+  match problem {
+    :unknown_start(at, node) => at == number and run.start == node and not 0 <= node < node_count
+    :unknown_edge(at, edge) => at == number and run.edges.has(edge) and edges.get(edge) is none
+    :used_twice(at, edge) => at == number and has_twice(run.edges, edge)
+    :broken_route(at, step) => at == number and breaks_at(edges, run, step)
+    :open_ring(at) => at == number and is_open_ring(edges, run)
+    else => false
   }
 }
 

@@ -1,6 +1,6 @@
 // Networks for the other tests.
 
-import lineorder { Edge, Network, Route, order_lines }
+import lineorder { BranchedRoute, Edge, Network, Route, order_lines }
 import random
 
 // A trunk that forks at both ends. Every edge points east.
@@ -25,6 +25,23 @@ pub fn squeeze() -> Network {
     [[0, 3, 2, 1], [0, 4, 5, 6], [1], [2], [3], [4], [5], [6]],
     [route(2, [1, 0, 6]), route(4, [3, 0, 4]), route(3, [2, 0]), route(0, [0, 5])],
   )
+}
+
+// Every edge points east. W, M and E are nodes 3, 4 and 5.
+//
+//   (0) -0-.                 .-5- (6)
+//   (1) -1-(W) -3- (M) -4- (E)-6- (7)
+//   (2) -2-'                 '-7- (8)
+pub fn tridents(routes: List<BranchedRoute>) -> Network {
+  Network.with_branches(
+    edges_of([(0, 3), (1, 3), (2, 3), (3, 4), (4, 5), (5, 6), (5, 7), (5, 8)]),
+    [[0], [1], [2], [0, 3, 2, 1], [3, 4], [4, 5, 6, 7], [5], [6], [7]],
+    routes,
+  )
+}
+
+pub fn forked(main: Route, branches: List<Route> = []) -> BranchedRoute {
+  BranchedRoute { main, branches }
 }
 
 pub fn edges_of(pairs: [(Int, Int)]) -> List<Edge> { pairs.map(((from, to)) => Edge { from, to }) }
