@@ -5,7 +5,7 @@
 // or an end, and the pair changes sides once if the two ends disagree, and otherwise never.
 
 import ./board { Board, has_same_edges }
-import ./network { Leg, Network, Tip, is_leg }
+import ./network { Network, Piece, Tip }
 import ./stretches { Pair }
 
 // How many edges a pair is followed one way, before it's followed the other way too. The nearer
@@ -22,9 +22,9 @@ internal fn sort_edges(edit board: Board) {
 
   var is_sorted = List.filled(board.orders.size, false)
   for route in routes {
-    for step in 0..board.network.length(route) {
-      looking_back = Tip { leg: Leg { route, step }, is_start: false }
-      edge = board.network.edge_of(looking_back.leg)
+    for index in 0..board.network.length(route) {
+      looking_back = Tip { piece: Piece { route, index }, is_start: false }
+      edge = board.network.edge_of(looking_back.piece)
       if is_sorted[edge] { continue }
       sort_edge(edit board, looking_back, is_sorted)
       is_sorted[edge] = true
@@ -34,19 +34,19 @@ internal fn sort_edges(edit board: Board) {
 
 // Sorts the lines on a tip's edge by what becomes of them in the direction that it heads.
 fn sort_edge(edit board: Board, heading: Tip, is_sorted: [Bool]) {
-  proved require is_leg(board.network.routes, heading.leg), is_sorted.size == board.orders.size
+  proved require board.network.has(heading.piece), is_sorted.size == board.orders.size
   claim has_same_edges(board, old board)
 
-  edge = board.network.edge_of(heading.leg)
+  edge = board.network.edge_of(heading.piece)
   node = board.network.node_of(heading)
 
   // Each line is inserted by a binary search. `sort_with` would do, but the prover can't tell that
   // it only compares lines that exist.
   var tips = List<Tip>()
-  for done, leg in board.orders[edge] {
-    invariant tips.size == done and every tip in tips { is_on(board.network, tip.leg, edge) }
+  for done, piece in board.orders[edge] {
+    invariant tips.size == done and every tip in tips { is_on(board.network, tip.piece, edge) }
 
-    next = board.network.tip_at(leg, node)
+    next = board.network.tip_at(piece, node)
     tips.insert(tips.partition_point(tip => belongs_left(board, tip, next, is_sorted)), next)
   }
 
@@ -57,19 +57,19 @@ fn sort_edge(edit board: Board, heading: Tip, is_sorted: [Bool]) {
 // Puts an edge's lines in this order.
 fn arrange(edit board: Board, edge: Int, tips: [Tip]) {
   proved require 0 <= edge < board.orders.size, tips.size == board.orders[edge].size
-  proved require every tip in tips { is_on(board.network, tip.leg, edge) }
+  proved require every tip in tips { is_on(board.network, tip.piece, edge) }
   claim has_same_edges(board, old board)
 
-  for slot, tip in tips { board.swap(edge, slot, board.slot(tip.leg)) }
+  for slot, tip in tips { board.swap(edge, slot, board.slot(tip.piece)) }
 }
 
 // Whether `a` should be to the left of `b`, which heads the same way along the same edge.
 fn belongs_left(board: Board, a: Tip, b: Tip, is_sorted: [Bool]) -> Bool {
-  proved require is_leg(board.network.routes, a.leg), is_leg(board.network.routes, b.leg)
+  proved require board.network.has(a.piece), board.network.has(b.piece)
   proved require is_sorted.size == board.orders.size
 
   var ahead = Pair { a, b }, behind = Pair { a: a.opposite(), b: b.opposite() }
-  for walked in 0..board.network.length(a.leg.route) {
+  for walked in 0..board.network.length(a.piece.route) {
     if follow(board, edit ahead, is_sorted) is some(is_left) { return is_left }
     if walked >= head_start and follow(board, edit behind, is_sorted) is some(is_left) {
       return not is_left
@@ -77,25 +77,25 @@ fn belongs_left(board: Board, a: Tip, b: Tip, is_sorted: [Bool]) -> Bool {
   }
 
   // They're rings that never part.
-  a.leg.route < b.leg.route
+  a.piece.route < b.piece.route
 }
 
 // Returns whether `a` belongs on the left, if the pair's next node settles that. Otherwise it moves
 // them on to the next edge.
 fn follow(board: Board, edit pair: Pair, is_sorted: [Bool]) -> Bool? {
-  proved require are_legs(board.network, pair), is_sorted.size == board.orders.size
-  claim are_legs(board.network, pair)
+  proved require are_pieces(board.network, pair), is_sorted.size == board.orders.size
+  claim are_pieces(board.network, pair)
 
   network = board.network
 
   // A route that ends could be on either side. It starts on the left.
   match (network.onward(pair.a), network.onward(pair.b)) {
-    (none, none) => pair.a.leg.route < pair.b.leg.route
+    (none, none) => pair.a.piece.route < pair.b.piece.route
     (none, some(_)) => true
     (some(_), none) => false
     (some(a), some(b)) => {
-      edge = network.edge_of(a.leg)
-      if edge != network.edge_of(b.leg) { return network.branches_left(pair.a.opposite(), a, b) }
+      edge = network.edge_of(a.piece)
+      if edge != network.edge_of(b.piece) { return network.branches_left(pair.a.opposite(), a, b) }
       if is_sorted[edge] { return board.lane(a) < board.lane(b) }
       pair = Pair { a, b }
       none
@@ -103,10 +103,10 @@ fn follow(board: Board, edit pair: Pair, is_sorted: [Bool]) -> Bool? {
   }
 }
 
-spec fn are_legs(network: Network, pair: Pair) -> Bool {
-  is_leg(network.routes, pair.a.leg) and is_leg(network.routes, pair.b.leg)
+spec fn are_pieces(network: Network, pair: Pair) -> Bool {
+  network.has(pair.a.piece) and network.has(pair.b.piece)
 }
 
-spec fn is_on(network: Network, leg: Leg, edge: Int) -> Bool {
-  is_leg(network.routes, leg) and network.routes[leg.route].edges[leg.step] == edge
+spec fn is_on(network: Network, piece: Piece, edge: Int) -> Bool {
+  network.has(piece) and network.routes[piece.route].edges[piece.index] == edge
 }

@@ -4,7 +4,7 @@ import ./board { Board, has_same_edges }
 import ./course
 import ./crossings { Crossing, are_crossings_of, count_all }
 import ./junction { Junction, Link }
-import ./network { Leg, Network, Tip, is_leg }
+import ./network { Network, Piece, Tip }
 import ./rules { never_cross_twice }
 import ./untangle { untangle_all }
 
@@ -86,19 +86,19 @@ fn chase(edit board: Board, take gainers: List<Int>, ties: [Tie]) {
   }
 }
 
-// Returns the routes to redraw on the edges of these. One that's longer than all the legs there put
-// together is left for the next round, since it would slow every step of a chase.
+// Returns the routes to redraw on the edges of these. One that's longer than all the pieces there
+// put together is left for the next round, since it would slow every index of a chase.
 fn routes_beside(board: Board, routes: [Int]) -> List<Int> {
   proved require every route in routes { has_a_junction(board.network, route) }
   claim every route in result { has_a_junction(board.network, route) }
 
   edges = Set.of(routes.flat_map(route => board.network.routes[route].edges))
-  legs = edges.keys().flat_map(edge => board.orders[edge])
+  pieces = edges.keys().flat_map(edge => board.orders[edge])
   var beside = Set<Int>()
-  for leg in legs {
+  for piece in pieces {
     invariant every route in beside { has_a_junction(board.network, route) }
 
-    if 2 <= board.network.length(leg.route) <= legs.size { beside.add(leg.route) }
+    if 2 <= board.network.length(piece.route) <= pieces.size { beside.add(piece.route) }
   }
 
   beside.keys()
@@ -133,19 +133,19 @@ fn redraw(edit board: Board, route: Int, tie: Tie) -> ignorable Bool {
   proved require has_a_junction(board.network, route)
   claim identical(board.network, old board.network)
 
-  var tips = List.filled_by(board.network.length(route), step => Leg { route, step }.start())
+  var tips = List.filled_by(board.network.length(route), index => Piece { route, index }.start())
 
   // The search keeps left, so to keep right, the route is followed backward.
   if tie == :keep_right { tips = tips.reversed().map(tip => tip.opposite()) }
   is_ring = board.network.routes[route].is_ring
   if is_ring { tips.push(tips[0]) }
   var junctions = List<Junction>(), present_cost: i128 = 0
-  prove tips.size >= 2 and every tip in tips { is_leg(board.network.routes, tip.leg) }
+  prove tips.size >= 2 and every tip in tips { board.network.has(tip.piece) }
   for step in 1..tips.size {
     invariant junctions.size == step - 1 and -(step << 63) <= present_cost <= step << 63
     invariant every at, done in junctions {
-      done.incoming.size == board.width(tips[at].leg) - 1
-        and done.outgoing.size == board.width(tips[at + 1].leg) - 1
+      done.incoming.size == board.width(tips[at].piece) - 1
+        and done.outgoing.size == board.width(tips[at + 1].piece) - 1
     }
 
     junction = survey(board, tips[step - 1], tips[step])
@@ -162,12 +162,11 @@ fn redraw(edit board: Board, route: Int, tie: Tie) -> ignorable Bool {
   has_gained
 }
 
-// Describes the other lines at the node between two legs of a route.
+// Describes the other lines at the node between two pieces of a route.
 fn survey(board: Board, arriving: Tip, leaving: Tip) -> Junction {
-  proved require is_leg(board.network.routes, arriving.leg),
-    is_leg(board.network.routes, leaving.leg)
-  claim result.incoming.size == board.width(arriving.leg) - 1
-  claim result.outgoing.size == board.width(leaving.leg) - 1
+  proved require board.network.has(arriving.piece), board.network.has(leaving.piece)
+  claim result.incoming.size == board.width(arriving.piece) - 1
+  claim result.outgoing.size == board.width(leaving.piece) - 1
 
   Junction {
     incoming: board.neighbors(arriving)
@@ -178,13 +177,13 @@ fn survey(board: Board, arriving: Tip, leaving: Tip) -> Junction {
 
 // Where another line leads from its tip in that node.
 fn link(board: Board, line: Tip, arriving: Tip, leaving: Tip) -> Link {
-  proved require every tip in [line, arriving, leaving] { is_leg(board.network.routes, tip.leg) }
+  proved require every tip in [line, arriving, leaving] { board.network.has(tip.piece) }
 
   network = board.network
   far = network.joined(line) else return :ends
-  edge = network.edge_of(far.leg)
-  if edge == network.edge_of(leaving.leg) { return :alongside(position(board, far, leaving)) }
-  if edge == network.edge_of(arriving.leg) {
+  edge = network.edge_of(far.piece)
+  if edge == network.edge_of(leaving.piece) { return :alongside(position(board, far, leaving)) }
+  if edge == network.edge_of(arriving.piece) {
     return :alongside(position(board, far.opposite(), arriving))
   }
 
@@ -193,7 +192,7 @@ fn link(board: Board, line: Tip, arriving: Tip, leaving: Tip) -> Link {
 
 // A line's lane once the route beside it has been lifted out.
 fn position(board: Board, line: Tip, lifted: Tip) -> Int {
-  proved require is_leg(board.network.routes, line.leg), is_leg(board.network.routes, lifted.leg)
+  proved require board.network.has(line.piece), board.network.has(lifted.piece)
 
   lane = board.lane(line)
   if lane > board.lane(lifted) { lane - 1 } else { lane }

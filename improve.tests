@@ -43,7 +43,7 @@ test "a chase passes over a far longer route, and one that goes through no node"
 // Tries every lane for each of a route's legs from `step` on.
 fn fewest_crossings(edit state: Board, number: Int, step: Int) -> Int {
   if step == state.network.length(number) { return count_crossings(state) }
-  tip = Leg { route: number, step }.start()
+  tip = Piece { route: number, index: step }.start()
   var fewest = Int.max_value()
   for lane in 0..=state.neighbors(tip).size {
     state.move(tip, lane)

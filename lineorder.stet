@@ -75,7 +75,7 @@ pub fn order_lines(network: Network) -> Layout uses nothing {
   found = improve(edit board)
   proof fewest.unavoidable_ones_are_a_lower_bound(network, board.slots, found)
   Layout {
-    orders: board.orders.map(order => order.map(leg => leg.route)),
+    orders: board.orders.map(order => order.map(piece => piece.route)),
     slots: board.slots,
     crossings: found,
   }

@@ -14,15 +14,20 @@ pub data Route { start: Int, edges: List<Int>, is_ring: Bool = false }
 // They may overlap in either direction, rejoin or never touch.
 pub data BranchedRoute { main: Route, branches: List<Route> = [] }
 
-// The part of a route that runs along one edge: `routes[route].edges[step]`.
+// One step of a route: `routes[route].edges[step]`.
 pub data Leg { route: Int, step: Int }
 
-internal fn Leg.start(self) -> Tip { Tip { leg: self, is_start: true } }
+internal fn Leg.start(self) -> Tip { Piece { route: @route, index: @step }.start() }
 
-// One of a leg's two ends. It also stands for a heading: away from its node, along the leg.
-internal data Tip { leg: Leg, is_start: Bool }
+// The part of a route's line that lies along one edge. It's what has a slot.
+internal data Piece { route: Int, index: Int }
 
-internal fn Tip.opposite(self) -> Tip { Tip { leg: @leg, is_start: not @is_start } }
+internal fn Piece.start(self) -> Tip { Tip { piece: self, is_start: true } }
+
+// One of a piece's two ends. It also stands for a heading: away from its node, along the piece.
+internal data Tip { piece: Piece, is_start: Bool }
+
+internal fn Tip.opposite(self) -> Tip { Tip { piece: @piece, is_start: not @is_start } }
 
 // Why a network was refused. Nodes, edges and routes are named by their positions in the input.
 pub type Problem =
@@ -271,63 +276,63 @@ internal fn Network.length(self, route: Int) -> Size {
   @routes[route].edges.size
 }
 
-internal fn Network.edge_of(self, leg: Leg) -> Int {
-  proved require is_leg(@routes, leg)
+internal fn Network.edge_of(self, piece: Piece) -> Int {
+  proved require @has(piece)
 
-  @routes[leg.route].edges[leg.step]
+  @routes[piece.route].edges[piece.index]
 }
 
 internal fn Network.node_of(self, tip: Tip) -> Int {
-  proved require is_leg(@routes, tip.leg)
+  proved require @has(tip.piece)
 
-  @stops[tip.leg.route][if tip.is_start { tip.leg.step } else { tip.leg.step + 1 }]
+  @stops[tip.piece.route][if tip.is_start { tip.piece.index } else { tip.piece.index + 1 }]
 }
 
-// Returns the end of a leg that's at this node, which has to be one of its two.
-internal fn Network.tip_at(self, leg: Leg, node: Int) -> Tip {
-  proved require is_leg(@routes, leg)
+// Returns the end of a piece that's at this node, which has to be one of its two.
+internal fn Network.tip_at(self, piece: Piece, node: Int) -> Tip {
+  proved require @has(piece)
 
-  Tip { leg, is_start: @stops[leg.route][leg.step] == node }
+  Tip { piece, is_start: @stops[piece.route][piece.index] == node }
 }
 
 // Whether a tip heads the way that its edge points.
 internal fn Network.is_forward(self, tip: Tip) -> Bool {
-  proved require is_leg(@routes, tip.leg)
+  proved require @has(tip.piece)
 
-  @node_of(tip) == @edges[@edge_of(tip.leg)].from
+  @node_of(tip) == @edges[@edge_of(tip.piece)].from
 }
 
 // Where a tip's edge comes in the clockwise list of its node.
 internal fn Network.rank_of(self, tip: Tip) -> Int {
-  proved require is_leg(@routes, tip.leg)
-  claim is_listed(@clockwise, @node_of(tip), result, @edge_of(tip.leg))
+  proved require @has(tip.piece)
+  claim is_listed(@clockwise, @node_of(tip), result, @edge_of(tip.piece))
 
-  ranks = @ranks[@edge_of(tip.leg)]
+  ranks = @ranks[@edge_of(tip.piece)]
   if @is_forward(tip) { ranks.at_from } else { ranks.at_to }
 }
 
 // Returns the tip that this one is joined to across its node, or none if the route ends there.
 internal fn Network.joined(self, tip: Tip) -> Tip? {
-  spec length = @length(tip.leg.route)
-  spec next_step = if tip.is_start { tip.leg.step - 1 } else { tip.leg.step + 1 }
+  spec length = @length(tip.piece.route)
+  spec next_step = if tip.is_start { tip.piece.index - 1 } else { tip.piece.index + 1 }
 
-  proved require is_leg(@routes, tip.leg)
-  claim (result is not none) == (0 <= next_step < length or @routes[tip.leg.route].is_ring)
+  proved require @has(tip.piece)
+  claim (result is not none) == (0 <= next_step < length or @routes[tip.piece.route].is_ring)
   claim if result is some(other) {
-    other.leg.route == tip.leg.route
-      and other.leg.step == next_step.floor_mod(length)
+    other.piece.route == tip.piece.route
+      and other.piece.index == next_step.floor_mod(length)
       and @node_of(other) == @node_of(tip)
   }
 
-  route = tip.leg.route
+  route = tip.piece.route
   last = @length(route) - 1
-  var step = if tip.is_start { tip.leg.step - 1 } else { tip.leg.step + 1 }
+  var step = if tip.is_start { tip.piece.index - 1 } else { tip.piece.index + 1 }
   if step < 0 or step > last {
     if not @routes[route].is_ring { return none }
     step = if tip.is_start { last } else { 0 }
   }
 
-  Tip { leg: Leg { route, step }, is_start: not tip.is_start }
+  Tip { piece: Piece { route, index: step }, is_start: not tip.is_start }
 }
 
 // The same, for a tip whose route is known to pass through its node.
@@ -337,9 +342,9 @@ internal fn Network.across(self, tip: Tip) -> Tip {
   @joined(tip) else never
 }
 
-// Follows a tip along its leg and through the next node.
+// Follows a tip along its piece and through the next node.
 internal fn Network.onward(self, tip: Tip) -> Tip? {
-  proved require is_leg(@routes, tip.leg)
+  proved require @has(tip.piece)
 
   @joined(tip.opposite())
 }
@@ -347,7 +352,7 @@ internal fn Network.onward(self, tip: Tip) -> Tip? {
 // Whether `a` is the left branch and `b` the right one, for someone who comes to their node by the
 // edge of `behind`. Going clockwise from the way in, the left branch comes first.
 internal fn Network.branches_left(self, behind: Tip, a: Tip, b: Tip) -> Bool {
-  proved require is_leg(@routes, behind.leg), is_leg(@routes, a.leg), is_leg(@routes, b.leg)
+  proved require @has(behind.piece), @has(a.piece), @has(b.piece)
 
   (way_in, first, second) = (@rank_of(behind), @rank_of(a), @rank_of(b))
   way_in < first < second or first < second < way_in or second < way_in < first
@@ -391,9 +396,13 @@ internal spec fn is_leg(routes: [Route], leg: Leg) -> Bool {
   0 <= leg.route < routes.size and 0 <= leg.step < routes[leg.route].edges.size
 }
 
+internal spec fn Network.has(self, piece: Piece) -> Bool {
+  0 <= piece.route < @routes.size and 0 <= piece.index < @length(piece.route)
+}
+
 // Whether a route goes on beyond this tip.
 internal spec fn passes_through(network: Network, tip: Tip) -> Bool {
-  is_leg(network.routes, tip.leg) and network.joined(tip) is not none
+  network.has(tip.piece) and network.joined(tip) is not none
 }
 
 // Whether a route passes through this node, and leaves it by this leg.

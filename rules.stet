@@ -1,19 +1,19 @@
 // What it means for two routes to cross, in terms of a network and a slot for each leg. These
 // definitions are only for claims, and the code that finds crossings doesn't use them.
 
-import ./network { Leg, Network, Tip, comes_before, is_leg, passes_through }
+import ./network { Leg, Network, Piece, Tip, comes_before, is_leg, passes_through }
 
-// Whether there's a slot for each leg, and no two legs have the same slot on the same edge.
+// Whether there's a slot for each piece, and no two pieces have the same slot on the same edge.
 internal spec fn are_slots_for(network: Network, slots: [List<Int>]) -> Bool {
   slots.size == network.routes.size
     and (every number, route in network.routes { slots[number].size == route.edges.size })
-    and every a: Leg {
-      every b: Leg {
-        if is_leg(network.routes, a)
-            and is_leg(network.routes, b)
+    and every a: Piece {
+      every b: Piece {
+        if network.has(a)
+            and network.has(b)
             and a != b
             and network.edge_of(a) == network.edge_of(b) {
-          slots[a.route][a.step] != slots[b.route][b.step]
+          slots[a.route][a.index] != slots[b.route][b.index]
         }
       }
     }
@@ -25,9 +25,9 @@ internal spec fn are_slots_for(network: Network, slots: [List<Int>]) -> Bool {
 internal spec data Spot { rank: Int, offset: Int }
 
 internal spec fn spot(network: Network, slots: [List<Int>], tip: Tip) -> Spot {
-  require are_slots_for(network, slots), is_leg(network.routes, tip.leg)
+  require are_slots_for(network, slots), network.has(tip.piece)
 
-  slot = slots[tip.leg.route][tip.leg.step]
+  slot = slots[tip.piece.route][tip.piece.index]
   Spot { rank: network.rank_of(tip), offset: if network.is_forward(tip) { slot } else { -slot } }
 }
 
@@ -55,7 +55,7 @@ internal spec fn meet(network: Network, a: Tip, b: Tip) -> Bool {
 internal spec fn cross_at(network: Network, slots: [List<Int>], a: Tip, b: Tip) -> Bool {
   require are_slots_for(network, slots)
 
-  if not is_leg(network.routes, a.leg) or not is_leg(network.routes, b.leg) { return false }
+  if not network.has(a.piece) or not network.has(b.piece) { return false }
   if network.node_of(a) != network.node_of(b) { return false }
   other_a = network.joined(a) else return false
   other_b = network.joined(b) else return false
@@ -100,10 +100,10 @@ internal spec fn cross_ahead(
 }
 
 internal spec fn are_side_by_side(network: Network, a: Tip, b: Tip) -> Bool {
-  is_leg(network.routes, a.leg)
-    and is_leg(network.routes, b.leg)
+  network.has(a.piece)
+    and network.has(b.piece)
     and network.node_of(a) == network.node_of(b)
-    and network.edge_of(a.leg) == network.edge_of(b.leg)
+    and network.edge_of(a.piece) == network.edge_of(b.piece)
 }
 
 // Whether two routes that pass through a node cross further along the stretch that they share

@@ -3,7 +3,7 @@
 
 part proofs/stretches
 
-import ./network { Leg, Network, Tip, is_leg, passes_through }
+import ./network { Leg, Network, Piece, Tip, passes_through }
 import ./rules {
   always_cross, are_side_by_side, are_slots_for, cross_ahead, cross_at, cross_elsewhere,
   cross_on_stretch, meet,
@@ -48,9 +48,9 @@ fn shared_edge(network: Network, a: Tip, b: Tip) -> Pair? {
 }
 
 internal fn share_an_edge(network: Network, a: Tip, b: Tip) -> Bool {
-  proved require is_leg(network.routes, a.leg), is_leg(network.routes, b.leg)
+  proved require network.has(a.piece), network.has(b.piece)
 
-  network.edge_of(a.leg) == network.edge_of(b.leg)
+  network.edge_of(a.piece) == network.edge_of(b.piece)
 }
 
 internal type Side = left | right

@@ -135,8 +135,8 @@ fn trade(edit board: Board, pair: Pair, distance: Int) {
 
     spec before = board.slots
     prove are_side_by_side(board.network, a, b)
-    board.swap(board.network.edge_of(a.leg), board.slot(a.leg), board.slot(b.leg))
-    prove board.slots == swapped(before, a.leg, b.leg)
+    board.swap(board.network.edge_of(a.piece), board.slot(a.piece), board.slot(b.piece))
+    prove board.slots == swapped(before, a.piece, b.piece)
     a = board.network.across(a.opposite())
     b = board.network.across(b.opposite())
   }

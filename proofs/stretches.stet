@@ -31,7 +31,9 @@ internal spec fn side_here(network: Network, slots: [List<Int>], a: Tip, b: Tip)
 }
 
 proof fn sides_are_kept(network: Network, slots: [List<Int>], a: Tip, b: Tip, limit: Int) {
-  require are_slots_for(network, slots), are_side_by_side(network, a, b), a.leg.route != b.leg.route
+  require are_slots_for(network, slots),
+    are_side_by_side(network, a, b),
+    a.piece.route != b.piece.route
   decreases limit
 
   claim if side_ahead(network, a, b, limit) is some(side) {
@@ -91,7 +93,7 @@ proof fn same_sides_force_a_crossing(network: Network, first: Leg, second: Leg, 
 
   claim always_cross(network, first, second)
 
-  prove pair.a.leg.route != pair.b.leg.route
+  prove pair.a.piece.route != pair.b.piece.route
   prove every slots: List<List<Int>> {
     if are_slots_for(network, slots) { cross_on_stretch(network, slots, first, second) }
   } by {
@@ -106,22 +108,22 @@ proof fn same_sides_force_a_crossing(network: Network, first: Leg, second: Leg, 
 spec fn hugging(network: Network, tip: Tip, side: Side) -> List<List<Int>> {
   claim result.size == network.routes.size
   claim every number, row in result {
-    row.size == network.length(number) and every step, slot in row {
-      slot == hugging_slot(network, tip, side, Leg { route: number, step })
+    row.size == network.length(number) and every index, slot in row {
+      slot == hugging_slot(network, tip, side, Piece { route: number, index })
     }
   }
 
   range_list(0, network.routes.size).map(route => {
     range_list(0, network.length(route))
-      .map(step => hugging_slot(network, tip, side, Leg { route, step }))
+      .map(index => hugging_slot(network, tip, side, Piece { route, index }))
   })
 }
 
-spec fn hugging_slot(network: Network, tip: Tip, side: Side, leg: Leg) -> Int {
-  require is_leg(network.routes, leg)
+spec fn hugging_slot(network: Network, tip: Tip, side: Side, piece: Piece) -> Int {
+  require network.has(piece)
 
-  if leg.route != tip.leg.route { return leg.route }
-  if network.is_forward(Tip { leg, is_start: tip.is_start }) == (side == :left) {
+  if piece.route != tip.piece.route { return piece.route }
+  if network.is_forward(Tip { piece, is_start: tip.is_start }) == (side == :left) {
     -1
   } else {
     network.routes.size
@@ -130,7 +132,7 @@ spec fn hugging_slot(network: Network, tip: Tip, side: Side, leg: Leg) -> Int {
 
 // A route that hugs one side only crosses another where it leaves it by the other side.
 proof fn hugging_is_safe(network: Network, tip: Tip, side: Side, a: Tip, b: Tip, limit: Int) {
-  require a.leg.route == tip.leg.route, b.leg.route != tip.leg.route
+  require a.piece.route == tip.piece.route, b.piece.route != tip.piece.route
   require are_slots_for(network, hugging(network, tip, side))
   decreases limit
 
@@ -154,8 +156,8 @@ proof fn hugging_is_safe(network: Network, tip: Tip, side: Side, a: Tip, b: Tip,
 }
 
 proof fn hugging_gives_the_side(network: Network, tip: Tip, side: Side, a: Tip, b: Tip) {
-  require a.leg.route == tip.leg.route,
-    b.leg.route != tip.leg.route,
+  require a.piece.route == tip.piece.route,
+    b.piece.route != tip.piece.route,
     are_side_by_side(network, a, b)
   require are_slots_for(network, hugging(network, tip, side))
 
@@ -165,7 +167,9 @@ proof fn hugging_gives_the_side(network: Network, tip: Tip, side: Side, a: Tip, 
 
 // Two routes cross in the next node exactly if they leave it on other sides than they came in on.
 internal proof fn crossing_changes_sides(network: Network, slots: [List<Int>], a: Tip, b: Tip) {
-  require are_slots_for(network, slots), are_side_by_side(network, a, b), a.leg.route != b.leg.route
+  require are_slots_for(network, slots),
+    are_side_by_side(network, a, b),
+    a.piece.route != b.piece.route
 
   claim if network.onward(a) is some(next_a) and network.onward(b) is some(next_b) {
     cross_at(network, slots, next_a, next_b)
@@ -188,7 +192,7 @@ proof fn other_sides_leave_a_way(network: Network, first: Leg, second: Leg, pair
 
   claim if ahead is none or ahead != behind { not always_cross(network, first, second) }
 
-  prove pair.a.leg.route != pair.b.leg.route
+  prove pair.a.piece.route != pair.b.piece.route
   side: Side = if ahead == :left or (ahead is none and behind == :right) { :left } else { :right }
   slots = hugging(network, pair.a, side)
   prove are_slots_for(network, slots)

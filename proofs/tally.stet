@@ -143,7 +143,7 @@ pub spec fn is_exchange(
   require are_slots_for(network, before), are_slots_for(network, now)
 
   meet(network, exchange.a, exchange.b) and every tip: Tip {
-    if is_leg(network.routes, tip.leg) and network.node_of(tip) == network.node_of(exchange.a) {
+    if network.has(tip.piece) and network.node_of(tip) == network.node_of(exchange.a) {
       spot(network, now, tip) == spot(network, before, replaced(network, exchange, tip))
     }
   }
@@ -153,7 +153,7 @@ pub spec fn is_exchange(
 pub spec fn replaced(network: Network, exchange: Exchange, tip: Tip) -> Tip {
   require meet(network, exchange.a, exchange.b)
 
-  claim if is_leg(network.routes, tip.leg) { is_leg(network.routes, result.leg) }
+  claim if network.has(tip.piece) { network.has(result.piece) }
 
   (a, b) = (exchange.a, exchange.b)
   if tip == a { return b }
@@ -240,9 +240,7 @@ pub proof fn only_two_nodes_change(
   require are_slots_for(network, before), are_slots_for(network, now)
   require 0 <= near < network.passes.size, 0 <= far < network.passes.size, near != far
   require every tip: Tip {
-    if is_leg(network.routes, tip.leg)
-        and network.node_of(tip) != near
-        and network.node_of(tip) != far {
+    if network.has(tip.piece) and network.node_of(tip) != near and network.node_of(tip) != far {
       spot(network, now, tip) == spot(network, before, tip)
     }
   }
@@ -274,7 +272,7 @@ proof fn same_spots_have_the_same_tally(
     are_slots_for(network, now),
     0 <= node < network.passes.size
   require every tip: Tip {
-    if is_leg(network.routes, tip.leg) and network.node_of(tip) == node {
+    if network.has(tip.piece) and network.node_of(tip) == node {
       spot(network, now, tip) == spot(network, before, tip)
     }
   }

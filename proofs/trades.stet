@@ -3,7 +3,7 @@
 // both. This is only for proofs.
 
 import ../board { swapped }
-import ../network { Leg, Network, Tip, is_leg, passes_through }
+import ../network { Network, Piece, Tip, passes_through }
 import ../rules { are_side_by_side, are_slots_for, cross_at, meet, spot }
 import ../stretches { crossing_changes_sides, side_here }
 import ./tally as tallies {
@@ -28,7 +28,7 @@ pub spec fn traded(
   next_a = network.onward(a) else return slots
   next_b = network.onward(b) else return slots
   proof swap_exchanges_slots(network, slots, a, b)
-  traded(network, swapped(slots, a.leg, b.leg), next_a, next_b, distance - 1)
+  traded(network, swapped(slots, a.piece, b.piece), next_a, next_b, distance - 1)
 }
 
 pub proof fn trade_lowers_the_tally(
@@ -43,7 +43,7 @@ pub proof fn trade_lowers_the_tally(
 
   claim tally(network, traded(network, slots, a, b, distance)) <= tally(network, slots) - 2
 
-  swap_undoes_a_crossing(network, slots, swapped(slots, a.leg, b.leg), a, b)
+  swap_undoes_a_crossing(network, slots, swapped(slots, a.piece, b.piece), a, b)
   rest_of_trade_gains(network, slots, a, b, distance, network.edges.size)
 }
 
@@ -58,7 +58,7 @@ proof fn rest_of_trade_gains(
 ) {
   require are_slots_for(network, slots), meet(network, a, b), are_side_by_side(network, a, b)
   require cross_at(network, slots, a, b), next_crossing(network, slots, a, b, limit) == distance
-  require are_slots_for(network, swapped(slots, a.leg, b.leg))
+  require are_slots_for(network, swapped(slots, a.piece, b.piece))
   decreases distance
 
   spec node = network.node_of(a)
@@ -66,9 +66,9 @@ proof fn rest_of_trade_gains(
   claim tally(network, traded(network, slots, a, b, distance))
     < tally(network, slots)
       - tally_at(network, slots, node)
-      + tally_at(network, swapped(slots, a.leg, b.leg), node)
+      + tally_at(network, swapped(slots, a.piece, b.piece), node)
 
-  once = swapped(slots, a.leg, b.leg)
+  once = swapped(slots, a.piece, b.piece)
   (far_a, far_b) = (a.opposite(), b.opposite())
   (next_a, next_b) = (network.across(far_a), network.across(far_b))
   swap_changes_two_nodes(network, slots, once, a, b)
@@ -89,7 +89,7 @@ proof fn rest_of_trade_gains(
     prove next_crossing(network, slots, next_a, next_b, limit - 1) == distance - 1
     prove are_side_by_side(network, next_a, next_b)
     swap_moves_a_crossing(network, slots, once, a, b, next_a, next_b, limit - 1)
-    twice = swapped(once, next_a.leg, next_b.leg)
+    twice = swapped(once, next_a.piece, next_b.piece)
     two_swaps_add_nothing(network, slots, once, twice, far_a, far_b)
     rest_of_trade_gains(network, once, next_a, next_b, distance - 1, limit - 1)
   }
@@ -100,11 +100,11 @@ spec fn is_swap(network: Network, before: [List<Int>], now: [List<Int>], a: Tip,
   are_slots_for(network, before)
     and are_slots_for(network, now)
     and are_side_by_side(network, a, b)
-    and now[a.leg.route][a.leg.step] == before[b.leg.route][b.leg.step]
-    and now[b.leg.route][b.leg.step] == before[a.leg.route][a.leg.step]
-    and every leg: Leg {
-      if is_leg(network.routes, leg) and leg != a.leg and leg != b.leg {
-        now[leg.route][leg.step] == before[leg.route][leg.step]
+    and now[a.piece.route][a.piece.index] == before[b.piece.route][b.piece.index]
+    and now[b.piece.route][b.piece.index] == before[a.piece.route][a.piece.index]
+    and every piece: Piece {
+      if network.has(piece) and piece != a.piece and piece != b.piece {
+        now[piece.route][piece.index] == before[piece.route][piece.index]
       }
     }
 }
@@ -112,7 +112,7 @@ spec fn is_swap(network: Network, before: [List<Int>], now: [List<Int>], a: Tip,
 proof fn swap_exchanges_slots(network: Network, slots: [List<Int>], a: Tip, b: Tip) {
   require are_slots_for(network, slots), are_side_by_side(network, a, b)
 
-  claim is_swap(network, slots, swapped(slots, a.leg, b.leg), a, b)
+  claim is_swap(network, slots, swapped(slots, a.piece, b.piece), a, b)
 }
 
 proof fn swap_undoes_a_crossing(
@@ -209,7 +209,7 @@ proof fn way_ahead_is_unchanged(
 ) {
   require is_swap(network, before, now, first_a, first_b),
     cross_at(network, before, first_a, first_b)
-  require is_same_way(a, first_a), is_same_way(b, first_b), a.leg.route != b.leg.route
+  require is_same_way(a, first_a), is_same_way(b, first_b), a.piece.route != b.piece.route
   require are_side_by_side(network, a, b), a != first_a
   require side_here(network, before, a, b) == side_here(network, before, first_a, first_b)
   decreases limit

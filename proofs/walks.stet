@@ -20,7 +20,7 @@ pub spec fn after(network: Network, a: Tip, b: Tip, distance: Int) -> Pair? {
 
 // Whether two tips head the same way along one route.
 pub spec fn is_same_way(a: Tip, b: Tip) -> Bool {
-  a.leg.route == b.leg.route and a.is_start == b.is_start
+  a.piece.route == b.piece.route and a.is_start == b.is_start
 }
 
 // How many edges two routes share before they next cross, if that's within `limit`.
@@ -117,12 +117,12 @@ pub proof fn limit_misses_nothing(
 
   prove are_side_by_side(network, a, b)
 
-  length = network.length(a.leg.route)
+  length = network.length(a.piece.route)
   if distance <= network.edges.size {
     is_seen_within_limit(network, slots, a, b, distance, network.edges.size)
   } else {
     // A route uses no edge twice, so it's no longer than the limit.
-    pigeonhole_in_range(network.routes[a.leg.route].edges, edge => edge, 0, network.edges.size)
+    pigeonhole_in_range(network.routes[a.piece.route].edges, edge => edge, 0, network.edges.size)
     walks_add_up(network, a, b, length, distance - length)
     counts_steps(network, a, b, length)
     prove after(network, a, b, length) is some(pair)
@@ -171,14 +171,14 @@ proof fn is_seen_within_limit(
 
 // A walk goes one step along a route for each edge, and around a ring it wraps.
 proof fn counts_steps(network: Network, a: Tip, b: Tip, distance: Int) {
-  require is_leg(network.routes, a.leg), 0 <= distance <= network.length(a.leg.route)
+  require network.has(a.piece), 0 <= distance <= network.length(a.piece.route)
   decreases distance
 
-  spec length = network.length(a.leg.route)
-  spec step = if a.is_start { a.leg.step + distance } else { a.leg.step - distance }
+  spec length = network.length(a.piece.route)
+  spec step = if a.is_start { a.piece.index + distance } else { a.piece.index - distance }
 
   claim if after(network, a, b, distance) is some(pair) {
-    pair.a.leg.step
+    pair.a.piece.index
       == if step < 0 { step + length } else if step >= length { step - length } else { step }
   }
 
@@ -205,7 +205,7 @@ pub proof fn either_tip_will_do(network: Network, slots: [List<Int>], a: Tip, b:
 pub proof fn neighbors_are_other_routes(network: Network, a: Tip, b: Tip) {
   require are_side_by_side(network, a, b), a != b
 
-  claim a.leg.route != b.leg.route
+  claim a.piece.route != b.piece.route
 }
 
 pub proof fn is_joined_both_ways(network: Network, tip: Tip) {
@@ -213,15 +213,16 @@ pub proof fn is_joined_both_ways(network: Network, tip: Tip) {
 
   spec other = network.across(tip)
 
-  claim is_leg(network.routes, other.leg) and network.joined(other) == tip
+  claim network.has(other.piece) and network.joined(other) == tip
   claim network.node_of(other) == network.node_of(tip)
-  claim network.edge_of(other.leg) != network.edge_of(tip.leg)
+  claim network.edge_of(other.piece) != network.edge_of(tip.piece)
   claim network.rank_of(other) != network.rank_of(tip)
 }
 
 // The leg by which a tip's route leaves its node.
 pub spec fn leaving(network: Network, tip: Tip) -> Leg {
-  if not tip.is_start and passes_through(network, tip) { network.across(tip).leg } else { tip.leg }
+  out = if not tip.is_start and passes_through(network, tip) { network.across(tip) } else { tip }
+  Leg { route: out.piece.route, step: out.piece.index }
 }
 
 pub proof fn is_a_pass(network: Network, tip: Tip) {

@@ -19,7 +19,7 @@ pub fn shuffled_board(network: Network, seed: u64) -> Board {
 
 // The orders as a caller would see them.
 pub fn route_orders(state: Board) -> List<List<Int>> {
-  state.orders.map(order => order.map(leg => leg.route))
+  state.orders.map(order => order.map(piece => piece.route))
 }
 
 pub fn has_double_crossing(state: Board) -> Bool {
