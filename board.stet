@@ -1,20 +1,21 @@
 // The orders while they're being worked out. The only way to change one is to swap two of its
 // lines, so no other module can lose a line or repeat one.
 
-import ./network { Network, Piece, Route, Tip }
+import ./line { Line, Run }
+import ./network { Network, Piece, Tip }
 import ./rules
 
 internal type Board {
   pub readonly network: read Network,
   // For each edge, its pieces from left to right, looking the way that the edge points.
   pub readonly orders: List<List<Piece>>,
-  // For each route and index, that piece's position in its edge's order.
+  // For each route and each of its pieces, that piece's position in its edge's order.
   pub readonly slots: List<List<Int>>,
 }
   claim @orders.size == @network.edges.size and @slots.size == @network.routes.size
-  claim every number, row in @slots { row.size == @network.routes[number].edges.size }
-  claim pieces_are_in_their_slots(@orders, @slots, @network.routes)
-  claim orders_have_only_their_pieces(@orders, @slots, @network.routes)
+  claim every number, row in @slots { row.size == @network.length(number) }
+  claim pieces_are_in_their_slots(@orders, @slots, @network.lines)
+  claim orders_have_only_their_pieces(@orders, @slots, @network.lines)
   claim rules.are_slots_for(@network, @slots)
 
 // Starts with each edge's lines in the order of their routes' numbers.
@@ -22,18 +23,18 @@ internal fn Board.new(network: Network) -> Board {
   claim identical(result.network, network)
 
   var orders = List.filled(network.edges.size, List<Piece>()), slots = List<List<Int>>()
-  for number, route in network.routes {
+  for number, line in network.lines {
     invariant slots.size == number and orders.size == network.edges.size
-    invariant every at, done in slots { done.size == network.routes[at].edges.size }
-    invariant pieces_are_in_their_slots(orders, slots, network.routes)
+    invariant every at, done in slots { done.size == network.length(at) }
+    invariant pieces_are_in_their_slots(orders, slots, network.lines)
 
     slots.push([])
-    for index, edge in route.edges {
+    for index, span in line.spans {
       invariant slots[number].size == index
-      invariant orders_have_only_their_pieces(orders, slots, network.routes)
+      invariant orders_have_only_their_pieces(orders, slots, network.lines)
 
-      slots[number].push(orders[edge].size)
-      orders[edge].push(Piece { route: number, index })
+      slots[number].push(orders[span.edge].size)
+      orders[span.edge].push(Piece { route: number, index })
     }
   }
 
@@ -44,6 +45,12 @@ internal fn Board.slot(self, piece: Piece) -> Int {
   proved require @network.has(piece)
 
   @slots[piece.route][piece.index]
+}
+
+internal fn Board.slots_along(self, run: Run) -> List<Int> {
+  proved require every tip in run.tips { @network.has(tip.piece) }
+
+  run.tips.map(tip => @slot(tip.piece))
 }
 
 // How many lines are on a piece's edge, including its own.
@@ -120,16 +127,16 @@ internal spec fn has_same_edges(board: Board, other: Board) -> Bool {
 spec fn pieces_are_in_their_slots(
   orders: [List<Piece>],
   slots: [List<Int>],
-  routes: [Route],
+  lines: [Line],
 ) -> Bool {
   every route, row in slots {
     every index, slot in row {
-      route < routes.size
-        and index < routes[route].edges.size
-        and 0 <= routes[route].edges[index] < orders.size
-        and 0 <= slot < orders[routes[route].edges[index]].size
-        and orders[routes[route].edges[index]][slot].route == route
-        and orders[routes[route].edges[index]][slot].index == index
+      route < lines.size
+        and index < lines[route].spans.size
+        and 0 <= lines[route].spans[index].edge < orders.size
+        and 0 <= slot < orders[lines[route].spans[index].edge].size
+        and orders[lines[route].spans[index].edge][slot].route == route
+        and orders[lines[route].spans[index].edge][slot].index == index
     }
   }
 }
@@ -137,13 +144,13 @@ spec fn pieces_are_in_their_slots(
 spec fn orders_have_only_their_pieces(
   orders: [List<Piece>],
   slots: [List<Int>],
-  routes: [Route],
+  lines: [Line],
 ) -> Bool {
   every edge, order in orders {
     every slot, piece in order {
-      0 <= piece.route < routes.size
-        and 0 <= piece.index < routes[piece.route].edges.size
-        and routes[piece.route].edges[piece.index] == edge
+      0 <= piece.route < lines.size
+        and 0 <= piece.index < lines[piece.route].spans.size
+        and lines[piece.route].spans[piece.index].edge == edge
         and piece.route < slots.size
         and piece.index < slots[piece.route].size
         and slots[piece.route][piece.index] == slot

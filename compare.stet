@@ -108,5 +108,5 @@ spec fn are_pieces(network: Network, pair: Pair) -> Bool {
 }
 
 spec fn is_on(network: Network, piece: Piece, edge: Int) -> Bool {
-  network.has(piece) and network.routes[piece.route].edges[piece.index] == edge
+  network.has(piece) and network.edge_of(piece) == edge
 }

@@ -92,7 +92,7 @@ fn routes_beside(board: Board, routes: [Int]) -> List<Int> {
   proved require every route in routes { has_a_junction(board.network, route) }
   claim every route in result { has_a_junction(board.network, route) }
 
-  edges = Set.of(routes.flat_map(route => board.network.routes[route].edges))
+  edges = Set.of(routes.flat_map(route => board.network.lines[route].spans.map(span => span.edge)))
   pieces = edges.keys().flat_map(edge => board.orders[edge])
   var beside = Set<Int>()
   for piece in pieces {

@@ -25,8 +25,10 @@ pub type Crossing = crossings.Crossing
 pub data Layout {
   // For each edge, the routes on it from left to right, looking from its `from` to its `to`.
   orders: List<List<Int>>,
-  // For each route, its position in the order of each of its edges.
+  // For each route, its position in the order of each edge of its main run.
   slots: List<List<Int>>,
+  // The same for each route and branch.
+  branch_slots: List<List<List<Int>>> = [],
   // For each node, the crossings in it, in order of `first` and then of `second`.
   crossings: List<List<Crossing>>,
 }
@@ -76,7 +78,8 @@ pub fn order_lines(network: Network) -> Layout uses nothing {
   proof fewest.unavoidable_ones_are_a_lower_bound(network, board.slots, found)
   Layout {
     orders: board.orders.map(order => order.map(piece => piece.route)),
-    slots: board.slots,
+    slots: network.lines.map(line => board.slots_along(line.runs[0])),
+    branch_slots: network.lines.map(line => line.runs[1..].map(run => board.slots_along(run))),
     crossings: found,
   }
 }

@@ -1,5 +1,6 @@
 // The drawn network and its routes, checked once so that the rest of the package can rely on them.
 
+import ./line { Line }
 import ./sense { has_problem, joins_two_nodes, makes_sense }
 
 // An edge between two nodes. Routes may travel it either way, and its direction only says which
@@ -83,6 +84,8 @@ pub type Network {
   pub readonly stops: List<List<Int>>,
   // The same for each route and branch.
   pub readonly branch_stops: List<List<List<Int>>>,
+  // For each route, what its runs add up to.
+  internal readonly lines: List<Line>,
   // For each node, the legs by which routes leave it after passing through, by route and step.
   internal readonly passes: List<List<Leg>>,
   ranks: List<Ranks>,
@@ -120,8 +123,9 @@ pub fn Network.new(
 
   branches = List.filled(routes.size, List<Route>())
   branch_stops = List.filled(routes.size, List<List<Int>>())
+  lines = List.filled_by(routes.size, number => Line(number, routes[number], stops[number]))
   passes = list_passes(routes, stops, clockwise.size)
-  Network { edges, clockwise, routes, branches, stops, branch_stops, passes, ranks }
+  Network { edges, clockwise, routes, branches, stops, branch_stops, lines, passes, ranks }
 }
 
 // The same, for routes that may have branches.
@@ -152,7 +156,12 @@ pub fn Network.with_branches(
     branch_stops.push(trace_branches(plain.edges, plain.clockwise.size, route.branches, number))
   }
 
-  Network { ..plain, branches: routes.map(route => route.branches), branch_stops }
+  branches = routes.map(route => route.branches)
+  lines = List.filled_by(
+    routes.size,
+    number => plain.lines[number].with_branches(branches[number], branch_stops[number]),
+  )
+  Network { ..plain, branches, branch_stops, lines }
 }
 
 fn trace_branches(edges: [Edge], node_count: Int, branches: [Route], route: Int) -> List<List<Int>>
@@ -270,29 +279,31 @@ fn list_passes(routes: [Route], stops: [List<Int>], node_count: Size) -> List<Li
   passes
 }
 
+// How many pieces a route has.
 internal fn Network.length(self, route: Int) -> Size {
   proved require 0 <= route < @routes.size
 
-  @routes[route].edges.size
+  @lines[route].spans.size
 }
 
 internal fn Network.edge_of(self, piece: Piece) -> Int {
   proved require @has(piece)
 
-  @routes[piece.route].edges[piece.index]
+  @lines[piece.route].spans[piece.index].edge
 }
 
 internal fn Network.node_of(self, tip: Tip) -> Int {
   proved require @has(tip.piece)
 
-  @stops[tip.piece.route][if tip.is_start { tip.piece.index } else { tip.piece.index + 1 }]
+  span = @lines[tip.piece.route].spans[tip.piece.index]
+  if tip.is_start { span.from } else { span.to }
 }
 
 // Returns the end of a piece that's at this node, which has to be one of its two.
 internal fn Network.tip_at(self, piece: Piece, node: Int) -> Tip {
   proved require @has(piece)
 
-  Tip { piece, is_start: @stops[piece.route][piece.index] == node }
+  Tip { piece, is_start: @lines[piece.route].spans[piece.index].from == node }
 }
 
 // Whether a tip heads the way that its edge points.
@@ -325,7 +336,8 @@ internal fn Network.joined(self, tip: Tip) -> Tip? {
   }
 
   route = tip.piece.route
-  last = @length(route) - 1
+  last = @routes[route].edges.size - 1
+  if tip.piece.index > last { return none }
   var step = if tip.is_start { tip.piece.index - 1 } else { tip.piece.index + 1 }
   if step < 0 or step > last {
     if not @routes[route].is_ring { return none }

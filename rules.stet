@@ -6,7 +6,7 @@ import ./network { Leg, Network, Piece, Tip, comes_before, is_leg, passes_throug
 // Whether there's a slot for each piece, and no two pieces have the same slot on the same edge.
 internal spec fn are_slots_for(network: Network, slots: [List<Int>]) -> Bool {
   slots.size == network.routes.size
-    and (every number, route in network.routes { slots[number].size == route.edges.size })
+    and (every number, line in network.lines { slots[number].size == line.spans.size })
     and every a: Piece {
       every b: Piece {
         if network.has(a)

@@ -1,5 +1,5 @@
 import lineorder { order_lines }
-import ./samples { hard_network, random_network, route, trunk }
+import ./samples { forked_network, hard_network, random_network, route, trunk }
 
 test "routes keep to the sides that they come from and leave by" {
   south = route(1, [1, 2, 3, 5])
@@ -31,5 +31,22 @@ test "each edge's order has exactly the routes that use it, in their slots" (see
 
   for number, each in network.routes {
     expect layout.slots[number] == each.edges.filter_map(edge => layout.orders[edge].find(number))
+  }
+}
+
+test "a route is once in the order of each edge that its runs use, and they agree on its slot" (
+  seed: u64,
+) {
+  network = forked_network(seed, 12, 12)
+  layout = order_lines(network)
+  numbers = List.filled_by(network.routes.size, number => number)
+  runs = numbers.map(number => [network.routes[number]] + network.branches[number])
+  for edge, order in layout.orders {
+    expect order.sorted() == numbers.filter(number => runs[number].any(run => run.edges.has(edge)))
+  }
+
+  for number in numbers {
+    expect [layout.slots[number]] + layout.branch_slots[number]
+      == runs[number].map(run => run.edges.filter_map(edge => layout.orders[edge].find(number)))
   }
 }

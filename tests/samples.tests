@@ -70,6 +70,55 @@ pub fn random_network(seed: u64, most_nodes: Int, most_routes: Int) -> Network {
   Network(edges, clockwise, routes)
 }
 
+// The same, where most routes have branches. Those tend to set out from one of the route's earlier
+// runs, and to follow it some way.
+pub fn forked_network(seed: u64, most_nodes: Int, most_routes: Int) -> Network {
+  plain = random_network(seed, most_nodes, most_routes)
+  var rng = random.new(~seed), routes = List<BranchedRoute>()
+  for main in plain.routes {
+    var runs: List<Route> = [main]
+    for _ in 0..rng.below(4) {
+      earlier = runs[rng.below(runs.size)]
+      runs.push(
+        if rng.chance(0.3) {
+          random_route(edit rng, plain.edges, plain.clockwise)
+        } else {
+          carried_on(edit rng, plain, part_of(edit rng, plain.edges, earlier))
+        }
+      )
+    }
+
+    routes.push(forked(main, copy runs[1..]))
+  }
+
+  Network.with_branches(plain.edges, plain.clockwise, routes)
+}
+
+// Some consecutive steps of a run, in either direction.
+pub fn part_of(edit rng: random.Rng, edges: [Edge], run: Route) -> Route {
+  first = rng.between(0, max(run.edges.size - 1, 0))
+  last = rng.between(first, run.edges.size)
+  stop = end_of(edges, route(run.start, copy run.edges[..first]))
+  part = route(stop, copy run.edges[first..last])
+  if rng.chance(0.5) { part } else { route(end_of(edges, part), part.edges.reversed()) }
+}
+
+fn carried_on(edit rng: random.Rng, network: Network, take run: Route) -> Route {
+  while not rng.chance(0.2) {
+    unused = network.clockwise[end_of(network.edges, run)].filter(edge => not run.edges.has(edge))
+    edge = rng.choice(unused) else break
+    run.edges.push(edge)
+  }
+
+  run
+}
+
+fn end_of(edges: [Edge], run: Route) -> Int {
+  var node = run.start
+  for edge in run.edges { node = edges[edge].from + edges[edge].to - node }
+  node
+}
+
 fn random_route(edit rng: random.Rng, edges: [Edge], clockwise: [List<Int>]) -> Route {
   start = rng.below(clockwise.size)
   var node = start, taken = List<Int>()
@@ -217,8 +266,4 @@ fn Trunk.add_edge(edit self, edit rng: random.Rng, from: Int, to: Int) -> Int {
   edge
 }
 
-fn Trunk.reversed(self, line: Route) -> Route {
-  var node = line.start
-  for edge in line.edges { node = @edges[edge].from + @edges[edge].to - node }
-  route(node, line.edges.reversed())
-}
+fn Trunk.reversed(self, line: Route) -> Route { route(end_of(@edges, line), line.edges.reversed()) }
