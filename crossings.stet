@@ -1,16 +1,16 @@
 // Finds the crossings that the orders lead to.
 //
 // Lines run side by side along an edge, so they only cross in nodes. Think of a node as a disc. A
-// route that passes through is a chord between two places on the rim, and two chords cross if their
-// ends alternate. A route that ends at the node stops at the rim.
+// turn is a chord between two places on the rim, and two chords cross if their ends alternate. A
+// route that ends at the node stops at the rim.
 
 import ./board { Board }
-import ./network { Leg, Network, Tip, comes_before, passes_through }
-import ./rules { always_cross, are_slots_for, cross_at, is_crossing, meet }
+import ./network { Leg, Network, Tip, comes_before }
+import ./rules { always_cross, are_slots_for, cross_at, is_crossing, meet, turns_cross, turns_meet }
 import ./stretches
 
-// Two routes cross in a node, and leave it by these legs. `first` has the lower route number, or
-// the lower step if a route crosses itself.
+// Two turns cross in a node. Each is named by the leg that leaves it, in the first of its route's
+// runs to make it. `first` has the lower route, or else the earlier run, or else the lower step.
 pub data Crossing {
   first: Leg,
   second: Leg,
@@ -24,32 +24,39 @@ type Place = (Int, Int)
 
 data Chord { from: Place, to: Place }
 
-fn chord(board: Board, tip: Tip) -> Chord {
-  proved require passes_through(board.network, tip)
-
-  other = board.network.across(tip)
+fn chord(board: Board, from: Tip, to: Tip) -> Chord {
+  proved require board.network.has(from.piece), board.network.has(to.piece)
 
   Chord {
-    from: (board.network.rank_of(tip), board.lane(tip)),
-    to: (board.network.rank_of(other), board.lane(other)),
+    from: (board.network.rank_of(from), board.lane(from)),
+    to: (board.network.rank_of(to), board.lane(to)),
   }
+}
+
+fn chord_of(board: Board, turn: Leg) -> Chord {
+  proved require board.network.is_turn(turn)
+
+  chord(board, board.network.leaving(turn), board.network.arriving(turn))
 }
 
 fn Chord.spans(self, place: Place) -> Bool { (@from < place) != (@to < place) }
 
-fn Chord.crosses(self, other: Chord) -> Bool { @spans(other.from) != @spans(other.to) }
+fn Chord.ends_at(self, place: Place) -> Bool { @from == place or @to == place }
+
+// The turns of a fork have an end in common, and only touch.
+fn Chord.crosses(self, other: Chord) -> Bool {
+  @spans(other.from) != @spans(other.to) and not @ends_at(other.from) and not @ends_at(other.to)
+}
 
 // Whether two routes cross in the node that they pass through at these tips.
 internal fn cross(board: Board, a: Tip, b: Tip) -> Bool {
   proved require meet(board.network, a, b)
-  claim result == cross_at(board.network, board.slots, a, b) by {
-    chords_cross_as_defined(board, a, b)
-  }
+  claim result == cross_at(board.network, board.slots, a, b)
 
-  chord(board, a).crosses(chord(board, b))
+  chord(board, a, board.network.across(a)).crosses(chord(board, b, board.network.across(b)))
 }
 
-// Returns the legs by which each pair of routes that cross in a node leave it.
+// Returns each pair of turns that cross in a node.
 internal fn crossing_legs(board: Board, node: Int) -> List<(Leg, Leg)> {
   proved require 0 <= node < board.network.clockwise.size
   claim every pair in result {
@@ -65,7 +72,7 @@ internal fn crossing_legs(board: Board, node: Int) -> List<(Leg, Leg)> {
   }
 
   passes = board.network.passes[node]
-  chords = passes.map(leg => chord(board, leg.start()))
+  chords = passes.map(turn => chord_of(board, turn))
   var found = List<(Leg, Leg)>()
   prove every i, first in passes {
     every j in i + 1..passes.size {
@@ -73,7 +80,7 @@ internal fn crossing_legs(board: Board, node: Int) -> List<(Leg, Leg)> {
         == is_crossing(board.network, board.slots, node, first, passes[j])
     }
   } by {
-    chords_cross_as_defined(board, first.start(), passes[j].start())
+    chords_cross_as_defined(board, first, passes[j])
   }
 
   for i in 0..passes.size {
@@ -97,7 +104,8 @@ fn at_node(board: Board, node: Int) -> List<Crossing> {
   crossing_legs(board, node).map(((first, second)) => Crossing {
     first,
     second,
-    is_unavoidable: stretches.is_forced(board.network, first, second),
+    is_unavoidable: board.network.are_simple(first, second)
+      and stretches.is_forced(board.network, first, second),
   })
 }
 
@@ -206,8 +214,9 @@ spec fn found_so_far(board: Board, node: Int, found: [(Leg, Leg)], i: Int, j: In
     }
 }
 
-proof fn chords_cross_as_defined(board: Board, a: Tip, b: Tip) {
-  require meet(board.network, a, b)
+proof fn chords_cross_as_defined(board: Board, first: Leg, second: Leg) {
+  require turns_meet(board.network, first, second)
 
-  claim chord(board, a).crosses(chord(board, b)) == cross_at(board.network, board.slots, a, b)
+  claim chord_of(board, first).crosses(chord_of(board, second))
+    == turns_cross(board.network, board.slots, first, second)
 }

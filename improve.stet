@@ -62,7 +62,9 @@ fn sweep(edit board: Board, routes: [Int], tie: Tie) -> List<Int> {
 
   var gainers = List<Int>()
   for route in routes {
-    if redraw(edit board, route, tie) { gainers.push(route) }
+    if board.network.lines[route].is_simple and redraw(edit board, route, tie) {
+      gainers.push(route)
+    }
   }
 
   gainers

@@ -1,6 +1,6 @@
 // The drawn network and its routes, checked once so that the rest of the package can rely on them.
 
-import ./line { Line }
+import ./line { Join, Line }
 import ./sense { has_problem, joins_two_nodes, makes_sense }
 
 // An edge between two nodes. Routes may travel it either way, and its direction only says which
@@ -15,10 +15,13 @@ pub data Route { start: Int, edges: List<Int>, is_ring: Bool = false }
 // They may overlap in either direction, rejoin or never touch.
 pub data BranchedRoute { main: Route, branches: List<Route> = [] }
 
-// One step of a route: `routes[route].edges[step]`.
-pub data Leg { route: Int, step: Int }
+// One step of a route: `routes[route].edges[step]`, or `branches[route][branch].edges[step]`.
+pub data Leg { route: Int, step: Int, branch: Size? = none }
 
-internal fn Leg.start(self) -> Tip { Piece { route: @route, index: @step }.start() }
+// Its run's position among all of the route's, where the main run is first.
+internal fn Leg.run(self) -> Int {
+  if @branch is some(branch) { branch + 1 } else { 0 }
+}
 
 // The part of a route's line that lies along one edge. It's what has a slot.
 internal data Piece { route: Int, index: Int }
@@ -86,7 +89,7 @@ pub type Network {
   pub readonly branch_stops: List<List<List<Int>>>,
   // For each route, what its runs add up to.
   internal readonly lines: List<Line>,
-  // For each node, the legs by which routes leave it after passing through, by route and step.
+  // For each node, the turns in it, by route, run and step.
   internal readonly passes: List<List<Leg>>,
   ranks: List<Ranks>,
 }
@@ -94,7 +97,7 @@ pub type Network {
   claim are_all_stops_of(@stops, @routes, @edges)
   claim @branches.size == @routes.size and @branch_stops.size == @routes.size
   claim every number, runs in @branches { are_all_stops_of(@branch_stops[number], runs, @edges) }
-  claim are_passes_of(@passes, @routes, @stops, @clockwise.size)
+  claim are_passes_of(@passes, @lines, @clockwise.size)
 
 // There's a node for each list in `clockwise`, which may begin at any of that node's edges.
 pub fn Network.new(
@@ -124,7 +127,7 @@ pub fn Network.new(
   branches = List.filled(routes.size, List<Route>())
   branch_stops = List.filled(routes.size, List<List<Int>>())
   lines = List.filled_by(routes.size, number => Line(number, routes[number], stops[number]))
-  passes = list_passes(routes, stops, clockwise.size)
+  passes = list_passes(lines, clockwise.size)
   Network { edges, clockwise, routes, branches, stops, branch_stops, lines, passes, ranks }
 }
 
@@ -161,7 +164,8 @@ pub fn Network.with_branches(
     routes.size,
     number => plain.lines[number].with_branches(branches[number], branch_stops[number]),
   )
-  Network { ..plain, branches, branch_stops, lines }
+  passes = list_passes(lines, plain.clockwise.size)
+  Network { ..plain, branches, branch_stops, lines, passes }
 }
 
 fn trace_branches(edges: [Edge], node_count: Int, branches: [Route], route: Int) -> List<List<Int>>
@@ -256,24 +260,12 @@ fn trace_route(edges: [Edge], node_count: Int, route: Route, number: Int) -> Lis
   stops
 }
 
-fn list_passes(routes: [Route], stops: [List<Int>], node_count: Size) -> List<List<Leg>> {
-  proved require stops.size == routes.size
-  proved require every number, route in routes {
-    stops[number].size == route.edges.size + 1
-      and every node in stops[number] { 0 <= node < node_count }
-  }
-
-  claim are_passes_of(result, routes, stops, node_count)
+fn list_passes(lines: [Line], node_count: Size) -> List<List<Leg>> {
+  claim are_passes_of(result, lines, node_count)
 
   var passes = List.filled(node_count, List<Leg>())
-  for number, route in routes {
-    for step in 0..route.edges.size {
-      invariant passes_so_far(passes, routes, stops, number, step)
-
-      if step > 0 or route.is_ring {
-        passes[stops[number][step]].push(Leg { route: number, step })
-      }
-    }
+  for line in lines {
+    for turn in line.turns { passes[line.node_of(line.tips_of(turn).1)].push(turn) }
   }
 
   passes
@@ -295,8 +287,7 @@ internal fn Network.edge_of(self, piece: Piece) -> Int {
 internal fn Network.node_of(self, tip: Tip) -> Int {
   proved require @has(tip.piece)
 
-  span = @lines[tip.piece.route].spans[tip.piece.index]
-  if tip.is_start { span.from } else { span.to }
+  @lines[tip.piece.route].node_of(tip)
 }
 
 // Returns the end of a piece that's at this node, which has to be one of its two.
@@ -322,32 +313,42 @@ internal fn Network.rank_of(self, tip: Tip) -> Int {
   if @is_forward(tip) { ranks.at_from } else { ranks.at_to }
 }
 
-// Returns the tip that this one is joined to across its node, or none if the route ends there.
-internal fn Network.joined(self, tip: Tip) -> Tip? {
-  spec length = @length(tip.piece.route)
-  spec next_step = if tip.is_start { tip.piece.index - 1 } else { tip.piece.index + 1 }
+// The tip by which a turn's first run comes to it.
+internal fn Network.arriving(self, turn: Leg) -> Tip {
+  proved require @is_turn(turn)
 
-  proved require @has(tip.piece)
-  claim (result is not none) == (0 <= next_step < length or @routes[tip.piece.route].is_ring)
-  claim if result is some(other) {
-    other.piece.route == tip.piece.route
-      and other.piece.index == next_step.floor_mod(length)
-      and @node_of(other) == @node_of(tip)
-  }
-
-  route = tip.piece.route
-  last = @routes[route].edges.size - 1
-  if tip.piece.index > last { return none }
-  var step = if tip.is_start { tip.piece.index - 1 } else { tip.piece.index + 1 }
-  if step < 0 or step > last {
-    if not @routes[route].is_ring { return none }
-    step = if tip.is_start { last } else { 0 }
-  }
-
-  Tip { piece: Piece { route, index: step }, is_start: not tip.is_start }
+  @lines[turn.route].tips_of(turn).0
 }
 
-// The same, for a tip whose route is known to pass through its node.
+// The tip by which that run leaves it.
+internal fn Network.leaving(self, turn: Leg) -> Tip {
+  proved require @is_turn(turn)
+
+  @lines[turn.route].tips_of(turn).1
+}
+
+// Whether the routes of two turns are just their main runs.
+internal fn Network.are_simple(self, first: Leg, second: Leg) -> Bool {
+  proved require @is_turn(first), @is_turn(second)
+
+  @lines[first.route].is_simple and @lines[second.route].is_simple
+}
+
+internal fn Network.joins_at(self, tip: Tip) -> List<Join> {
+  proved require @has(tip.piece)
+
+  @lines[tip.piece.route].joins_at(tip)
+}
+
+// Returns the tip that this one is joined to across its node, or none if the route ends or forks
+// there.
+internal fn Network.joined(self, tip: Tip) -> Tip? {
+  proved require @has(tip.piece)
+
+  @lines[tip.piece.route].joined(tip)
+}
+
+// The same, for a tip whose route is known to pass through its node without forking.
 internal fn Network.across(self, tip: Tip) -> Tip {
   proved require passes_through(self, tip)
 
@@ -404,40 +405,34 @@ spec fn are_stops_of(stops: [Int], route: Route, edges: [Edge]) -> Bool {
     }
 }
 
-internal spec fn is_leg(routes: [Route], leg: Leg) -> Bool {
-  0 <= leg.route < routes.size and 0 <= leg.step < routes[leg.route].edges.size
-}
-
 internal spec fn Network.has(self, piece: Piece) -> Bool {
   0 <= piece.route < @routes.size and 0 <= piece.index < @length(piece.route)
 }
 
-// Whether a route goes on beyond this tip.
+internal spec fn Network.is_turn(self, leg: Leg) -> Bool {
+  0 <= leg.route < @routes.size and @lines[leg.route].turns.has(leg)
+}
+
+// Whether a route goes on beyond this tip, without forking.
 internal spec fn passes_through(network: Network, tip: Tip) -> Bool {
   network.has(tip.piece) and network.joined(tip) is not none
 }
 
-// Whether a route passes through this node, and leaves it by this leg.
-internal spec fn is_pass(routes: [Route], stops: [List<Int>], leg: Leg, node: Int) -> Bool {
-  is_leg(routes, leg)
-    and (leg.step > 0 or routes[leg.route].is_ring)
-    and leg.route < stops.size
-    and leg.step < stops[leg.route].size
-    and stops[leg.route][leg.step] == node
+// Whether this is a turn in this node.
+spec fn is_pass(lines: [Line], leg: Leg, node: Int) -> Bool {
+  lines.get(leg.route) is some(line)
+    and line.turns.has(leg)
+    and line.node_of(line.tips_of(leg).1) == node
 }
 
 internal spec fn comes_before(a: Leg, b: Leg) -> Bool {
-  a.route < b.route or (a.route == b.route and a.step < b.step)
+  a.route < b.route
+    or (a.route == b.route and (a.run() < b.run() or (a.run() == b.run() and a.step < b.step)))
 }
 
-spec fn are_passes_of(
-  passes: [List<Leg>],
-  routes: [Route],
-  stops: [List<Int>],
-  node_count: Int,
-) -> Bool {
+spec fn are_passes_of(passes: [List<Leg>], lines: [Line], node_count: Int) -> Bool {
   passes.size == node_count and every node, legs in passes {
-    (every leg: Leg { legs.has(leg) == is_pass(routes, stops, leg, node) }) and is_ascending(legs)
+    (every leg: Leg { legs.has(leg) == is_pass(lines, leg, node) }) and is_ascending(legs)
   }
 }
 
@@ -478,20 +473,4 @@ spec fn ranks_so_far(
 
 spec fn is_done(node: Int, rank: Int, next_node: Int, next_rank: Int) -> Bool {
   node < next_node or (node == next_node and rank < next_rank)
-}
-
-spec fn passes_so_far(
-  passes: [List<Leg>],
-  routes: [Route],
-  stops: [List<Int>],
-  route: Int,
-  step: Int,
-) -> Bool {
-  every node, legs in passes {
-    is_ascending(legs) and every leg: Leg {
-      legs.has(leg)
-        == (is_pass(routes, stops, leg, node)
-          and (leg.route < route or (leg.route == route and leg.step < step)))
-    }
-  }
 }

@@ -1,7 +1,7 @@
-// What it means for two routes to cross, in terms of a network and a slot for each leg. These
+// What it means for two routes to cross, in terms of a network and a slot for each piece. These
 // definitions are only for claims, and the code that finds crossings doesn't use them.
 
-import ./network { Leg, Network, Piece, Tip, comes_before, is_leg, passes_through }
+import ./network { Leg, Network, Piece, Tip, comes_before, passes_through }
 
 // Whether there's a slot for each piece, and no two pieces have the same slot on the same edge.
 internal spec fn are_slots_for(network: Network, slots: [List<Int>]) -> Bool {
@@ -42,6 +42,69 @@ internal spec fn are_clockwise(a: Spot, b: Spot, c: Spot) -> Bool {
     or (is_earlier(c, a) and is_earlier(a, b))
 }
 
+// Whether a line between the first two tips of a node and a line between the other two have their
+// four ends alternate around it. They don't if they have an end in common.
+internal spec fn alternate(
+  network: Network,
+  slots: [List<Int>],
+  a: (Tip, Tip),
+  b: (Tip, Tip),
+) -> Bool {
+  require are_slots_for(network, slots)
+  require network.has(a.0.piece),
+    network.has(a.1.piece),
+    network.has(b.0.piece),
+    network.has(b.1.piece)
+
+  (a1, a2) = (spot(network, slots, a.0), spot(network, slots, a.1))
+  (b1, b2) = (spot(network, slots, b.0), spot(network, slots, b.1))
+
+  (are_clockwise(a1, b1, a2) and are_clockwise(a2, b2, a1))
+    or (are_clockwise(a1, b2, a2) and are_clockwise(a2, b1, a1))
+}
+
+// Whether these are two turns in one node, of which `first` is the lower.
+internal spec fn turns_meet(network: Network, first: Leg, second: Leg) -> Bool {
+  network.is_turn(first)
+    and network.is_turn(second)
+    and comes_before(first, second)
+    and network.node_of(network.leaving(first)) == network.node_of(network.leaving(second))
+}
+
+// Whether they also cross.
+internal spec fn turns_cross(
+  network: Network,
+  slots: [List<Int>],
+  first: Leg,
+  second: Leg,
+) -> Bool {
+  require are_slots_for(network, slots)
+
+  turns_meet(network, first, second)
+    and alternate(
+      network,
+      slots,
+      (network.leaving(first), network.arriving(first)),
+      (network.leaving(second), network.arriving(second)),
+    )
+}
+
+// Whether they do so in this node.
+internal spec fn is_crossing(
+  network: Network,
+  slots: [List<Int>],
+  node: Int,
+  first: Leg,
+  second: Leg,
+) -> Bool {
+  require are_slots_for(network, slots)
+
+  turns_cross(network, slots, first, second) and network.node_of(network.leaving(first)) == node
+}
+
+// The rest is about stretches on which neither route forks. A tip there has just one turn, so it
+// can stand for that turn.
+
 // Whether these tips belong to two different passes through one node.
 internal spec fn meet(network: Network, a: Tip, b: Tip) -> Bool {
   passes_through(network, a)
@@ -59,30 +122,11 @@ internal spec fn cross_at(network: Network, slots: [List<Int>], a: Tip, b: Tip) 
   if network.node_of(a) != network.node_of(b) { return false }
   other_a = network.joined(a) else return false
   other_b = network.joined(b) else return false
-  (a1, a2) = (spot(network, slots, a), spot(network, slots, other_a))
-  (b1, b2) = (spot(network, slots, b), spot(network, slots, other_b))
-
-  (are_clockwise(a1, b1, a2) and are_clockwise(a2, b2, a1))
-    or (are_clockwise(a1, b2, a2) and are_clockwise(a2, b1, a1))
-}
-
-// Whether two routes cross in this node and leave it by these legs, of which `first` is the lower.
-internal spec fn is_crossing(
-  network: Network,
-  slots: [List<Int>],
-  node: Int,
-  first: Leg,
-  second: Leg,
-) -> Bool {
-  require are_slots_for(network, slots)
-
-  comes_before(first, second)
-    and cross_at(network, slots, first.start(), second.start())
-    and network.node_of(first.start()) == node
+  alternate(network, slots, (a, other_a), (b, other_b))
 }
 
 // Whether two routes set out along the same edge from these tips, and cross before they part or one
-// of them ends. It looks no further than `limit` edges ahead.
+// of them ends or forks. It looks no further than `limit` edges ahead.
 internal spec fn cross_ahead(
   network: Network,
   slots: [List<Int>],
@@ -116,8 +160,8 @@ internal spec fn cross_elsewhere(
 ) -> Bool {
   require are_slots_for(network, slots)
 
-  if not is_leg(network.routes, first) or not is_leg(network.routes, second) { return false }
-  (a, b) = (first.start(), second.start())
+  if not turns_meet(network, first, second) { return false }
+  (a, b) = (network.leaving(first), network.leaving(second))
   other_a = network.joined(a) else return false
   other_b = network.joined(b) else return false
 
@@ -154,8 +198,7 @@ internal spec fn cross_on_stretch(
 ) -> Bool {
   require are_slots_for(network, slots)
 
-  cross_at(network, slots, first.start(), second.start())
-    or cross_elsewhere(network, slots, first, second)
+  turns_cross(network, slots, first, second) or cross_elsewhere(network, slots, first, second)
 }
 
 // Whether they do so however the slots are given.

@@ -16,10 +16,10 @@ internal data Pair { a: Tip, b: Tip }
 // Whether two routes that pass through a node, and leave by these legs, have to cross there or
 // elsewhere on their stretch.
 internal fn is_forced(network: Network, first: Leg, second: Leg) -> Bool {
-  proved require meet(network, first.start(), second.start())
+  proved require meet(network, network.leaving(first), network.leaving(second))
   claim result == always_cross(network, first, second)
 
-  (a, b) = (first.start(), second.start())
+  (a, b) = (network.leaving(first), network.leaving(second))
   pair = shared_edge(network, a, b) else {
     // The stretch is just this node, and its four edges alternate or they don't.
     proof four_edges_decide(network, first, second)

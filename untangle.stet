@@ -1,5 +1,6 @@
-// Removes double crossings. Where two routes cross twice on one stretch, they trade slots on the
-// edges in between. That undoes both crossings, and gives the other lines no more than they had.
+// Removes double crossings. Where two routes cross twice on one stretch and neither forks, they
+// trade slots on the edges in between. That undoes both crossings, and gives the other lines no
+// more than they had.
 
 import ./board { Board, swapped }
 import ./crossings
@@ -86,18 +87,27 @@ fn untangle_node(edit board: Board, node: Int) -> Bool {
 
 // The stretch may lead off along either edge of each route.
 fn untangle_crossing(edit board: Board, first: Leg, second: Leg) -> Bool {
-  proved require meet(board.network, first.start(), second.start())
+  proved require meet(board.network, board.network.leaving(first), board.network.leaving(second))
   claim identical(board.network, old board.network)
   claim if result { has_fewer_crossings(board, old board) } else { identical(board, old board) }
-  claim if not result and cross_at(board.network, board.slots, first.start(), second.start()) {
+  claim if not result
+      and cross_at(
+        board.network,
+        board.slots,
+        board.network.leaving(first),
+        board.network.leaving(second),
+      ) {
     not cross_elsewhere(board.network, board.slots, first, second)
   }
 
-  (a, b) = (first.start(), second.start())
+  (a, b) = (board.network.leaving(first), board.network.leaving(second))
+
+  // At a fork, a trade would move the route's other turns too, and could add crossings.
+  other_a = board.network.joined(a) else return false
+  other_b = board.network.joined(b) else return false
 
   // An earlier trade may have undone this crossing.
   if not crossings.cross(board, a, b) { return false }
-  (other_a, other_b) = (board.network.across(a), board.network.across(b))
 
   trade_ahead(edit board, Pair { a, b })
     or trade_ahead(edit board, Pair { a, b: other_b })
@@ -142,7 +152,7 @@ fn trade(edit board: Board, pair: Pair, distance: Int) {
   }
 }
 
-// Returns none if the routes part, or one of them ends, before they cross.
+// Returns none if the routes part, or one of them ends or forks, before they cross.
 fn edges_to_next_crossing(board: Board, pair: Pair) -> Int? {
   spec limit = board.network.edges.size
   spec distance = next_crossing(board.network, board.slots, pair.a, pair.b, limit)

@@ -1,5 +1,5 @@
 import ./tests/boards { count_crossings, has_double_crossing, shuffled_board }
-import ./tests/samples { random_network, route, trunk }
+import ./tests/samples { drawn, route, trunk }
 
 test "a route that swerves around another is put back" {
   roads = trunk([route(0, [0, 2, 3, 4]), route(1, [1, 2, 3, 5])])
@@ -13,7 +13,7 @@ test "a route that swerves around another is put back" {
 }
 
 test "shuffled orders lose crossings on each pass, until no stretch has two" (seed: u64) {
-  roads = random_network(seed, 10, 8)
+  roads = drawn(each(:plain, :forked), seed, 10, 8)
   var shuffled = shuffled_board(roads, seed)
   var count = count_crossings(shuffled)
   while untangle(edit shuffled) {
@@ -25,7 +25,7 @@ test "shuffled orders lose crossings on each pass, until no stretch has two" (se
 }
 
 test "untangling goes on for as many passes as it takes" (seed: u64) {
-  roads = random_network(seed, 10, 8)
+  roads = drawn(each(:plain, :forked), seed, 10, 8)
   var shuffled = shuffled_board(roads, seed)
   untangle_all(edit shuffled)
   expect not has_double_crossing(shuffled)

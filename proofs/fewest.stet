@@ -10,7 +10,7 @@ import ../rules {
   are_side_by_side, are_slots_for, cross_at, cross_elsewhere, cross_on_stretch, is_crossing, meet,
   never_cross_twice,
 }
-import ./walks { after, cross_after, leaving, next_crossing }
+import ./walks { after, cross_after, next_crossing, turn_at }
 
 pub proof fn unavoidable_ones_are_a_lower_bound(
   network: Network,
@@ -136,7 +136,7 @@ proof fn lists_each_once(
   claim every legs in forced {
     is_alone(network, ours, legs)
       and rules.always_cross(network, legs.0, legs.1)
-      and network.node_of(legs.0.start()) < nodes
+      and network.node_of(network.leaving(legs.0)) < nodes
   }
 
   claim forced.all_distinct(legs => legs)
@@ -151,7 +151,7 @@ proof fn lists_each_once(
     }
 
     prove every legs in unavoidable_here(here) {
-      is_alone(network, ours, legs) and network.node_of(legs.0.start()) == nodes - 1
+      is_alone(network, ours, legs) and network.node_of(network.leaving(legs.0)) == nodes - 1
     }
   }
 }
@@ -160,8 +160,8 @@ proof fn lists_each_once(
 spec fn is_alone(network: Network, slots: [List<Int>], legs: (Leg, Leg)) -> Bool {
   require are_slots_for(network, slots)
 
-  meet(network, legs.0.start(), legs.1.start())
-    and is_crossing(network, slots, network.node_of(legs.0.start()), legs.0, legs.1)
+  meet(network, network.leaving(legs.0), network.leaving(legs.1))
+    and is_crossing(network, slots, network.node_of(network.leaving(legs.0)), legs.0, legs.1)
     and not cross_elsewhere(network, slots, legs.0, legs.1)
 }
 
@@ -170,8 +170,8 @@ spec data Walk { a: Tip, b: Tip, distance: Int }
 
 // Whether this is one of the two tips of the pass that leaves by a leg.
 spec fn is_tip_of(network: Network, tip: Tip, leg: Leg) -> Bool {
-  passes_through(network, leg.start())
-    and (tip == leg.start() or tip == network.joined(leg.start()))
+  passes_through(network, network.leaving(leg))
+    and (tip == network.leaving(leg) or tip == network.joined(network.leaving(leg)))
 }
 
 spec fn leads(network: Network, walk: Walk, from: (Leg, Leg), to: (Leg, Leg)) -> Bool {
@@ -185,7 +185,8 @@ spec fn leads(network: Network, walk: Walk, from: (Leg, Leg), to: (Leg, Leg)) ->
 
 // The way to a crossing on the same stretch, if there is one.
 spec fn walk_to_crossing(network: Network, slots: [List<Int>], legs: (Leg, Leg)) -> Walk {
-  require are_slots_for(network, slots), meet(network, legs.0.start(), legs.1.start())
+  require are_slots_for(network, slots),
+    meet(network, network.leaving(legs.0), network.leaving(legs.1))
 
   claim result.distance >= 0
     and is_tip_of(network, result.a, legs.0)
@@ -194,7 +195,7 @@ spec fn walk_to_crossing(network: Network, slots: [List<Int>], legs: (Leg, Leg))
     cross_after(network, slots, result.a, result.b, result.distance)
   }
 
-  (a, b) = (legs.0.start(), legs.1.start())
+  (a, b) = (network.leaving(legs.0), network.leaving(legs.1))
   (other_a, other_b) = (network.across(a), network.across(b))
   limit = network.edges.size
   if next_crossing(network, slots, a, b, limit) is some(distance) { return Walk { a, b, distance } }
@@ -218,10 +219,10 @@ spec fn counterpart(network: Network, slots: [List<Int>], legs: (Leg, Leg)) -> (
 
   require are_slots_for(network, slots)
 
-  if not meet(network, legs.0.start(), legs.1.start()) { return legs }
+  if not meet(network, network.leaving(legs.0), network.leaving(legs.1)) { return legs }
   walk = walk_to_crossing(network, slots, legs)
   end = after(network, walk.a, walk.b, walk.distance) else return legs
-  (leaving(network, end.a), leaving(network, end.b))
+  (turn_at(network, end.a), turn_at(network, end.b))
 }
 
 proof fn finds_a_crossing(
@@ -236,13 +237,13 @@ proof fn finds_a_crossing(
   spec found = counterpart(network, slots, legs)
 
   claim leads(network, walk_to_crossing(network, slots, legs), legs, found)
-  claim 0 <= network.node_of(found.0.start()) < network.clockwise.size
-  claim is_crossing(network, slots, network.node_of(found.0.start()), found.0, found.1)
+  claim 0 <= network.node_of(network.leaving(found.0)) < network.clockwise.size
+  claim is_crossing(network, slots, network.node_of(network.leaving(found.0)), found.0, found.1)
 
   walk = walk_to_crossing(network, slots, legs)
   if after(network, walk.a, walk.b, walk.distance) is some(end) {
     prove meet(network, end.a, end.b)
-    prove found == (leaving(network, end.a), leaving(network, end.b))
+    prove found == (turn_at(network, end.a), turn_at(network, end.b))
 
     walks.is_joined_both_ways(network, end.a)
     tips_stand_for_legs(network, slots, end.a, end.b, found)
@@ -261,9 +262,10 @@ proof fn tips_stand_for_legs(
     is_tip_of(network, a, legs.0),
     is_tip_of(network, b, legs.1)
 
-  claim meet(network, a, b) == meet(network, legs.0.start(), legs.1.start())
-  claim cross_at(network, slots, a, b) == cross_at(network, slots, legs.0.start(), legs.1.start())
-  claim (leaving(network, a), leaving(network, b)) == legs
+  claim meet(network, a, b) == meet(network, network.leaving(legs.0), network.leaving(legs.1))
+  claim cross_at(network, slots, a, b)
+    == cross_at(network, slots, network.leaving(legs.0), network.leaving(legs.1))
+  claim (turn_at(network, a), turn_at(network, b)) == legs
   claim passes_through(network, a) and is_tip_of(network, network.across(a), legs.0)
   claim passes_through(network, b) and is_tip_of(network, network.across(b), legs.1)
 }
@@ -337,8 +339,8 @@ proof fn one_stretch_has_one_crossing(
         far,
       )
     } else {
-      walks.is_joined_both_ways(network, to.0.start())
-      walks.is_joined_both_ways(network, to.1.start())
+      walks.is_joined_both_ways(network, network.leaving(to.0))
+      walks.is_joined_both_ways(network, network.leaving(to.1))
       prove are_side_by_side(network, back_a, back_b)
       prove are_side_by_side(network, network.across(other_end.a), network.across(other_end.b))
       prove other_end.a == back_a and other_end.b == back_b

@@ -50,10 +50,10 @@ proof fn sides_are_kept(network: Network, slots: [List<Int>], a: Tip, b: Tip, li
 // Whether this is an edge that two routes both take to or from a node, which they leave by these
 // legs.
 spec fn is_shared(network: Network, first: Leg, second: Leg, pair: Pair) -> Bool {
-  meet(network, first.start(), second.start())
+  meet(network, network.leaving(first), network.leaving(second))
     and are_side_by_side(network, pair.a, pair.b)
-    and (pair.a == first.start() or pair.a == network.joined(first.start()))
-    and (pair.b == second.start() or pair.b == network.joined(second.start()))
+    and (pair.a == network.leaving(first) or pair.a == network.joined(network.leaving(first)))
+    and (pair.b == network.leaving(second) or pair.b == network.joined(network.leaving(second)))
 }
 
 // All of a stretch can be reached by walking each way from one of its edges.
@@ -72,9 +72,9 @@ proof fn stretch_is_two_walks(
     == (cross_ahead(network, slots, pair.a, pair.b, limit)
       or cross_ahead(network, slots, pair.a.opposite(), pair.b.opposite(), limit))
 
-  walks.is_joined_both_ways(network, first.start())
-  walks.is_joined_both_ways(network, second.start())
-  walks.either_tip_will_do(network, slots, first.start(), second.start())
+  walks.is_joined_both_ways(network, network.leaving(first))
+  walks.is_joined_both_ways(network, network.leaving(second))
+  walks.either_tip_will_do(network, slots, network.leaving(first), network.leaving(second))
   (a, b) = (network.across(pair.a), network.across(pair.b))
   prove cross_elsewhere(network, slots, first, second)
     == (cross_ahead(network, slots, pair.a, pair.b, limit)
@@ -204,8 +204,8 @@ proof fn other_sides_leave_a_way(network: Network, first: Leg, second: Leg, pair
 
 // Where two routes meet without sharing an edge, the slots make no difference.
 proof fn four_edges_decide(network: Network, first: Leg, second: Leg) {
-  spec a = first.start()
-  spec b = second.start()
+  spec a = network.leaving(first)
+  spec b = network.leaving(second)
 
   require meet(network, a, b), shared_edge(network, a, b) is none
 

@@ -2,7 +2,7 @@
 // rim. This is only for proofs.
 
 import ../crossings { Crossing, is_full_recount }
-import ../network { Leg, Network, Tip, is_leg, passes_through }
+import ../network { Leg, Network, Tip, passes_through }
 import ../rules { Spot, are_clockwise, are_slots_for, cross_at, meet, spot }
 import ./walks
 
@@ -34,12 +34,14 @@ spec fn chart(network: Network, slots: [List<Int>], node: Int) -> List<List<Int>
   claim is_square(result, passes.size)
   claim every i, row in result {
     every j, cell in row {
-      cell == mark(network, slots, passes[i].start(), passes[j].start())
+      cell == mark(network, slots, network.leaving(passes[i]), network.leaving(passes[j]))
     }
   }
 
   network.passes[node].map(
-    first => network.passes[node].map(second => mark(network, slots, first.start(), second.start()))
+    first => network.passes[node].map(
+      second => mark(network, slots, network.leaving(first), network.leaving(second))
+    )
   )
 }
 
@@ -182,7 +184,7 @@ pub proof fn exchange_adds_nothing(
     <= tally_at(network, before, node) - if exchange.is_on_both_sides { 0 } else { 2 }
 
   passes = network.passes[node]
-  (first, second) = (walks.leaving(network, exchange.a), walks.leaving(network, exchange.b))
+  (first, second) = (walks.turn_at(network, exchange.a), walks.turn_at(network, exchange.b))
   walks.is_a_pass(network, exchange.a)
   walks.is_a_pass(network, exchange.b)
   if passes.find(first) is some(i) and passes.find(second) is some(j) {
@@ -195,12 +197,12 @@ pub proof fn exchange_adds_nothing(
           and is_now[x][x] == 0
       }
     } by {
-      marks_are_mutual(network, before, passes[x].start(), passes[y].start())
-      marks_are_mutual(network, now, passes[x].start(), passes[y].start())
+      marks_are_mutual(network, before, network.leaving(passes[x]), network.leaving(passes[y]))
+      marks_are_mutual(network, now, network.leaving(passes[x]), network.leaving(passes[y]))
     }
 
     prove every x in 0..passes.size {
-      if x != i and x != j { is_bystander(network, exchange, passes[x].start()) }
+      if x != i and x != j { is_bystander(network, exchange, network.leaving(passes[x])) }
     } by {
       other_passes_stand_by(network, exchange, passes[x])
     }
@@ -210,17 +212,24 @@ pub proof fn exchange_adds_nothing(
         if x != i and x != j and y != i and y != j { is_now[x][y] == was[x][y] }
       }
     } by {
-      bystanders_are_unchanged(network, before, now, exchange, passes[x].start(), passes[y].start())
+      bystanders_are_unchanged(
+        network,
+        before,
+        now,
+        exchange,
+        network.leaving(passes[x]),
+        network.leaving(passes[y]),
+      )
     }
 
     prove every x in 0..passes.size {
       if x != i and x != j { is_now[x][i] + is_now[x][j] <= was[x][i] + was[x][j] }
     } by {
-      bystander_gains_nothing(network, before, now, exchange, passes[x].start())
-      marks_are_by_pass(network, before, passes[x].start(), exchange.a)
-      marks_are_by_pass(network, before, passes[x].start(), exchange.b)
-      marks_are_by_pass(network, now, passes[x].start(), exchange.a)
-      marks_are_by_pass(network, now, passes[x].start(), exchange.b)
+      bystander_gains_nothing(network, before, now, exchange, network.leaving(passes[x]))
+      marks_are_by_pass(network, before, network.leaving(passes[x]), exchange.a)
+      marks_are_by_pass(network, before, network.leaving(passes[x]), exchange.b)
+      marks_are_by_pass(network, now, network.leaving(passes[x]), exchange.a)
+      marks_are_by_pass(network, now, network.leaving(passes[x]), exchange.b)
     }
 
     pair_gains_nothing(network, before, now, exchange)
@@ -290,9 +299,9 @@ spec fn is_bystander(network: Network, exchange: Exchange, tip: Tip) -> Bool {
 proof fn other_passes_stand_by(network: Network, exchange: Exchange, leg: Leg) {
   require meet(network, exchange.a, exchange.b),
     network.passes[network.node_of(exchange.a)].has(leg)
-  require leg != walks.leaving(network, exchange.a), leg != walks.leaving(network, exchange.b)
+  require leg != walks.turn_at(network, exchange.a), leg != walks.turn_at(network, exchange.b)
 
-  claim is_bystander(network, exchange, leg.start())
+  claim is_bystander(network, exchange, network.leaving(leg))
 }
 
 proof fn marks_are_mutual(network: Network, slots: [List<Int>], a: Tip, b: Tip) {
@@ -304,10 +313,11 @@ proof fn marks_are_mutual(network: Network, slots: [List<Int>], a: Tip, b: Tip) 
 proof fn marks_are_by_pass(network: Network, slots: [List<Int>], a: Tip, b: Tip) {
   require are_slots_for(network, slots), passes_through(network, a), passes_through(network, b)
 
-  spec (first, second) = (walks.leaving(network, a), walks.leaving(network, b))
+  spec (first, second) = (walks.turn_at(network, a), walks.turn_at(network, b))
 
-  claim mark(network, slots, a, second.start()) == mark(network, slots, a, b)
-  claim mark(network, slots, first.start(), second.start()) == mark(network, slots, a, b)
+  claim mark(network, slots, a, network.leaving(second)) == mark(network, slots, a, b)
+  claim mark(network, slots, network.leaving(first), network.leaving(second))
+    == mark(network, slots, a, b)
 
   walks.either_tip_will_do(network, slots, a, b)
 }

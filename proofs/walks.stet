@@ -1,6 +1,6 @@
 // Facts about following two routes along a stretch that they share. These are only for proofs.
 
-import ../network { Leg, Network, Tip, is_leg, passes_through }
+import ../network { Leg, Network, Tip, passes_through }
 import ../rules { are_side_by_side, are_slots_for, cross_ahead, cross_at, meet }
 import ../stretches { Pair }
 
@@ -219,16 +219,18 @@ pub proof fn is_joined_both_ways(network: Network, tip: Tip) {
   claim network.rank_of(other) != network.rank_of(tip)
 }
 
-// The leg by which a tip's route leaves its node.
-pub spec fn leaving(network: Network, tip: Tip) -> Leg {
-  out = if not tip.is_start and passes_through(network, tip) { network.across(tip) } else { tip }
-  Leg { route: out.piece.route, step: out.piece.index }
+// The turn at a tip whose route passes through without forking.
+pub spec fn turn_at(network: Network, tip: Tip) -> Leg {
+  require passes_through(network, tip)
+
+  network.joins_at(tip)[0].turn
 }
 
 pub proof fn is_a_pass(network: Network, tip: Tip) {
   require passes_through(network, tip)
 
   claim 0 <= network.node_of(tip) < network.passes.size
-  claim network.passes[network.node_of(tip)].has(leaving(network, tip))
-  claim tip == leaving(network, tip).start() or tip == network.joined(leaving(network, tip).start())
+  claim network.passes[network.node_of(tip)].has(turn_at(network, tip))
+  claim tip == network.leaving(turn_at(network, tip))
+    or tip == network.joined(network.leaving(turn_at(network, tip)))
 }

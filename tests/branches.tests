@@ -1,11 +1,21 @@
 // Routes with branches. Most of these are on the network that `tridents` draws.
 
-import lineorder { BadBranch, order_lines }
-import ./samples { forked, route, tridents }
+import lineorder { BadBranch, Layout, Leg, Network, order_lines }
+import ./samples { edges_of, forked, ring, route, tridents }
 
 const west = 3
 const middle = 4
 const east = 5
+
+// Each crossing's node and routes.
+fn summary(layout: Layout) -> List<(Int, Int, Int)> {
+  var found = List<(Int, Int, Int)>()
+  for node, here in layout.crossings {
+    for each in here { found.push((node, each.first.route, each.second.route)) }
+  }
+
+  found
+}
 
 test "a forked route has one slot on its trunk" {
   network = tridents([
@@ -18,6 +28,30 @@ test "a forked route has one slot on its trunk" {
   expect layout.crossings.all(here => here.is_empty())
   expect layout.branch_slots == [[[1, 1]], []]
   expect network.branch_stops == [[[middle, east, 6]], []]
+}
+
+test "a route between two arms crosses one of them at each fork" {
+  layout = order_lines(tridents([
+    forked(route(0, [0, 3, 4, 5]), [route(2, [2, 3, 4, 7])]),
+    forked(route(1, [1, 3, 4, 6])),
+  ]))
+
+  expect summary(layout) == [(west, 0, 1), (east, 0, 1)]
+}
+
+test "a branch that only starts at a node of its route isn't joined there" {
+  layout = order_lines(tridents([
+    forked(route(west, [3, 4, 5]), [route(east, [7])]),
+    forked(route(west, [3, 4, 6])),
+  ]))
+
+  expect summary(layout) == []
+  expect layout.orders[3] == [0, 1] and layout.orders[4] == [0, 1] and layout.orders[7] == [0]
+}
+
+test "a branch can cross its own route" {
+  layout = order_lines(tridents([forked(route(west, [3, 4, 6]), [route(6, [5, 7])])]))
+  expect summary(layout) == [(east, 0, 0)]
 }
 
 test "an empty branch is accepted, and a bad one is named" {

@@ -1,6 +1,6 @@
 import lineorder { Layout, Leg, Network, Route, order_lines }
 import ./model
-import ./samples { edges_of, hard_network, random_network, ring, route, trunk }
+import ./samples { Kind, drawn, edges_of, ring, route, trunk }
 
 // Each crossing's node and routes.
 fn summary(layout: Layout) -> List<(Int, Int, Int)> {
@@ -52,7 +52,7 @@ test "rings that never part don't cross, whichever way they run" {
 }
 
 test "the reported crossings match a recount from the orders" (seed: u64) {
-  network = if each(false, true) { hard_network(seed) } else { random_network(seed, 10, 8) }
+  network = drawn(each(Kind.all), seed, 10, 8)
   layout = order_lines(network)
   recount = model.meetings(network).filter(each => model.crosses(network, layout.orders, each))
   expect layout.crossings.size == network.clockwise.size
@@ -64,8 +64,8 @@ test "the reported crossings match a recount from the orders" (seed: u64) {
   }
 }
 
-test "two routes never cross twice along one stretch" (seed: u64) {
-  network = if each(false, true) { hard_network(seed) } else { random_network(seed, 10, 8) }
+test "two routes never cross twice along one stretch, unless one of them forks" (seed: u64) {
+  network = drawn(each(Kind.all), seed, 10, 8)
   layout = order_lines(network)
   for stretch in model.stretches(network) {
     expect stretch.count(meeting => model.crosses(network, layout.orders, meeting)) <= 1

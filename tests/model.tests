@@ -1,28 +1,42 @@
 // A slow, plain account of the spec. It reads only the caller's input and a set of orders, and
 // calls nothing of the package's.
 
-import lineorder { Leg, Network }
+import lineorder { Leg, Network, Route }
 
-// A route goes through a node from one edge to another, and leaves by `leg`.
+// A route goes through a node from one edge to another. The first run to do so leaves by `leg`.
 pub data Turn { leg: Leg, node: Int, way_in: Int, way_out: Int }
 
 pub data Meeting { first: Turn, second: Turn }
 
+pub fn runs(network: Network, number: Int) -> List<Route> {
+  [network.routes[number]] + network.branches[number]
+}
+
 fn turns(network: Network) -> List<Turn> {
   var found = List<Turn>()
-  for number, route in network.routes {
-    var node = route.start
-    for step, way_out in route.edges {
-      if step > 0 or route.is_ring {
-        way_in = route.edges[(step - 1).floor_mod(route.edges.size)]
-        found.push(Turn { leg: Leg { route: number, step }, node, way_in, way_out })
-      }
+  for number in 0..network.routes.size {
+    for at, run in runs(network, number) {
+      var node = run.start
+      for step, way_out in run.edges {
+        if step > 0 or run.is_ring {
+          way_in = run.edges[(step - 1).floor_mod(run.edges.size)]
+          leg = Leg { route: number, step, branch: Size.of(at - 1) }
+          turn = Turn { leg, node, way_in, way_out }
+          if not found.any(earlier => edges_in_common(earlier, turn) == 2) { found.push(turn) }
+        }
 
-      node = network.edges[way_out].from + network.edges[way_out].to - node
+        node = network.edges[way_out].from + network.edges[way_out].to - node
+      }
     }
   }
 
   found
+}
+
+// For two turns of one route in one node, how many edges they share. For any others it's 0.
+fn edges_in_common(a: Turn, b: Turn) -> Int {
+  if a.node != b.node { return 0 }
+  [b.way_in, b.way_out].count(edge => is_part_of(a, b.leg.route, edge))
 }
 
 // Every pair of turns at the same node.
@@ -41,6 +55,7 @@ pub fn meetings(network: Network) -> List<Meeting> {
 // Walks clockwise around the node, noting which of the two turns each line belongs to. They cross
 // if that reads 1 2 1 2 or 2 1 2 1.
 pub fn crosses(network: Network, orders: [List<Int>], meeting: Meeting) -> Bool {
+  if edges_in_common(meeting.first, meeting.second) > 0 { return false }
   node = meeting.first.node
   var seen = List<Int>()
   for edge in network.clockwise[node] {
@@ -58,11 +73,18 @@ fn is_part_of(turn: Turn, route: Int, edge: Int) -> Bool {
   turn.leg.route == route and (turn.way_in == edge or turn.way_out == edge)
 }
 
-// Groups the meetings by the continuous stretch that they're on. Two meetings of the same routes
-// are linked if both routes run along one edge between them. Where routes only touch at a node,
-// that meeting is a stretch by itself.
+// Groups the meetings by the continuous stretch that they're on, leaving out those where either
+// route forks.
 pub fn stretches(network: Network) -> List<List<Meeting>> {
-  var left = meetings(network), found = List<List<Meeting>>()
+  all = turns(network)
+  forks = all.filter(turn => all.any(other => edges_in_common(turn, other) == 1))
+  linked(meetings(network).filter(each => not forks.has(each.first) and not forks.has(each.second)))
+}
+
+// Two meetings of the same routes are linked if both routes run along one edge between them. Where
+// routes only touch at a node, that meeting is a group by itself.
+fn linked(take left: List<Meeting>) -> List<List<Meeting>> {
+  var found = List<List<Meeting>>()
   while left.pop() is some(seed) {
     var stretch: List<Meeting> = [seed]
     while left.find_where(next => stretch.any(known => are_linked(known, next))) is some(at) {
@@ -112,7 +134,7 @@ pub fn fewest_crossings(network: Network) -> Int {
   numbers = List.filled_by(network.routes.size, number => number)
   plain = List.filled_by(
     network.edges.size,
-    edge => numbers.filter(number => network.routes[number].edges.has(edge)),
+    edge => numbers.filter(number => runs(network, number).any(run => run.edges.has(edge))),
   )
 
   var fewest = Map.of_pairs([(plain, 0)])

@@ -1,4 +1,5 @@
 import lineorder { order_lines }
+import ./model
 import ./samples { forked_network, hard_network, random_network, route, trunk }
 
 test "routes keep to the sides that they come from and leave by" {
@@ -40,7 +41,7 @@ test "a route is once in the order of each edge that its runs use, and they agre
   network = forked_network(seed, 12, 12)
   layout = order_lines(network)
   numbers = List.filled_by(network.routes.size, number => number)
-  runs = numbers.map(number => [network.routes[number]] + network.branches[number])
+  runs = numbers.map(number => model.runs(network, number))
   for edge, order in layout.orders {
     expect order.sorted() == numbers.filter(number => runs[number].any(run => run.edges.has(edge)))
   }

@@ -132,6 +132,16 @@ fn random_route(edit rng: random.Rng, edges: [Edge], clockwise: [List<Int>]) -> 
   route(start, taken)
 }
 
+pub type Kind = plain | hard | forked
+
+pub fn drawn(kind: Kind, seed: u64, most_nodes: Int, most_routes: Int) -> Network {
+  match kind {
+    :plain => random_network(seed, most_nodes, most_routes)
+    :hard => hard_network(seed)
+    :forked => forked_network(seed, most_nodes, most_routes)
+  }
+}
+
 // Few drawn networks end up with an avoidable crossing, so this draws until one does. It may be a
 // corridor or a crowded network with rings.
 pub fn hard_network(seed: u64) -> Network {
