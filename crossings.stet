@@ -6,7 +6,8 @@
 
 import ./board { Board }
 import ./network { Leg, Network, Tip, comes_before }
-import ./rules { always_cross, are_slots_for, cross_at, is_crossing, meet, turns_cross, turns_meet }
+import ./parts { Verdicts }
+import ./rules { always_cross, are_slots_for, cross_at, is_crossing, meet, turns_meet }
 import ./stretches
 
 // Two turns cross in a node. Each is named by the leg that leaves it, in the first of its route's
@@ -14,8 +15,9 @@ import ./stretches
 pub data Crossing {
   first: Leg,
   second: Leg,
-  // The way that the two routes come together and part makes them cross, here or elsewhere on this
-  // stretch, whatever the orders are.
+  // The way that the two routes come together, fork and part makes them cross, here or elsewhere in
+  // this shared part, whatever the orders are. If they have to cross n times there, it's set on the
+  // first n.
   is_unavoidable: Bool,
 }
 
@@ -54,6 +56,15 @@ internal fn cross(board: Board, a: Tip, b: Tip) -> Bool {
   claim result == cross_at(board.network, board.slots, a, b)
 
   chord(board, a, board.network.across(a)).crosses(chord(board, b, board.network.across(b)))
+}
+
+internal fn turns_cross(board: Board, first: Leg, second: Leg) -> Bool {
+  proved require turns_meet(board.network, first, second)
+  claim result == rules.turns_cross(board.network, board.slots, first, second) by {
+    chords_cross_as_defined(board, first, second)
+  }
+
+  chord_of(board, first).crosses(chord_of(board, second))
 }
 
 // Returns each pair of turns that cross in a node.
@@ -96,7 +107,7 @@ internal fn crossing_legs(board: Board, node: Int) -> List<(Leg, Leg)> {
   found
 }
 
-fn at_node(board: Board, node: Int) -> List<Crossing> {
+fn at_node(board: Board, node: Int, edit known: Verdicts) -> List<Crossing> {
   proved require 0 <= node < board.network.clockwise.size
   claim is_recount(board.network, board.slots, node, result)
   claim are_verdicts_right(board.network, result)
@@ -104,15 +115,20 @@ fn at_node(board: Board, node: Int) -> List<Crossing> {
   crossing_legs(board, node).map(((first, second)) => Crossing {
     first,
     second,
-    is_unavoidable: board.network.are_simple(first, second)
-      and stretches.is_forced(board.network, first, second),
+    // Two simple routes share only plain stretches, which are much quicker to follow.
+    is_unavoidable: if board.network.are_simple(first, second) {
+      stretches.is_forced(board.network, first, second)
+    } else {
+      parts.is_unavoidable(board, first, second, edit known)
+    },
   })
 }
 
 internal fn by_node(board: Board) -> List<List<Crossing>> {
   claim are_crossings_of(result, board)
 
-  List.filled_by(board.network.clockwise.size, node => at_node(board, node))
+  var known: Verdicts = Map()
+  List.filled_by(board.network.clockwise.size, node => at_node(board, node, edit known))
 }
 
 // Nothing but memory limits the number of nodes or the crossings in each, so this needs an i128.
@@ -218,5 +234,5 @@ proof fn chords_cross_as_defined(board: Board, first: Leg, second: Leg) {
   require turns_meet(board.network, first, second)
 
   claim chord_of(board, first).crosses(chord_of(board, second))
-    == turns_cross(board.network, board.slots, first, second)
+    == rules.turns_cross(board.network, board.slots, first, second)
 }

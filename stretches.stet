@@ -13,6 +13,8 @@ import ./proofs/walks
 // Two tips at the same end of the same edge.
 internal data Pair { a: Tip, b: Tip }
 
+internal fn Pair.opposite(self) -> Pair { Pair { a: @a.opposite(), b: @b.opposite() } }
+
 // Whether two routes that pass through a node, and leave by these legs, have to cross there or
 // elsewhere on their stretch.
 internal fn is_forced(network: Network, first: Leg, second: Leg) -> Bool {
@@ -20,26 +22,27 @@ internal fn is_forced(network: Network, first: Leg, second: Leg) -> Bool {
   claim result == always_cross(network, first, second)
 
   (a, b) = (network.leaving(first), network.leaving(second))
-  pair = shared_edge(network, a, b) else {
+  pair = shared_edge(network, first, second) else {
     // The stretch is just this node, and its four edges alternate or they don't.
     proof four_edges_decide(network, first, second)
-    (other_a, other_b) = (network.across(a), network.across(b))
+    (other_a, other_b) = (network.arriving(first), network.arriving(second))
     return network.branches_left(a, b, other_a) != network.branches_left(a, other_b, other_a)
   }
 
   // A route that's on the left as they part at one end is on the right, seen from the other.
   proof other_sides_leave_a_way(network, first, second, pair)
   ahead = parting(network, pair) else return false
-  behind = parting(network, Pair { a: pair.a.opposite(), b: pair.b.opposite() }) else return false
+  behind = parting(network, pair.opposite()) else return false
   proof if ahead == behind { same_sides_force_a_crossing(network, first, second, pair) }
   ahead == behind
 }
 
-// Returns an edge that two routes both take to or from the node that they pass through.
-fn shared_edge(network: Network, a: Tip, b: Tip) -> Pair? {
-  proved require passes_through(network, a), passes_through(network, b)
+// Returns an edge that two turns have in common.
+internal fn shared_edge(network: Network, first: Leg, second: Leg) -> Pair? {
+  proved require network.is_turn(first), network.is_turn(second)
 
-  (other_a, other_b) = (network.across(a), network.across(b))
+  (a, b) = (network.leaving(first), network.leaving(second))
+  (other_a, other_b) = (network.arriving(first), network.arriving(second))
   if share_an_edge(network, a, b) { return Pair { a, b } }
   if share_an_edge(network, a, other_b) { return Pair { a, b: other_b } }
   if share_an_edge(network, other_a, b) { return Pair { a: other_a, b } }

@@ -207,7 +207,7 @@ proof fn four_edges_decide(network: Network, first: Leg, second: Leg) {
   spec a = network.leaving(first)
   spec b = network.leaving(second)
 
-  require meet(network, a, b), shared_edge(network, a, b) is none
+  require meet(network, a, b), shared_edge(network, first, second) is none
 
   spec do_alternate = network.branches_left(a, b, network.across(a))
     != network.branches_left(a, network.across(b), network.across(a))

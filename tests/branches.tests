@@ -7,11 +7,13 @@ const west = 3
 const middle = 4
 const east = 5
 
-// Each crossing's node and routes.
-fn summary(layout: Layout) -> List<(Int, Int, Int)> {
-  var found = List<(Int, Int, Int)>()
+// Each crossing's node, routes and verdict.
+fn summary(layout: Layout) -> List<(Int, Int, Int, Bool)> {
+  var found = List<(Int, Int, Int, Bool)>()
   for node, here in layout.crossings {
-    for each in here { found.push((node, each.first.route, each.second.route)) }
+    for each in here {
+      found.push((node, each.first.route, each.second.route, each.is_unavoidable))
+    }
   }
 
   found
@@ -36,7 +38,17 @@ test "a route between two arms crosses one of them at each fork" {
     forked(route(1, [1, 3, 4, 6])),
   ]))
 
-  expect summary(layout) == [(west, 0, 1), (east, 0, 1)]
+  expect summary(layout) == [(west, 0, 1, true), (east, 0, 1, true)]
+}
+
+test "two routes that fork alike keep their sides, and cross once" {
+  layout = order_lines(tridents([
+    forked(route(west, [3, 4, 5]), [route(middle, [4, 7])]),
+    forked(route(west, [3, 4, 5]), [route(8, [7, 4, 3])]),
+  ]))
+
+  expect layout.orders[each(4, 5, 7)] == layout.orders[3]
+  expect summary(layout) == [(east, 0, 1, true)]
 }
 
 test "a branch that only starts at a node of its route isn't joined there" {
@@ -51,7 +63,7 @@ test "a branch that only starts at a node of its route isn't joined there" {
 
 test "a branch can cross its own route" {
   layout = order_lines(tridents([forked(route(west, [3, 4, 6]), [route(6, [5, 7])])]))
-  expect summary(layout) == [(east, 0, 0)]
+  expect summary(layout) == [(east, 0, 0, true)]
 }
 
 test "an empty branch is accepted, and a bad one is named" {

@@ -2,7 +2,9 @@
 
 import lineorder { Network, order_lines }
 import ./model
-import ./samples { corridor, hard_corridor, random_network, repeating_corridor, squeeze }
+import ./samples {
+  corridor, forked_network, hard_corridor, random_network, repeating_corridor, squeeze,
+}
 
 // How many crossings a network's layout has, and how many of them are called unavoidable.
 fn counts(network: Network) -> (Int, Int) {
@@ -18,6 +20,12 @@ test "the fewest crossings can be more than the unavoidable ones" {
 // So if every crossing is unavoidable, no layout has fewer.
 test "no layout has fewer crossings than are called unavoidable" (seed: u64) {
   network = if each(false, true) { hard_corridor(seed, 4) } else { random_network(seed, 6, 4) }
+  (found, unavoidable) = counts(network)
+  expect unavoidable <= model.fewest_crossings(network) <= found
+}
+
+test "nor has any layout of a forked network" (seed: u64) {
+  network = forked_network(seed, 6, 4)
   (found, unavoidable) = counts(network)
   expect unavoidable <= model.fewest_crossings(network) <= found
 }

@@ -81,6 +81,16 @@ pub fn stretches(network: Network) -> List<List<Meeting>> {
   linked(meetings(network).filter(each => not forks.has(each.first) and not forks.has(each.second)))
 }
 
+// Groups the meetings by the shared part that they're in.
+pub fn parts(network: Network) -> List<List<Meeting>> { linked(meetings(network)) }
+
+// How many of a part's linking turns could be left out without splitting it.
+pub fn loops(part: [Meeting]) -> Int {
+  links = part.count(meeting => shared_edges(meeting).size == 2)
+  if links == 0 { return 0 }
+  links + 1 - Set.of(part.flat_map(meeting => shared_edges(meeting))).size
+}
+
 // Two meetings of the same routes are linked if both routes run along one edge between them. Where
 // routes only touch at a node, that meeting is a group by itself.
 fn linked(take left: List<Meeting>) -> List<List<Meeting>> {
@@ -106,25 +116,31 @@ fn are_linked(a: Meeting, b: Meeting) -> Bool {
 }
 
 fn shared_edges(meeting: Meeting) -> List<Int> {
+  if meeting.first.leg.route == meeting.second.leg.route { return [] }
+
   [meeting.first.way_in, meeting.first.way_out].filter(
     edge => edge == meeting.second.way_in or edge == meeting.second.way_out
   )
 }
 
-// Tries the stretch's two routes both ways round on each of its edges, to see if they always cross.
 pub fn always_cross(network: Network, orders: [List<Int>], stretch: [Meeting]) -> Bool {
-  edges = Set.of(stretch.flat_map(meeting => shared_edges(meeting))).keys()
-  (a, b) = (stretch[0].first.leg.route, stretch[0].second.leg.route)
-  var trial = copy orders
+  fewest_in(network, orders, stretch) > 0
+}
+
+// Tries a part's two routes both ways round on each of its edges, for their fewest crossings there.
+pub fn fewest_in(network: Network, orders: [List<Int>], part: [Meeting]) -> Int {
+  edges = Set.of(part.flat_map(meeting => shared_edges(meeting))).keys()
+  (a, b) = (part[0].first.leg.route, part[0].second.leg.route)
+  var trial = copy orders, fewest = part.size
   for choice in 0..1 << edges.size {
     for bit, edge in edges {
       trial[edge] = if (choice >> bit) % 2 == 0 { [a, b] } else { [b, a] }
     }
 
-    if not stretch.any(meeting => crosses(network, trial, meeting)) { return false }
+    fewest = min(fewest, part.count(meeting => crosses(network, trial, meeting)))
   }
 
-  true
+  fewest
 }
 
 // The fewest crossings in any choice of orders. It tries every order of each edge in turn, and of
