@@ -181,15 +181,31 @@ fn survey(board: Board, arriving: Tip, leaving: Tip) -> Junction {
 fn link(board: Board, line: Tip, arriving: Tip, leaving: Tip) -> Link {
   proved require every tip in [line, arriving, leaving] { board.network.has(tip.piece) }
 
-  network = board.network
-  far = network.joined(line) else return :ends
-  edge = network.edge_of(far.piece)
-  if edge == network.edge_of(leaving.piece) { return :alongside(position(board, far, leaving)) }
-  if edge == network.edge_of(arriving.piece) {
-    return :alongside(position(board, far.opposite(), arriving))
+  var link = Link {}
+  if board.network.joined(line) is some(far) {
+    add_turn(board, edit link, far, arriving, leaving)
+  } else {
+    for join in board.network.joins_at(line) {
+      add_turn(board, edit link, join.to, arriving, leaving)
+    }
   }
 
-  if network.branches_left(arriving.opposite(), far, leaving) { :left } else { :right }
+  link
+}
+
+// Notes that one of a line's turns leads to `far`.
+inline fn add_turn(board: Board, edit link: Link, far: Tip, arriving: Tip, leaving: Tip) {
+  proved require every tip in [far, arriving, leaving] { board.network.has(tip.piece) }
+
+  network = board.network
+  edge = network.edge_of(far.piece)
+  if edge == network.edge_of(leaving.piece) {
+    link.alongside = position(board, far, leaving)
+  } else if edge == network.edge_of(arriving.piece) {
+    link.alongside = position(board, far.opposite(), arriving)
+  } else {
+    link.lean += if network.branches_left(arriving.opposite(), far, leaving) { -1 } else { 1 }
+  }
 }
 
 // A line's lane once the route beside it has been lifted out.

@@ -1,7 +1,7 @@
 import ./compare
 import ./network { Network }
 import ./tests/boards { count_crossings, shuffled_board }
-import ./tests/samples { edges_of, hard_network, random_network, route, trunk }
+import ./tests/samples { drawn, edges_of, hard_network, random_network, route, trunk }
 
 test "a route that ends midway moves to the side where it crosses nothing" {
   roads = trunk([route(0, [0, 2, 3, 4]), route(1, [1, 2])])
@@ -54,10 +54,11 @@ fn fewest_crossings(edit state: Board, number: Int, step: Int) -> Int {
 }
 
 test "a redrawn route has as few crossings as in any choice of lanes" (seed: u64, tie: Tie) {
-  roads = random_network(seed, 4, 4)
+  roads = drawn(each(:plain, :forked), seed, 4, 4)
   var state = shuffled_board(roads, seed)
   for number, each in roads.routes {
     if each.edges.size < 2 { continue }  // It passes through no node, so it's never redrawn.
+    if not roads.lines[number].is_simple { continue }
     before = count_crossings(state)
     var trial = copy state
     fewest = fewest_crossings(edit trial, number, 0)

@@ -5,23 +5,31 @@
 // on the edge after it, where it came from.
 internal data Junction { incoming: List<Link>, outgoing: List<Link> }
 
-// A line ends at the node, takes a third edge that's on one side of the route, or takes the route's
-// own other edge, at this position among the other lines there.
-internal type Link = ends | left | right | alongside(Int)
+// What a line's turns do in the node. It has none if it ends there, and several if it forks.
+internal data Link {
+  // How many more of them take a third edge on the route's right than one on its left.
+  lean: Lean = 0,
+  // If one takes the route's own other edge, its position among the other lines there.
+  alongside: Int? = none,
+}
+
+// A route's turns are kept in a Set while they're found, so there are fewer than 2^32.
+internal type Lean = Int where -(1 << 32) <= it <= 1 << 32
 
 // How the number of crossings changes if the route moves right, past a line with this link, while
 // it's in `far_lane` on the node's other side.
-table cost_to_pass(link: Link, far_lane: Int) -> Int {
-  :ends          | _ => 0
-  :left          | _ => -1
-  :right         | _ => 1
-  :alongside(at) | _ => if at < far_lane { -1 } else { 1 }
+fn cost_to_pass(link: Link, far_lane: Int) -> Int {
+  at = link.alongside else return link.lean
+  link.lean + if at < far_lane { -1 } else { 1 }
 }
 
+const most_per_line = 1 << 33
+
 // A way through the node, and how many more crossings it has than the way from lane 0 to lane 0. It
-// only moves right, and each line that it passes adds or removes one crossing at most.
-type Probe { from: Size = 0, to: Size = 0, cost: Int = 0 }
-  claim @cost.abs() <= @from + @to
+// only moves right, and each line that it passes adds or removes one crossing for each turn at
+// most.
+type Probe { from: Size = 0, to: Size = 0, cost: i128 = 0 }
+  claim @cost.abs() <= (@from + @to) * most_per_line
 
 fn Probe.move_from(edit self, junction: Junction, from: Size) {
   proved require @from <= from <= junction.incoming.size, @to <= junction.outgoing.size
@@ -40,7 +48,7 @@ fn Probe.move_to(edit self, junction: Junction, to: Size) {
 }
 
 // How many more crossings there are this way than from lane 0 to lane 0.
-internal fn Junction.cost(self, from: Int, to: Int) -> Int {
+internal fn Junction.cost(self, from: Int, to: Int) -> i128 {
   require 0 <= from <= @incoming.size, 0 <= to <= @outgoing.size
 
   var probe = Probe {}
@@ -50,8 +58,7 @@ internal fn Junction.cost(self, from: Int, to: Int) -> Int {
 }
 
 // The cheapest way into a lane: the lane that it comes from, and its cost so far. That's a sum over
-// a route's junctions, and nothing but memory limits their number or their width, so it has room
-// for the product of two sizes.
+// a route's junctions, and nothing but memory limits their number or their width.
 internal data Way { from: Size, cost: i128 }
 
 // Given the ways into the lanes before the node, returns the cheapest into each lane after it. Of
@@ -103,7 +110,7 @@ fn Probe.cheapest_up_to(edit self, junction: Junction, before: [Way], last: Size
 }
 
 // The most that one junction can change a cost by, since a list has at most 2^48 items.
-internal const most_per_junction = 1 << 49
+internal const most_per_junction: i128 = 1 << 82
 
 // Whether a way comes from one of these, by one more junction.
 internal spec fn follows(way: Way, before: [Way]) -> Bool {

@@ -1,32 +1,31 @@
 import random
 
 fn random_junction(edit rng: random.Rng) -> Junction {
-  others: List<Link> = [:ends, :left, :right]
   var incoming = List<Link>(), outgoing = List<Link>()
-  for _ in 0..rng.below(12) { incoming.push(others[rng.below(3)]) }
-  for _ in 0..rng.below(12) { outgoing.push(others[rng.below(3)]) }
+  for _ in 0..rng.below(12) { incoming.push(Link { lean: rng.between(-2, 2) }) }
+  for _ in 0..rng.below(12) { outgoing.push(Link { lean: rng.between(-2, 2) }) }
   var lanes = List.filled_by(outgoing.size, lane => lane)
   rng.shuffle(edit lanes)
   for from in 0..incoming.size {
     if rng.chance(0.3) { continue }
     to = lanes.pop() else break
-    incoming[from] = :alongside(to)
-    outgoing[to] = :alongside(from)
+    incoming[from].alongside = to
+    outgoing[to].alongside = from
   }
 
   Junction { incoming, outgoing }
 }
 
-// Counts the lines that are on one side of the route before the node, and on its other side after.
+// Counts the turns that are on one side of the route before the node, and on its other side after.
 fn count_crossings(junction: Junction, from: Int, to: Int) -> Int {
   var count = 0
   for at, link in junction.incoming {
-    if link == (if at < from { :right } else { :left }) { count += 1 }
-    if link is :alongside(next) and (at < from) != (next < to) { count += 1 }
+    count += max(if at < from { link.lean } else { -link.lean }, 0)
+    if link.alongside is some(next) and (at < from) != (next < to) { count += 1 }
   }
 
   for at, link in junction.outgoing {
-    if link == (if at < to { :right } else { :left }) { count += 1 }
+    count += max(if at < to { link.lean } else { -link.lean }, 0)
   }
 
   count
