@@ -1,103 +1,136 @@
-// Finds the cheapest lanes for a route that goes through one junction after another.
+// Finds the cheapest lanes for a route's pieces, when its junctions join them in a tree. A route
+// without branches is a chain, and a loop is cut open by giving one of its pieces two places.
 
 import ./junction { Junction, Way, most_per_junction }
 
-// A lane before each junction and one after the last, and the sum of the junctions' costs.
+// The tree's root is at place 0. Limb i leads from place i + 1 into `parent`, which is an earlier
+// one.
+internal data Limb { parent: Int, junction: Junction }
+
+// A lane for each place, and the sum of the junctions' costs.
 internal data Course { lanes: List<Int>, cost: i128 }
 
-// More than any two courses' costs could differ by.
-const out_of_reach: i128 = 1 << 100
+// What each of the root's lanes costs at best, and for each limb, the cheapest way into each of its
+// parent's lanes.
+data Search { costs: List<i128>, ways: List<List<Way>> }
 
-// The route may start and end in any lanes.
-internal fn cheapest(junctions: [Junction]) -> Course {
-  proved require are_in_a_row(junctions)
-  claim fits(result, junctions)
+// A place that has a pin has to be in that lane, and the others may be in any.
+internal fn cheapest(limbs: [Limb], pins: [Int?]) -> Course {
+  proved require is_tree(limbs), are_pins_for(pins, limbs)
+  claim fits(result, limbs)
 
-  ways = search(junctions, none)
-  trace_back(junctions, ways, ways[junctions.size].find_min_by(way => way.cost) else never)
+  found = search(limbs, pins)
+  trace_back(limbs, found, pins[0] else (found.costs.find_min_by(cost => cost) else never))
 }
 
-// The route has to end in the lane that it started in.
-internal fn cheapest_circuit(junctions: [Junction]) -> Course {
-  proved require are_in_a_row(junctions)
-  claim fits(result, junctions)
+// The last place has to be in the same lane as the root.
+internal fn cheapest_circuit(limbs: [Limb]) -> Course {
+  proved require is_tree(limbs), lane_count(limbs, limbs.size) == lane_count(limbs, 0)
+  claim fits(result, limbs)
 
   // A circuit costs at least as much as the cheapest way into its lane from anywhere, so most lanes
   // needn't be tried.
-  bounds = search(junctions, none)[junctions.size].map(way => way.cost)
+  bounds = search(limbs, List<Int?>.filled(limbs.size + 1, none)).costs
   lanes = List.filled_by(bounds.size, lane => lane).sorted_by(lane => bounds[lane])
-  var best = trace_back(junctions, search(junctions, lanes[0]), lanes[0])
+  var best = circuit(limbs, lanes[0])
   for lane in lanes[1..] {
     if bounds[lane] >= best.cost { break }
-    circuit = trace_back(junctions, search(junctions, lane), lane)
-    if circuit.cost < best.cost { best = circuit }
+    other = circuit(limbs, lane)
+    if other.cost < best.cost { best = other }
   }
 
   best
 }
 
-// Returns the cheapest way into each lane, before each junction and after the last. They all set
-// out from the lane `start`, if there is one.
-fn search(junctions: [Junction], start: Int?) -> List<List<Way>> {
-  proved require are_in_a_row(junctions)
-  claim result.size == junctions.size + 1 and are_ways_through(result, junctions)
+fn circuit(limbs: [Limb], lane: Int) -> Course {
+  proved require is_tree(limbs),
+    0 <= lane < lane_count(limbs, 0),
+    lane < lane_count(limbs, limbs.size)
+  claim fits(result, limbs)
 
-  var ways = List<List<Way>>()
-  ways.push(List.filled_by(junctions[0].incoming.size + 1, lane => Way {
-    from: lane,
-    cost: if start is none or start == lane { 0 } else { out_of_reach },
-  }))
+  var pins = List<Int?>.filled(limbs.size + 1, none)
+  pins[0] = lane
+  pins[limbs.size] = lane
+  cheapest(limbs, pins)
+}
 
-  for step, next in junctions {
-    invariant ways.size == step + 1 and are_ways_through(ways, junctions)
-    invariant every way in ways[step] {
-      -step * most_per_junction <= way.cost <= out_of_reach + step * most_per_junction
+// Works inward from the leaves.
+fn search(limbs: [Limb], pins: [Int?]) -> Search {
+  proved require is_tree(limbs), are_pins_for(pins, limbs)
+  claim result.costs.size == lane_count(limbs, 0) and are_ways_through(result.ways, limbs, 0)
+
+  var costs = List.filled_by(pins.size, place => List.filled(lane_count(limbs, place), i128(0)))
+  var ways = List.filled(limbs.size, List<Way>())
+  for at, limb in reverse limbs {
+    before = replace(edit costs[at + 1], [])
+    ways[at] = if pins[at + 1] is some(lane) {
+      limb.junction.ways_from(before, lane)
+    } else {
+      limb.junction.cheapest_ways(before)
     }
 
-    ways.push(next.cheapest_ways(ways[step]))
+    add_costs(edit costs[limb.parent], ways[at])
   }
 
-  ways
+  Search { costs: replace(edit costs[0], []), ways }
 }
 
-fn trace_back(junctions: [Junction], ways: [List<Way>], last_lane: Int) -> Course {
-  proved require are_in_a_row(junctions), ways.size == junctions.size + 1
-  proved require are_ways_through(ways, junctions), 0 <= last_lane < ways[junctions.size].size
-  claim fits(result, junctions)
-
-  var lanes = List.filled(ways.size, last_lane)
-  for step in reverse 0..junctions.size { lanes[step] = ways[step + 1][lanes[step + 1]].from }
-
-  Course { lanes, cost: ways[junctions.size][last_lane].cost }
+fn add_costs(edit costs: [i128], ways: [Way]) {
+  for lane, way in ways { costs[lane] += way.cost }
 }
 
-// Whether there's a junction, and each one leads onto the edge that the next one is reached by.
-internal spec fn are_in_a_row(junctions: [Junction]) -> Bool {
-  junctions.size > 0 and every step in 1..junctions.size {
-    junctions[step - 1].outgoing.size == junctions[step].incoming.size
+fn trace_back(limbs: [Limb], found: Search, root_lane: Int) -> Course {
+  proved require is_tree(limbs), are_ways_through(found.ways, limbs, 0)
+  proved require found.costs.size == lane_count(limbs, 0), 0 <= root_lane < found.costs.size
+  claim fits(result, limbs)
+
+  var lanes: List<Int> = [root_lane]
+  for at, limb in limbs { lanes.push(found.ways[at][lanes[limb.parent]].from) }
+
+  Course { lanes, cost: found.costs[root_lane] }
+}
+
+// How many lanes there are at a place.
+internal fn lane_count(limbs: [Limb], place: Int) -> Int {
+  proved require limbs.size > 0, 0 <= place <= limbs.size
+
+  1
+    + if place == 0 {
+      limbs[0].junction.outgoing.size
+    } else {
+      limbs[place - 1].junction.incoming.size
+    }
+}
+
+// Whether there's a limb, and each one leads onto the edge of an earlier place.
+internal spec fn is_tree(limbs: [Limb]) -> Bool {
+  0 < limbs.size <= 1 << 34 and every at, limb in limbs {
+    0 <= limb.parent <= at and limb.junction.outgoing.size + 1 == lane_count(limbs, limb.parent)
   }
 }
 
-// How many lanes there are after this many junctions.
-internal spec fn lane_count(junctions: [Junction], step: Int) -> Int {
-  require junctions.size > 0, 0 <= step <= junctions.size
+internal spec fn are_pins_for(pins: [Int?], limbs: [Limb]) -> Bool {
+  require limbs.size > 0
 
-  1 + if step == 0 { junctions[0].incoming.size } else { junctions[step - 1].outgoing.size }
+  pins.size == limbs.size + 1 and every place, pin in pins {
+    if pin is some(lane) { 0 <= lane < lane_count(limbs, place) }
+  }
 }
 
-// Whether a course has a lane for each edge, and each of those exists.
-internal spec fn fits(course: Course, junctions: [Junction]) -> Bool {
-  require junctions.size > 0
+// Whether a course has a lane for each place, and each of those exists.
+internal spec fn fits(course: Course, limbs: [Limb]) -> Bool {
+  require limbs.size > 0
 
-  course.lanes.size == junctions.size + 1
-    and every step, lane in course.lanes { 0 <= lane < lane_count(junctions, step) }
+  course.lanes.size == limbs.size + 1
+    and every place, lane in course.lanes { 0 <= lane < lane_count(limbs, place) }
 }
 
-spec fn are_ways_through(ways: [List<Way>], junctions: [Junction]) -> Bool {
-  require junctions.size > 0, ways.size <= junctions.size + 1
-
-  every step, here in ways {
-    here.size == lane_count(junctions, step)
-      and (step == 0 or every way in here { way.from < ways[step - 1].size })
+// Whether these are ways through each of the limbs from `first` on.
+spec fn are_ways_through(ways: [List<Way>], limbs: [Limb], first: Int) -> Bool {
+  ways.size == limbs.size and every at, limb in limbs {
+    if at >= first {
+      ways[at].size == limb.junction.outgoing.size + 1
+        and every way in ways[at] { way.from <= limb.junction.incoming.size }
+    }
   }
 }

@@ -1,10 +1,11 @@
 // Improves the choices left open by routes that end midway.
 
 import ./board { Board, has_same_edges }
-import ./course
+import ./course { Course, Limb }
 import ./crossings { Crossing, are_crossings_of, count_all }
 import ./junction { Junction, Link }
 import ./network { Network, Piece, Tip }
+import ./outline { Place, unfold }
 import ./rules { never_cross_twice }
 import ./untangle { untangle_all }
 
@@ -62,9 +63,7 @@ fn sweep(edit board: Board, routes: [Int], tie: Tie) -> List<Int> {
 
   var gainers = List<Int>()
   for route in routes {
-    if board.network.lines[route].is_simple and redraw(edit board, route, tie) {
-      gainers.push(route)
-    }
+    if redraw(edit board, route, tie) { gainers.push(route) }
   }
 
   gainers
@@ -135,33 +134,77 @@ fn redraw(edit board: Board, route: Int, tie: Tie) -> ignorable Bool {
   proved require has_a_junction(board.network, route)
   claim identical(board.network, old board.network)
 
-  var tips = List.filled_by(board.network.length(route), index => Piece { route, index }.start())
-
-  // The search keeps left, so to keep right, the route is followed backward.
-  if tie == :keep_right { tips = tips.reversed().map(tip => tip.opposite()) }
-  is_ring = board.network.routes[route].is_ring
-  if is_ring { tips.push(tips[0]) }
-  var junctions = List<Junction>(), present_cost: i128 = 0
-  prove tips.size >= 2 and every tip in tips { board.network.has(tip.piece) }
-  for step in 1..tips.size {
-    invariant junctions.size == step - 1 and -(step << 63) <= present_cost <= step << 63
-    invariant every at, done in junctions {
-      done.incoming.size == board.width(tips[at].piece) - 1
-        and done.outgoing.size == board.width(tips[at + 1].piece) - 1
+  length = board.network.length(route)
+  var place_of = List<Int?>.filled(length, none), has_gained = false
+  for at in 0..length {
+    // The search keeps left, so to keep right, the route is followed backward.
+    root = if tie == :keep_right {
+      Piece { route, index: length - 1 - at }.start().opposite()
+    } else {
+      Piece { route, index: at }.start()
     }
 
-    junction = survey(board, tips[step - 1], tips[step])
-    present_cost += junction.cost(board.lane(tips[step - 1]), board.lane(tips[step]))
-    junctions.push(junction)
-  }
-
-  best = if is_ring { course.cheapest_circuit(junctions) } else { course.cheapest(junctions) }
-  has_gained = best.cost < present_cost
-  if has_gained or tie != :stay {
-    for step, tip in tips { board.move(tip, best.lanes[step]) }
+    if place_of[root.piece.index] is not none { continue }
+    places = unfold(board.network, root, edit place_of)
+    if places.size > 1 and redraw_tree(edit board, places, tie) { has_gained = true }
   }
 
   has_gained
+}
+
+// Does that for a set of the route's pieces that no turn joins to the rest.
+fn redraw_tree(edit board: Board, places: [Place], tie: Tie) -> Bool {
+  claim identical(board.network, old board.network)
+
+  present = places.map(place => board.lane(place.tip))
+  var limbs = List<Limb>(), present_cost: i128 = 0
+  for at in 1..places.size {
+    limb = limb_of(board, places, at)
+    present_cost += limb.junction.cost(present[at], present[limb.parent])
+    limbs.push(limb)
+  }
+
+  route = places[0].tip.piece.route
+  best = if board.network.lines[route].is_simple and board.network.routes[route].is_ring {
+    course.cheapest_circuit(limbs)
+  } else {
+    course.cheapest(limbs, pins_like(board, places, present))
+  }
+
+  has_gained = best.cost < present_cost
+  if has_gained or tie != :stay {
+    for at, place in places { board.move(place.tip, best.lanes[at]) }
+  }
+
+  has_gained
+}
+
+// Pins each piece that has several places to the slot that these lanes give its first.
+fn pins_like(board: Board, places: [Place], lanes: [Int]) -> List<Int?> {
+  var pins = List<Int?>.filled(places.size, none)
+  for at, place in places {
+    if place.original == at { continue }
+    lane = lanes[place.original]
+    pins[place.original] = lane
+    pins[at] = if place.tip == places[place.original].tip {
+      lane
+    } else {
+      board.width(place.tip.piece) - 1 - lane
+    }
+  }
+
+  pins
+}
+
+fn limb_of(board: Board, places: [Place], at: Int) -> Limb {
+  Place { tip, parent, is_ahead, original: _ } = places[at]
+  if not is_ahead {
+    return Limb { parent, junction: survey(board, tip, places[parent].tip) }
+  }
+
+  // A junction costs the same whichever of its sides is taken first.
+  Junction { incoming, outgoing } = take survey(board, places[parent].tip, tip)
+  Limb { parent, junction: Junction { incoming: outgoing, outgoing: incoming } }
 }
 
 // Describes the other lines at the node between two pieces of a route.

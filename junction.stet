@@ -61,19 +61,19 @@ internal fn Junction.cost(self, from: Int, to: Int) -> i128 {
 // a route's junctions, and nothing but memory limits their number or their width.
 internal data Way { from: Size, cost: i128 }
 
-// Given the ways into the lanes before the node, returns the cheapest into each lane after it. Of
-// equally cheap ones, it takes the leftmost.
+// Given the costs of the lanes before the node, returns the cheapest way into each lane after it.
+// Of equally cheap ones, it takes the leftmost.
 //
 // A lane further right is never best reached from one further left. So each pass fills in the lanes
 // midway between those that are done, and only searches between their answers. That takes one probe
 // across the node, and n lanes take log n passes.
-internal fn Junction.cheapest_ways(self, before: [Way]) -> List<Way> {
+internal fn Junction.cheapest_ways(self, before: [i128]) -> List<Way> {
   proved require before.size == @incoming.size + 1, have_room(before)
   claim result.size == @outgoing.size + 1
   claim every way in result { follows(way, before) }
   claim terminates
 
-  var after = List.filled(@outgoing.size + 1, Way { from: 0, cost: before[0].cost }), gap = 1
+  var after = List.filled(@outgoing.size + 1, Way { from: 0, cost: before[0] }), gap = 1
   while 2 * gap <= after.size { gap *= 2 }
   while gap > 0 {
     invariant every way in after { follows(way, before) }
@@ -91,18 +91,34 @@ internal fn Junction.cheapest_ways(self, before: [Way]) -> List<Way> {
   after
 }
 
+// The same, where the route has to come from one lane.
+internal fn Junction.ways_from(self, before: [i128], from: Int) -> List<Way> {
+  proved require before.size == @incoming.size + 1, have_room(before), 0 <= from < before.size
+  claim result.size == @outgoing.size + 1
+  claim every way in result { follows(way, before) }
+
+  var probe = Probe {}, after = List<Way>()
+  probe.move_from(self, from)
+  for lane in 0..=@outgoing.size {
+    probe.move_to(self, lane)
+    after.push(Way { from, cost: before[from] + probe.cost })
+  }
+
+  after
+}
+
 // Tries each lane that the route could come from, from the probe's own up to `last`.
-fn Probe.cheapest_up_to(edit self, junction: Junction, before: [Way], last: Size) -> Way {
+fn Probe.cheapest_up_to(edit self, junction: Junction, before: [i128], last: Size) -> Way {
   proved require before.size == junction.incoming.size + 1, have_room(before)
   proved require @from < before.size, last < before.size, @to <= junction.outgoing.size
   claim follows(result, before)
   claim @from < before.size and @to == old @to
 
-  var best = Way { from: @from, cost: before[@from].cost + @cost }
+  var best = Way { from: @from, cost: before[@from] + @cost }
   for line in @from..last {
     @cost += cost_to_pass(junction.incoming[line], @to)
     @from = line + 1
-    cost = before[@from].cost + @cost
+    cost = before[@from] + @cost
     if cost < best.cost { best = Way { from: @from, cost } }
   }
 
@@ -112,12 +128,11 @@ fn Probe.cheapest_up_to(edit self, junction: Junction, before: [Way], last: Size
 // The most that one junction can change a cost by, since a list has at most 2^48 items.
 internal const most_per_junction: i128 = 1 << 82
 
-// Whether a way comes from one of these, by one more junction.
-internal spec fn follows(way: Way, before: [Way]) -> Bool {
-  way.from < before.size
-    and -most_per_junction <= way.cost - before[way.from].cost <= most_per_junction
+// Whether a way comes from one of these lanes, by one more junction.
+internal spec fn follows(way: Way, before: [i128]) -> Bool {
+  way.from < before.size and -most_per_junction <= way.cost - before[way.from] <= most_per_junction
 }
 
-spec fn have_room(ways: [Way]) -> Bool {
-  every way in ways { -(1 << 126) <= way.cost <= 1 << 126 }
+spec fn have_room(costs: [i128]) -> Bool {
+  every cost in costs { -(1 << 126) <= cost <= 1 << 126 }
 }

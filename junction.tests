@@ -32,9 +32,9 @@ fn count_crossings(junction: Junction, from: Int, to: Int) -> Int {
 }
 
 test "the cheapest ways are those that trying every pair of lanes finds" (seed: u64) {
-  var rng = random.new(seed), before = List<Way>()
+  var rng = random.new(seed), before = List<i128>()
   junction = random_junction(edit rng)
-  for _ in 0..=junction.incoming.size { before.push(Way { from: 0, cost: rng.below(6) }) }
+  for _ in 0..=junction.incoming.size { before.push(rng.below(6)) }
   after = junction.cheapest_ways(before)
   expect after.size == junction.outgoing.size + 1
   for to, way in after {
@@ -42,7 +42,8 @@ test "the cheapest ways are those that trying every pair of lanes finds" (seed: 
     for from, earlier in before {
       cost = count_crossings(junction, from, to) - count_crossings(junction, 0, 0)
       expect junction.cost(from, to) == cost
-      ways.push(Way { from, cost: earlier.cost + cost })
+      ways.push(Way { from, cost: earlier + cost })
+      expect junction.ways_from(before, from)[to] == ways[from]
     }
 
     expect way == ways.min_by(each => (each.cost, each.from))

@@ -32,6 +32,16 @@ test "a forked route has one slot on its trunk" {
   expect network.branch_stops == [[[middle, east, 6]], []]
 }
 
+test "a route crosses a trunk once, and not both of its arms" {
+  layout = order_lines(tridents([
+    forked(route(1, [1, 3, 4, 5]), [route(middle, [4, 6])]),
+    forked(route(0, [0, 3, 4, 7])),
+  ]))
+
+  expect summary(layout) == [(west, 0, 1, true)] or summary(layout) == [(middle, 0, 1, true)]
+  expect layout.orders[4] == [0, 1]
+}
+
 test "a route between two arms crosses one of them at each fork" {
   layout = order_lines(tridents([
     forked(route(0, [0, 3, 4, 5]), [route(2, [2, 3, 4, 7])]),
@@ -51,6 +61,19 @@ test "two routes that fork alike keep their sides, and cross once" {
   expect summary(layout) == [(east, 0, 1, true)]
 }
 
+test "a turn counts once, and is named by the first run that makes it" {
+  branches = [route(7, [6, 4]), route(west, [3, 4, 6])]
+  layout = order_lines(tridents([
+    forked(route(west, [3, 4, 5]), copy branches[..each(1, 2)]),
+    forked(route(6, [5, 7])),
+  ]))
+
+  expect layout.orders == [[], [], [], [0], [0], [0, 1], [0], [1]]
+  expect summary(layout) == [(east, 0, 1, true)]
+  expect layout.crossings[east][0].first == Leg { route: 0, branch: 0, step: 1 }
+  expect layout.crossings[east][0].second == Leg { route: 1, step: 1 }
+}
+
 test "a branch that only starts at a node of its route isn't joined there" {
   layout = order_lines(tridents([
     forked(route(west, [3, 4, 5]), [route(east, [7])]),
@@ -64,6 +87,19 @@ test "a branch that only starts at a node of its route isn't joined there" {
 test "a branch can cross its own route" {
   layout = order_lines(tridents([forked(route(west, [3, 4, 6]), [route(6, [5, 7])])]))
   expect summary(layout) == [(east, 0, 0, true)]
+}
+
+test "a line can go out, round a loop and back" {
+  layout = order_lines(
+    Network.with_branches(
+      edges_of([(0, 1), (1, 2), (2, 1)]),
+      [[0], [0, 1, 2], [1, 2]],
+      [forked(route(0, [0, 1, 2]), [route(2, [2, 0])]), forked(ring(1, [1, 2]))],
+    )
+  )
+
+  expect layout.orders == [[0], [0, 1], [0, 1]]
+  expect summary(layout) == []
 }
 
 test "an empty branch is accepted, and a bad one is named" {
