@@ -17,7 +17,7 @@ data Search { costs: List<i128>, ways: List<List<Way>> }
 // A place that has a pin has to be in that lane, and the others may be in any.
 internal fn cheapest(limbs: [Limb], pins: [Int?]) -> Course {
   proved require is_tree(limbs), are_pins_for(pins, limbs)
-  claim fits(result, limbs)
+  claim fits(result.lanes, limbs)
 
   found = search(limbs, pins)
   trace_back(limbs, found, pins[0] else (found.costs.find_min_by(cost => cost) else never))
@@ -26,7 +26,7 @@ internal fn cheapest(limbs: [Limb], pins: [Int?]) -> Course {
 // The last place has to be in the same lane as the root.
 internal fn cheapest_circuit(limbs: [Limb]) -> Course {
   proved require is_tree(limbs), lane_count(limbs, limbs.size) == lane_count(limbs, 0)
-  claim fits(result, limbs)
+  claim fits(result.lanes, limbs)
 
   // A circuit costs at least as much as the cheapest way into its lane from anywhere, so most lanes
   // needn't be tried.
@@ -46,7 +46,7 @@ fn circuit(limbs: [Limb], lane: Int) -> Course {
   proved require is_tree(limbs),
     0 <= lane < lane_count(limbs, 0),
     lane < lane_count(limbs, limbs.size)
-  claim fits(result, limbs)
+  claim fits(result.lanes, limbs)
 
   var pins = List<Int?>.filled(limbs.size + 1, none)
   pins[0] = lane
@@ -82,7 +82,7 @@ fn add_costs(edit costs: [i128], ways: [Way]) {
 fn trace_back(limbs: [Limb], found: Search, root_lane: Int) -> Course {
   proved require is_tree(limbs), are_ways_through(found.ways, limbs, 0)
   proved require found.costs.size == lane_count(limbs, 0), 0 <= root_lane < found.costs.size
-  claim fits(result, limbs)
+  claim fits(result.lanes, limbs)
 
   var lanes: List<Int> = [root_lane]
   for at, limb in limbs { lanes.push(found.ways[at][lanes[limb.parent]].from) }
@@ -117,12 +117,12 @@ internal spec fn are_pins_for(pins: [Int?], limbs: [Limb]) -> Bool {
   }
 }
 
-// Whether a course has a lane for each place, and each of those exists.
-internal spec fn fits(course: Course, limbs: [Limb]) -> Bool {
+// Whether there's a lane for each place, and each of those exists.
+internal spec fn fits(lanes: [Int], limbs: [Limb]) -> Bool {
   require limbs.size > 0
 
-  course.lanes.size == limbs.size + 1
-    and every place, lane in course.lanes { 0 <= lane < lane_count(limbs, place) }
+  lanes.size == limbs.size + 1
+    and every place, lane in lanes { 0 <= lane < lane_count(limbs, place) }
 }
 
 // Whether these are ways through each of the limbs from `first` on.

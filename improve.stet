@@ -1,9 +1,10 @@
 // Improves the choices left open by routes that end midway.
 
 import ./board { Board, has_same_edges }
-import ./course { Course, Limb }
+import ./course { Limb }
 import ./crossings { Crossing, are_crossings_of, count_all }
 import ./junction { Junction, Link }
+import ./loops
 import ./network { Network, Piece, Tip }
 import ./outline { Place, unfold }
 import ./rules { never_cross_twice }
@@ -128,8 +129,8 @@ fn routes_to_redraw(_board: Board, take found: List<List<Crossing>>) -> List<Int
   routes.keys()
 }
 
-// Lifts a route out and lays it back in the lanes where it crosses the fewest other lines. Returns
-// whether that's fewer than before.
+// Lifts a route out and lays it back in the lanes where it crosses the fewest other lines, or
+// nearly so if its branches close a loop. Returns whether that's fewer than before.
 fn redraw(edit board: Board, route: Int, tie: Tie) -> ignorable Bool {
   proved require has_a_junction(board.network, route)
   claim identical(board.network, old board.network)
@@ -168,7 +169,7 @@ fn redraw_tree(edit board: Board, places: [Place], tie: Tie) -> Bool {
   best = if board.network.lines[route].is_simple and board.network.routes[route].is_ring {
     course.cheapest_circuit(limbs)
   } else {
-    course.cheapest(limbs, pins_like(board, places, present))
+    loops.cheapest(places, limbs, present)
   }
 
   has_gained = best.cost < present_cost
@@ -177,23 +178,6 @@ fn redraw_tree(edit board: Board, places: [Place], tie: Tie) -> Bool {
   }
 
   has_gained
-}
-
-// Pins each piece that has several places to the slot that these lanes give its first.
-fn pins_like(board: Board, places: [Place], lanes: [Int]) -> List<Int?> {
-  var pins = List<Int?>.filled(places.size, none)
-  for at, place in places {
-    if place.original == at { continue }
-    lane = lanes[place.original]
-    pins[place.original] = lane
-    pins[at] = if place.tip == places[place.original].tip {
-      lane
-    } else {
-      board.width(place.tip.piece) - 1 - lane
-    }
-  }
-
-  pins
 }
 
 fn limb_of(board: Board, places: [Place], at: Int) -> Limb {

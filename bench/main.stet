@@ -1,6 +1,6 @@
 // Times the package on large networks of several shapes.
 
-import lineorder { Edge, Network, Route, order_lines }
+import lineorder { BranchedRoute, Edge, Network, Route, order_lines }
 import random
 
 // A square grid of streets. Each route is a staircase that heads east and south from a random node.
@@ -78,6 +78,37 @@ fn harness(length: Int, wire_count: Int, ring_count: Int) -> Network {
   Network(edges, clockwise, routes)
 }
 
+// Gives each route two branches. Each follows it from its start to some node, as a timetable's
+// service would, and then wanders on for a few edges.
+fn with_forks(network: Network) -> Network {
+  var rng = random.new(1), routes = List<BranchedRoute>()
+  for number, main in network.routes {
+    var branches = List<Route>()
+    for _ in 0..2 {
+      steps = rng.between(0, main.edges.size)
+      var node = network.stops[number][steps], taken = copy main.edges[..steps]
+      for _ in 0..rng.between(1, 8) {
+        edge = rng.choice(network.clockwise[node].filter(each => not taken.has(each))) else break
+        taken.push(edge)
+        node = network.edges[edge].from + network.edges[edge].to - node
+      }
+
+      branches.push(Route { start: main.start, edges: taken })
+    }
+
+    routes.push(BranchedRoute { main, branches })
+  }
+
+  Network.with_branches(network.edges, network.clockwise, routes)
+}
+
+fn measure_forked(name: Str, network: Network) {
+  forked = with_forks(network)
+  measure("forked {name}", forked)
+  runs = forked.routes + forked.branches.flat_map(branches => branches)
+  measure("its runs as routes", Network(forked.edges, forked.clockwise, runs))
+}
+
 fn measure(name: Str, network: Network) {
   started = Clock.monotonic()
   layout = order_lines(network)
@@ -98,4 +129,6 @@ fn main() {
   measure("thick harness", harness(100, 1_000, 0))
   measure("rings", harness(100, 100, 50))
   measure("long trunk", harness(50_000, 20, 2))
+  measure_forked("town", city(30, 300, 40))
+  measure_forked("harness", harness(100, 200, 0))
 }

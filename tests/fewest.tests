@@ -51,3 +51,18 @@ test "few layouts have more crossings than they need, and none has two more" {
 
   expect missed <= 15
 }
+
+// A forked route's loops are only partly searched, so these may miss the best too.
+test "few forked layouts have more crossings than they need" {
+  var missed = 0
+  for seed in 0..2_000 {
+    network = forked_network(u64(seed), 6, 3)
+    (found, unavoidable) = counts(network)
+    if found == unavoidable { continue }
+    extra = found - model.fewest_crossings(network)
+    expect extra <= 1
+    missed += extra
+  }
+
+  expect missed <= 0
+}
