@@ -24,15 +24,14 @@ pub data Crossing {
 // A place on a node's rim, going clockwise: the edge's rank, and then the lane within that edge.
 type Place = (Int, Int)
 
-data Chord { from: Place, to: Place }
+data Chord { low: Place, high: Place }
 
 fn chord(board: Board, from: Tip, to: Tip) -> Chord {
   proved require board.network.has(from.piece), board.network.has(to.piece)
 
-  Chord {
-    from: (board.network.rank_of(from), board.lane(from)),
-    to: (board.network.rank_of(to), board.lane(to)),
-  }
+  a = (board.network.rank_of(from), board.lane(from))
+  b = (board.network.rank_of(to), board.lane(to))
+  if a < b { Chord { low: a, high: b } } else { Chord { low: b, high: a } }
 }
 
 fn chord_of(board: Board, turn: Leg) -> Chord {
@@ -41,13 +40,13 @@ fn chord_of(board: Board, turn: Leg) -> Chord {
   chord(board, board.network.leaving(turn), board.network.arriving(turn))
 }
 
-fn Chord.spans(self, place: Place) -> Bool { (@from < place) != (@to < place) }
-
-fn Chord.ends_at(self, place: Place) -> Bool { @from == place or @to == place }
-
-// The turns of a fork have an end in common, and only touch.
+// The turns of a fork have an end in common, so they don't cross.
 fn Chord.crosses(self, other: Chord) -> Bool {
-  @spans(other.from) != @spans(other.to) and not @ends_at(other.from) and not @ends_at(other.to)
+  if @low < other.low {
+    other.low < @high < other.high
+  } else {
+    other.low < @low < other.high < @high
+  }
 }
 
 // Whether two routes cross in the node that they pass through at these tips.
@@ -55,16 +54,12 @@ internal fn cross(board: Board, a: Tip, b: Tip) -> Bool {
   proved require meet(board.network, a, b)
   claim result == cross_at(board.network, board.slots, a, b)
 
-  chord(board, a, board.network.across(a)).crosses(chord(board, b, board.network.across(b)))
+  alternate(board, (a, board.network.across(a)), (b, board.network.across(b)))
 }
 
-internal fn turns_cross(board: Board, first: Leg, second: Leg) -> Bool {
-  proved require turns_meet(board.network, first, second)
-  claim result == rules.turns_cross(board.network, board.slots, first, second) by {
-    chords_cross_as_defined(board, first, second)
-  }
-
-  chord_of(board, first).crosses(chord_of(board, second))
+// Whether lines between these tips of one node would cross.
+internal fn alternate(board: Board, a: (Tip, Tip), b: (Tip, Tip)) -> Bool {
+  chord(board, a.0, a.1).crosses(chord(board, b.0, b.1))
 }
 
 // Returns each pair of turns that cross in a node.
@@ -83,6 +78,7 @@ internal fn crossing_legs(board: Board, node: Int) -> List<(Leg, Leg)> {
   }
 
   passes = board.network.passes[node]
+  if passes.size < 2 { return [] }
   chords = passes.map(turn => chord_of(board, turn))
   var found = List<(Leg, Leg)>()
   prove every i, first in passes {
@@ -137,6 +133,14 @@ internal fn count_all(found: [List<Crossing>]) -> i128 {
 
   var count: i128 = 0
   for here in found { count += here.size }
+
+  count
+}
+
+// The same, for a board whose crossings needn't be listed or given verdicts.
+internal fn count(board: Board) -> i128 {
+  var count: i128 = 0
+  for node in 0..board.network.clockwise.size { count += crossing_legs(board, node).size }
 
   count
 }

@@ -205,15 +205,15 @@ fn survey(board: Board, arriving: Tip, leaving: Tip) -> Junction {
 }
 
 // Where another line leads from its tip in that node.
-fn link(board: Board, line: Tip, arriving: Tip, leaving: Tip) -> Link {
+inline fn link(board: Board, line: Tip, arriving: Tip, leaving: Tip) -> Link {
   proved require every tip in [line, arriving, leaving] { board.network.has(tip.piece) }
 
   var link = Link {}
   if board.network.joined(line) is some(far) {
     add_turn(board, edit link, far, arriving, leaving)
   } else {
-    for join in board.network.joins_at(line) {
-      add_turn(board, edit link, join.to, arriving, leaving)
+    for number in 0..board.network.join_count(line) {
+      add_turn(board, edit link, board.network.join(line, number).to, arriving, leaving)
     }
   }
 

@@ -118,18 +118,31 @@ internal fn Line.node_of(self, tip: Tip) -> Int {
   if tip.is_start { span.from } else { span.to }
 }
 
-internal fn Line.tips_of(self, turn: Leg) -> (Tip, Tip) { @runs[turn.run()].tips_at(turn.step) }
+internal inline fn Line.tips_of(self, turn: Leg) -> (Tip, Tip) {
+  // The main run's pieces are numbered by its steps, which saves looking them up.
+  if turn.branch is none and turn.step > 0 {
+    behind = Piece { route: turn.route, index: turn.step - 1 }
+    return (behind.start().opposite(), Piece { route: turn.route, index: turn.step }.start())
+  }
 
-// Returns the turns at a tip. There's none where the route ends, and several where it forks.
-internal fn Line.joins_at(self, tip: Tip) -> List<Join> {
-  if not @is_simple { return copy @joins[tip.piece.index].at(tip) }
-  to = @joined(tip) else return []
+  @runs[turn.run()].tips_at(turn.step)
+}
+
+// How many turns a tip has: none where the route ends, and several where it forks.
+internal inline fn Line.join_count(self, tip: Tip) -> Size {
+  if @is_simple { Int(@joined(tip) is not none) } else { @joins[tip.piece.index].at(tip).size }
+}
+
+// Returns one of them.
+internal inline fn Line.join(self, tip: Tip, number: Int) -> Join {
+  if not @is_simple { return @joins[tip.piece.index].at(tip)[number] }
+  to = @joined(tip) else never
   step = if tip.is_start { tip.piece.index } else { to.piece.index }
-  [Join { turn: Leg { route: @route, step }, to }]
+  Join { turn: Leg { route: @route, step }, to }
 }
 
 // Returns the tip that this one is joined to, if that's by a turn that's no part of a fork.
-internal fn Line.joined(self, tip: Tip) -> Tip? {
+internal inline fn Line.joined(self, tip: Tip) -> Tip? {
   if not @is_simple {
     [join] = @joins[tip.piece.index].at(tip) else return none
     return if @joins[join.to.piece.index].at(join.to).size == 1 { join.to } else { none }

@@ -334,15 +334,22 @@ internal fn Network.are_simple(self, first: Leg, second: Leg) -> Bool {
   @lines[first.route].is_simple and @lines[second.route].is_simple
 }
 
-internal fn Network.joins_at(self, tip: Tip) -> List<Join> {
+// How many turns a tip has.
+internal inline fn Network.join_count(self, tip: Tip) -> Size {
   proved require @has(tip.piece)
 
-  @lines[tip.piece.route].joins_at(tip)
+  @lines[tip.piece.route].join_count(tip)
+}
+
+internal inline fn Network.join(self, tip: Tip, number: Int) -> Join {
+  proved require @has(tip.piece), 0 <= number < @join_count(tip)
+
+  @lines[tip.piece.route].join(tip, number)
 }
 
 // Returns the tip that this one is joined to across its node, or none if the route ends or forks
 // there.
-internal fn Network.joined(self, tip: Tip) -> Tip? {
+internal inline fn Network.joined(self, tip: Tip) -> Tip? {
   proved require @has(tip.piece)
 
   @lines[tip.piece.route].joined(tip)

@@ -32,8 +32,10 @@ internal fn unfold(network: Network, root: Tip, edit place_of: List<Int?>) -> Li
     place_of[next.tip.piece.index] = here
     places.push(Place { ..next, original: here })
     for is_ahead in [true, false] {
-      for join in network.joins_at(if is_ahead { next.tip.opposite() } else { next.tip }) {
-        tip = if is_ahead { join.to } else { join.to.opposite() }
+      from = if is_ahead { next.tip.opposite() } else { next.tip }
+      for number in 0..network.join_count(from) {
+        to = network.join(from, number).to
+        tip = if is_ahead { to } else { to.opposite() }
         if is_ahead != next.is_ahead and tip == came_from { continue }
         stack.push(Place { tip, parent: here, is_ahead, original: here })
       }

@@ -57,9 +57,9 @@ fn add_contacts(
   end: Pair,
 ) {
   network = board.network
-  others = network.joins_at(end.b)
-  for a in network.joins_at(end.a) {
-    for b in others {
+  for i in 0..network.join_count(end.a) {
+    for j in 0..network.join_count(end.b) {
+      (a, b) = (network.join(end.a, i), network.join(end.b, j))
       var far: Int? = none
       if share_an_edge(network, a.to, b.to) {
         position = position_of.get_or_insert(network.edge_of(a.to.piece), part.pairs.size)
@@ -76,7 +76,7 @@ fn add_contacts(
         node: network.node_of(end.a),
         near,
         far,
-        is_crossed: crossings.turns_cross(board, a.turn, b.turn),
+        is_crossed: crossings.alternate(board, (end.a, a.to), (end.b, b.to)),
       })
     }
   }

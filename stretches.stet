@@ -38,7 +38,7 @@ internal fn is_forced(network: Network, first: Leg, second: Leg) -> Bool {
 }
 
 // Returns an edge that two turns have in common.
-internal fn shared_edge(network: Network, first: Leg, second: Leg) -> Pair? {
+internal inline fn shared_edge(network: Network, first: Leg, second: Leg) -> Pair? {
   proved require network.is_turn(first), network.is_turn(second)
 
   (a, b) = (network.leaving(first), network.leaving(second))

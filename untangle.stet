@@ -21,9 +21,7 @@ internal fn untangle_all(edit board: Board) {
 
   // Each pass that changes anything gets rid of a crossing, so the passes never run out. They're
   // counted because a program that imports this can only see that the loop ends from such a count.
-  found = crossings.by_node(board)
-  proof tallies.is_at_most_twice_the_count(board.network, board.slots, found, found.size)
-  var passes_left = crossings.count_all(found)
+  var passes_left = crossings.count(board)
   while passes_left >= 0 {
     invariant tally(board.network, board.slots) <= 2 * passes_left
     decreases passes_left
@@ -106,7 +104,8 @@ fn untangle_crossing(edit board: Board, first: Leg, second: Leg) -> Bool {
   other_a = board.network.joined(a) else return false
   other_b = board.network.joined(b) else return false
 
-  // An earlier trade may have undone this crossing.
+  // Most crossings have no stretch, and an earlier trade may have undone this one.
+  if stretches.shared_edge(board.network, first, second) is none { return false }
   if not crossings.cross(board, a, b) { return false }
 
   trade_ahead(edit board, Pair { a, b })

@@ -223,7 +223,7 @@ pub proof fn is_joined_both_ways(network: Network, tip: Tip) {
 pub spec fn turn_at(network: Network, tip: Tip) -> Leg {
   require passes_through(network, tip)
 
-  network.joins_at(tip)[0].turn
+  network.join(tip, 0).turn
 }
 
 pub proof fn is_a_pass(network: Network, tip: Tip) {
