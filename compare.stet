@@ -3,6 +3,7 @@
 // Two lines on an edge are followed until they part, or reach an edge that's already sorted, and
 // they take the sides that they have there. So along a shared stretch each edge copies a neighbor
 // or an end, and the pair changes sides once if the two ends disagree, and otherwise never.
+// A fork counts as an end here, and it's left to improve.stet to weigh its arms.
 
 import ./board { Board, has_same_edges }
 import ./network { Network, Piece, Tip }
@@ -88,7 +89,7 @@ fn follow(board: Board, edit pair: Pair, is_sorted: [Bool]) -> Bool? {
 
   network = board.network
 
-  // A route that ends could be on either side. It starts on the left.
+  // A route that ends or forks could be on either side. It starts on the left.
   match (network.onward(pair.a), network.onward(pair.b)) {
     (none, none) => pair.a.piece.route < pair.b.piece.route
     (none, some(_)) => true

@@ -37,3 +37,7 @@ check visited_trunk "0, 3" 1000
 
 # It may meet them in any order and direction.
 check visited_trunk "0..40" 1000
+
+# Short routes with branches, and long ones with a branch or a loop at nearly every node.
+check forked_repeating_corridor "0..200" 50
+check combs "0..20" 500

@@ -1,7 +1,9 @@
 // Routes with branches. Most of these are on the network that `tridents` draws.
 
-import lineorder { BadBranch, Layout, Leg, Network, order_lines }
-import ./samples { edges_of, forked, ring, route, tridents }
+import lineorder { BadBranch, BranchedRoute, Layout, Leg, Network, order_lines }
+import random
+import ./model
+import ./samples { Kind, drawn, edges_of, forked, part_of, ring, route, tridents }
 
 const west = 3
 const middle = 4
@@ -117,4 +119,38 @@ test "an empty branch is accepted, and a bad one is named" {
   }
 
   expect tridents([forked(main, [empty])]).branch_stops == [[[middle]]]
+}
+
+// Puts copies of a route's runs, and parts of them in either direction, among its later branches.
+fn with_repeats(network: Network, seed: u64) -> Network {
+  var rng = random.new(seed), routes = List<BranchedRoute>()
+  for number in 0..network.routes.size {
+    var runs = model.runs(network, number)
+    for _ in 0..rng.below(4) {
+      at = rng.between(1, runs.size)
+      earlier = runs[rng.below(at)]
+      runs.insert(
+        at,
+        if rng.chance(0.2) { earlier } else { part_of(edit rng, network.edges, earlier) },
+      )
+    }
+
+    routes.push(forked(runs[0], copy runs[1..]))
+  }
+
+  Network.with_branches(network.edges, network.clockwise, routes)
+}
+
+test "a branch that adds no edge or turn changes no order and no crossing" (seed: u64) {
+  network = drawn(each(Kind.all), seed, 10, 12)
+  (before, after) = (order_lines(network), order_lines(with_repeats(network, seed)))
+  expect after.orders == before.orders
+  expect summary(after) == summary(before)
+}
+
+test "a route that goes on by a branch, without forking, crosses as one run would" {
+  whole = forked(route(0, [0, 3, 4, 7]))
+  halves = forked(route(0, [0, 3, 4]), [route(8, [7, 4])])
+  crossings = summary(order_lines(tridents([each(whole, halves), forked(route(2, [2, 3, 4, 5]))])))
+  expect crossings.map(each => each.3) == [true]
 }

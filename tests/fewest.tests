@@ -3,7 +3,8 @@
 import lineorder { Network, order_lines }
 import ./model
 import ./samples {
-  corridor, forked_network, hard_corridor, random_network, repeating_corridor, squeeze,
+  corridor, forked_corridor, forked_network, hard_corridor, random_network, repeating_corridor,
+  squeeze,
 }
 
 // How many crossings a network's layout has, and how many of them are called unavoidable.
@@ -52,17 +53,28 @@ test "few layouts have more crossings than they need, and none has two more" {
   expect missed <= 15
 }
 
-// A forked route's loops are only partly searched, so these may miss the best too.
-test "few forked layouts have more crossings than they need" {
-  var missed = 0
+// Returns how many of 2,000 networks miss the fewest crossings, and the most that one misses by.
+fn misses(draw: fn(u64) -> Network) -> (Int, Int) {
+  var missed = 0, worst = 0
   for seed in 0..2_000 {
-    network = forked_network(u64(seed), 6, 3)
+    network = draw(u64(seed))
     (found, unavoidable) = counts(network)
     if found == unavoidable { continue }
     extra = found - model.fewest_crossings(network)
-    expect extra <= 1
-    missed += extra
+    missed += Int(extra > 0)
+    worst = max(worst, extra)
   }
 
-  expect missed <= 0
+  (missed, worst)
+}
+
+test "few forked corridors have more crossings than they need" {
+  set_time_limit(120s)
+  (missed, worst) = misses(seed => forked_corridor(seed, 12))
+  expect missed <= 6 and worst <= 2
+}
+
+test "nor have small networks, whose branches may rejoin and close loops" {
+  most_nodes = each(6, 8)
+  expect misses(seed => forked_network(seed, most_nodes, 3)) == (0, 0)
 }

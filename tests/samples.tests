@@ -199,6 +199,57 @@ pub fn corridor(seed: u64, length: Int, width: Int) -> Network {
   Network(trunk.edges, trunk.clockwise, routes)
 }
 
+pub fn forked_corridor(seed: u64, length: Int) -> Network {
+  with_spurs(seed, corridor(seed, length, 4))
+}
+
+pub fn forked_repeating_corridor(seed: u64, repeats: Int) -> Network {
+  with_spurs(seed, repeating_corridor(seed, repeats))
+}
+
+// A few routes run the length of a trunk. At each node most of them also take the same spur, or
+// the same siding that rejoins at the next node, so each two have one large shared part.
+pub fn combs(seed: u64, length: Int) -> Network {
+  var rng = random.new(seed), trunk = Trunk.new(edit rng, length)
+  var routes = List.filled(3, forked(route(0, List.filled_by(length, edge => edge))))
+  for node in 1..length - 1 {
+    branch = if rng.chance(0.7) {
+      route(node - 1, [node - 1, trunk.add_spur(edit rng, node)])
+    } else {
+      route(node - 1, [node - 1, trunk.add_edge(edit rng, node, node + 1), node + 1])
+    }
+
+    for edit each in routes {
+      if rng.chance(0.8) { each.branches.push(branch) }
+    }
+  }
+
+  Network.with_branches(trunk.edges, trunk.clockwise, routes)
+}
+
+// Gives the routes of a corridor up to two branches each. A branch follows its route for one edge
+// of the trunk, and leaves by a spur of its own.
+fn with_spurs(seed: u64, corridor: Network) -> Network {
+  var rng = random.new(~seed), routes = List<BranchedRoute>()
+  var trunk = Trunk { edges: corridor.edges, clockwise: corridor.clockwise }
+  for main in corridor.routes {
+    var branches = List<Route>()
+    for _ in 0..rng.below(3) {
+      edge = rng.choice(main.edges.filter(each => is_on_trunk(corridor, each))) else break
+      (from, to) = if rng.chance(0.5) { (edge, edge + 1) } else { (edge + 1, edge) }
+      branches.push(route(from, [edge, trunk.add_spur(edit rng, to)]))
+    }
+
+    routes.push(forked(main, branches))
+  }
+
+  Network.with_branches(trunk.edges, trunk.clockwise, routes)
+}
+
+fn is_on_trunk(corridor: Network, edge: Int) -> Bool {
+  corridor.edges[edge].from + corridor.edges[edge].to == 2 * edge + 1
+}
+
 // A corridor in which the same few short lines come again and again, as in a regular harness.
 pub fn repeating_corridor(seed: u64, repeats: Int) -> Network {
   var rng = random.new(seed), routes = List<Route>()
