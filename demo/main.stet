@@ -1,6 +1,6 @@
 // Lays out a small transit map, and prints it as SVG.
 
-import lineorder { Edge, Layout, Network, Route, order_lines }
+import lineorder { BranchedRoute, Edge, Layout, Network, Route, order_lines }
 import markup
 
 data Point { x: F64, y: F64 }
@@ -17,6 +17,7 @@ const stations: List<Point> = [
   Point { x: 360.0, y: 60.0 },
   Point { x: 520.0, y: 60.0 },
   Point { x: 520.0, y: 380.0 },
+  Point { x: 250.0, y: 380.0 },
 ]
 
 const tracks: List<(Int, Int)> = [
@@ -31,15 +32,20 @@ const tracks: List<(Int, Int)> = [
   (8, 9),
   (9, 4),
   (4, 10),
+  (3, 11),
 ]
 
-const routes: List<Route> = [
-  Route { start: 0, edges: [0, 2, 3, 4, 6] },
-  Route { start: 1, edges: [1, 2, 3, 4, 5] },
-  Route { start: 3, edges: [7, 8, 9, 3], is_ring: true },
-  Route { start: 10, edges: [10, 3, 2] },
-  Route { start: 0, edges: [0, 2, 7, 8] },
-  Route { start: 9, edges: [9, 4, 5] },
+// The green line forks at station 3.
+const routes: List<BranchedRoute> = [
+  BranchedRoute { main: Route { start: 0, edges: [0, 2, 3, 4, 6] } },
+  BranchedRoute { main: Route { start: 1, edges: [1, 2, 3, 4, 5] } },
+  BranchedRoute { main: Route { start: 3, edges: [7, 8, 9, 3], is_ring: true } },
+  BranchedRoute {
+    main: Route { start: 10, edges: [10, 3, 2] },
+    branches: [Route { start: 4, edges: [3, 11] }],
+  },
+  BranchedRoute { main: Route { start: 0, edges: [0, 2, 7, 8] } },
+  BranchedRoute { main: Route { start: 9, edges: [9, 4, 5] } },
 ]
 
 const colors: List<Text> = ["#d7263d", "#1b69c4", "#f2b705", "#2a9d55", "#8e44ad", "#f0782b"]
@@ -59,16 +65,28 @@ fn clockwise_edges(edges: [Edge]) -> List<List<Int>> {
   })
 }
 
-// Returns a point on one step of a route, at this distance from one of that edge's nodes.
-fn point(
-  network: Network,
-  layout: Layout,
-  route: Int,
-  step: Int,
-  node: Int,
-  distance: F64,
-) -> Text {
-  edge = network.routes[route].edges[step]
+// A main run or a branch, with the nodes that it visits and its slot on each edge.
+data Run { route: Route, stops: List<Int>, slots: List<Int> }
+
+fn runs_of(network: Network, layout: Layout, route: Int) -> List<Run> {
+  var runs: List<Run> = [
+    Run { route: network.routes[route], stops: network.stops[route], slots: layout.slots[route] },
+  ]
+
+  for number, branch in network.branches[route] {
+    runs.push(Run {
+      route: branch,
+      stops: network.branch_stops[route][number],
+      slots: layout.branch_slots[route][number],
+    })
+  }
+
+  runs
+}
+
+// Returns a point on one step of a run, at this distance from one of that edge's nodes.
+fn point(network: Network, layout: Layout, run: Run, step: Int, node: Int, distance: F64) -> Text {
+  edge = run.route.edges[step]
   ends = network.edges[edge]
   (dx, dy) =
     (stations[ends.to].x - stations[ends.from].x, stations[ends.to].y - stations[ends.from].y)
@@ -76,24 +94,24 @@ fn point(
   along = if node == ends.from { distance } else { -distance }
 
   // Slot 0 is on the left, looking the way that the edge points.
-  right = (F64(layout.slots[route][step]) - F64(layout.orders[edge].size - 1) / 2.0) * line_spacing
+  right = (F64(run.slots[step]) - F64(layout.orders[edge].size - 1) / 2.0) * line_spacing
   x = stations[node].x + (along * dx - right * dy) / length
   y = stations[node].y + (along * dy + right * dx) / length
   "{x.to_fixed(1)},{y.to_fixed(1)}"
 }
 
-// A route is straight along each edge, and curves through each node to its next slot.
-fn path(network: Network, layout: Layout, route: Int) -> Text {
-  stops = network.stops[route]
+// A run is straight along each edge, and curves through each node to its next slot.
+fn path(network: Network, layout: Layout, run: Run) -> Text {
+  stops = run.stops
   steps = stops.size - 1
-  var commands = "M {point(network, layout, route, 0, stops[0], node_radius)}"
+  var commands = "M {point(network, layout, run, 0, stops[0], node_radius)}"
   for step in 0..steps {
     (node, next) = (stops[step + 1], (step + 1) % steps)
-    commands.add(" L {point(network, layout, route, step, node, node_radius)}")
-    if next == 0 and not network.routes[route].is_ring { break }
-    commands.add(" C {point(network, layout, route, step, node, node_radius / 3.0)}")
-    commands.add(" {point(network, layout, route, next, node, node_radius / 3.0)}")
-    commands.add(" {point(network, layout, route, next, node, node_radius)}")
+    commands.add(" L {point(network, layout, run, step, node, node_radius)}")
+    if next == 0 and not run.route.is_ring { break }
+    commands.add(" C {point(network, layout, run, step, node, node_radius / 3.0)}")
+    commands.add(" {point(network, layout, run, next, node, node_radius / 3.0)}")
+    commands.add(" {point(network, layout, run, next, node, node_radius)}")
   }
 
   commands
@@ -106,7 +124,8 @@ fn draw(network: Network, layout: Layout) -> Html {
   }
 
   for route, color in colors {
-    shapes.push("<path d='{path(network, layout, route)}' stroke='{color}'/>\n")
+    paths = runs_of(network, layout, route).map(run => path(network, layout, run))
+    shapes.push("<path d='{paths.join(" ")}' stroke='{color}'/>\n")
   }
 
   """
@@ -120,7 +139,7 @@ fn draw(network: Network, layout: Layout) -> Html {
 
 fn main() {
   edges = tracks.map(((from, to)) => Edge { from, to })
-  network = Network(edges, clockwise_edges(edges), routes)
+  network = Network.with_branches(edges, clockwise_edges(edges), routes)
   layout = order_lines(network)
   Console.print(draw(network, layout).text())
   for node, here in layout.crossings {
