@@ -1,8 +1,8 @@
 // The orders while they're being worked out. The only way to change one is to swap two of its
 // lines, so no other module can lose a line or repeat one.
 
-import ./line { Line, Run }
-import ./network { Network, Piece, Tip }
+import ./line { Line }
+import ./network as networks { Network, Piece, Tip }
 import ./rules
 
 internal type Board {
@@ -47,10 +47,18 @@ internal fn Board.slot(self, piece: Piece) -> Int {
   @slots[piece.route][piece.index]
 }
 
-internal fn Board.slots_along(self, run: Run) -> List<Int> {
-  proved require every tip in run.tips { @network.has(tip.piece) }
+// The slot of each step of one of a route's runs, where the main run is first.
+internal fn Board.slots_along(self, route: Int, run: Int) -> List<Int> {
+  proved require 0 <= route < @network.routes.size, 0 <= run <= @network.branches[route].size
+  claim result.size == @network.run(route, run).edges.size
+  claim every step, edge in @network.run(route, run).edges {
+    0 <= edge < @orders.size
+      and @orders[edge].get(result[step]) is some(piece)
+      and piece.route == route
+  }
 
-  run.tips.map(tip => @slot(tip.piece))
+  proof networks.run_is_on_its_pieces(@network, route, run)
+  @network.lines[route].runs[run].tips.map(tip => @slot(tip.piece))
 }
 
 // How many lines are on a piece's edge, including its own.

@@ -61,7 +61,20 @@ fn search(limbs: [Limb], pins: [Int?]) -> Search {
 
   var costs = List.filled_by(pins.size, place => List.filled(lane_count(limbs, place), i128(0)))
   var ways = List.filled(limbs.size, List<Way>())
+
+  // How many junctions each place's costs add up.
+  spec var counts = range_list(0, pins.size).map(_place => 0)
   for at, limb in reverse limbs {
+    invariant costs.size == pins.size
+      and counts.size == pins.size
+      and are_ways_through(ways, limbs, at)
+    invariant counts.sum() == limbs.size - at and every count in counts { count >= 0 }
+    invariant every place in 0..=at {
+      costs[place].size == lane_count(limbs, place) and are_within(costs[place], counts[place])
+    }
+
+    proof is_at_most_the_sum(counts, at + 1)
+    proof is_at_most_the_sum(counts, limb.parent)
     before = replace(edit costs[at + 1], [])
     ways[at] = if pins[at + 1] is some(lane) {
       limb.junction.ways_from(before, lane)
@@ -70,13 +83,26 @@ fn search(limbs: [Limb], pins: [Int?]) -> Search {
     }
 
     add_costs(edit costs[limb.parent], ways[at])
+    spec counts[limb.parent] += counts[at + 1] + 1
+    spec counts[at + 1] = 0
   }
 
   Search { costs: replace(edit costs[0], []), ways }
 }
 
 fn add_costs(edit costs: [i128], ways: [Way]) {
-  for lane, way in ways { costs[lane] += way.cost }
+  proved require ways.size == costs.size,
+    every lane, way in ways { -(1 << 126) <= costs[lane] + way.cost <= 1 << 126 }
+
+  claim every lane, way in ways { costs[lane] == (old costs)[lane] + way.cost }
+
+  for lane, way in ways {
+    invariant every at, cost in costs {
+      cost == (old costs)[at] + if at < lane { ways[at].cost } else { 0 }
+    }
+
+    costs[lane] += way.cost
+  }
 }
 
 fn trace_back(limbs: [Limb], found: Search, root_lane: Int) -> Course {
@@ -133,4 +159,17 @@ spec fn are_ways_through(ways: [List<Way>], limbs: [Limb], first: Int) -> Bool {
         and every way in ways[at] { way.from <= limb.junction.incoming.size }
     }
   }
+}
+
+// Whether each of these could be the cost of this many junctions.
+spec fn are_within(costs: [i128], count: Int) -> Bool {
+  every cost in costs {
+    -count * most_per_junction <= cost <= count * most_per_junction
+  }
+}
+
+proof fn is_at_most_the_sum(counts: [Int], at: Int) {
+  require 0 <= at < counts.size, every count in counts { count >= 0 }
+
+  claim counts[at] <= counts.sum()
 }

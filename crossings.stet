@@ -5,9 +5,12 @@
 // route that ends at the node stops at the rim.
 
 import ./board { Board }
-import ./network { Leg, Network, Tip, comes_before }
-import ./parts { Verdicts }
-import ./rules { always_cross, are_slots_for, cross_at, is_crossing, meet, turns_meet }
+import ./network as networks { Leg, Network, Tip }
+import ./parts { Verdicts, are_known }
+import ./proofs/tally as tallies { tally, tally_at }
+import ./rules {
+  always_cross, are_slots_for, cross_at, is_crossing, is_listed_before, meet, turns_meet,
+}
 import ./stretches
 
 // Two turns cross in a node. Each is named by the leg that leaves it, in the first of its route's
@@ -59,6 +62,14 @@ internal fn cross(board: Board, a: Tip, b: Tip) -> Bool {
 
 // Whether lines between these tips of one node would cross.
 internal fn alternate(board: Board, a: (Tip, Tip), b: (Tip, Tip)) -> Bool {
+  proved require every tip in [a.0, a.1, b.0, b.1] {
+    board.network.has(tip.piece) and board.network.node_of(tip) == board.network.node_of(a.0)
+  }
+
+  claim result == rules.alternate(board.network, board.slots, a, b) by {
+    chords_cross_as_defined(board, a, b)
+  }
+
   chord(board, a.0, a.1).crosses(chord(board, b.0, b.1))
 }
 
@@ -78,6 +89,16 @@ internal fn crossing_legs(board: Board, node: Int) -> List<(Leg, Leg)> {
   }
 
   passes = board.network.passes[node]
+  proof networks.passes_are_turns(board.network, node)
+  prove every pair: (Leg, Leg) {
+    if is_crossing(board.network, board.slots, node, pair.0, pair.1) {
+      passes.has(pair.0) and passes.has(pair.1)
+    }
+  } by {
+    networks.is_in_its_node(board.network, pair.0)
+    networks.is_in_its_node(board.network, pair.1)
+  }
+
   if passes.size < 2 { return [] }
   chords = passes.map(turn => chord_of(board, turn))
   var found = List<(Leg, Leg)>()
@@ -87,7 +108,7 @@ internal fn crossing_legs(board: Board, node: Int) -> List<(Leg, Leg)> {
         == is_crossing(board.network, board.slots, node, first, passes[j])
     }
   } by {
-    chords_cross_as_defined(board, first, passes[j])
+    turns_cross_as_defined(board, first, passes[j])
   }
 
   for i in 0..passes.size {
@@ -105,26 +126,48 @@ internal fn crossing_legs(board: Board, node: Int) -> List<(Leg, Leg)> {
 
 fn at_node(board: Board, node: Int, edit known: Verdicts) -> List<Crossing> {
   proved require 0 <= node < board.network.clockwise.size
+  proved require are_known(known, board)
   claim is_recount(board.network, board.slots, node, result)
-  claim are_verdicts_right(board.network, result)
+  claim are_known(known, board)
+  claim are_verdicts_right(board.network, board.slots, result)
 
-  crossing_legs(board, node).map(((first, second)) => Crossing {
-    first,
-    second,
+  pairs = crossing_legs(board, node)
+  var found = List<Crossing>()
+  found.reserve(pairs.size)
+  for done, (first, second) in pairs {
+    invariant are_known(known, board) and are_verdicts_right(board.network, board.slots, found)
+    invariant found.size == done
+      and every at, each in found { (each.first, each.second) == pairs[at] }
+
     // Two simple routes share only plain stretches, which are much quicker to follow.
-    is_unavoidable: if board.network.are_simple(first, second) {
+    is_unavoidable = if board.network.are_simple(first, second) {
       stretches.is_forced(board.network, first, second)
     } else {
       parts.is_unavoidable(board, first, second, edit known)
-    },
-  })
+    }
+
+    found.push(Crossing { first, second, is_unavoidable })
+  }
+
+  found
 }
 
 internal fn by_node(board: Board) -> List<List<Crossing>> {
   claim are_crossings_of(result, board)
 
-  var known: Verdicts = Map()
-  List.filled_by(board.network.clockwise.size, node => at_node(board, node, edit known))
+  var known: Verdicts = Map(), found = List<List<Crossing>>()
+  found.reserve(board.network.clockwise.size)
+  for node in 0..board.network.clockwise.size {
+    invariant found.size == node and are_known(known, board)
+    invariant every at, here in found {
+      is_recount(board.network, board.slots, at, here)
+        and are_verdicts_right(board.network, board.slots, here)
+    }
+
+    found.push(at_node(board, node, edit known))
+  }
+
+  found
 }
 
 // Nothing but memory limits the number of nodes or the crossings in each, so this needs an i128.
@@ -139,8 +182,18 @@ internal fn count_all(found: [List<Crossing>]) -> i128 {
 
 // The same, for a board whose crossings needn't be listed or given verdicts.
 internal fn count(board: Board) -> i128 {
+  claim result >= 0 and tally(board.network, board.slots) <= 2 * result
+
   var count: i128 = 0
-  for node in 0..board.network.clockwise.size { count += crossing_legs(board, node).size }
+  for node in 0..board.network.clockwise.size {
+    invariant 0 <= count <= node << 56
+    invariant range_list(0, node).sum(done => tally_at(board.network, board.slots, done))
+      <= 2 * count
+
+    found = crossing_legs(board, node)
+    proof tallies.each_crossing_makes_two_marks(board.network, board.slots, node, found)
+    count += found.size
+  }
 
   count
 }
@@ -148,7 +201,7 @@ internal fn count(board: Board) -> i128 {
 // Whether these are a board's crossings, with the right verdicts.
 internal spec fn are_crossings_of(listed: [List<Crossing>], board: Board) -> Bool {
   is_full_recount(board.network, board.slots, listed)
-    and every here in listed { are_verdicts_right(board.network, here) }
+    and every here in listed { are_verdicts_right(board.network, board.slots, here) }
 }
 
 // Whether these are the crossings of each node in turn.
@@ -180,10 +233,22 @@ spec fn is_recount(network: Network, slots: [List<Int>], node: Int, listed: [Cro
     }
 }
 
-// Whether a crossing is called unavoidable exactly if it is.
-internal spec fn are_verdicts_right(network: Network, listed: [Crossing]) -> Bool {
+// Whether a crossing is called unavoidable exactly if it is. Two simple routes need one crossing on
+// a stretch at most.
+internal spec fn are_verdicts_right(
+  network: Network,
+  slots: [List<Int>],
+  listed: [Crossing],
+) -> Bool {
+  require are_slots_for(network, slots)
+
   every each in listed {
-    each.is_unavoidable == always_cross(network, each.first, each.second)
+    turns_meet(network, each.first, each.second)
+      and if network.are_simple(each.first, each.second) {
+        each.is_unavoidable == always_cross(network, each.first, each.second)
+      } else {
+        rules.is_verdict_right(network, slots, (each.first, each.second), each.is_unavoidable)
+      }
   }
 }
 
@@ -204,10 +269,6 @@ internal spec fn has_at_least(network: Network, slots: [List<Int>], bound: Int) 
 
 internal spec fn count_unavoidable(listed: [List<Crossing>]) -> Int {
   listed.sum(here => here.count(each => each.is_unavoidable))
-}
-
-spec fn is_listed_before(a: (Leg, Leg), b: (Leg, Leg)) -> Bool {
-  comes_before(a.0, b.0) or (a.0 == b.0 and comes_before(a.1, b.1))
 }
 
 // Whether `found` has the crossings among a node's pairs of passes that come before (i, j).
@@ -234,9 +295,46 @@ spec fn found_so_far(board: Board, node: Int, found: [(Leg, Leg)], i: Int, j: In
     }
 }
 
-proof fn chords_cross_as_defined(board: Board, first: Leg, second: Leg) {
+proof fn turns_cross_as_defined(board: Board, first: Leg, second: Leg) {
   require turns_meet(board.network, first, second)
 
+  spec network = board.network
+
   claim chord_of(board, first).crosses(chord_of(board, second))
-    == rules.turns_cross(board.network, board.slots, first, second)
+    == rules.turns_cross(network, board.slots, first, second)
+
+  networks.is_in_its_node(network, first)
+  networks.is_in_its_node(network, second)
+  chords_cross_as_defined(
+    board,
+    (network.leaving(first), network.arriving(first)),
+    (network.leaving(second), network.arriving(second)),
+  )
+}
+
+proof fn chords_cross_as_defined(board: Board, a: (Tip, Tip), b: (Tip, Tip)) {
+  require every tip in [a.0, a.1, b.0, b.1] {
+    board.network.has(tip.piece) and board.network.node_of(tip) == board.network.node_of(a.0)
+  }
+
+  claim chord(board, a.0, a.1).crosses(chord(board, b.0, b.1))
+    == rules.alternate(board.network, board.slots, a, b)
+
+  lanes_follow_spots(board, a.0, a.1)
+  lanes_follow_spots(board, b.0, b.1)
+  lanes_follow_spots(board, a.0, b.0)
+  lanes_follow_spots(board, a.0, b.1)
+  lanes_follow_spots(board, a.1, b.0)
+  lanes_follow_spots(board, a.1, b.1)
+}
+
+proof fn lanes_follow_spots(board: Board, a: Tip, b: Tip) {
+  require board.network.has(a.piece), board.network.has(b.piece)
+  require board.network.node_of(a) == board.network.node_of(b)
+
+  claim if board.network.rank_of(a) == board.network.rank_of(b) {
+    board.lane(a) - board.lane(b)
+      == rules.spot(board.network, board.slots, a).offset
+        - rules.spot(board.network, board.slots, b).offset
+  }
 }

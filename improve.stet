@@ -3,10 +3,11 @@
 import ./board { Board, has_same_edges }
 import ./course { Limb }
 import ./crossings { Crossing, are_crossings_of, count_all }
-import ./junction { Junction, Link }
+import ./junction { Junction, Link, most_per_junction }
+import ./line { most_turns }
 import ./loops
 import ./network { Network, Piece, Tip }
-import ./outline { Place, unfold }
+import ./outline { Place, are_places, unfold }
 import ./rules { never_cross_twice }
 import ./untangle { untangle_all }
 
@@ -58,9 +59,9 @@ fn sweep_while_it_helps(edit board: Board, edit found: List<List<Crossing>>, tie
 
 // Redraws each of these routes, and returns those that gained by it.
 fn sweep(edit board: Board, routes: [Int], tie: Tie) -> List<Int> {
-  proved require every route in routes { has_a_junction(board.network, route) }
+  proved require every route in routes { is_route(board.network, route) }
   claim identical(board.network, old board.network)
-  claim every route in result { has_a_junction(board.network, route) }
+  claim every route in result { is_route(board.network, route) }
 
   var gainers = List<Int>()
   for route in routes {
@@ -72,7 +73,7 @@ fn sweep(edit board: Board, routes: [Int], tie: Tie) -> List<Int> {
 
 // Sweeps just the routes near those that have gained, then those near the next to gain, and so on.
 fn chase(edit board: Board, take gainers: List<Int>, ties: [Tie]) {
-  proved require every route in gainers { has_a_junction(board.network, route) }
+  proved require every route in gainers { is_route(board.network, route) }
   claim identical(board.network, old board.network)
 
   for _ in 0..board.network.routes.size {
@@ -91,14 +92,14 @@ fn chase(edit board: Board, take gainers: List<Int>, ties: [Tie]) {
 // Returns the routes to redraw on the edges of these. One that's longer than all the pieces there
 // put together is left for the next round, since it would slow every index of a chase.
 fn routes_beside(board: Board, routes: [Int]) -> List<Int> {
-  proved require every route in routes { has_a_junction(board.network, route) }
-  claim every route in result { has_a_junction(board.network, route) }
+  proved require every route in routes { is_route(board.network, route) }
+  claim every route in result { is_route(board.network, route) }
 
   edges = Set.of(routes.flat_map(route => board.network.lines[route].spans.map(span => span.edge)))
   pieces = edges.keys().flat_map(edge => board.orders[edge])
   var beside = Set<Int>()
   for piece in pieces {
-    invariant every route in beside { has_a_junction(board.network, route) }
+    invariant every route in beside { is_route(board.network, route) }
 
     if 2 <= board.network.length(piece.route) <= pieces.size { beside.add(piece.route) }
   }
@@ -109,17 +110,17 @@ fn routes_beside(board: Board, routes: [Int]) -> List<Int> {
 // Returns the routes that have a crossing that they might do without.
 fn routes_to_redraw(_board: Board, take found: List<List<Crossing>>) -> List<Int> {
   proved require are_crossings_of(found, _board)
-  claim every route in result { has_a_junction(_board.network, route) }
+  claim every route in result { is_route(_board.network, route) }
 
   var routes = Set<Int>()
   for here in found {
-    invariant every route in routes { has_a_junction(_board.network, route) }
+    invariant every route in routes { is_route(_board.network, route) }
 
     for crossing in here {
-      invariant every route in routes { has_a_junction(_board.network, route) }
+      invariant every route in routes { is_route(_board.network, route) }
 
-      prove has_a_junction(_board.network, crossing.first.route)
-      prove has_a_junction(_board.network, crossing.second.route)
+      prove is_route(_board.network, crossing.first.route)
+      prove is_route(_board.network, crossing.second.route)
       if not crossing.is_unavoidable {
         routes.extend([crossing.first.route, crossing.second.route])
       }
@@ -132,11 +133,11 @@ fn routes_to_redraw(_board: Board, take found: List<List<Crossing>>) -> List<Int
 // Lifts a route out and lays it back in the lanes where it crosses the fewest other lines, or
 // nearly so if its branches close a loop. Returns whether that's fewer than before.
 fn redraw(edit board: Board, route: Int, tie: Tie) -> ignorable Bool {
-  proved require has_a_junction(board.network, route)
+  proved require is_route(board.network, route)
   claim identical(board.network, old board.network)
 
   length = board.network.length(route)
-  var place_of = List<Int?>.filled(length, none), has_gained = false
+  var is_done = List.filled(length, false), has_gained = false
   for at in 0..length {
     // The search keeps left, so to keep right, the route is followed backward.
     root = if tie == :keep_right {
@@ -145,28 +146,36 @@ fn redraw(edit board: Board, route: Int, tie: Tie) -> ignorable Bool {
       Piece { route, index: at }.start()
     }
 
-    if place_of[root.piece.index] is not none { continue }
-    places = unfold(board.network, root, edit place_of)
-    if places.size > 1 and redraw_tree(edit board, places, tie) { has_gained = true }
+    if is_done[root.piece.index] { continue }
+    places = unfold(board.network, root)
+    for place in places { is_done[place.tip.piece.index] = true }
+    if places.size > 1 and redraw_tree(edit board, route, places, tie) { has_gained = true }
   }
 
   has_gained
 }
 
 // Does that for a set of the route's pieces that no turn joins to the rest.
-fn redraw_tree(edit board: Board, places: [Place], tie: Tie) -> Bool {
+fn redraw_tree(edit board: Board, route: Int, places: [Place], tie: Tie) -> Bool {
+  proved require places.size > 1, are_places(places, board.network, route)
   claim identical(board.network, old board.network)
 
   present = places.map(place => board.lane(place.tip))
   var limbs = List<Limb>(), present_cost: i128 = 0
   for at in 1..places.size {
+    invariant limbs.size == at - 1 and present_cost.abs() <= at * most_per_junction
+    invariant every done, made in limbs { is_limb_of(made, board, places, done + 1) }
+
     limb = limb_of(board, places, at)
+    prove present[at] == board.lane(places[at].tip)
+    prove present[limb.parent] == board.lane(places[limb.parent].tip)
     present_cost += limb.junction.cost(present[at], present[limb.parent])
     limbs.push(limb)
   }
 
-  route = places[0].tip.piece.route
-  best = if board.network.lines[route].is_simple and board.network.routes[route].is_ring {
+  prove every at, place in places { course.lane_count(limbs, at) == board.width(place.tip.piece) }
+  is_ring = board.network.lines[route].is_simple and places[limbs.size].original == 0
+  best = if is_ring {
     course.cheapest_circuit(limbs)
   } else {
     loops.cheapest(places, limbs, present)
@@ -181,6 +190,9 @@ fn redraw_tree(edit board: Board, places: [Place], tie: Tie) -> Bool {
 }
 
 fn limb_of(board: Board, places: [Place], at: Int) -> Limb {
+  proved require 0 < at < places.size, are_places(places, board.network, places[0].tip.piece.route)
+  claim is_limb_of(result, board, places, at)
+
   Place { tip, parent, is_ahead, original: _ } = places[at]
   if not is_ahead {
     return Limb { parent, junction: survey(board, tip, places[parent].tip) }
@@ -213,6 +225,8 @@ inline fn link(board: Board, line: Tip, arriving: Tip, leaving: Tip) -> Link {
     add_turn(board, edit link, far, arriving, leaving)
   } else {
     for number in 0..board.network.join_count(line) {
+      invariant link.lean.abs() <= number
+
       add_turn(board, edit link, board.network.join(line, number).to, arriving, leaving)
     }
   }
@@ -223,6 +237,8 @@ inline fn link(board: Board, line: Tip, arriving: Tip, leaving: Tip) -> Link {
 // Notes that one of a line's turns leads to `far`.
 inline fn add_turn(board: Board, edit link: Link, far: Tip, arriving: Tip, leaving: Tip) {
   proved require every tip in [far, arriving, leaving] { board.network.has(tip.piece) }
+  proved require link.lean.abs() < most_turns
+  claim link.lean.abs() <= (old link).lean.abs() + 1
 
   network = board.network
   edge = network.edge_of(far.piece)
@@ -243,6 +259,14 @@ fn position(board: Board, line: Tip, lifted: Tip) -> Int {
   if lane > board.lane(lifted) { lane - 1 } else { lane }
 }
 
-spec fn has_a_junction(network: Network, route: Int) -> Bool {
-  0 <= route < network.routes.size and network.length(route) >= 2
+spec fn is_route(network: Network, route: Int) -> Bool { 0 <= route < network.routes.size }
+
+spec fn is_limb_of(limb: Limb, board: Board, places: [Place], at: Int) -> Bool {
+  0 < at < places.size
+    and limb.parent == places[at].parent
+    and 0 <= limb.parent < at
+    and board.network.has(places[at].tip.piece)
+    and board.network.has(places[limb.parent].tip.piece)
+    and limb.junction.incoming.size == board.width(places[at].tip.piece) - 1
+    and limb.junction.outgoing.size == board.width(places[limb.parent].tip.piece) - 1
 }

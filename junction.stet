@@ -1,6 +1,8 @@
 // Counts what it costs one route to go through a node, from any lane into any lane, while the other
 // lines stay put. A route in lane i has i of the other lines to its left.
 
+import ./line { most_turns }
+
 // For each other line on the edge before the node, from left to right, where it goes, and for each
 // on the edge after it, where it came from.
 internal data Junction { incoming: List<Link>, outgoing: List<Link> }
@@ -13,8 +15,7 @@ internal data Link {
   alongside: Int? = none,
 }
 
-// A route's turns are kept in a Set while they're found, so there are fewer than 2^32.
-internal type Lean = Int where -(1 << 32) <= it <= 1 << 32
+type Lean = Int where -most_turns <= it <= most_turns
 
 // How the number of crossings changes if the route moves right, past a line with this link, while
 // it's in `far_lane` on the node's other side.
@@ -23,7 +24,7 @@ fn cost_to_pass(link: Link, far_lane: Int) -> Int {
   link.lean + if at < far_lane { -1 } else { 1 }
 }
 
-const most_per_line = 1 << 33
+const most_per_line = 2 * most_turns
 
 // A way through the node, and how many more crossings it has than the way from lane 0 to lane 0. It
 // only moves right, and each line that it passes adds or removes one crossing for each turn at
@@ -50,6 +51,7 @@ fn Probe.move_to(edit self, junction: Junction, to: Size) {
 // How many more crossings there are this way than from lane 0 to lane 0.
 internal fn Junction.cost(self, from: Int, to: Int) -> i128 {
   require 0 <= from <= @incoming.size, 0 <= to <= @outgoing.size
+  claim -most_per_junction <= result <= most_per_junction
 
   var probe = Probe {}
   probe.move_from(self, from)

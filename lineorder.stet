@@ -9,6 +9,7 @@ import ./board { Board }
 import ./compare
 import ./crossings
 import ./proofs/fewest
+import ./proofs/layouts
 import ./improve { improve }
 import ./network as networks
 import ./rules
@@ -34,15 +35,15 @@ pub data Layout {
 }
 
 pub fn order_lines(network: Network) -> Layout uses nothing {
+  spec slots = rules.slots_in(network, result.orders)
+
   claim never panics
   claim terminates
 
-  // Each edge's order has exactly the routes that use it, once each.
+  // Each edge's order has exactly the routes with a run on it, once each.
   claim result.orders.size == network.edges.size
   claim every edge, order in result.orders {
-    every number in order {
-      0 <= number < network.routes.size and network.routes[number].edges.has(edge)
-    }
+    every number in order { rules.has_run_on(network, number, edge) }
   }
 
   claim every order in result.orders {
@@ -51,23 +52,19 @@ pub fn order_lines(network: Network) -> Layout uses nothing {
     }
   }
 
-  // Each route is in the order of each of its edges, in the slot that's given for it.
-  claim result.slots.size == network.routes.size
-  claim every number, route in network.routes {
-    result.slots[number].size == route.edges.size and every step, edge in route.edges {
-      result.orders[edge].get(result.slots[number][step]) == number
-    }
-  }
+  // Each route is in the order of each edge of each of its runs, in the slot that's given for it.
+  claim rules.are_in_their_slots(network, result.orders, result.slots, result.branch_slots)
 
-  // The crossings are those that a recount from the slots finds.
-  claim rules.are_slots_for(network, result.slots)
-  claim crossings.is_full_recount(network, result.slots, result.crossings)
+  // The crossings are those that a recount from the orders finds.
+  claim rules.are_slots_for(network, slots)
+  claim crossings.is_full_recount(network, slots, result.crossings)
 
-  // No two routes cross twice on one stretch.
-  claim rules.never_cross_twice(network, result.slots)
+  // No two routes cross twice on one stretch, unless one of them forks.
+  claim rules.never_cross_twice(network, slots)
 
-  // A crossing is called unavoidable exactly if its stretch has one in every choice of orders.
-  claim every here in result.crossings { crossings.are_verdicts_right(network, here) }
+  // A crossing is called unavoidable exactly if every choice of orders has one on its stretch, or
+  // where there are branches, has as many in its part. A loop there may hide one.
+  claim every here in result.crossings { crossings.are_verdicts_right(network, slots, here) }
 
   // No choice of orders has fewer crossings than are called unavoidable.
   claim crossings.is_lower_bound(network, crossings.count_unavoidable(result.crossings))
@@ -76,10 +73,30 @@ pub fn order_lines(network: Network) -> Layout uses nothing {
   compare.sort_edges(edit board)
   found = improve(edit board)
   proof fewest.unavoidable_ones_are_a_lower_bound(network, board.slots, found)
-  Layout {
-    orders: board.orders.map(order => order.map(piece => piece.route)),
-    slots: network.lines.map(line => board.slots_along(line.runs[0])),
-    branch_slots: network.lines.map(line => line.runs[1..].map(run => board.slots_along(run))),
-    crossings: found,
+  orders = board.orders.map(order => order.map(piece => piece.route))
+  proof layouts.orders_are_right(board, orders)
+  (slots_of_mains, branch_slots) = slots_of_runs(board, orders)
+  Layout { orders, slots: slots_of_mains, branch_slots, crossings: found }
+}
+
+// Returns the slots of each main run, and those of each branch.
+fn slots_of_runs(board: Board, _orders: [List<Int>]) -> (List<List<Int>>, List<List<List<Int>>>) {
+  proved require layouts.are_orders_of(_orders, board)
+  claim rules.are_in_their_slots(board.network, _orders, result.0, result.1)
+
+  var mains = List<List<Int>>(), branches = List<List<List<Int>>>()
+  for route, given in board.network.branches {
+    invariant mains.size == route and branches.size == route
+    invariant every done in 0..route {
+      rules.is_in_its_slots(board.network, _orders, done, mains[done], branches[done])
+    }
+
+    main = board.slots_along(route, 0)
+    others = List.filled_by(given.size, branch => board.slots_along(route, branch + 1))
+    prove rules.is_in_its_slots(board.network, _orders, route, main, others)
+    mains.push(main)
+    branches.push(others)
   }
+
+  (mains, branches)
 }

@@ -1,6 +1,8 @@
 // The drawn network and its routes, checked once so that the rest of the package can rely on them.
 
-import ./line { Join, Line }
+part proofs/network
+
+import ./line { Join, Line, are_on, ends, is_line_of, links, most_turns }
 import ./sense { has_problem, joins_two_nodes, makes_sense }
 
 // An edge between two nodes. Routes may travel it either way, and its direction only says which
@@ -94,10 +96,11 @@ pub type Network {
   ranks: List<Ranks>,
 }
   claim are_ranks_of(@ranks, @edges, @clockwise)
-  claim are_all_stops_of(@stops, @routes, @edges)
+  claim @stops.size == @routes.size and @lines.size == @routes.size
   claim @branches.size == @routes.size and @branch_stops.size == @routes.size
-  claim every number, runs in @branches { are_all_stops_of(@branch_stops[number], runs, @edges) }
-  claim are_passes_of(@passes, @lines, @clockwise.size)
+  claim every number, line in @lines { line.route == number and are_on(line.spans, @edges) }
+  claim are_lines_of(@lines, @edges, @routes, @stops, @branches, @branch_stops)
+  claim @passes.size == @clockwise.size and are_passes_of(@passes, @lines)
 
 // There's a node for each list in `clockwise`, which may begin at any of that node's edges.
 pub fn Network.new(
@@ -126,8 +129,9 @@ pub fn Network.new(
 
   branches = List.filled(routes.size, List<Route>())
   branch_stops = List.filled(routes.size, List<List<Int>>())
-  lines = List.filled_by(routes.size, number => Line(number, routes[number], stops[number]))
-  passes = list_passes(lines, clockwise.size)
+  lines =
+    List.filled_by(routes.size, number => Line.simple(edges, number, routes[number], stops[number]))
+  passes = list_passes(lines, edges, clockwise.size)
   Network { edges, clockwise, routes, branches, stops, branch_stops, lines, passes, ranks }
 }
 
@@ -162,14 +166,30 @@ pub fn Network.with_branches(
   branches = routes.map(route => route.branches)
   lines = List.filled_by(
     routes.size,
-    number => plain.lines[number].with_branches(branches[number], branch_stops[number]),
+    number => Line(
+      plain.edges,
+      number,
+      plain.routes[number],
+      plain.stops[number],
+      branches[number],
+      branch_stops[number],
+    ),
   )
-  passes = list_passes(lines, plain.clockwise.size)
+  passes = list_passes(lines, plain.edges, plain.clockwise.size)
   Network { ..plain, branches, branch_stops, lines, passes }
 }
 
 fn trace_branches(edges: [Edge], node_count: Int, branches: [Route], route: Int) -> List<List<Int>>
     fails BadBranch {
+  claim if succeeds { are_all_stops_of(result, branches, edges) }
+  claim succeeds
+    == every run in branches { 0 <= run.start < node_count and sense.is_trail(edges, run) }
+  claim if fails BadBranch(bad) {
+    bad.route == route
+      and branches.get(bad.branch) is some(run)
+      and sense.run_has_problem(edges, node_count, run, route, bad.problem)
+  }
+
   var stops = List<List<Int>>()
   for branch, run in branches {
     visited = trace_route(edges, node_count, run, route) catch problem {
@@ -244,7 +264,9 @@ fn trace_route(edges: [Edge], node_count: Int, route: Route, number: Int) -> Lis
   if not 0 <= route.start < node_count { fail :unknown_start(number, route.start) }
   var stops: List<Int> = [route.start], used = Set<Int>()
   for step, edge in route.edges {
-    invariant stops.size == step + 1 and sense.stop(edges, route, step) == stops[step]
+    invariant used.size == step
+      and stops.size == step + 1
+      and sense.stop(edges, route, step) == stops[step]
     invariant every other: Int { used.has(other) == route.edges[..step].has(other) }
 
     proof sense.stays_broken(edges, route, step + 1, route.edges.size)
@@ -260,12 +282,23 @@ fn trace_route(edges: [Edge], node_count: Int, route: Route, number: Int) -> Lis
   stops
 }
 
-fn list_passes(lines: [Line], node_count: Size) -> List<List<Leg>> {
-  claim are_passes_of(result, lines, node_count)
+fn list_passes(lines: [Line], _edges: [Edge], node_count: Size) -> List<List<Leg>> {
+  proved require every number, line in lines { line.route == number and are_on(line.spans, _edges) }
+  proved require every edge in _edges { joins_two_nodes(edge, node_count) }
+  claim result.size == node_count and are_passes_of(result, lines)
 
   var passes = List.filled(node_count, List<Leg>())
-  for line in lines {
-    for turn in line.turns { passes[line.node_of(line.tips_of(turn).1)].push(turn) }
+  for number, drawn in lines {
+    invariant passes.size == node_count and passes_so_far(passes, lines, number, 0)
+
+    proof line.turns_are_in_order(drawn)
+    for done, turn in drawn.turns {
+      invariant passes.size == node_count and passes_so_far(passes, lines, number, done)
+
+      proof line.has_two_tips(drawn, turn)
+      leaving = drawn.tips_of(turn).1
+      passes[drawn.spans[leaving.piece.index].node_of(leaving)].push(turn)
+    }
   }
 
   passes
@@ -287,7 +320,7 @@ internal fn Network.edge_of(self, piece: Piece) -> Int {
 internal fn Network.node_of(self, tip: Tip) -> Int {
   proved require @has(tip.piece)
 
-  @lines[tip.piece.route].node_of(tip)
+  @lines[tip.piece.route].spans[tip.piece.index].node_of(tip)
 }
 
 // Returns the end of a piece that's at this node, which has to be one of its two.
@@ -316,14 +349,20 @@ internal fn Network.rank_of(self, tip: Tip) -> Int {
 // The tip by which a turn's first run comes to it.
 internal fn Network.arriving(self, turn: Leg) -> Tip {
   proved require @is_turn(turn)
+  claim result == ends(@lines[turn.route].runs, turn).0
+  claim @has(result.piece) and result.piece.route == turn.route
 
+  proof line.has_two_tips(@lines[turn.route], turn)
   @lines[turn.route].tips_of(turn).0
 }
 
 // The tip by which that run leaves it.
 internal fn Network.leaving(self, turn: Leg) -> Tip {
   proved require @is_turn(turn)
+  claim result == ends(@lines[turn.route].runs, turn).1
+  claim @has(result.piece) and result.piece.route == turn.route
 
+  proof line.has_two_tips(@lines[turn.route], turn)
   @lines[turn.route].tips_of(turn).1
 }
 
@@ -337,13 +376,17 @@ internal fn Network.are_simple(self, first: Leg, second: Leg) -> Bool {
 // How many turns a tip has.
 internal inline fn Network.join_count(self, tip: Tip) -> Size {
   proved require @has(tip.piece)
+  claim result <= most_turns
 
+  proof line.has_few_joins(@lines[tip.piece.route], tip)
   @lines[tip.piece.route].join_count(tip)
 }
 
 internal inline fn Network.join(self, tip: Tip, number: Int) -> Join {
   proved require @has(tip.piece), 0 <= number < @join_count(tip)
+  claim @has(result.to.piece) and result.to.piece.route == tip.piece.route
 
+  proof line.join_is_a_turn(@lines[tip.piece.route], tip, number)
   @lines[tip.piece.route].join(tip, number)
 }
 
@@ -351,7 +394,15 @@ internal inline fn Network.join(self, tip: Tip, number: Int) -> Join {
 // there.
 internal inline fn Network.joined(self, tip: Tip) -> Tip? {
   proved require @has(tip.piece)
+  claim if result is some(other) {
+    @has(other.piece)
+      and other.piece.route == tip.piece.route
+      and other.piece != tip.piece
+      and @node_of(other) == @node_of(tip)
+      and (not @lines[tip.piece.route].is_simple or other.is_start != tip.is_start)
+  }
 
+  proof line.is_joined_by_its_only_turn(@lines[tip.piece.route], tip)
   @lines[tip.piece.route].joined(tip)
 }
 
@@ -392,18 +443,19 @@ spec fn are_ranks_of(ranks: [Ranks], edges: [Edge], clockwise: [List<Int>]) -> B
   }
 }
 
-spec fn leads(edges: [Edge], edge: Int, from: Int, to: Int) -> Bool {
+internal spec fn leads(edges: [Edge], edge: Int, from: Int, to: Int) -> Bool {
   0 <= edge < edges.size
     and ((edges[edge].from == from and edges[edge].to == to)
       or (edges[edge].from == to and edges[edge].to == from))
 }
 
-spec fn are_all_stops_of(stops: [List<Int>], runs: [Route], edges: [Edge]) -> Bool {
+internal spec fn are_all_stops_of(stops: [List<Int>], runs: [Route], edges: [Edge]) -> Bool {
   stops.size == runs.size and every number, run in runs { are_stops_of(stops[number], run, edges) }
 }
 
-spec fn are_stops_of(stops: [Int], route: Route, edges: [Edge]) -> Bool {
+internal spec fn are_stops_of(stops: [Int], route: Route, edges: [Edge]) -> Bool {
   stops.size == route.edges.size + 1
+    and route.edges.size <= most_turns
     and stops[0] == route.start
     and (not route.is_ring or stops[route.edges.size] == route.start)
     and (every step, edge in route.edges { leads(edges, edge, stops[step], stops[step + 1]) })
@@ -412,12 +464,45 @@ spec fn are_stops_of(stops: [Int], route: Route, edges: [Edge]) -> Bool {
     }
 }
 
+// Whether each route's stops and line are those of the runs that the caller gave.
+spec fn are_lines_of(
+  lines: [Line],
+  edges: [Edge],
+  routes: [Route],
+  stops: [List<Int>],
+  branches: [List<Route>],
+  branch_stops: [List<List<Int>>],
+) -> Bool {
+  opaque
+
+  require lines.size == routes.size, stops.size == routes.size
+  require branches.size == routes.size, branch_stops.size == routes.size
+
+  every at, main in routes {
+    are_stops_of(stops[at], main, edges)
+      and are_all_stops_of(branch_stops[at], branches[at], edges)
+      and is_line_of(lines[at], edges, main, stops[at], branches[at], branch_stops[at])
+  }
+}
+
 internal spec fn Network.has(self, piece: Piece) -> Bool {
   0 <= piece.route < @routes.size and 0 <= piece.index < @length(piece.route)
 }
 
+// One of a route's runs as the caller gave it, where the main run is first.
+internal spec fn Network.run(self, route: Int, run: Int) -> Route {
+  require 0 <= route < @routes.size, 0 <= run <= @branches[route].size
+
+  if run == 0 { @routes[route] } else { @branches[route][run - 1] }
+}
+
 internal spec fn Network.is_turn(self, leg: Leg) -> Bool {
-  0 <= leg.route < @routes.size and @lines[leg.route].turns.has(leg)
+  0 <= leg.route < @routes.size and @lines[leg.route].has_turn(leg)
+}
+
+// Whether this is a turn between these two tips, in either order.
+internal spec fn Network.links(self, turn: Leg, a: Tip, b: Tip) -> Bool {
+  @is_turn(turn) and links(@lines[turn.route].runs, turn, a, b)
 }
 
 // Whether a route goes on beyond this tip, without forking.
@@ -427,9 +512,10 @@ internal spec fn passes_through(network: Network, tip: Tip) -> Bool {
 
 // Whether this is a turn in this node.
 spec fn is_pass(lines: [Line], leg: Leg, node: Int) -> Bool {
-  lines.get(leg.route) is some(line)
-    and line.turns.has(leg)
-    and line.node_of(line.tips_of(leg).1) == node
+  if not 0 <= leg.route < lines.size or not lines[leg.route].has_turn(leg) { return false }
+  leaving = ends(lines[leg.route].runs, leg).1
+  lines[leg.route].has(leaving)
+    and lines[leg.route].spans[leaving.piece.index].node_of(leaving) == node
 }
 
 internal spec fn comes_before(a: Leg, b: Leg) -> Bool {
@@ -437,13 +523,15 @@ internal spec fn comes_before(a: Leg, b: Leg) -> Bool {
     or (a.route == b.route and (a.run() < b.run() or (a.run() == b.run() and a.step < b.step)))
 }
 
-spec fn are_passes_of(passes: [List<Leg>], lines: [Line], node_count: Int) -> Bool {
-  passes.size == node_count and every node, legs in passes {
+spec fn are_passes_of(passes: [List<Leg>], lines: [Line]) -> Bool {
+  opaque
+
+  every node, legs in passes {
     (every leg: Leg { legs.has(leg) == is_pass(lines, leg, node) }) and is_ascending(legs)
   }
 }
 
-spec fn is_ascending(legs: [Leg]) -> Bool {
+internal spec fn is_ascending(legs: [Leg]) -> Bool {
   every j, later in legs {
     every i in 0..j { comes_before(legs[i], later) }
   }

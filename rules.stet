@@ -102,8 +102,8 @@ internal spec fn is_crossing(
   turns_cross(network, slots, first, second) and network.node_of(network.leaving(first)) == node
 }
 
-// The rest is about stretches on which neither route forks. A tip there has just one turn, so it
-// can stand for that turn.
+// The next few are about stretches on which neither route forks. A tip there has just one turn, so
+// it can stand for that turn.
 
 // Whether these tips belong to two different passes through one node.
 internal spec fn meet(network: Network, a: Tip, b: Tip) -> Bool {
@@ -206,4 +206,237 @@ internal spec fn always_cross(network: Network, first: Leg, second: Leg) -> Bool
   every slots: List<List<Int>> {
     if are_slots_for(network, slots) { cross_on_stretch(network, slots, first, second) }
   }
+}
+
+// The rest is about the parts that two routes share, forks and all.
+
+// Two turns in one node, of which the first is the lower.
+internal type Meeting = (Leg, Leg)
+
+internal spec fn has_edge(network: Network, turn: Leg, edge: Int) -> Bool {
+  network.is_turn(turn)
+    and (network.edge_of(network.leaving(turn).piece) == edge
+      or network.edge_of(network.arriving(turn).piece) == edge)
+}
+
+// Whether these are turns of two routes that both have this edge.
+internal spec fn have_in_common(network: Network, turns: Meeting, edge: Int) -> Bool {
+  opaque
+
+  turns_meet(network, turns.0, turns.1)
+    and turns.0.route != turns.1.route
+    and has_edge(network, turns.0, edge)
+    and has_edge(network, turns.1, edge)
+}
+
+internal spec fn have_same_routes(a: Meeting, b: Meeting) -> Bool {
+  a.0.route == b.0.route and a.1.route == b.1.route
+}
+
+// Whether two meetings of the same routes are on one edge.
+internal spec fn are_adjacent(network: Network, a: Meeting, b: Meeting) -> Bool {
+  opaque
+
+  have_same_routes(a, b) and any edge: Int {
+    have_in_common(network, a, edge) and have_in_common(network, b, edge)
+  }
+}
+
+// Whether a group has every meeting that's adjacent to one of its own.
+internal spec fn is_closed(network: Network, group: [Meeting]) -> Bool {
+  opaque
+
+  every own in group {
+    every other: Meeting {
+      if are_adjacent(network, own, other) { group.has(other) }
+    }
+  }
+}
+
+// Whether a chain of adjacent meetings leads from one to the other, so no such group parts them.
+// Turns with no edge in common are a part by themselves.
+internal spec fn in_one_part(network: Network, a: Meeting, b: Meeting) -> Bool {
+  opaque
+
+  have_same_routes(a, b) and every group: List<Meeting> {
+    if is_closed(network, group) { group.has(a) == group.has(b) }
+  }
+}
+
+// All the meetings in the same part as this one, once each.
+internal spec fn part_of(network: Network, turns: Meeting) -> List<Meeting> {
+  opaque
+
+  claim result.all_distinct(each => each)
+  claim every each: Meeting {
+    result.has(each) == (turns_meet(network, each.0, each.1) and in_one_part(network, each, turns))
+  }
+
+  those_in_part(network, all_pairs(network), turns)
+}
+
+internal spec fn those_in_part(network: Network, all: [Meeting], turns: Meeting) -> List<Meeting> {
+  all.filter(each => turns_meet(network, each.0, each.1) and in_one_part(network, each, turns))
+}
+
+// Every pair of turns, once.
+internal spec fn all_pairs(network: Network) -> List<Meeting> {
+  opaque
+
+  claim result.all_distinct(each => each)
+  claim every each: Meeting {
+    if turns_meet(network, each.0, each.1) { result.has(each) }
+  }
+
+  all = network.lines.flat_map(line => line.turns)
+  pairs = all.flat_map(first => all.map(second => (first, second)))
+  prove every each: Meeting {
+    if turns_meet(network, each.0, each.1) { pairs.has(each) }
+  } by {
+    prove all.has(each.0) and all.has(each.1)
+    prove all.map(second => (each.0, second)).has(each)
+  }
+
+  without_repeats(pairs)
+}
+
+spec fn without_repeats(all: [Meeting]) -> List<Meeting> {
+  claim result.all_distinct(each => each)
+    and every each: Meeting { result.has(each) == all.has(each) }
+
+  last = all.last() else return []
+  earlier = without_repeats(all[..all.size - 1])
+  if earlier.has(last) { earlier } else { earlier + [last] }
+}
+
+internal spec fn crossings_in_part(
+  network: Network,
+  slots: [List<Int>],
+  turns: Meeting,
+) -> List<Meeting> {
+  require are_slots_for(network, slots)
+
+  part_of(network, turns).filter(each => turns_cross(network, slots, each.0, each.1))
+}
+
+internal spec fn is_listed_before(a: Meeting, b: Meeting) -> Bool {
+  comes_before(a.0, b.0) or (a.0 == b.0 and comes_before(a.1, b.1))
+}
+
+// Whether one meeting comes before another, by node and then as listed.
+internal spec fn is_ahead_of(network: Network, a: Meeting, b: Meeting) -> Bool {
+  if not network.is_turn(a.0) or not network.is_turn(b.0) { return false }
+  (here, there) = (network.node_of(network.leaving(a.0)), network.node_of(network.leaving(b.0)))
+  here < there or (here == there and is_listed_before(a, b))
+}
+
+// How many crossings come before this one in its part.
+internal spec fn rank_in_part(network: Network, slots: [List<Int>], turns: Meeting) -> Int {
+  require are_slots_for(network, slots)
+
+  crossings_in_part(network, slots, turns).count(each => is_ahead_of(network, each, turns))
+}
+
+// Whether a crossing is one of its part's first n, where n is the fewest that any slots give there.
+internal spec fn is_needed(network: Network, ours: [List<Int>], turns: Meeting) -> Bool {
+  opaque
+
+  require are_slots_for(network, ours)
+
+  every slots: List<List<Int>> {
+    if are_slots_for(network, slots) {
+      crossings_in_part(network, slots, turns).size > rank_in_part(network, ours, turns)
+    }
+  }
+}
+
+// Whether both routes make the same turn, which links two edges.
+internal spec fn is_link(network: Network, turns: Meeting) -> Bool {
+  opaque
+
+  network.is_turn(turns.0)
+    and have_in_common(network, turns, network.edge_of(network.leaving(turns.0).piece))
+    and have_in_common(network, turns, network.edge_of(network.arriving(turns.0).piece))
+}
+
+// Whether a part has more links than it takes to join its edges.
+internal spec fn has_loop(network: Network, turns: Meeting) -> Bool {
+  opaque
+
+  part = part_of(network, turns)
+  edges = range_list(0, network.edges.size)
+    .filter(edge => part.any(each => have_in_common(network, each, edge)))
+  part.count(each => is_link(network, each)) >= max(edges.size, 1)
+}
+
+// Whether a crossing is called unavoidable exactly if it's needed. In a loop, one may be missed.
+internal spec fn is_verdict_right(
+  network: Network,
+  slots: [List<Int>],
+  turns: Meeting,
+  verdict: Bool,
+) -> Bool {
+  opaque
+
+  require are_slots_for(network, slots)
+
+  verdict == is_needed(network, slots, turns) or (not verdict and has_loop(network, turns))
+}
+
+// The last few are about what a caller is given.
+
+internal spec fn has_run_on(network: Network, route: Int, edge: Int) -> Bool {
+  0 <= route < network.routes.size
+    and (network.routes[route].edges.has(edge)
+      or any branch in network.branches[route] { branch.edges.has(edge) })
+}
+
+// Whether these are the places of each route in the orders of each of its runs' edges.
+internal spec fn are_in_their_slots(
+  network: Network,
+  orders: [List<Int>],
+  slots: [List<Int>],
+  branch_slots: [List<List<Int>>],
+) -> Bool {
+  slots.size == network.routes.size
+    and branch_slots.size == network.routes.size
+    and every route, main in slots {
+      is_in_its_slots(network, orders, route, main, branch_slots[route])
+    }
+}
+
+internal spec fn is_in_its_slots(
+  network: Network,
+  orders: [List<Int>],
+  route: Int,
+  main: [Int],
+  branches: [List<Int>],
+) -> Bool {
+  opaque
+
+  require 0 <= route < network.routes.size
+
+  are_places_of(orders, route, network.routes[route].edges, main)
+    and branches.size == network.branches[route].size
+    and every at, branch in network.branches[route] {
+      are_places_of(orders, route, branch.edges, branches[at])
+    }
+}
+
+spec fn are_places_of(orders: [List<Int>], route: Int, edges: [Int], slots: [Int]) -> Bool {
+  slots.size == edges.size and every step, edge in edges {
+    0 <= edge < orders.size and orders[edge].get(slots[step]) == route
+  }
+}
+
+// The slots that these orders give.
+internal spec fn slots_in(network: Network, orders: [List<Int>]) -> List<List<Int>> {
+  opaque
+
+  network.lines.map(line => line.spans.map(span => place_in(orders, span.edge, line.route)))
+}
+
+internal spec fn place_in(orders: [List<Int>], edge: Int, route: Int) -> Int {
+  order = orders.get(edge) else return -1
+  order.find(route) else -1
 }

@@ -3,10 +3,10 @@
 
 part proofs/stretches
 
-import ./network { Leg, Network, Piece, Tip, passes_through }
+import ./network as networks { Leg, Network, Piece, Tip, passes_through }
 import ./rules {
   always_cross, are_side_by_side, are_slots_for, cross_ahead, cross_at, cross_elsewhere,
-  cross_on_stretch, meet,
+  cross_on_stretch, meet, turns_cross, turns_meet,
 }
 import ./proofs/walks
 
@@ -15,12 +15,13 @@ internal data Pair { a: Tip, b: Tip }
 
 internal fn Pair.opposite(self) -> Pair { Pair { a: @a.opposite(), b: @b.opposite() } }
 
-// Whether two routes that pass through a node, and leave by these legs, have to cross there or
-// elsewhere on their stretch.
+// Whether two simple routes that make these turns have to cross there or elsewhere on their
+// stretch.
 internal fn is_forced(network: Network, first: Leg, second: Leg) -> Bool {
-  proved require meet(network, network.leaving(first), network.leaving(second))
+  proved require turns_meet(network, first, second), network.are_simple(first, second)
   claim result == always_cross(network, first, second)
 
+  proof simple_turns_pass_through(network, first, second)
   (a, b) = (network.leaving(first), network.leaving(second))
   pair = shared_edge(network, first, second) else {
     // The stretch is just this node, and its four edges alternate or they don't.

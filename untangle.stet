@@ -7,9 +7,10 @@ import ./crossings
 import ./network { Leg }
 import ./rules {
   are_side_by_side, cross_ahead, cross_at, cross_elsewhere, is_clear, meet, never_cross_twice,
+  turns_cross, turns_meet,
 }
 import ./stretches { Pair }
-import ./proofs/tally as tallies { tally }
+import ./proofs/tally { tally }
 import ./proofs/trades { trade_lowers_the_tally, traded }
 import ./proofs/walks { after, next_crossing, plus }
 
@@ -85,19 +86,14 @@ fn untangle_node(edit board: Board, node: Int) -> Bool {
 
 // The stretch may lead off along either edge of each route.
 fn untangle_crossing(edit board: Board, first: Leg, second: Leg) -> Bool {
-  proved require meet(board.network, board.network.leaving(first), board.network.leaving(second))
+  proved require turns_meet(board.network, first, second)
   claim identical(board.network, old board.network)
   claim if result { has_fewer_crossings(board, old board) } else { identical(board, old board) }
-  claim if not result
-      and cross_at(
-        board.network,
-        board.slots,
-        board.network.leaving(first),
-        board.network.leaving(second),
-      ) {
+  claim if not result and turns_cross(board.network, board.slots, first, second) {
     not cross_elsewhere(board.network, board.slots, first, second)
   }
 
+  proof walks.tips_cross_as_their_turns(board.network, board.slots, first, second)
   (a, b) = (board.network.leaving(first), board.network.leaving(second))
 
   // At a fork, a trade would move the route's other turns too, and could add crossings.
@@ -108,6 +104,9 @@ fn untangle_crossing(edit board: Board, first: Leg, second: Leg) -> Bool {
   if stretches.shared_edge(board.network, first, second) is none { return false }
   if not crossings.cross(board, a, b) { return false }
 
+  proof walks.is_joined_both_ways(board.network, a)
+  proof walks.is_joined_both_ways(board.network, b)
+  proof walks.either_tip_will_do(board.network, board.slots, a, b)
   trade_ahead(edit board, Pair { a, b })
     or trade_ahead(edit board, Pair { a, b: other_b })
     or trade_ahead(edit board, Pair { a: other_a, b })
@@ -166,6 +165,7 @@ fn edges_to_next_crossing(board: Board, pair: Pair) -> Int? {
       == plus(next_crossing(board.network, board.slots, a, b, limit - passed), passed)
 
     if not stretches.share_an_edge(board.network, a, b) { return none }
+    proof walks.meet_again(board.network, a, b)
     a = try board.network.onward(a)
     b = try board.network.onward(b)
     if crossings.cross(board, a, b) { return passed + 1 }

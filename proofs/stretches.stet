@@ -41,16 +41,38 @@ proof fn sides_are_kept(network: Network, slots: [List<Int>], a: Tip, b: Tip, li
   }
 
   if limit > 0 and network.onward(a) is some(next_a) and network.onward(b) is some(next_b) {
+    crossing_changes_sides(network, slots, a, b)
     if share_an_edge(network, next_a, next_b) {
       sides_are_kept(network, slots, next_a, next_b, limit - 1)
     }
   }
 }
 
+// Whether these are two turns of simple routes in one node, so that their tips can stand for them.
+internal spec fn are_plain(network: Network, first: Leg, second: Leg) -> Bool {
+  turns_meet(network, first, second)
+    and network.are_simple(first, second)
+    and meet(network, network.leaving(first), network.leaving(second))
+    and network.joined(network.leaving(first)) == network.arriving(first)
+    and network.joined(network.leaving(second)) == network.arriving(second)
+}
+
+internal proof fn simple_turns_pass_through(network: Network, first: Leg, second: Leg) {
+  require turns_meet(network, first, second), network.are_simple(first, second)
+
+  claim are_plain(network, first, second)
+
+  networks.simple_route_passes_through(network, first)
+  networks.simple_route_passes_through(network, second)
+  walks.is_the_only_turn(network, first, network.leaving(first), network.arriving(first))
+  walks.is_the_only_turn(network, first, network.arriving(first), network.leaving(first))
+  walks.is_the_only_turn(network, second, network.leaving(second), network.arriving(second))
+}
+
 // Whether this is an edge that two routes both take to or from a node, which they leave by these
 // legs.
 spec fn is_shared(network: Network, first: Leg, second: Leg, pair: Pair) -> Bool {
-  meet(network, network.leaving(first), network.leaving(second))
+  are_plain(network, first, second)
     and are_side_by_side(network, pair.a, pair.b)
     and (pair.a == network.leaving(first) or pair.a == network.joined(network.leaving(first)))
     and (pair.b == network.leaving(second) or pair.b == network.joined(network.leaving(second)))
@@ -133,6 +155,7 @@ spec fn hugging_slot(network: Network, tip: Tip, side: Side, piece: Piece) -> In
 // A route that hugs one side only crosses another where it leaves it by the other side.
 proof fn hugging_is_safe(network: Network, tip: Tip, side: Side, a: Tip, b: Tip, limit: Int) {
   require a.piece.route == tip.piece.route, b.piece.route != tip.piece.route
+  require network.has(tip.piece), network.lines[tip.piece.route].is_simple
   require are_slots_for(network, hugging(network, tip, side))
   decreases limit
 
@@ -148,6 +171,7 @@ proof fn hugging_is_safe(network: Network, tip: Tip, side: Side, a: Tip, b: Tip,
       and network.onward(a) is some(next_a)
       and network.onward(b) is some(next_b) {
     crossing_changes_sides(network, slots, a, b)
+    hugging_gives_the_side(network, tip, side, a, b)
     if share_an_edge(network, next_a, next_b) {
       hugging_gives_the_side(network, tip, side, next_a, next_b)
       hugging_is_safe(network, tip, side, next_a, next_b, limit - 1)
@@ -182,6 +206,11 @@ internal proof fn crossing_changes_sides(network: Network, slots: [List<Int>], a
           Side.right
         })
   }
+
+  if network.onward(a) is not none and network.onward(b) is not none {
+    walks.is_joined_both_ways(network, a.opposite())
+    walks.is_joined_both_ways(network, b.opposite())
+  }
 }
 
 proof fn other_sides_leave_a_way(network: Network, first: Leg, second: Leg, pair: Pair) {
@@ -207,7 +236,7 @@ proof fn four_edges_decide(network: Network, first: Leg, second: Leg) {
   spec a = network.leaving(first)
   spec b = network.leaving(second)
 
-  require meet(network, a, b), shared_edge(network, first, second) is none
+  require are_plain(network, first, second), shared_edge(network, first, second) is none
 
   spec do_alternate = network.branches_left(a, b, network.across(a))
     != network.branches_left(a, network.across(b), network.across(a))

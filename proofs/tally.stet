@@ -1,10 +1,11 @@
 // What becomes of the number of crossings in a node when two lines exchange their places on its
 // rim. This is only for proofs.
 
-import ../crossings { Crossing, is_full_recount }
-import ../network { Leg, Network, Tip, passes_through }
-import ../rules { Spot, are_clockwise, are_slots_for, cross_at, meet, spot }
-import ./walks
+import ../network as networks { Leg, Network, Tip, passes_through }
+import ../rules {
+  Spot, are_clockwise, are_slots_for, cross_at, is_crossing, meet, spot, turns_cross,
+}
+import ./walks { turn_at }
 
 // Twice the number of crossings, since each is counted from both of its lines.
 pub spec fn tally(network: Network, slots: [List<Int>]) -> Int {
@@ -25,7 +26,7 @@ pub spec fn tally_at(network: Network, slots: [List<Int>], node: Int) -> Int {
   total(chart(network, slots, node))
 }
 
-// A row and a column for each pass through a node, with a 1 wherever those two cross.
+// A row and a column for each turn in a node, with a 1 wherever those two cross.
 spec fn chart(network: Network, slots: [List<Int>], node: Int) -> List<List<Int>> {
   require are_slots_for(network, slots), 0 <= node < network.passes.size
 
@@ -33,26 +34,22 @@ spec fn chart(network: Network, slots: [List<Int>], node: Int) -> List<List<Int>
 
   claim is_square(result, passes.size)
   claim every i, row in result {
-    every j, cell in row {
-      cell == mark(network, slots, network.leaving(passes[i]), network.leaving(passes[j]))
-    }
+    every j, cell in row { cell == mark(network, slots, passes[i], passes[j]) }
   }
 
   network.passes[node].map(
-    first => network.passes[node].map(
-      second => mark(network, slots, network.leaving(first), network.leaving(second))
-    )
+    first => network.passes[node].map(second => mark(network, slots, first, second))
   )
 }
 
-spec fn mark(network: Network, slots: [List<Int>], a: Tip, b: Tip) -> Int {
+spec fn mark(network: Network, slots: [List<Int>], a: Leg, b: Leg) -> Int {
   opaque
 
   require are_slots_for(network, slots)
 
   claim 0 <= result <= 1
 
-  Int(cross_at(network, slots, a, b))
+  Int(turns_cross(network, slots, a, b) or turns_cross(network, slots, b, a))
 }
 
 spec fn is_square(rows: [List<Int>], size: Int) -> Bool {
@@ -61,42 +58,33 @@ spec fn is_square(rows: [List<Int>], size: Int) -> Bool {
 
 spec fn total(rows: [List<Int>]) -> Int { rows.map(row => row.sum()).sum() }
 
-pub proof fn is_at_most_twice_the_count(
+pub proof fn each_crossing_makes_two_marks(
   network: Network,
   slots: [List<Int>],
-  listed: [List<Crossing>],
-  nodes: Int,
-) {
-  require are_slots_for(network, slots),
-    is_full_recount(network, slots, listed),
-    0 <= nodes <= listed.size
-  decreases nodes
-
-  claim range_list(0, nodes).sum(node => tally_at(network, slots, node))
-    <= 2 * listed[..nodes].sum(here => here.size)
-
-  if nodes > 0 {
-    is_at_most_twice_the_count(network, slots, listed, nodes - 1)
-    each_crossing_makes_two_marks(network, slots, listed, nodes - 1)
-  }
-}
-
-proof fn each_crossing_makes_two_marks(
-  network: Network,
-  slots: [List<Int>],
-  listed: [List<Crossing>],
   node: Int,
+  pairs: [(Leg, Leg)],
 ) {
-  require are_slots_for(network, slots),
-    is_full_recount(network, slots, listed),
-    0 <= node < listed.size
+  require are_slots_for(network, slots), 0 <= node < network.passes.size
+  require every pair: (Leg, Leg) {
+    if is_crossing(network, slots, node, pair.0, pair.1) { pairs.has(pair) }
+  }
 
-  claim tally_at(network, slots, node) <= 2 * listed[node].size
+  claim tally_at(network, slots, node) <= 2 * pairs.size
 
-  (passes, rows) = (network.passes[node], chart(network, slots, node))
-  pairs = listed[node].map(each => (each.first, each.second))
+  passes = network.passes[node]
+  networks.passes_are_turns(network, node)
+  prove every first in passes {
+    every second in passes {
+      mark(network, slots, first, second) == 0
+        or pairs.has((first, second))
+        or pairs.has((second, first))
+    }
+  } by {
+    prove is_crossing(network, slots, node, first, second)
+      or is_crossing(network, slots, node, second, first)
+  }
 
-  pairs_cover_two_marks_each(rows, passes, pairs)
+  pairs_cover_two_marks_each(chart(network, slots, node), passes, pairs)
 }
 
 proof fn pairs_cover_two_marks_each(rows: [List<Int>], passes: [Leg], pairs: [(Leg, Leg)]) {
@@ -184,9 +172,9 @@ pub proof fn exchange_adds_nothing(
     <= tally_at(network, before, node) - if exchange.is_on_both_sides { 0 } else { 2 }
 
   passes = network.passes[node]
-  (first, second) = (walks.turn_at(network, exchange.a), walks.turn_at(network, exchange.b))
-  walks.is_a_pass(network, exchange.a)
-  walks.is_a_pass(network, exchange.b)
+  (first, second) = (turn_at(network, exchange.a), turn_at(network, exchange.b))
+  networks.passes_are_turns(network, node)
+  are_two_passes(network, exchange.a, exchange.b)
   if passes.find(first) is some(i) and passes.find(second) is some(j) {
     (was, is_now) = (chart(network, before, node), chart(network, now, node))
     prove every x in 0..passes.size {
@@ -197,14 +185,12 @@ pub proof fn exchange_adds_nothing(
           and is_now[x][x] == 0
       }
     } by {
-      marks_are_mutual(network, before, network.leaving(passes[x]), network.leaving(passes[y]))
-      marks_are_mutual(network, now, network.leaving(passes[x]), network.leaving(passes[y]))
+      marks_are_mutual(network, before, passes[x], passes[y])
+      marks_are_mutual(network, now, passes[x], passes[y])
     }
 
     prove every x in 0..passes.size {
-      if x != i and x != j { is_bystander(network, exchange, network.leaving(passes[x])) }
-    } by {
-      other_passes_stand_by(network, exchange, passes[x])
+      if x != i and x != j { is_bystander(network, exchange, passes[x]) }
     }
 
     prove every x in 0..passes.size {
@@ -212,31 +198,31 @@ pub proof fn exchange_adds_nothing(
         if x != i and x != j and y != i and y != j { is_now[x][y] == was[x][y] }
       }
     } by {
-      bystanders_are_unchanged(
-        network,
-        before,
-        now,
-        exchange,
-        network.leaving(passes[x]),
-        network.leaving(passes[y]),
-      )
+      bystanders_are_unchanged(network, before, now, exchange, passes[x], passes[y])
     }
 
     prove every x in 0..passes.size {
       if x != i and x != j { is_now[x][i] + is_now[x][j] <= was[x][i] + was[x][j] }
     } by {
-      bystander_gains_nothing(network, before, now, exchange, network.leaving(passes[x]))
-      marks_are_by_pass(network, before, network.leaving(passes[x]), exchange.a)
-      marks_are_by_pass(network, before, network.leaving(passes[x]), exchange.b)
-      marks_are_by_pass(network, now, network.leaving(passes[x]), exchange.a)
-      marks_are_by_pass(network, now, network.leaving(passes[x]), exchange.b)
+      bystander_gains_nothing(network, before, now, exchange, passes[x])
     }
 
     pair_gains_nothing(network, before, now, exchange)
-    marks_are_by_pass(network, before, exchange.a, exchange.b)
-    marks_are_by_pass(network, now, exchange.a, exchange.b)
     two_lines_change(was, is_now, i, j)
   }
+}
+
+proof fn are_two_passes(network: Network, a: Tip, b: Tip) {
+  require meet(network, a, b)
+
+  spec node = network.node_of(a)
+
+  claim 0 <= node < network.passes.size and turn_at(network, a) != turn_at(network, b)
+  claim is_in(network, turn_at(network, a), node) and network.passes[node].has(turn_at(network, a))
+  claim is_in(network, turn_at(network, b), node) and network.passes[node].has(turn_at(network, b))
+
+  networks.is_in_its_node(network, turn_at(network, a))
+  networks.is_in_its_node(network, turn_at(network, b))
 }
 
 pub proof fn only_two_nodes_change(
@@ -288,38 +274,35 @@ proof fn same_spots_have_the_same_tally(
 
   claim tally_at(network, now, node) == tally_at(network, before, node)
 
+  networks.passes_are_turns(network, node)
+  prove every a in network.passes[node] {
+    every b in network.passes[node] { mark(network, now, a, b) == mark(network, before, a, b) }
+  } by {
+    networks.is_in_its_node(network, a)
+    networks.is_in_its_node(network, b)
+    marks_are_by_chord(network, before, a, b, node)
+    marks_are_by_chord(network, now, a, b, node)
+  }
+
   prove chart(network, now, node) == chart(network, before, node)
 }
 
-// Whether a third line passes through the node at this tip.
-spec fn is_bystander(network: Network, exchange: Exchange, tip: Tip) -> Bool {
-  meet(network, tip, exchange.a) and meet(network, tip, exchange.b)
+spec fn is_in(network: Network, turn: Leg, node: Int) -> Bool {
+  network.is_turn(turn) and network.node_of(network.leaving(turn)) == node
 }
 
-proof fn other_passes_stand_by(network: Network, exchange: Exchange, leg: Leg) {
-  require meet(network, exchange.a, exchange.b),
-    network.passes[network.node_of(exchange.a)].has(leg)
-  require leg != walks.turn_at(network, exchange.a), leg != walks.turn_at(network, exchange.b)
-
-  claim is_bystander(network, exchange, network.leaving(leg))
+// Whether this is a third turn in the node.
+spec fn is_bystander(network: Network, exchange: Exchange, turn: Leg) -> Bool {
+  meet(network, exchange.a, exchange.b)
+    and is_in(network, turn, network.node_of(exchange.a))
+    and turn != turn_at(network, exchange.a)
+    and turn != turn_at(network, exchange.b)
 }
 
-proof fn marks_are_mutual(network: Network, slots: [List<Int>], a: Tip, b: Tip) {
+proof fn marks_are_mutual(network: Network, slots: [List<Int>], a: Leg, b: Leg) {
   require are_slots_for(network, slots)
 
   claim mark(network, slots, a, b) == mark(network, slots, b, a) and mark(network, slots, a, a) == 0
-}
-
-proof fn marks_are_by_pass(network: Network, slots: [List<Int>], a: Tip, b: Tip) {
-  require are_slots_for(network, slots), passes_through(network, a), passes_through(network, b)
-
-  spec (first, second) = (walks.turn_at(network, a), walks.turn_at(network, b))
-
-  claim mark(network, slots, a, network.leaving(second)) == mark(network, slots, a, b)
-  claim mark(network, slots, network.leaving(first), network.leaving(second))
-    == mark(network, slots, a, b)
-
-  walks.either_tip_will_do(network, slots, a, b)
 }
 
 proof fn bystanders_are_unchanged(
@@ -327,8 +310,8 @@ proof fn bystanders_are_unchanged(
   before: [List<Int>],
   now: [List<Int>],
   exchange: Exchange,
-  c: Tip,
-  d: Tip,
+  c: Leg,
+  d: Leg,
 ) {
   require are_slots_for(network, before),
     are_slots_for(network, now),
@@ -339,6 +322,8 @@ proof fn bystanders_are_unchanged(
 
   bystander_stays(network, before, now, exchange, c)
   bystander_stays(network, before, now, exchange, d)
+  marks_are_by_chord(network, before, c, d, network.node_of(exchange.a))
+  marks_are_by_chord(network, now, c, d, network.node_of(exchange.a))
 }
 
 // The two places where a line meets the rim.
@@ -350,7 +335,18 @@ spec fn chord(network: Network, slots: [List<Int>], tip: Tip) -> Chord {
   Chord { from: spot(network, slots, tip), to: spot(network, slots, network.across(tip)) }
 }
 
+spec fn chord_of(network: Network, slots: [List<Int>], turn: Leg) -> Chord {
+  require are_slots_for(network, slots), network.is_turn(turn)
+
+  Chord {
+    from: spot(network, slots, network.leaving(turn)),
+    to: spot(network, slots, network.arriving(turn)),
+  }
+}
+
 spec fn Chord.crosses(self, other: Chord) -> Bool {
+  opaque
+
   (are_clockwise(@from, other.from, @to) and are_clockwise(@to, other.to, @from))
     or (are_clockwise(@from, other.to, @to) and are_clockwise(@to, other.from, @from))
 }
@@ -359,15 +355,77 @@ spec fn Chord.is_apart_from(self, other: Chord) -> Bool {
   @from != other.from and @from != other.to and @to != other.from and @to != other.to
 }
 
-proof fn marks_are_by_chord(network: Network, slots: [List<Int>], a: Tip, b: Tip) {
+proof fn cross_either_way(a: Chord, b: Chord) {
+  claim a.crosses(b) == b.crosses(a) and not a.crosses(a)
+  claim a.crosses(b) == a.crosses(Chord { from: b.to, to: b.from })
+  claim a.crosses(b) == Chord { from: a.to, to: a.from }.crosses(b)
+}
+
+proof fn marks_are_by_chord(network: Network, slots: [List<Int>], a: Leg, b: Leg, node: Int) {
+  require are_slots_for(network, slots), is_in(network, a, node), is_in(network, b, node)
+
+  spec (one, other) = (chord_of(network, slots, a), chord_of(network, slots, b))
+
+  claim mark(network, slots, a, b) == Int(one.crosses(other))
+
+  cross_either_way(one, other)
+  prove turns_cross(network, slots, a, b) == (networks.comes_before(a, b) and one.crosses(other))
+  prove turns_cross(network, slots, b, a) == (networks.comes_before(b, a) and other.crosses(one))
+}
+
+// Where a route doesn't fork, either of a turn's tips stands for it.
+proof fn tip_has_its_turns_chord(network: Network, slots: [List<Int>], tip: Tip, other: Chord) {
+  require are_slots_for(network, slots), passes_through(network, tip)
+
+  spec whole = chord_of(network, slots, turn_at(network, tip))
+
+  claim other.crosses(whole) == other.crosses(chord(network, slots, tip))
+  claim whole.crosses(other) == chord(network, slots, tip).crosses(other)
+
+  cross_either_way(other, whole)
+  cross_either_way(whole, other)
+}
+
+proof fn mark_is_by_tips(network: Network, slots: [List<Int>], a: Tip, b: Tip) {
   require are_slots_for(network, slots), meet(network, a, b)
 
-  claim mark(network, slots, a, b)
+  claim mark(network, slots, turn_at(network, a), turn_at(network, b))
     == Int(chord(network, slots, a).crosses(chord(network, slots, b)))
-  claim chord(network, slots, a).is_apart_from(chord(network, slots, b))
 
-  walks.is_joined_both_ways(network, a)
-  walks.is_joined_both_ways(network, b)
+  are_two_passes(network, a, b)
+  marks_are_by_chord(network, slots, turn_at(network, a), turn_at(network, b), network.node_of(a))
+  tip_has_its_turns_chord(network, slots, a, chord_of(network, slots, turn_at(network, b)))
+  tip_has_its_turns_chord(network, slots, b, chord(network, slots, a))
+}
+
+// A turn that's no part of a fork shares no tip with another.
+proof fn keeps_apart(network: Network, slots: [List<Int>], turn: Leg, tip: Tip) {
+  require are_slots_for(network, slots), passes_through(network, tip)
+  require is_in(network, turn, network.node_of(tip)), turn != turn_at(network, tip)
+
+  spec (a, b) = (network.leaving(turn), network.arriving(turn))
+  spec other = network.across(tip)
+
+  claim a != tip and b != tip and a != other and b != other
+  claim chord_of(network, slots, turn).is_apart_from(chord(network, slots, tip))
+
+  networks.is_in_its_node(network, turn)
+  walks.is_joined_both_ways(network, tip)
+  walks.is_the_only_turn(network, turn, a, b)
+  walks.is_the_only_turn(network, turn, b, a)
+  walks.is_the_only_turn(network, turn_at(network, tip), other, tip)
+  spots_differ(network, slots, a, tip)
+  spots_differ(network, slots, b, tip)
+  spots_differ(network, slots, a, other)
+  spots_differ(network, slots, b, other)
+}
+
+proof fn spots_differ(network: Network, slots: [List<Int>], a: Tip, b: Tip) {
+  require are_slots_for(network, slots), network.has(a.piece), network.has(b.piece)
+
+  claim if a != b and network.node_of(a) == network.node_of(b) {
+    spot(network, slots, a) != spot(network, slots, b)
+  }
 }
 
 proof fn bystander_stays(
@@ -375,14 +433,18 @@ proof fn bystander_stays(
   before: [List<Int>],
   now: [List<Int>],
   exchange: Exchange,
-  c: Tip,
+  c: Leg,
 ) {
   require are_slots_for(network, before),
     are_slots_for(network, now),
     is_exchange(network, before, now, exchange)
   require is_bystander(network, exchange, c)
 
-  claim chord(network, now, c) == chord(network, before, c)
+  claim chord_of(network, now, c) == chord_of(network, before, c)
+
+  networks.is_in_its_node(network, c)
+  keeps_apart(network, before, c, exchange.a)
+  keeps_apart(network, before, c, exchange.b)
 }
 
 proof fn pair_gains_nothing(
@@ -398,18 +460,20 @@ proof fn pair_gains_nothing(
 
   spec a = chord(network, before, exchange.a)
   spec b = chord(network, before, exchange.b)
+  spec (first, second) = (turn_at(network, exchange.a), turn_at(network, exchange.b))
 
   claim chord(network, now, exchange.a)
     == if exchange.is_on_both_sides { b } else { Chord { ..a, from: b.from } }
   claim chord(network, now, exchange.b)
     == if exchange.is_on_both_sides { a } else { Chord { ..b, from: a.from } }
   claim exchange.is_on_both_sides or a.crosses(b)
-  claim mark(network, now, exchange.a, exchange.b)
-    <= mark(network, before, exchange.a, exchange.b) - if exchange.is_on_both_sides { 0 } else { 1 }
+  claim mark(network, now, first, second)
+    <= mark(network, before, first, second) - if exchange.is_on_both_sides { 0 } else { 1 }
 
   walks.is_joined_both_ways(network, exchange.a)
   walks.is_joined_both_ways(network, exchange.b)
-  marks_are_by_chord(network, before, exchange.a, exchange.b)
+  mark_is_by_tips(network, before, exchange.a, exchange.b)
+  mark_is_by_tips(network, now, exchange.a, exchange.b)
 }
 
 proof fn bystander_gains_nothing(
@@ -417,7 +481,7 @@ proof fn bystander_gains_nothing(
   before: [List<Int>],
   now: [List<Int>],
   exchange: Exchange,
-  c: Tip,
+  c: Leg,
 ) {
   require are_slots_for(network, before),
     are_slots_for(network, now),
@@ -425,20 +489,46 @@ proof fn bystander_gains_nothing(
   require exchange.is_on_both_sides or cross_at(network, before, exchange.a, exchange.b)
   require is_bystander(network, exchange, c)
 
-  claim mark(network, now, c, exchange.a) + mark(network, now, c, exchange.b)
-    <= mark(network, before, c, exchange.a) + mark(network, before, c, exchange.b)
+  spec (first, second) = (turn_at(network, exchange.a), turn_at(network, exchange.b))
+
+  claim mark(network, now, c, first) + mark(network, now, c, second)
+    <= mark(network, before, c, first) + mark(network, before, c, second)
 
   pair_gains_nothing(network, before, now, exchange)
   bystander_stays(network, before, now, exchange, c)
-  marks_are_by_chord(network, before, c, exchange.a)
-  marks_are_by_chord(network, before, c, exchange.b)
+  bystander_crosses_by_chord(network, before, exchange, c)
+  bystander_crosses_by_chord(network, now, exchange, c)
   if not exchange.is_on_both_sides {
     uncrossing_adds_nothing(
       chord(network, before, exchange.a),
       chord(network, before, exchange.b),
-      chord(network, before, c),
+      chord_of(network, before, c),
     )
   }
+}
+
+proof fn bystander_crosses_by_chord(
+  network: Network,
+  slots: [List<Int>],
+  exchange: Exchange,
+  c: Leg,
+) {
+  require are_slots_for(network, slots), is_bystander(network, exchange, c)
+
+  spec own = chord_of(network, slots, c)
+  spec (a, b) = (chord(network, slots, exchange.a), chord(network, slots, exchange.b))
+
+  claim mark(network, slots, c, turn_at(network, exchange.a)) == Int(own.crosses(a))
+  claim mark(network, slots, c, turn_at(network, exchange.b)) == Int(own.crosses(b))
+  claim own.is_apart_from(a) and own.is_apart_from(b)
+
+  are_two_passes(network, exchange.a, exchange.b)
+  marks_are_by_chord(network, slots, c, turn_at(network, exchange.a), network.node_of(exchange.a))
+  marks_are_by_chord(network, slots, c, turn_at(network, exchange.b), network.node_of(exchange.a))
+  tip_has_its_turns_chord(network, slots, exchange.a, own)
+  tip_has_its_turns_chord(network, slots, exchange.b, own)
+  keeps_apart(network, slots, c, exchange.a)
+  keeps_apart(network, slots, c, exchange.b)
 }
 
 proof fn uncrossing_adds_nothing(a: Chord, b: Chord, c: Chord) {

@@ -3,13 +3,13 @@
 // both. This is only for proofs.
 
 import ../board { swapped }
-import ../network { Network, Piece, Tip, passes_through }
+import ../network as networks { Network, Piece, Tip, passes_through }
 import ../rules { are_side_by_side, are_slots_for, cross_at, meet, spot }
-import ../stretches { crossing_changes_sides, side_here }
+import ../stretches { Pair, crossing_changes_sides, side_here }
 import ./tally as tallies {
   Exchange, exchange_adds_nothing, only_two_nodes_change, tally, tally_at,
 }
-import ./walks { is_same_way, next_crossing }
+import ./walks { after, is_same_route, next_crossing }
 
 // The slots once two routes have traded theirs on this many edges.
 pub spec fn traded(
@@ -83,6 +83,9 @@ proof fn rest_of_trade_gains(
   if cross_at(network, slots, next_a, next_b) {
     // That was the last swap.
     prove distance == 1
+    walks.is_joined_both_ways(network, far_a)
+    walks.is_joined_both_ways(network, far_b)
+    walks.either_tip_will_do(network, slots, far_a, far_b)
     swap_undoes_a_crossing(network, slots, once, far_a, far_b)
   } else {
     // The other crossing is still ahead, so the routes stay together.
@@ -192,7 +195,7 @@ proof fn swap_moves_a_crossing(
   crossing_changes_sides(network, before, a, b)
   crossing_changes_sides(network, now, a, b)
   prove side_here(network, now, a, b) != side_here(network, before, a, b)
-  way_ahead_is_unchanged(network, before, now, a, b, next_a, next_b, limit)
+  way_ahead_is_unchanged(network, before, now, a, b, next_a, next_b, 1, limit)
 }
 
 // Even around a ring, the routes can't come back to the swapped edge without crossing first, since
@@ -205,11 +208,14 @@ proof fn way_ahead_is_unchanged(
   first_b: Tip,
   a: Tip,
   b: Tip,
+  passed: Int,
   limit: Int,
 ) {
   require is_swap(network, before, now, first_a, first_b),
     cross_at(network, before, first_a, first_b)
-  require is_same_way(a, first_a), is_same_way(b, first_b), a.piece.route != b.piece.route
+  require passed >= 0,
+    after(network, first_a, first_b, passed) == Pair { a, b },
+    a.piece.route != b.piece.route
   require are_side_by_side(network, a, b), a != first_a
   require side_here(network, before, a, b) == side_here(network, before, first_a, first_b)
   decreases limit
@@ -219,14 +225,29 @@ proof fn way_ahead_is_unchanged(
   if limit > 0 and network.onward(a) is some(next_a) and network.onward(b) is some(next_b) {
     crossing_changes_sides(network, before, a, b)
     crossing_changes_sides(network, now, a, b)
+    walks.walks_add_up(network, first_a, first_b, passed, 1)
+    prove after(network, first_a, first_b, passed + 1) == Pair { a: next_a, b: next_b }
+    walks.never_turns_back(network, first_a, first_b, passed)
+    walks.never_turns_back(network, first_a, first_b, passed + 1)
     other_edges_keep_their_sides(network, before, now, first_a, first_b, a, b)
     if are_side_by_side(network, next_a, next_b) {
       // Back on the swapped edge, they'd have to cross and yet keep their sides.
+      networks.has_one_piece_on_an_edge(network, next_b.piece, first_b.piece)
       prove if next_a == first_a { next_b == first_b }
       prove next_a != first_a
       other_edges_keep_their_sides(network, before, now, first_a, first_b, next_a, next_b)
       if not cross_at(network, before, next_a, next_b) {
-        way_ahead_is_unchanged(network, before, now, first_a, first_b, next_a, next_b, limit - 1)
+        way_ahead_is_unchanged(
+          network,
+          before,
+          now,
+          first_a,
+          first_b,
+          next_a,
+          next_b,
+          passed + 1,
+          limit - 1,
+        )
       }
     }
   }
@@ -242,7 +263,10 @@ proof fn other_edges_keep_their_sides(
   b: Tip,
 ) {
   require is_swap(network, before, now, first_a, first_b), are_side_by_side(network, a, b)
-  require is_same_way(a, first_a), is_same_way(b, first_b), a != first_a
+  require is_same_route(a, first_a), is_same_route(b, first_b), a.piece.route != b.piece.route
+  require a.piece != first_a.piece
 
   claim side_here(network, now, a, b) == side_here(network, before, a, b)
+
+  networks.has_one_piece_on_an_edge(network, a.piece, first_a.piece)
 }

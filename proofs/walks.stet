@@ -1,27 +1,42 @@
 // Facts about following two routes along a stretch that they share. These are only for proofs.
 
-import ../network { Leg, Network, Tip, passes_through }
-import ../rules { are_side_by_side, are_slots_for, cross_ahead, cross_at, meet }
+import ../line
+import ../network as networks { Leg, Network, Tip, passes_through }
+import ../rules {
+  are_side_by_side, are_slots_for, cross_ahead, cross_at, meet, turns_cross, turns_meet,
+}
 import ../stretches { Pair }
 
 // Where two routes set out from after sharing this many edges, if they do and both go on.
 pub spec fn after(network: Network, a: Tip, b: Tip, distance: Int) -> Pair? {
   decreases distance
 
-  claim if result is some(pair) { is_same_way(pair.a, a) and is_same_way(pair.b, b) }
+  claim if result is some(pair) { is_same_route(pair.a, a) and is_same_route(pair.b, b) }
   claim if meet(network, a, b) and result is some(pair) { meet(network, pair.a, pair.b) }
 
   if distance <= 0 { return Pair { a, b } }
   if not are_side_by_side(network, a, b) { return none }
   next_a = network.onward(a) else return none
   next_b = network.onward(b) else return none
+  proof if a != b { meet_again(network, a, b) }
   after(network, next_a, next_b, distance - 1)
 }
 
-// Whether two tips head the same way along one route.
-pub spec fn is_same_way(a: Tip, b: Tip) -> Bool {
-  a.piece.route == b.piece.route and a.is_start == b.is_start
+pub proof fn meet_again(network: Network, a: Tip, b: Tip) {
+  require are_side_by_side(network, a, b), a != b
+
+  claim if network.onward(a) is some(next_a) and network.onward(b) is some(next_b) {
+    meet(network, next_a, next_b) and meet(network, a.opposite(), b.opposite())
+  }
+
+  neighbors_are_other_routes(network, a, b)
+  if network.onward(a) is not none and network.onward(b) is not none {
+    is_joined_both_ways(network, a.opposite())
+    is_joined_both_ways(network, b.opposite())
+  }
 }
+
+pub spec fn is_same_route(a: Tip, b: Tip) -> Bool { a.piece.route == b.piece.route }
 
 // How many edges two routes share before they next cross, if that's within `limit`.
 pub spec fn next_crossing(
@@ -97,6 +112,7 @@ pub proof fn can_be_walked_back(network: Network, a: Tip, b: Tip, distance: Int)
     walks_add_up(network, network.across(end.a), network.across(end.b), distance - 1, 1)
     prove are_side_by_side(network, a, b)
     prove network.onward(a) == next.a and network.onward(b) == next.b
+    is_joined_both_ways(network, a.opposite())
     is_joined_both_ways(network, b.opposite())
   }
 }
@@ -117,19 +133,89 @@ pub proof fn limit_misses_nothing(
 
   prove are_side_by_side(network, a, b)
 
-  length = network.length(a.piece.route)
-  if distance <= network.edges.size {
-    is_seen_within_limit(network, slots, a, b, distance, network.edges.size)
+  limit = network.edges.size
+  if distance <= limit {
+    is_seen_within_limit(network, slots, a, b, distance, limit)
   } else {
-    // A route uses no edge twice, so it's no longer than the limit.
-    pigeonhole_in_range(network.routes[a.piece.route].edges, edge => edge, 0, network.edges.size)
-    walks_add_up(network, a, b, length, distance - length)
-    counts_steps(network, a, b, length)
-    prove after(network, a, b, length) is some(pair)
-      and are_side_by_side(network, pair.a, pair.b)
-      and pair.a == a
-    prove after(network, a, b, length) == Pair { a, b }
-    limit_misses_nothing(network, slots, a, b, distance - length)
+    edges = range_list(0, limit + 1).map(passed => edge_after(network, a, b, passed))
+    prove every passed in 0..=limit { 0 <= edges[passed] < limit } by {
+      stays_side_by_side(network, a, b, passed, distance)
+    }
+
+    if edges.all_distinct(edge => edge) { pigeonhole_in_range(edges, edge => edge, 0, limit) }
+    prove every again in 0..=limit {
+      every first in 0..again {
+        if edges[first] == edges[again] { cross_ahead(network, slots, a, b, limit) }
+      }
+    } by {
+      ring_can_be_left_out(network, a, b, first, again, distance)
+      limit_misses_nothing(network, slots, a, b, distance - (again - first))
+    }
+  }
+}
+
+spec fn edge_after(network: Network, a: Tip, b: Tip, distance: Int) -> Int {
+  opaque
+
+  pair = after(network, a, b, distance) else return -1
+  if network.has(pair.a.piece) { network.edge_of(pair.a.piece) } else { -1 }
+}
+
+proof fn stays_side_by_side(network: Network, a: Tip, b: Tip, passed: Int, distance: Int) {
+  require 0 <= passed < distance, after(network, a, b, distance) is not none
+
+  claim after(network, a, b, passed) is some(pair)
+    and are_side_by_side(network, pair.a, pair.b)
+    and edge_after(network, a, b, passed) == network.edge_of(pair.a.piece)
+  claim 0 <= edge_after(network, a, b, passed) < network.edges.size
+
+  walks_add_up(network, a, b, passed, distance - passed)
+}
+
+// A walk that comes to one edge twice ends at the same place without the edges in between.
+proof fn ring_can_be_left_out(
+  network: Network,
+  a: Tip,
+  b: Tip,
+  first: Int,
+  again: Int,
+  distance: Int,
+) {
+  require 0 <= first < again < distance, after(network, a, b, distance) is not none
+  require edge_after(network, a, b, first) == edge_after(network, a, b, again)
+
+  claim after(network, a, b, distance - (again - first)) == after(network, a, b, distance)
+
+  stays_side_by_side(network, a, b, first, distance)
+  stays_side_by_side(network, a, b, again, distance)
+  if after(network, a, b, first) is some(one) and after(network, a, b, again) is some(other) {
+    walks_add_up(network, a, b, first, again - first)
+    never_turns_back(network, one.a, one.b, again - first)
+    networks.has_one_piece_on_an_edge(network, one.a.piece, other.a.piece)
+    networks.has_one_piece_on_an_edge(network, one.b.piece, other.b.piece)
+    prove one == other
+    walks_add_up(network, a, b, first, distance - again)
+    walks_add_up(network, a, b, again, distance - again)
+  }
+}
+
+// Without a fork, a route can't come back along a piece from its other end. The walk would be the
+// same backward, so in its middle the route would turn round on the spot.
+pub proof fn never_turns_back(network: Network, a: Tip, b: Tip, distance: Int) {
+  require distance >= 0
+  decreases distance
+
+  claim if after(network, a, b, distance) is some(end) { end.a != a.opposite() }
+
+  if distance >= 2
+      and after(network, a, b, distance) is some(end)
+      and after(network, a, b, 1) is some(next) {
+    walks_add_up(network, next.a, next.b, distance - 2, 1)
+    never_turns_back(network, next.a, next.b, distance - 2)
+    if after(network, next.a, next.b, distance - 2) is some(last) {
+      prove network.onward(last.a) == end.a and network.onward(a) == next.a
+      is_joined_both_ways(network, last.a.opposite())
+    }
   }
 }
 
@@ -169,27 +255,6 @@ proof fn is_seen_within_limit(
   }
 }
 
-// A walk goes one step along a route for each edge, and around a ring it wraps.
-proof fn counts_steps(network: Network, a: Tip, b: Tip, distance: Int) {
-  require network.has(a.piece), 0 <= distance <= network.length(a.piece.route)
-  decreases distance
-
-  spec length = network.length(a.piece.route)
-  spec step = if a.is_start { a.piece.index + distance } else { a.piece.index - distance }
-
-  claim if after(network, a, b, distance) is some(pair) {
-    pair.a.piece.index
-      == if step < 0 { step + length } else if step >= length { step - length } else { step }
-  }
-
-  if distance > 0
-      and are_side_by_side(network, a, b)
-      and network.onward(a) is some(next_a)
-      and network.onward(b) is some(next_b) {
-    counts_steps(network, next_a, next_b, distance - 1)
-  }
-}
-
 // Either of its tips stands for a route's pass through a node.
 pub proof fn either_tip_will_do(network: Network, slots: [List<Int>], a: Tip, b: Tip) {
   require are_slots_for(network, slots), passes_through(network, a), passes_through(network, b)
@@ -200,12 +265,17 @@ pub proof fn either_tip_will_do(network: Network, slots: [List<Int>], a: Tip, b:
   claim cross_at(network, slots, other_a, b) == cross_at(network, slots, a, b)
   claim cross_at(network, slots, a, other_b) == cross_at(network, slots, a, b)
   claim cross_at(network, slots, other_a, other_b) == cross_at(network, slots, a, b)
+
+  is_joined_both_ways(network, a)
+  is_joined_both_ways(network, b)
 }
 
 pub proof fn neighbors_are_other_routes(network: Network, a: Tip, b: Tip) {
   require are_side_by_side(network, a, b), a != b
 
   claim a.piece.route != b.piece.route
+
+  networks.has_one_piece_on_an_edge(network, a.piece, b.piece)
 }
 
 pub proof fn is_joined_both_ways(network: Network, tip: Tip) {
@@ -217,20 +287,54 @@ pub proof fn is_joined_both_ways(network: Network, tip: Tip) {
   claim network.node_of(other) == network.node_of(tip)
   claim network.edge_of(other.piece) != network.edge_of(tip.piece)
   claim network.rank_of(other) != network.rank_of(tip)
+
+  line.is_joined_by_its_only_turn(network.lines[tip.piece.route], tip)
 }
 
 // The turn at a tip whose route passes through without forking.
 pub spec fn turn_at(network: Network, tip: Tip) -> Leg {
+  opaque
+
   require passes_through(network, tip)
+
+  claim network.links(result, tip, network.across(tip)) and result.route == tip.piece.route
+
+  proof line.is_joined_by_its_only_turn(network.lines[tip.piece.route], tip)
+  proof networks.join_is_a_turn(network, tip, 0)
 
   network.join(tip, 0).turn
 }
 
-pub proof fn is_a_pass(network: Network, tip: Tip) {
-  require passes_through(network, tip)
+// No other turn has that tip.
+pub proof fn is_the_only_turn(network: Network, turn: Leg, tip: Tip, other: Tip) {
+  require network.links(turn, tip, other)
 
-  claim 0 <= network.node_of(tip) < network.passes.size
-  claim network.passes[network.node_of(tip)].has(turn_at(network, tip))
-  claim tip == network.leaving(turn_at(network, tip))
-    or tip == network.joined(network.leaving(turn_at(network, tip)))
+  claim if passes_through(network, tip) {
+    turn_at(network, tip) == turn and network.across(tip) == other
+  }
+
+  networks.passes_through_unless_it_forks(network, turn, tip, other)
+}
+
+// The rules for a turn and for a tip that stands for it agree.
+pub proof fn tips_cross_as_their_turns(
+  network: Network,
+  slots: [List<Int>],
+  first: Leg,
+  second: Leg,
+) {
+  require are_slots_for(network, slots), turns_meet(network, first, second)
+
+  spec (a, b) = (network.leaving(first), network.leaving(second))
+
+  claim if passes_through(network, a) and passes_through(network, b) {
+    meet(network, a, b)
+      and network.across(a) == network.arriving(first)
+      and network.across(b) == network.arriving(second)
+      and cross_at(network, slots, a, b) == turns_cross(network, slots, first, second)
+  }
+
+  is_the_only_turn(network, first, a, network.arriving(first))
+  is_the_only_turn(network, second, b, network.arriving(second))
+  is_the_only_turn(network, first, network.arriving(first), a)
 }

@@ -1,0 +1,140 @@
+// What the other proofs need to know of a network's turns. This is only for proofs.
+
+part of network
+
+// Whether these are the passes of the lines before this one, and of its first few turns.
+spec fn passes_so_far(passes: [List<Leg>], lines: [Line], route: Int, done: Int) -> Bool {
+  every node, legs in passes {
+    is_ascending(legs) and every leg: Leg {
+      legs.has(leg)
+        == (is_pass(lines, leg, node)
+          and (leg.route < route
+            or (leg.route == route
+              and 0 <= done <= lines[route].turns.size
+              and lines[route].turns[..done].has(leg))))
+    }
+  }
+}
+
+internal proof fn is_in_its_node(network: Network, turn: Leg) {
+  require network.is_turn(turn)
+
+  spec (arriving, leaving) = (network.arriving(turn), network.leaving(turn))
+
+  claim network.node_of(arriving) == network.node_of(leaving)
+  claim network.edge_of(arriving.piece) != network.edge_of(leaving.piece)
+  claim 0 <= network.node_of(leaving) < network.passes.size
+  claim network.passes[network.node_of(leaving)].has(turn)
+
+  line.has_two_tips(network.lines[turn.route], turn)
+  prove is_pass(network.lines, turn, network.node_of(leaving))
+}
+
+internal proof fn passes_are_turns(network: Network, node: Int) {
+  require 0 <= node < network.passes.size
+
+  claim is_ascending(network.passes[node])
+  claim every turn in network.passes[node] {
+    network.is_turn(turn) and network.node_of(network.leaving(turn)) == node
+  }
+
+  prove every turn in network.passes[node] { is_pass(network.lines, turn, node) }
+}
+
+internal proof fn has_one_piece_on_an_edge(network: Network, a: Piece, b: Piece) {
+  require network.has(a), network.has(b)
+
+  claim if a.route == b.route and network.edge_of(a) == network.edge_of(b) { a == b }
+}
+
+internal proof fn join_is_a_turn(network: Network, tip: Tip, number: Int) {
+  require network.has(tip.piece), 0 <= number < network.join_count(tip)
+
+  spec join = network.join(tip, number)
+
+  claim network.links(join.turn, tip, join.to) and join.turn.route == tip.piece.route
+  claim network.node_of(join.to) == network.node_of(tip)
+  claim network.edge_of(join.to.piece) != network.edge_of(tip.piece)
+
+  line.join_is_a_turn(network.lines[tip.piece.route], tip, number)
+  line.has_two_tips(network.lines[tip.piece.route], join.turn)
+}
+
+// Where a turn comes among the joins of one of its tips.
+internal spec fn number_of(network: Network, turn: Leg, tip: Tip, to: Tip) -> Int {
+  opaque
+
+  require network.links(turn, tip, to)
+
+  claim network.has(tip.piece) and tip.piece.route == turn.route
+  claim 0 <= result < network.join_count(tip) and network.join(tip, result) == Join { turn, to }
+
+  line.number_of(network.lines[turn.route], turn, tip, to)
+}
+
+// A route passes through at a tip exactly if it has a turn there that shares no tip with another.
+internal proof fn passes_through_unless_it_forks(network: Network, turn: Leg, a: Tip, b: Tip) {
+  require network.links(turn, a, b)
+
+  claim network.has(a.piece) and network.has(b.piece)
+  claim passes_through(network, a) == (network.join_count(a) == 1 and network.join_count(b) == 1)
+  claim if passes_through(network, a) {
+    network.joined(a) == b and network.joined(b) == a and network.join(a, 0).turn == turn
+  }
+
+  prove number_of(network, turn, a, b) >= 0 and number_of(network, turn, b, a) >= 0
+
+  line.is_joined_by_its_only_turn(network.lines[turn.route], a)
+}
+
+// A simple route never forks, and all of its pieces point the same way along it.
+internal proof fn simple_route_passes_through(network: Network, turn: Leg) {
+  require network.is_turn(turn), network.lines[turn.route].is_simple
+
+  claim network.joined(network.leaving(turn)) == network.arriving(turn)
+  claim network.joined(network.arriving(turn)) == network.leaving(turn)
+
+  passes_through_unless_it_forks(network, turn, network.leaving(turn), network.arriving(turn))
+  prove number_of(network, turn, network.leaving(turn), network.arriving(turn)) == 0
+}
+
+internal proof fn run_is_on_its_pieces(network: Network, route: Int, run: Int) {
+  require 0 <= route < network.routes.size, 0 <= run <= network.branches[route].size
+
+  spec runs = network.lines[route].runs
+  spec given = network.run(route, run)
+
+  claim run < runs.size and runs[run].tips.size == given.edges.size
+  claim every step, tip in runs[run].tips {
+    network.has(tip.piece)
+      and tip.piece.route == route
+      and network.edge_of(tip.piece) == given.edges[step]
+  }
+
+  is_line_of_its_route(network, route)
+  line.runs_have_its_tips(network.lines[route], run)
+}
+
+proof fn is_line_of_its_route(network: Network, at: Int) {
+  require 0 <= at < network.routes.size
+
+  claim is_line_of(
+    network.lines[at],
+    network.edges,
+    network.routes[at],
+    network.stops[at],
+    network.branches[at],
+    network.branch_stops[at],
+  )
+}
+
+internal proof fn piece_is_on_a_run(network: Network, piece: Piece) {
+  require network.has(piece)
+
+  spec edge = network.edge_of(piece)
+
+  claim network.routes[piece.route].edges.has(edge)
+    or line.is_on_a_branch(network.branches[piece.route], edge)
+
+  is_line_of_its_route(network, piece.route)
+}
