@@ -14,6 +14,19 @@ internal data Course { lanes: List<Int>, cost: i128 }
 // parent's lanes.
 data Search { costs: List<i128>, ways: List<List<Way>> }
 
+internal fn cost(limbs: [Limb], lanes: [Int]) -> i128 {
+  proved require is_tree(limbs), fits(lanes, limbs)
+
+  var sum: i128 = 0
+  for at, limb in limbs {
+    invariant -at * most_per_junction <= sum <= at * most_per_junction
+
+    sum += limb.junction.cost(lanes[at + 1], lanes[limb.parent])
+  }
+
+  sum
+}
+
 // A place that has a pin has to be in that lane, and the others may be in any.
 internal fn cheapest(limbs: [Limb], pins: [Int?]) -> Course {
   proved require is_tree(limbs), are_pins_for(pins, limbs)

@@ -25,16 +25,22 @@ pub data Crossing {
 }
 
 // A place on a node's rim, going clockwise: the edge's rank, and then the lane within that edge.
-type Place = (Int, Int)
+// It's one number so that comparing two takes no branch.
+type Place = i128
+
+inline fn place(board: Board, tip: Tip) -> Place {
+  proved require board.network.has(tip.piece)
+
+  i128(board.network.rank_of(tip)) * (1 << 64) + board.lane(tip)
+}
 
 data Chord { low: Place, high: Place }
 
-fn chord(board: Board, from: Tip, to: Tip) -> Chord {
+inline fn chord(board: Board, from: Tip, to: Tip) -> Chord {
   proved require board.network.has(from.piece), board.network.has(to.piece)
 
-  a = (board.network.rank_of(from), board.lane(from))
-  b = (board.network.rank_of(to), board.lane(to))
-  if a < b { Chord { low: a, high: b } } else { Chord { low: b, high: a } }
+  (a, b) = (place(board, from), place(board, to))
+  Chord { low: min(a, b), high: max(a, b) }
 }
 
 fn chord_of(board: Board, turn: Leg) -> Chord {
@@ -44,12 +50,10 @@ fn chord_of(board: Board, turn: Leg) -> Chord {
 }
 
 // The turns of a fork have an end in common, so they don't cross.
-fn Chord.crosses(self, other: Chord) -> Bool {
-  if @low < other.low {
-    other.low < @high < other.high
-  } else {
-    other.low < @low < other.high < @high
-  }
+fn Chord.crosses(self, other: Chord) -> Bool { @leads(other) | other.leads(self) }
+
+fn Chord.leads(self, other: Chord) -> Bool {
+  (@low < other.low) & (other.low < @high) & (@high < other.high)
 }
 
 // Whether two routes cross in the node that they pass through at these tips.
@@ -141,7 +145,7 @@ fn at_node(board: Board, node: Int, edit known: Verdicts) -> List<Crossing> {
 
     // Two simple routes share only plain stretches, which are much quicker to follow.
     is_unavoidable = if board.network.are_simple(first, second) {
-      stretches.is_forced(board.network, first, second)
+      stretches.is_forced(board.network, board.slots, first, second)
     } else {
       parts.is_unavoidable(board, first, second, edit known)
     }

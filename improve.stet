@@ -3,7 +3,7 @@
 import ./board { Board, has_same_edges }
 import ./course { Limb }
 import ./crossings { Crossing, are_crossings_of, count_all }
-import ./junction { Junction, Link, most_per_junction }
+import ./junction { Junction, Link }
 import ./line { most_turns }
 import ./loops
 import ./network { Network, Piece, Tip }
@@ -161,18 +161,7 @@ fn redraw_tree(edit board: Board, route: Int, places: [Place], tie: Tie) -> Bool
   claim identical(board.network, old board.network)
 
   present = places.map(place => board.lane(place.tip))
-  var limbs = List<Limb>(), present_cost: i128 = 0
-  for at in 1..places.size {
-    invariant limbs.size == at - 1 and present_cost.abs() <= at * most_per_junction
-    invariant every done, made in limbs { is_limb_of(made, board, places, done + 1) }
-
-    limb = limb_of(board, places, at)
-    prove present[at] == board.lane(places[at].tip)
-    prove present[limb.parent] == board.lane(places[limb.parent].tip)
-    present_cost += limb.junction.cost(present[at], present[limb.parent])
-    limbs.push(limb)
-  }
-
+  limbs = List.filled_by(places.size - 1, at => limb_of(board, places, at + 1))
   prove every at, place in places { course.lane_count(limbs, at) == board.width(place.tip.piece) }
   is_ring = board.network.lines[route].is_simple and places[limbs.size].original == 0
   best = if is_ring {
@@ -181,7 +170,7 @@ fn redraw_tree(edit board: Board, route: Int, places: [Place], tie: Tie) -> Bool
     loops.cheapest(places, limbs, present)
   }
 
-  has_gained = best.cost < present_cost
+  has_gained = best.cost < course.cost(limbs, present)
   if has_gained or tie != :stay {
     for at, place in places { board.move(place.tip, best.lanes[at]) }
   }

@@ -15,19 +15,17 @@ internal data Pair { a: Tip, b: Tip }
 
 internal fn Pair.opposite(self) -> Pair { Pair { a: @a.opposite(), b: @b.opposite() } }
 
-// Whether two simple routes that make these turns have to cross there or elsewhere on their
-// stretch.
-internal fn is_forced(network: Network, first: Leg, second: Leg) -> Bool {
-  proved require turns_meet(network, first, second), network.are_simple(first, second)
+// Whether two simple routes that cross at these turns have to, there or elsewhere on their stretch.
+internal fn is_forced(network: Network, _slots: [List<Int>], first: Leg, second: Leg) -> Bool {
+  proved require are_slots_for(network, _slots), turns_cross(network, _slots, first, second)
+  proved require network.are_simple(first, second)
   claim result == always_cross(network, first, second)
 
   proof simple_turns_pass_through(network, first, second)
-  (a, b) = (network.leaving(first), network.leaving(second))
   pair = shared_edge(network, first, second) else {
-    // The stretch is just this node, and its four edges alternate or they don't.
-    proof four_edges_decide(network, first, second)
-    (other_a, other_b) = (network.arriving(first), network.arriving(second))
-    return network.branches_left(a, b, other_a) != network.branches_left(a, other_b, other_a)
+    // The stretch is just this node, where their four edges alternate.
+    proof four_edges_decide(network, _slots, first, second)
+    return true
   }
 
   // A route that's on the left as they part at one end is on the right, seen from the other.

@@ -94,14 +94,16 @@ fn untangle_crossing(edit board: Board, first: Leg, second: Leg) -> Bool {
   }
 
   proof walks.tips_cross_as_their_turns(board.network, board.slots, first, second)
+
+  // Most crossings are on no stretch at all.
+  if stretches.shared_edge(board.network, first, second) is none { return false }
   (a, b) = (board.network.leaving(first), board.network.leaving(second))
 
   // At a fork, a trade would move the route's other turns too, and could add crossings.
   other_a = board.network.joined(a) else return false
   other_b = board.network.joined(b) else return false
 
-  // Most crossings have no stretch, and an earlier trade may have undone this one.
-  if stretches.shared_edge(board.network, first, second) is none { return false }
+  // An earlier trade may have undone this crossing.
   if not crossings.cross(board, a, b) { return false }
 
   proof walks.is_joined_both_ways(board.network, a)

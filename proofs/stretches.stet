@@ -232,22 +232,15 @@ proof fn other_sides_leave_a_way(network: Network, first: Leg, second: Leg, pair
 }
 
 // Where two routes meet without sharing an edge, the slots make no difference.
-proof fn four_edges_decide(network: Network, first: Leg, second: Leg) {
-  spec a = network.leaving(first)
-  spec b = network.leaving(second)
+proof fn four_edges_decide(network: Network, ours: [List<Int>], first: Leg, second: Leg) {
+  require are_slots_for(network, ours), turns_cross(network, ours, first, second)
+  require shared_edge(network, first, second) is none
 
-  require are_plain(network, first, second), shared_edge(network, first, second) is none
+  claim always_cross(network, first, second)
 
-  spec do_alternate = network.branches_left(a, b, network.across(a))
-    != network.branches_left(a, network.across(b), network.across(a))
-
-  claim always_cross(network, first, second) == do_alternate
-
+  networks.is_in_its_node(network, first)
+  networks.is_in_its_node(network, second)
   prove every slots: List<List<Int>> {
-    if are_slots_for(network, slots) {
-      cross_on_stretch(network, slots, first, second) == do_alternate
-    }
+    if are_slots_for(network, slots) { turns_cross(network, slots, first, second) }
   }
-
-  prove cross_on_stretch(network, hugging(network, a, :left), first, second) == do_alternate
 }
