@@ -46,7 +46,7 @@ proof fn has_as_many(
   require are_slots_for(network, ours),
     are_slots_for(network, slots),
     forced.all_distinct(legs => legs)
-  require every legs in forced { is_unavoidable(network, ours, legs) }
+  require every legs in forced { is_listed(network, ours, legs) }
   require every legs in forced { also_cross(network, ours, slots, legs) }
 
   claim has_at_least(network, slots, forced.size)
@@ -68,7 +68,7 @@ proof fn recount_has_as_many(
   require are_slots_for(network, ours),
     are_slots_for(network, slots),
     forced.all_distinct(legs => legs)
-  require every legs in forced { is_unavoidable(network, ours, legs) }
+  require every legs in forced { is_listed(network, ours, legs) }
   require every legs in forced { also_cross(network, ours, slots, legs) }
   require is_full_recount(network, slots, recount)
 
@@ -166,15 +166,24 @@ proof fn lists_each_once(
   }
 }
 
-// What's known of a crossing that's called unavoidable.
-spec fn is_unavoidable(network: Network, ours: [List<Int>], legs: Meeting) -> Bool {
+// What's known of any crossing in a finished layout.
+spec fn is_listed(network: Network, ours: [List<Int>], legs: Meeting) -> Bool {
   opaque
 
   require are_slots_for(network, ours)
 
   turns_cross(network, ours, legs.0, legs.1)
+    and (not network.are_simple(legs.0, legs.1) or is_alone(network, ours, legs))
+}
+
+// And of one that's called unavoidable.
+spec fn is_unavoidable(network: Network, ours: [List<Int>], legs: Meeting) -> Bool {
+  require are_slots_for(network, ours)
+
+  is_listed(network, ours, legs)
+    and turns_meet(network, legs.0, legs.1)
     and if network.are_simple(legs.0, legs.1) {
-      is_alone(network, ours, legs) and always_cross(network, legs.0, legs.1)
+      always_cross(network, legs.0, legs.1)
     } else {
       is_needed(network, ours, legs)
     }
@@ -210,7 +219,7 @@ spec fn counterpart(
 proof fn has_a_counterpart(network: Network, ours: [List<Int>], slots: [List<Int>], legs: Meeting) {
   require are_slots_for(network, ours),
     are_slots_for(network, slots),
-    is_unavoidable(network, ours, legs)
+    is_listed(network, ours, legs)
   require also_cross(network, ours, slots, legs)
 
   spec found = counterpart(network, ours, slots, legs)
@@ -242,7 +251,7 @@ proof fn counterparts_differ(
   other: Meeting,
 ) {
   require are_slots_for(network, ours), are_slots_for(network, slots), one != other
-  require is_unavoidable(network, ours, one), is_unavoidable(network, ours, other)
+  require is_listed(network, ours, one), is_listed(network, ours, other)
   require also_cross(network, ours, slots, one), also_cross(network, ours, slots, other)
 
   claim counterpart(network, ours, slots, one) != counterpart(network, ours, slots, other)
