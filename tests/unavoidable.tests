@@ -1,6 +1,8 @@
 import lineorder { Network, Route, order_lines }
 import ./model
-import ./samples { edges_of, hard_network, random_network, ring, route, squeeze, trunk }
+import ./samples {
+  edges_of, forked_network, hard_network, random_network, ring, route, squeeze, trunk,
+}
 
 // Whether each of a network's crossings is called unavoidable.
 fn verdicts(network: Network) -> List<Bool> {
@@ -38,5 +40,23 @@ test "a crossing is unavoidable exactly if every choice of orders has one on its
         }
       }
     }
+  }
+}
+
+test "a forked layout's first crossings in a part are unavoidable, as many as the pair needs" (
+  seed: u64,
+) {
+  network = forked_network(seed, each(4, 9), 6)
+  layout = order_lines(network)
+  listed = layout.crossings.flat_map(here => here)
+  for part in model.parts(network) {
+    names = part.map(meeting => (meeting.first.leg, meeting.second.leg))
+    found = listed.filter(each => names.has((each.first, each.second)))
+    called = found.count(each => each.is_unavoidable)
+    expect found[..called].all(each => each.is_unavoidable)
+
+    // Each loop may hide one.
+    fewest = model.fewest_in(network, layout.orders, part)
+    expect fewest - model.loops(part) <= called <= fewest
   }
 }
