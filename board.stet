@@ -31,7 +31,6 @@ internal fn Board.new(network: Network) -> Board {
     slots.push([])
     for index, span in line.spans {
       invariant slots[number].size == index
-      invariant orders_have_only_their_pieces(orders, slots, network.lines)
 
       slots[number].push(orders[span.edge].size)
       orders[span.edge].push(Piece { route: number, index })

@@ -109,13 +109,7 @@ fn add_costs(edit costs: [i128], ways: [Way]) {
 
   claim every lane, way in ways { costs[lane] == (old costs)[lane] + way.cost }
 
-  for lane, way in ways {
-    invariant every at, cost in costs {
-      cost == (old costs)[at] + if at < lane { ways[at].cost } else { 0 }
-    }
-
-    costs[lane] += way.cost
-  }
+  for lane, way in ways { costs[lane] += way.cost }
 }
 
 fn trace_back(limbs: [Limb], found: Search, root_lane: Int) -> Course {

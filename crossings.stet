@@ -98,9 +98,6 @@ internal fn crossing_legs(board: Board, node: Int) -> List<(Leg, Leg)> {
     if is_crossing(board.network, board.slots, node, pair.0, pair.1) {
       passes.has(pair.0) and passes.has(pair.1)
     }
-  } by {
-    networks.is_in_its_node(board.network, pair.0)
-    networks.is_in_its_node(board.network, pair.1)
   }
 
   if passes.size < 2 { return [] }
@@ -139,7 +136,6 @@ fn at_node(board: Board, node: Int, edit known: Verdicts) -> List<Crossing> {
   var found = List<Crossing>()
   found.reserve(pairs.size)
   for done, (first, second) in pairs {
-    invariant are_known(known, board) and are_verdicts_right(board.network, board.slots, found)
     invariant found.size == done
       and every at, each in found { (each.first, each.second) == pairs[at] }
 
@@ -163,10 +159,6 @@ internal fn by_node(board: Board) -> List<List<Crossing>> {
   found.reserve(board.network.clockwise.size)
   for node in 0..board.network.clockwise.size {
     invariant found.size == node and are_known(known, board)
-    invariant every at, here in found {
-      is_recount(board.network, board.slots, at, here)
-        and are_verdicts_right(board.network, board.slots, here)
-    }
 
     found.push(at_node(board, node, edit known))
   }
@@ -190,10 +182,6 @@ internal fn count(board: Board) -> i128 {
 
   var count: i128 = 0
   for node in 0..board.network.clockwise.size {
-    invariant 0 <= count <= node << 56
-    invariant range_list(0, node).sum(done => tally_at(board.network, board.slots, done))
-      <= 2 * count
-
     found = crossing_legs(board, node)
     proof tallies.each_crossing_makes_two_marks(board.network, board.slots, node, found)
     count += found.size
@@ -324,8 +312,6 @@ proof fn chords_cross_as_defined(board: Board, a: (Tip, Tip), b: (Tip, Tip)) {
   claim chord(board, a.0, a.1).crosses(chord(board, b.0, b.1))
     == rules.alternate(board.network, board.slots, a, b)
 
-  lanes_follow_spots(board, a.0, a.1)
-  lanes_follow_spots(board, b.0, b.1)
   lanes_follow_spots(board, a.0, b.0)
   lanes_follow_spots(board, a.0, b.1)
   lanes_follow_spots(board, a.1, b.0)

@@ -117,10 +117,7 @@ fn routes_to_redraw(_board: Board, take found: List<List<Crossing>>) -> List<Int
     invariant every route in routes { is_route(_board.network, route) }
 
     for crossing in here {
-      invariant every route in routes { is_route(_board.network, route) }
-
       prove is_route(_board.network, crossing.first.route)
-      prove is_route(_board.network, crossing.second.route)
       if not crossing.is_unavoidable {
         routes.extend([crossing.first.route, crossing.second.route])
       }

@@ -121,13 +121,6 @@ fn add_pieces(
   }
 
   for number, branch in branches {
-    invariant are_on(spans, _edges)
-      and is_index_of(index_of, spans)
-      and are_added_for(spans, old spans, branches)
-    invariant every at in 0..number {
-      every edge in branches[at].edges { index_of.has(edge) }
-    }
-
     for step, edge in branch.edges {
       invariant are_on(spans, _edges)
         and is_index_of(index_of, spans)
@@ -166,7 +159,6 @@ fn lay(
   })
 
   run = Run { tips, is_ring: branch.is_ring }
-  proof follows_a_trail(_edges, route, spans, run, branch, stops)
   run
 }
 
@@ -177,8 +169,6 @@ fn find_turns(route: Int, runs: [Run], _spans: [Span]) -> List<Leg> {
 
   var turns = List<Leg>(), seen = Set<(Tip, Tip)>()
   for number, run in runs {
-    invariant turns_so_far(turns, seen, route, runs, number, 0)
-
     for step in 0..run.tips.size {
       invariant turns_so_far(turns, seen, route, runs, number, step)
 
@@ -242,7 +232,7 @@ internal fn Span.node_of(self, tip: Tip) -> Int {
 // The tips by which a turn's first run comes to it and leaves it.
 internal inline fn Line.tips_of(self, turn: Leg) -> (Tip, Tip) {
   proved require @has_turn(turn)
-  claim result == ends(@runs, turn) by { has_two_tips(self, turn) }
+  claim result == ends(@runs, turn)
 
   // The main run's pieces are numbered by its steps, which saves looking them up.
   if turn.branch is none and turn.step > 0 {
@@ -250,7 +240,6 @@ internal inline fn Line.tips_of(self, turn: Leg) -> (Tip, Tip) {
     return (behind.start().opposite(), Piece { route: turn.route, index: turn.step }.start())
   }
 
-  proof has_two_tips(self, turn)
   @runs[turn.run()].tips_at(turn.step)
 }
 

@@ -87,13 +87,9 @@ fn slots_of_runs(board: Board, _orders: [List<Int>]) -> (List<List<Int>>, List<L
   var mains = List<List<Int>>(), branches = List<List<List<Int>>>()
   for route, given in board.network.branches {
     invariant mains.size == route and branches.size == route
-    invariant every done in 0..route {
-      rules.is_in_its_slots(board.network, _orders, done, mains[done], branches[done])
-    }
 
     main = board.slots_along(route, 0)
     others = List.filled_by(given.size, branch => board.slots_along(route, branch + 1))
-    prove rules.is_in_its_slots(board.network, _orders, route, main, others)
     mains.push(main)
     branches.push(others)
   }

@@ -352,7 +352,6 @@ internal fn Network.arriving(self, turn: Leg) -> Tip {
   claim result == ends(@lines[turn.route].runs, turn).0
   claim @has(result.piece) and result.piece.route == turn.route
 
-  proof line.has_two_tips(@lines[turn.route], turn)
   @lines[turn.route].tips_of(turn).0
 }
 
@@ -362,7 +361,6 @@ internal fn Network.leaving(self, turn: Leg) -> Tip {
   claim result == ends(@lines[turn.route].runs, turn).1
   claim @has(result.piece) and result.piece.route == turn.route
 
-  proof line.has_two_tips(@lines[turn.route], turn)
   @lines[turn.route].tips_of(turn).1
 }
 
@@ -378,7 +376,6 @@ internal inline fn Network.join_count(self, tip: Tip) -> Size {
   proved require @has(tip.piece)
   claim result <= most_turns
 
-  proof line.has_few_joins(@lines[tip.piece.route], tip)
   @lines[tip.piece.route].join_count(tip)
 }
 

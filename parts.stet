@@ -186,9 +186,7 @@ fn fewest_crossings(contacts: [Contact], edge_count: Size) -> Int {
   var votes = List.filled(edge_count, 0), fewest = 0
   for at, contact in reverse contacts {
     invariant votes == outcome(contacts[at..], edge_count).votes
-    invariant fewest == outcome(contacts[at..], edge_count).fewest
 
-    prove contacts[at..][1..] == contacts[at + 1..] and contacts[at..][0] == contact
     var vote = 1
     if contact.far is some(far) {
       vote = votes[far].sign()

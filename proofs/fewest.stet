@@ -32,7 +32,6 @@ pub proof fn unavoidable_ones_are_a_lower_bound(
   prove every slots: List<List<Int>> {
     if are_slots_for(network, slots) { has_at_least(network, slots, forced.size) }
   } by {
-    prove every legs in forced { also_cross(network, ours, slots, legs) }
     has_as_many(network, ours, forced, slots)
   }
 }
@@ -153,7 +152,6 @@ proof fn lists_each_once(
     prove every each in here {
       if each.is_unavoidable { is_unavoidable(network, ours, (each.first, each.second)) }
     } by {
-      prove is_crossing(network, ours, nodes - 1, each.first, each.second)
       prove rules.is_clear(network, ours, nodes - 1)
       if network.are_simple(each.first, each.second) {
         simple_turns_pass_through(network, each.first, each.second)
@@ -233,14 +231,7 @@ proof fn has_a_counterpart(network: Network, ours: [List<Int>], slots: [List<Int
       and crossings_in_part(network, slots, legs).get(rank_in_part(network, ours, legs)) == found
   }
 
-  if network.are_simple(legs.0, legs.1) {
-    finds_a_crossing(network, ours, slots, legs)
-  } else {
-    prove crossings_in_part(network, slots, legs).size > rank_in_part(network, ours, legs)
-    prove crossings_in_part(network, slots, legs).has(found)
-    prove part_of(network, legs).has(found)
-    parts_dont_overlap(network, found, legs, legs)
-  }
+  if network.are_simple(legs.0, legs.1) { finds_a_crossing(network, ours, slots, legs) }
 }
 
 proof fn counterparts_differ(
@@ -263,7 +254,6 @@ proof fn counterparts_differ(
     if network.are_simple(one.0, one.1) {
       stretches_differ(network, ours, slots, one, other)
     } else {
-      parts_dont_overlap(network, found, one, other)
       parts_dont_overlap(network, found, other, one)
       is_the_same_part(network, one, other)
       if is_ahead_of(network, one, other) {
@@ -282,12 +272,6 @@ proof fn is_the_same_part(network: Network, one: Meeting, other: Meeting) {
   require in_one_part(network, one, other)
 
   claim part_of(network, one) == part_of(network, other)
-
-  prove every each: Meeting {
-    in_one_part(network, each, one) == in_one_part(network, each, other)
-  } by {
-    parts_dont_overlap(network, one, other, each)
-  }
 
   filter_alike(network, rules.all_pairs(network), one, other)
 }
@@ -409,11 +393,7 @@ proof fn finds_a_crossing(
 
   walk = walk_to_crossing(network, slots, legs)
   if after(network, walk.a, walk.b, walk.distance) is some(end) {
-    prove meet(network, end.a, end.b)
-    prove found == (turn_at(network, end.a), turn_at(network, end.b))
-
     is_tip_of_its_turn(network, end.a)
-    is_tip_of_its_turn(network, end.b)
     tips_stand_for_legs(network, slots, walk.a, walk.b, legs)
     tips_stand_for_legs(network, slots, end.a, end.b, found)
     if walk.distance > 0 { walks.neighbors_are_other_routes(network, walk.a, walk.b) }
@@ -448,7 +428,6 @@ proof fn tips_stand_for_legs(
 
   walks.is_the_only_turn(network, legs.0, a, network.across(a))
   walks.is_the_only_turn(network, legs.1, b, network.across(b))
-  walks.either_tip_will_do(network, slots, a, b)
 }
 
 proof fn stretches_differ(

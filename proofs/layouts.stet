@@ -22,26 +22,4 @@ pub proof fn orders_are_right(board: Board, orders: [List<Int>]) {
 
   claim every order in orders { order.all_distinct(route => route) }
   claim slots_in(network, orders) == board.slots
-
-  prove every edge, order in board.orders {
-    every piece in order { has_run_on(network, piece.route, edge) }
-  } by {
-    networks.piece_is_on_a_run(network, piece)
-  }
-
-  prove every order in board.orders {
-    every slot, piece in order {
-      every earlier in 0..slot { order[earlier].route != piece.route }
-    }
-  } by {
-    networks.has_one_piece_on_an_edge(network, order[earlier], piece)
-  }
-
-  prove every route, row in board.slots {
-    every index, slot in row {
-      place_in(orders, network.edge_of(Piece { route, index }), route) == slot
-    }
-  } by {
-    prove orders[network.edge_of(Piece { route, index })][slot] == route
-  }
 }

@@ -27,8 +27,6 @@ proof fn follows_a_trail(
   require every tip in run.tips { tip.piece.route == route }
 
   claim is_run(run, route, spans)
-
-  prove if given.is_ring { given.edges.size != 1 }
 }
 
 proof fn more_pieces_change_no_run(
@@ -60,10 +58,6 @@ proof fn main_run_repeats_no_turn(
   }
 
   claim are_turns_of(turns, route, runs)
-
-  prove every j, later in turns {
-    every i in 0..j { not are_alike(runs, turns[i], later) }
-  }
 
   prove every leg: Leg {
     if makes_a_turn(leg, route, runs) { is_named(runs, turns, leg) }
@@ -114,23 +108,11 @@ internal proof fn has_two_tips(line: Line, turn: Leg) {
   claim can_be_joined(ends(line.runs, turn), line.route, line.spans)
 }
 
-// No two turns have the same two tips.
-internal proof fn tips_tell_the_turn(line: Line, one: Leg, other: Leg, a: Tip, b: Tip) {
-  require line.has_turn(one),
-    line.has_turn(other),
-    links(line.runs, one, a, b),
-    links(line.runs, other, a, b)
-
-  claim one == other
-}
-
 // A simple line's turns are those of its main run.
 proof fn has_main_turn(line: Line, leg: Leg) {
   require leg.branch is none, makes_a_turn(leg, line.route, line.runs)
 
   claim line.has_turn(leg)
-
-  prove is_named(line.runs, line.turns, leg)
 }
 
 proof fn joins_are_for_turns(turns: [Leg], runs: [Run], tip: Tip) {
@@ -161,15 +143,6 @@ proof fn turns_have_joins(turns: [Leg], runs: [Run], turn: Leg, tip: Tip, to: Ti
   }
 }
 
-internal proof fn has_few_joins(line: Line, tip: Tip) {
-  require line.has(tip)
-
-  claim line.join_count(tip) <= most_turns
-
-  prove line.is_simple
-    or line.joins[tip.piece.index].at(tip) == joins_for(line.turns, line.runs, tip)
-}
-
 internal proof fn join_is_a_turn(line: Line, tip: Tip, number: Int) {
   require line.has(tip), 0 <= number < line.join_count(tip)
 
@@ -184,16 +157,12 @@ internal proof fn join_is_a_turn(line: Line, tip: Tip, number: Int) {
     prove line.joins[tip.piece.index].at(tip) == joins_for(line.turns, line.runs, tip)
     joins_are_for_turns(line.turns, line.runs, tip)
   }
-
-  has_two_tips(line, join.turn)
 }
 
 internal proof fn joins_differ(line: Line, tip: Tip, i: Int, j: Int) {
   require line.has(tip), 0 <= i < j < line.join_count(tip)
 
   claim line.join(tip, i).turn != line.join(tip, j).turn
-
-  prove line.joins[tip.piece.index].at(tip) == joins_for(line.turns, line.runs, tip)
 
   joins_are_for_turns(line.turns, line.runs, tip)
 }
@@ -235,10 +204,4 @@ internal proof fn is_joined_by_its_only_turn(line: Line, tip: Tip) {
     join_is_a_turn(line, tip, 0)
     prove number_of(line, join.turn, join.to, tip) < line.join_count(join.to)
   }
-}
-
-internal proof fn runs_have_its_tips(line: Line, run: Int) {
-  require 0 <= run < line.runs.size
-
-  claim every tip in line.runs[run].tips { line.has(tip) }
 }

@@ -27,7 +27,6 @@ internal proof fn is_in_its_node(network: Network, turn: Leg) {
   claim network.passes[network.node_of(leaving)].has(turn)
 
   line.has_two_tips(network.lines[turn.route], turn)
-  prove is_pass(network.lines, turn, network.node_of(leaving))
 }
 
 internal proof fn passes_are_turns(network: Network, node: Int) {
@@ -37,8 +36,6 @@ internal proof fn passes_are_turns(network: Network, node: Int) {
   claim every turn in network.passes[node] {
     network.is_turn(turn) and network.node_of(network.leaving(turn)) == node
   }
-
-  prove every turn in network.passes[node] { is_pass(network.lines, turn, node) }
 }
 
 internal proof fn has_one_piece_on_an_edge(network: Network, a: Piece, b: Piece) {
@@ -57,7 +54,6 @@ internal proof fn join_is_a_turn(network: Network, tip: Tip, number: Int) {
   claim network.edge_of(join.to.piece) != network.edge_of(tip.piece)
 
   line.join_is_a_turn(network.lines[tip.piece.route], tip, number)
-  line.has_two_tips(network.lines[tip.piece.route], join.turn)
 }
 
 // Where a turn comes among the joins of one of its tips.
@@ -83,19 +79,6 @@ internal proof fn passes_through_unless_it_forks(network: Network, turn: Leg, a:
   }
 
   prove number_of(network, turn, a, b) >= 0 and number_of(network, turn, b, a) >= 0
-
-  line.is_joined_by_its_only_turn(network.lines[turn.route], a)
-}
-
-// A simple route never forks, and all of its pieces point the same way along it.
-internal proof fn simple_route_passes_through(network: Network, turn: Leg) {
-  require network.is_turn(turn), network.lines[turn.route].is_simple
-
-  claim network.joined(network.leaving(turn)) == network.arriving(turn)
-  claim network.joined(network.arriving(turn)) == network.leaving(turn)
-
-  passes_through_unless_it_forks(network, turn, network.leaving(turn), network.arriving(turn))
-  prove number_of(network, turn, network.leaving(turn), network.arriving(turn)) == 0
 }
 
 internal proof fn run_is_on_its_pieces(network: Network, route: Int, run: Int) {
@@ -110,31 +93,4 @@ internal proof fn run_is_on_its_pieces(network: Network, route: Int, run: Int) {
       and tip.piece.route == route
       and network.edge_of(tip.piece) == given.edges[step]
   }
-
-  is_line_of_its_route(network, route)
-  line.runs_have_its_tips(network.lines[route], run)
-}
-
-proof fn is_line_of_its_route(network: Network, at: Int) {
-  require 0 <= at < network.routes.size
-
-  claim is_line_of(
-    network.lines[at],
-    network.edges,
-    network.routes[at],
-    network.stops[at],
-    network.branches[at],
-    network.branch_stops[at],
-  )
-}
-
-internal proof fn piece_is_on_a_run(network: Network, piece: Piece) {
-  require network.has(piece)
-
-  spec edge = network.edge_of(piece)
-
-  claim network.routes[piece.route].edges.has(edge)
-    or line.is_on_a_branch(network.branches[piece.route], edge)
-
-  is_line_of_its_route(network, piece.route)
 }

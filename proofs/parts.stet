@@ -241,8 +241,6 @@ proof fn meet_at_an_end(board: Board, part: Part, near: Int, end: Pair, i: Int, 
 
   networks.join_is_a_turn(network, end.a, i)
   networks.join_is_a_turn(network, end.b, j)
-  share_an_end(network, turns, end, Pair { a: a.to, b: b.to })
-  cross_by_their_tips(network, board.slots, turns, end, Pair { a: a.to, b: b.to })
 }
 
 proof fn has_met_none_yet(board: Board, part: Part, near: Int, end: Pair) {
@@ -285,9 +283,7 @@ proof fn stays_sound(board: Board, before: Part, part: Part, contact: Contact, b
     prove have_in_common(network, earlier.turns, edge_at(network, part.pairs, earlier.near))
   }
 
-  prove every at in 1..part.pairs.size { is_led_to(part.contacts, at) } by {
-    if at < before.pairs.size { prove is_led_to(before.contacts, at) }
-  }
+  prove every at in 1..part.pairs.size { is_led_to(part.contacts, at) }
 }
 
 proof fn keeps_what_it_has(network: Network, before: Part, part: Part, near: Int, node: Int) {

@@ -61,12 +61,6 @@ internal proof fn simple_turns_pass_through(network: Network, first: Leg, second
   require turns_meet(network, first, second), network.are_simple(first, second)
 
   claim are_plain(network, first, second)
-
-  networks.simple_route_passes_through(network, first)
-  networks.simple_route_passes_through(network, second)
-  walks.is_the_only_turn(network, first, network.leaving(first), network.arriving(first))
-  walks.is_the_only_turn(network, first, network.arriving(first), network.leaving(first))
-  walks.is_the_only_turn(network, second, network.leaving(second), network.arriving(second))
 }
 
 // Whether this is an edge that two routes both take to or from a node, which they leave by these
@@ -96,11 +90,6 @@ proof fn stretch_is_two_walks(
 
   walks.is_joined_both_ways(network, network.leaving(first))
   walks.is_joined_both_ways(network, network.leaving(second))
-  walks.either_tip_will_do(network, slots, network.leaving(first), network.leaving(second))
-  (a, b) = (network.across(pair.a), network.across(pair.b))
-  prove cross_elsewhere(network, slots, first, second)
-    == (cross_ahead(network, slots, pair.a, pair.b, limit)
-      or cross_ahead(network, slots, a, b, limit))
 
   prove are_side_by_side(network, pair.a.opposite(), pair.b.opposite())
 
@@ -171,7 +160,6 @@ proof fn hugging_is_safe(network: Network, tip: Tip, side: Side, a: Tip, b: Tip,
       and network.onward(a) is some(next_a)
       and network.onward(b) is some(next_b) {
     crossing_changes_sides(network, slots, a, b)
-    hugging_gives_the_side(network, tip, side, a, b)
     if share_an_edge(network, next_a, next_b) {
       hugging_gives_the_side(network, tip, side, next_a, next_b)
       hugging_is_safe(network, tip, side, next_a, next_b, limit - 1)
@@ -224,7 +212,6 @@ proof fn other_sides_leave_a_way(network: Network, first: Leg, second: Leg, pair
   prove pair.a.piece.route != pair.b.piece.route
   side: Side = if ahead == :left or (ahead is none and behind == :right) { :left } else { :right }
   slots = hugging(network, pair.a, side)
-  prove are_slots_for(network, slots)
   hugging_is_safe(network, pair.a, side, pair.a, pair.b, network.edges.size)
   hugging_is_safe(network, pair.a, side, pair.a.opposite(), pair.b.opposite(), network.edges.size)
   stretch_is_two_walks(network, slots, first, second, pair)
@@ -240,7 +227,4 @@ proof fn four_edges_decide(network: Network, ours: [List<Int>], first: Leg, seco
 
   networks.is_in_its_node(network, first)
   networks.is_in_its_node(network, second)
-  prove every slots: List<List<Int>> {
-    if are_slots_for(network, slots) { turns_cross(network, slots, first, second) }
-  }
 }

@@ -72,17 +72,6 @@ pub proof fn each_crossing_makes_two_marks(
   claim tally_at(network, slots, node) <= 2 * pairs.size
 
   passes = network.passes[node]
-  networks.passes_are_turns(network, node)
-  prove every first in passes {
-    every second in passes {
-      mark(network, slots, first, second) == 0
-        or pairs.has((first, second))
-        or pairs.has((second, first))
-    }
-  } by {
-    prove is_crossing(network, slots, node, first, second)
-      or is_crossing(network, slots, node, second, first)
-  }
 
   pairs_cover_two_marks_each(chart(network, slots, node), passes, pairs)
 }
@@ -222,7 +211,6 @@ proof fn are_two_passes(network: Network, a: Tip, b: Tip) {
   claim is_in(network, turn_at(network, b), node) and network.passes[node].has(turn_at(network, b))
 
   networks.is_in_its_node(network, turn_at(network, a))
-  networks.is_in_its_node(network, turn_at(network, b))
 }
 
 pub proof fn only_two_nodes_change(
@@ -280,8 +268,6 @@ proof fn same_spots_have_the_same_tally(
   } by {
     networks.is_in_its_node(network, a)
     networks.is_in_its_node(network, b)
-    marks_are_by_chord(network, before, a, b, node)
-    marks_are_by_chord(network, now, a, b, node)
   }
 
   prove chart(network, now, node) == chart(network, before, node)
@@ -322,8 +308,6 @@ proof fn bystanders_are_unchanged(
 
   bystander_stays(network, before, now, exchange, c)
   bystander_stays(network, before, now, exchange, d)
-  marks_are_by_chord(network, before, c, d, network.node_of(exchange.a))
-  marks_are_by_chord(network, now, c, d, network.node_of(exchange.a))
 }
 
 // The two places where a line meets the rim.
@@ -355,35 +339,12 @@ spec fn Chord.is_apart_from(self, other: Chord) -> Bool {
   @from != other.from and @from != other.to and @to != other.from and @to != other.to
 }
 
-proof fn cross_either_way(a: Chord, b: Chord) {
-  claim a.crosses(b) == b.crosses(a) and not a.crosses(a)
-  claim a.crosses(b) == a.crosses(Chord { from: b.to, to: b.from })
-  claim a.crosses(b) == Chord { from: a.to, to: a.from }.crosses(b)
-}
-
 proof fn marks_are_by_chord(network: Network, slots: [List<Int>], a: Leg, b: Leg, node: Int) {
   require are_slots_for(network, slots), is_in(network, a, node), is_in(network, b, node)
 
   spec (one, other) = (chord_of(network, slots, a), chord_of(network, slots, b))
 
   claim mark(network, slots, a, b) == Int(one.crosses(other))
-
-  cross_either_way(one, other)
-  prove turns_cross(network, slots, a, b) == (networks.comes_before(a, b) and one.crosses(other))
-  prove turns_cross(network, slots, b, a) == (networks.comes_before(b, a) and other.crosses(one))
-}
-
-// Where a route doesn't fork, either of a turn's tips stands for it.
-proof fn tip_has_its_turns_chord(network: Network, slots: [List<Int>], tip: Tip, other: Chord) {
-  require are_slots_for(network, slots), passes_through(network, tip)
-
-  spec whole = chord_of(network, slots, turn_at(network, tip))
-
-  claim other.crosses(whole) == other.crosses(chord(network, slots, tip))
-  claim whole.crosses(other) == chord(network, slots, tip).crosses(other)
-
-  cross_either_way(other, whole)
-  cross_either_way(whole, other)
 }
 
 proof fn mark_is_by_tips(network: Network, slots: [List<Int>], a: Tip, b: Tip) {
@@ -392,10 +353,7 @@ proof fn mark_is_by_tips(network: Network, slots: [List<Int>], a: Tip, b: Tip) {
   claim mark(network, slots, turn_at(network, a), turn_at(network, b))
     == Int(chord(network, slots, a).crosses(chord(network, slots, b)))
 
-  are_two_passes(network, a, b)
   marks_are_by_chord(network, slots, turn_at(network, a), turn_at(network, b), network.node_of(a))
-  tip_has_its_turns_chord(network, slots, a, chord_of(network, slots, turn_at(network, b)))
-  tip_has_its_turns_chord(network, slots, b, chord(network, slots, a))
 }
 
 // A turn that's no part of a fork shares no tip with another.
@@ -413,19 +371,6 @@ proof fn keeps_apart(network: Network, slots: [List<Int>], turn: Leg, tip: Tip) 
   walks.is_joined_both_ways(network, tip)
   walks.is_the_only_turn(network, turn, a, b)
   walks.is_the_only_turn(network, turn, b, a)
-  walks.is_the_only_turn(network, turn_at(network, tip), other, tip)
-  spots_differ(network, slots, a, tip)
-  spots_differ(network, slots, b, tip)
-  spots_differ(network, slots, a, other)
-  spots_differ(network, slots, b, other)
-}
-
-proof fn spots_differ(network: Network, slots: [List<Int>], a: Tip, b: Tip) {
-  require are_slots_for(network, slots), network.has(a.piece), network.has(b.piece)
-
-  claim if a != b and network.node_of(a) == network.node_of(b) {
-    spot(network, slots, a) != spot(network, slots, b)
-  }
 }
 
 proof fn bystander_stays(
@@ -522,11 +467,8 @@ proof fn bystander_crosses_by_chord(
   claim mark(network, slots, c, turn_at(network, exchange.b)) == Int(own.crosses(b))
   claim own.is_apart_from(a) and own.is_apart_from(b)
 
-  are_two_passes(network, exchange.a, exchange.b)
   marks_are_by_chord(network, slots, c, turn_at(network, exchange.a), network.node_of(exchange.a))
   marks_are_by_chord(network, slots, c, turn_at(network, exchange.b), network.node_of(exchange.a))
-  tip_has_its_turns_chord(network, slots, exchange.a, own)
-  tip_has_its_turns_chord(network, slots, exchange.b, own)
   keeps_apart(network, slots, c, exchange.a)
   keeps_apart(network, slots, c, exchange.b)
 }

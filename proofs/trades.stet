@@ -190,8 +190,6 @@ proof fn swap_moves_a_crossing(
   claim next_crossing(network, now, next_a, next_b, limit)
     == next_crossing(network, before, next_a, next_b, limit)
 
-  walks.neighbors_are_other_routes(network, a, b)
-  walks.is_joined_both_ways(network, a.opposite())
   crossing_changes_sides(network, before, a, b)
   crossing_changes_sides(network, now, a, b)
   prove side_here(network, now, a, b) != side_here(network, before, a, b)
@@ -267,6 +265,4 @@ proof fn other_edges_keep_their_sides(
   require a.piece != first_a.piece
 
   claim side_here(network, now, a, b) == side_here(network, before, a, b)
-
-  networks.has_one_piece_on_an_edge(network, a.piece, first_a.piece)
 }

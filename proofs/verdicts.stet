@@ -20,7 +20,6 @@ proof fn starts_a_part(board: Board, turns: Meeting) {
   networks.is_in_its_node(network, turns.1)
   if shared_edge(network, turns.0, turns.1) is some(pair) {
     networks.has_one_piece_on_an_edge(network, pair.a.piece, pair.b.piece)
-    prove pair.a != pair.b
   } else {
     is_a_part_by_itself(network, board.slots, turns)
   }
@@ -34,9 +33,7 @@ proof fn is_a_part_by_itself(network: Network, ours: [List<Int>], turns: Meeting
 
   networks.is_in_its_node(network, turns.0)
   networks.is_in_its_node(network, turns.1)
-  prove every edge: Int { not have_in_common(network, turns, edge) }
   group: List<Meeting> = [turns]
-  prove is_closed(network, group)
   prove every each in part_of(network, turns) { each == turns } by {
     stays_in(network, group, turns, each)
   }
@@ -47,7 +44,6 @@ proof fn is_a_part_by_itself(network: Network, ours: [List<Int>], turns: Meeting
     if are_slots_for(network, slots) { crossings_in_part(network, slots, turns).size > 0 }
   } by {
     prove turns_cross(network, slots, turns.0, turns.1)
-    prove crossings_in_part(network, slots, turns).has(turns)
   }
 }
 
@@ -62,16 +58,12 @@ proof fn is_the_part_of(board: Board, part: Part, pair: Pair, turns: Meeting) {
   require have_in_common(board.network, turns, board.network.edge_of(pair.a.piece))
 
   claim part.has(turns)
-
-  prove edge_at(board.network, part.pairs, 0) == board.network.edge_of(pair.a.piece)
 }
 
 proof fn adjacent_ones_are_in_one_part(network: Network, a: Meeting, b: Meeting, edge: Int) {
   require have_same_routes(a, b), have_in_common(network, a, edge), have_in_common(network, b, edge)
 
   claim in_one_part(network, a, b)
-
-  prove are_adjacent(network, a, b) and are_adjacent(network, b, a)
 }
 
 internal proof fn parts_dont_overlap(network: Network, a: Meeting, b: Meeting, c: Meeting) {
@@ -102,13 +94,13 @@ proof fn contacts_are_in_one_part(board: Board, part: Part, a: Contact, b: Conta
   is_on_its_edges(board, part.pairs, a)
   is_on_its_edges(board, part.pairs, b)
   if a.near == b.near {
+    // They're on the same edge.
     adjacent_ones_are_in_one_part(network, a.turns, b.turns, edge_at(network, part.pairs, a.near))
   } else {
     (early, late) = if a.near < b.near { (a, b) } else { (b, a) }
     prove is_led_to(part.contacts, late.near)
     if part.contacts.find_where(each => each.far == late.near) is some(at) {
       link = part.contacts[at]
-      is_on_its_edges(board, part.pairs, link)
       adjacent_ones_are_in_one_part(
         network,
         link.turns,
@@ -116,8 +108,6 @@ proof fn contacts_are_in_one_part(board: Board, part: Part, a: Contact, b: Conta
         edge_at(network, part.pairs, late.near),
       )
       contacts_are_in_one_part(board, part, early, link)
-      parts_dont_overlap(network, link.turns, late.turns, early.turns)
-      parts_dont_overlap(network, early.turns, late.turns, early.turns)
     }
   }
 }
@@ -136,17 +126,6 @@ proof fn is_closed_when_whole(board: Board, part: Part) {
   require is_whole(board, part)
 
   claim is_closed(board.network, part.meetings())
-
-  network = board.network
-  prove every contact in part.contacts {
-    every other: Meeting {
-      if are_adjacent(network, contact.turns, other) { part.has(other) }
-    }
-  } by {
-    prove have_in_common(network, other, edge_at(network, part.pairs, contact.near))
-      or (contact.far is some(far)
-        and have_in_common(network, other, edge_at(network, part.pairs, far)))
-  }
 }
 
 // The contacts are the meetings of the part that any of them is in.
@@ -160,9 +139,6 @@ proof fn has_all_its_meetings(board: Board, part: Part, contact: Contact) {
   claim every each in part.meetings() { all.has(each) }
 
   is_closed_when_whole(board, part)
-  prove every each in all { part.meetings().has(each) } by {
-    stays_in(board.network, part.meetings(), contact.turns, each)
-  }
 
   prove every other in part.contacts { all.has(other.turns) } by {
     contacts_are_in_one_part(board, part, other, contact)
@@ -280,8 +256,6 @@ proof fn part_costs_as_chosen(
   } by {
     crosses_as_chosen(board, part, each, slots, choice)
   }
-
-  prove part.meetings() == part.contacts.map(each => each.turns)
 }
 
 // Slots that make any choice, by putting the first route outside all the others.

@@ -138,14 +138,6 @@ proof fn contact_pays_for_its_vote(so_far: Outcome, contact: Contact, choice: [B
       left[near] + if contact.is_crossed { -unit } else { unit },
       votes.size,
     )
-  } else {
-    one_edge_changes(
-      votes,
-      choice,
-      near,
-      votes[near] + if contact.is_crossed { -1 } else { 1 },
-      votes.size,
-    )
   }
 }
 
@@ -172,12 +164,9 @@ proof fn no_choice_costs_less(contacts: [Contact], edge_count: Int, choice: [Boo
 
   claim cost(contacts, choice) >= owed(outcome(contacts, edge_count), choice)
 
-  if contacts.size == 0 {
-    nothing_is_outvoted(outcome(contacts, edge_count).votes, choice, edge_count)
-  } else {
+  if contacts.size > 0 {
     no_choice_costs_less(contacts[1..], edge_count, choice)
     contact_pays_for_its_vote(outcome(contacts[1..], edge_count), contacts[0], choice)
-    costs_add_up(contacts, choice)
   }
 }
 

@@ -29,7 +29,6 @@ pub proof fn meet_again(network: Network, a: Tip, b: Tip) {
     meet(network, next_a, next_b) and meet(network, a.opposite(), b.opposite())
   }
 
-  neighbors_are_other_routes(network, a, b)
   if network.onward(a) is not none and network.onward(b) is not none {
     is_joined_both_ways(network, a.opposite())
     is_joined_both_ways(network, b.opposite())
@@ -131,8 +130,6 @@ pub proof fn limit_misses_nothing(
 
   claim cross_ahead(network, slots, a, b, network.edges.size)
 
-  prove are_side_by_side(network, a, b)
-
   limit = network.edges.size
   if distance <= limit {
     is_seen_within_limit(network, slots, a, b, distance, limit)
@@ -168,8 +165,6 @@ proof fn stays_side_by_side(network: Network, a: Tip, b: Tip, passed: Int, dista
     and are_side_by_side(network, pair.a, pair.b)
     and edge_after(network, a, b, passed) == network.edge_of(pair.a.piece)
   claim 0 <= edge_after(network, a, b, passed) < network.edges.size
-
-  walks_add_up(network, a, b, passed, distance - passed)
 }
 
 // A walk that comes to one edge twice ends at the same place without the edges in between.
@@ -186,7 +181,6 @@ proof fn ring_can_be_left_out(
 
   claim after(network, a, b, distance - (again - first)) == after(network, a, b, distance)
 
-  stays_side_by_side(network, a, b, first, distance)
   stays_side_by_side(network, a, b, again, distance)
   if after(network, a, b, first) is some(one) and after(network, a, b, again) is some(other) {
     walks_add_up(network, a, b, first, again - first)
@@ -213,7 +207,6 @@ pub proof fn never_turns_back(network: Network, a: Tip, b: Tip, distance: Int) {
     walks_add_up(network, next.a, next.b, distance - 2, 1)
     never_turns_back(network, next.a, next.b, distance - 2)
     if after(network, next.a, next.b, distance - 2) is some(last) {
-      prove network.onward(last.a) == end.a and network.onward(a) == next.a
       is_joined_both_ways(network, last.a.opposite())
     }
   }
@@ -274,8 +267,6 @@ pub proof fn neighbors_are_other_routes(network: Network, a: Tip, b: Tip) {
   require are_side_by_side(network, a, b), a != b
 
   claim a.piece.route != b.piece.route
-
-  networks.has_one_piece_on_an_edge(network, a.piece, b.piece)
 }
 
 pub proof fn is_joined_both_ways(network: Network, tip: Tip) {
