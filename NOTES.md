@@ -4,6 +4,7 @@
 - **Must a route end on the outside of its bundle?** The spec doesn't say so, and here it needn't. A route stops where its last edge meets the node, in whichever slot it has, and crosses nothing at that node.
 - **What does "the routes' branching forces it" cover?** Here it's the branching of the two routes that cross. Three or more routes can also force a crossing among them without forcing it on any one pair. Such a crossing is reported, but isn't called unavoidable.
 - **Is a quick answer worth a few more crossings?** The spec sets no limit on time. Here each of the two stages of improving stops after 30 rounds. Of 4,000 long corridors with a repeating pattern, that leaves two with noticeably more crossings, by up to 7%. With no limit, those two take 13 s for 5,000 routes in place of under 1 s, and four times as long for twice the length.
+- **Must a caller that takes a `Leg` or a `Layout` apart, field by field, compile unchanged?** Here it doesn't: `Leg` has gained `branch` and `Layout` has gained `branch_slots`, so a pattern that lists every field needs a `..`. Reading, building and comparing them work as before, and `Route`, `Problem` and `Network(…)` are as they were. Avoiding even that would take a second set of result types.
 
 ## Rules that must always hold
 1. Each edge's order has exactly the routes with a run on it, once each. A route's slot is its place in that order, so its runs agree on it.

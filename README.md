@@ -28,21 +28,61 @@ fn main() {
 }
 ```
 
-A route may travel an edge either way, come back to a node, or be a ring (`is_ring: true`), but it can't use an edge twice. Two nodes may have several edges between them, and the network needn't be planar. `Network(…)` fails with a `Problem` that says what's wrong with the input and where. `order_lines` can't fail or panic, and always finishes.
+A route may travel an edge either way, come back to a node, or be a ring (`is_ring: true`), but no one run of it can use an edge twice. Two nodes may have several edges between them, and the network needn't be planar. `Network(…)` fails with a `Problem` that says what's wrong with the input and where. `order_lines` can't fail or panic, and always finishes.
 
 | Result | What it holds |
 |-|-|
 | `layout.orders[edge]` | The routes on that edge from left to right, looking from its `from` to its `to` |
 | `layout.slots[route][step]` | The route's position in the order of its edge `edges[step]` |
-| `layout.crossings[node]` | Each crossing in that node. `first` and `second` give the two routes, and the step by which each leaves the node |
+| `layout.crossings[node]` | Each crossing in that node. `first` and `second` give the two routes, and the step by which each leaves the node, with its `branch` if that's not on the main run |
 | `network.stops[route]` | The nodes that the route visits, which helps in drawing it |
+| `layout.branch_slots[route][branch]`, `network.branch_stops[route][branch]` | The slots and stops of `network.branches[route][branch]` |
 
-Lines cross only inside nodes. demo/main.stet is a whole program, which works out the clockwise orders from coordinates and prints a map as SVG.
+Lines cross only inside nodes. demo/main.stet is a whole program, which works out the clockwise orders from coordinates and prints a map as SVG, with a line that forks.
+
+## Branches
+A line that forks, or a wire that's spliced, is one route with several *runs*: a main run and any number of branches, each given as a `Route`. It has one slot on each edge that any of them uses.
+
+```stet
+import local/lineorder { BranchedRoute, Edge, Network, Route, order_lines }
+
+//                     .-2- (3)
+// (0) -0- (1) -1- (2)
+//                     '-3- (4)
+fn main() {
+  ends = [(0, 1), (1, 2), (2, 3), (2, 4)]
+  network = Network.with_branches(
+    edges: ends.map(((from, to)) => Edge { from, to }),
+    clockwise: [[0], [0, 1], [1, 2, 3], [2], [3]],
+    routes: [
+      // The branch begins on the trunk, one edge before the fork, which joins it there.
+      BranchedRoute {
+        main: Route { start: 0, edges: [0, 1, 3] },
+        branches: [Route { start: 1, edges: [1, 2] }],
+      },
+      BranchedRoute { main: Route { start: 0, edges: [0, 1, 2] } },
+    ],
+  )
+
+  layout = order_lines(network)
+  Console.print("{layout.orders[1]}")  // [1, 0]: route 1 keeps north, and crosses neither arm.
+  Console.print("{layout.branch_slots[0][0]} {network.branch_stops[0][0]}")  // [1, 1] [1, 2, 3]
+}
+```
+
+Runs may overlap in either direction, as a timetable's services do, and may rejoin or never touch. `Network.with_branches(…)` fails as `Network(…)` does, or with a `BadBranch` that gives the route, the branch and its `Problem`.
+
+- **Turns.** A turn is a pair of edges by which a run passes through a node, and it counts once however many of the route's runs make it. Only turns join runs, so **a branch that merely starts at a node of its route isn't joined there.** A route forks where two of its turns share an edge.
+- **Crossings** are between turns. Each is named by the first run that makes it, and they're sorted by route, run and step. Two routes cross twice along a stretch only if one of them forks at or between those crossings.
+- **Unavoidable.** A shared part of two routes is a largest set of edges that both use, linked by turns that both make. If the fewest crossings that the pair could have there is n, the first n are called unavoidable, by node and then as listed. So is any crossing of two turns with no edge in common.
+- **The limit.** Where a part has a fork and its linking turns close a loop, as when two lines both split and rejoin, fewer than n may be called unavoidable. It's never more, and at most one fewer for each loop.
 
 ## How it chooses
-It sorts each edge by following pairs of lines to where they part (compare.stet). Then it lifts out each route that has an avoidable crossing and lays it back in its cheapest lanes (improve.stet), and undoes any double crossing (untangle.stet). It repeats that while it helps, up to a fixed number of rounds that few networks reach.
+It sorts each edge by following pairs of lines to where they part (compare.stet). Then it lifts out each route that has an avoidable crossing and lays it back in its cheapest lanes (improve.stet), and undoes any double crossing that has no fork in it (untangle.stet). A forked route is laid back whole, though where its branches close loops only a few choices are tried (loops.stet). It repeats that while it helps, up to a fixed number of rounds that few networks reach.
 
 If every crossing is unavoidable, no layout has fewer. Otherwise there may be a better one, since finding the best is NP-hard. Of 2,000 test corridors, whose routes often end midway, 50 end with a crossing that isn't called unavoidable, and 15 of those have one more than the best layout.
+
+Of 2,000 such corridors in which the routes fork, 6 miss the fewest possible, one by two crossings and the rest by one. Of 4,000 networks with up to eight nodes and three forked routes, which may rejoin and close loops, none does.
 
 The time grows a little faster than the square of the number of lines in a node. Where many of them are rings, it grows with the cube: 200 rings among 200 wires on one loop take 1 s, and 800 among 800 take 48 s. bench/main.stet measured these:
 
@@ -53,23 +93,28 @@ The time grows a little faster than the square of the number of lines in a node.
 | A harness | 200 | 200 | 117 | 0.5 s |
 | A thick harness | 200 | 1,000 | 522 | 33 s |
 
+A forked town or harness whose branches overlap their trunks takes no longer than the same runs as separate routes. Branches that barely overlap have taken 2 to 4 times as long, and about 10 times on lines with a spur or a siding at every node, since their joins add crossings that separate routes don't have.
+
 ## What's proved
 These hold for any input, as long as memory doesn't run out:
-- `Network(…)` and `order_lines` always finish, and never panic. No limit on their time is proved.
-- `Network(…)` refuses a network exactly if it makes no sense, as sense.stet defines that. The `Problem` that it gives is true of the input, at the place that it names.
+- `Network(…)`, `Network.with_branches(…)` and `order_lines` always finish, and never panic. No limit on their time is proved.
+- A network is refused exactly if it makes no sense, as sense.stet defines that. The `Problem` or `BadBranch` that it gives is true of the input, at the place that it names.
 
 These hold of every layout:
-- Each edge's order has exactly the routes that use it, once each, and each route's slot is its place in that order.
-- Two routes never cross twice along one continuous shared stretch.
-- The reported crossings are exactly those in a recount from the slots, once each.
-- A crossing is called unavoidable exactly if those two routes cross on that stretch in every possible choice of orders.
+- Each edge's order has exactly the routes with a run on it, once each, and each run's slot is its route's place in that order.
+- Two routes never cross twice along one continuous shared stretch, unless one of them forks at or between those crossings.
+- The reported crossings are exactly those in a recount of the turns from the orders, once each, sorted, and named by the first run to make each turn.
+- If neither route has a branch, a crossing is called unavoidable exactly if they cross on that stretch in every possible choice of orders.
+- If either has one that adds an edge or a turn, a crossing is called unavoidable only if it's among the first n of its shared part, where n is the fewest in any choice of orders. If the part has no loop, all of those are.
 - No choice of orders has fewer crossings than are called unavoidable. So if they all are, no layout has fewer.
 
-rules.stet defines a crossing and a stretch for those claims. It shares a few short lookups in network.stet with the code, such as the node that a leg starts at, so the tests also check all five rules against a model that doesn't use them. The proofs take the claims of Stet's standard library as given.
+rules.stet defines a crossing, a stretch and a part for those claims, and line.stet a route's turns. They share a few short lookups in network.stet and line.stet with the code, such as the two edges of a turn, so the tests also check all six rules against a model that doesn't use them. The proofs take the claims of Stet's standard library as given.
 
 Your own code can rely on the first point by `claim never panics` and `claim terminates`, or by `must terminate`. `must only panic explicitly` works too. A program that says `must not panic` is rejected for now: for that line, Stet doesn't accept a package's `proved require` that calls a function with a guard in it, and the ones here call those lookups.
 
 ## What's only tested
-- That crossings are few. The proofs would allow any number of avoidable ones. Tests on small networks check that in the end no one route could be laid differently to lower their number, and that no more than those 15 corridors miss the fewest possible, which a slow search finds.
-- That the work grows in step with a network's length, for as many lines abreast. test/growth.sh counts it on two kinds of long network.
-- The wording of each `Problem`.
+- That crossings are few. The proofs would allow any number of avoidable ones. Tests on small networks check that in the end no one route could be laid differently to lower their number, unless its branches close a loop, and that no more networks than are given above miss the fewest possible, which a slow search finds.
+- That a loop in a shared part hides at most one unavoidable crossing.
+- That a branch that adds no edge or turn to its route's earlier runs changes no order, and no crossing's node, routes or verdict.
+- That the work grows in step with a network's length, for as many lines abreast. test/growth.sh counts it on four kinds of long network, two of them forked.
+- The wording of each `Problem` and `BadBranch`.
