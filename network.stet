@@ -382,6 +382,7 @@ internal inline fn Network.join_count(self, tip: Tip) -> Size {
 internal inline fn Network.join(self, tip: Tip, number: Int) -> Join {
   proved require @has(tip.piece), 0 <= number < @join_count(tip)
   claim @has(result.to.piece) and result.to.piece.route == tip.piece.route
+  claim @links(result.turn, tip, result.to)
 
   proof line.join_is_a_turn(@lines[tip.piece.route], tip, number)
   @lines[tip.piece.route].join(tip, number)
@@ -391,8 +392,10 @@ internal inline fn Network.join(self, tip: Tip, number: Int) -> Join {
 // there.
 internal inline fn Network.joined(self, tip: Tip) -> Tip? {
   proved require @has(tip.piece)
+  claim (result is not none) == (@join_count(tip) == 1 and @join_count(@join(tip, 0).to) == 1)
   claim if result is some(other) {
-    @has(other.piece)
+    other == @join(tip, 0).to
+      and @has(other.piece)
       and other.piece.route == tip.piece.route
       and other.piece != tip.piece
       and @node_of(other) == @node_of(tip)
