@@ -316,6 +316,8 @@ internal spec fn crossings_in_part(
 ) -> List<Meeting> {
   require are_slots_for(network, slots)
 
+  claim result.all_distinct(each => each)
+
   part_of(network, turns).filter(each => turns_cross(network, slots, each.0, each.1))
 }
 

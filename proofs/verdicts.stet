@@ -407,12 +407,22 @@ proof fn has_its_rank(board: Board, part: Part, crossed: [Contact], rank: Int) {
   }
 
   prove every each in ours { sorted.has(each) }
-  are_as_many(
-    ours.filter(each => is_ahead_of(network, each, turns)),
-    sorted.filter(each => is_ahead_of(network, each, turns)),
-  )
+  as_many_are_ahead(network, ours, sorted, turns)
   prove sorted[..rank].count(each => is_ahead_of(network, each, turns)) == rank
   prove sorted[rank..].count(each => is_ahead_of(network, each, turns)) == 0
+}
+
+proof fn as_many_are_ahead(network: Network, xs: [Meeting], ys: [Meeting], turns: Meeting) {
+  require xs.all_distinct(each => each), ys.all_distinct(each => each)
+  require (every each in xs { ys.has(each) }), every each in ys { xs.has(each) }
+
+  claim xs.count(each => is_ahead_of(network, each, turns))
+    == ys.count(each => is_ahead_of(network, each, turns))
+
+  are_as_many(
+    xs.filter(each => is_ahead_of(network, each, turns)),
+    ys.filter(each => is_ahead_of(network, each, turns)),
+  )
 }
 
 proof fn first_ones_are_needed(board: Board, part: Part, crossed: [Contact], rank: Int) {
@@ -454,6 +464,10 @@ proof fn first_ones_are_needed(board: Board, part: Part, crossed: [Contact], ran
 proof fn is_not_needed(network: Network, ours: [List<Int>], best: List<List<Int>>, turns: Meeting) {
   require are_slots_for(network, ours), are_slots_for(network, best)
   require crossings_in_part(network, best, turns).size <= rank_in_part(network, ours, turns)
+  require best.size <= Size.max_items(),
+    every row in best {
+      row.size <= Size.max_items() and every slot in row { -1 <= slot <= network.routes.size }
+    }
 
   claim not is_needed(network, ours, turns)
 }
