@@ -26,7 +26,7 @@ test "no layout has fewer crossings than are called unavoidable" (seed: u64) {
 }
 
 test "nor has any layout of a forked network" (seed: u64) {
-  network = forked_network(seed, 6, 4)
+  network = if each(false, true) { forked_corridor(seed, 6) } else { forked_network(seed, 8, 3) }
   (found, unavoidable) = counts(network)
   expect unavoidable <= model.fewest_crossings(network) <= found
 }
