@@ -1,10 +1,7 @@
 # Notes
 
 ## Open questions about the spec
-- **Must a route end on the outside of its bundle?** The spec doesn't say so, and here it needn't. A route stops where its last edge meets the node, in whichever slot it has, and crosses nothing at that node.
-- **What does "the routes' branching forces it" cover?** Here it's the branching of the two routes that cross. Three or more routes can also force a crossing among them without forcing it on any one pair. Such a crossing is reported, but isn't called unavoidable.
-- **Is a quick answer worth a few more crossings?** The spec sets no limit on time. Here each of the two stages of improving stops after 30 rounds. Of 4,000 long corridors with a repeating pattern, that leaves two with noticeably more crossings, by up to 7%. With no limit, those two take 13 s for 5,000 routes in place of under 1 s, and four times as long for twice the length.
-- **Must a caller that takes a `Leg` or a `Layout` apart, field by field, compile unchanged?** Here it doesn't: `Leg` has gained `branch` and `Layout` has gained `branch_slots`, so a pattern that lists every field needs a `..`. Reading, building and comparing them work as before, and `Route`, `Problem` and `Network(…)` are as they were. Avoiding even that would take a second set of result types.
+- **May a route that's kept to a side cross another twice, to stay outermost?** Here it may not. If another route joins it from that side and leaves to that side again, with no fork at or between those nodes, the two can't both hold: the kept route is outermost, and rule 2, which the spec gives and the request for sides doesn't mention. So the other route stays outside it along that stretch, and the kept route is outside all the rest. That's common in a busy town.
 
 ## Rules that must always hold
 1. Each edge's order has exactly the routes with a run on it, once each. A route's slot is its place in that order, so its runs agree on it.
@@ -14,8 +11,15 @@
 5. A network that doesn't make sense is refused with the reason, and any other network gets a layout.
 6. No layout has fewer crossings than are called unavoidable.
 7. A branch that adds no edge or turn to its route's earlier runs changes no order, and no crossing's node, routes or verdict.
+8. A route that's kept to a side is outermost there on each edge of its main run, looking the way that the run travels, except for the routes that rule 2 keeps outside it. Rules 1 to 7 hold with such a choice too.
 
 ## Other rules
+- A route may end in any slot. It stops where its last edge meets the node, and crosses nothing there.
+- "Unavoidable" concerns only the branching of the two routes that cross. A crossing that takes three or more routes to force, or that keeping a route to a side forces, is reported but isn't called unavoidable.
+- Each of the two stages of improving stops after 30 rounds, even if more would save a few crossings.
+- A result may gain fields, so a pattern that names every field of one may need a `..`.
+- Keeping a route that doesn't exist to a side is refused, naming the number. Keeping one whose main run has no edges gives the layout that no choice does, even if it has branches.
+- Edges that only a kept route's branches use are ordered as usual.
 - A route or a branch with no edges is accepted, and appears nowhere in the layout. Its start still has to be a node.
 - If both a main run and a branch are bad, the main run's problem is the one that's given, whichever routes they belong to.
 - The same network always gets the same layout.
