@@ -41,6 +41,47 @@ fn city(side: Int, route_count: Int, longest: Int) -> Network {
   Network(edges, clockwise, routes)
 }
 
+// The same grid, where each route takes the cheapest way between two nodes, and a street costs less
+// once a route uses it. So they gather in thick bundles.
+fn busy_city(side: Int, route_count: Int) -> Network {
+  grid = city(side, 0, 0)
+  var rng = random.new(1), routes = List<Route>()
+  var costs = grid.edges.map(_edge => rng.between(100, 130))
+  for _ in 0..route_count {
+    (start, goal) = (rng.below(side * side), rng.below(side * side))
+    ways = ways_toward(grid, costs, goal)
+    var node = start, taken = List<Int>()
+    while ways[node] is some(edge) {
+      taken.push(edge)
+      costs[edge] = 60
+      node = far_end(grid, edge, node)
+    }
+
+    routes.push(Route { start, edges: taken })
+  }
+
+  Network(grid.edges, grid.clockwise, routes)
+}
+
+// For each node but the goal, the first edge of the cheapest way there.
+fn ways_toward(grid: Network, costs: [Int], goal: Int) -> Map<Int, Int?> {
+  var ways = Map<Int, Int?>(), queue = Heap<(Int, Int, Int?)>()
+  queue.push((0, goal, none), (a, b) => a.0 < b.0)
+  while queue.pop((a, b) => a.0 < b.0) is some((cost, node, way)) {
+    if ways.has(node) { continue }
+    ways[node] = way
+    for edge in grid.clockwise[node] {
+      queue.push((cost + costs[edge], far_end(grid, edge, node), edge), (a, b) => a.0 < b.0)
+    }
+  }
+
+  ways
+}
+
+fn far_end(network: Network, edge: Int, node: Int) -> Int {
+  network.edges[edge].from + network.edges[edge].to - node
+}
+
 // A circular trunk with a spur at each node, on alternate sides. Each wire runs some way around it,
 // and at each end it takes the spur or stops short. The first few are rings.
 fn harness(length: Int, wire_count: Int, ring_count: Int) -> Network {
@@ -78,19 +119,19 @@ fn harness(length: Int, wire_count: Int, ring_count: Int) -> Network {
   Network(edges, clockwise, routes)
 }
 
-// Gives each route two branches. Each follows it from its start to some node, as a timetable's
-// service would, and then wanders on for a few edges.
-fn with_forks(network: Network) -> Network {
+// Gives each route this many branches. Each follows it from its start to some node, as a
+// timetable's service would, and then wanders on for a few edges.
+fn with_forks(network: Network, branch_count: fn(Int) -> Int) -> Network {
   var rng = random.new(1), routes = List<BranchedRoute>()
   for number, main in network.routes {
     var branches = List<Route>()
-    for _ in 0..2 {
+    for _ in 0..branch_count(number) {
       steps = rng.between(0, main.edges.size)
       var node = network.stops[number][steps], taken = copy main.edges[..steps]
       for _ in 0..rng.between(1, 8) {
         edge = rng.choice(network.clockwise[node].filter(each => not taken.has(each))) else break
         taken.push(edge)
-        node = network.edges[edge].from + network.edges[edge].to - node
+        node = far_end(network, edge, node)
       }
 
       branches.push(Route { start: main.start, edges: taken })
@@ -102,8 +143,7 @@ fn with_forks(network: Network) -> Network {
   Network.with_branches(network.edges, network.clockwise, routes)
 }
 
-fn measure_forked(name: Str, network: Network) {
-  forked = with_forks(network)
+fn measure_forked(name: Str, forked: Network) {
   measure("forked {name}", forked)
   runs = forked.routes + forked.branches.flat_map(branches => branches)
   measure("its runs as routes", Network(forked.edges, forked.clockwise, runs))
@@ -124,11 +164,13 @@ fn measure(name: Str, network: Network) {
 
 fn main() {
   measure("town", city(30, 300, 40))
+  measure("busy town", busy_city(60, 800))
   measure("region", city(200, 10_000, 150))
   measure("harness", harness(100, 200, 0))
   measure("thick harness", harness(100, 1_000, 0))
   measure("rings", harness(100, 100, 50))
   measure("long trunk", harness(50_000, 20, 2))
-  measure_forked("town", city(30, 300, 40))
-  measure_forked("harness", harness(100, 200, 0))
+  measure_forked("town", with_forks(city(30, 300, 40), _route => 2))
+  measure_forked("busy town", with_forks(busy_city(45, 500), route => Int(route % 3 == 0)))
+  measure_forked("harness", with_forks(harness(100, 200, 0), _route => 2))
 }
