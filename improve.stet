@@ -195,25 +195,46 @@ fn survey(board: Board, arriving: Tip, leaving: Tip) -> Junction {
   claim result.incoming.size == board.width(arriving.piece) - 1
   claim result.outgoing.size == board.width(leaving.piece) - 1
 
+  (before, after) = (gap_at(board, arriving), gap_at(board, leaving))
   Junction {
     incoming: board.neighbors(arriving)
-      .map(line => link(board, line.opposite(), arriving, leaving)),
-    outgoing: board.neighbors(leaving).map(line => link(board, line, arriving, leaving)),
+      .map(line => link(board, line.opposite(), after, arriving, leaving)),
+    outgoing: board.neighbors(leaving).map(line => link(board, line, before, arriving, leaving)),
   }
 }
 
+// Where a route was lifted out of an edge. It's looked up once for all the lines beside it.
+data Gap { edge: Int, slot: Size, last: Size, is_forward: Bool }
+
+fn gap_at(board: Board, tip: Tip) -> Gap {
+  proved require board.network.has(tip.piece)
+
+  Gap {
+    edge: board.network.edge_of(tip.piece),
+    slot: board.slot(tip.piece),
+    last: board.width(tip.piece) - 1,
+    is_forward: board.network.is_forward(tip),
+  }
+}
+
+// The lane of the line in this slot, once the gap has closed.
+fn Gap.position(self, slot: Size) -> Int {
+  closed_up = slot - Int(slot > @slot)
+  if @is_forward { closed_up } else { @last - 1 - closed_up }
+}
+
 // Where another line leads from its tip in that node.
-inline fn link(board: Board, line: Tip, arriving: Tip, leaving: Tip) -> Link {
+inline fn link(board: Board, line: Tip, beyond: Gap, arriving: Tip, leaving: Tip) -> Link {
   proved require every tip in [line, arriving, leaving] { board.network.has(tip.piece) }
 
   var link = Link {}
   if board.network.joined(line) is some(far) {
-    add_turn(board, edit link, far, arriving, leaving)
+    add_turn(board, edit link, far, beyond, arriving, leaving)
   } else {
     for number in 0..board.network.join_count(line) {
       invariant link.lean.abs() <= number
 
-      add_turn(board, edit link, board.network.join(line, number).to, arriving, leaving)
+      add_turn(board, edit link, board.network.join(line, number).to, beyond, arriving, leaving)
     }
   }
 
@@ -221,28 +242,24 @@ inline fn link(board: Board, line: Tip, arriving: Tip, leaving: Tip) -> Link {
 }
 
 // Notes that one of a line's turns leads to `far`.
-inline fn add_turn(board: Board, edit link: Link, far: Tip, arriving: Tip, leaving: Tip) {
+inline fn add_turn(
+  board: Board,
+  edit link: Link,
+  far: Tip,
+  beyond: Gap,
+  arriving: Tip,
+  leaving: Tip,
+) {
   proved require every tip in [far, arriving, leaving] { board.network.has(tip.piece) }
   proved require link.lean.abs() < most_turns
   claim link.lean.abs() <= (old link).lean.abs() + 1
 
-  network = board.network
-  edge = network.edge_of(far.piece)
-  if edge == network.edge_of(leaving.piece) {
-    link.alongside = position(board, far, leaving)
-  } else if edge == network.edge_of(arriving.piece) {
-    link.alongside = position(board, far.opposite(), arriving)
+  if board.network.edge_of(far.piece) == beyond.edge {
+    link.lean += 1
+    link.alongside = beyond.position(board.slot(far.piece))
   } else {
-    link.lean += if network.branches_left(arriving.opposite(), far, leaving) { -1 } else { 1 }
+    link.lean += if board.network.branches_left(arriving.opposite(), far, leaving) { -1 } else { 1 }
   }
-}
-
-// A line's lane once the route beside it has been lifted out.
-fn position(board: Board, line: Tip, lifted: Tip) -> Int {
-  proved require board.network.has(line.piece), board.network.has(lifted.piece)
-
-  lane = board.lane(line)
-  if lane > board.lane(lifted) { lane - 1 } else { lane }
 }
 
 spec fn is_route(network: Network, route: Int) -> Bool { 0 <= route < network.routes.size }

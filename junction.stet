@@ -9,20 +9,19 @@ internal data Junction { incoming: List<Link>, outgoing: List<Link> }
 
 // What a line's turns do in the node. It has none if it ends there, and several if it forks.
 internal data Link {
-  // How many more of them take a third edge on the route's right than one on its left.
+  // How many more of them lead off on the route's right than on its left, if it's in the leftmost
+  // lane on the node's other side.
   lean: Lean = 0,
-  // If one takes the route's own other edge, its position among the other lines there.
-  alongside: Int? = none,
+  // If one takes the route's own other edge, its position among the other lines there. Otherwise
+  // this is beyond every lane, so that passing a line takes no branch.
+  alongside: Int = Int.max_value(),
 }
 
 type Lean = Int where -most_turns <= it <= most_turns
 
 // How the number of crossings changes if the route moves right, past a line with this link, while
 // it's in `far_lane` on the node's other side.
-fn cost_to_pass(link: Link, far_lane: Int) -> Int {
-  at = link.alongside else return link.lean
-  link.lean + if at < far_lane { -1 } else { 1 }
-}
+fn cost_to_pass(link: Link, far_lane: Int) -> Int { link.lean - 2 * Int(link.alongside < far_lane) }
 
 const most_per_line = 2 * most_turns
 

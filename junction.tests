@@ -9,23 +9,28 @@ fn random_junction(edit rng: random.Rng) -> Junction {
   for from in 0..incoming.size {
     if rng.chance(0.3) { continue }
     to = lanes.pop() else break
-    incoming[from].alongside = to
-    outgoing[to].alongside = from
+    incoming[from] = Link { lean: incoming[from].lean + 1, alongside: to }
+    outgoing[to] = Link { lean: outgoing[to].lean + 1, alongside: from }
   }
 
   Junction { incoming, outgoing }
 }
 
+// The lean of just those turns that take a third edge.
+fn Link.aside(self) -> Int { @lean - Int(@goes_alongside()) }
+
+fn Link.goes_alongside(self) -> Bool { @alongside != Link {}.alongside }
+
 // Counts the turns that are on one side of the route before the node, and on its other side after.
 fn count_crossings(junction: Junction, from: Int, to: Int) -> Int {
   var count = 0
   for at, link in junction.incoming {
-    count += max(if at < from { link.lean } else { -link.lean }, 0)
-    if link.alongside is some(next) and (at < from) != (next < to) { count += 1 }
+    count += max(if at < from { link.aside() } else { -link.aside() }, 0)
+    if link.goes_alongside() and (at < from) != (link.alongside < to) { count += 1 }
   }
 
   for at, link in junction.outgoing {
-    count += max(if at < to { link.lean } else { -link.lean }, 0)
+    count += max(if at < to { link.aside() } else { -link.aside() }, 0)
   }
 
   count
