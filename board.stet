@@ -4,6 +4,7 @@
 import ./line { Line }
 import ./network as networks { Network, Piece, Tip }
 import ./rules
+import ./stretches { Side }
 
 internal type Board {
   pub readonly network: read Network,
@@ -74,6 +75,16 @@ internal fn Board.lane(self, tip: Tip) -> Int {
 
   slot = @slot(tip.piece)
   if @network.is_forward(tip) { slot } else { @width(tip.piece) - 1 - slot }
+}
+
+// The side that `a` has of `b`, which sets out beside it.
+internal inline fn Board.side(self, a: Tip, b: Tip) -> Side {
+  proved require rules.are_side_by_side(@network, a, b)
+  claim result == stretches.side_here(@network, @slots, a, b)
+
+  (ours, theirs) = (@slot(a.piece), @slot(b.piece))
+  is_left = if @network.is_forward(a) { ours < theirs } else { ours > theirs }
+  if is_left { :left } else { :right }
 }
 
 // Returns the other lines that set out beside a tip, from left to right.

@@ -160,17 +160,28 @@ fn edges_to_next_crossing(board: Board, pair: Pair) -> Int? {
   proved require meet(board.network, pair.a, pair.b)
   claim result == distance
 
+  if not stretches.share_an_edge(board.network, pair.a, pair.b) { return none }
+
+  // They cross where they change sides, which is quicker to see than whether their ends alternate.
+  side = board.side(pair.a, pair.b)
   var a = pair.a, b = pair.b
   for passed in 0..board.network.edges.size {
-    invariant meet(board.network, a, b)
+    invariant meet(board.network, a, b) and are_side_by_side(board.network, a, b)
+    invariant stretches.side_here(board.network, board.slots, a, b) == side
     invariant distance
       == plus(next_crossing(board.network, board.slots, a, b, limit - passed), passed)
 
-    if not stretches.share_an_edge(board.network, a, b) { return none }
     proof walks.meet_again(board.network, a, b)
+    proof stretches.crossing_changes_sides(board.network, board.slots, a, b)
+    behind = a.opposite()
     a = try board.network.onward(a)
     b = try board.network.onward(b)
-    if crossings.cross(board, a, b) { return passed + 1 }
+    if not stretches.share_an_edge(board.network, a, b) {
+      if board.network.branches_left(behind, a, b) == (side == :left) { return none }
+      return passed + 1
+    }
+
+    if board.side(a, b) != side { return passed + 1 }
   }
 
   none
