@@ -9,6 +9,7 @@ import ./loops
 import ./network { Network, Piece, Tip }
 import ./outline { Place, are_places, unfold }
 import ./rules { never_cross_twice }
+import ./sides { Holds, Room }
 import ./untangle { untangle_all }
 
 // What to do with a route that can't gain by moving: leave it, or move it as far to one side as it
@@ -23,19 +24,24 @@ const plain_rounds = 10
 const most_rounds = 30
 
 // Returns the crossings that are left.
-internal fn improve(edit board: Board) -> ignorable List<List<Crossing>> {
+internal fn improve(edit board: Board, holds: Holds) -> ignorable List<List<Crossing>> {
   claim identical(board.network, old board.network)
   claim are_crossings_of(result, board) and never_cross_twice(board.network, board.slots)
 
   // A move that gains nothing can clear the way for one that does.
   var found = crossings.by_node(board)
-  sweep_while_it_helps(edit board, edit found, [:keep_left, :keep_right])
-  sweep_while_it_helps(edit board, edit found, [:stay])
+  sweep_while_it_helps(edit board, holds, edit found, [:keep_left, :keep_right])
+  sweep_while_it_helps(edit board, holds, edit found, [:stay])
   found
 }
 
 // Sweeps once for each of the ties in turn, until a round of those leaves no fewer crossings.
-fn sweep_while_it_helps(edit board: Board, edit found: List<List<Crossing>>, ties: [Tie]) {
+fn sweep_while_it_helps(
+  edit board: Board,
+  holds: Holds,
+  edit found: List<List<Crossing>>,
+  ties: [Tie],
+) {
   proved require are_crossings_of(found, board), ties.size > 0
   claim identical(board.network, old board.network)
   claim are_crossings_of(found, board) and never_cross_twice(board.network, board.slots)
@@ -45,8 +51,8 @@ fn sweep_while_it_helps(edit board: Board, edit found: List<List<Crossing>>, tie
     for done, tie in ties {
       invariant done == 0 or never_cross_twice(board.network, board.slots)
 
-      gainers = sweep(edit board, routes_to_redraw(board, replace(edit found, [])), tie)
-      if round >= plain_rounds { chase(edit board, gainers, ties) }
+      gainers = sweep(edit board, holds, routes_to_redraw(board, replace(edit found, [])), tie)
+      if round >= plain_rounds { chase(edit board, holds, gainers, ties) }
       untangle_all(edit board)
       found = crossings.by_node(board)
     }
@@ -58,21 +64,21 @@ fn sweep_while_it_helps(edit board: Board, edit found: List<List<Crossing>>, tie
 }
 
 // Redraws each of these routes, and returns those that gained by it.
-fn sweep(edit board: Board, routes: [Int], tie: Tie) -> List<Int> {
+fn sweep(edit board: Board, holds: Holds, routes: [Int], tie: Tie) -> List<Int> {
   proved require every route in routes { is_route(board.network, route) }
   claim identical(board.network, old board.network)
   claim every route in result { is_route(board.network, route) }
 
   var gainers = List<Int>()
   for route in routes {
-    if redraw(edit board, route, tie) { gainers.push(route) }
+    if redraw(edit board, holds, route, tie) { gainers.push(route) }
   }
 
   gainers
 }
 
 // Sweeps just the routes near those that have gained, then those near the next to gain, and so on.
-fn chase(edit board: Board, take gainers: List<Int>, ties: [Tie]) {
+fn chase(edit board: Board, holds: Holds, take gainers: List<Int>, ties: [Tie]) {
   proved require every route in gainers { is_route(board.network, route) }
   claim identical(board.network, old board.network)
 
@@ -85,7 +91,7 @@ fn chase(edit board: Board, take gainers: List<Int>, ties: [Tie]) {
     // In a thick bundle most routes are near, and a round is cheaper since it passes over many.
     if nearby.size > board.network.routes.size / 2 { return }
     gainers.clear()
-    for tie in ties { gainers.append(sweep(edit board, nearby, tie)) }
+    for tie in ties { gainers.append(sweep(edit board, holds, nearby, tie)) }
   }
 }
 
@@ -129,7 +135,7 @@ fn routes_to_redraw(_board: Board, take found: List<List<Crossing>>) -> List<Int
 
 // Lifts a route out and lays it back in the lanes where it crosses the fewest other lines, or
 // nearly so if its branches close a loop. Returns whether that's fewer than before.
-fn redraw(edit board: Board, route: Int, tie: Tie) -> ignorable Bool {
+fn redraw(edit board: Board, holds: Holds, route: Int, tie: Tie) -> ignorable Bool {
   proved require is_route(board.network, route)
   claim identical(board.network, old board.network)
 
@@ -146,20 +152,21 @@ fn redraw(edit board: Board, route: Int, tie: Tie) -> ignorable Bool {
     if is_done[root.piece.index] { continue }
     places = unfold(board.network, root)
     for place in places { is_done[place.tip.piece.index] = true }
-    if places.size > 1 and redraw_tree(edit board, route, places, tie) { has_gained = true }
+    if places.size > 1 and redraw_tree(edit board, holds, route, places, tie) { has_gained = true }
   }
 
   has_gained
 }
 
 // Does that for a set of the route's pieces that no turn joins to the rest.
-fn redraw_tree(edit board: Board, route: Int, places: [Place], tie: Tie) -> Bool {
+fn redraw_tree(edit board: Board, holds: Holds, route: Int, places: [Place], tie: Tie) -> Bool {
   proved require places.size > 1, are_places(places, board.network, route)
   claim identical(board.network, old board.network)
 
-  present = places.map(place => board.lane(place.tip))
-  limbs = List.filled_by(places.size - 1, at => limb_of(board, places, at + 1))
-  prove every at, place in places { course.lane_count(limbs, at) == board.width(place.tip.piece) }
+  gaps = places.map(place => gap_at(board, place.tip, holds.room(board, place.tip)))
+  present = gaps.map(gap => gap.lane - gap.room.first)
+  limbs = List.filled_by(places.size - 1, at => limb_of(board, places, gaps, at + 1))
+  prove every at, gap in gaps { course.lane_count(limbs, at) == gap.room.others() + 1 }
   is_ring = board.network.lines[route].is_simple and places[limbs.size].original == 0
   best = if is_ring {
     course.cheapest_circuit(limbs)
@@ -169,58 +176,62 @@ fn redraw_tree(edit board: Board, route: Int, places: [Place], tie: Tie) -> Bool
 
   has_gained = best.cost < course.cost(limbs, present)
   if has_gained or tie != :stay {
-    for at, place in places { board.move(place.tip, best.lanes[at]) }
+    for at, place in places { board.move(place.tip, gaps[at].room.first + best.lanes[at]) }
   }
 
   has_gained
 }
 
-fn limb_of(board: Board, places: [Place], at: Int) -> Limb {
+fn limb_of(board: Board, places: [Place], gaps: [Gap], at: Int) -> Limb {
   proved require 0 < at < places.size, are_places(places, board.network, places[0].tip.piece.route)
-  claim is_limb_of(result, board, places, at)
+  proved require gaps.size == places.size, every gap in gaps { is_gap(gap, board) }
+  claim is_limb_of(result, places, gaps, at)
 
-  Place { tip, parent, is_ahead, original: _ } = places[at]
+  Place { parent, is_ahead, .. } = places[at]
   if not is_ahead {
-    return Limb { parent, junction: survey(board, tip, places[parent].tip) }
+    return Limb { parent, junction: survey(board, gaps[at], gaps[parent]) }
   }
 
   // A junction costs the same whichever of its sides is taken first.
-  Junction { incoming, outgoing } = take survey(board, places[parent].tip, tip)
+  Junction { incoming, outgoing } = take survey(board, gaps[parent], gaps[at])
   Limb { parent, junction: Junction { incoming: outgoing, outgoing: incoming } }
 }
 
-// Describes the other lines at the node between two pieces of a route.
-fn survey(board: Board, arriving: Tip, leaving: Tip) -> Junction {
-  proved require board.network.has(arriving.piece), board.network.has(leaving.piece)
-  claim result.incoming.size == board.width(arriving.piece) - 1
-  claim result.outgoing.size == board.width(leaving.piece) - 1
+// Where a route is lifted out of an edge, and where it may go back. It's looked up once for all the
+// lines beside it.
+data Gap { tip: Tip, edge: Int, lane: Size, width: Size, is_forward: Bool, room: Room }
 
-  (before, after) = (gap_at(board, arriving), gap_at(board, leaving))
-  Junction {
-    incoming: board.neighbors(arriving)
-      .map(line => link(board, line.opposite(), after, arriving, leaving)),
-    outgoing: board.neighbors(leaving).map(line => link(board, line, before, arriving, leaving)),
-  }
-}
-
-// Where a route was lifted out of an edge. It's looked up once for all the lines beside it.
-data Gap { edge: Int, slot: Size, last: Size, is_forward: Bool }
-
-fn gap_at(board: Board, tip: Tip) -> Gap {
+fn gap_at(board: Board, tip: Tip, room: Room) -> Gap {
   proved require board.network.has(tip.piece)
 
   Gap {
+    tip,
     edge: board.network.edge_of(tip.piece),
-    slot: board.slot(tip.piece),
-    last: board.width(tip.piece) - 1,
+    lane: board.lane(tip),
+    width: board.width(tip.piece),
     is_forward: board.network.is_forward(tip),
+    room,
   }
 }
 
-// The lane of the line in this slot, once the gap has closed.
+// The lane of the line in this slot once the gap has closed, counting from the first in its room.
 fn Gap.position(self, slot: Size) -> Int {
-  closed_up = slot - Int(slot > @slot)
-  if @is_forward { closed_up } else { @last - 1 - closed_up }
+  lane = if @is_forward { slot } else { @width - 1 - slot }
+  lane - Int(lane > @lane) - @room.first
+}
+
+// Describes the lines that a route may pass, at the node between two of its pieces.
+fn survey(board: Board, before: Gap, after: Gap) -> Junction {
+  proved require is_gap(before, board), is_gap(after, board)
+  claim result.incoming.size == before.room.others() and result.outgoing.size == after.room.others()
+
+  (arriving, leaving) = (before.tip, after.tip)
+  Junction {
+    incoming: board.neighbors(arriving)[before.room.first..before.room.last]
+      .map(line => link(board, line.opposite(), after, arriving, leaving)),
+    outgoing: board.neighbors(leaving)[after.room.first..after.room.last]
+      .map(line => link(board, line, before, arriving, leaving)),
+  }
 }
 
 // Where another line leads from its tip in that node.
@@ -264,12 +275,15 @@ inline fn add_turn(
 
 spec fn is_route(network: Network, route: Int) -> Bool { 0 <= route < network.routes.size }
 
-spec fn is_limb_of(limb: Limb, board: Board, places: [Place], at: Int) -> Bool {
+spec fn is_gap(gap: Gap, board: Board) -> Bool {
+  board.network.has(gap.tip.piece) and gap.room.first <= gap.room.last < board.width(gap.tip.piece)
+}
+
+spec fn is_limb_of(limb: Limb, places: [Place], gaps: [Gap], at: Int) -> Bool {
   0 < at < places.size
+    and gaps.size == places.size
     and limb.parent == places[at].parent
     and 0 <= limb.parent < at
-    and board.network.has(places[at].tip.piece)
-    and board.network.has(places[limb.parent].tip.piece)
-    and limb.junction.incoming.size == board.width(places[at].tip.piece) - 1
-    and limb.junction.outgoing.size == board.width(places[limb.parent].tip.piece) - 1
+    and limb.junction.incoming.size == gaps[at].room.others()
+    and limb.junction.outgoing.size == gaps[limb.parent].room.others()
 }

@@ -8,7 +8,7 @@ test "a route that ends midway moves to the side where it crosses nothing" {
   var state = Board(roads)
   state.swap(2, 0, 1)
   expect count_crossings(state) == 1
-  improve(edit state)
+  improve(edit state, Holds.empty())
   expect count_crossings(state) == 0
 }
 
@@ -28,9 +28,9 @@ test "a move that gains nothing clears the way for one that does" {
   var state = Board(roads)
   compare.sort_edges(edit state)
   var found = crossings.by_node(state)
-  sweep_while_it_helps(edit state, edit found, [:stay])
+  sweep_while_it_helps(edit state, Holds.empty(), edit found, [:stay])
   expect count_crossings(state) == 2
-  improve(edit state)
+  improve(edit state, Holds.empty())
   expect count_crossings(state) == 1
 }
 
@@ -74,7 +74,7 @@ test "a redrawn route has as few crossings as in any choice of lanes" (seed: u64
     before = count_crossings(state)
     var trial = copy state
     fewest = fewest_crossings(edit trial, number, 0)
-    has_gained = redraw(edit state, number, tie)
+    has_gained = redraw(edit state, Holds.empty(), number, tie)
     after = count_crossings(state)
     expect has_gained == (after < before)
 
@@ -88,9 +88,9 @@ test "improving adds no crossings, and leaves no route that could do better alon
   var state = Board(roads)
   compare.sort_edges(edit state)
   before = count_crossings(state)
-  improve(edit state)
+  improve(edit state, Holds.empty())
   expect count_crossings(state) <= before
   for number in 0..roads.routes.size {
-    if roads.length(number) >= 2 { expect not redraw(edit state, number, :stay) }
+    if roads.length(number) >= 2 { expect not redraw(edit state, Holds.empty(), number, :stay) }
   }
 }

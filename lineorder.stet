@@ -7,12 +7,14 @@ must not panic
 
 import ./board { Board }
 import ./compare
-import ./crossings
+import ./crossings { are_crossings_of }
 import ./proofs/fewest
 import ./proofs/layouts
 import ./improve { improve }
 import ./network as networks
 import ./rules
+import ./sides { Holds }
+import ./stretches
 
 pub type Edge = networks.Edge
 pub type Route = networks.Route
@@ -22,6 +24,7 @@ pub type Problem = networks.Problem
 pub type BadBranch = networks.BadBranch
 pub type Leg = networks.Leg
 pub type Crossing = crossings.Crossing
+pub type Side = stretches.Side
 
 pub data Layout {
   // For each edge, the routes on it from left to right, looking from its `from` to its `to`.
@@ -34,49 +37,83 @@ pub data Layout {
   crossings: List<List<Crossing>>,
 }
 
-pub fn order_lines(network: Network) -> Layout uses nothing {
-  spec slots = rules.slots_in(network, result.orders)
+// Why a route couldn't be kept to a side.
+pub data UnknownRoute { route: Int }
 
+UnknownRoute is Shown {
+  fn text(self) -> Text {
+    "route {@route} doesn't exist, so it can't be kept to a side"
+  }
+}
+
+pub fn order_lines(network: Network) -> Layout uses nothing {
   claim never panics
   claim terminates
-
-  // Each edge's order has exactly the routes with a run on it, once each.
-  claim result.orders.size == network.edges.size
-  claim every edge, order in result.orders {
-    every number in order { rules.has_run_on(network, number, edge) }
-  }
-
-  claim every order in result.orders {
-    every slot, number in order {
-      every earlier in 0..slot { order[earlier] != number }
-    }
-  }
-
-  // Each route is in the order of each edge of each of its runs, in the slot that's given for it.
-  claim rules.are_in_their_slots(network, result.orders, result.slots, result.branch_slots)
-
-  // The crossings are those that a recount from the orders finds.
-  claim rules.are_slots_for(network, slots)
-  claim crossings.is_full_recount(network, slots, result.crossings)
-
-  // No two routes cross twice on one stretch, unless one of them forks.
-  claim rules.never_cross_twice(network, slots)
-
-  // A crossing is called unavoidable exactly if every choice of orders has one on its stretch, or
-  // where there are branches, has as many in its part. A loop there may hide one.
-  claim every here in result.crossings { crossings.are_verdicts_right(network, slots, here) }
-
-  // No choice of orders has fewer crossings than are called unavoidable.
-  claim crossings.is_lower_bound(network, crossings.count_unavoidable(result.crossings))
+  claim follows_the_rules(result, network)
 
   var board = Board(network)
   compare.sort_edges(edit board)
-  found = improve(edit board)
-  proof fewest.unavoidable_ones_are_a_lower_bound(network, board.slots, found)
+  found = improve(edit board, Holds.empty())
+  layout_of(board, found)
+}
+
+// The same, with one route outermost on each edge of its main run. The side is seen looking the way
+// that the run travels.
+pub fn order_lines_keeping(network: Network, route: Int, side: Side) -> Layout fails UnknownRoute
+    uses nothing {
+  claim never panics
+  claim terminates
+  claim succeeds == (0 <= route < network.routes.size)
+  claim if fails UnknownRoute(unknown) { unknown.route == route }
+  claim if succeeds { follows_the_rules(result, network) }
+
+  if not 0 <= route < network.routes.size { fail UnknownRoute { route } }
+  var board = Board(network)
+  compare.sort_edges(edit board)
+  holds = Holds(board, route, side)
+  holds.enforce(edit board)
+  found = improve(edit board, holds)
+  layout_of(board, found)
+}
+
+// What holds of every layout, whether or not a route is kept to a side.
+spec fn follows_the_rules(layout: Layout, network: Network) -> Bool {
+  slots = rules.slots_in(network, layout.orders)
+
+  // Each edge's order has exactly the routes with a run on it, once each.
+  layout.orders.size == network.edges.size
+    and (every edge, order in layout.orders {
+      every number in order { rules.has_run_on(network, number, edge) }
+    })
+    and (every order in layout.orders {
+      every slot, number in order {
+        every earlier in 0..slot { order[earlier] != number }
+      }
+    })
+    // Each route is in the order of each edge of each of its runs, in the slot that's given for it.
+    and rules.are_in_their_slots(network, layout.orders, layout.slots, layout.branch_slots)
+    // The crossings are those that a recount from the orders finds.
+    and rules.are_slots_for(network, slots)
+    and crossings.is_full_recount(network, slots, layout.crossings)
+    // No two routes cross twice on one stretch, unless one of them forks.
+    and rules.never_cross_twice(network, slots)
+    // A crossing is called unavoidable exactly if every choice of orders has one on its stretch, or
+    // where there are branches, has as many in its part. A loop there may hide one.
+    and (every here in layout.crossings { crossings.are_verdicts_right(network, slots, here) })
+    // No choice of orders has fewer crossings than are called unavoidable.
+    and crossings.is_lower_bound(network, crossings.count_unavoidable(layout.crossings))
+}
+
+fn layout_of(board: Board, take found: List<List<Crossing>>) -> Layout {
+  proved require are_crossings_of(found, board), rules.never_cross_twice(board.network, board.slots)
+  claim follows_the_rules(result, board.network)
+  claim rules.slots_in(board.network, result.orders) == board.slots
+
+  proof fewest.unavoidable_ones_are_a_lower_bound(board.network, board.slots, found)
   orders = board.orders.map(order => order.map(piece => piece.route))
   proof layouts.orders_are_right(board, orders)
-  (slots_of_mains, branch_slots) = slots_of_runs(board, orders)
-  Layout { orders, slots: slots_of_mains, branch_slots, crossings: found }
+  (slots, branch_slots) = slots_of_runs(board, orders)
+  Layout { orders, slots, branch_slots, crossings: found }
 }
 
 // Returns the slots of each main run, and those of each branch.

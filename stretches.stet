@@ -55,7 +55,7 @@ internal fn share_an_edge(network: Network, a: Tip, b: Tip) -> Bool {
   network.edge_of(a.piece) == network.edge_of(b.piece)
 }
 
-internal type Side = left | right
+pub type Side = left | right
 
 // Returns the side that `a` takes where the pair parts. There's none if either route ends first, or
 // if they're rings that never part.

@@ -1,24 +1,10 @@
 // Routes with branches. Most of these are on the network that `tridents` draws.
 
-import lineorder { BadBranch, BranchedRoute, Layout, Leg, Network, order_lines }
+import lineorder { BadBranch, BranchedRoute, Leg, Network, order_lines }
 import random
 import ./model
-import ./samples { Kind, drawn, edges_of, forked, part_of, ring, route, tridents }
-
-const west = 3
-const middle = 4
-const east = 5
-
-// Each crossing's node, routes and verdict.
-fn summary(layout: Layout) -> List<(Int, Int, Int, Bool)> {
-  var found = List<(Int, Int, Int, Bool)>()
-  for node, here in layout.crossings {
-    for each in here {
-      found.push((node, each.first.route, each.second.route, each.is_unavoidable))
-    }
-  }
-
-  found
+import ./samples {
+  Kind, drawn, east, edges_of, forked, middle, part_of, ring, route, summary, tridents, west,
 }
 
 test "a forked route has one slot on its trunk" {

@@ -1,6 +1,6 @@
 // Networks for the other tests.
 
-import lineorder { BranchedRoute, Edge, Network, Route, order_lines }
+import lineorder { BranchedRoute, Edge, Layout, Network, Route, order_lines }
 import random
 
 // A trunk that forks at both ends. Every edge points east.
@@ -38,6 +38,22 @@ pub fn tridents(routes: List<BranchedRoute>) -> Network {
     [[0], [1], [2], [0, 3, 2, 1], [3, 4], [4, 5, 6, 7], [5], [6], [7]],
     routes,
   )
+}
+
+pub const west = 3
+pub const middle = 4
+pub const east = 5
+
+// Each crossing's node, routes and verdict.
+pub fn summary(layout: Layout) -> List<(Int, Int, Int, Bool)> {
+  var found = List<(Int, Int, Int, Bool)>()
+  for node, here in layout.crossings {
+    for each in here {
+      found.push((node, each.first.route, each.second.route, each.is_unavoidable))
+    }
+  }
+
+  found
 }
 
 pub fn forked(main: Route, branches: List<Route> = []) -> BranchedRoute {

@@ -1,0 +1,83 @@
+// One route kept to a side. Most of these are on the network that `tridents` draws.
+
+import lineorder { Leg, Network, Route, Side, UnknownRoute, order_lines, order_lines_keeping }
+import ./samples { east, edges_of, forked, middle, ring, route, summary, tridents, west }
+
+fn unforked(routes: List<Route>) -> Network { tridents(routes.map(main => forked(main))) }
+
+test "the kept side decides where two routes change sides" {
+  network = unforked([route(0, [0, 3, 4, 7]), route(2, [2, 3, 4, 5])])
+  left = order_lines_keeping(network, 1, :left)
+  expect left.orders[3] == [1, 0] and left.orders[4] == [1, 0]
+  expect summary(left) == [(west, 0, 1, true)]
+
+  right = order_lines_keeping(network, 1, :right)
+  expect right.orders[3] == [0, 1] and right.orders[4] == [0, 1]
+  expect summary(right) == [(east, 0, 1, true)]
+}
+
+test "the side is seen the way that the route travels" {
+  network = unforked([route(1, [1, 3, 4, 6]), route(8, [7, 4, 3, 0])])
+  layout = order_lines_keeping(network, 1, :left)
+  expect layout.orders[3] == [0, 1] and layout.orders[4] == [0, 1]
+  expect summary(layout) == [(west, 0, 1, true)]
+}
+
+test "a crossing that the choice costs isn't called unavoidable" {
+  network = unforked([route(0, [0, 3, 4]), route(2, [2, 3, 4, 7])])
+  layout = order_lines_keeping(network, 1, :left)
+  expect layout.orders[3] == [1, 0] and layout.orders[4] == [1, 0]
+  expect summary(layout) == [(west, 0, 1, false)]
+  expect summary(order_lines(network)) == []
+}
+
+test "a route in the middle is brought to the outside" {
+  network = unforked([route(0, [0, 3, 4, 7]), route(1, [1, 3, 4, 6]), route(2, [2, 3, 4, 5])])
+  layout = order_lines_keeping(network, 1, :left)
+  expect layout.slots[1] == [0, 0, 0, 0]
+  crossings = summary(layout)
+  expect crossings.size == 3 and crossings.all(each => each.3)
+  expect crossings.has((west, 0, 1, true)) and crossings.has((east, 1, 2, true))
+  expect crossings.count(each => each.1 == 0 and each.2 == 2) == 1
+}
+
+test "a forked route is kept along its main run, and its branch is ordered as usual" {
+  network = tridents([
+    forked(route(west, [3, 4, 6]), [route(middle, [4, 5])]),
+    forked(route(west, [3, 4, 5])),
+  ])
+
+  layout = order_lines_keeping(network, 0, :left)
+  expect layout.orders[each(3, 4, 5)] == [0, 1]
+  expect summary(layout) == [(east, 0, 1, false)]
+  expect layout.crossings[east][0].first == Leg { route: 0, step: 2 }
+  expect layout.crossings[east][0].second == Leg { route: 1, step: 2 }
+}
+
+test "a ring is kept to its side all the way round" {
+  routes: List<Route> = [ring(0, [0, 1]), ring(0, [0, 1])]
+  network = Network(edges_of([(0, 1), (0, 1)]), [[0, 1], [0, 1]], routes)
+  (left, right) = (order_lines_keeping(network, 1, :left), order_lines_keeping(network, 1, :right))
+  expect left.orders == [[1, 0], [0, 1]] and summary(left) == []
+  expect right.orders == [[0, 1], [1, 0]] and summary(right) == []
+}
+
+fn with_an_empty_route(branches: List<Route>) -> Network {
+  tridents([
+    forked(route(0, [0, 3, 4, 7])),
+    forked(route(2, [2, 3, 4, 5])),
+    forked(route(middle, []), branches),
+  ])
+}
+
+test "keeping a route whose main run has no edges changes nothing" {
+  network = with_an_empty_route(each([], [route(1, [1, 3, 4, 6])]))
+  expect order_lines_keeping(network, 2, each(Side.all)) == order_lines(network)
+}
+
+test "a route that doesn't exist is refused by its number" {
+  (network, number) = (with_an_empty_route([]), each(3, -1))
+  expect order_lines_keeping(network, number, each(Side.all)) fails UnknownRoute { route: number }
+  expect "{UnknownRoute { route: number }}"
+    == "route {number} doesn't exist, so it can't be kept to a side"
+}
