@@ -58,7 +58,8 @@ pub fn order_lines(network: Network) -> Layout uses nothing {
 }
 
 // The same, with one route outermost on each edge of its main run. The side is seen looking the way
-// that the run travels.
+// that the run travels. A route that joins it from that side and leaves to that side stays beyond
+// it on that stretch, since they'd otherwise cross twice.
 pub fn order_lines_keeping(network: Network, route: Int, side: Side) -> Layout fails UnknownRoute
     uses nothing {
   claim never panics

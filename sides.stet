@@ -1,11 +1,13 @@
 // Keeps one route to a side, by holding the lines that run beside it on its other side.
+// The exception is a line that skirts it, by joining it from the outside and leaving to the outside
+// again. On the inside that line would cross it twice on one stretch, so it's held on the outside.
 //
 // Keeping right is keeping left for someone who travels the other way. So the kept route's tips
 // here always head so that the outside is on their left.
 
 import ./board { Board, has_same_edges }
 import ./network { Network, Piece, Tip }
-import ./stretches { Side }
+import ./stretches { Pair, Side }
 
 // A line has to be on this side of the kept route, which sets out beside it.
 data Hold { line: Tip, kept: Tip, side: Side }
@@ -20,10 +22,32 @@ internal fn Holds.new(board: Board, route: Int, side: Side) -> Holds {
   var by_piece = Map<Piece, Hold>()
   for index in 0..network.routes[route].edges.size {
     kept = Tip { piece: Piece { route, index }, is_start: side == :left }
-    for line in board.neighbors(kept) { by_piece[line.piece] = Hold { line, kept, side: :right } }
+    for line in board.neighbors(kept) {
+      by_piece[line.piece] = Hold {
+        line,
+        kept,
+        side: side_for(network, by_piece, Pair { a: line, b: kept }),
+      }
+    }
   }
 
   Holds { route, by_piece }
+}
+
+// A line has one side all along a stretch, so each stretch is only walked from its first edge.
+fn side_for(network: Network, known: Map<Piece, Hold>, pair: Pair) -> Side {
+  for end in [pair, pair.opposite()] {
+    if stretches.next_edge(network, end) is some(next) and known.get(next.a.piece) is some(hold) {
+      return hold.side
+    }
+  }
+
+  if stretches.parting(network, pair) == :left
+      and stretches.parting(network, pair.opposite()) == :right {
+    :left
+  } else {
+    :right
+  }
 }
 
 fn Hold.is_met(self, board: Board) -> Bool { board.side(@line, @kept) == @side }

@@ -55,11 +55,19 @@ internal fn share_an_edge(network: Network, a: Tip, b: Tip) -> Bool {
   network.edge_of(a.piece) == network.edge_of(b.piece)
 }
 
+// Returns the pair on the next edge of its stretch, if there is one.
+internal fn next_edge(network: Network, pair: Pair) -> Pair? {
+  proved require network.has(pair.a.piece), network.has(pair.b.piece)
+
+  next = Pair { a: try network.onward(pair.a), b: try network.onward(pair.b) }
+  if share_an_edge(network, next.a, next.b) { next } else { none }
+}
+
 pub type Side = left | right
 
 // Returns the side that `a` takes where the pair parts. There's none if either route ends first, or
 // if they're rings that never part.
-fn parting(network: Network, pair: Pair) -> Side? {
+internal fn parting(network: Network, pair: Pair) -> Side? {
   spec side = side_ahead(network, pair.a, pair.b, network.edges.size)
 
   proved require are_side_by_side(network, pair.a, pair.b)

@@ -1,7 +1,7 @@
 // A slow, plain account of the spec. It reads only the caller's input and a set of orders, and
 // calls nothing of the package's.
 
-import lineorder { Leg, Network, Route }
+import lineorder { Leg, Network, Route, Side }
 
 // A route goes through a node from one edge to another. The first run to do so leaves by `leg`.
 pub data Turn { leg: Leg, node: Int, way_in: Int, way_out: Int }
@@ -130,6 +130,11 @@ pub fn always_cross(network: Network, orders: [List<Int>], stretch: [Meeting]) -
 // Tries a part's two routes both ways round on each of its edges, for their fewest crossings there.
 pub fn fewest_in(network: Network, orders: [List<Int>], part: [Meeting]) -> Int {
   edges = Set.of(part.flat_map(meeting => shared_edges(meeting))).keys()
+  fewest_by_changing(network, orders, part, edges)
+}
+
+// The same, where only these edges may change.
+fn fewest_by_changing(network: Network, orders: [List<Int>], part: [Meeting], edges: [Int]) -> Int {
   (a, b) = (part[0].first.leg.route, part[0].second.leg.route)
   var trial = copy orders, fewest = part.size
   for choice in 0..1 << edges.size {
@@ -141,6 +146,47 @@ pub fn fewest_in(network: Network, orders: [List<Int>], part: [Meeting]) -> Int 
   }
 
   fewest
+}
+
+// For each edge of a route's main run, whether its side is where that edge's order begins.
+pub fn outer_ends(network: Network, number: Int, side: Side) -> Map<Int, Bool> {
+  var ends = Map<Int, Bool>(), node = network.routes[number].start
+  for edge in network.routes[number].edges {
+    ends[edge] = (network.edges[edge].from == node) == (side == :left)
+    node = network.edges[edge].from + network.edges[edge].to - node
+  }
+
+  ends
+}
+
+// The routes that are further toward one end of an order than this one, by number.
+pub fn beyond(order: [Int], number: Int, is_at_start: Bool) -> List<Int> {
+  slot = order.find(number) else panic("a route is in the order of each of its edges")
+  if is_at_start { order[..slot].sorted() } else { order[slot + 1..].sorted() }
+}
+
+// For each edge of a kept route's main run, the routes that it would have to cross twice on a
+// stretch, if it were outside them all along that run.
+pub fn outsiders(network: Network, number: Int, side: Side) -> Map<Int, List<Int>> {
+  ends = outer_ends(network, number, side)
+  var found = Map.of(ends.keys(), edge => (edge, List<Int>()))
+  for stretch in stretches(network) {
+    routes = [stretch[0].first.leg.route, stretch[0].second.leg.route]
+    if routes.count(each => each == number) != 1 { continue }
+    other = routes.sum() - number
+    edges = Set.of(stretch.flat_map(meeting => shared_edges(meeting))).keys()
+    var orders = List.filled(network.edges.size, routes.sorted())
+    for edge, is_at_start in ends {
+      orders[edge] = if is_at_start { [number, other] } else { [other, number] }
+    }
+
+    if fewest_by_changing(network, orders, stretch, edges.filter(edge => not ends.has(edge))) >= 2 {
+      for edge in edges.filter(edge => ends.has(edge)) { found[edge].push(other) }
+    }
+  }
+
+  for _, edit others in found { others.sort() }
+  found
 }
 
 // The fewest crossings in any choice of orders. It tries every order of each edge in turn, and of

@@ -1,7 +1,8 @@
 // One route kept to a side. Most of these are on the network that `tridents` draws.
 
 import lineorder { Leg, Network, Route, Side, UnknownRoute, order_lines, order_lines_keeping }
-import ./samples { east, edges_of, forked, middle, ring, route, summary, tridents, west }
+import ./model
+import ./samples { drawn, east, edges_of, forked, middle, ring, route, summary, tridents, west }
 
 fn unforked(routes: List<Route>) -> Network { tridents(routes.map(main => forked(main))) }
 
@@ -80,4 +81,33 @@ test "a route that doesn't exist is refused by its number" {
   expect order_lines_keeping(network, number, each(Side.all)) fails UnknownRoute { route: number }
   expect "{UnknownRoute { route: number }}"
     == "route {number} doesn't exist, so it can't be kept to a side"
+}
+
+test "a route that joins and leaves on the kept side stays outside, and isn't crossed twice" {
+  network = unforked([route(0, [0, 3, 4, 5]), route(2, [2, 3, 4, 7]), route(1, [1, 3, 4])])
+  layout = order_lines_keeping(network, 1, :left)
+  expect layout.orders[3] == [0, 1, 2] and layout.orders[4] == [0, 1, 2]
+  expect summary(layout) == [(west, 1, 2, false)]
+}
+
+test "it is crossed twice if either route forks there, since that breaks no rule" {
+  (upper, lower) = (route(0, [0, 3, 4, 5]), route(2, [2, 3, 4, 7]))
+  branches = [route(middle, [4, 6])]
+  network = tridents(
+    each([forked(upper, branches), forked(lower)], [forked(upper), forked(lower, branches)])
+  )
+
+  layout = order_lines_keeping(network, 1, :left)
+  expect layout.orders[3] == [1, 0] and layout.orders[4] == [1, 0]
+}
+
+test "only the routes that it would cross twice lie beyond a kept route" (seed: u64, side: Side) {
+  network = drawn(each(:plain, :hard), seed, 10, 8)
+  for number in 0..network.routes.size {
+    orders = order_lines_keeping(network, number, side).orders
+    outsiders = model.outsiders(network, number, side)
+    for edge, is_at_start in model.outer_ends(network, number, side) {
+      expect model.beyond(orders[edge], number, is_at_start) == outsiders[edge]
+    }
+  }
 }
