@@ -23,6 +23,18 @@ type Tie = stay | keep_left | keep_right
 const plain_rounds = 10
 const most_rounds = 30
 
+// Puts each held line on its side, and improves the orders around them. Returns the crossings.
+internal fn improve_around(edit board: Board, holds: Holds) -> List<List<Crossing>> {
+  eased = holds.eased(board.network)
+  eased.enforce(edit board)
+  found = improve(edit board, eased)
+  if holds.are_met_on_main_run(board) { return found }
+
+  // Untangling a line that was let go has pushed another across the main run. That's rare.
+  holds.enforce(edit board)
+  improve(edit board, holds)
+}
+
 // Returns the crossings that are left.
 internal fn improve(edit board: Board, holds: Holds) -> ignorable List<List<Crossing>> {
   claim identical(board.network, old board.network)
@@ -53,6 +65,7 @@ fn sweep_while_it_helps(
 
       gainers = sweep(edit board, holds, routes_to_redraw(board, replace(edit found, [])), tie)
       if round >= plain_rounds { chase(edit board, holds, gainers, ties) }
+      holds.enforce(edit board)
       untangle_all(edit board)
       found = crossings.by_node(board)
     }

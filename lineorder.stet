@@ -10,7 +10,7 @@ import ./compare
 import ./crossings { are_crossings_of }
 import ./proofs/fewest
 import ./proofs/layouts
-import ./improve { improve }
+import ./improve { improve, improve_around }
 import ./network as networks
 import ./rules
 import ./sides { Holds }
@@ -72,8 +72,7 @@ pub fn order_lines_keeping(network: Network, route: Int, side: Side) -> Layout f
   var board = Board(network)
   compare.sort_edges(edit board)
   holds = Holds(board, route, side)
-  holds.enforce(edit board)
-  found = improve(edit board, holds)
+  found = improve_around(edit board, holds)
   layout_of(board, found)
 }
 

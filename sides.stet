@@ -17,21 +17,44 @@ internal type Holds { route: Int?, by_piece: Map<Piece, Hold> }
 // With no route chosen, every line is free.
 internal fn Holds.empty() -> Holds { Holds { route: none, by_piece: Map() } }
 
+// Holds every line beside a route's main run, and beside any branch that carries that run on
+// without forking. Untangling breaks none of these, since they cover each of their stretches to its
+// ends.
 internal fn Holds.new(board: Board, route: Int, side: Side) -> Holds {
-  network = board.network
   var by_piece = Map<Piece, Hold>()
-  for index in 0..network.routes[route].edges.size {
-    kept = Tip { piece: Piece { route, index }, is_start: side == :left }
+  for _, kept in kept_tips(board.network, route, side) {
     for line in board.neighbors(kept) {
-      by_piece[line.piece] = Hold {
-        line,
-        kept,
-        side: side_for(network, by_piece, Pair { a: line, b: kept }),
-      }
+      pair = Pair { a: line, b: kept }
+      by_piece[line.piece] = Hold { line, kept, side: side_for(board.network, by_piece, pair) }
     }
   }
 
   Holds { route, by_piece }
+}
+
+// Returns a tip for each of those pieces of the route, by its index.
+fn kept_tips(network: Network, route: Int, side: Side) -> Map<Int, Tip> {
+  steps = network.routes[route].edges.size
+  var tips = Map<Int, Tip>()
+  if steps == 0 { return tips }
+  for index in 0..steps {
+    tips[index] = Tip { piece: Piece { route, index }, is_start: side == :left }
+  }
+
+  (first, last) = (Piece { route, index: 0 }, Piece { route, index: steps - 1 })
+  carry_on(network, edit tips, last.start(), side)
+  carry_on(network, edit tips, first.start().opposite(), side.opposite())
+  tips
+}
+
+// Adds the pieces beyond a tip, which has the outside on this side, until the route ends or forks.
+fn carry_on(network: Network, edit tips: Map<Int, Tip>, end: Tip, side: Side) {
+  var tip = end
+  for _ in 0..network.length(end.piece.route) {
+    tip = network.onward(tip) else return
+    if tips.has(tip.piece.index) { return }
+    tips[tip.piece.index] = if side == :left { tip } else { tip.opposite() }
+  }
 }
 
 // A line has one side all along a stretch, so each stretch is only walked from its first edge.
@@ -48,6 +71,49 @@ fn side_for(network: Network, known: Map<Piece, Hold>, pair: Pair) -> Side {
   } else {
     :right
   }
+}
+
+// Lets go of the lines beside a branch, so that its edges are ordered as usual. Those that come
+// from the main run stay held, as they could end up crossing twice, unless they have to cross
+// there.
+internal fn Holds.eased(self, network: Network) -> Holds {
+  var stay_held = Set<Piece>()
+  for piece, hold in @by_piece {
+    if not is_on_main_run(network, hold.kept) { continue }
+    stay_held.add(piece)
+    pair = Pair { a: hold.line, b: hold.kept }
+    for (end, outside) in [(pair, Side.left), (pair.opposite(), Side.right)] {
+      beyond = pieces_beyond(network, end)
+      if beyond.is_empty() { continue }
+      if hold.side == :left or stretches.parting(network, end) != outside {
+        stay_held.extend(beyond)
+      }
+    }
+  }
+
+  var by_piece = copy @by_piece
+  by_piece.retain((piece, _) => stay_held.has(piece))
+  Holds { route: @route, by_piece }
+}
+
+// If the kept route's main run ends ahead, returns the line's pieces on the rest of their stretch.
+fn pieces_beyond(network: Network, end: Pair) -> List<Piece> {
+  var pair = end, pieces = List<Piece>()
+  for _ in 0..network.edges.size {
+    pair = stretches.next_edge(network, pair) else break
+    if is_on_main_run(network, pair.b) { break }
+    pieces.push(pair.a.piece)
+  }
+
+  pieces
+}
+
+fn is_on_main_run(network: Network, tip: Tip) -> Bool {
+  tip.piece.index < network.routes[tip.piece.route].edges.size
+}
+
+internal fn Holds.are_met_on_main_run(self, board: Board) -> Bool {
+  @by_piece.all((_, hold) => hold.is_met(board) or not is_on_main_run(board.network, hold.kept))
 }
 
 fn Hold.is_met(self, board: Board) -> Bool { board.side(@line, @kept) == @side }

@@ -65,6 +65,10 @@ internal fn next_edge(network: Network, pair: Pair) -> Pair? {
 
 pub type Side = left | right
 
+internal fn Side.opposite(self) -> Side {
+  if self == :left { :right } else { :left }
+}
+
 // Returns the side that `a` takes where the pair parts. There's none if either route ends first, or
 // if they're rings that never part.
 internal fn parting(network: Network, pair: Pair) -> Side? {

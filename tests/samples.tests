@@ -110,6 +110,17 @@ pub fn forked_network(seed: u64, most_nodes: Int, most_routes: Int) -> Network {
   Network.with_branches(plain.edges, plain.clockwise, routes)
 }
 
+// The same lines, where the middle of each is its main run and a branch runs the whole way, as if
+// the main service turned back early.
+pub fn cut_short(seed: u64, network: Network) -> Network {
+  var rng = random.new(~seed), routes = List<BranchedRoute>()
+  for number, whole in network.routes {
+    routes.push(forked(part_of(edit rng, network.edges, whole), [whole] + network.branches[number]))
+  }
+
+  Network.with_branches(network.edges, network.clockwise, routes)
+}
+
 // Some consecutive steps of a run, in either direction.
 pub fn part_of(edit rng: random.Rng, edges: [Edge], run: Route) -> Route {
   first = rng.between(0, max(run.edges.size - 1, 0))
@@ -148,13 +159,14 @@ fn random_route(edit rng: random.Rng, edges: [Edge], clockwise: [List<Int>]) -> 
   route(start, taken)
 }
 
-pub type Kind = plain | hard | forked
+pub type Kind = plain | hard | forked | cut_short
 
 pub fn drawn(kind: Kind, seed: u64, most_nodes: Int, most_routes: Int) -> Network {
   match kind {
     :plain => random_network(seed, most_nodes, most_routes)
     :hard => hard_network(seed)
     :forked => forked_network(seed, most_nodes, most_routes)
+    :cut_short => cut_short(seed, corridor(seed, most_nodes / 2, most_routes / 2))
   }
 }
 

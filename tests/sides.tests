@@ -2,7 +2,10 @@
 
 import lineorder { Leg, Network, Route, Side, UnknownRoute, order_lines, order_lines_keeping }
 import ./model
-import ./samples { drawn, east, edges_of, forked, middle, ring, route, summary, tridents, west }
+import ./samples {
+  Kind, cut_short, drawn, forked_corridor, east, edges_of, forked, middle, ring, route, summary,
+  tridents, west,
+}
 
 fn unforked(routes: List<Route>) -> Network { tridents(routes.map(main => forked(main))) }
 
@@ -101,13 +104,43 @@ test "it is crossed twice if either route forks there, since that breaks no rule
   expect layout.orders[3] == [1, 0] and layout.orders[4] == [1, 0]
 }
 
-test "only the routes that it would cross twice lie beyond a kept route" (seed: u64, side: Side) {
-  network = drawn(each(:plain, :hard), seed, 10, 8)
-  for number in 0..network.routes.size {
-    orders = order_lines_keeping(network, number, side).orders
-    outsiders = model.outsiders(network, number, side)
-    for edge, is_at_start in model.outer_ends(network, number, side) {
-      expect model.beyond(orders[edge], number, is_at_start) == outsiders[edge]
-    }
+// Route 0's main run stops at M, and a branch carries it on from there without forking.
+fn turning_back(others: List<Route>) -> Network {
+  short = forked(route(1, [1, 3]), [route(west, [3, 4, 6])])
+  tridents([short] + others.map(main => forked(main)))
+}
+
+test "a branch that carries the main run on isn't kept to the side" {
+  layout = order_lines_keeping(turning_back([route(middle, [4, 5])]), 0, :left)
+  expect layout.orders[4] == [1, 0] and summary(layout) == []
+}
+
+test "a line that has to cross the main run does so where it crosses nothing else" {
+  network = turning_back([route(2, [2, 3, 4, 5]), route(middle, [4, 5])])
+  layout = order_lines_keeping(network, 0, :left)
+  expect layout.orders[3] == [0, 1]
+  expect summary(layout).map(each => (each.1, each.2)) == [(0, 1)]
+}
+
+test "a line that joins the main run and leaves its branch on the kept side stays outside" {
+  layout = order_lines_keeping(turning_back([route(0, [0, 3, 4, 5])]), 0, :left)
+  expect layout.orders[3] == [1, 0] and summary(layout) == []
+}
+
+fn expect_kept(network: Network, number: Int, side: Side) {
+  orders = order_lines_keeping(network, number, side).orders
+  outsiders = model.outsiders(network, number, side)
+  for edge, is_at_start in model.outer_ends(network, number, side) {
+    expect model.beyond(orders[edge], number, is_at_start) == outsiders[edge]
   }
+}
+
+test "only the routes that it would cross twice lie beyond a kept route" (seed: u64, side: Side) {
+  network = drawn(each(Kind.all), seed, 10, 8)
+  for number in 0..network.routes.size { expect_kept(network, number, side) }
+}
+
+// A search of two million layouts found this one.
+test "that holds even if untangling on a branch pushes a line across the main run" {
+  expect_kept(cut_short(5547, forked_corridor(5547, 12)), 8, :right)
 }
