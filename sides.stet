@@ -73,27 +73,32 @@ fn side_for(network: Network, known: Map<Piece, Hold>, pair: Pair) -> Side {
   }
 }
 
-// Lets go of the lines beside a branch, so that its edges are ordered as usual. Those that come
-// from the main run stay held, as they could end up crossing twice, unless they have to cross
-// there.
+// Lets go of the lines beside a branch, so that its edges are ordered as usual. One that comes from
+// the main run stays held if crossing there could be its second crossing on the stretch.
 internal fn Holds.eased(self, network: Network) -> Holds {
+  exits = @by_piece.values().flat_map(hold => exits_of(network, hold))
   var stay_held = Set<Piece>()
-  for piece, hold in @by_piece {
-    if not is_on_main_run(network, hold.kept) { continue }
-    stay_held.add(piece)
-    pair = Pair { a: hold.line, b: hold.kept }
-    for (end, outside) in [(pair, Side.left), (pair.opposite(), Side.right)] {
-      beyond = pieces_beyond(network, end)
-      if beyond.is_empty() { continue }
-      if hold.side == :left or stretches.parting(network, end) != outside {
-        stay_held.extend(beyond)
-      }
+  for (pair, outside) in exits {
+    is_from_outside = stretches.parting(network, pair.opposite()) == outside.opposite()
+    is_at_both_ends = exits.count(exit => exit.0.a.piece.route == pair.a.piece.route) > 1
+    if is_from_outside or (is_at_both_ends and stretches.parting(network, pair) is none) {
+      stay_held.extend(pieces_beyond(network, pair))
     }
   }
 
   var by_piece = copy @by_piece
-  by_piece.retain((piece, _) => stay_held.has(piece))
+  by_piece.retain((piece, hold) => is_on_main_run(network, hold.kept) or stay_held.has(piece))
   Holds { route: @route, by_piece }
+}
+
+// The ways that a held pair heads off the main run onto a branch, each with the side that's
+// outside.
+fn exits_of(network: Network, hold: Hold) -> List<(Pair, Side)> {
+  if not is_on_main_run(network, hold.kept) { return [] }
+  pair = Pair { a: hold.line, b: hold.kept }
+  [(pair, Side.left), (pair.opposite(), Side.right)].filter(
+    exit => not pieces_beyond(network, exit.0).is_empty()
+  )
 }
 
 // If the kept route's main run ends ahead, returns the line's pieces on the rest of their stretch.

@@ -3,9 +3,9 @@
 # `stet eval --cost` counts the work, so the answer doesn't depend on the machine or its load.
 set -eu
 
-# Prints the most work that any of these networks takes.
+# Prints the most work that any of these layouts takes.
 most_work() {
-  line="order_lines($1).slots.size > 0"
+  line="$1.slots.size > 0"
   status=0
   report=$(stet eval tests/samples.tests --for 10m --cost "$line" 2>&1) || status=$?
   work=$(echo "$report" | sed -n 's/.*: \([0-9]*\) units of work.*/\1/p' | sort -n | tail -n 1)
@@ -17,12 +17,15 @@ most_work() {
   echo "$work"
 }
 
-# Takes a function of samples.tests, some seeds and a length. At four times that length, work that
-# grows with the square is 16 times as much, and 6 times leaves room for a logarithm.
+# Takes a function of samples.tests, some seeds, a length and perhaps a route to keep to each side.
+# At four times that length, work that grows with the square is 16 times as much, and 6 times leaves
+# room for a logarithm.
 check() {
-  short=$(most_work "$1(u64(each($2)), $3)")
-  long=$(most_work "$1(u64(each($2)), 4 * $3)")
-  echo "$1, seeds $2: $short units of work, and $long at four times the length"
+  call=order_lines${4:+_keeping}
+  choice=${4:+, $4, each(Side.all)}
+  short=$(most_work "$call($1(u64(each($2)), $3)$choice)")
+  long=$(most_work "$call($1(u64(each($2)), 4 * $3)$choice)")
+  echo "$call of $1, seeds $2: $short units of work, and $long at four times the length"
   [ "$long" -le $((6 * short)) ]
 }
 
@@ -41,3 +44,8 @@ check visited_trunk "0..40" 1000
 # Short routes with branches, and long ones with a branch or a loop at nearly every node.
 check forked_repeating_corridor "0..200" 50
 check combs "0..20" 500
+
+# A kept route that shares long stretches, that forks all along, or whose branch carries it on.
+check visited_trunk "0..10" 1000 0
+check combs "0..5" 500 0
+check short_trunk "0..10" 1000 0

@@ -4,7 +4,8 @@ import lineorder { BadBranch, BranchedRoute, Leg, Network, order_lines }
 import random
 import ./model
 import ./samples {
-  Kind, drawn, east, edges_of, forked, middle, part_of, ring, route, summary, tridents, west,
+  Kind, drawn, east, edges_of, forked, kept_layout, middle, part_of, ring, route, summary, tridents,
+  west,
 }
 
 test "a forked route has one slot on its trunk" {
@@ -129,7 +130,13 @@ fn with_repeats(network: Network, seed: u64) -> Network {
 
 test "a branch that adds no edge or turn changes no order and no crossing" (seed: u64) {
   network = drawn(each(Kind.all), seed, 10, 12)
-  (before, after) = (order_lines(network), order_lines(with_repeats(network, seed)))
+  repeated = with_repeats(network, seed)
+  (before, after) = if each(false, true) {
+    (kept_layout(network, seed), kept_layout(repeated, seed))
+  } else {
+    (order_lines(network), order_lines(repeated))
+  }
+
   expect after.orders == before.orders
   expect summary(after) == summary(before)
 }

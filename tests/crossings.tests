@@ -1,6 +1,6 @@
 import lineorder { Layout, Leg, Network, Route, order_lines }
 import ./model
-import ./samples { Kind, drawn, edges_of, ring, route, trunk }
+import ./samples { Kind, drawn, edges_of, either_layout, ring, route, trunk }
 
 // Each crossing's node and routes.
 fn summary(layout: Layout) -> List<(Int, Int, Int)> {
@@ -53,7 +53,7 @@ test "rings that never part don't cross, whichever way they run" {
 
 test "the reported crossings match a recount from the orders" (seed: u64) {
   network = drawn(each(Kind.all), seed, 10, 8)
-  layout = order_lines(network)
+  layout = either_layout(network, seed)
   recount = model.meetings(network).filter(each => model.crosses(network, layout.orders, each))
   expect layout.crossings.size == network.clockwise.size
   for node, here in layout.crossings {
@@ -66,7 +66,7 @@ test "the reported crossings match a recount from the orders" (seed: u64) {
 
 test "two routes never cross twice along one stretch, unless one of them forks" (seed: u64) {
   network = drawn(each(Kind.all), seed, 10, 8)
-  layout = order_lines(network)
+  layout = either_layout(network, seed)
   for stretch in model.stretches(network) {
     expect stretch.count(meeting => model.crosses(network, layout.orders, meeting)) <= 1
   }

@@ -3,8 +3,8 @@
 import lineorder { Network, order_lines }
 import ./model
 import ./samples {
-  corridor, forked_corridor, forked_network, hard_corridor, random_network, repeating_corridor,
-  squeeze,
+  choice, corridor, cut_short, forked_corridor, forked_network, hard_corridor, kept_layout,
+  random_network, repeating_corridor, squeeze,
 }
 
 // How many crossings a network's layout has, and how many of them are called unavoidable.
@@ -77,4 +77,45 @@ test "few forked corridors have more crossings than they need" {
 test "nor have small networks, whose branches may rejoin and close loops" {
   most_nodes = each(6, 8)
   expect misses(seed => forked_network(seed, most_nodes, 3)) == (0, 0)
+}
+
+// The same for 1,000 networks, among the layouts that keep one of the routes to a side.
+fn misses_keeping(draw: fn(u64) -> Network) -> (Int, Int) {
+  var missed = 0, worst = 0
+  for at in 0..1_000 {
+    network = draw(u64(at))
+    crossings = kept_layout(network, u64(at)).crossings.flat_map(here => here)
+    if crossings.all(each => each.is_unavoidable) { continue }
+    (number, side) = choice(network, u64(at))
+    extra = crossings.size - model.fewest_keeping(network, number, side)
+    expect extra >= 0
+    missed += Int(extra > 0)
+    worst = max(worst, extra)
+  }
+
+  (missed, worst)
+}
+
+test "few corridors have more crossings than they need around a kept route" {
+  set_time_limit(120s)
+  (missed, worst) = misses_keeping(seed => corridor(seed, 12, 4))
+  expect missed <= 4 and worst <= 1
+}
+
+test "nor have those whose routes fork" {
+  set_time_limit(120s)
+  (missed, worst) = misses_keeping(seed => forked_corridor(seed, 12))
+  expect missed <= 3 and worst <= 1
+}
+
+test "nor have those whose main runs turn back early" {
+  set_time_limit(120s)
+  (missed, worst) = misses_keeping(seed => cut_short(seed, corridor(seed, 12, 4)))
+  expect missed <= 13 and worst <= 1
+}
+
+test "nor have small networks with rings and loops" {
+  set_time_limit(120s)
+  (missed, worst) = misses_keeping(seed => forked_network(seed, 8, 3))
+  expect missed <= 1 and worst <= 2
 }

@@ -189,9 +189,21 @@ pub fn outsiders(network: Network, number: Int, side: Side) -> Map<Int, List<Int
   found
 }
 
-// The fewest crossings in any choice of orders. It tries every order of each edge in turn, and of
-// the choices that differ only on edges that no later meeting shares, it keeps the best.
-pub fn fewest_crossings(network: Network) -> Int {
+// The fewest crossings in any choice of orders.
+pub fn fewest_crossings(network: Network) -> Int { fewest_among(network, (_edge, _order) => true) }
+
+// The same, for the orders that keep a route to a side.
+pub fn fewest_keeping(network: Network, number: Int, side: Side) -> Int {
+  (ends, outside) = (outer_ends(network, number, side), outsiders(network, number, side))
+  fewest_among(
+    network,
+    (edge, order) => not ends.has(edge) or beyond(order, number, ends[edge]) == outside[edge],
+  )
+}
+
+// It tries every allowed order of each edge in turn, and of the choices that differ only on edges
+// that no later meeting shares, it keeps the best.
+fn fewest_among(network: Network, is_allowed: fn(Int, [Int]) -> Bool) -> Int {
   all = meetings(network)
   numbers = List.filled_by(network.routes.size, number => number)
   plain = List.filled_by(
@@ -211,6 +223,7 @@ pub fn fewest_crossings(network: Network) -> Int {
       var kept =
         List.filled_by(plain.size, at => if needed.has(at) { chosen[at] } else { plain[at] })
       for order in permutations(plain[edge]) {
+        if not is_allowed(edge, order) { continue }
         orders[edge] = order
         if needed.has(edge) { kept[edge] = order }
         count = so_far + due.count(meeting => crosses(network, orders, meeting))

@@ -1,6 +1,6 @@
 import lineorder { order_lines }
 import ./model
-import ./samples { forked_network, hard_network, random_network, route, trunk }
+import ./samples { either_layout, forked_network, hard_network, random_network, route, trunk }
 
 test "routes keep to the sides that they come from and leave by" {
   south = route(1, [1, 2, 3, 5])
@@ -23,7 +23,7 @@ test "an unused edge has an empty order, and a route with no edges has no slots"
 
 test "each edge's order has exactly the routes that use it, in their slots" (seed: u64) {
   network = if each(false, true) { hard_network(seed) } else { random_network(seed, 12, 12) }
-  layout = order_lines(network)
+  layout = either_layout(network, seed)
   numbers = List.filled_by(network.routes.size, number => number)
   expect layout.orders.size == network.edges.size and layout.slots.size == numbers.size
   for edge, order in layout.orders {
@@ -39,7 +39,7 @@ test "a route is once in the order of each edge that its runs use, and they agre
   seed: u64,
 ) {
   network = forked_network(seed, 12, 12)
-  layout = order_lines(network)
+  layout = either_layout(network, seed)
   numbers = List.filled_by(network.routes.size, number => number)
   runs = numbers.map(number => model.runs(network, number))
   for edge, order in layout.orders {

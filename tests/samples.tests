@@ -1,6 +1,8 @@
 // Networks for the other tests.
 
-import lineorder { BranchedRoute, Edge, Layout, Network, Route, order_lines }
+import lineorder {
+  BranchedRoute, Edge, Layout, Network, Route, Side, order_lines, order_lines_keeping,
+}
 import random
 
 // A trunk that forks at both ends. Every edge points east.
@@ -170,6 +172,22 @@ pub fn drawn(kind: Kind, seed: u64, most_nodes: Int, most_routes: Int) -> Networ
   }
 }
 
+// One of a network's routes and a side.
+pub fn choice(network: Network, seed: u64) -> (Int, Side) {
+  var rng = random.new(seed ^ 1)
+  (rng.below(network.routes.size), if rng.chance(0.5) { Side.left } else { Side.right })
+}
+
+pub fn kept_layout(network: Network, seed: u64) -> Layout {
+  (number, side) = choice(network, seed)
+  order_lines_keeping(network, number, side)
+}
+
+// Has a test try a network both with no choice and with one.
+pub fn either_layout(network: Network, seed: u64) -> Layout {
+  if each(false, true) { kept_layout(network, seed) } else { order_lines(network) }
+}
+
 // Few drawn networks end up with an avoidable crossing, so this draws until one does. It may be a
 // corridor or a crowded network with rings.
 pub fn hard_network(seed: u64) -> Network {
@@ -318,6 +336,10 @@ pub fn visited_trunk(seed: u64, length: Int) -> Network {
 
   routes.push(visitor)
   Network(trunk.edges, trunk.clockwise, routes)
+}
+
+pub fn short_trunk(seed: u64, length: Int) -> Network {
+  cut_short(seed, visited_trunk(seed, length))
 }
 
 // Edge i joins nodes i and i + 1, and may point either way. The spurs come after those.

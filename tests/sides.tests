@@ -127,6 +127,17 @@ test "a line that joins the main run and leaves its branch on the kept side stay
   expect layout.orders[3] == [1, 0] and summary(layout) == []
 }
 
+test "a line may cross the branch once, to save crossing both arms of its fork" {
+  network = tridents([
+    forked(route(1, [1, 3]), [route(west, [3, 4, 6]), route(middle, [4, 7])]),
+    forked(route(west, [3, 4, 5])),
+  ])
+
+  layout = order_lines_keeping(network, 0, :left)
+  expect layout.orders[3] == [0, 1] and layout.orders[4] == [1, 0]
+  expect summary(layout) == [(middle, 0, 1, false)]
+}
+
 fn expect_kept(network: Network, number: Int, side: Side) {
   orders = order_lines_keeping(network, number, side).orders
   outsiders = model.outsiders(network, number, side)
@@ -140,7 +151,7 @@ test "only the routes that it would cross twice lie beyond a kept route" (seed: 
   for number in 0..network.routes.size { expect_kept(network, number, side) }
 }
 
-// A search of two million layouts found this one.
+// A search found this one. It takes a rare mix of forks and main runs that turn back early.
 test "that holds even if untangling on a branch pushes a line across the main run" {
   expect_kept(cut_short(5547, forked_corridor(5547, 12)), 8, :right)
 }

@@ -1,7 +1,8 @@
 import lineorder { Network, Route, order_lines }
 import ./model
 import ./samples {
-  edges_of, forked_network, hard_network, random_network, ring, route, squeeze, trunk,
+  edges_of, either_layout, forked_network, hard_network, random_network, ring, route, squeeze,
+  trunk,
 }
 
 // Whether each of a network's crossings is called unavoidable.
@@ -30,7 +31,7 @@ test "a crossing is unavoidable exactly if every choice of orders has one on its
   seed: u64,
 ) {
   network = if each(false, true) { hard_network(seed) } else { random_network(seed, 8, 7) }
-  layout = order_lines(network)
+  layout = either_layout(network, seed)
   for stretch in model.stretches(network) {
     is_forced = model.always_cross(network, layout.orders, stretch)
     for meeting in stretch {
@@ -47,7 +48,7 @@ test "a forked layout's first crossings in a part are unavoidable, as many as th
   seed: u64,
 ) {
   network = forked_network(seed, each(4, 9), 6)
-  layout = order_lines(network)
+  layout = either_layout(network, seed)
   listed = layout.crossings.flat_map(here => here)
   for part in model.parts(network) {
     names = part.map(meeting => (meeting.first.leg, meeting.second.leg))
