@@ -91,7 +91,9 @@ internal inline fn Board.side(self, a: Tip, b: Tip) -> Side {
 internal fn Board.neighbors(self, tip: Tip) -> List<Tip> {
   proved require @network.has(tip.piece)
   claim result.size == @width(tip.piece) - 1
-  claim every other in result { @network.has(other.piece) }
+  claim every other in result {
+    rules.are_side_by_side(@network, other, tip) and other.piece.route != tip.piece.route
+  }
 
   node = @network.node_of(tip)
   var tips = @orders[@network.edge_of(tip.piece)].map(piece => @network.tip_at(piece, node))

@@ -9,7 +9,7 @@ import ./loops
 import ./network { Network, Piece, Tip }
 import ./outline { Place, are_places, unfold }
 import ./rules { never_cross_twice }
-import ./sides { Holds, Room }
+import ./sides { Holds }
 import ./untangle { untangle_all }
 
 // What to do with a route that can't gain by moving: leave it, or move it as far to one side as it
@@ -25,6 +25,10 @@ const most_rounds = 30
 
 // Puts each held line on its side, and improves the orders around them. Returns the crossings.
 internal fn improve_around(edit board: Board, holds: Holds) -> List<List<Crossing>> {
+  proved require holds.fit(board.network)
+  claim identical(board.network, old board.network)
+  claim are_crossings_of(result, board) and never_cross_twice(board.network, board.slots)
+
   eased = holds.eased(board.network)
   eased.enforce(edit board)
   found = improve(edit board, eased)
@@ -37,6 +41,7 @@ internal fn improve_around(edit board: Board, holds: Holds) -> List<List<Crossin
 
 // Returns the crossings that are left.
 internal fn improve(edit board: Board, holds: Holds) -> ignorable List<List<Crossing>> {
+  proved require holds.fit(board.network)
   claim identical(board.network, old board.network)
   claim are_crossings_of(result, board) and never_cross_twice(board.network, board.slots)
 
@@ -54,7 +59,7 @@ fn sweep_while_it_helps(
   edit found: List<List<Crossing>>,
   ties: [Tie],
 ) {
-  proved require are_crossings_of(found, board), ties.size > 0
+  proved require holds.fit(board.network), are_crossings_of(found, board), ties.size > 0
   claim identical(board.network, old board.network)
   claim are_crossings_of(found, board) and never_cross_twice(board.network, board.slots)
 
@@ -173,13 +178,15 @@ fn redraw(edit board: Board, holds: Holds, route: Int, tie: Tie) -> ignorable Bo
 
 // Does that for a set of the route's pieces that no turn joins to the rest.
 fn redraw_tree(edit board: Board, holds: Holds, route: Int, places: [Place], tie: Tie) -> Bool {
-  proved require places.size > 1, are_places(places, board.network, route)
+  proved require is_route(board.network, route),
+    places.size > 1,
+    are_places(places, board.network, route)
   claim identical(board.network, old board.network)
 
-  gaps = places.map(place => gap_at(board, place.tip, holds.room(board, place.tip)))
-  present = gaps.map(gap => gap.lane - gap.room.first)
+  gaps = places.map(place => gap_at(board, holds, place.tip))
+  present = gaps.map(gap => gap.lane - gap.first)
   limbs = List.filled_by(places.size - 1, at => limb_of(board, places, gaps, at + 1))
-  prove every at, gap in gaps { course.lane_count(limbs, at) == gap.room.others() + 1 }
+  prove every at, gap in gaps { course.lane_count(limbs, at) == gap.last - gap.first + 1 }
   is_ring = board.network.lines[route].is_simple and places[limbs.size].original == 0
   best = if is_ring {
     course.cheapest_circuit(limbs)
@@ -189,7 +196,12 @@ fn redraw_tree(edit board: Board, holds: Holds, route: Int, places: [Place], tie
 
   has_gained = best.cost < course.cost(limbs, present)
   if has_gained or tie != :stay {
-    for at, place in places { board.move(place.tip, gaps[at].room.first + best.lanes[at]) }
+    for at, gap in gaps {
+      invariant has_same_edges(board, old board)
+
+      prove 0 <= best.lanes[at] <= gap.last - gap.first
+      board.move(gap.tip, gap.first + best.lanes[at])
+    }
   }
 
   has_gained
@@ -212,37 +224,56 @@ fn limb_of(board: Board, places: [Place], gaps: [Gap], at: Int) -> Limb {
 
 // Where a route is lifted out of an edge, and where it may go back. It's looked up once for all the
 // lines beside it.
-data Gap { tip: Tip, edge: Int, lane: Size, width: Size, is_forward: Bool, room: Room }
+data Gap {
+  tip: Tip,
+  edge: Int,
+  width: Size,
+  is_forward: Bool,
+  // Its present lane, and the first and the last that it may take.
+  lane: Size,
+  first: Size,
+  last: Size,
+}
 
-fn gap_at(board: Board, tip: Tip, room: Room) -> Gap {
+fn gap_at(board: Board, holds: Holds, tip: Tip) -> Gap {
+  spec room = holds.room(board, tip.piece)
+
   proved require board.network.has(tip.piece)
+  claim result.tip == tip
+    and is_gap(result, board)
+    and result.last - result.first == room.1 - room.0
 
+  (width, is_forward) = (board.width(tip.piece), board.network.is_forward(tip))
+  (low, high) = holds.room(board, tip.piece)
+  (first, last) = if is_forward { (low, high) } else { (width - 1 - high, width - 1 - low) }
   Gap {
     tip,
     edge: board.network.edge_of(tip.piece),
+    width,
+    is_forward,
     lane: board.lane(tip),
-    width: board.width(tip.piece),
-    is_forward: board.network.is_forward(tip),
-    room,
+    first,
+    last,
   }
 }
 
-// The lane of the line in this slot once the gap has closed, counting from the first in its room.
+// The lane of the line in this slot once the gap has closed, counting from its first.
 fn Gap.position(self, slot: Size) -> Int {
   lane = if @is_forward { slot } else { @width - 1 - slot }
-  lane - Int(lane > @lane) - @room.first
+  lane - Int(lane > @lane) - @first
 }
 
 // Describes the lines that a route may pass, at the node between two of its pieces.
 fn survey(board: Board, before: Gap, after: Gap) -> Junction {
   proved require is_gap(before, board), is_gap(after, board)
-  claim result.incoming.size == before.room.others() and result.outgoing.size == after.room.others()
+  claim result.incoming.size == before.last - before.first
+    and result.outgoing.size == after.last - after.first
 
   (arriving, leaving) = (before.tip, after.tip)
   Junction {
-    incoming: board.neighbors(arriving)[before.room.first..before.room.last]
+    incoming: board.neighbors(arriving)[before.first..before.last]
       .map(line => link(board, line.opposite(), after, arriving, leaving)),
-    outgoing: board.neighbors(leaving)[after.room.first..after.room.last]
+    outgoing: board.neighbors(leaving)[after.first..after.last]
       .map(line => link(board, line, before, arriving, leaving)),
   }
 }
@@ -289,7 +320,8 @@ inline fn add_turn(
 spec fn is_route(network: Network, route: Int) -> Bool { 0 <= route < network.routes.size }
 
 spec fn is_gap(gap: Gap, board: Board) -> Bool {
-  board.network.has(gap.tip.piece) and gap.room.first <= gap.room.last < board.width(gap.tip.piece)
+  board.network.has(gap.tip.piece)
+    and gap.first <= gap.lane <= gap.last < board.width(gap.tip.piece)
 }
 
 spec fn is_limb_of(limb: Limb, places: [Place], gaps: [Gap], at: Int) -> Bool {
@@ -297,6 +329,6 @@ spec fn is_limb_of(limb: Limb, places: [Place], gaps: [Gap], at: Int) -> Bool {
     and gaps.size == places.size
     and limb.parent == places[at].parent
     and 0 <= limb.parent < at
-    and limb.junction.incoming.size == gaps[at].room.others()
-    and limb.junction.outgoing.size == gaps[limb.parent].room.others()
+    and limb.junction.incoming.size == gaps[at].last - gaps[at].first
+    and limb.junction.outgoing.size == gaps[limb.parent].last - gaps[limb.parent].first
 }

@@ -6,7 +6,8 @@
 // here always head so that the outside is on their left.
 
 import ./board { Board, has_same_edges }
-import ./network { Network, Piece, Tip }
+import ./network as networks { Network, Piece, Tip }
+import ./rules { are_side_by_side }
 import ./stretches { Pair, Side }
 
 // A line has to be on this side of the kept route, which sets out beside it.
@@ -15,12 +16,19 @@ data Hold { line: Tip, kept: Tip, side: Side }
 internal type Holds { route: Int?, by_piece: Map<Piece, Hold> }
 
 // With no route chosen, every line is free.
-internal fn Holds.empty() -> Holds { Holds { route: none, by_piece: Map() } }
+internal fn Holds.empty() -> Holds {
+  claim every network: Network { result.fit(network) }
+
+  Holds { route: none, by_piece: Map() }
+}
 
 // Holds every line beside a route's main run, and beside any branch that carries that run on
 // without forking. Untangling breaks none of these, since they cover each of their stretches to its
 // ends.
 internal fn Holds.new(board: Board, route: Int, side: Side) -> Holds {
+  proved require 0 <= route < board.network.routes.size
+  claim result.fit(board.network)
+
   var by_piece = Map<Piece, Hold>()
   for _, kept in kept_tips(board.network, route, side) {
     for line in board.neighbors(kept) {
@@ -34,9 +42,13 @@ internal fn Holds.new(board: Board, route: Int, side: Side) -> Holds {
 
 // Returns a tip for each of those pieces of the route, by its index.
 fn kept_tips(network: Network, route: Int, side: Side) -> Map<Int, Tip> {
+  proved require 0 <= route < network.routes.size
+  claim are_tips_of(result, network, route)
+
   steps = network.routes[route].edges.size
   var tips = Map<Int, Tip>()
   if steps == 0 { return tips }
+  proof networks.run_is_on_its_pieces(network, route, 0)
   for index in 0..steps {
     tips[index] = Tip { piece: Piece { route, index }, is_start: side == :left }
   }
@@ -49,6 +61,9 @@ fn kept_tips(network: Network, route: Int, side: Side) -> Map<Int, Tip> {
 
 // Adds the pieces beyond a tip, which has the outside on this side, until the route ends or forks.
 fn carry_on(network: Network, edit tips: Map<Int, Tip>, end: Tip, side: Side) {
+  proved require network.has(end.piece), are_tips_of(tips, network, end.piece.route)
+  claim are_tips_of(tips, network, end.piece.route)
+
   var tip = end
   for _ in 0..network.length(end.piece.route) {
     tip = network.onward(tip) else return
@@ -59,6 +74,8 @@ fn carry_on(network: Network, edit tips: Map<Int, Tip>, end: Tip, side: Side) {
 
 // A line has one side all along a stretch, so each stretch is only walked from its first edge.
 fn side_for(network: Network, known: Map<Piece, Hold>, pair: Pair) -> Side {
+  proved require are_side_by_side(network, pair.a, pair.b)
+
   for end in [pair, pair.opposite()] {
     if stretches.next_edge(network, end) is some(next) and known.get(next.a.piece) is some(hold) {
       return hold.side
@@ -76,8 +93,16 @@ fn side_for(network: Network, known: Map<Piece, Hold>, pair: Pair) -> Side {
 // Lets go of the lines beside a branch, so that its edges are ordered as usual. One that comes from
 // the main run stays held if crossing there could be its second crossing on the stretch.
 internal fn Holds.eased(self, network: Network) -> Holds {
-  exits = @by_piece.values().flat_map(hold => exits_of(network, hold))
-  var stay_held = Set<Piece>()
+  proved require @fit(network)
+  claim result.fit(network)
+
+  var exits = List<(Pair, Side)>(), stay_held = Set<Piece>()
+  for _, hold in @by_piece {
+    invariant every exit in exits { are_side_by_side(network, exit.0.a, exit.0.b) }
+
+    exits.append(exits_of(network, hold))
+  }
+
   for (pair, outside) in exits {
     is_from_outside = stretches.parting(network, pair.opposite()) == outside.opposite()
     is_at_both_ends = exits.count(exit => exit.0.a.piece.route == pair.a.piece.route) > 1
@@ -86,14 +111,20 @@ internal fn Holds.eased(self, network: Network) -> Holds {
     }
   }
 
-  var by_piece = copy @by_piece
-  by_piece.retain((piece, hold) => is_on_main_run(network, hold.kept) or stay_held.has(piece))
+  var by_piece = Map<Piece, Hold>()
+  for piece, hold in @by_piece {
+    if is_on_main_run(network, hold.kept) or stay_held.has(piece) { by_piece[piece] = hold }
+  }
+
   Holds { route: @route, by_piece }
 }
 
 // The ways that a held pair heads off the main run onto a branch, each with the side that's
 // outside.
 fn exits_of(network: Network, hold: Hold) -> List<(Pair, Side)> {
+  proved require are_side_by_side(network, hold.line, hold.kept)
+  claim every exit in result { are_side_by_side(network, exit.0.a, exit.0.b) }
+
   if not is_on_main_run(network, hold.kept) { return [] }
   pair = Pair { a: hold.line, b: hold.kept }
   [(pair, Side.left), (pair.opposite(), Side.right)].filter(
@@ -103,6 +134,8 @@ fn exits_of(network: Network, hold: Hold) -> List<(Pair, Side)> {
 
 // If the kept route's main run ends ahead, returns the line's pieces on the rest of their stretch.
 fn pieces_beyond(network: Network, end: Pair) -> List<Piece> {
+  proved require are_side_by_side(network, end.a, end.b)
+
   var pair = end, pieces = List<Piece>()
   for _ in 0..network.edges.size {
     pair = stretches.next_edge(network, pair) else break
@@ -114,45 +147,75 @@ fn pieces_beyond(network: Network, end: Pair) -> List<Piece> {
 }
 
 fn is_on_main_run(network: Network, tip: Tip) -> Bool {
+  proved require network.has(tip.piece)
+
   tip.piece.index < network.routes[tip.piece.route].edges.size
 }
 
 internal fn Holds.are_met_on_main_run(self, board: Board) -> Bool {
-  @by_piece.all((_, hold) => hold.is_met(board) or not is_on_main_run(board.network, hold.kept))
+  proved require @fit(board.network)
+
+  for _, hold in @by_piece {
+    if is_on_main_run(board.network, hold.kept) and not hold.is_met(board) { return false }
+  }
+
+  true
 }
 
-fn Hold.is_met(self, board: Board) -> Bool { board.side(@line, @kept) == @side }
+fn Hold.is_met(self, board: Board) -> Bool {
+  proved require are_side_by_side(board.network, @line, @kept)
+
+  board.side(@line, @kept) == @side
+}
 
 // Moves each line that's on the wrong side to just across the kept route. The nearest go first, so
 // they stay in their order.
 internal fn Holds.enforce(self, edit board: Board) {
+  proved require @fit(board.network)
   claim has_same_edges(board, old board)
 
   var strays = @by_piece.values().filter(hold => not hold.is_met(board))
   strays.sort_by(hold => (board.lane(hold.line) - board.lane(hold.kept)).abs())
-  for hold in strays { board.move(hold.line, board.lane(hold.kept)) }
-}
+  prove every hold in strays { are_side_by_side(board.network, hold.line, hold.kept) }
+  for hold in strays {
+    invariant has_same_edges(board, old board)
 
-// The lanes that a line may move among.
-internal data Room { first: Size, last: Size }
-
-// How many other lines are there.
-internal spec fn Room.others(self) -> Int { @last - @first }
-
-// A held line and the kept route can't pass each other.
-internal fn Holds.room(self, board: Board, tip: Tip) -> Room {
-  proved require board.network.has(tip.piece)
-  claim result.first <= board.lane(tip) <= result.last < board.width(tip.piece)
-
-  (lane, last) = (board.lane(tip), board.width(tip.piece) - 1)
-  if @route != tip.piece.route and not @by_piece.has(tip.piece) { return Room { first: 0, last } }
-  walls = board.neighbors(tip).map(other => @is_held_by(tip, other) or @is_held_by(other, tip))
-  Room {
-    first: if walls[..lane].find_last_where(is_wall => is_wall) is some(at) { at + 1 } else { 0 },
-    last: if walls[lane..].find(true) is some(at) { lane + at } else { last },
+    board.move(hold.line, board.lane(hold.kept))
   }
 }
 
-fn Holds.is_held_by(self, line: Tip, other: Tip) -> Bool {
-  @route == other.piece.route and @by_piece.has(line.piece)
+// The first and the last slot that a piece may move to. A held line and the kept route can't pass
+// each other.
+internal fn Holds.room(self, board: Board, piece: Piece) -> (Int, Int) {
+  proved require board.network.has(piece)
+  claim 0 <= result.0 <= board.slot(piece) <= result.1 < board.width(piece)
+
+  (slot, last) = (board.slot(piece), board.width(piece) - 1)
+  if @route != piece.route and not @by_piece.has(piece) { return (0, last) }
+  order = board.orders[board.network.edge_of(piece)]
+  walls = order.map(other => @is_held_by(piece, other) or @is_held_by(other, piece))
+  (
+    if walls[..slot].find_last_where(is_wall => is_wall) is some(at) { at + 1 } else { 0 },
+    if walls[slot + 1..].find(true) is some(at) { slot + at } else { last },
+  )
+}
+
+fn Holds.is_held_by(self, piece: Piece, other: Piece) -> Bool {
+  @route == other.route and @by_piece.has(piece)
+}
+
+// Whether each hold is on a line that runs beside the kept route.
+internal spec fn Holds.fit(self, network: Network) -> Bool {
+  every piece, hold in @by_piece {
+    hold.line.piece == piece
+      and are_side_by_side(network, hold.line, hold.kept)
+      and @route == hold.kept.piece.route
+      and @route != piece.route
+  }
+}
+
+spec fn are_tips_of(tips: Map<Int, Tip>, network: Network, route: Int) -> Bool {
+  every index, tip in tips {
+    tip.piece == Piece { route, index } and network.has(tip.piece)
+  }
 }

@@ -57,7 +57,8 @@ internal fn share_an_edge(network: Network, a: Tip, b: Tip) -> Bool {
 
 // Returns the pair on the next edge of its stretch, if there is one.
 internal fn next_edge(network: Network, pair: Pair) -> Pair? {
-  proved require network.has(pair.a.piece), network.has(pair.b.piece)
+  proved require are_side_by_side(network, pair.a, pair.b)
+  claim if result is some(next) { are_side_by_side(network, next.a, next.b) }
 
   next = Pair { a: try network.onward(pair.a), b: try network.onward(pair.b) }
   if share_an_edge(network, next.a, next.b) { next } else { none }
