@@ -10,6 +10,7 @@ import ./rules {
   turns_cross, turns_meet,
 }
 import ./stretches { Pair }
+import ./proofs/skirts { keeps_layers, trade_keeps_layers }
 import ./proofs/tally { tally }
 import ./proofs/trades { trade_lowers_the_tally, traded }
 import ./proofs/walks { after, next_crossing, plus }
@@ -17,6 +18,7 @@ import ./proofs/walks { after, next_crossing, plus }
 internal fn untangle_all(edit board: Board) {
   claim identical(board.network, old board.network)
   claim never_cross_twice(board.network, board.slots)
+  claim keeps_layers(board.network, old board.slots, board.slots)
 
   if not untangle(edit board) { return }
 
@@ -25,6 +27,7 @@ internal fn untangle_all(edit board: Board) {
   var passes_left = crossings.count(board)
   while passes_left >= 0 {
     invariant tally(board.network, board.slots) <= 2 * passes_left
+    invariant keeps_layers(board.network, old board.slots, board.slots)
     decreases passes_left
 
     if not untangle(edit board) { return }
@@ -36,7 +39,7 @@ internal fn untangle_all(edit board: Board) {
 // is only known to be clear once this returns false.
 fn untangle(edit board: Board) -> Bool {
   claim identical(board.network, old board.network)
-  claim if result { has_fewer_crossings(board, old board) }
+  claim if result { has_gained(board, old board) }
   claim if not result {
     identical(board, old board) and never_cross_twice(board.network, board.slots)
   }
@@ -45,11 +48,7 @@ fn untangle(edit board: Board) -> Bool {
   for node in 0..board.network.clockwise.size {
     // The prover can find these by itself, but only by a long search.
     invariant identical(board.network, old board.network)
-    invariant if has_changed {
-      has_fewer_crossings(board, old board)
-    } else {
-      identical(board, old board)
-    }
+    invariant if has_changed { has_gained(board, old board) } else { identical(board, old board) }
 
     invariant if not has_changed {
       every done in 0..node { is_clear(board.network, board.slots, done) }
@@ -64,7 +63,7 @@ fn untangle(edit board: Board) -> Bool {
 fn untangle_node(edit board: Board, node: Int) -> Bool {
   proved require 0 <= node < board.network.clockwise.size
   claim identical(board.network, old board.network)
-  claim if result { has_fewer_crossings(board, old board) }
+  claim if result { has_gained(board, old board) }
   claim if not result {
     identical(board, old board) and is_clear(board.network, board.slots, node)
   }
@@ -88,7 +87,7 @@ fn untangle_node(edit board: Board, node: Int) -> Bool {
 fn untangle_crossing(edit board: Board, first: Leg, second: Leg) -> Bool {
   proved require turns_meet(board.network, first, second)
   claim identical(board.network, old board.network)
-  claim if result { has_fewer_crossings(board, old board) } else { identical(board, old board) }
+  claim if result { has_gained(board, old board) } else { identical(board, old board) }
   claim if not result and turns_cross(board.network, board.slots, first, second) {
     not cross_elsewhere(board.network, board.slots, first, second)
   }
@@ -120,7 +119,7 @@ fn trade_ahead(edit board: Board, pair: Pair) -> Bool {
   proved require meet(board.network, pair.a, pair.b),
     cross_at(board.network, board.slots, pair.a, pair.b)
   claim identical(board.network, old board.network)
-  claim if result { has_fewer_crossings(board, old board) }
+  claim if result { has_gained(board, old board) }
   claim if not result {
     identical(board, old board)
       and not cross_ahead(board.network, board.slots, pair.a, pair.b, board.network.edges.size)
@@ -128,6 +127,7 @@ fn trade_ahead(edit board: Board, pair: Pair) -> Bool {
 
   distance = edges_to_next_crossing(board, pair) else return false
   proof trade_lowers_the_tally(board.network, board.slots, pair.a, pair.b, distance)
+  proof trade_keeps_layers(board.network, board.slots, pair.a, pair.b, distance)
   trade(edit board, pair, distance)
   true
 }
@@ -187,6 +187,9 @@ fn edges_to_next_crossing(board: Board, pair: Pair) -> Int? {
   none
 }
 
-spec fn has_fewer_crossings(board: Board, before: Board) -> Bool {
-  tally(board.network, board.slots) <= tally(before.network, before.slots) - 2
+// Whether there are fewer crossings, and no line has been moved across a kept route.
+spec fn has_gained(board: Board, before: Board) -> Bool {
+  identical(board.network, before.network)
+    and tally(board.network, board.slots) <= tally(before.network, before.slots) - 2
+    and keeps_layers(board.network, before.slots, board.slots)
 }

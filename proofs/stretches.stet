@@ -6,7 +6,7 @@
 part of stretches
 
 // The side that `a` takes where the routes part, if they do within `limit` edges.
-spec fn side_ahead(network: Network, a: Tip, b: Tip, limit: Int) -> Side? {
+internal spec fn side_ahead(network: Network, a: Tip, b: Tip, limit: Int) -> Side? {
   decreases limit
 
   if limit <= 0 or not are_side_by_side(network, a, b) { return none }
@@ -17,6 +17,48 @@ spec fn side_ahead(network: Network, a: Tip, b: Tip, limit: Int) -> Side? {
   }
 
   if network.branches_left(a.opposite(), next_a, next_b) { :left } else { :right }
+}
+
+// A pair that ever parts does so within as many edges as the network has.
+internal proof fn one_more_edge_shows_no_side(network: Network, a: Tip, b: Tip) {
+  spec limit = network.edges.size
+
+  claim side_ahead(network, a, b, limit + 1) == side_ahead(network, a, b, limit)
+
+  side_is_at_the_end(network, a, b, limit)
+  if side_ahead(network, a, b, limit + 1) != side_ahead(network, a, b, limit) {
+    end_has_a_side(network, a, b, walks.shortcut(network, a, b, limit + 1), limit)
+  }
+}
+
+spec fn part_after(network: Network, a: Tip, b: Tip, distance: Int) -> Bool {
+  walks.after(network, a, b, distance) is some(end) and not are_side_by_side(network, end.a, end.b)
+}
+
+proof fn side_is_at_the_end(network: Network, a: Tip, b: Tip, limit: Int) {
+  require limit >= 0
+  decreases limit
+
+  claim side_ahead(network, a, b, limit + 1) == side_ahead(network, a, b, limit)
+    or (side_ahead(network, a, b, limit) is none and part_after(network, a, b, limit + 1))
+
+  if limit > 0
+      and are_side_by_side(network, a, b)
+      and network.onward(a) is some(next_a)
+      and network.onward(b) is some(next_b) {
+    side_is_at_the_end(network, next_a, next_b, limit - 1)
+  }
+}
+
+proof fn end_has_a_side(network: Network, a: Tip, b: Tip, distance: Int, limit: Int) {
+  require 1 <= distance <= limit, part_after(network, a, b, distance)
+  decreases distance
+
+  claim side_ahead(network, a, b, limit) is not none
+
+  if distance > 1 and network.onward(a) is some(next_a) and network.onward(b) is some(next_b) {
+    end_has_a_side(network, next_a, next_b, distance - 1, limit - 1)
+  }
 }
 
 // The side that `a` has on this edge, looking the way that the tips head.
@@ -30,7 +72,7 @@ internal spec fn side_here(network: Network, slots: [List<Int>], a: Tip, b: Tip)
   }
 }
 
-proof fn sides_are_kept(network: Network, slots: [List<Int>], a: Tip, b: Tip, limit: Int) {
+internal proof fn sides_are_kept(network: Network, slots: [List<Int>], a: Tip, b: Tip, limit: Int) {
   require are_slots_for(network, slots),
     are_side_by_side(network, a, b),
     a.piece.route != b.piece.route

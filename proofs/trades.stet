@@ -99,7 +99,13 @@ proof fn rest_of_trade_gains(
 }
 
 // Whether the lines of two tips have swapped slots, and no others have moved.
-spec fn is_swap(network: Network, before: [List<Int>], now: [List<Int>], a: Tip, b: Tip) -> Bool {
+pub spec fn is_swap(
+  network: Network,
+  before: [List<Int>],
+  now: [List<Int>],
+  a: Tip,
+  b: Tip,
+) -> Bool {
   are_slots_for(network, before)
     and are_slots_for(network, now)
     and are_side_by_side(network, a, b)
@@ -112,7 +118,7 @@ spec fn is_swap(network: Network, before: [List<Int>], now: [List<Int>], a: Tip,
     }
 }
 
-proof fn swap_exchanges_slots(network: Network, slots: [List<Int>], a: Tip, b: Tip) {
+pub proof fn swap_exchanges_slots(network: Network, slots: [List<Int>], a: Tip, b: Tip) {
   require are_slots_for(network, slots), are_side_by_side(network, a, b)
 
   claim is_swap(network, slots, swapped(slots, a.piece, b.piece), a, b)

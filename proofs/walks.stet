@@ -130,25 +130,32 @@ pub proof fn limit_misses_nothing(
 
   claim cross_ahead(network, slots, a, b, network.edges.size)
 
-  limit = network.edges.size
-  if distance <= limit {
-    is_seen_within_limit(network, slots, a, b, distance, limit)
+  if distance <= network.edges.size {
+    is_seen_within_limit(network, slots, a, b, distance, network.edges.size)
   } else {
-    edges = range_list(0, limit + 1).map(passed => edge_after(network, a, b, passed))
-    prove every passed in 0..=limit { 0 <= edges[passed] < limit } by {
-      stays_side_by_side(network, a, b, passed, distance)
-    }
-
-    if edges.all_distinct(edge => edge) { pigeonhole_in_range(edges, edge => edge, 0, limit) }
-    prove every again in 0..=limit {
-      every first in 0..again {
-        if edges[first] == edges[again] { cross_ahead(network, slots, a, b, limit) }
-      }
-    } by {
-      ring_can_be_left_out(network, a, b, first, again, distance)
-      limit_misses_nothing(network, slots, a, b, distance - (again - first))
-    }
+    limit_misses_nothing(network, slots, a, b, shortcut(network, a, b, distance))
   }
+}
+
+// A shorter walk that ends at the same place.
+pub spec fn shortcut(network: Network, a: Tip, b: Tip, distance: Int) -> Int {
+  opaque
+
+  require distance > network.edges.size, after(network, a, b, distance) is not none
+
+  claim 1 <= result < distance and after(network, a, b, result) == after(network, a, b, distance)
+
+  limit = network.edges.size
+  edges = range_list(0, limit + 1).map(passed => edge_after(network, a, b, passed))
+  prove every passed in 0..=limit { 0 <= edges[passed] < limit } by {
+    stays_side_by_side(network, a, b, passed, distance)
+  }
+
+  proof if edges.all_distinct(edge => edge) { pigeonhole_in_range(edges, edge => edge, 0, limit) }
+  first_visits = edges.map(edge => edges.find(edge) else 0)
+  again = range_list(0, limit + 1).find_where(at => first_visits[at] < at) else 0
+  proof ring_can_be_left_out(network, a, b, first_visits[again], again, distance)
+  distance - (again - first_visits[again])
 }
 
 spec fn edge_after(network: Network, a: Tip, b: Tip, distance: Int) -> Int {
@@ -245,6 +252,21 @@ proof fn is_seen_within_limit(
 
   if distance > 1 and network.onward(a) is some(next_a) and network.onward(b) is some(next_b) {
     is_seen_within_limit(network, slots, next_a, next_b, distance - 1, limit - 1)
+  }
+}
+
+pub proof fn crossing_is_mutual(network: Network, slots: [List<Int>], a: Tip, b: Tip, limit: Int) {
+  require are_slots_for(network, slots)
+  decreases limit
+
+  claim cross_at(network, slots, a, b) == cross_at(network, slots, b, a)
+  claim cross_ahead(network, slots, a, b, limit) == cross_ahead(network, slots, b, a, limit)
+
+  if limit > 0
+      and are_side_by_side(network, a, b)
+      and network.onward(a) is some(next_a)
+      and network.onward(b) is some(next_b) {
+    crossing_is_mutual(network, slots, next_a, next_b, limit - 1)
   }
 }
 
