@@ -95,6 +95,10 @@ internal fn Board.neighbors(self, tip: Tip) -> List<Tip> {
     rules.are_side_by_side(@network, other, tip) and other.piece.route != tip.piece.route
   }
 
+  claim every other: Tip {
+    if rules.are_side_by_side(@network, other, tip) and other != tip { result.has(other) }
+  }
+
   node = @network.node_of(tip)
   var tips = @orders[@network.edge_of(tip.piece)].map(piece => @network.tip_at(piece, node))
   _ = tips.remove(@slot(tip.piece))
@@ -119,12 +123,24 @@ internal fn Board.swap(edit self, edge: Int, first: Int, second: Int) {
 internal fn Board.move(edit self, tip: Tip, lane: Int) {
   proved require @network.has(tip.piece), 0 <= lane < @width(tip.piece)
   claim has_same_edges(self, old self)
+  claim has_moved(self, old self, tip.piece) and @lane(tip) == lane
 
   edge = @network.edge_of(tip.piece)
   slot = @slot(tip.piece)
   target = if @network.is_forward(tip) { lane } else { @width(tip.piece) - 1 - lane }
-  for at in slot..target { @swap(edge, at, at + 1) }
-  for at in reverse target..slot { @swap(edge, at + 1, at) }
+  if slot < target {
+    for at in slot..target {
+      invariant has_moved(self, old self, tip.piece) and @slot(tip.piece) == at
+
+      @swap(edge, at, at + 1)
+    }
+  } else {
+    for at in reverse target..slot {
+      invariant has_moved(self, old self, tip.piece) and @slot(tip.piece) == at
+
+      @swap(edge, at + 1, at)
+    }
+  }
 }
 
 // The slots once two pieces have swapped theirs.
@@ -136,6 +152,23 @@ internal spec fn swapped(slots: [List<Int>], a: Piece, b: Piece) -> List<List<In
   now[a.route][a.index] = slots[b.route][b.index]
   now[b.route][b.index] = slots[a.route][a.index]
   now
+}
+
+// Whether one piece has gone to another slot, and the lines that it passed have closed up behind
+// it.
+internal spec fn has_moved(board: Board, before: Board, moved: Piece) -> Bool {
+  has_same_edges(board, before) and board.network.has(moved) and every piece: Piece {
+    if board.network.has(piece) and piece != moved {
+      board.slot(piece)
+        == before.slot(piece)
+          + if board.network.edge_of(piece) == board.network.edge_of(moved) {
+            Int(board.slot(moved) <= before.slot(piece) < before.slot(moved))
+              - Int(before.slot(moved) < before.slot(piece) <= board.slot(moved))
+          } else {
+            0
+          }
+    }
+  }
 }
 
 // Whether two boards are of the same network, and so have as many lines on each edge.

@@ -8,8 +8,9 @@ import ./line { most_turns }
 import ./loops
 import ./network { Network, Piece, Tip }
 import ./outline { Place, are_places, unfold }
-import ./rules { never_cross_twice }
+import ./rules { is_outermost, never_cross_twice }
 import ./sides { Holds }
+import ./stretches { Side }
 import ./untangle { untangle_all }
 
 // What to do with a route that can't gain by moving: leave it, or move it as far to one side as it
@@ -23,20 +24,27 @@ type Tie = stay | keep_left | keep_right
 const plain_rounds = 10
 const most_rounds = 30
 
-// Puts each held line on its side, and improves the orders around them. Returns the crossings.
-internal fn improve_around(edit board: Board, holds: Holds) -> List<List<Crossing>> {
-  proved require holds.fit(board.network)
+// Moves a route to one side, and improves the orders around it. Returns the crossings.
+internal fn improve_around(edit board: Board, route: Int, side: Side) -> List<List<Crossing>> {
+  proved require is_route(board.network, route)
   claim identical(board.network, old board.network)
   claim are_crossings_of(result, board) and never_cross_twice(board.network, board.slots)
+  claim is_outermost(board.network, board.slots, route, side)
 
+  tips = sides.kept_tips(board.network, route, side)
+  holds = Holds(board, route, tips)
   eased = holds.eased(board.network)
   eased.enforce(edit board)
-  found = improve(edit board, eased)
-  if holds.are_met_on_main_run(board) { return found }
+  var found = improve(edit board, eased)
 
-  // Untangling a line that was let go has pushed another across the main run. That's rare.
-  holds.enforce(edit board)
-  improve(edit board, holds)
+  // Very rarely, untangling a line that was let go pushes another across the main run.
+  if not holds.are_met_on_main_run(board) {
+    holds.enforce(edit board)
+    found = improve(edit board, holds)
+  }
+
+  proof sides.main_run_is_outermost(holds, board, tips, route, side)
+  found
 }
 
 // Returns the crossings that are left.
@@ -44,6 +52,7 @@ internal fn improve(edit board: Board, holds: Holds) -> ignorable List<List<Cros
   proved require holds.fit(board.network)
   claim identical(board.network, old board.network)
   claim are_crossings_of(result, board) and never_cross_twice(board.network, board.slots)
+  claim holds.leave_layers(board.network, board.slots)
 
   // A move that gains nothing can clear the way for one that does.
   var found = crossings.by_node(board)
@@ -62,14 +71,18 @@ fn sweep_while_it_helps(
   proved require holds.fit(board.network), are_crossings_of(found, board), ties.size > 0
   claim identical(board.network, old board.network)
   claim are_crossings_of(found, board) and never_cross_twice(board.network, board.slots)
+  claim holds.leave_layers(board.network, board.slots)
 
   var count = count_all(found)
   for round in 0..most_rounds {
     for done, tie in ties {
       invariant done == 0 or never_cross_twice(board.network, board.slots)
+      invariant done == 0 or holds.leave_layers(board.network, board.slots)
 
       gainers = sweep(edit board, holds, routes_to_redraw(board, replace(edit found, [])), tie)
       if round >= plain_rounds { chase(edit board, holds, gainers, ties) }
+
+      // The last untangling may have broken a hold, if others had been let go.
       holds.enforce(edit board)
       untangle_all(edit board)
       found = crossings.by_node(board)

@@ -68,11 +68,15 @@ pub fn order_lines_keeping(network: Network, route: Int, side: Side) -> Layout f
   claim if fails UnknownRoute(unknown) { unknown.route == route }
   claim if succeeds { follows_the_rules(result, network) }
 
+  // No layout without a double crossing has the route outside a line that lies beyond it here.
+  claim if succeeds {
+    rules.is_outermost(network, rules.slots_in(network, result.orders), route, side)
+  }
+
   if not 0 <= route < network.routes.size { fail UnknownRoute { route } }
   var board = Board(network)
   compare.sort_edges(edit board)
-  holds = Holds(board, route, side)
-  found = improve_around(edit board, holds)
+  found = improve_around(edit board, route, side)
   layout_of(board, found)
 }
 

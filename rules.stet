@@ -2,6 +2,7 @@
 // definitions are only for claims, and the code that finds crossings doesn't use them.
 
 import ./network { Leg, Network, Piece, Tip, comes_before, passes_through }
+import ./stretches { Side }
 
 // Whether there's a slot for each piece, and no two pieces have the same slot on the same edge.
 internal spec fn are_slots_for(network: Network, slots: [List<Int>]) -> Bool {
@@ -428,6 +429,56 @@ internal spec fn is_in_its_slots(
 spec fn are_places_of(orders: [List<Int>], route: Int, edges: [Int], slots: [Int]) -> Bool {
   slots.size == edges.size and every step, edge in edges {
     0 <= edge < orders.size and orders[edge].get(slots[step]) == route
+  }
+}
+
+// Whether `other` is further to this side than `own`, on the edge of one step of a main run. The
+// side is seen from the stop that the step sets out from.
+internal spec fn lies_beyond(
+  network: Network,
+  slots: [List<Int>],
+  other: Piece,
+  own: Piece,
+  step: Int,
+  side: Side,
+) -> Bool {
+  require are_slots_for(network, slots)
+
+  if not network.has(other) or not network.has(own) { return false }
+  edge = network.routes[own.route].edges.get(step) else return false
+  if network.edge_of(own) != edge or network.edge_of(other) != edge { return false }
+  (theirs, ours) = (slots[other.route][other.index], slots[own.route][own.index])
+  is_along = network.stops[own.route].get(step) == network.edges[edge].from
+  if is_along == (side == :left) { theirs < ours } else { theirs > ours }
+}
+
+// Whether the only lines beyond a route's main run are those that any slots leave there, unless
+// they have a double crossing. So it's outermost on each edge where any such slots have it so.
+internal spec fn is_outermost(network: Network, ours: [List<Int>], route: Int, side: Side) -> Bool {
+  require are_slots_for(network, ours)
+
+  every own: Piece {
+    every other: Piece {
+      every step: Int {
+        if own.route == route and lies_beyond(network, ours, other, own, step, side) {
+          always_lies_beyond(network, other, own, step, side)
+        }
+      }
+    }
+  }
+}
+
+internal spec fn always_lies_beyond(
+  network: Network,
+  other: Piece,
+  own: Piece,
+  step: Int,
+  side: Side,
+) -> Bool {
+  every slots: List<List<Int>> {
+    if are_slots_for(network, slots) and never_cross_twice(network, slots) {
+      lies_beyond(network, slots, other, own, step, side)
+    }
   }
 }
 

@@ -5,9 +5,17 @@
 // Keeping right is keeping left for someone who travels the other way. So the kept route's tips
 // here always head so that the outside is on their left.
 
-import ./board { Board, has_same_edges }
-import ./network as networks { Network, Piece, Tip }
-import ./rules { are_side_by_side }
+part proofs/sides
+
+import ./board { Board, has_moved, has_same_edges }
+import ./network as networks { Leg, Network, Piece, Tip }
+import ./proofs/outermost { is_main_run_layered }
+import ./proofs/skirts {
+  Kept, goes_on, is_closed, is_in_its_layer, is_layered, keeps, keeps_layers, skirts,
+  skirts_all_along,
+}
+import ./proofs/walks
+import ./rules { are_side_by_side, are_slots_for }
 import ./stretches { Pair, Side }
 
 // A line has to be on this side of the kept route, which sets out beside it.
@@ -22,72 +30,106 @@ internal fn Holds.empty() -> Holds {
   Holds { route: none, by_piece: Map() }
 }
 
-// Holds every line beside a route's main run, and beside any branch that carries that run on
-// without forking. Untangling breaks none of these, since they cover each of their stretches to its
-// ends.
-internal fn Holds.new(board: Board, route: Int, side: Side) -> Holds {
-  proved require 0 <= route < board.network.routes.size
-  claim result.fit(board.network)
+// Returns the pieces of a route's main run, and of any branch that carries it on without forking.
+// So each stretch that has one of these has only these, and untangling can't break their holds.
+internal fn kept_tips(network: Network, route: Int, side: Side) -> Kept {
+  proved require 0 <= route < network.routes.size
+  claim are_tips_of(result, network, route) and is_closed(network, result)
+  claim has_main_run(result, network, route, side)
+
+  steps = network.routes[route].edges.size
+  var tips: Kept = Map()
+  if steps == 0 { return tips }
+  proof networks.main_run_has_the_first_pieces(network, route, steps - 1)
+  for index in 0..steps {
+    invariant is_main_run_up_to(tips, route, index, side)
+
+    tips[index] = Tip { piece: Piece { route, index }, is_start: side == :left }
+  }
+
+  (first, last) =
+    (Piece { route, index: 0 }.start().opposite(), Piece { route, index: steps - 1 }.start())
+  proof main_run_is_open_at_its_ends(network, tips, route, side)
+  carry_on(network, edit tips, last, side, first)
+  carry_on(network, edit tips, first, side.opposite(), none)
+  tips
+}
+
+// Adds the pieces beyond a tip, which has the outside on this side, until the route ends or forks.
+fn carry_on(network: Network, edit tips: Kept, end: Tip, side: Side, _other_end: Tip?) {
+  spec route = end.piece.route
+
+  proved require are_tips_of(tips, network, route), keeps(tips, end, side)
+  proved require is_open_at(network, tips, end, _other_end)
+  proved require if _other_end is some(other) { keeps(tips, other, side.opposite()) }
+  claim are_tips_of(tips, network, route) and is_open_at(network, tips, none, _other_end)
+  claim every index, tip in old tips { tips.get(index) == tip }
+
+  var tip = end
+  for added in 0..network.length(end.piece.route) {
+    invariant are_tips_of(tips, network, route) and tips.size > added and keeps(tips, tip, side)
+    invariant is_open_at(network, tips, tip, _other_end)
+    invariant every index, known in old tips { tips.get(index) == known }
+
+    next = network.onward(tip) else return
+    proof walks.is_joined_both_ways(network, tip.opposite())
+    proof never_comes_back_head_on(network, tips, tip, side, _other_end)
+    if tips.has(next.piece.index) { return }
+    tips[next.piece.index] = if side == :left { next } else { next.opposite() }
+    tip = next
+  }
+
+  proof pigeonhole_in_range(tips.keys(), index => index, 0, network.length(route))
+}
+
+// Holds every line beside these pieces of a route.
+internal fn Holds.new(board: Board, route: Int, tips: Kept) -> Holds {
+  spec network = board.network
+
+  proved require are_tips_of(tips, network, route), is_closed(network, tips)
+  claim result.fit(network) and result.are_for(network, tips)
 
   var by_piece = Map<Piece, Hold>()
-  for _, kept in kept_tips(board.network, route, side) {
-    for line in board.neighbors(kept) {
-      pair = Pair { a: line, b: kept }
-      by_piece[line.piece] = Hold { line, kept, side: side_for(board.network, by_piece, pair) }
+  for _, kept in tips {
+    invariant are_right(by_piece, network, tips)
+    invariant every at, done in tips { _rest.has(at) or has_all_beside(by_piece, network, done) }
+
+    spec before = by_piece
+    lines = board.neighbors(kept)
+    for done, line in lines {
+      invariant are_right(by_piece, network, tips)
+      invariant every piece, _ in before { by_piece.has(piece) }
+      invariant every at in 0..done { by_piece.has(lines[at].piece) }
+
+      side = side_for(board.network, by_piece, tips, Pair { a: line, b: kept })
+      by_piece[line.piece] = Hold { line, kept, side }
     }
   }
 
   Holds { route, by_piece }
 }
 
-// Returns a tip for each of those pieces of the route, by its index.
-fn kept_tips(network: Network, route: Int, side: Side) -> Map<Int, Tip> {
-  proved require 0 <= route < network.routes.size
-  claim are_tips_of(result, network, route)
-
-  steps = network.routes[route].edges.size
-  var tips = Map<Int, Tip>()
-  if steps == 0 { return tips }
-  proof networks.run_is_on_its_pieces(network, route, 0)
-  for index in 0..steps {
-    tips[index] = Tip { piece: Piece { route, index }, is_start: side == :left }
-  }
-
-  (first, last) = (Piece { route, index: 0 }, Piece { route, index: steps - 1 })
-  carry_on(network, edit tips, last.start(), side)
-  carry_on(network, edit tips, first.start().opposite(), side.opposite())
-  tips
-}
-
-// Adds the pieces beyond a tip, which has the outside on this side, until the route ends or forks.
-fn carry_on(network: Network, edit tips: Map<Int, Tip>, end: Tip, side: Side) {
-  proved require network.has(end.piece), are_tips_of(tips, network, end.piece.route)
-  claim are_tips_of(tips, network, end.piece.route)
-
-  var tip = end
-  for _ in 0..network.length(end.piece.route) {
-    tip = network.onward(tip) else return
-    if tips.has(tip.piece.index) { return }
-    tips[tip.piece.index] = if side == :left { tip } else { tip.opposite() }
-  }
-}
-
 // A line has one side all along a stretch, so each stretch is only walked from its first edge.
-fn side_for(network: Network, known: Map<Piece, Hold>, pair: Pair) -> Side {
+fn side_for(network: Network, known: Map<Piece, Hold>, _tips: Kept, pair: Pair) -> Side {
+  proved require are_side_by_side(network, pair.a, pair.b), keeps(_tips, pair.b, :left)
+  proved require are_right(known, network, _tips), is_closed(network, _tips)
+  proved require are_tips_of(_tips, network, pair.b.piece.route)
+  claim (result == :left) == skirts(network, pair.a, pair.b, :left)
+
+  proof next_hold_agrees(network, known, _tips, pair, :left)
+  proof next_hold_agrees(network, known, _tips, pair.opposite(), :right)
+  if side_on_next_edge(network, known, pair) is some(side) { return side }
+  if side_on_next_edge(network, known, pair.opposite()) is some(side) { return side }
+  is_skirting = stretches.parting(network, pair) == :left
+    and stretches.parting(network, pair.opposite()) == :right
+  if is_skirting { :left } else { :right }
+}
+
+fn side_on_next_edge(network: Network, known: Map<Piece, Hold>, pair: Pair) -> Side? {
   proved require are_side_by_side(network, pair.a, pair.b)
 
-  for end in [pair, pair.opposite()] {
-    if stretches.next_edge(network, end) is some(next) and known.get(next.a.piece) is some(hold) {
-      return hold.side
-    }
-  }
-
-  if stretches.parting(network, pair) == :left
-      and stretches.parting(network, pair.opposite()) == :right {
-    :left
-  } else {
-    :right
-  }
+  next = try stretches.next_edge(network, pair)
+  known.get(next.a.piece)?.side
 }
 
 // Lets go of the lines beside a branch, so that its edges are ordered as usual. One that comes from
@@ -154,6 +196,7 @@ fn is_on_main_run(network: Network, tip: Tip) -> Bool {
 
 internal fn Holds.are_met_on_main_run(self, board: Board) -> Bool {
   proved require @fit(board.network)
+  claim result == @keep_main_run(board)
 
   for _, hold in @by_piece {
     if is_on_main_run(board.network, hold.kept) and not hold.is_met(board) { return false }
@@ -168,20 +211,43 @@ fn Hold.is_met(self, board: Board) -> Bool {
   board.side(@line, @kept) == @side
 }
 
-// Moves each line that's on the wrong side to just across the kept route. The nearest go first, so
-// they stay in their order.
+// Moves each line that's on the wrong side to just across the kept route.
 internal fn Holds.enforce(self, edit board: Board) {
   proved require @fit(board.network)
   claim has_same_edges(board, old board)
+  claim @leave_layers(board.network, board.slots)
 
-  var strays = @by_piece.values().filter(hold => not hold.is_met(board))
-  strays.sort_by(hold => (board.lane(hold.line) - board.lane(hold.kept)).abs())
-  prove every hold in strays { are_side_by_side(board.network, hold.line, hold.kept) }
-  for hold in strays {
-    invariant has_same_edges(board, old board)
+  broken = @broken(board)
+  for done, hold in broken {
+    invariant has_same_edges(board, old board) and @are_broken(board, broken[done..])
 
+    spec before = board
+    proof first_is_broken(self, board, broken[done..])
     board.move(hold.line, board.lane(hold.kept))
+    proof move_meets_one_more(self, before, board, broken[done..])
   }
+
+  proof met_holds_leave_layers(self, board)
+}
+
+// The lines nearest to the kept route come first, so that moving them leaves them in their order.
+fn Holds.broken(self, board: Board) -> List<Hold> {
+  proved require @fit(board.network)
+  claim @are_broken(board, result)
+
+  var broken = List<Hold>()
+  for _, hold in @by_piece {
+    invariant broken.all_distinct(each => each)
+    invariant every each in broken { @by_piece.get(each.line.piece) == each }
+    invariant every piece, each in @by_piece {
+      broken.has(each) == not (_rest.has(piece) or each.is_met(board))
+    }
+
+    if not hold.is_met(board) { broken.push(hold) }
+  }
+
+  broken.sort_by(hold => (board.lane(hold.line) - board.lane(hold.kept)).abs())
+  broken
 }
 
 // The first and the last slot that a piece may move to. A held line and the kept route can't pass
@@ -202,20 +268,4 @@ internal fn Holds.room(self, board: Board, piece: Piece) -> (Int, Int) {
 
 fn Holds.is_held_by(self, piece: Piece, other: Piece) -> Bool {
   @route == other.route and @by_piece.has(piece)
-}
-
-// Whether each hold is on a line that runs beside the kept route.
-internal spec fn Holds.fit(self, network: Network) -> Bool {
-  every piece, hold in @by_piece {
-    hold.line.piece == piece
-      and are_side_by_side(network, hold.line, hold.kept)
-      and @route == hold.kept.piece.route
-      and @route != piece.route
-  }
-}
-
-spec fn are_tips_of(tips: Map<Int, Tip>, network: Network, route: Int) -> Bool {
-  every index, tip in tips {
-    tip.piece == Piece { route, index } and network.has(tip.piece)
-  }
 }

@@ -115,6 +115,24 @@ proof fn has_main_turn(line: Line, leg: Leg) {
   claim line.has_turn(leg)
 }
 
+internal proof fn main_run_is_in_a_row(line: Line, step: Int) {
+  require 0 <= step < line.runs[0].tips.size
+
+  spec (route, turn) = (line.route, Leg { route: line.route, step })
+
+  claim line.runs[0].tips[step] == Piece { route, index: step }.start()
+  claim if step > 0 {
+    line.has_turn(turn)
+      and ends(line.runs, turn)
+        == (
+          Piece { route, index: step - 1 }.start().opposite(),
+          Piece { route, index: step }.start(),
+        )
+  }
+
+  if step > 0 { has_main_turn(line, turn) }
+}
+
 proof fn joins_are_for_turns(turns: [Leg], runs: [Run], tip: Tip) {
   require is_ascending(turns)
   decreases turns.size

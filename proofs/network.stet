@@ -94,3 +94,21 @@ internal proof fn run_is_on_its_pieces(network: Network, route: Int, run: Int) {
       and network.edge_of(tip.piece) == given.edges[step]
   }
 }
+
+internal proof fn main_run_has_the_first_pieces(network: Network, route: Int, step: Int) {
+  require 0 <= route < network.routes.size, 0 <= step < network.routes[route].edges.size
+
+  spec piece = Piece { route, index: step }
+
+  claim network.has(piece) and network.edge_of(piece) == network.routes[route].edges[step]
+  claim network.stops[route].get(step) == network.node_of(piece.start())
+  claim if step > 0 {
+    network.links(
+      Leg { route, step },
+      Piece { route, index: step - 1 }.start().opposite(),
+      piece.start(),
+    )
+  }
+
+  line.main_run_is_in_a_row(network.lines[route], step)
+}

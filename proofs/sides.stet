@@ -1,0 +1,270 @@
+// Why a kept route's holds put each line beside it in its layer. This is only for proofs.
+
+part of sides
+
+// Whether each hold is on a line that runs beside the kept route.
+internal spec fn Holds.fit(self, network: Network) -> Bool {
+  every piece, hold in @by_piece {
+    hold.line.piece == piece
+      and are_side_by_side(network, hold.line, hold.kept)
+      and @route == hold.kept.piece.route
+      and @route != piece.route
+  }
+}
+
+internal spec fn are_tips_of(tips: Kept, network: Network, route: Int) -> Bool {
+  every index, tip in tips {
+    tip.piece == Piece { route, index } and network.has(tip.piece)
+  }
+}
+
+internal spec fn has_main_run(tips: Kept, network: Network, route: Int, side: Side) -> Bool {
+  require 0 <= route < network.routes.size
+
+  every index in 0..network.routes[route].edges.size {
+    keeps(tips, Piece { route, index }.start(), side)
+  }
+}
+
+spec fn is_main_run_up_to(tips: Kept, route: Int, steps: Int, side: Side) -> Bool {
+  every index: Int {
+    tips.get(index)
+      == if 0 <= index < steps {
+        some(Tip { piece: Piece { route, index }, is_start: side == :left })
+      } else {
+        none
+      }
+  }
+}
+
+// Whether the route is kept for as far as it goes without forking, except beyond these tips.
+spec fn is_open_at(network: Network, tips: Kept, one: Tip?, other: Tip?) -> Bool {
+  every tip: Tip {
+    every side: Side {
+      if keeps(tips, tip, side) {
+        tip == one or tip == other or goes_on(network, tips, tip, side)
+      }
+    }
+  }
+}
+
+proof fn main_run_is_open_at_its_ends(network: Network, tips: Kept, route: Int, side: Side) {
+  require 0 <= route < network.routes.size,
+    is_main_run_up_to(tips, route, network.routes[route].edges.size, side)
+
+  spec first = Piece { route, index: 0 }.start().opposite()
+  spec last = Piece { route, index: network.routes[route].edges.size - 1 }.start()
+
+  claim is_open_at(network, tips, last, first)
+
+  prove every tip: Tip {
+    every outside: Side {
+      if keeps(tips, tip, outside) and tip != last and tip != first {
+        goes_on(network, tips, tip, outside)
+      }
+    }
+  } by {
+    step = tip.piece.index + Int(tip.is_start)
+    (behind, ahead) =
+      (Piece { route, index: step - 1 }.start().opposite(), Piece { route, index: step }.start())
+    networks.main_run_has_the_first_pieces(network, route, step)
+    walks.is_the_only_turn(network, Leg { route, step }, behind, ahead)
+    walks.is_the_only_turn(network, Leg { route, step }, ahead, behind)
+    networks.main_run_has_the_first_pieces(network, route, tip.piece.index)
+  }
+}
+
+// A route that comes back to a kept piece has the outside on the same side as it had there.
+proof fn never_comes_back_head_on(
+  network: Network,
+  tips: Kept,
+  tip: Tip,
+  side: Side,
+  other_end: Tip?,
+) {
+  require are_tips_of(tips, network, tip.piece.route),
+    keeps(tips, tip, side),
+    is_open_at(network, tips, tip, other_end)
+  require if other_end is some(other) { keeps(tips, other, side.opposite()) }
+
+  claim if network.onward(tip) is some(next) and tips.has(next.piece.index) {
+    keeps(tips, next, side)
+  }
+
+  if network.onward(tip) is some(next) and keeps(tips, next.opposite(), side) {
+    walks.is_joined_both_ways(network, tip.opposite())
+    prove goes_on(network, tips, next.opposite(), side)
+  }
+}
+
+// Whether each hold is on a line beside a kept piece, and is on the outside if that line skirts it.
+spec fn are_right(by_piece: Map<Piece, Hold>, network: Network, tips: Kept) -> Bool {
+  every piece, hold in by_piece {
+    hold.line.piece == piece
+      and are_side_by_side(network, hold.line, hold.kept)
+      and hold.kept.piece.route != piece.route
+      and keeps(tips, hold.kept, :left)
+      and (hold.side == :left) == skirts(network, hold.line, hold.kept, :left)
+  }
+}
+
+spec fn has_all_beside(by_piece: Map<Piece, Hold>, network: Network, kept: Tip) -> Bool {
+  every line: Tip {
+    if are_side_by_side(network, line, kept) and line != kept { by_piece.has(line.piece) }
+  }
+}
+
+// Whether these are all the holds that those pieces call for.
+internal spec fn Holds.are_for(self, network: Network, tips: Kept) -> Bool {
+  is_closed(network, tips) and are_right(@by_piece, network, tips) and every _, kept in tips {
+    @route == kept.piece.route and has_all_beside(@by_piece, network, kept)
+  }
+}
+
+// Whether each line is in its layer, if no hold has been let go.
+internal spec fn Holds.leave_layers(self, network: Network, slots: [List<Int>]) -> Bool {
+  require are_slots_for(network, slots)
+
+  every tips: Kept {
+    if @are_for(network, tips) { is_layered(network, slots, tips) }
+  }
+}
+
+proof fn next_hold_agrees(
+  network: Network,
+  known: Map<Piece, Hold>,
+  tips: Kept,
+  pair: Pair,
+  side: Side,
+) {
+  require are_side_by_side(network, pair.a, pair.b), keeps(tips, pair.b, side)
+  require are_right(known, network, tips), is_closed(network, tips)
+  require are_tips_of(tips, network, pair.b.piece.route)
+
+  claim if side_on_next_edge(network, known, pair) is some(held) {
+    (held == :left) == skirts(network, pair.a, pair.b, side)
+  }
+
+  prove goes_on(network, tips, pair.b, side)
+
+  skirts_all_along(network, pair.a, pair.b, side)
+  if stretches.next_edge(network, pair) is some(next) and known.get(next.a.piece) is some(hold) {
+    networks.has_one_piece_on_an_edge(network, hold.kept.piece, next.b.piece)
+    prove Pair { a: hold.line, b: hold.kept } == if side == :left { next } else { next.opposite() }
+  }
+}
+
+// Whether these are the holds that aren't met, once each.
+spec fn Holds.are_broken(self, board: Board, broken: [Hold]) -> Bool {
+  opaque
+
+  @fit(board.network)
+    and broken.all_distinct(hold => hold)
+    and (every hold in broken { @by_piece.get(hold.line.piece) == hold })
+    and every _, hold in @by_piece { hold.is_met(board) != broken.has(hold) }
+}
+
+proof fn first_is_broken(holds: Holds, board: Board, broken: [Hold]) {
+  require holds.are_broken(board, broken), broken.size > 0
+
+  claim are_side_by_side(board.network, broken[0].line, broken[0].kept)
+    and not broken[0].is_met(board)
+}
+
+proof fn move_meets_one_more(holds: Holds, before: Board, now: Board, broken: [Hold]) {
+  require holds.are_broken(before, broken), broken.size > 0
+  require are_side_by_side(before.network, broken[0].line, broken[0].kept)
+  require has_moved(now, before, broken[0].line.piece),
+    now.lane(broken[0].line) == before.lane(broken[0].kept)
+
+  claim holds.are_broken(now, broken[1..])
+
+  prove every _, hold in holds.by_piece {
+    hold.is_met(now) == (hold == broken[0] or hold.is_met(before))
+  }
+}
+
+proof fn met_hold_leaves_a_layer(
+  holds: Holds,
+  board: Board,
+  tips: Kept,
+  line: Tip,
+  route: Tip,
+  side: Side,
+) {
+  require holds.fit(board.network), holds.are_for(board.network, tips), keeps(tips, route, side)
+  require every _, hold in holds.by_piece { hold.kept.piece != route.piece or hold.is_met(board) }
+
+  claim is_in_its_layer(board.network, board.slots, line, route, side)
+
+  if are_side_by_side(board.network, line, route) and line != route {
+    pair = if side == :left {
+      Pair { a: line, b: route }
+    } else {
+      Pair { a: line, b: route }.opposite()
+    }
+
+    prove has_all_beside(holds.by_piece, board.network, pair.b)
+      and are_side_by_side(board.network, pair.a, pair.b)
+    hold = holds.by_piece[pair.a.piece]
+    networks.has_one_piece_on_an_edge(board.network, hold.kept.piece, route.piece)
+    prove hold.kept == pair.b and hold.line == pair.a and hold.is_met(board)
+  }
+}
+
+proof fn met_holds_leave_layers(holds: Holds, board: Board) {
+  require holds.are_broken(board, [])
+
+  claim holds.leave_layers(board.network, board.slots)
+
+  prove every tips: Kept {
+    if holds.are_for(board.network, tips) { is_layered(board.network, board.slots, tips) }
+  } by {
+    prove every route: Tip {
+      every side: Side {
+        every line: Tip {
+          if keeps(tips, route, side) {
+            is_in_its_layer(board.network, board.slots, line, route, side)
+          }
+        }
+      }
+    } by {
+      met_hold_leaves_a_layer(holds, board, tips, line, route, side)
+    }
+  }
+}
+
+// Whether the holds on the main run are met.
+internal spec fn Holds.keep_main_run(self, board: Board) -> Bool {
+  require @fit(board.network)
+
+  every _, hold in @by_piece {
+    hold.is_met(board) or not is_on_main_run(board.network, hold.kept)
+  }
+}
+
+internal proof fn main_run_is_outermost(
+  holds: Holds,
+  board: Board,
+  tips: Kept,
+  route: Int,
+  side: Side,
+) {
+  require 0 <= route < board.network.routes.size, has_main_run(tips, board.network, route, side)
+  require holds.fit(board.network), holds.are_for(board.network, tips)
+  require holds.keep_main_run(board) or is_layered(board.network, board.slots, tips)
+
+  claim rules.is_outermost(board.network, board.slots, route, side)
+
+  if holds.keep_main_run(board) {
+    prove every index in 0..board.network.routes[route].edges.size {
+      every line: Tip {
+        is_in_its_layer(board.network, board.slots, line, Piece { route, index }.start(), side)
+      }
+    } by {
+      met_hold_leaves_a_layer(holds, board, tips, line, Piece { route, index }.start(), side)
+    }
+  }
+
+  outermost.layered_run_is_outermost(board.network, board.slots, route, side)
+}
