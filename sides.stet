@@ -42,8 +42,6 @@ internal fn kept_tips(network: Network, route: Int, side: Side) -> Kept {
   if steps == 0 { return tips }
   proof networks.main_run_has_the_first_pieces(network, route, steps - 1)
   for index in 0..steps {
-    invariant is_main_run_up_to(tips, route, index, side)
-
     tips[index] = Tip { piece: Piece { route, index }, is_start: side == :left }
   }
 
@@ -97,7 +95,6 @@ internal fn Holds.new(board: Board, route: Int, tips: Kept) -> Holds {
     spec before = by_piece
     lines = board.neighbors(kept)
     for done, line in lines {
-      invariant are_right(by_piece, network, tips)
       invariant every piece, _ in before { by_piece.has(piece) }
       invariant every at in 0..done { by_piece.has(lines[at].piece) }
 
@@ -116,6 +113,7 @@ fn side_for(network: Network, known: Map<Piece, Hold>, _tips: Kept, pair: Pair) 
   proved require are_tips_of(_tips, network, pair.b.piece.route)
   claim (result == :left) == skirts(network, pair.a, pair.b, :left)
 
+  // A hold on the next edge in either direction is on the same stretch.
   proof next_hold_agrees(network, known, _tips, pair, :left)
   proof next_hold_agrees(network, known, _tips, pair.opposite(), :right)
   if side_on_next_edge(network, known, pair) is some(side) { return side }
@@ -219,6 +217,7 @@ internal fn Holds.enforce(self, edit board: Board) {
 
   broken = @broken(board)
   for done, hold in broken {
+    // A move meets its own hold, and leaves the others as they were.
     invariant has_same_edges(board, old board) and @are_broken(board, broken[done..])
 
     spec before = board

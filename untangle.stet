@@ -27,7 +27,6 @@ internal fn untangle_all(edit board: Board) {
   var passes_left = crossings.count(board)
   while passes_left >= 0 {
     invariant tally(board.network, board.slots) <= 2 * passes_left
-    invariant keeps_layers(board.network, old board.slots, board.slots)
     decreases passes_left
 
     if not untangle(edit board) { return }
@@ -166,6 +165,7 @@ fn edges_to_next_crossing(board: Board, pair: Pair) -> Int? {
   side = board.side(pair.a, pair.b)
   var a = pair.a, b = pair.b
   for passed in 0..board.network.edges.size {
+    // They've stayed together so far, on the sides that they set out on.
     invariant meet(board.network, a, b) and are_side_by_side(board.network, a, b)
     invariant stretches.side_here(board.network, board.slots, a, b) == side
     invariant distance

@@ -69,7 +69,6 @@ proof fn has_to_lie_beyond(
   line = network.tip_at(other, network.node_of(own.start()))
   prove are_side_by_side(network, line, own.start())
     and side_here(network, ours, line, own.start()) == side
-  prove is_in_its_layer(network, ours, line, own.start(), side)
   prove every slots: List<List<Int>> {
     if are_slots_for(network, slots) and never_cross_twice(network, slots) {
       lies_beyond(network, slots, other, own, step, side)
@@ -91,7 +90,6 @@ proof fn skirting_line_stays_outside(
 
   claim side_here(network, slots, a, b) == side
 
-  walks.neighbors_are_other_routes(network, a, b)
   stretches.sides_are_kept(network, slots, a, b, network.edges.size)
   stretches.sides_are_kept(network, slots, a.opposite(), b.opposite(), network.edges.size)
   cross_one_way_at_most(network, slots, a, b)
@@ -118,8 +116,6 @@ proof fn cross_one_way_at_most(network: Network, slots: [List<Int>], a: Tip, b: 
     walks.limit_misses_nothing(network, slots, from_a, from_b, behind + ahead - 1)
     walks.either_tip_will_do(network, slots, end.a, end.b)
     walks.crossing_is_mutual(network, slots, from_a, from_b, limit)
-    walks.is_joined_both_ways(network, end.a)
-    walks.is_joined_both_ways(network, end.b)
     walks.neighbors_are_other_routes(network, a, b)
     if a.piece.route < b.piece.route {
       crossing_is_the_only_one(network, slots, from_a, from_b)
@@ -136,13 +132,11 @@ proof fn crossing_is_the_only_one(network: Network, slots: [List<Int>], a: Tip, 
   claim not cross_ahead(network, slots, a, b, network.edges.size)
 
   (first, second) = (turn_at(network, a), turn_at(network, b))
-  networks.is_in_its_node(network, first)
-  networks.is_in_its_node(network, second)
   walks.is_joined_both_ways(network, a)
   walks.is_joined_both_ways(network, b)
-  walks.either_tip_will_do(network, slots, a, b)
+
+  // The rule is stated for turns, and these tips stand for theirs.
   walks.tips_cross_as_their_turns(network, slots, first, second)
   prove is_crossing(network, slots, network.node_of(a), first, second)
   prove is_clear(network, slots, network.node_of(a))
-  prove not cross_elsewhere(network, slots, first, second)
 }

@@ -70,7 +70,6 @@ proof fn main_run_is_open_at_its_ends(network: Network, tips: Kept, route: Int, 
     networks.main_run_has_the_first_pieces(network, route, step)
     walks.is_the_only_turn(network, Leg { route, step }, behind, ahead)
     walks.is_the_only_turn(network, Leg { route, step }, ahead, behind)
-    networks.main_run_has_the_first_pieces(network, route, tip.piece.index)
   }
 }
 
@@ -93,7 +92,6 @@ proof fn never_comes_back_head_on(
 
   if network.onward(tip) is some(next) and keeps(tips, next.opposite(), side) {
     walks.is_joined_both_ways(network, tip.opposite())
-    prove goes_on(network, tips, next.opposite(), side)
   }
 }
 

@@ -147,7 +147,6 @@ proof fn inner_line_leaves_to_cross(
 
   layers_are_in_order(network, slots, kept, a, b, route, side)
   crossing_changes_sides(network, slots, a, b)
-  prove goes_on(network, kept, route, side)
   if network.onward(a) is some(next_a)
       and network.onward(b) is some(next_b)
       and network.onward(route) is some(next) {
