@@ -82,7 +82,7 @@ fn sweep_while_it_helps(
       gainers = sweep(edit board, holds, routes_to_redraw(board, replace(edit found, [])), tie)
       if round >= plain_rounds { chase(edit board, holds, gainers, ties) }
 
-      // The last untangling may have broken a hold, if others had been let go.
+      // The previous untangling may have broken a hold, if others had been let go.
       holds.enforce(edit board)
       untangle_all(edit board)
       found = crossings.by_node(board)

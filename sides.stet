@@ -1,6 +1,6 @@
-// Keeps one route to a side, by holding the lines that run beside it on its other side.
-// The exception is a line that skirts it, by joining it from the outside and leaving to the outside
-// again. On the inside that line would cross it twice on one stretch, so it's held on the outside.
+// Keeps one route to a side, by holding the lines that run beside it on the inside. The exception
+// is a line that skirts it, by joining it from the outside and leaving to the outside again. On the
+// inside that line would cross it twice on one stretch, so it's held on the outside.
 //
 // Keeping right is keeping left for someone who travels the other way. So the kept route's tips
 // here always head so that the outside is on their left.
@@ -11,8 +11,7 @@ import ./board { Board, has_moved, has_same_edges }
 import ./network as networks { Leg, Network, Piece, Tip }
 import ./proofs/outermost { is_main_run_layered }
 import ./proofs/skirts {
-  Kept, goes_on, is_closed, is_in_its_layer, is_layered, keeps, keeps_layers, skirts,
-  skirts_all_along,
+  Kept, goes_on, is_closed, is_in_its_layer, is_layered, keeps, skirts, skirts_all_along,
 }
 import ./proofs/walks
 import ./rules { are_side_by_side, are_slots_for }

@@ -1,6 +1,6 @@
 // Times the package on large networks of several shapes.
 
-import lineorder { BranchedRoute, Edge, Network, Route, order_lines }
+import lineorder { BranchedRoute, Edge, Layout, Network, Route, order_lines, order_lines_keeping }
 import random
 
 // A square grid of streets. Each route is a staircase that heads east and south from a random node.
@@ -152,7 +152,17 @@ fn measure_forked(name: Str, forked: Network) {
 fn measure(name: Str, network: Network) {
   started = Clock.monotonic()
   layout = order_lines(network)
-  elapsed = Clock.monotonic() - started
+  report(name, network, layout, Clock.monotonic() - started)
+}
+
+fn measure_kept(name: Str, network: Network) {
+  longest = network.routes.find_max_by(route => route.edges.size) else 0
+  started = Clock.monotonic()
+  layout = order_lines_keeping(network, longest, :left)
+  report("{name}, with its longest route kept left", network, layout, Clock.monotonic() - started)
+}
+
+fn report(name: Str, network: Network, layout: Layout, elapsed: Duration) {
   widest = layout.orders.map(order => order.size).max() else 0
   crossings = layout.crossings.sum(here => here.size)
   unavoidable = layout.crossings.sum(here => here.count(crossing => crossing.is_unavoidable))
@@ -165,11 +175,14 @@ fn measure(name: Str, network: Network) {
 fn main() {
   measure("town", city(30, 300, 40))
   measure("busy town", busy_city(60, 800))
+  measure_kept("busy town", busy_city(60, 800))
   measure("region", city(200, 10_000, 150))
   measure("harness", harness(100, 200, 0))
+  measure_kept("harness", harness(100, 200, 0))
   measure("thick harness", harness(100, 1_000, 0))
   measure("rings", harness(100, 100, 50))
   measure("long trunk", harness(50_000, 20, 2))
+  measure_kept("long trunk", harness(50_000, 20, 2))
   measure_forked("town", with_forks(city(30, 300, 40), _route => 2))
   measure_forked("busy town", with_forks(busy_city(45, 500), route => Int(route % 3 == 0)))
   measure_forked("harness", with_forks(harness(100, 200, 0), _route => 2))
