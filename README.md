@@ -77,30 +77,67 @@ Runs may overlap in either direction, as a timetable's services do, and may rejo
 - **Unavoidable.** A shared part of two routes is a largest set of edges that both use, linked by turns that both make. If the fewest crossings that the pair could have there is n, the first n are called unavoidable, by node and then as listed. So is any crossing of two turns with no edge in common.
 - **The limit.** Where a part has a fork and its linking turns close a loop, as when two lines both split and rejoin, fewer than n may be called unavoidable. It's never more, and at most one fewer for each loop.
 
+## Keeping a route to a side
+The map that's posted for one line can show it on the outside of its bundle. Call `order_lines_keeping` in place of `order_lines`, with the route and `:left` or `:right`.
+
+```stet
+import local/lineorder { Edge, Network, Route, order_lines_keeping }
+
+// (0) -0-.           .-3- (4)
+//         (2) -2- (3)
+// (1) -1-'           '-4- (5)
+fn main() {
+  ends = [(0, 2), (1, 2), (2, 3), (3, 4), (3, 5)]
+  network = Network(
+    edges: ends.map(((from, to)) => Edge { from, to }),
+    clockwise: [[0], [1], [0, 2, 1], [2, 3, 4], [3], [4]],
+    routes: [Route { start: 0, edges: [0, 2, 4] }, Route { start: 1, edges: [1, 2, 3] }],
+  )
+
+  layout = order_lines_keeping(network, route: 1, side: :left)
+  Console.print("{layout.orders[2]}")  // [1, 0]: heading east, route 1 is on the left.
+  Console.print("{layout.crossings[2].size}")  // 1: it crosses route 0 as soon as they meet.
+}
+```
+
+The route takes the outermost slot on each edge of its main run, within the limit below, and a ring does so all the way round. The side is seen looking the way that the main run travels, whichever way an edge points. The other routes are ordered around it. That may cost crossings, and it doesn't make them unavoidable.
+
+It fails with an `UnknownRoute`, which gives the number, if there's no such route. If the main run has no edges, you get the layout that `order_lines` gives.
+
+- **The limit.** Two routes still never cross twice along a stretch. So **a route that joins the kept one from the chosen side, and leaves to that side again, stays outside it on that stretch,** unless one of them forks at or between those nodes. The kept route is outside all the others. This is common where lines are thick: in a busy test town, 78 of 300 lines could be outermost on the left throughout, and a kept line was outermost on 58% of its edges. `layout.slots[route]` shows where it is.
+- **Branches.** Edges that only its branches use are ordered as usual. But where a branch carries the main run on without forking, a line that follows it there keeps its side, if it could otherwise cross twice. Very rarely, such a branch has to be kept to the side too.
+
 ## How it chooses
-It sorts each edge by following pairs of lines to where they part (compare.stet). Then it lifts out each route that has an avoidable crossing and lays it back in its cheapest lanes (improve.stet), and undoes any double crossing that has no fork in it (untangle.stet). A forked route is laid back whole, though where its branches close loops only a few choices are tried (loops.stet). It repeats that while it helps, up to a fixed number of rounds that few networks reach.
+It sorts each edge by following pairs of lines to where they part (compare.stet). Then it lifts out each route that has an avoidable crossing and lays it back in its cheapest lanes (improve.stet), and undoes any double crossing that has no fork in it (untangle.stet). A forked route is laid back whole, though where its branches close loops only a few choices are tried (loops.stet). It repeats that while it helps, up to a fixed number of rounds that few networks reach. If a route is kept to a side, each line beside it is first moved to the side where it belongs, and from then on may not pass it (sides.stet).
 
 If every crossing is unavoidable, no layout has fewer. Otherwise there may be a better one, since finding the best is NP-hard. Of 2,000 test corridors, whose routes often end midway, 50 end with a crossing that isn't called unavoidable, and 15 of those have one more than the best layout.
 
 Of 2,000 such corridors in which the routes fork, 6 miss the fewest possible, one by two crossings and the rest by one. Of 4,000 networks with up to eight nodes and three forked routes, which may rejoin and close loops, none does.
+
+With a route kept to a side, of 1,000 networks of each kind, these miss the fewest crossings that the choice allows: 4 plain corridors, 3 forked ones and 13 whose main runs turn back early, each by one crossing, and one small forked network, by two.
 
 The time grows a little faster than the square of the number of lines in a node. Where many of them are rings, it grows with the cube: 200 rings among 200 wires on one loop take 1 s, and 800 among 800 take 48 s. bench/main.stet measured these:
 
 | Network | Edges | Routes | Most abreast | Time |
 |-|-:|-:|-:|-:|
 | A town | 1,740 | 300 | 8 | 3 ms |
+| A busy town, whose lines favor the same streets | 7,080 | 800 | 102 | 0.8 s |
 | A region, with two million crossings | 79,600 | 10,000 | 23 | 8 s |
 | A harness | 200 | 200 | 117 | 0.5 s |
-| A thick harness | 200 | 1,000 | 522 | 33 s |
+| A thick harness | 200 | 1,000 | 522 | 30 s |
 
-A forked town or harness whose branches overlap their trunks takes no longer than the same runs as separate routes. Branches that barely overlap have taken 2 to 4 times as long, and about 10 times on lines with a spur or a siding at every node, since their joins add crossings that separate routes don't have.
+Keeping a route to a side usually adds little to those, and has at most doubled the time.
+
+Branches that overlap their trunks take up to twice as long as the same runs as separate routes, as in a busy town where a third of the lines have a second service. Branches that barely overlap have taken 2 to 4 times as long, and about 10 times on lines with a spur or a siding at every node, since their joins add crossings that separate routes don't have.
 
 ## What's proved
 These hold for any input, as long as memory doesn't run out:
-- `Network(…)`, `Network.with_branches(…)` and `order_lines` always finish, and never panic. No limit on their time is proved.
+- `Network(…)`, `Network.with_branches(…)`, `order_lines` and `order_lines_keeping` always finish, and never panic. No limit on their time is proved.
 - A network is refused exactly if it makes no sense, as sense.stet defines that. The `Problem` or `BadBranch` that it gives is true of the input, at the place that it names.
+- Keeping a route to a side is refused exactly if there's no such route, and the failure has its number.
+- On each edge of a kept route's main run, a line lies beyond it on the chosen side only if it does so in every choice of orders that has no double crossing. So it's outermost wherever it can be.
 
-These hold of every layout:
+These hold of every layout, with or without a kept route:
 - Each edge's order has exactly the routes with a run on it, once each, and each run's slot is its route's place in that order.
 - Two routes never cross twice along one continuous shared stretch, unless one of them forks at or between those crossings.
 - The reported crossings are exactly those in a recount of the turns from the orders, once each, sorted, and named by the first run to make each turn.
@@ -108,7 +145,7 @@ These hold of every layout:
 - If either has one that adds an edge or a turn, a crossing is called unavoidable only if it's among the first n of its shared part, where n is the fewest in any choice of orders. If the part has no loop, all of those are.
 - No choice of orders has fewer crossings than are called unavoidable. So if they all are, no layout has fewer.
 
-rules.stet defines a crossing, a stretch and a part for those claims, and line.stet a route's turns. They share a few short lookups in network.stet and line.stet with the code, such as the two edges of a turn, so the tests also check all six rules against a model that doesn't use them. The proofs take the claims of Stet's standard library as given.
+rules.stet defines a crossing, a stretch and a part for those claims, and line.stet a route's turns. They share a few short lookups in network.stet and line.stet with the code, such as the two edges of a turn, so the tests also check those six rules and the kept side against a model that doesn't use them. The proofs take the claims of Stet's standard library as given.
 
 Your own code can rely on the first point by `claim never panics` and `claim terminates`, or by `must terminate`. `must only panic explicitly` works too. A program that says `must not panic` is rejected for now: for that line, Stet doesn't accept a package's `proved require` that calls a function with a guard in it, and the ones here call those lookups.
 
@@ -116,5 +153,6 @@ Your own code can rely on the first point by `claim never panics` and `claim ter
 - That crossings are few. The proofs would allow any number of avoidable ones. Tests on small networks check that in the end no one route could be laid differently to lower their number, unless its branches close a loop, and that no more networks than are given above miss the fewest possible, which a slow search finds.
 - That a loop in a shared part hides at most one unavoidable crossing.
 - That a branch that adds no edge or turn to its route's earlier runs changes no order, and no crossing's node, routes or verdict.
-- That the work grows in step with a network's length, for as many lines abreast. test/growth.sh counts it on four kinds of long network, two of them forked.
-- The wording of each `Problem` and `BadBranch`.
+- That a kept route's branches are ordered as usual, and that keeping a route whose main run has no edges changes nothing.
+- That the work grows in step with a network's length, for as many lines abreast. test/growth.sh counts it on five kinds of long network, three of them with branches, and on three with a kept route.
+- The wording of each `Problem`, `BadBranch` and `UnknownRoute`.
