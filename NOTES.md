@@ -18,8 +18,6 @@
 - "Unavoidable" concerns only the branching of the two routes that cross. A crossing that takes three or more routes to force, or that keeping a route to a side forces, is reported but isn't called unavoidable.
 - Each of the two stages of improving stops after 30 rounds, even if more would save a few crossings.
 - A result may gain fields, so a pattern that names every field of one may need a `..`.
-- Keeping a route that doesn't exist to a side is refused, naming the number. Keeping one whose main run has no edges gives the layout that no choice does, even if it has branches.
-- Edges that only a kept route's branches use are ordered as usual, except where a branch carries the main run on without forking. A line that follows it there from the main run keeps its side of it, if it could otherwise cross twice on that stretch. Very rarely, keeping rules 2 and 8 takes that branch being kept to the side too.
 - A route or a branch with no edges is accepted, and appears nowhere in the layout. Its start still has to be a node.
 - If both a main run and a branch are bad, the main run's problem is the one that's given, whichever routes they belong to.
 - The same network always gets the same layout.

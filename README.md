@@ -126,7 +126,7 @@ The time grows a little faster than the square of the number of lines in a node.
 | A harness | 200 | 200 | 117 | 0.5 s |
 | A thick harness | 200 | 1,000 | 522 | 30 s |
 
-Keeping a route to a side usually adds little to those, and has at most doubled the time.
+Keeping a route to a side usually adds little to those, and has taken about twice as long at worst.
 
 Branches that overlap their trunks take up to twice as long as the same runs as separate routes, as in a busy town where a third of the lines have a second service. Branches that barely overlap have taken 2 to 4 times as long, and about 10 times on lines with a spur or a siding at every node, since their joins add crossings that separate routes don't have.
 
