@@ -217,21 +217,21 @@ internal fn Holds.enforce(self, edit board: Board) {
   broken = @broken(board)
   for done, hold in broken {
     // A move meets its own hold, and leaves the others as they were.
-    invariant has_same_edges(board, old board) and @are_broken(board, broken[done..])
+    invariant has_same_edges(board, old board) and @are_broken(board, broken, done)
 
     spec before = board
-    proof first_is_broken(self, board, broken[done..])
+    proof first_is_broken(self, board, broken, done)
     board.move(hold.line, board.lane(hold.kept))
-    proof move_meets_one_more(self, before, board, broken[done..])
+    proof move_meets_one_more(self, before, board, broken, done)
   }
 
-  proof met_holds_leave_layers(self, board)
+  proof met_holds_leave_layers(self, board, broken)
 }
 
 // The lines nearest to the kept route come first, so that moving them leaves them in their order.
 fn Holds.broken(self, board: Board) -> List<Hold> {
   proved require @fit(board.network)
-  claim @are_broken(board, result)
+  claim @are_broken(board, result, 0)
 
   var broken = List<Hold>()
   for _, hold in @by_piece {

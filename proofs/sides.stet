@@ -152,33 +152,35 @@ proof fn next_hold_agrees(
   }
 }
 
-// Whether these are the holds that aren't met, once each.
-spec fn Holds.are_broken(self, board: Board, broken: [Hold]) -> Bool {
+// Whether the holds that aren't met are those in this list from `done` on, once each.
+spec fn Holds.are_broken(self, board: Board, broken: [Hold], done: Int) -> Bool {
   opaque
 
   @fit(board.network)
+    and 0 <= done <= broken.size
     and broken.all_distinct(hold => hold)
     and (every hold in broken { @by_piece.get(hold.line.piece) == hold })
-    and every _, hold in @by_piece { hold.is_met(board) != broken.has(hold) }
+    and every _, hold in @by_piece { hold.is_met(board) != broken[done..].has(hold) }
 }
 
-proof fn first_is_broken(holds: Holds, board: Board, broken: [Hold]) {
-  require holds.are_broken(board, broken), broken.size > 0
+proof fn first_is_broken(holds: Holds, board: Board, broken: [Hold], done: Int) {
+  require holds.are_broken(board, broken, done), 0 <= done < broken.size
 
-  claim are_side_by_side(board.network, broken[0].line, broken[0].kept)
-    and not broken[0].is_met(board)
+  spec hold = broken[done]
+
+  claim are_side_by_side(board.network, hold.line, hold.kept) and not hold.is_met(board)
 }
 
-proof fn move_meets_one_more(holds: Holds, before: Board, now: Board, broken: [Hold]) {
-  require holds.are_broken(before, broken), broken.size > 0
-  require are_side_by_side(before.network, broken[0].line, broken[0].kept)
-  require has_moved(now, before, broken[0].line.piece),
-    now.lane(broken[0].line) == before.lane(broken[0].kept)
+proof fn move_meets_one_more(holds: Holds, before: Board, now: Board, broken: [Hold], done: Int) {
+  require holds.are_broken(before, broken, done), 0 <= done < broken.size
+  require are_side_by_side(before.network, broken[done].line, broken[done].kept)
+  require has_moved(now, before, broken[done].line.piece),
+    now.lane(broken[done].line) == before.lane(broken[done].kept)
 
-  claim holds.are_broken(now, broken[1..])
+  claim holds.are_broken(now, broken, done + 1)
 
   prove every _, hold in holds.by_piece {
-    hold.is_met(now) == (hold == broken[0] or hold.is_met(before))
+    hold.is_met(now) == (hold == broken[done] or hold.is_met(before))
   }
 }
 
@@ -210,8 +212,8 @@ proof fn met_hold_leaves_a_layer(
   }
 }
 
-proof fn met_holds_leave_layers(holds: Holds, board: Board) {
-  require holds.are_broken(board, [])
+proof fn met_holds_leave_layers(holds: Holds, board: Board, broken: [Hold]) {
+  require holds.are_broken(board, broken, broken.size)
 
   claim holds.leave_layers(board.network, board.slots)
 
