@@ -126,28 +126,28 @@ The time grows a little faster than the square of the number of lines in a node.
 | A harness | 200 | 200 | 117 | 0.5 s |
 | A thick harness | 200 | 1,000 | 522 | 30 s |
 
-Keeping a route to a side usually adds little to those, and has taken about twice as long at worst.
+Keeping a route to a side usually adds little to those, and has about doubled them at worst. It costs far more in a thick bundle where nothing would otherwise cross: a cable of 1,000 wires takes 0.8 s, and 14 s if the kept one has to cross all the others.
 
 Branches that overlap their trunks take up to twice as long as the same runs as separate routes, as in a busy town where a third of the lines have a second service. Branches that barely overlap have taken 2 to 4 times as long, and about 10 times on lines with a spur or a siding at every node, since their joins add crossings that separate routes don't have.
 
 ## What's proved
 These hold for any input, as long as memory doesn't run out:
 - `Network(…)`, `Network.with_branches(…)`, `order_lines` and `order_lines_keeping` always finish, and never panic. No limit on their time is proved.
-- A network is refused exactly if it makes no sense, as sense.stet defines that. The `Problem` or `BadBranch` that it gives is true of the input, at the place that it names.
+- A network is refused exactly if it makes no sense. It makes sense if each edge joins two different nodes, each node lists just its own edges, once each, and each run starts at a node, goes from edge to edge without a gap or a repeat, and comes back if it's a ring. The `Problem` or `BadBranch` that it gives is true of the input, at the place that it names.
 - Keeping a route to a side is refused exactly if there's no such route, and the failure has its number.
-- On each edge of a kept route's main run, a line lies beyond it on the chosen side only if it does so in every choice of orders that has no double crossing. So it's outermost wherever it can be.
+- A kept route is as far to its side as it can be without a double crossing. A line stays outside its main run only where any other choice would break the rule below against crossing twice. So it may not be outermost.
 
 These hold of every layout, with or without a kept route:
 - Each edge's order has exactly the routes with a run on it, once each, and each run's slot is its route's place in that order.
 - Two routes never cross twice along one continuous shared stretch, unless one of them forks at or between those crossings.
 - The reported crossings are exactly those in a recount of the turns from the orders, once each, sorted, and named by the first run to make each turn.
-- If neither route has a branch, a crossing is called unavoidable exactly if they cross on that stretch in every possible choice of orders.
-- If either has one that adds an edge or a turn, a crossing is called unavoidable only if it's among the first n of its shared part, where n is the fewest in any choice of orders. If the part has no loop, all of those are.
+- A crossing of two routes without branches is called unavoidable exactly if they cross on that stretch in every choice of orders.
+- Where a branch adds an edge or a turn to either route, and the two must cross n times in a shared part, just the first n crossings there are called unavoidable. If the part has a loop, it's only proved that no others are.
 - No choice of orders has fewer crossings than are called unavoidable. So if they all are, no layout has fewer.
 
-rules.stet defines a crossing, a stretch and a part for those claims, and line.stet a route's turns. They share a few short lookups in network.stet and line.stet with the code, such as the two edges of a turn, so the tests also check those six rules and the kept side against a model that doesn't use them. The proofs take the claims of Stet's standard library as given.
+The exact definitions are in sense.stet, rules.stet and line.stet. They share a few short lookups with the code, such as the two edges of a turn, so the tests also check those six rules and the kept side against a model that doesn't use them. The proofs take the claims of Stet's standard library as given.
 
-Your own code can rely on the first point by `claim never panics` and `claim terminates`, or by `must terminate`. `must only panic explicitly` works too. A program that says `must not panic` is rejected for now: for that line, Stet doesn't accept a package's `proved require` that calls a function with a guard in it, and the ones here call those lookups.
+**For now, your own proofs can't rely on `order_lines` or `order_lines_keeping`.** One of the package's proofs passes here but fails in a program that imports it, as REVIEWS.md shows. So if a claim of yours depends on either call, even `claim never panics` or `claim terminates`, `stet prove` and `stet release` fail. Those two claims do work for a call of `Network(…)`. A program may say `must terminate` or `must only panic explicitly`, as long as it needs no claim about a layout. One that says `must not panic` is rejected.
 
 ## What's only tested
 - That crossings are few. The proofs would allow any number of avoidable ones. Tests on small networks check that in the end no one route could be laid differently to lower their number, unless its branches close a loop, and that no more networks than are given above miss the fewest possible, which a slow search finds.
