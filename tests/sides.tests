@@ -138,6 +138,42 @@ test "a line may cross the branch once, to save crossing both arms of its fork" 
   expect summary(layout) == [(middle, 0, 1, false)]
 }
 
+// Route 0's branches carry its main run on at both ends, and fork in node 5. Every edge points
+// east.
+//
+//                                          .-5- (6)
+// (0) -0- (1) -1- (2) -2- (3) -3- (4) -4- (5) -6- (7)
+//                   '--8--'                '-7- (8)
+fn with_a_siding(main: Route, others: List<Route>) -> Network {
+  kept = forked(main, [route(0, [0, 1, 2, 3, 4, 6]), route(4, [4, 7])])
+  Network.with_branches(
+    edges_of([(0, 1), (1, 2), (2, 3), (3, 4), (4, 5), (5, 6), (5, 7), (5, 8), (2, 3)]),
+    [[0], [0, 1], [1, 2, 8], [2, 3, 8], [3, 4], [4, 5, 6, 7], [5], [6], [7]],
+    [kept] + others.map(other => forked(other)),
+  )
+}
+
+test "a line may cross one branch, though it follows another on a separate stretch" {
+  (main, side) = each((route(1, [1, 2, 3]), Side.left), (route(4, [3, 2, 1]), Side.right))
+  layout = order_lines_keeping(with_a_siding(main, [route(0, [0, 1, 8, 3, 4, 5])]), 0, side)
+  expect layout.orders[each(0, 1, 3)] == [0, 1] and layout.orders[4] == [1, 0]
+  expect summary(layout) == [(4, 0, 1, true)]
+}
+
+test "so may each of twenty such lines" {
+  network = with_a_siding(route(1, [1, 2, 3]), List.filled(20, route(0, [0, 1, 8, 3, 4, 5])))
+  layout = order_lines_keeping(network, 0, :left)
+  expect layout.orders[each(1, 3)][0] == 0 and layout.orders[4][20] == 0
+  expect summary(layout) == List.filled_by(20, at => (4, 0, at + 1, true))
+}
+
+test "so may one that follows no other branch" {
+  network = with_a_siding(route(1, [1, 2, 3]), [route(1, [1, 8, 3, 4, 5])])
+  layout = order_lines_keeping(network, 0, :left)
+  expect layout.orders[each(1, 3)] == [0, 1] and layout.orders[4] == [1, 0]
+  expect summary(layout) == [(4, 0, 1, true)]
+}
+
 fn expect_kept(network: Network, number: Int, side: Side) {
   orders = order_lines_keeping(network, number, side).orders
   outsiders = model.outsiders(network, number, side)
