@@ -88,7 +88,7 @@ pub fn parts(network: Network) -> List<List<Meeting>> { linked(meetings(network)
 pub fn loops(part: [Meeting]) -> Int {
   links = part.count(meeting => shared_edges(meeting).size == 2)
   if links == 0 { return 0 }
-  links + 1 - Set.of(part.flat_map(meeting => shared_edges(meeting))).size
+  links + 1 - edges_in(part).size
 }
 
 // Two meetings of the same routes are linked if both routes run along one edge between them. Where
@@ -129,8 +129,7 @@ pub fn always_cross(network: Network, orders: [List<Int>], stretch: [Meeting]) -
 
 // Tries a part's two routes both ways round on each of its edges, for their fewest crossings there.
 pub fn fewest_in(network: Network, orders: [List<Int>], part: [Meeting]) -> Int {
-  edges = Set.of(part.flat_map(meeting => shared_edges(meeting))).keys()
-  fewest_by_changing(network, orders, part, edges)
+  fewest_by_changing(network, orders, part, edges_in(part))
 }
 
 // The same, where only these edges may change.
@@ -174,7 +173,7 @@ pub fn outsiders(network: Network, number: Int, side: Side) -> Map<Int, List<Int
     routes = [stretch[0].first.leg.route, stretch[0].second.leg.route]
     if routes.count(each => each == number) != 1 { continue }
     other = routes.sum() - number
-    edges = Set.of(stretch.flat_map(meeting => shared_edges(meeting))).keys()
+    edges = edges_in(stretch)
     var orders = List.filled(network.edges.size, routes.sorted())
     for edge, is_at_start in ends {
       orders[edge] = if is_at_start { [number, other] } else { [other, number] }
@@ -187,6 +186,34 @@ pub fn outsiders(network: Network, number: Int, side: Side) -> Map<Int, List<Int
 
   for _, edit others in found { others.sort() }
   found
+}
+
+// For a network of two routes, the fewest crossings that they could have by changing sides off
+// route 0's main run, without crossing twice on a stretch.
+pub fn fewest_off_main_run(network: Network, orders: [List<Int>]) -> Int {
+  (main, all, plain) = (network.routes[0].edges, meetings(network), stretches(network))
+  fixed = main + plain.filter(stretch => is_open_at_both_ends(stretch, main)).flat_map(stretch => edges_in(stretch))
+  edges = edges_in(all).filter(edge => not fixed.has(edge))
+  var trial = copy orders, fewest = all.size
+  for choice in 0..1 << edges.size {
+    for bit, edge in edges { trial[edge] = if (choice >> bit) % 2 == 0 { [0, 1] } else { [1, 0] } }
+    if plain.all(stretch => stretch.count(meeting => crosses(network, trial, meeting)) < 2) {
+      fewest = min(fewest, all.count(meeting => crosses(network, trial, meeting)))
+    }
+  }
+
+  fewest
+}
+
+// Whether a stretch runs off both ends of a main run, and its routes part at neither of its own
+// ends. They might then have a reason to cross on each of those branches, which would be twice.
+fn is_open_at_both_ends(stretch: [Meeting], main: [Int]) -> Bool {
+  stretch.all(meeting => shared_edges(meeting).size == 2)
+    and stretch.count(meeting => shared_edges(meeting).count(edge => main.has(edge)) == 1) == 2
+}
+
+fn edges_in(group: [Meeting]) -> List<Int> {
+  Set.of(group.flat_map(meeting => shared_edges(meeting))).keys()
 }
 
 // The fewest crossings in any choice of orders.

@@ -342,6 +342,37 @@ pub fn short_trunk(seed: u64, length: Int) -> Network {
   cut_short(seed, visited_trunk(seed, length))
 }
 
+// Two routes run the length of a trunk, and may take spurs at its ends. Route 0 may fork there, and
+// its main run is some of its middle. Route 1 may leave it by sidings, and may fork anywhere.
+pub fn followed_trunk(seed: u64) -> Network {
+  var rng = random.new(seed)
+  length = rng.between(3, 6)
+  var trunk = Trunk.new(edit rng, length)
+  whole = route(0, List.filled_by(length, edge => edge))
+  main = part_of(edit rng, trunk.edges, route(1, copy whole.edges[1..length - 1]))
+  var kept = forked(main, [whole]), other = forked(route(0, []))
+  for edge in whole.edges {
+    other.main.edges.push(
+      if rng.chance(0.2) { trunk.add_edge(edit rng, edge, edge + 1) } else { edge }
+    )
+
+    if rng.chance(0.1) {
+      other.branches.push(route(edge, [other.main.edges[edge], trunk.add_spur(edit rng, edge + 1)]))
+    }
+  }
+
+  for (from, edge, to) in [(length - 1, length - 1, length), (1, 0, 0)] {
+    for _ in 0..rng.below(4) {
+      kept.branches.push(route(from, [edge, trunk.add_spur(edit rng, to)]))
+    }
+
+    if rng.chance(0.8) { other.main.edges.push(trunk.add_spur(edit rng, to)) }
+    other.main = trunk.reversed(other.main)
+  }
+
+  Network.with_branches(trunk.edges, trunk.clockwise, [kept, other])
+}
+
 // Edge i joins nodes i and i + 1, and may point either way. The spurs come after those.
 type Trunk { edges: List<Edge>, clockwise: List<List<Int>> }
 

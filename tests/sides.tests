@@ -3,8 +3,8 @@
 import lineorder { Leg, Network, Route, Side, UnknownRoute, order_lines, order_lines_keeping }
 import ./model
 import ./samples {
-  Kind, cut_short, drawn, forked_corridor, east, edges_of, forked, middle, ring, route, summary,
-  tridents, west,
+  Kind, cut_short, drawn, followed_trunk, forked_corridor, east, edges_of, forked, middle, ring,
+  route, summary, tridents, west,
 }
 
 fn unforked(routes: List<Route>) -> Network { tridents(routes.map(main => forked(main))) }
@@ -190,4 +190,13 @@ test "only the routes that it would cross twice lie beyond a kept route" (seed: 
 // A search found this one. It takes a rare mix of forks and main runs that turn back early.
 test "that holds even if untangling on a branch pushes a line across the main run" {
   expect_kept(cut_short(5547, forked_corridor(5547, 12)), 8, :right)
+}
+
+test "a line takes whichever sides of a kept route's branches give the fewest crossings" (
+  seed: u64,
+  side: Side,
+) {
+  network = followed_trunk(seed +% u64(each(0..20)))
+  layout = order_lines_keeping(network, 0, side)
+  expect summary(layout).size == model.fewest_off_main_run(network, layout.orders)
 }
