@@ -1,7 +1,7 @@
 # Notes
 
 ## Open questions about the spec
-- **May a route that's kept to a side cross another twice, to stay outermost?** Here it may not. If another route joins it from that side and leaves to that side again, with no fork at or between those nodes, the two can't both hold: the kept route is outermost, and rule 2, which the spec gives and the request for sides doesn't mention. So the other route stays outside it along that stretch, and the kept route is outside all the rest. That's common in a busy town.
+None.
 
 ## Rules that must always hold
 1. Each edge's order has exactly the routes with a run on it, once each. A route's slot is its place in that order, so its runs agree on it.
@@ -11,11 +11,12 @@
 5. A network that doesn't make sense is refused with the reason, and any other network gets a layout.
 6. No layout has fewer crossings than are called unavoidable.
 7. A branch that adds no edge or turn to its route's earlier runs changes no order, and no crossing's node, routes or verdict.
-8. A route that's kept to a side is outermost there on each edge of its main run, looking the way that the run travels, except for the routes that rule 2 keeps outside it. Rules 1 to 7 hold with such a choice too.
+8. A route that's kept to a side is outermost there on each edge of its main run, looking the way that the run travels, except for the routes that rule 2 keeps outside it: it never crosses another twice to stay outermost. Rules 1 to 7 hold with such a choice too.
 
 ## Other rules
 - A route may end in any slot. It stops where its last edge meets the node, and crosses nothing there.
 - "Unavoidable" concerns only the branching of the two routes that cross. A crossing that takes three or more routes to force, or that keeping a route to a side forces, is reported but isn't called unavoidable.
+- A line that follows a kept route from its main run onto a branch is held to its side there in two cases, each about that stretch alone: it parts to the outside at the stretch's other end, or the stretch runs onto a branch at both ends and they part at neither.
 - Each of the two stages of improving stops after 30 rounds, even if more would save a few crossings.
 - A result may gain fields, so a pattern that names every field of one may need a `..`.
 - A route or a branch with no edges is accepted, and appears nowhere in the layout. Its start still has to be a node.

@@ -105,7 +105,7 @@ The route takes the outermost slot on each edge of its main run, within the limi
 It fails with an `UnknownRoute`, which gives the number, if there's no such route. If the main run has no edges, you get the layout that `order_lines` gives.
 
 - **The limit.** Two routes still never cross twice along a stretch. So **a route that joins the kept one from the chosen side, and leaves to that side again, stays outside it on that stretch,** unless one of them forks at or between those nodes. The kept route is outside all the others. This is common where lines are thick: in a busy test town, 78 of 300 lines could be outermost on the left throughout, and a kept line was outermost on 58% of its edges. `layout.slots[route]` shows where it is.
-- **Branches.** Edges that only its branches use are ordered as usual. But where a branch carries the main run on without forking, a line that follows it there keeps its side, if it could otherwise cross twice. Very rarely, such a branch has to be kept to the side too.
+- **Branches.** Edges that only its branches use are ordered as usual. But where a branch carries the main run on without forking, a line that follows it there keeps its side, if it could otherwise cross twice on that one stretch. Very rarely, such a branch has to be kept to the side too.
 
 ## How it chooses
 It sorts each edge by following pairs of lines to where they part (compare.stet). Then it lifts out each route that has an avoidable crossing and lays it back in its cheapest lanes (improve.stet), and undoes any double crossing that has no fork in it (untangle.stet). A forked route is laid back whole, though where its branches close loops only a few choices are tried (loops.stet). It repeats that while it helps, up to a fixed number of rounds that few networks reach. If a route is kept to a side, each line beside it is first moved to the side where it belongs, and from then on may not pass it (sides.stet).

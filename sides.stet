@@ -135,18 +135,12 @@ internal fn Holds.eased(self, network: Network) -> Holds {
   proved require @fit(network)
   claim result.fit(network)
 
-  var exits = List<(Pair, Side)>(), stay_held = Set<Piece>()
+  var stay_held = Set<Piece>()
   for _, hold in @by_piece {
-    invariant every exit in exits { are_side_by_side(network, exit.0.a, exit.0.b) }
-
-    exits.append(exits_of(network, hold))
-  }
-
-  for (pair, outside) in exits {
-    is_from_outside = stretches.parting(network, pair.opposite()) == outside.opposite()
-    is_at_both_ends = exits.count(exit => exit.0.a.piece.route == pair.a.piece.route) > 1
-    if is_from_outside or (is_at_both_ends and stretches.parting(network, pair) is none) {
-      stay_held.extend(pieces_beyond(network, pair))
+    for (pair, outside) in exits_of(network, hold) {
+      if could_cross_twice(network, pair, outside) {
+        stay_held.extend(pieces_beyond(network, pair))
+      }
     }
   }
 
@@ -169,6 +163,28 @@ fn exits_of(network: Network, hold: Hold) -> List<(Pair, Side)> {
   [(pair, Side.left), (pair.opposite(), Side.right)].filter(
     exit => not pieces_beyond(network, exit.0).is_empty()
   )
+}
+
+// Whether a pair that heads off the main run might cross both there and at the other end of their
+// stretch. Where they part, the way that the line leaves settles whether it crosses.
+fn could_cross_twice(network: Network, exit: Pair, outside: Side) -> Bool {
+  proved require are_side_by_side(network, exit.a, exit.b)
+
+  if stretches.parting(network, exit.opposite()) is some(side) { return side == outside.opposite() }
+  stretches.parting(network, exit) is none and reaches_a_branch(network, exit.opposite())
+}
+
+// Whether a pair's stretch leaves the kept route's main run, somewhere ahead.
+fn reaches_a_branch(network: Network, start: Pair) -> Bool {
+  proved require are_side_by_side(network, start.a, start.b)
+
+  var pair = start
+  for _ in 0..network.edges.size {
+    pair = stretches.next_edge(network, pair) else break
+    if not is_on_main_run(network, pair.b) { return true }
+  }
+
+  false
 }
 
 // If the kept route's main run ends ahead, returns the line's pieces on the rest of their stretch.

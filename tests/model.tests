@@ -192,11 +192,16 @@ pub fn outsiders(network: Network, number: Int, side: Side) -> Map<Int, List<Int
 // route 0's main run, without crossing twice on a stretch.
 pub fn fewest_off_main_run(network: Network, orders: [List<Int>]) -> Int {
   (main, all, plain) = (network.routes[0].edges, meetings(network), stretches(network))
-  fixed = main + plain.filter(stretch => is_open_at_both_ends(stretch, main)).flat_map(stretch => edges_in(stretch))
+  fixed = main + plain
+    .filter(stretch => is_open_at_both_ends(stretch, main))
+    .flat_map(stretch => edges_in(stretch))
   edges = edges_in(all).filter(edge => not fixed.has(edge))
   var trial = copy orders, fewest = all.size
   for choice in 0..1 << edges.size {
-    for bit, edge in edges { trial[edge] = if (choice >> bit) % 2 == 0 { [0, 1] } else { [1, 0] } }
+    for bit, edge in edges {
+      trial[edge] = if (choice >> bit) % 2 == 0 { [0, 1] } else { [1, 0] }
+    }
+
     if plain.all(stretch => stretch.count(meeting => crosses(network, trial, meeting)) < 2) {
       fewest = min(fewest, all.count(meeting => crosses(network, trial, meeting)))
     }
