@@ -2,6 +2,7 @@
 
 import lineorder { BranchedRoute, Edge, Layout, Network, Route, order_lines, order_lines_keeping }
 import random
+import ./cables { runs_as_routes, spliced_cable }
 
 // A square grid of streets. Each route is a staircase that heads east and south from a random node.
 fn city(side: Int, route_count: Int, longest: Int) -> Network {
@@ -145,8 +146,7 @@ fn with_forks(network: Network, branch_count: fn(Int) -> Int) -> Network {
 
 fn measure_forked(name: Str, forked: Network) {
   measure("forked {name}", forked)
-  runs = forked.routes + forked.branches.flat_map(branches => branches)
-  measure("its runs as routes", Network(forked.edges, forked.clockwise, runs))
+  measure("its runs as routes", runs_as_routes(forked))
 }
 
 fn measure(name: Str, network: Network) {
@@ -186,4 +186,7 @@ fn main() {
   measure_forked("town", with_forks(city(30, 300, 40), _route => 2))
   measure_forked("busy town", with_forks(busy_city(45, 500), route => Int(route % 3 == 0)))
   measure_forked("harness", with_forks(harness(100, 200, 0), _route => 2))
+  measure_forked("cable", spliced_cable(200, 200, 3))
+  measure_forked("thick cable", spliced_cable(500, 200, 3))
+  measure_forked("thick cable, with few splices", spliced_cable(500, 200, 20))
 }
