@@ -4,6 +4,7 @@ import lineorder {
   BranchedRoute, Edge, Layout, Network, Route, Side, order_lines, order_lines_keeping,
 }
 import random
+import ../bench/cables { runs_as_routes }
 
 // A trunk that forks at both ends. Every edge points east.
 //
@@ -371,6 +372,37 @@ pub fn followed_trunk(seed: u64) -> Network {
   }
 
   Network.with_branches(trunk.edges, trunk.clockwise, [kept, other])
+}
+
+// Wires run along a trunk, and join and leave it in any order. Most run its whole length, and some
+// share of them have a branch or two that take a spur, either way.
+pub fn thick_cable(seed: u64, wires: Int, length: Int) -> Network {
+  var rng = random.new(seed), trunk = Trunk.new(edit rng, length), routes = List<BranchedRoute>()
+  (share_short, spacing) = (rng.between(0, 1) * rng.between(1, 5), rng.between(1, 12))
+  for wire in 0..wires {
+    (first, last) = if rng.below(10) < share_short {
+      (rng.below(length / 3), length - rng.below(length / 3))
+    } else {
+      (0, length)
+    }
+
+    (way_in, way_out) = (trunk.add_spur(edit rng, first), trunk.add_spur(edit rng, last))
+    along = List.filled_by(last - first, step => first + step)
+    var line = forked(route(trunk.edges[way_in].to, [way_in] + along + [way_out]))
+    for _ in 0..if wire % spacing == 0 { rng.between(1, 2) } else { 0 } {
+      edge = rng.between(first, last - 1)
+      (from, to) = if rng.chance(0.5) { (edge, edge + 1) } else { (edge + 1, edge) }
+      line.branches.push(route(from, [edge, trunk.add_spur(edit rng, to)]))
+    }
+
+    routes.push(line)
+  }
+
+  Network.with_branches(trunk.edges, trunk.clockwise, routes)
+}
+
+pub fn thick_cable_of_runs(seed: u64, wires: Int, length: Int) -> Network {
+  runs_as_routes(thick_cable(seed, wires, length))
 }
 
 // Edge i joins nodes i and i + 1, and may point either way. The spurs come after those.
