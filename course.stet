@@ -1,7 +1,7 @@
 // Finds the cheapest lanes for a route's pieces, when its junctions join them in a tree. A route
 // without branches is a chain, and a loop is cut open by giving one of its pieces two places.
 
-import ./junction { Junction, Way, most_per_junction }
+import ./junction { Junction, most_per_junction }
 
 // The tree's root is at place 0. Limb i leads from place i + 1 into `parent`, which is an earlier
 // one.
@@ -10,9 +10,9 @@ internal data Limb { parent: Int, junction: Junction }
 // A lane for each place, and the sum of the junctions' costs.
 internal data Course { lanes: List<Int>, cost: i128 }
 
-// What each of the root's lanes costs at best, and for each limb, the cheapest way into each of its
-// parent's lanes.
-data Search { costs: List<i128>, ways: List<List<Way>> }
+// What each of the root's lanes costs at best, and for each limb and each of its parent's lanes,
+// the lane that the cheapest way comes from.
+data Search { costs: List<i128>, sources: List<List<Int>> }
 
 internal fn cost(limbs: [Limb], lanes: [Int]) -> i128 {
   proved require is_tree(limbs), fits(lanes, limbs)
@@ -70,55 +70,61 @@ fn circuit(limbs: [Limb], lane: Int) -> Course {
 // Works inward from the leaves.
 fn search(limbs: [Limb], pins: [Int?]) -> Search {
   proved require is_tree(limbs), are_pins_for(pins, limbs)
-  claim result.costs.size == lane_count(limbs, 0) and are_ways_through(result.ways, limbs, 0)
+  claim result.costs.size == lane_count(limbs, 0) and are_sources_for(result.sources, limbs, 0)
 
-  var costs = List.filled_by(pins.size, place => List.filled(lane_count(limbs, place), i128(0)))
-  var ways = List.filled(limbs.size, List<Way>())
+  // A place only has costs from its first limb until it's passed, which keeps them in the cache.
+  var costs = List.filled(pins.size, List<i128>()), sources = List.filled(limbs.size, List<Int>())
 
   // How many junctions each place's costs add up.
   spec var counts = range_list(0, pins.size).map(_place => 0)
   for at, limb in reverse limbs {
     invariant costs.size == pins.size
       and counts.size == pins.size
-      and are_ways_through(ways, limbs, at)
+      and are_sources_for(sources, limbs, at)
     invariant counts.sum() == limbs.size - at and every count in counts { count >= 0 }
     invariant every place in 0..=at {
-      costs[place].size == lane_count(limbs, place) and are_within(costs[place], counts[place])
+      (costs[place].is_empty() or costs[place].size == lane_count(limbs, place))
+        and are_within(costs[place], counts[place])
     }
+
+    invariant at > 0 or not costs[0].is_empty()
 
     proof is_at_most_the_sum(counts, at + 1)
     proof is_at_most_the_sum(counts, limb.parent)
-    before = replace(edit costs[at + 1], [])
-    ways[at] = if pins[at + 1] is some(lane) {
+    var before = replace(edit costs[at + 1], [])
+    before.grow_to(lane_count(limbs, at + 1), 0)
+    var ways = if pins[at + 1] is some(lane) {
       limb.junction.ways_from(before, lane)
     } else {
       limb.junction.cheapest_ways(before)
     }
 
-    add_costs(edit costs[limb.parent], ways[at])
+    add_costs(edit ways.costs, costs[limb.parent])
+    costs[limb.parent] = take ways.costs
+    sources[at] = take ways.sources
     spec counts[limb.parent] += counts[at + 1] + 1
     spec counts[at + 1] = 0
   }
 
-  Search { costs: replace(edit costs[0], []), ways }
+  Search { costs: replace(edit costs[0], []), sources }
 }
 
-fn add_costs(edit costs: [i128], ways: [Way]) {
-  proved require ways.size == costs.size,
-    every lane, way in ways { -(1 << 126) <= costs[lane] + way.cost <= 1 << 126 }
+fn add_costs(edit costs: [i128], more: [i128]) {
+  proved require more.size <= costs.size,
+    every lane, cost in more { -(1 << 126) <= costs[lane] + cost <= 1 << 126 }
 
-  claim every lane, way in ways { costs[lane] == (old costs)[lane] + way.cost }
+  claim every lane, cost in costs { cost == (old costs)[lane] + (more.get(lane) else 0) }
 
-  for lane, way in ways { costs[lane] += way.cost }
+  for lane, cost in more { costs[lane] += cost }
 }
 
 fn trace_back(limbs: [Limb], found: Search, root_lane: Int) -> Course {
-  proved require is_tree(limbs), are_ways_through(found.ways, limbs, 0)
+  proved require is_tree(limbs), are_sources_for(found.sources, limbs, 0)
   proved require found.costs.size == lane_count(limbs, 0), 0 <= root_lane < found.costs.size
   claim fits(result.lanes, limbs)
 
   var lanes: List<Int> = [root_lane]
-  for at, limb in limbs { lanes.push(found.ways[at][lanes[limb.parent]].from) }
+  for at, limb in limbs { lanes.push(found.sources[at][lanes[limb.parent]]) }
 
   Course { lanes, cost: found.costs[root_lane] }
 }
@@ -158,12 +164,12 @@ internal spec fn fits(lanes: [Int], limbs: [Limb]) -> Bool {
     and every place, lane in lanes { 0 <= lane < lane_count(limbs, place) }
 }
 
-// Whether these are ways through each of the limbs from `first` on.
-spec fn are_ways_through(ways: [List<Way>], limbs: [Limb], first: Int) -> Bool {
-  ways.size == limbs.size and every at, limb in limbs {
+// Whether these are the sources of ways through each of the limbs from `first` on.
+spec fn are_sources_for(sources: [List<Int>], limbs: [Limb], first: Int) -> Bool {
+  sources.size == limbs.size and every at, limb in limbs {
     if at >= first {
-      ways[at].size == limb.junction.outgoing.size + 1
-        and every way in ways[at] { way.from <= limb.junction.incoming.size }
+      sources[at].size == limb.junction.outgoing.size + 1
+        and every source in sources[at] { 0 <= source <= limb.junction.incoming.size }
     }
   }
 }

@@ -58,82 +58,115 @@ internal fn Junction.cost(self, from: Int, to: Int) -> i128 {
   probe.cost
 }
 
-// The cheapest way into a lane: the lane that it comes from, and its cost so far. That's a sum over
-// a route's junctions, and nothing but memory limits their number or their width.
-internal data Way { from: Size, cost: i128 }
+// The cheapest way into each lane: the lane that it comes from, and its cost so far. That's a sum
+// over a route's junctions, and nothing but memory limits their number or their width.
+internal data Ways { sources: List<Int>, costs: List<i128> }
 
 // Given the costs of the lanes before the node, returns the cheapest way into each lane after it.
 // Of equally cheap ones, it takes the leftmost.
 //
-// A lane further right is never best reached from one further left. So each pass fills in the lanes
-// midway between those that are done, and only searches between their answers. That takes one probe
-// across the node, and n lanes take log n passes.
-internal fn Junction.cheapest_ways(self, before: [i128]) -> List<Way> {
+// It tries every source for the last lane, and then works leftward. Passing a line changes the cost
+// from every source alike, except that those left of the same line gain 2 on the rest. So it only
+// has to keep track of their leads, and the best source is the last one that still has a lead.
+internal fn Junction.cheapest_ways(self, before: [i128]) -> Ways {
   proved require before.size == @incoming.size + 1, have_room(before)
-  claim result.size == @outgoing.size + 1
-  claim every way in result { follows(way, before) }
+  claim result.costs.size == @outgoing.size + 1 and follow(result, before)
   claim terminates
 
-  var after = List.filled(@outgoing.size + 1, Way { from: 0, cost: before[0] }), gap = 1
-  while 2 * gap <= after.size { gap *= 2 }
-  while gap > 0 {
-    invariant every way in after { follows(way, before) }
-
-    var probe = Probe {}
-    for lane in gap - 1..after.size by 2 * gap {
-      last = if after.get(lane + gap) is some(right) { right.from } else { @incoming.size }
-      probe.move_to(self, lane)
-      after[lane] = probe.cheapest_up_to(self, before, last)
+  var leads = @leads_into_last_lane(before), source = last_leader(leads)
+  var cost = before[source] + @cost(source, @outgoing.size)
+  var sources = List.filled(@outgoing.size + 1, source), costs = List.filled(sources.size, cost)
+  for lane, link in reverse @outgoing {
+    cost += 2 - link.lean
+    if link.alongside >= source {
+      cost -= 2
+    } else if link.alongside >= 0 {
+      cost -= catch_up(edit leads[..source], link.alongside)
+      source = last_leader(leads[..source])
     }
 
-    gap /= 2
+    sources[lane] = source
+    costs[lane] = cost
   }
 
-  after
+  Ways { sources, costs }
 }
 
-// The same, where the route has to come from one lane.
-internal fn Junction.ways_from(self, before: [i128], from: Int) -> List<Way> {
+// For an incoming line, how much cheaper the source just to its right is than all those on its
+// left, or else 0. The next `skip` lines have no lead.
+data Lead { amount: Size = 0, skip: Size = 0 }
+
+// No junction has enough lines to use up a lead of this much, so it can stand for any larger one.
+const safe_lead = 1 << 50
+
+fn Junction.leads_into_last_lane(self, before: [i128]) -> List<Lead> {
+  proved require before.size == @incoming.size + 1, have_room(before)
+  claim result.size == @incoming.size
+
+  var leads = List.filled(@incoming.size, Lead {}), to_beat = before[0]
+  for line, link in @incoming {
+    to_beat -= cost_to_pass(link, @outgoing.size)
+    lead = to_beat - before[line + 1]
+    if lead > 0 {
+      leads[line].amount = Int(min(lead, safe_lead))
+      to_beat = before[line + 1]
+    }
+  }
+
+  leads
+}
+
+fn last_leader(leads: [Lead]) -> Size {
+  if leads.find_last_where(lead => lead.amount > 0) is some(line) { line + 1 } else { 0 }
+}
+
+// Lets the sources left of a line gain 2 on the rest. Returns how much of that remains once the
+// leads ahead of them are used up, which is how much cheaper the best source has become.
+inline fn catch_up(edit leads: [Lead], line: Size) -> Int {
+  claim 0 <= result <= 2
+
+  var gain = 2, at = line
+  while at < leads.size {
+    used = min(gain, leads[at].amount)
+    leads[at].amount -= used
+    gain -= used
+    if gain == 0 { break }
+
+    // Skipping further halves the next walk this way.
+    next = at + 1 + leads[at].skip
+    if next < leads.size and leads[next].amount == 0 { leads[at].skip += 1 + leads[next].skip }
+    at += 1 + leads[at].skip
+  }
+
+  gain
+}
+
+// The same as `cheapest_ways`, where the route has to come from one lane.
+internal fn Junction.ways_from(self, before: [i128], from: Int) -> Ways {
   proved require before.size == @incoming.size + 1, have_room(before), 0 <= from < before.size
-  claim result.size == @outgoing.size + 1
-  claim every way in result { follows(way, before) }
+  claim result.costs.size == @outgoing.size + 1 and follow(result, before)
 
-  var probe = Probe {}, after = List<Way>()
+  var probe = Probe {}, costs = List.filled(@outgoing.size + 1, before[from])
   probe.move_from(self, from)
-  for lane in 0..=@outgoing.size {
+  for lane, edit cost in costs {
     probe.move_to(self, lane)
-    after.push(Way { from, cost: before[from] + probe.cost })
+    cost += probe.cost
   }
 
-  after
-}
-
-// Tries each lane that the route could come from, from the probe's own up to `last`.
-fn Probe.cheapest_up_to(edit self, junction: Junction, before: [i128], last: Size) -> Way {
-  proved require before.size == junction.incoming.size + 1, have_room(before)
-  proved require @from < before.size, last < before.size, @to <= junction.outgoing.size
-  claim follows(result, before)
-  claim @from < before.size and @to == old @to
-
-  var best = Way { from: @from, cost: before[@from] + @cost }
-  for line in @from..last {
-    @cost += cost_to_pass(junction.incoming[line], @to)
-    @from = line + 1
-    cost = before[@from] + @cost
-
-    // For an i128, this takes far fewer instructions than `cost < best.cost`.
-    if cost - best.cost < 0 { best = Way { from: @from, cost } }
-  }
-
-  best
+  Ways { sources: List.filled(costs.size, from), costs }
 }
 
 // The most that one junction can change a cost by, since a list has at most 2^48 items.
-internal const most_per_junction: i128 = 1 << 82
+internal const most_per_junction: i128 = 1 << 83
 
-// Whether a way comes from one of these lanes, by one more junction.
-internal spec fn follows(way: Way, before: [i128]) -> Bool {
-  way.from < before.size and -most_per_junction <= way.cost - before[way.from] <= most_per_junction
+// Whether these ways come from some of those lanes, by one more junction.
+internal spec fn follow(ways: Ways, before: [i128]) -> Bool {
+  last = ways.sources.last() else return false
+  ways.sources.size == ways.costs.size
+    and (every source in ways.sources { 0 <= source < before.size })
+    and every cost in ways.costs {
+      -most_per_junction <= cost - before[last] <= most_per_junction
+    }
 }
 
 spec fn have_room(costs: [i128]) -> Bool {

@@ -39,18 +39,20 @@ fn count_crossings(junction: Junction, from: Int, to: Int) -> Int {
 test "the cheapest ways are those that trying every pair of lanes finds" (seed: u64) {
   var rng = random.new(seed), before = List<i128>()
   junction = random_junction(edit rng)
-  for _ in 0..=junction.incoming.size { before.push(rng.below(6)) }
+  scale = each(i128(1), 5, 1 << 100)
+  for _ in 0..=junction.incoming.size { before.push(scale * rng.below(6) + rng.below(2)) }
   after = junction.cheapest_ways(before)
-  expect after.size == junction.outgoing.size + 1
-  for to, way in after {
-    var ways = List<Way>()
+  expect after.costs.size == junction.outgoing.size + 1
+  for to, cheapest in after.costs {
+    var ways = List<(i128, Int)>()
     for from, earlier in before {
       cost = count_crossings(junction, from, to) - count_crossings(junction, 0, 0)
       expect junction.cost(from, to) == cost
-      ways.push(Way { from, cost: earlier + cost })
-      expect junction.ways_from(before, from)[to] == ways[from]
+      ways.push((earlier + cost, from))
+      pinned = junction.ways_from(before, from)
+      expect (pinned.costs[to], pinned.sources[to]) == ways[from]
     }
 
-    expect way == ways.min_by(each => (each.cost, each.from))
+    expect (cheapest, after.sources[to]) == ways.min()
   }
 }
