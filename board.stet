@@ -1,6 +1,7 @@
 // The orders while they're being worked out. The only way to change one is to swap two of its
 // lines, so no other module can lose a line or repeat one.
 
+import ./knots { are_knots_for, find_knots }
 import ./line { Line }
 import ./network as networks { Network, Piece, Tip }
 import ./rules
@@ -12,12 +13,15 @@ internal type Board {
   pub readonly orders: List<List<Piece>>,
   // For each route and each of its pieces, that piece's position in its edge's order.
   pub readonly slots: List<List<Int>>,
+  // For each of those pieces, whether its route has a knot at either end of it.
+  pub readonly knots: List<List<Bool>>,
 }
   claim @orders.size == @network.edges.size and @slots.size == @network.routes.size
   claim every number, row in @slots { row.size == @network.length(number) }
   claim pieces_are_in_their_slots(@orders, @slots, @network.lines)
   claim orders_have_only_their_pieces(@orders, @slots, @network.lines)
   claim rules.are_slots_for(@network, @slots)
+  claim are_knots_for(@knots, @network)
 
 // Starts with each edge's lines in the order of their routes' numbers.
 internal fn Board.new(network: Network) -> Board {
@@ -38,7 +42,7 @@ internal fn Board.new(network: Network) -> Board {
     }
   }
 
-  Board { network, orders, slots }
+  Board { network, orders, slots, knots: find_knots(network) }
 }
 
 internal fn Board.slot(self, piece: Piece) -> Int {

@@ -3,7 +3,7 @@
 import ./board { Board, has_same_edges }
 import ./course { Limb }
 import ./crossings { Crossing, are_crossings_of, count_all }
-import ./junction { Junction, Link }
+import ./junction { Bundle, Junction, Link }
 import ./line { most_turns }
 import ./loops
 import ./network { Network, Piece, Tip }
@@ -270,11 +270,19 @@ fn gap_at(board: Board, holds: Holds, tip: Tip) -> Gap {
   }
 }
 
+// Turns a lane into its slot, or a slot into its lane.
+fn Gap.oriented(self, at: Size) -> Int {
+  if @is_forward { at } else { @width - 1 - at }
+}
+
 // The lane of the line in this slot once the gap has closed, counting from its first.
 fn Gap.position(self, slot: Size) -> Int {
-  lane = if @is_forward { slot } else { @width - 1 - slot }
+  lane = @oriented(slot)
   lane - Int(lane > @lane) - @first
 }
+
+// The lane that the line in this position has now.
+fn Gap.lane_at(self, position: Size) -> Int { @first + position + Int(@first + position >= @lane) }
 
 // Describes the lines that a route may pass, at the node between two of its pieces.
 fn survey(board: Board, before: Gap, after: Gap) -> Junction {
@@ -282,13 +290,53 @@ fn survey(board: Board, before: Gap, after: Gap) -> Junction {
   claim result.incoming.size == before.last - before.first
     and result.outgoing.size == after.last - after.first
 
-  (arriving, leaving) = (before.tip, after.tip)
   Junction {
-    incoming: board.neighbors(arriving)[before.first..before.last]
-      .map(line => link(board, line.opposite(), after, arriving, leaving)),
-    outgoing: board.neighbors(leaving)[after.first..after.last]
-      .map(line => link(board, line, before, arriving, leaving)),
+    incoming: bundle(board, before, after, before.tip, after.tip),
+    outgoing: bundle(board, after, before, before.tip, after.tip),
   }
+}
+
+// Describes those on one of its edges. Only the first line of each band has its turns looked up.
+fn bundle(board: Board, near: Gap, beyond: Gap, arriving: Tip, leaving: Tip) -> Bundle {
+  proved require is_gap(near, board), is_gap(beyond, board)
+  proved require board.network.has(arriving.piece), board.network.has(leaving.piece)
+  claim result.size == near.last - near.first
+
+  node = board.network.node_of(leaving)
+  var lines = Bundle()
+  while lines.size < near.last - near.first {
+    invariant lines.size <= near.last - near.first
+    decreases near.last - near.first - lines.size
+
+    lane = near.lane_at(lines.size)
+    line = board.network.tip_at(board.orders[near.edge][near.oriented(lane)], node)
+    first = link(board, line, beyond, arriving, leaving)
+    if first.lean == 1 and 0 <= first.alongside < beyond.last - beyond.first {
+      lines.add(first, band_size(board, near, lane, beyond, beyond.lane_at(first.alongside)))
+    } else {
+      lines.add(first, 1)
+    }
+  }
+
+  lines
+}
+
+// For a line that goes from a lane on one edge to a lane on the other, counts it and the lines on
+// its right that just go along with it.
+fn band_size(board: Board, near: Gap, lane: Size, beyond: Gap, far_lane: Size) -> Size {
+  proved require is_gap(near, board), is_gap(beyond, board)
+  proved require lane <= near.last, far_lane <= beyond.last
+  claim 0 < result and lane + result <= if lane < near.lane { near.lane } else { near.last + 1 }
+
+  (here, there) = (board.orders[near.edge], board.orders[beyond.edge])
+  end = if lane < near.lane { near.lane } else { near.last + 1 }
+  most = min(end - lane, beyond.width - far_lane)
+  for size in 1..most {
+    (piece, far) = (here[near.oriented(lane + size)], there[beyond.oriented(far_lane + size)])
+    if piece.route != far.route or board.knots[piece.route][piece.index] { return size }
+  }
+
+  most
 }
 
 // Where another line leads from its tip in that node.
@@ -334,7 +382,9 @@ spec fn is_route(network: Network, route: Int) -> Bool { 0 <= route < network.ro
 
 spec fn is_gap(gap: Gap, board: Board) -> Bool {
   board.network.has(gap.tip.piece)
-    and gap.first <= gap.lane <= gap.last < board.width(gap.tip.piece)
+    and gap.edge == board.network.edge_of(gap.tip.piece)
+    and gap.width == board.width(gap.tip.piece)
+    and gap.first <= gap.lane <= gap.last < gap.width
 }
 
 spec fn is_limb_of(limb: Limb, places: [Place], gaps: [Gap], at: Int) -> Bool {

@@ -3,9 +3,17 @@
 
 import ./line { most_turns }
 
-// For each other line on the edge before the node, from left to right, where it goes, and for each
-// on the edge after it, where it came from.
-internal data Junction { incoming: List<Link>, outgoing: List<Link> }
+// Where the other lines on the edge before the node go, and where those on the edge after it came
+// from.
+internal data Junction { incoming: Bundle, outgoing: Bundle }
+
+// The other lines on an edge, from left to right. Where they're thick, most go through a node
+// together with their neighbors, so they're kept in bands.
+internal type Bundle { pub readonly size: Int = 0, bands: List<Band> = [] }
+  claim 0 <= @size <= Size.max_items() and @size == @bands.sum(band => band.size)
+
+// Each of its lines has the link of the one on its left, but is alongside the next position.
+data Band { first: Link, size: Size }
 
 // What a line's turns do in the node. It has none if it ends there, and several if it forks.
 internal data Link {
@@ -19,32 +27,41 @@ internal data Link {
 
 type Lean = Int where -most_turns <= it <= most_turns
 
-// How the number of crossings changes if the route moves right, past a line with this link, while
-// it's in `far_lane` on the node's other side.
-fn cost_to_pass(link: Link, far_lane: Int) -> Int { link.lean - 2 * Int(link.alongside < far_lane) }
+internal fn Bundle.new() -> Bundle { Bundle {} }
 
-const most_per_line = 2 * most_turns
+// Adds a band on the right.
+internal fn Bundle.add(edit self, first: Link, size: Size) {
+  proved require @size + size <= Size.max_items()
+  claim @size == old @size + size
 
-// A way through the node, and how many more crossings it has than the way from lane 0 to lane 0. It
-// only moves right, and each line that it passes adds or removes one crossing for each turn at
-// most.
-type Probe { from: Size = 0, to: Size = 0, cost: i128 = 0 }
-  claim @cost.abs() <= (@from + @to) * most_per_line
-
-fn Probe.move_from(edit self, junction: Junction, from: Size) {
-  proved require @from <= from <= junction.incoming.size, @to <= junction.outgoing.size
-  claim @from == from and @to == old @to
-
-  for line in @from..from { @cost += cost_to_pass(junction.incoming[line], @to) }
-  @from = from
+  @bands.push(Band { first, size })
+  @size += size
 }
 
-fn Probe.move_to(edit self, junction: Junction, to: Size) {
-  proved require @to <= to <= junction.outgoing.size, @from <= junction.incoming.size
-  claim @to == to and @from == old @from
+// How the number of crossings changes if the route moves right, past one of a band's lines, while
+// it's in `far_lane` on the node's other side.
+fn Band.cost_to_pass(self, line: Size, far_lane: Size) -> Int {
+  @first.lean - 2 * Int(@first.alongside < far_lane - line)
+}
 
-  for line in @to..to { @cost += cost_to_pass(junction.outgoing[line], @from) }
-  @to = to
+// Each line that a route passes adds or removes one crossing for each turn at most.
+const most_per_line = 2 * most_turns
+
+// The same, for a move from the leftmost lane to this one.
+fn Bundle.cost_to_reach(self, lane: Size, far_lane: Size) -> i128 {
+  claim result.abs() <= lane * most_per_line
+
+  var cost: i128 = 0, left = lane
+  for Band { first, size } in @bands {
+    invariant 0 <= left <= lane and cost.abs() <= (lane - left) * most_per_line
+
+    passed = min(size, left)
+    uncrossed = (i128(far_lane) - first.alongside).clamp(0, passed)
+    cost += i128(passed) * first.lean - 2 * uncrossed
+    left -= passed
+  }
+
+  cost
 }
 
 // How many more crossings there are this way than from lane 0 to lane 0.
@@ -52,10 +69,7 @@ internal fn Junction.cost(self, from: Int, to: Int) -> i128 {
   require 0 <= from <= @incoming.size, 0 <= to <= @outgoing.size
   claim -most_per_junction <= result <= most_per_junction
 
-  var probe = Probe {}
-  probe.move_from(self, from)
-  probe.move_to(self, to)
-  probe.cost
+  @incoming.cost_to_reach(from, 0) + @outgoing.cost_to_reach(to, from)
 }
 
 // The cheapest way into each lane: the lane that it comes from, and its cost so far. That's a sum
@@ -74,19 +88,22 @@ internal fn Junction.cheapest_ways(self, before: [i128]) -> Ways {
   claim terminates
 
   var leads = @leads_into_last_lane(before), source = last_leader(leads)
-  var cost = before[source] + @cost(source, @outgoing.size)
-  var sources = List.filled(@outgoing.size + 1, source), costs = List.filled(sources.size, cost)
-  for lane, link in reverse @outgoing {
-    cost += 2 - link.lean
-    if link.alongside >= source {
-      cost -= 2
-    } else if link.alongside >= 0 {
-      cost -= catch_up(edit leads[..source], link.alongside)
-      source = last_leader(leads[..source])
-    }
+  var cost = before[source] + @cost(source, @outgoing.size), lane = @outgoing.size
+  var sources = List.filled(lane + 1, source), costs = List.filled(lane + 1, cost)
+  for Band { first, size } in reverse @outgoing.bands {
+    for line in reverse 0..size {
+      cost += 2 - first.lean
+      if first.alongside >= source - line {
+        cost -= 2
+      } else if first.alongside >= -line {
+        cost -= catch_up(edit leads[..source], first.alongside + line)
+        source = last_leader(leads[..source])
+      }
 
-    sources[lane] = source
-    costs[lane] = cost
+      lane -= 1
+      sources[lane] = source
+      costs[lane] = cost
+    }
   }
 
   Ways { sources, costs }
@@ -103,13 +120,16 @@ fn Junction.leads_into_last_lane(self, before: [i128]) -> List<Lead> {
   proved require before.size == @incoming.size + 1, have_room(before)
   claim result.size == @incoming.size
 
-  var leads = List.filled(@incoming.size, Lead {}), to_beat = before[0]
-  for line, link in @incoming {
-    to_beat -= cost_to_pass(link, @outgoing.size)
-    lead = to_beat - before[line + 1]
-    if lead > 0 {
-      leads[line].amount = Int(min(lead, safe_lead))
-      to_beat = before[line + 1]
+  var leads = List.filled(@incoming.size, Lead {}), to_beat = before[0], passed = 0
+  for band in @incoming.bands {
+    for line in 0..band.size {
+      to_beat -= band.cost_to_pass(line, @outgoing.size)
+      passed += 1
+      lead = to_beat - before[passed]
+      if lead > 0 {
+        leads[passed - 1].amount = Int(min(lead, safe_lead))
+        to_beat = before[passed]
+      }
     }
   }
 
@@ -146,11 +166,14 @@ internal fn Junction.ways_from(self, before: [i128], from: Int) -> Ways {
   proved require before.size == @incoming.size + 1, have_room(before), 0 <= from < before.size
   claim result.costs.size == @outgoing.size + 1 and follow(result, before)
 
-  var probe = Probe {}, costs = List.filled(@outgoing.size + 1, before[from])
-  probe.move_from(self, from)
-  for lane, edit cost in costs {
-    probe.move_to(self, lane)
-    cost += probe.cost
+  var cost = before[from] + @cost(from, 0), costs = List<i128>()
+  costs.reserve(@outgoing.size + 1)
+  costs.push(cost)
+  for band in @outgoing.bands {
+    for line in 0..band.size {
+      cost += band.cost_to_pass(line, from)
+      costs.push(cost)
+    }
   }
 
   Ways { sources: List.filled(costs.size, from), costs }
