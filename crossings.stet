@@ -139,17 +139,29 @@ fn at_node(board: Board, node: Int, edit known: Verdicts) -> List<Crossing> {
     invariant found.size == done
       and every at, each in found { (each.first, each.second) == pairs[at] }
 
-    // Two simple routes share only plain stretches, which are much quicker to follow.
-    is_unavoidable = if board.network.are_simple(first, second) {
-      stretches.is_forced(board.network, board.slots, first, second)
-    } else {
-      parts.is_unavoidable(board, first, second, edit known)
-    }
-
+    is_unavoidable = verdict(board, first, second, edit known)
     found.push(Crossing { first, second, is_unavoidable })
   }
 
   found
+}
+
+inline fn verdict(board: Board, first: Leg, second: Leg, edit known: Verdicts) -> Bool {
+  proved require rules.turns_cross(board.network, board.slots, first, second)
+  proved require are_known(known, board)
+  claim are_known(known, board)
+  claim if board.network.are_simple(first, second) {
+    result == always_cross(board.network, first, second)
+  } else {
+    rules.is_verdict_right(board.network, board.slots, (first, second), result)
+  }
+
+  // Two simple routes share only plain stretches, which are much quicker to follow.
+  if board.network.are_simple(first, second) {
+    stretches.is_forced(board.network, board.slots, first, second)
+  } else {
+    parts.is_unavoidable(board, first, second, edit known)
+  }
 }
 
 internal fn by_node(board: Board) -> List<List<Crossing>> {
@@ -164,6 +176,27 @@ internal fn by_node(board: Board) -> List<List<Crossing>> {
   }
 
   found
+}
+
+// Returns the routes that have a crossing that isn't unavoidable. Where most do, that takes far
+// fewer verdicts than `by_node`.
+internal fn routes_with_avoidable(board: Board) -> List<Int> {
+  claim every route in result { 0 <= route < board.network.routes.size }
+
+  var known: Verdicts = Map(), routes = Set<Int>()
+  for node in 0..board.network.clockwise.size {
+    for (first, second) in crossing_legs(board, node) {
+      invariant are_known(known, board)
+      invariant every route in routes { 0 <= route < board.network.routes.size }
+
+      if routes.has(first.route) and routes.has(second.route) { continue }
+      if not verdict(board, first, second, edit known) {
+        routes.extend([first.route, second.route])
+      }
+    }
+  }
+
+  routes.keys()
 }
 
 // Nothing but memory limits the number of nodes or the crossings in each, so this needs an i128.

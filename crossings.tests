@@ -2,7 +2,7 @@
 
 import ./tests/boards { route_orders, shuffled_board }
 import ./tests/model
-import ./tests/samples { random_network }
+import ./tests/samples { Kind, drawn, random_network }
 
 test "in any orders, the crossings and their verdicts are the model's" (seed: u64) {
   roads = random_network(seed, 8, 7)
@@ -23,4 +23,12 @@ test "in any orders, the crossings and their verdicts are the model's" (seed: u6
   }
 
   expect by_node(state) == expected
+}
+
+test "the routes with an avoidable crossing are found without every verdict" (seed: u64) {
+  roads = drawn(each(Kind.all), seed, 8, 7)
+  state = shuffled_board(roads, seed)
+  avoidable = by_node(state).flat_map(here => here).filter(each => not each.is_unavoidable)
+  expect Set.of(routes_with_avoidable(state))
+    == Set.of(avoidable.flat_map(each => [each.first.route, each.second.route]))
 }

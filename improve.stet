@@ -24,6 +24,13 @@ type Tie = stay | keep_left | keep_right
 const plain_rounds = 10
 const most_rounds = 30
 
+// In a thick bundle with forks, dozens of costly sweeps may each save a few more crossings. So
+// while there are `many_crossings`, they stop once one saves no more than one in `least_share`. A
+// network is thick if the average piece is on an edge with `thick_width` lines.
+const thick_width = 32.0
+const many_crossings = 1_000
+const least_share = 200
+
 // Moves a route to one side, and improves the orders around it. Returns the crossings.
 internal fn improve_around(edit board: Board, route: Int, side: Side) -> List<List<Crossing>> {
   proved require is_route(board.network, route)
@@ -54,11 +61,43 @@ internal fn improve(edit board: Board, holds: Holds) -> ignorable List<List<Cros
   claim are_crossings_of(result, board) and never_cross_twice(board.network, board.slots)
   claim holds.leave_layers(board.network, board.slots)
 
+  if is_thick_with_branches(board) and sweep_while_it_pays(edit board, holds) {
+    holds.enforce(edit board)
+    untangle_all(edit board)
+    return crossings.by_node(board)
+  }
+
   // A move that gains nothing can clear the way for one that does.
   var found = crossings.by_node(board)
   sweep_while_it_helps(edit board, holds, edit found, [:keep_left, :keep_right])
   sweep_while_it_helps(edit board, holds, edit found, [:stay])
   found
+}
+
+fn is_thick_with_branches(board: Board) -> Bool {
+  if board.network.lines.all(line => line.is_simple) { return false }
+  widths = board.orders.map(order => F64(order.size))
+  widths.sum(width => width * width) >= thick_width * widths.sum()
+}
+
+// Sweeps to the left and the right by turns. It picks the routes once, and only counts the
+// crossings in between, since their verdicts would take longer than the sweeps. Returns whether
+// that's enough, which it isn't if so few are left that each one matters.
+fn sweep_while_it_pays(edit board: Board, holds: Holds) -> Bool {
+  claim identical(board.network, old board.network)
+
+  routes = crossings.routes_with_avoidable(board)
+  if routes.is_empty() { return true }
+  var count: i128 = 0
+  for done in 0..2 * most_rounds {
+    sweep(edit board, holds, routes, if done % 2 == 0 { :keep_left } else { :keep_right })
+    left = crossings.count(board)
+    if left < many_crossings { return false }
+    if done > 0 and count - left <= left / least_share { break }
+    count = left
+  }
+
+  true
 }
 
 // Sweeps once for each of the ties in turn, until a round of those leaves no fewer crossings.
@@ -95,7 +134,7 @@ fn sweep_while_it_helps(
 }
 
 // Redraws each of these routes, and returns those that gained by it.
-fn sweep(edit board: Board, holds: Holds, routes: [Int], tie: Tie) -> List<Int> {
+fn sweep(edit board: Board, holds: Holds, routes: [Int], tie: Tie) -> ignorable List<Int> {
   proved require every route in routes { is_route(board.network, route) }
   claim identical(board.network, old board.network)
   claim every route in result { is_route(board.network, route) }

@@ -2,7 +2,7 @@ import random
 import ./compare
 import ./network { Network }
 import ./tests/boards { count_crossings, shuffled_board }
-import ./tests/samples { Kind, drawn, edges_of, route, trunk }
+import ./tests/samples { Kind, drawn, edges_of, route, thick_cable, trunk }
 
 test "a route that ends midway moves to the side where it crosses nothing" {
   roads = trunk([route(0, [0, 2, 3, 4]), route(1, [1, 2])])
@@ -117,4 +117,25 @@ test "improving adds no crossings, and leaves no route that could do better alon
   for number in 0..roads.routes.size {
     if roads.length(number) >= 2 { expect not redraw(edit state, Holds.empty(), number, :stay) }
   }
+}
+
+test "a thick cable with branches stops within 2% of where more sweeps would take it" {
+  set_time_limit(120s)
+  roads = thick_cable(u64(each(0..12)), 80, 9)
+  var state = Board(roads)
+  compare.sort_edges(edit state)
+  var found = improve(edit state, Holds.empty())
+  count = count_all(found)
+  expect is_thick_with_branches(state) and count >= many_crossings
+  sweep_while_it_helps(edit state, Holds.empty(), edit found, [:keep_left, :keep_right])
+  expect 100 * count <= 102 * count_all(found)
+}
+
+test "one with few crossings is improved until no route could do better alone" {
+  set_time_limit(120s)
+  roads = thick_cable(u64(each(0..20)), 44, 14)
+  var state = Board(roads)
+  compare.sort_edges(edit state)
+  if count_all(improve(edit state, Holds.empty())) >= many_crossings { return }
+  for number in 0..roads.routes.size { expect not redraw(edit state, Holds.empty(), number, :stay) }
 }

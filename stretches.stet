@@ -16,7 +16,12 @@ internal data Pair { a: Tip, b: Tip }
 internal fn Pair.opposite(self) -> Pair { Pair { a: @a.opposite(), b: @b.opposite() } }
 
 // Whether two simple routes that cross at these turns have to, there or elsewhere on their stretch.
-internal fn is_forced(network: Network, _slots: [List<Int>], first: Leg, second: Leg) -> Bool {
+internal inline fn is_forced(
+  network: Network,
+  _slots: [List<Int>],
+  first: Leg,
+  second: Leg,
+) -> Bool {
   proved require are_slots_for(network, _slots), turns_cross(network, _slots, first, second)
   proved require network.are_simple(first, second)
   claim result == always_cross(network, first, second)
