@@ -27,10 +27,14 @@ internal data Link {
 
 type Lean = Int where -most_turns <= it <= most_turns
 
-internal fn Bundle.new() -> Bundle { Bundle {} }
+internal inline fn Bundle.new() -> Bundle {
+  var bundle = Bundle {}
+  bundle.bands.reserve(12)
+  bundle
+}
 
 // Adds a band on the right.
-internal fn Bundle.add(edit self, first: Link, size: Size) {
+internal inline fn Bundle.add(edit self, first: Link, size: Size) {
   proved require @size + size <= Size.max_items()
   claim @size == old @size + size
 
@@ -55,8 +59,13 @@ fn Bundle.cost_to_reach(self, lane: Size, far_lane: Size) -> i128 {
   for Band { first, size } in @bands {
     invariant 0 <= left <= lane and cost.abs() <= (lane - left) * most_per_line
 
-    passed = min(size, left)
-    uncrossed = (i128(far_lane) - first.alongside).clamp(0, passed)
+    passed: Size = min(size, left)
+    uncrossed = if first.alongside < far_lane - passed {
+      passed
+    } else {
+      max(far_lane - first.alongside, 0)
+    }
+
     cost += i128(passed) * first.lean - 2 * uncrossed
     left -= passed
   }
@@ -67,7 +76,7 @@ fn Bundle.cost_to_reach(self, lane: Size, far_lane: Size) -> i128 {
 // How many more crossings there are this way than from lane 0 to lane 0.
 internal fn Junction.cost(self, from: Int, to: Int) -> i128 {
   require 0 <= from <= @incoming.size, 0 <= to <= @outgoing.size
-  claim -most_per_junction <= result <= most_per_junction
+  claim result.abs() <= (from + to) * most_per_line
 
   @incoming.cost_to_reach(from, 0) + @outgoing.cost_to_reach(to, from)
 }
@@ -90,8 +99,18 @@ internal fn Junction.cheapest_ways(self, before: [i128]) -> Ways {
   var leads = @leads_into_last_lane(before), source = last_leader(leads)
   var cost = before[source] + @cost(source, @outgoing.size), lane = @outgoing.size
   var sources = List.filled(lane + 1, source), costs = List.filled(lane + 1, cost)
-  for Band { first, size } in reverse @outgoing.bands {
+  spec (last_source, last_cost) = (source, cost)
+  for at, Band { first, size } in reverse @outgoing.bands {
+    invariant lane == lines_in(@outgoing.bands, at)
+
+    proof counts_one_more(@outgoing.bands, at)
     for line in reverse 0..size {
+      invariant lane == lines_in(@outgoing.bands, at) + line and source <= leads.size
+      invariant (cost - last_cost).abs() <= (@outgoing.size - lane) * most_per_line
+      invariant sources[@outgoing.size] == last_source
+        and every each in sources { 0 <= each < before.size }
+      invariant every each in costs { (each - last_cost).abs() <= Size.max_items() * most_per_line }
+
       cost += 2 - first.lean
       if first.alongside >= source - line {
         cost -= 2
@@ -110,8 +129,8 @@ internal fn Junction.cheapest_ways(self, before: [i128]) -> Ways {
 }
 
 // For an incoming line, how much cheaper the source just to its right is than all those on its
-// left, or else 0. The next `skip` lines have no lead.
-data Lead { amount: Size = 0, skip: Size = 0 }
+// left, or else 0. No line between this one and `skip_to` has a lead.
+data Lead { amount: Size = 0, skip_to: Size = 0 }
 
 // No junction has enough lines to use up a lead of this much, so it can stand for any larger one.
 const safe_lead = 1 << 50
@@ -121,8 +140,14 @@ fn Junction.leads_into_last_lane(self, before: [i128]) -> List<Lead> {
   claim result.size == @incoming.size
 
   var leads = List.filled(@incoming.size, Lead {}), to_beat = before[0], passed = 0
-  for band in @incoming.bands {
+  for at, band in @incoming.bands {
+    invariant passed == lines_in(@incoming.bands, at)
+
+    proof counts_one_more(@incoming.bands, at)
     for line in 0..band.size {
+      invariant passed == lines_in(@incoming.bands, at) + line
+      invariant to_beat.abs() <= (1 << 125) + passed * most_per_line
+
       to_beat -= band.cost_to_pass(line, @outgoing.size)
       passed += 1
       lead = to_beat - before[passed]
@@ -153,9 +178,10 @@ inline fn catch_up(edit leads: [Lead], line: Size) -> Int {
     if gain == 0 { break }
 
     // Skipping further halves the next walk this way.
-    next = at + 1 + leads[at].skip
-    if next < leads.size and leads[next].amount == 0 { leads[at].skip += 1 + leads[next].skip }
-    at += 1 + leads[at].skip
+    var next = max(at + 1, leads[at].skip_to)
+    if next < leads.size and leads[next].amount == 0 { next = max(next + 1, leads[next].skip_to) }
+    leads[at].skip_to = next
+    at = next
   }
 
   gain
@@ -166,11 +192,18 @@ internal fn Junction.ways_from(self, before: [i128], from: Int) -> Ways {
   proved require before.size == @incoming.size + 1, have_room(before), 0 <= from < before.size
   claim result.costs.size == @outgoing.size + 1 and follow(result, before)
 
-  var cost = before[from] + @cost(from, 0), costs = List<i128>()
+  var cost = before[from] + @incoming.cost_to_reach(from, 0), costs = List<i128>()
   costs.reserve(@outgoing.size + 1)
   costs.push(cost)
-  for band in @outgoing.bands {
+  for at, band in @outgoing.bands {
+    invariant costs.size == 1 + lines_in(@outgoing.bands, at)
+
+    proof counts_one_more(@outgoing.bands, at)
     for line in 0..band.size {
+      invariant costs.size == 1 + lines_in(@outgoing.bands, at) + line
+      invariant (cost - before[from]).abs() <= (from + costs.size - 1) * most_per_line
+      invariant every each in costs { (each - before[from]).abs() <= most_per_junction }
+
       cost += band.cost_to_pass(line, from)
       costs.push(cost)
     }
@@ -194,4 +227,18 @@ internal spec fn follow(ways: Ways, before: [i128]) -> Bool {
 
 spec fn have_room(costs: [i128]) -> Bool {
   every cost in costs { -(1 << 125) <= cost <= 1 << 125 }
+}
+
+// How many lines the first few bands have.
+spec fn lines_in(bands: [Band], count: Int) -> Int {
+  require 0 <= count <= bands.size
+
+  bands[..count].sum(band => band.size)
+}
+
+proof fn counts_one_more(bands: [Band], at: Int) {
+  require 0 <= at < bands.size
+
+  claim lines_in(bands, at + 1) == lines_in(bands, at) + bands[at].size
+  claim 0 <= lines_in(bands, at) and lines_in(bands, at + 1) <= bands.sum(band => band.size)
 }

@@ -19,6 +19,7 @@ internal fn unfold(network: Network, root: Tip) -> List<Place> {
   claim are_places(result, network, root.piece.route)
 
   var places = List<Place>(), place_of = Map<Int, Int>()
+  place_of.reserve(min(network.length(root.piece.route), 64))
   var stack: List<Place> = [Place { tip: root, parent: 0, is_ahead: false, original: 0 }]
 
   // Each turn comes up once at most from each of its tips.
