@@ -348,8 +348,9 @@ fn bundle(board: Board, near: Gap, beyond: Gap, arriving: Tip, leaving: Tip) -> 
     decreases near.last - near.first - lines.size
 
     lane = near.lane_at(lines.size)
-    line = board.network.tip_at(board.orders[near.edge][near.oriented(lane)], node)
-    first = link(board, line, beyond, arriving, leaving)
+    piece = board.orders[near.edge][near.oriented(lane)]
+    first = plain_link(board, piece, beyond)
+      else link(board, board.network.tip_at(piece, node), beyond, arriving, leaving)
     if first.lean == 1 and 0 <= first.alongside < beyond.last - beyond.first {
       lines.add(first, band_size(board, near, lane, beyond, beyond.lane_at(first.alongside)))
     } else {
@@ -376,6 +377,22 @@ fn band_size(board: Board, near: Gap, lane: Size, beyond: Gap, far_lane: Size) -
   }
 
   most
+}
+
+// Most lines that go on beside the route do so by their next or previous piece, which is quicker
+// to see than their turns.
+inline fn plain_link(board: Board, piece: Piece, beyond: Gap) -> Link? {
+  proved require board.network.has(piece), is_gap(beyond, board)
+
+  if board.knots[piece.route][piece.index] { return none }
+  for index in [piece.index - 1, piece.index + 1] {
+    slot = board.slots[piece.route].get(index) else continue
+    if board.orders[beyond.edge].get(slot)?.route == piece.route {
+      return Link { lean: 1, alongside: beyond.position(slot) }
+    }
+  }
+
+  none
 }
 
 // Where another line leads from its tip in that node.

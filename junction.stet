@@ -77,6 +77,7 @@ fn Bundle.cost_to_reach(self, lane: Size, far_lane: Size) -> i128 {
 internal fn Junction.cost(self, from: Int, to: Int) -> i128 {
   require 0 <= from <= @incoming.size, 0 <= to <= @outgoing.size
   claim result.abs() <= (from + to) * most_per_line
+  claim -most_per_junction <= result <= most_per_junction
 
   @incoming.cost_to_reach(from, 0) + @outgoing.cost_to_reach(to, from)
 }
@@ -96,20 +97,24 @@ internal fn Junction.cheapest_ways(self, before: [i128]) -> Ways {
   claim result.costs.size == @outgoing.size + 1 and follow(result, before)
   claim terminates
 
+  if @is_straight() { return straight_ways(before) }
   var leads = @leads_into_last_lane(before), source = last_leader(leads)
   var cost = before[source] + @cost(source, @outgoing.size), lane = @outgoing.size
-  var sources = List.filled(lane + 1, source), costs = List.filled(lane + 1, cost)
-  spec (last_source, last_cost) = (source, cost)
+  var sources = List.filled(lane + 1, source), costs = List.filled(lane + 1, i128(0))
+  costs[lane] = cost
+  spec earlier = before[source]
+  spec most_passed = @incoming.size + 2 * @outgoing.size
   for at, Band { first, size } in reverse @outgoing.bands {
     invariant lane == lines_in(@outgoing.bands, at)
+    invariant (cost - earlier).abs() <= (most_passed - lane) * most_per_line
+    invariant every done in lane..costs.size { is_near(costs[done], earlier) }
 
     proof counts_one_more(@outgoing.bands, at)
     for line in reverse 0..size {
       invariant lane == lines_in(@outgoing.bands, at) + line and source <= leads.size
-      invariant (cost - last_cost).abs() <= (@outgoing.size - lane) * most_per_line
-      invariant sources[@outgoing.size] == last_source
-        and every each in sources { 0 <= each < before.size }
-      invariant every each in costs { (each - last_cost).abs() <= Size.max_items() * most_per_line }
+      invariant (cost - earlier).abs() <= (most_passed - lane) * most_per_line
+      invariant every done in lane..costs.size { is_near(costs[done], earlier) }
+      invariant every each in sources { 0 <= each < before.size }
 
       cost += 2 - first.lean
       if first.alongside >= source - line {
@@ -122,6 +127,45 @@ internal fn Junction.cheapest_ways(self, before: [i128]) -> Ways {
       lane -= 1
       sources[lane] = source
       costs[lane] = cost
+    }
+  }
+
+  // The prover can do without this, but only by a long search.
+  prove every each in costs { is_near(each, earlier) }
+  Ways { sources, costs }
+}
+
+// Whether all the other lines go straight through in their order, as at most nodes of a cable.
+fn Junction.is_straight(self) -> Bool {
+  if @incoming.size != @outgoing.size { return false }
+  var passed: i128 = 0
+  for Band { first, size } in @incoming.bands {
+    if first.lean != 1 or first.alongside != passed { return false }
+    passed += size
+  }
+
+  @outgoing.bands.all(band => band.first.lean == 1)
+}
+
+// Then a way just costs a crossing for each lane that it moves by.
+fn straight_ways(before: [i128]) -> Ways {
+  proved require before.size > 0, have_room(before)
+  claim result.costs.size == before.size and follow(result, before)
+
+  var sources = List.filled_by(before.size, lane => lane), costs = copy before
+  for lane in reverse 1..before.size {
+    invariant move_at_most(sources, costs, before, before.size - lane)
+
+    if costs[lane] + 1 < costs[lane - 1] {
+      (sources[lane - 1], costs[lane - 1]) = (sources[lane], costs[lane] + 1)
+    }
+  }
+
+  for lane in 1..before.size {
+    invariant move_at_most(sources, costs, before, before.size + lane)
+
+    if costs[lane - 1] < costs[lane] {
+      (sources[lane], costs[lane]) = (sources[lane - 1], costs[lane - 1] + 1)
     }
   }
 
@@ -152,7 +196,8 @@ fn Junction.leads_into_last_lane(self, before: [i128]) -> List<Lead> {
       passed += 1
       lead = to_beat - before[passed]
       if lead > 0 {
-        leads[passed - 1].amount = Int(min(lead, safe_lead))
+        // For an i128, this takes far fewer instructions than `min`.
+        leads[passed - 1].amount = if lead - safe_lead < 0 { Int(lead) } else { safe_lead }
         to_beat = before[passed]
       }
     }
@@ -162,7 +207,9 @@ fn Junction.leads_into_last_lane(self, before: [i128]) -> List<Lead> {
 }
 
 fn last_leader(leads: [Lead]) -> Size {
-  if leads.find_last_where(lead => lead.amount > 0) is some(line) { line + 1 } else { 0 }
+  var source = leads.size
+  while source > 0 and leads[source - 1].amount == 0 { source -= 1 }
+  source
 }
 
 // Lets the sources left of a line gain 2 on the rest. Returns how much of that remains once the
@@ -202,7 +249,7 @@ internal fn Junction.ways_from(self, before: [i128], from: Int) -> Ways {
     for line in 0..band.size {
       invariant costs.size == 1 + lines_in(@outgoing.bands, at) + line
       invariant (cost - before[from]).abs() <= (from + costs.size - 1) * most_per_line
-      invariant every each in costs { (each - before[from]).abs() <= most_per_junction }
+      invariant every each in costs { is_near(each, before[from]) }
 
       cost += band.cost_to_pass(line, from)
       costs.push(cost)
@@ -217,12 +264,22 @@ internal const most_per_junction: i128 = 1 << 83
 
 // Whether these ways come from some of those lanes, by one more junction.
 internal spec fn follow(ways: Ways, before: [i128]) -> Bool {
-  last = ways.sources.last() else return false
   ways.sources.size == ways.costs.size
     and (every source in ways.sources { 0 <= source < before.size })
     and every cost in ways.costs {
-      -most_per_junction <= cost - before[last] <= most_per_junction
+      any earlier in before { is_near(cost, earlier) }
     }
+}
+
+spec fn is_near(cost: i128, earlier: i128) -> Bool {
+  -most_per_junction <= cost - earlier <= most_per_junction
+}
+
+// Whether there's a way into each lane, which adds no more than this to its source's cost.
+spec fn move_at_most(sources: [Int], costs: [i128], before: [i128], most: Int) -> Bool {
+  sources.size == before.size and costs.size == before.size and every lane, source in sources {
+    0 <= source < before.size and 0 <= costs[lane] - before[source] <= most
+  }
 }
 
 spec fn have_room(costs: [i128]) -> Bool {

@@ -27,6 +27,15 @@ fn random_links(edit rng: random.Rng) -> Links {
   Links { incoming, outgoing }
 }
 
+fn straight_links(edit rng: random.Rng) -> Links {
+  links = List.filled_by(rng.below(12), alongside => Link { lean: 1, alongside })
+  var outgoing = copy links
+
+  // One of them may be joined by a spur.
+  if edit outgoing.get(rng.below(24)) is some(link) { link.lean += rng.between(-1, 1) }
+  Links { incoming: links, outgoing }
+}
+
 fn in_bands(links: [Link]) -> Bundle {
   var lines = Bundle()
   while links.get(lines.size) is some(first) {
@@ -66,7 +75,7 @@ fn count_crossings(junction: Links, from: Int, to: Int) -> Int {
 
 test "the cheapest ways are those that trying every pair of lanes finds" (seed: u64) {
   var rng = random.new(seed), before = List<i128>()
-  links = random_links(edit rng)
+  links = if each(false, true) { straight_links(edit rng) } else { random_links(edit rng) }
   junction = Junction { incoming: in_bands(links.incoming), outgoing: in_bands(links.outgoing) }
   scale = each(i128(1), 5, 1 << 100)
   for _ in 0..=junction.incoming.size { before.push(scale * rng.below(6) + rng.below(2)) }
