@@ -1,7 +1,7 @@
 #!/bin/sh
 # A program that relies on the package's claims proves them again, and a proof that passes here can
-# fail there. Trying them all takes minutes, so this tries just those that move lines to their
-# side of a kept route, through a copy of the package that has a call for that.
+# fail there. slow/release.sh tries them all, which takes minutes. This tries just those that move
+# lines to their side of a kept route, through a copy of the package that has a call for that.
 set -eu
 
 work=$(mktemp -d)
