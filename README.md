@@ -147,7 +147,7 @@ These hold of every layout, with or without a kept route:
 
 The exact definitions are in sense.stet, rules.stet and line.stet. They share a few short lookups with the code, such as the two edges of a turn, so the tests also check those six rules and the kept side against a model that doesn't use them. The proofs take the claims of Stet's standard library as given.
 
-**For now, your own proofs can't rely on `order_lines` or `order_lines_keeping`.** One of the package's proofs passes here but fails in a program that imports it, as REVIEWS.md shows. So if a claim of yours depends on either call, even `claim never panics` or `claim terminates`, `stet prove` and `stet release` fail. Those two claims do work for a call of `Network(…)`. A program may say `must terminate` or `must only panic explicitly`, as long as it needs no claim about a layout. One that says `must not panic` is rejected.
+Your own code can rely on these claims, as with `claim never panics`, `claim terminates`, `claim result.orders.size == network.edges.size`, or that keeping a route succeeds exactly if it exists. Your program then proves the package's claims again, which takes a few minutes the first time. It may say `must terminate` or `must only panic explicitly`, but one that says `must not panic` is rejected.
 
 ## What's only tested
 - That crossings are few. The proofs would allow any number of avoidable ones. Tests on small networks check that in the end no one route could be laid differently to lower their number, unless its branches close a loop, and that no more networks than are given above miss the fewest possible, which a slow search finds.
@@ -155,4 +155,5 @@ The exact definitions are in sense.stet, rules.stet and line.stet. They share a 
 - That a branch that adds no edge or turn to its route's earlier runs changes no order, and no crossing's node, routes or verdict.
 - That a kept route's branches are ordered as usual, and that keeping a route whose main run has no edges changes nothing.
 - That the work grows in step with a network's length, for as many lines abreast. test/growth.sh counts it on five kinds of long network, three of them with branches, and on three with a kept route.
+- That a program that relies on the claims can be proved and released. slow/release.sh tries two. It's too slow for `stet test`, which tries a small part of that, so run it after any change to the code or the proofs.
 - The wording of each `Problem`, `BadBranch` and `UnknownRoute`.

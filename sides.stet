@@ -260,8 +260,10 @@ fn Holds.broken(self, board: Board) -> List<Hold> {
     if not hold.is_met(board) { broken.push(hold) }
   }
 
-  broken.sort_by(hold => (board.lane(hold.line) - board.lane(hold.kept)).abs())
-  broken
+  // If the sort's key looked the lanes up, a program that imports the package couldn't prove this.
+  var keyed = broken.map(hold => ((board.lane(hold.line) - board.lane(hold.kept)).abs(), hold))
+  keyed.sort_by(each => each.0)
+  keyed.map(each => each.1)
 }
 
 // The first and the last slot that a piece may move to. A held line and the kept route can't pass
