@@ -344,7 +344,6 @@ fn bundle(board: Board, near: Gap, beyond: Gap, arriving: Tip, leaving: Tip) -> 
   node = board.network.node_of(leaving)
   var lines = Bundle()
   while lines.size < near.last - near.first {
-    invariant lines.size <= near.last - near.first
     decreases near.last - near.first - lines.size
 
     lane = near.lane_at(lines.size)

@@ -106,14 +106,11 @@ internal fn Junction.cheapest_ways(self, before: [i128]) -> Ways {
   spec most_passed = @incoming.size + 2 * @outgoing.size
   for at, Band { first, size } in reverse @outgoing.bands {
     invariant lane == lines_in(@outgoing.bands, at)
-    invariant (cost - earlier).abs() <= (most_passed - lane) * most_per_line
     invariant every done in lane..costs.size { is_near(costs[done], earlier) }
 
-    proof counts_one_more(@outgoing.bands, at)
     for line in reverse 0..size {
       invariant lane == lines_in(@outgoing.bands, at) + line and source <= leads.size
       invariant (cost - earlier).abs() <= (most_passed - lane) * most_per_line
-      invariant every done in lane..costs.size { is_near(costs[done], earlier) }
       invariant every each in sources { 0 <= each < before.size }
 
       cost += 2 - first.lean
@@ -187,9 +184,7 @@ fn Junction.leads_into_last_lane(self, before: [i128]) -> List<Lead> {
   for at, band in @incoming.bands {
     invariant passed == lines_in(@incoming.bands, at)
 
-    proof counts_one_more(@incoming.bands, at)
     for line in 0..band.size {
-      invariant passed == lines_in(@incoming.bands, at) + line
       invariant to_beat.abs() <= (1 << 125) + passed * most_per_line
 
       to_beat -= band.cost_to_pass(line, @outgoing.size)
@@ -249,7 +244,6 @@ internal fn Junction.ways_from(self, before: [i128], from: Int) -> Ways {
     for line in 0..band.size {
       invariant costs.size == 1 + lines_in(@outgoing.bands, at) + line
       invariant (cost - before[from]).abs() <= (from + costs.size - 1) * most_per_line
-      invariant every each in costs { is_near(each, before[from]) }
 
       cost += band.cost_to_pass(line, from)
       costs.push(cost)
