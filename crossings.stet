@@ -103,6 +103,9 @@ internal fn crossing_legs(board: Board, node: Int) -> List<(Leg, Leg)> {
   if passes.size < 2 { return [] }
   chords = passes.map(turn => chord_of(board, turn))
   var found = List<(Leg, Leg)>()
+
+  // At a town's crossroads, growing this from nothing is a good part of the work.
+  if passes.size > 4 { found.reserve(4 * passes.size) }
   prove every i, first in passes {
     every j in i + 1..passes.size {
       chords[i].crosses(chords[j])

@@ -342,7 +342,7 @@ fn bundle(board: Board, near: Gap, beyond: Gap, arriving: Tip, leaving: Tip) -> 
   claim result.size == near.last - near.first
 
   node = board.network.node_of(leaving)
-  var lines = Bundle()
+  var lines = Bundle(near.last - near.first)
   while lines.size < near.last - near.first {
     decreases near.last - near.first - lines.size
 

@@ -27,9 +27,10 @@ internal data Link {
 
 type Lean = Int where -most_turns <= it <= most_turns
 
-internal inline fn Bundle.new() -> Bundle {
+// An empty one, with room for the bands that this many lines usually make.
+internal inline fn Bundle.new(lines: Size) -> Bundle {
   var bundle = Bundle {}
-  bundle.bands.reserve(12)
+  bundle.bands.reserve(min(lines, 12))
   bundle
 }
 

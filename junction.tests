@@ -37,7 +37,7 @@ fn straight_links(edit rng: random.Rng) -> Links {
 }
 
 fn in_bands(links: [Link]) -> Bundle {
-  var lines = Bundle()
+  var lines = Bundle(links.size)
   while links.get(lines.size) is some(first) {
     var size = 1
     while first.goes_alongside()
