@@ -18,7 +18,7 @@ None.
 - "Unavoidable" concerns only the branching of the two routes that cross. A crossing that takes three or more routes to force, or that keeping a route to a side forces, is reported but isn't called unavoidable.
 - A line that follows a kept route from its main run onto a branch is held to its side there in two cases, each about that stretch alone: it parts to the outside at the stretch's other end, or the stretch runs onto a branch at both ends and they part at neither.
 - Each of the two stages of improving stops after 30 rounds, even if more would save a few crossings.
-- A network with branches counts as thick if the average line on an edge is one of 32 or more there. It's redrawn at most 60 times over, and only the routes that had an avoidable crossing at first, until fewer than 1,000 crossings are left.
+- A thick network with branches, which stops sooner, only redraws the routes that had an avoidable crossing at first, and makes at most 60 passes. If fewer than 1,000 crossings are left after a pass, it goes on like any other network.
 - A result may gain fields, so a pattern that names every field of one may need a `..`.
 - A route or a branch with no edges is accepted, and appears nowhere in the layout. Its start still has to be a node.
 - If both a main run and a branch are bad, the main run's problem is the one that's given, whichever routes they belong to.

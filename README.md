@@ -110,25 +110,35 @@ It fails with an `UnknownRoute`, which gives the number, if there's no such rout
 ## How it chooses
 It sorts each edge by following pairs of lines to where they part (compare.stet). Then it lifts out each route that has an avoidable crossing and lays it back in its cheapest lanes (improve.stet), and undoes any double crossing that has no fork in it (untangle.stet). A forked route is laid back whole, though where its branches close loops only a few choices are tried (loops.stet). It repeats that while it helps, up to a fixed number of rounds that few networks reach. If a route is kept to a side, each line beside it is first moved to the side where it belongs, and from then on may not pass it (sides.stet).
 
+A thick network with branches stops sooner, once a pass over the routes saves no more than one crossing in 200. That's one with 32 or more lines abreast on average, and 1,000 or more crossings. Those that were tried ended with up to about 1% more crossings than carrying on would have left.
+
 If every crossing is unavoidable, no layout has fewer. Otherwise there may be a better one, since finding the best is NP-hard. Of 2,000 test corridors, whose routes often end midway, 50 end with a crossing that isn't called unavoidable, and 15 of those have one more than the best layout.
 
 Of 2,000 such corridors in which the routes fork, 6 miss the fewest possible, one by two crossings and the rest by one. Of 4,000 networks with up to eight nodes and three forked routes, which may rejoin and close loops, none does.
 
 With a route kept to a side, of 1,000 networks of each kind, these miss the fewest crossings that the choice allows: 4 plain corridors, 3 forked ones and 13 whose main runs turn back early, each by one crossing, and one small forked network, by two.
 
-The time grows a little faster than the square of the number of lines in a node. Where many of them are rings, it grows with the cube: 200 rings among 200 wires on one loop take 1 s, and 800 among 800 take 48 s. bench/main.stet measured these:
+The time grows a little faster than the square of the number of lines in a node. Where many of them are rings, it grows with the cube: 200 rings among 200 wires on one loop take 1 s, and 800 among 800 take 48 s. bench/main.stet measured these, on a machine whose times vary by half as much again:
 
 | Network | Edges | Routes | Most abreast | Time |
 |-|-:|-:|-:|-:|
 | A town | 1,740 | 300 | 8 | 3 ms |
 | A busy town, whose lines favor the same streets | 7,080 | 800 | 102 | 0.8 s |
-| A region, with two million crossings | 79,600 | 10,000 | 23 | 8 s |
-| A harness | 200 | 200 | 117 | 0.5 s |
-| A thick harness | 200 | 1,000 | 522 | 30 s |
+| A region, with two million crossings | 79,600 | 10,000 | 23 | 9 s |
+| A harness | 200 | 200 | 117 | 0.3 s |
+| A thick harness | 200 | 1,000 | 522 | 18 s |
 
 Keeping a route to a side usually adds little to those, and has about doubled them at worst. It costs far more in a thick bundle where nothing would otherwise cross: a cable of 1,000 wires takes 0.8 s, and 14 s if the kept one has to cross all the others.
 
-Branches that overlap their trunks take up to twice as long as the same runs as separate routes, as in a busy town where a third of the lines have a second service. Branches that barely overlap have taken 2 to 4 times as long, and about 10 times on lines with a spur or a siding at every node, since their joins add crossings that separate routes don't have.
+A thick cable with spliced wires usually takes less than twice as long as the same runs as separate routes. These run along 200 edges, and each spliced wire has a branch that follows it from its start and then takes a spur:
+
+| Wires | Spliced | Crossings | Time | As separate routes |
+|-:|-|-:|-:|-:|
+| 200 | One in 3 | 14,396 | 1.0 s | 0.6 s |
+| 500 | One in 3 | 88,920 | 6.3 s | 3.9 s |
+| 500 | One in 20 | 66,429 | 3.0 s | 1.7 s |
+
+Other branches that overlap their trunks have taken longer: 2 to 3 times as long in a busy town where a third of the lines have a second service, and 3 to 7 times in cables of 10 to 50 wires, which are improved to the end. Along 200 edges, those take about 0.3 s at most. Branches that barely overlap have taken 2 to 4 times as long, and about 10 times on lines with a spur or a siding at every node, since their joins add crossings that separate routes don't have.
 
 ## What's proved
 These hold for any input, as long as memory doesn't run out:
@@ -153,6 +163,7 @@ Your own code can rely on these claims, as with `claim never panics`, `claim ter
 - That crossings are few. The proofs would allow any number of avoidable ones. Tests on small networks check that in the end no one route could be laid differently to lower their number, unless its branches close a loop, and that no more networks than are given above miss the fewest possible, which a slow search finds.
 - That a loop in a shared part hides at most one unavoidable crossing.
 - That a branch that adds no edge or turn to its route's earlier runs changes no order, and no crossing's node, routes or verdict.
+- That a thick cable with branches takes at most twice the work of its runs as separate routes, and ends within 2% of the crossings that carrying on would leave. test/branch_cost.sh counts the work on eight, and test/spliced_cables.stet runs the three above.
 - That a kept route's branches are ordered as usual, and that keeping a route whose main run has no edges changes nothing.
 - That the work grows in step with a network's length, for as many lines abreast. test/growth.sh counts it on five kinds of long network, three of them with branches, and on three with a kept route.
 - That a program that relies on the claims can be proved and released. slow/release.sh tries two. It's too slow for `stet test`, which tries a small part of that, so run it after any change to the code or the proofs.
