@@ -1,6 +1,6 @@
 // Routes with branches. Most of these are on the network that `tridents` draws.
 
-import lineorder { BadBranch, BranchedRoute, Leg, Network, order_lines }
+import lineorder { BadBranch, BranchedRoute, Leg, Network, Problem, order_lines }
 import random
 import ./model
 import ./samples {
@@ -106,6 +106,24 @@ test "an empty branch is accepted, and a bad one is named" {
   }
 
   expect tridents([forked(main, [empty])]).branch_stops == [[[middle]]]
+}
+
+test "a main run's problem is given before that of an earlier route's branch" {
+  broken = forked(route(west, [3, 4]), [route(west, [3, 5])])
+  expect tridents([broken, forked(route(middle, [4, 4]))]) fails Problem(problem)
+    and "{problem}" == "route 1 uses edge 4 twice"
+  expect tridents([broken, forked(route(middle, [4]))]) fails BadBranch(bad)
+    and "{bad}" == "step 1 of branch 0 of route 0 doesn't start where the route is"
+}
+
+test "a route whose main run has no edges is laid out by its branch" {
+  layout = order_lines(tridents([
+    forked(route(middle, []), [route(1, [1, 3, 4, 6])]),
+    forked(route(0, [0, 3, 4, 5])),
+  ]))
+
+  expect layout.orders[each(3, 4)] == [1, 0] and summary(layout) == []
+  expect layout.slots[0] == [] and layout.branch_slots[0] == [[0, 1, 1, 0]]
 }
 
 // Puts copies of a route's runs, and parts of them in either direction, among its later branches.

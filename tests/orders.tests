@@ -1,6 +1,8 @@
-import lineorder { order_lines }
+import lineorder { Network, order_lines }
 import ./model
-import ./samples { either_layout, forked_network, hard_network, random_network, route, trunk }
+import ./samples {
+  edges_of, summary, either_layout, forked_network, hard_network, random_network, route, trunk,
+}
 
 test "routes keep to the sides that they come from and leave by" {
   south = route(1, [1, 2, 3, 5])
@@ -13,6 +15,20 @@ test "routes keep to the sides that they come from and leave by" {
 test "routes that have to change sides keep theirs until they part" {
   layout = order_lines(trunk([route(0, [0, 2, 3, 5]), route(1, [1, 2, 3, 4])]))
   expect layout.orders[2] == [0, 1] and layout.orders[3] == [0, 1]
+}
+
+test "an order follows its edge's direction, wherever a node's list begins" {
+  // This is `tridents`, but edge 3 points west, and node 3's list begins at edge 2.
+  layout = order_lines(
+    Network(
+      edges_of([(0, 3), (1, 3), (2, 3), (4, 3), (4, 5), (5, 6), (5, 7), (5, 8)]),
+      [[0], [1], [2], [2, 1, 0, 3], [3, 4], [4, 5, 6, 7], [5], [6], [7]],
+      [route(0, [0, 3, 4, 5]), route(2, [2, 3, 4, 7]), route(1, [1, 3, 4, 6])],
+    )
+  )
+
+  expect layout.orders[3] == [1, 2, 0] and layout.orders[4] == [0, 2, 1]
+  expect summary(layout) == [] and layout.slots[0] == [0, 2, 0, 0]
 }
 
 test "an unused edge has an empty order, and a route with no edges has no slots" {

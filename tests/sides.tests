@@ -66,6 +66,18 @@ test "a ring is kept to its side all the way round" {
   expect right.orders == [[0, 1], [1, 0]] and summary(right) == []
 }
 
+test "a kept ring is outside a branch that makes the same ring" {
+  network = Network.with_branches(
+    edges_of([(0, 1), (0, 1), (2, 0)]),
+    [[0, 1, 2], [0, 1], [2]],
+    [forked(route(2, [2]), [ring(0, [0, 1])]), forked(ring(0, [0, 1]))],
+  )
+
+  layout = order_lines_keeping(network, 1, :left)
+  expect layout.orders[0] == [1, 0] and layout.orders[1] == [0, 1] and summary(layout) == []
+  expect layout.branch_slots[0] == [[1, 0]]
+}
+
 fn with_an_empty_route(branches: List<Route>) -> Network {
   tridents([
     forked(route(0, [0, 3, 4, 7])),
@@ -172,6 +184,13 @@ test "so may one that follows no other branch" {
   layout = order_lines_keeping(network, 0, :left)
   expect layout.orders[each(1, 3)] == [0, 1] and layout.orders[4] == [1, 0]
   expect summary(layout) == [(4, 0, 1, true)]
+}
+
+test "a line stays held if its stretch runs onto a branch at both ends, and parts at neither" {
+  network = with_a_siding(route(1, [1, 2, 3]), [route(0, [0, 1, 2, 3, 4, 5])])
+  layout = order_lines_keeping(network, 0, :left)
+  expect layout.orders[each(0..=4)] == [0, 1]
+  expect summary(layout) == [(5, 0, 1, false), (5, 0, 1, false)]
 }
 
 fn expect_kept(network: Network, number: Int, side: Side) {
