@@ -485,6 +485,8 @@ spec fn are_lines_of(
   }
 }
 
+internal spec fn is_route(network: Network, route: Int) -> Bool { 0 <= route < network.routes.size }
+
 internal spec fn Network.has(self, piece: Piece) -> Bool {
   0 <= piece.route < @routes.size and 0 <= piece.index < @length(piece.route)
 }
