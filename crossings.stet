@@ -5,7 +5,7 @@
 // route that ends at the node stops at the rim.
 
 import ./board { Board }
-import ./network as networks { Leg, Network, Tip }
+import ./network as networks { Leg, Network, Tip, is_route }
 import ./parts { Verdicts, are_known }
 import ./proofs/tally as tallies { tally, tally_at }
 import ./rules {
@@ -184,17 +184,40 @@ internal fn by_node(board: Board) -> List<List<Crossing>> {
 // Returns the routes that have a crossing that isn't unavoidable. Where most do, that takes far
 // fewer verdicts than `by_node`.
 internal fn routes_with_avoidable(board: Board) -> List<Int> {
-  claim every route in result { 0 <= route < board.network.routes.size }
+  claim every route in result { is_route(board.network, route) }
 
   var known: Verdicts = Map(), routes = Set<Int>()
   for node in 0..board.network.clockwise.size {
     for (first, second) in crossing_legs(board, node) {
       invariant are_known(known, board)
-      invariant every route in routes { 0 <= route < board.network.routes.size }
+      invariant every route in routes { is_route(board.network, route) }
 
       if routes.has(first.route) and routes.has(second.route) { continue }
       if not verdict(board, first, second, edit known) {
         routes.extend([first.route, second.route])
+      }
+    }
+  }
+
+  routes.keys()
+}
+
+// The same, for a board whose crossings are listed already.
+internal fn routes_with_avoidable_among(
+  _board: Board,
+  take found: List<List<Crossing>>,
+) -> List<Int> {
+  proved require are_crossings_of(found, _board)
+  claim every route in result { is_route(_board.network, route) }
+
+  var routes = Set<Int>()
+  for here in found {
+    invariant every route in routes { is_route(_board.network, route) }
+
+    for crossing in here {
+      prove is_route(_board.network, crossing.first.route)
+      if not crossing.is_unavoidable {
+        routes.extend([crossing.first.route, crossing.second.route])
       }
     }
   }

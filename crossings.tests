@@ -31,4 +31,5 @@ test "the routes with an avoidable crossing are found without every verdict" (se
   avoidable = by_node(state).flat_map(here => here).filter(each => not each.is_unavoidable)
   expect Set.of(routes_with_avoidable(state))
     == Set.of(avoidable.flat_map(each => [each.first.route, each.second.route]))
+  expect routes_with_avoidable_among(state, by_node(state)) == routes_with_avoidable(state)
 }

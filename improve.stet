@@ -1,5 +1,9 @@
 // Decides which routes to redraw, and when to stop. Comparing pairs of lines leaves choices open
 // wherever a route ends or forks, and redrawing settles them one route at a time.
+//
+// A sweep redraws each route that has an avoidable crossing. Most networks are improved fully, by
+// sweeping until nothing is saved. In a thick bundle with forks, dozens of costly sweeps may each
+// save a few more crossings, so such a network is only improved roughly.
 
 import ./board { Board }
 import ./crossings { Crossing, are_crossings_of, count_all }
@@ -10,16 +14,16 @@ import ./sides { Holds }
 import ./stretches { Side }
 import ./untangle { untangle_all }
 
-// Each round covers the whole network, and nearly all networks settle within `plain_rounds`,
-// however large they are. If one doesn't, that's usually since each move makes room for the next
-// one along, and chasing those is much cheaper than a round for each. The few that a chase can't
-// keep up with are cut off at `most_rounds`, or their time would grow with their size squared.
+// Nearly all networks settle within `plain_rounds`, however large they are. If one doesn't, that's
+// usually since each move makes room for the next one along, and chasing those is much cheaper than
+// a round for each. The few that a chase can't keep up with are cut off at `most_rounds`, or their
+// time would grow with their size squared.
 const plain_rounds = 10
 const most_rounds = 30
 
-// In a thick bundle with forks, dozens of costly sweeps may each save a few more crossings. So
-// while there are `many_crossings`, they stop once one saves no more than one in `least_share`. A
-// network is thick if the average piece is on an edge with `thick_width` lines.
+// A network is thick if the average piece is on an edge with `thick_width` lines. Improving it
+// roughly stops once a sweep saves no more than one crossing in `least_share`, and is only good
+// enough while there are `many_crossings`.
 const thick_width = 32.0
 const many_crossings = 1_000
 const least_share = 200
@@ -50,21 +54,13 @@ internal fn improve_around(edit board: Board, route: Int, side: Side) -> List<Li
 // Returns the crossings that are left.
 internal fn improve(edit board: Board, holds: Holds) -> ignorable List<List<Crossing>> {
   proved require holds.fit(board.network)
-  claim identical(board.network, old board.network)
-  claim are_crossings_of(result, board) and never_cross_twice(board.network, board.slots)
-  claim holds.leave_layers(board.network, board.slots)
+  claim identical(board.network, old board.network) and is_settled(board, holds, result)
 
-  if is_thick_with_branches(board) and sweep_while_it_pays(edit board, holds) {
-    holds.enforce(edit board)
-    untangle_all(edit board)
-    return crossings.by_node(board)
+  if is_thick_with_branches(board) {
+    improve_roughly(edit board, holds)
+  } else {
+    improve_fully(edit board, holds)
   }
-
-  // A move that gains nothing can clear the way for one that does.
-  var found = crossings.by_node(board)
-  sweep_while_it_helps(edit board, holds, edit found, [:keep_left, :keep_right])
-  sweep_while_it_helps(edit board, holds, edit found, [:stay])
-  found
 }
 
 fn is_thick_with_branches(board: Board) -> Bool {
@@ -73,37 +69,45 @@ fn is_thick_with_branches(board: Board) -> Bool {
   widths.sum(width => width * width) >= thick_width * widths.sum()
 }
 
-// Sweeps to the left and the right by turns. It picks the routes once, and only counts the
-// crossings in between, since their verdicts would take longer than the sweeps. Returns whether
-// that's enough, which it isn't if so few are left that each one matters.
-fn sweep_while_it_pays(edit board: Board, holds: Holds) -> Bool {
-  claim identical(board.network, old board.network)
+// Sweeps to the left and the right alternately, until a sweep saves little. It picks the routes
+// once, and only counts the crossings in between, since their verdicts would take longer than the
+// sweeps.
+fn improve_roughly(edit board: Board, holds: Holds) -> List<List<Crossing>> {
+  proved require holds.fit(board.network)
+  claim identical(board.network, old board.network) and is_settled(board, holds, result)
 
   routes = crossings.routes_with_avoidable(board)
-  if routes.is_empty() { return true }
+  if routes.is_empty() { return settle(edit board, holds) }
   var count: i128 = 0
   for done in 0..2 * most_rounds {
     sweep(edit board, holds, routes, if done % 2 == 0 { :keep_left } else { :keep_right })
     left = crossings.count(board)
-    if left < many_crossings { return false }
+
+    // With so few, each one matters.
+    if left < many_crossings { return improve_fully(edit board, holds) }
     if done > 0 and count - left <= left / least_share { break }
     count = left
   }
 
-  true
+  settle(edit board, holds)
 }
 
-// Sweeps once for each of the ties in turn, until a round of those leaves no fewer crossings.
-fn sweep_while_it_helps(
-  edit board: Board,
-  holds: Holds,
-  edit found: List<List<Crossing>>,
-  ties: [Tie],
-) {
+// The first stage also makes moves that gain nothing, since they can clear the way for one that
+// does. The second leaves a route alone unless it gains.
+fn improve_fully(edit board: Board, holds: Holds) -> List<List<Crossing>> {
+  proved require holds.fit(board.network)
+  claim identical(board.network, old board.network) and is_settled(board, holds, result)
+
+  var found = crossings.by_node(board)
+  run_stage(edit board, holds, edit found, [:keep_left, :keep_right])
+  run_stage(edit board, holds, edit found, [:stay])
+  found
+}
+
+// A round sweeps once for each of the ties. This repeats rounds until one saves nothing.
+fn run_stage(edit board: Board, holds: Holds, edit found: List<List<Crossing>>, ties: [Tie]) {
   proved require holds.fit(board.network), are_crossings_of(found, board), ties.size > 0
-  claim identical(board.network, old board.network)
-  claim are_crossings_of(found, board) and never_cross_twice(board.network, board.slots)
-  claim holds.leave_layers(board.network, board.slots)
+  claim identical(board.network, old board.network) and is_settled(board, holds, found)
 
   var count = count_all(found)
   for round in 0..most_rounds {
@@ -111,19 +115,27 @@ fn sweep_while_it_helps(
       invariant done == 0 or never_cross_twice(board.network, board.slots)
       invariant done == 0 or holds.leave_layers(board.network, board.slots)
 
-      gainers = sweep(edit board, holds, routes_to_redraw(board, replace(edit found, [])), tie)
+      routes = crossings.routes_with_avoidable_among(board, replace(edit found, []))
+      gainers = sweep(edit board, holds, routes, tie)
       if round >= plain_rounds { chase(edit board, holds, gainers, ties) }
-
-      // The previous untangling may have broken a hold, if others had been let go.
-      holds.enforce(edit board)
-      untangle_all(edit board)
-      found = crossings.by_node(board)
+      found = settle(edit board, holds)
     }
 
     left = count_all(found)
     if left >= count { return }
     count = left
   }
+}
+
+// Makes a board that has been swept follow the rules again, and returns its crossings.
+fn settle(edit board: Board, holds: Holds) -> List<List<Crossing>> {
+  proved require holds.fit(board.network)
+  claim identical(board.network, old board.network) and is_settled(board, holds, result)
+
+  // The previous untangling may have broken a hold, if others had been let go.
+  holds.enforce(edit board)
+  untangle_all(edit board)
+  crossings.by_node(board)
 }
 
 // Redraws each of these routes, and returns those that gained by it.
@@ -176,22 +188,9 @@ fn routes_beside(board: Board, routes: [Int]) -> List<Int> {
   beside.keys()
 }
 
-// Returns the routes that have a crossing that they might do without.
-fn routes_to_redraw(_board: Board, take found: List<List<Crossing>>) -> List<Int> {
-  proved require are_crossings_of(found, _board)
-  claim every route in result { is_route(_board.network, route) }
-
-  var routes = Set<Int>()
-  for here in found {
-    invariant every route in routes { is_route(_board.network, route) }
-
-    for crossing in here {
-      prove is_route(_board.network, crossing.first.route)
-      if not crossing.is_unavoidable {
-        routes.extend([crossing.first.route, crossing.second.route])
-      }
-    }
-  }
-
-  routes.keys()
+// Whether these are a board's crossings, none of them is double, and each line is in its layer.
+internal spec fn is_settled(board: Board, holds: Holds, found: [List<Crossing>]) -> Bool {
+  are_crossings_of(found, board)
+    and never_cross_twice(board.network, board.slots)
+    and holds.leave_layers(board.network, board.slots)
 }

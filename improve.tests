@@ -28,7 +28,7 @@ test "a move that gains nothing clears the way for one that does" {
   var state = Board(roads)
   compare.sort_edges(edit state)
   var found = crossings.by_node(state)
-  sweep_while_it_helps(edit state, Holds.empty(), edit found, [:stay])
+  run_stage(edit state, Holds.empty(), edit found, [:stay])
   expect count_crossings(state) == 2
   improve(edit state, Holds.empty())
   expect count_crossings(state) == 1
@@ -60,7 +60,7 @@ test "a thick cable with branches stops within 2% of where more sweeps would tak
   var found = improve(edit state, Holds.empty())
   count = count_all(found)
   expect is_thick_with_branches(state) and count >= many_crossings
-  sweep_while_it_helps(edit state, Holds.empty(), edit found, [:keep_left, :keep_right])
+  run_stage(edit state, Holds.empty(), edit found, [:keep_left, :keep_right])
   expect 100 * count <= 102 * count_all(found)
 }
 
