@@ -1,7 +1,7 @@
 // Finds the crossings that the orders lead to.
 //
 // Lines run side by side along an edge, so they only cross in nodes. Think of a node as a disc. A
-// turn is a chord between two places on the rim, and two chords cross if their ends alternate. A
+// turn is a chord between two spots on the rim, and two chords cross if their ends alternate. A
 // route that ends at the node stops at the rim.
 
 import ./board { Board }
@@ -24,22 +24,22 @@ pub data Crossing {
   is_unavoidable: Bool,
 }
 
-// A place on a node's rim, going clockwise: the edge's rank, and then the lane within that edge.
+// A spot on a node's rim, going clockwise: the edge's rank, and then the lane within that edge.
 // It's one number so that comparing two takes no branch.
-type Place = i128
+type PackedSpot = i128
 
-inline fn place(board: Board, tip: Tip) -> Place {
+inline fn packed_spot(board: Board, tip: Tip) -> PackedSpot {
   proved require board.network.has(tip.piece)
 
   i128(board.network.rank_of(tip)) * (1 << 64) + board.lane(tip)
 }
 
-data Chord { low: Place, high: Place }
+data Chord { low: PackedSpot, high: PackedSpot }
 
 inline fn chord(board: Board, from: Tip, to: Tip) -> Chord {
   proved require board.network.has(from.piece), board.network.has(to.piece)
 
-  (a, b) = (place(board, from), place(board, to))
+  (a, b) = (packed_spot(board, from), packed_spot(board, to))
   Chord { low: min(a, b), high: max(a, b) }
 }
 

@@ -12,11 +12,11 @@ internal data Junction { incoming: Bundle, outgoing: Bundle }
 internal type Bundle { pub readonly size: Int = 0, bands: List<Band> = [] }
   claim 0 <= @size <= Size.max_items() and @size == @bands.sum(band => band.size)
 
-// Each of its lines has the link of the one on its left, but is alongside the next position.
-data Band { first: Link, size: Size }
+// Each of its lines has the bearing of the one on its left, but is alongside the next position.
+data Band { first: Bearing, size: Size }
 
 // What a line's turns do in the node. It has none if it ends there, and several if it forks.
-internal data Link {
+internal data Bearing {
   // How many more of them lead off on the route's right than on its left, if it's in the leftmost
   // lane on the node's other side.
   lean: Lean = 0,
@@ -35,7 +35,7 @@ internal inline fn Bundle.new(lines: Size) -> Bundle {
 }
 
 // Adds a band on the right.
-internal inline fn Bundle.add(edit self, first: Link, size: Size) {
+internal inline fn Bundle.add(edit self, first: Bearing, size: Size) {
   proved require @size + size <= Size.max_items()
   claim @size == old @size + size
 

@@ -393,12 +393,12 @@ internal spec fn ends(runs: [Run], leg: Leg) -> (Tip, Tip) {
 }
 
 // Whether those are these two, in either order.
-internal spec fn links(runs: [Run], leg: Leg, a: Tip, b: Tip) -> Bool {
+internal spec fn goes_between(runs: [Run], leg: Leg, a: Tip, b: Tip) -> Bool {
   ends(runs, leg) == (a, b) or ends(runs, leg) == (b, a)
 }
 
 spec fn are_alike(runs: [Run], one: Leg, other: Leg) -> Bool {
-  links(runs, one, ends(runs, other).0, ends(runs, other).1)
+  goes_between(runs, one, ends(runs, other).0, ends(runs, other).1)
 }
 
 // Whether these are all the turns that the runs make, once each, by the first leg to make them.

@@ -8,7 +8,7 @@ import ./outline { Place }
 // take too long. So it tries those that their first places would take if they were free to differ,
 // then those of their last places, and then the present ones, so it never does worse than those.
 internal fn cheapest(places: [Place], limbs: [Limb], present: [Int]) -> Course {
-  proved require is_tree(limbs), are_places_of(places, limbs), fits(present, limbs)
+  proved require is_tree(limbs), are_places_for(places, limbs), fits(present, limbs)
   claim fits(result.lanes, limbs)
 
   free = course.cheapest(limbs, List<Int?>.filled(places.size, none))
@@ -30,7 +30,7 @@ internal fn cheapest(places: [Place], limbs: [Limb], present: [Int]) -> Course {
 
 // Holds each piece that has several places in the slot that these lanes give its first.
 fn cheapest_like(places: [Place], limbs: [Limb], lanes: [Int]) -> Course {
-  proved require is_tree(limbs), are_places_of(places, limbs), fits(lanes, limbs)
+  proved require is_tree(limbs), are_places_for(places, limbs), fits(lanes, limbs)
   claim fits(result.lanes, limbs)
 
   var pins = List<Int?>.filled(places.size, none)
@@ -44,9 +44,9 @@ fn cheapest_like(places: [Place], limbs: [Limb], lanes: [Int]) -> Course {
 }
 
 // Turns a lane at a place into the same slot's lane at its original, or back. A loop may bring a
-// route back to a piece from its other end, where left and right have changed places.
+// route back to a piece from its other end, where left and right are the other way round.
 fn translated(places: [Place], limbs: [Limb], at: Int, lane: Int) -> Int {
-  proved require is_tree(limbs), are_places_of(places, limbs), 0 <= at < places.size
+  proved require is_tree(limbs), are_places_for(places, limbs), 0 <= at < places.size
   proved require 0 <= lane < lane_count(limbs, at)
   claim 0 <= result < lane_count(limbs, at)
 
@@ -54,7 +54,7 @@ fn translated(places: [Place], limbs: [Limb], at: Int, lane: Int) -> Int {
   if place.tip == places[place.original].tip { lane } else { lane_count(limbs, at) - 1 - lane }
 }
 
-internal spec fn are_places_of(places: [Place], limbs: [Limb]) -> Bool {
+internal spec fn are_places_for(places: [Place], limbs: [Limb]) -> Bool {
   require limbs.size > 0
 
   places.size == limbs.size + 1 and every at, place in places {

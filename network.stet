@@ -2,7 +2,7 @@
 
 part proofs/network
 
-import ./line { Join, Line, are_on, ends, is_line_of, links, most_turns }
+import ./line { Join, Line, are_on, ends, is_line_of, goes_between, most_turns }
 import ./sense { has_problem, joins_two_nodes, makes_sense }
 
 // An edge between two nodes. Routes may travel it either way, and its direction only says which
@@ -382,7 +382,7 @@ internal inline fn Network.join_count(self, tip: Tip) -> Size {
 internal inline fn Network.join(self, tip: Tip, number: Int) -> Join {
   proved require @has(tip.piece), 0 <= number < @join_count(tip)
   claim @has(result.to.piece) and result.to.piece.route == tip.piece.route
-  claim @links(result.turn, tip, result.to)
+  claim @goes_between(result.turn, tip, result.to)
 
   proof line.join_is_a_turn(@lines[tip.piece.route], tip, number)
   @lines[tip.piece.route].join(tip, number)
@@ -503,8 +503,8 @@ internal spec fn Network.is_turn(self, leg: Leg) -> Bool {
 }
 
 // Whether this is a turn between these two tips, in either order.
-internal spec fn Network.links(self, turn: Leg, a: Tip, b: Tip) -> Bool {
-  @is_turn(turn) and links(@lines[turn.route].runs, turn, a, b)
+internal spec fn Network.goes_between(self, turn: Leg, a: Tip, b: Tip) -> Bool {
+  @is_turn(turn) and goes_between(@lines[turn.route].runs, turn, a, b)
 }
 
 // Whether a route goes on beyond this tip, without forking.

@@ -394,7 +394,7 @@ internal spec fn has_run_on(network: Network, route: Int, edge: Int) -> Bool {
       or any branch in network.branches[route] { branch.edges.has(edge) })
 }
 
-// Whether these are the places of each route in the orders of each of its runs' edges.
+// Whether these are the slots of each route in the orders of each of its runs' edges.
 internal spec fn are_in_their_slots(
   network: Network,
   orders: [List<Int>],
@@ -419,14 +419,14 @@ internal spec fn is_in_its_slots(
 
   require 0 <= route < network.routes.size
 
-  are_places_of(orders, route, network.routes[route].edges, main)
+  are_slots_along(orders, route, network.routes[route].edges, main)
     and branches.size == network.branches[route].size
     and every at, branch in network.branches[route] {
-      are_places_of(orders, route, branch.edges, branches[at])
+      are_slots_along(orders, route, branch.edges, branches[at])
     }
 }
 
-spec fn are_places_of(orders: [List<Int>], route: Int, edges: [Int], slots: [Int]) -> Bool {
+spec fn are_slots_along(orders: [List<Int>], route: Int, edges: [Int], slots: [Int]) -> Bool {
   slots.size == edges.size and every step, edge in edges {
     0 <= edge < orders.size and orders[edge].get(slots[step]) == route
   }
@@ -486,10 +486,10 @@ internal spec fn always_lies_beyond(
 internal spec fn slots_in(network: Network, orders: [List<Int>]) -> List<List<Int>> {
   opaque
 
-  network.lines.map(line => line.spans.map(span => place_in(orders, span.edge, line.route)))
+  network.lines.map(line => line.spans.map(span => slot_in(orders, span.edge, line.route)))
 }
 
-internal spec fn place_in(orders: [List<Int>], edge: Int, route: Int) -> Int {
+internal spec fn slot_in(orders: [List<Int>], edge: Int, route: Int) -> Int {
   order = orders.get(edge) else return -1
   order.find(route) else -1
 }

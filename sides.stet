@@ -11,7 +11,7 @@ import ./board { Board, has_moved, has_same_edges }
 import ./network as networks { Leg, Network, Piece, Tip }
 import ./proofs/outermost { is_main_run_layered }
 import ./proofs/skirts {
-  Kept, goes_on, is_closed, is_in_its_layer, is_layered, keeps, skirts, skirts_all_along,
+  Kept, goes_on, is_carried_on, is_in_its_layer, is_layered, keeps, skirts, skirts_all_along,
 }
 import ./proofs/walks
 import ./rules { are_side_by_side, are_slots_for }
@@ -33,7 +33,7 @@ internal fn Holds.empty() -> Holds {
 // So each stretch that has one of these has only these, and untangling can't break their holds.
 internal fn kept_tips(network: Network, route: Int, side: Side) -> Kept {
   proved require 0 <= route < network.routes.size
-  claim are_tips_of(result, network, route) and is_closed(network, result)
+  claim are_tips_of(result, network, route) and is_carried_on(network, result)
   claim has_main_run(result, network, route, side)
 
   steps = network.routes[route].edges.size
@@ -83,7 +83,7 @@ fn carry_on(network: Network, edit tips: Kept, end: Tip, side: Side, _other_end:
 internal fn Holds.new(board: Board, route: Int, tips: Kept) -> Holds {
   spec network = board.network
 
-  proved require are_tips_of(tips, network, route), is_closed(network, tips)
+  proved require are_tips_of(tips, network, route), is_carried_on(network, tips)
   claim result.fit(network) and result.are_for(network, tips)
 
   var by_piece = Map<Piece, Hold>()
@@ -108,7 +108,7 @@ internal fn Holds.new(board: Board, route: Int, tips: Kept) -> Holds {
 // A line has one side all along a stretch, so each stretch is only walked from its first edge.
 fn side_for(network: Network, known: Map<Piece, Hold>, _tips: Kept, pair: Pair) -> Side {
   proved require are_side_by_side(network, pair.a, pair.b), keeps(_tips, pair.b, :left)
-  proved require are_right(known, network, _tips), is_closed(network, _tips)
+  proved require are_right(known, network, _tips), is_carried_on(network, _tips)
   proved require are_tips_of(_tips, network, pair.b.piece.route)
   claim (result == :left) == skirts(network, pair.a, pair.b, :left)
 

@@ -2,7 +2,7 @@
 // pieces.
 
 import ./board { Board }
-import ./junction { Bundle, Junction, Link }
+import ./junction { Bundle, Junction, Bearing }
 import ./line { most_turns }
 import ./network { Piece, Tip }
 import ./sides { Holds }
@@ -81,8 +81,8 @@ fn bundle(board: Board, near: Gap, beyond: Gap, arriving: Tip, leaving: Tip) -> 
 
     lane = near.lane_at(lines.size)
     piece = board.orders[near.edge][near.oriented(lane)]
-    first = plain_link(board, piece, beyond)
-      else link(board, board.network.tip_at(piece, node), beyond, arriving, leaving)
+    first = plain_bearing(board, piece, beyond)
+      else bearing(board, board.network.tip_at(piece, node), beyond, arriving, leaving)
     if first.lean == 1 and 0 <= first.alongside < beyond.last - beyond.first {
       lines.add(first, band_size(board, near, lane, beyond, beyond.lane_at(first.alongside)))
     } else {
@@ -113,14 +113,14 @@ fn band_size(board: Board, near: Gap, lane: Size, beyond: Gap, far_lane: Size) -
 
 // Most lines that go on beside the route do so by their next or previous piece, which is quicker
 // to see than their turns.
-inline fn plain_link(board: Board, piece: Piece, beyond: Gap) -> Link? {
+inline fn plain_bearing(board: Board, piece: Piece, beyond: Gap) -> Bearing? {
   proved require board.network.has(piece), is_gap(beyond, board)
 
   if board.knots[piece.route][piece.index] { return none }
   for index in [piece.index - 1, piece.index + 1] {
     slot = board.slots[piece.route].get(index) else continue
     if board.orders[beyond.edge].get(slot)?.route == piece.route {
-      return Link { lean: 1, alongside: beyond.position(slot) }
+      return Bearing { lean: 1, alongside: beyond.position(slot) }
     }
   }
 
@@ -128,41 +128,45 @@ inline fn plain_link(board: Board, piece: Piece, beyond: Gap) -> Link? {
 }
 
 // Where another line leads from its tip in that node.
-inline fn link(board: Board, line: Tip, beyond: Gap, arriving: Tip, leaving: Tip) -> Link {
+inline fn bearing(board: Board, line: Tip, beyond: Gap, arriving: Tip, leaving: Tip) -> Bearing {
   proved require every tip in [line, arriving, leaving] { board.network.has(tip.piece) }
 
-  var link = Link {}
+  var bearing = Bearing {}
   if board.network.joined(line) is some(far) {
-    add_turn(board, edit link, far, beyond, arriving, leaving)
+    add_turn(board, edit bearing, far, beyond, arriving, leaving)
   } else {
     for number in 0..board.network.join_count(line) {
-      invariant link.lean.abs() <= number
+      invariant bearing.lean.abs() <= number
 
-      add_turn(board, edit link, board.network.join(line, number).to, beyond, arriving, leaving)
+      add_turn(board, edit bearing, board.network.join(line, number).to, beyond, arriving, leaving)
     }
   }
 
-  link
+  bearing
 }
 
 // Notes that one of a line's turns leads to `far`.
 inline fn add_turn(
   board: Board,
-  edit link: Link,
+  edit bearing: Bearing,
   far: Tip,
   beyond: Gap,
   arriving: Tip,
   leaving: Tip,
 ) {
   proved require every tip in [far, arriving, leaving] { board.network.has(tip.piece) }
-  proved require link.lean.abs() < most_turns
-  claim link.lean.abs() <= (old link).lean.abs() + 1
+  proved require bearing.lean.abs() < most_turns
+  claim bearing.lean.abs() <= (old bearing).lean.abs() + 1
 
   if board.network.edge_of(far.piece) == beyond.edge {
-    link.lean += 1
-    link.alongside = beyond.position(board.slot(far.piece))
+    bearing.lean += 1
+    bearing.alongside = beyond.position(board.slot(far.piece))
   } else {
-    link.lean += if board.network.branches_left(arriving.opposite(), far, leaving) { -1 } else { 1 }
+    bearing.lean += if board.network.branches_left(arriving.opposite(), far, leaving) {
+      -1
+    } else {
+      1
+    }
   }
 }
 

@@ -457,7 +457,7 @@ proof fn stretches_differ(
   }
 }
 
-// Two walks that end at the same place came from the same side of it, or from opposite sides.
+// Two walks that end at the same tips came from the same side of it, or from opposite sides.
 // Either way, there's a walk from one's start to the other's.
 proof fn one_stretch_has_one_crossing(
   network: Network,

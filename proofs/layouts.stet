@@ -2,7 +2,7 @@
 
 import ../board { Board }
 import ../network as networks { Piece }
-import ../rules { has_run_on, place_in, slots_in }
+import ../rules { has_run_on, slot_in, slots_in }
 
 pub spec fn are_orders_of(orders: [List<Int>], board: Board) -> Bool {
   orders.size == board.orders.size and every edge, order in orders {

@@ -140,7 +140,7 @@ proof fn joins_are_for_turns(turns: [Leg], runs: [Run], tip: Tip) {
   spec joins = joins_for(turns, runs, tip)
 
   claim every join in joins {
-    turns.has(join.turn) and links(runs, join.turn, tip, join.to)
+    turns.has(join.turn) and goes_between(runs, join.turn, tip, join.to)
   }
 
   claim every j, later in joins {
@@ -151,7 +151,7 @@ proof fn joins_are_for_turns(turns: [Leg], runs: [Run], tip: Tip) {
 }
 
 proof fn turns_have_joins(turns: [Leg], runs: [Run], turn: Leg, tip: Tip, to: Tip) {
-  require turns.has(turn), links(runs, turn, tip, to)
+  require turns.has(turn), goes_between(runs, turn, tip, to)
   decreases turns.size
 
   claim joins_for(turns, runs, tip).has(Join { turn, to })
@@ -166,7 +166,7 @@ internal proof fn join_is_a_turn(line: Line, tip: Tip, number: Int) {
 
   spec join = line.join(tip, number)
 
-  claim line.has_turn(join.turn) and links(line.runs, join.turn, tip, join.to)
+  claim line.has_turn(join.turn) and goes_between(line.runs, join.turn, tip, join.to)
   claim can_be_joined((tip, join.to), line.route, line.spans)
 
   if line.is_simple {
@@ -189,7 +189,7 @@ internal proof fn joins_differ(line: Line, tip: Tip, i: Int, j: Int) {
 internal spec fn number_of(line: Line, turn: Leg, tip: Tip, to: Tip) -> Int {
   opaque
 
-  require line.has_turn(turn), links(line.runs, turn, tip, to)
+  require line.has_turn(turn), goes_between(line.runs, turn, tip, to)
 
   claim line.has(tip) and 0 <= result < line.join_count(tip)
   claim line.join(tip, result) == Join { turn, to }

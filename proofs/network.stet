@@ -49,7 +49,7 @@ internal proof fn join_is_a_turn(network: Network, tip: Tip, number: Int) {
 
   spec join = network.join(tip, number)
 
-  claim network.links(join.turn, tip, join.to) and join.turn.route == tip.piece.route
+  claim network.goes_between(join.turn, tip, join.to) and join.turn.route == tip.piece.route
   claim network.node_of(join.to) == network.node_of(tip)
   claim network.edge_of(join.to.piece) != network.edge_of(tip.piece)
 
@@ -60,7 +60,7 @@ internal proof fn join_is_a_turn(network: Network, tip: Tip, number: Int) {
 internal spec fn number_of(network: Network, turn: Leg, tip: Tip, to: Tip) -> Int {
   opaque
 
-  require network.links(turn, tip, to)
+  require network.goes_between(turn, tip, to)
 
   claim network.has(tip.piece) and tip.piece.route == turn.route
   claim 0 <= result < network.join_count(tip) and network.join(tip, result) == Join { turn, to }
@@ -70,7 +70,7 @@ internal spec fn number_of(network: Network, turn: Leg, tip: Tip, to: Tip) -> In
 
 // A route passes through at a tip exactly if it has a turn there that shares no tip with another.
 internal proof fn passes_through_unless_it_forks(network: Network, turn: Leg, a: Tip, b: Tip) {
-  require network.links(turn, a, b)
+  require network.goes_between(turn, a, b)
 
   claim network.has(a.piece) and network.has(b.piece)
   claim passes_through(network, a) == (network.join_count(a) == 1 and network.join_count(b) == 1)
@@ -103,7 +103,7 @@ internal proof fn main_run_has_the_first_pieces(network: Network, route: Int, st
   claim network.has(piece) and network.edge_of(piece) == network.routes[route].edges[step]
   claim network.stops[route].get(step) == network.node_of(piece.start())
   claim if step > 0 {
-    network.links(
+    network.goes_between(
       Leg { route, step },
       Piece { route, index: step - 1 }.start().opposite(),
       piece.start(),

@@ -177,7 +177,8 @@ spec fn has_one_more(part: Part, before: Part, near: Int, node: Int, turns: Meet
 // What's known of two turns that have a tip each at one end of an edge.
 proof fn share_an_end(network: Network, turns: Meeting, end: Pair, beyond: Pair) {
   require is_pair_of(network, end, end), is_meeting_of(turns, end)
-  require network.links(turns.0, end.a, beyond.a), network.links(turns.1, end.b, beyond.b)
+  require network.goes_between(turns.0, end.a, beyond.a),
+    network.goes_between(turns.1, end.b, beyond.b)
 
   claim network.has(beyond.a.piece) and network.has(beyond.b.piece) and is_meeting_of(turns, beyond)
   claim turns_meet(network, turns.0, turns.1)
@@ -205,7 +206,8 @@ proof fn cross_by_their_tips(
   beyond: Pair,
 ) {
   require are_slots_for(network, slots), turns_meet(network, turns.0, turns.1)
-  require network.links(turns.0, end.a, beyond.a), network.links(turns.1, end.b, beyond.b)
+  require network.goes_between(turns.0, end.a, beyond.a),
+    network.goes_between(turns.1, end.b, beyond.b)
 
   claim turns_cross(network, slots, turns.0, turns.1)
     == rules.alternate(network, slots, (end.a, beyond.a), (end.b, beyond.b))
@@ -337,7 +339,7 @@ spec fn tips_from(network: Network, turn: Leg, edge: Int) -> (Tip, Tip) {
 
   require rules.has_edge(network, turn, edge)
 
-  claim network.links(turn, result.0, result.1) and network.has(result.0.piece)
+  claim network.goes_between(turn, result.0, result.1) and network.has(result.0.piece)
   claim network.edge_of(result.0.piece) == edge and result.0.piece.route == turn.route
   claim network.node_of(result.0) == network.node_of(network.leaving(turn))
 
@@ -355,8 +357,8 @@ spec fn sides_of(network: Network, turns: Meeting, pair: Pair) -> (Pair, Pair) {
   require have_in_common(network, turns, network.edge_of(pair.a.piece))
 
   claim (result.0 == pair or result.0 == pair.opposite()) and is_pair_of(network, result.0, pair)
-  claim network.links(turns.0, result.0.a, result.1.a)
-    and network.links(turns.1, result.0.b, result.1.b)
+  claim network.goes_between(turns.0, result.0.a, result.1.a)
+    and network.goes_between(turns.1, result.0.b, result.1.b)
 
   edge = network.edge_of(pair.a.piece)
   (a, b) = (tips_from(network, turns.0, edge), tips_from(network, turns.1, edge))

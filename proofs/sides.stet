@@ -114,7 +114,7 @@ spec fn has_all_beside(by_piece: Map<Piece, Hold>, network: Network, kept: Tip) 
 
 // Whether these are all the holds that those pieces call for.
 internal spec fn Holds.are_for(self, network: Network, tips: Kept) -> Bool {
-  is_closed(network, tips) and are_right(@by_piece, network, tips) and every _, kept in tips {
+  is_carried_on(network, tips) and are_right(@by_piece, network, tips) and every _, kept in tips {
     @route == kept.piece.route and has_all_beside(@by_piece, network, kept)
   }
 }
@@ -136,7 +136,7 @@ proof fn next_hold_agrees(
   side: Side,
 ) {
   require are_side_by_side(network, pair.a, pair.b), keeps(tips, pair.b, side)
-  require are_right(known, network, tips), is_closed(network, tips)
+  require are_right(known, network, tips), is_carried_on(network, tips)
   require are_tips_of(tips, network, pair.b.piece.route)
 
   claim if side_on_next_edge(network, known, pair) is some(held) {

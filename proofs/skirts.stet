@@ -19,7 +19,7 @@ pub spec fn keeps(kept: Kept, tip: Tip, side: Side) -> Bool {
 }
 
 // Whether the route is kept for as far as it goes without forking.
-pub spec fn is_closed(network: Network, kept: Kept) -> Bool {
+pub spec fn is_carried_on(network: Network, kept: Kept) -> Bool {
   every tip: Tip {
     every side: Side {
       if keeps(kept, tip, side) { goes_on(network, kept, tip, side) }
@@ -72,7 +72,7 @@ pub spec fn keeps_layers(network: Network, before: [List<Int>], now: [List<Int>]
   require are_slots_for(network, before), are_slots_for(network, now)
 
   every kept: Kept {
-    if is_layered(network, before, kept) and is_closed(network, kept) {
+    if is_layered(network, before, kept) and is_carried_on(network, kept) {
       is_layered(network, now, kept)
     }
   }
@@ -138,7 +138,9 @@ proof fn inner_line_leaves_to_cross(
   side: Side,
   limit: Int,
 ) {
-  require are_slots_for(network, slots), is_layered(network, slots, kept), is_closed(network, kept)
+  require are_slots_for(network, slots),
+    is_layered(network, slots, kept),
+    is_carried_on(network, kept)
   require are_beside(network, kept, a, b, route, side), cross_ahead(network, slots, a, b, limit)
   require layer(network, a, route, side) < layer(network, b, route, side)
   decreases limit
@@ -182,7 +184,9 @@ proof fn are_alike_between_crossings(
   ahead: Int,
   behind: Int,
 ) {
-  require are_slots_for(network, slots), is_layered(network, slots, kept), is_closed(network, kept)
+  require are_slots_for(network, slots),
+    is_layered(network, slots, kept),
+    is_carried_on(network, kept)
   require cross_ahead(network, slots, a, b, ahead),
     cross_ahead(network, slots, a.opposite(), b.opposite(), behind)
 
@@ -213,7 +217,9 @@ proof fn is_no_further_out(
   ahead: Int,
   behind: Int,
 ) {
-  require are_slots_for(network, slots), is_layered(network, slots, kept), is_closed(network, kept)
+  require are_slots_for(network, slots),
+    is_layered(network, slots, kept),
+    is_carried_on(network, kept)
   require cross_ahead(network, slots, a, b, ahead),
     cross_ahead(network, slots, a.opposite(), b.opposite(), behind)
   require are_beside(network, kept, a, b, route, side)
@@ -307,7 +313,7 @@ pub proof fn trade_keeps_layers(
   walks.either_tip_will_do(network, slots, a, b)
   prove cross_ahead(network, slots, a.opposite(), b.opposite(), 1)
   prove every kept: Kept {
-    if is_layered(network, slots, kept) and is_closed(network, kept) {
+    if is_layered(network, slots, kept) and is_carried_on(network, kept) {
       is_layered(network, now, kept)
     }
   } by {
@@ -327,7 +333,7 @@ proof fn rest_of_trade_keeps_layers(
   ahead: Int,
   behind: Int,
 ) {
-  require are_slots_for(network, before), are_slots_for(network, now), is_closed(network, kept)
+  require are_slots_for(network, before), are_slots_for(network, now), is_carried_on(network, kept)
   require is_layered(network, before, kept), is_layered(network, now, kept)
   require next_crossing(network, before, a, b, ahead) == distance
   require cross_ahead(network, before, a.opposite(), b.opposite(), behind)

@@ -1,4 +1,4 @@
-// What becomes of the number of crossings in a node when two lines exchange their places on its
+// What becomes of the number of crossings in a node when two lines exchange their spots on its
 // rim. This is only for proofs.
 
 import ../network as networks { Leg, Network, Tip, passes_through }
@@ -109,7 +109,7 @@ spec fn erased(rows: [List<Int>], i: Int, j: Int) -> List<List<Int>> {
   rows.with_item_at(i, rows[i].with_item_at(j, 0))
 }
 
-// Two lines exchange their places on one side of a node, or on both.
+// Two lines exchange their spots on one side of a node, or on both.
 pub spec data Exchange { a: Tip, b: Tip, is_on_both_sides: Bool }
 
 // Whether that's all that has changed in their node.
@@ -128,7 +128,7 @@ pub spec fn is_exchange(
   }
 }
 
-// The tip whose place this one takes.
+// The tip whose spot this one takes.
 pub spec fn replaced(network: Network, exchange: Exchange, tip: Tip) -> Tip {
   require meet(network, exchange.a, exchange.b)
 
@@ -310,7 +310,7 @@ proof fn bystanders_are_unchanged(
   bystander_stays(network, before, now, exchange, d)
 }
 
-// The two places where a line meets the rim.
+// The two spots where a line meets the rim.
 spec data Chord { from: Spot, to: Spot }
 
 spec fn chord(network: Network, slots: [List<Int>], tip: Tip) -> Chord {

@@ -137,7 +137,7 @@ pub proof fn limit_misses_nothing(
   }
 }
 
-// A shorter walk that ends at the same place.
+// A shorter walk that ends at the same tips.
 pub spec fn shortcut(network: Network, a: Tip, b: Tip, distance: Int) -> Int {
   opaque
 
@@ -174,7 +174,7 @@ proof fn stays_side_by_side(network: Network, a: Tip, b: Tip, passed: Int, dista
   claim 0 <= edge_after(network, a, b, passed) < network.edges.size
 }
 
-// A walk that comes to one edge twice ends at the same place without the edges in between.
+// A walk that comes to one edge twice ends at the same tips without the edges in between.
 proof fn ring_can_be_left_out(
   network: Network,
   a: Tip,
@@ -310,7 +310,7 @@ pub spec fn turn_at(network: Network, tip: Tip) -> Leg {
 
   require passes_through(network, tip)
 
-  claim network.links(result, tip, network.across(tip)) and result.route == tip.piece.route
+  claim network.goes_between(result, tip, network.across(tip)) and result.route == tip.piece.route
 
   proof line.is_joined_by_its_only_turn(network.lines[tip.piece.route], tip)
   proof networks.join_is_a_turn(network, tip, 0)
@@ -320,7 +320,7 @@ pub spec fn turn_at(network: Network, tip: Tip) -> Leg {
 
 // No other turn has that tip.
 pub proof fn is_the_only_turn(network: Network, turn: Leg, tip: Tip, other: Tip) {
-  require network.links(turn, tip, other)
+  require network.goes_between(turn, tip, other)
 
   claim if passes_through(network, tip) {
     turn_at(network, tip) == turn and network.across(tip) == other
