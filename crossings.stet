@@ -50,9 +50,10 @@ fn chord_of(board: Board, turn: Leg) -> Chord {
 }
 
 // The turns of a fork have an end in common, so they don't cross.
-fn Chord.crosses(self, other: Chord) -> Bool { @leads(other) | other.leads(self) }
+fn Chord.crosses(self, other: Chord) -> Bool { @has_low_end_of(other) | other.has_low_end_of(self) }
 
-fn Chord.leads(self, other: Chord) -> Bool {
+// Whether just the low end of the other chord is between this one's ends.
+fn Chord.has_low_end_of(self, other: Chord) -> Bool {
   (@low < other.low) & (other.low < @high) & (@high < other.high)
 }
 
@@ -92,36 +93,35 @@ internal fn crossing_legs(board: Board, node: Int) -> List<(Leg, Leg)> {
     every i in 0..j { is_listed_before(result[i], later) }
   }
 
-  passes = board.network.passes[node]
-  proof networks.passes_are_turns(board.network, node)
+  turns = board.network.turns_by_node[node]
+  proof networks.node_lists_its_turns(board.network, node)
   prove every pair: (Leg, Leg) {
     if is_crossing(board.network, board.slots, node, pair.0, pair.1) {
-      passes.has(pair.0) and passes.has(pair.1)
+      turns.has(pair.0) and turns.has(pair.1)
     }
   }
 
-  if passes.size < 2 { return [] }
-  chords = passes.map(turn => chord_of(board, turn))
+  if turns.size < 2 { return [] }
+  chords = turns.map(turn => chord_of(board, turn))
   var found = List<(Leg, Leg)>()
 
   // At a town's crossroads, growing this from nothing is a good part of the work.
-  if passes.size > 4 { found.reserve(4 * passes.size) }
-  prove every i, first in passes {
-    every j in i + 1..passes.size {
-      chords[i].crosses(chords[j])
-        == is_crossing(board.network, board.slots, node, first, passes[j])
+  if turns.size > 4 { found.reserve(4 * turns.size) }
+  prove every i, first in turns {
+    every j in i + 1..turns.size {
+      chords[i].crosses(chords[j]) == is_crossing(board.network, board.slots, node, first, turns[j])
     }
   } by {
-    turns_cross_as_defined(board, first, passes[j])
+    turns_cross_as_defined(board, first, turns[j])
   }
 
-  for i in 0..passes.size {
+  for i in 0..turns.size {
     invariant found_so_far(board, node, found, i, 0)
 
-    for j in i + 1..passes.size {
+    for j in i + 1..turns.size {
       invariant found_so_far(board, node, found, i, j)
 
-      if chords[i].crosses(chords[j]) { found.push((passes[i], passes[j])) }
+      if chords[i].crosses(chords[j]) { found.push((turns[i], turns[j])) }
     }
   }
 
@@ -322,25 +322,25 @@ internal spec fn count_unavoidable(listed: [List<Crossing>]) -> Int {
   listed.sum(here => here.count(each => each.is_unavoidable))
 }
 
-// Whether `found` has the crossings among a node's pairs of passes that come before (i, j).
+// Whether `found` has the crossings among a node's pairs of turns that come before (i, j).
 spec fn found_so_far(board: Board, node: Int, found: [(Leg, Leg)], i: Int, j: Int) -> Bool {
-  require 0 <= node < board.network.passes.size
+  require 0 <= node < board.network.turns_by_node.size
 
-  passes = board.network.passes[node]
+  turns = board.network.turns_by_node[node]
   (every pair in found {
     is_crossing(board.network, board.slots, node, pair.0, pair.1)
   })
     and (every y, later in found {
       every x in 0..y { is_listed_before(found[x], later) }
     })
-    and every x, first in passes {
-      every y in x + 1..passes.size {
+    and every x, first in turns {
+      every y in x + 1..turns.size {
         if x < i or (x == i and y < j) {
-          if is_crossing(board.network, board.slots, node, first, passes[y]) {
-            found.has((first, passes[y]))
+          if is_crossing(board.network, board.slots, node, first, turns[y]) {
+            found.has((first, turns[y]))
           }
         } else {
-          every pair in found { is_listed_before(pair, (first, passes[y])) }
+          every pair in found { is_listed_before(pair, (first, turns[y])) }
         }
       }
     }

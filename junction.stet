@@ -95,7 +95,7 @@ internal data Ways { sources: List<Int>, costs: List<i128> }
 // has to keep track of their leads, and the best source is the last one that still has a lead.
 internal fn Junction.cheapest_ways(self, before: [i128]) -> Ways {
   proved require before.size == @incoming.size + 1, have_room(before)
-  claim result.costs.size == @outgoing.size + 1 and follow(result, before)
+  claim result.costs.size == @outgoing.size + 1 and come_from(result, before)
   claim terminates
 
   if @is_straight() { return straight_ways(before) }
@@ -148,7 +148,7 @@ fn Junction.is_straight(self) -> Bool {
 // Then a way just costs a crossing for each lane that it moves by.
 fn straight_ways(before: [i128]) -> Ways {
   proved require before.size > 0, have_room(before)
-  claim result.costs.size == before.size and follow(result, before)
+  claim result.costs.size == before.size and come_from(result, before)
 
   var sources = List.filled_by(before.size, lane => lane), costs = copy before
   for lane in reverse 1..before.size {
@@ -233,7 +233,7 @@ inline fn catch_up(edit leads: [Lead], line: Size) -> Int {
 // The same as `cheapest_ways`, where the route has to come from one lane.
 internal fn Junction.ways_from(self, before: [i128], from: Int) -> Ways {
   proved require before.size == @incoming.size + 1, have_room(before), 0 <= from < before.size
-  claim result.costs.size == @outgoing.size + 1 and follow(result, before)
+  claim result.costs.size == @outgoing.size + 1 and come_from(result, before)
 
   var cost = before[from] + @incoming.cost_to_reach(from, 0), costs = List<i128>()
   costs.reserve(@outgoing.size + 1)
@@ -258,7 +258,7 @@ internal fn Junction.ways_from(self, before: [i128], from: Int) -> Ways {
 internal const most_per_junction: i128 = 1 << 83
 
 // Whether these ways come from some of those lanes, by one more junction.
-internal spec fn follow(ways: Ways, before: [i128]) -> Bool {
+internal spec fn come_from(ways: Ways, before: [i128]) -> Bool {
   ways.sources.size == ways.costs.size
     and (every source in ways.sources { 0 <= source < before.size })
     and every cost in ways.costs {

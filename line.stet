@@ -5,7 +5,8 @@
 part proofs/line
 
 import ./network {
-  Edge, Leg, Piece, Route, Tip, are_all_stops_of, are_stops_of, comes_before, is_ascending, leads,
+  Edge, Leg, Piece, Route, Tip, are_all_stops_of, are_stops_of, comes_before, is_ascending,
+  is_edge_between,
 }
 
 // A piece's edge and its two nodes, in the order that the first run along it visits them.
@@ -325,7 +326,7 @@ internal spec fn traces(spans: [Span], run: Run, given: Route, stops: [Int]) -> 
 }
 
 internal spec fn are_on(spans: [Span], edges: [Edge]) -> Bool {
-  every span in spans { leads(edges, span.edge, span.from, span.to) }
+  every span in spans { is_edge_between(edges, span.edge, span.from, span.to) }
 }
 
 internal spec fn have_two_ends(edges: [Edge]) -> Bool {

@@ -92,7 +92,7 @@ pub type Network {
   // For each route, what its runs add up to.
   internal readonly lines: List<Line>,
   // For each node, the turns in it, by route, run and step.
-  internal readonly passes: List<List<Leg>>,
+  internal readonly turns_by_node: List<List<Leg>>,
   ranks: List<Ranks>,
 }
   claim are_ranks_of(@ranks, @edges, @clockwise)
@@ -100,7 +100,7 @@ pub type Network {
   claim @branches.size == @routes.size and @branch_stops.size == @routes.size
   claim every number, line in @lines { line.route == number and are_on(line.spans, @edges) }
   claim are_lines_of(@lines, @edges, @routes, @stops, @branches, @branch_stops)
-  claim @passes.size == @clockwise.size and are_passes_of(@passes, @lines)
+  claim @turns_by_node.size == @clockwise.size and are_turns_by_node_of(@turns_by_node, @lines)
 
 // There's a node for each list in `clockwise`, which may begin at any of that node's edges.
 pub fn Network.new(
@@ -131,8 +131,8 @@ pub fn Network.new(
   branch_stops = List.filled(routes.size, List<List<Int>>())
   lines =
     List.filled_by(routes.size, number => Line.simple(edges, number, routes[number], stops[number]))
-  passes = list_passes(lines, edges, clockwise.size)
-  Network { edges, clockwise, routes, branches, stops, branch_stops, lines, passes, ranks }
+  turns_by_node = list_turns_by_node(lines, edges, clockwise.size)
+  Network { edges, clockwise, routes, branches, stops, branch_stops, lines, turns_by_node, ranks }
 }
 
 // The same, for routes that may have branches.
@@ -175,8 +175,8 @@ pub fn Network.with_branches(
       branch_stops[number],
     ),
   )
-  passes = list_passes(lines, plain.edges, plain.clockwise.size)
-  Network { ..plain, branches, branch_stops, lines, passes }
+  turns_by_node = list_turns_by_node(lines, plain.edges, plain.clockwise.size)
+  Network { ..plain, branches, branch_stops, lines, turns_by_node }
 }
 
 fn trace_branches(edges: [Edge], node_count: Int, branches: [Route], route: Int) -> List<List<Int>>
@@ -282,26 +282,28 @@ fn trace_route(edges: [Edge], node_count: Int, route: Route, number: Int) -> Lis
   stops
 }
 
-fn list_passes(lines: [Line], _edges: [Edge], node_count: Size) -> List<List<Leg>> {
+fn list_turns_by_node(lines: [Line], _edges: [Edge], node_count: Size) -> List<List<Leg>> {
   proved require every number, line in lines { line.route == number and are_on(line.spans, _edges) }
   proved require every edge in _edges { joins_two_nodes(edge, node_count) }
-  claim result.size == node_count and are_passes_of(result, lines)
+  claim result.size == node_count and are_turns_by_node_of(result, lines)
 
-  var passes = List.filled(node_count, List<Leg>())
+  var turns_by_node = List.filled(node_count, List<Leg>())
   for number, drawn in lines {
-    invariant passes.size == node_count and passes_so_far(passes, lines, number, 0)
+    invariant turns_by_node.size == node_count
+      and turns_by_node_so_far(turns_by_node, lines, number, 0)
 
     proof line.turns_are_in_order(drawn)
     for done, turn in drawn.turns {
-      invariant passes.size == node_count and passes_so_far(passes, lines, number, done)
+      invariant turns_by_node.size == node_count
+        and turns_by_node_so_far(turns_by_node, lines, number, done)
 
       proof line.has_two_tips(drawn, turn)
       leaving = drawn.tips_of(turn).1
-      passes[drawn.spans[leaving.piece.index].node_of(leaving)].push(turn)
+      turns_by_node[drawn.spans[leaving.piece.index].node_of(leaving)].push(turn)
     }
   }
 
-  passes
+  turns_by_node
 }
 
 // How many pieces a route has.
@@ -443,7 +445,7 @@ spec fn are_ranks_of(ranks: [Ranks], edges: [Edge], clockwise: [List<Int>]) -> B
   }
 }
 
-internal spec fn leads(edges: [Edge], edge: Int, from: Int, to: Int) -> Bool {
+internal spec fn is_edge_between(edges: [Edge], edge: Int, from: Int, to: Int) -> Bool {
   0 <= edge < edges.size
     and ((edges[edge].from == from and edges[edge].to == to)
       or (edges[edge].from == to and edges[edge].to == from))
@@ -458,7 +460,9 @@ internal spec fn are_stops_of(stops: [Int], route: Route, edges: [Edge]) -> Bool
     and route.edges.size <= most_turns
     and stops[0] == route.start
     and (not route.is_ring or stops[route.edges.size] == route.start)
-    and (every step, edge in route.edges { leads(edges, edge, stops[step], stops[step + 1]) })
+    and (every step, edge in route.edges {
+      is_edge_between(edges, edge, stops[step], stops[step + 1])
+    })
     and every step, edge in route.edges {
       every earlier in 0..step { route.edges[earlier] != edge }
     }
@@ -513,7 +517,7 @@ internal spec fn passes_through(network: Network, tip: Tip) -> Bool {
 }
 
 // Whether this is a turn in this node.
-spec fn is_pass(lines: [Line], leg: Leg, node: Int) -> Bool {
+spec fn is_turn_in_node(lines: [Line], leg: Leg, node: Int) -> Bool {
   if not 0 <= leg.route < lines.size or not lines[leg.route].has_turn(leg) { return false }
   leaving = ends(lines[leg.route].runs, leg).1
   lines[leg.route].has(leaving)
@@ -525,11 +529,11 @@ internal spec fn comes_before(a: Leg, b: Leg) -> Bool {
     or (a.route == b.route and (a.run() < b.run() or (a.run() == b.run() and a.step < b.step)))
 }
 
-spec fn are_passes_of(passes: [List<Leg>], lines: [Line]) -> Bool {
+spec fn are_turns_by_node_of(turns_by_node: [List<Leg>], lines: [Line]) -> Bool {
   opaque
 
-  every node, legs in passes {
-    (every leg: Leg { legs.has(leg) == is_pass(lines, leg, node) }) and is_ascending(legs)
+  every node, legs in turns_by_node {
+    (every leg: Leg { legs.has(leg) == is_turn_in_node(lines, leg, node) }) and is_ascending(legs)
   }
 }
 
@@ -552,15 +556,15 @@ spec fn ranks_so_far(
     and at_to.size == edges.size
     and (every edge, ends in edges {
       (if at_from[edge] is some(at) {
-        is_listed(clockwise, ends.from, at, edge) and is_done(ends.from, at, node, rank)
+        is_listed(clockwise, ends.from, at, edge) and is_before_listing(ends.from, at, node, rank)
       })
         and (if at_to[edge] is some(at) {
-          is_listed(clockwise, ends.to, at, edge) and is_done(ends.to, at, node, rank)
+          is_listed(clockwise, ends.to, at, edge) and is_before_listing(ends.to, at, node, rank)
         })
     })
     and every earlier, around in clockwise {
       every at, edge in around {
-        if is_done(earlier, at, node, rank) {
+        if is_before_listing(earlier, at, node, rank) {
           sense.ends_at(edges, edge, earlier)
             and (if edges[edge].from == earlier { at_from[edge] } else { at_to[edge] }) == at
         }
@@ -568,6 +572,6 @@ spec fn ranks_so_far(
     }
 }
 
-spec fn is_done(node: Int, rank: Int, next_node: Int, next_rank: Int) -> Bool {
+spec fn is_before_listing(node: Int, rank: Int, next_node: Int, next_rank: Int) -> Bool {
   node < next_node or (node == next_node and rank < next_rank)
 }

@@ -106,7 +106,7 @@ internal spec fn is_crossing(
 // The next few are about stretches on which neither route forks. A tip there has just one turn, so
 // it can stand for that turn.
 
-// Whether these tips belong to two different passes through one node.
+// Whether these tips belong to two different turns in one node.
 internal spec fn meet(network: Network, a: Tip, b: Tip) -> Bool {
   passes_through(network, a)
     and passes_through(network, b)

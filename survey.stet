@@ -2,7 +2,7 @@
 // pieces.
 
 import ./board { Board }
-import ./junction { Bundle, Junction, Bearing }
+import ./junction { Bearing, Bundle, Junction }
 import ./line { most_turns }
 import ./network { Piece, Tip }
 import ./sides { Holds }
@@ -162,11 +162,8 @@ inline fn add_turn(
     bearing.lean += 1
     bearing.alongside = beyond.position(board.slot(far.piece))
   } else {
-    bearing.lean += if board.network.branches_left(arriving.opposite(), far, leaving) {
-      -1
-    } else {
-      1
-    }
+    is_left = board.network.branches_left(arriving.opposite(), far, leaving)
+    bearing.lean += if is_left { -1 } else { 1 }
   }
 }
 

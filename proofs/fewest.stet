@@ -45,7 +45,7 @@ proof fn has_as_many(
   require are_slots_for(network, ours),
     are_slots_for(network, slots),
     forced.all_distinct(legs => legs)
-  require every legs in forced { is_listed(network, ours, legs) }
+  require every legs in forced { is_finished_crossing(network, ours, legs) }
   require every legs in forced { also_cross(network, ours, slots, legs) }
 
   claim has_at_least(network, slots, forced.size)
@@ -67,7 +67,7 @@ proof fn recount_has_as_many(
   require are_slots_for(network, ours),
     are_slots_for(network, slots),
     forced.all_distinct(legs => legs)
-  require every legs in forced { is_listed(network, ours, legs) }
+  require every legs in forced { is_finished_crossing(network, ours, legs) }
   require every legs in forced { also_cross(network, ours, slots, legs) }
   require is_full_recount(network, slots, recount)
 
@@ -140,7 +140,7 @@ proof fn lists_each_once(
   spec forced = unavoidable_legs(listed[..nodes])
 
   claim every legs in forced {
-    is_unavoidable(network, ours, legs) and network.node_of(network.leaving(legs.0)) < nodes
+    is_called_unavoidable(network, ours, legs) and network.node_of(network.leaving(legs.0)) < nodes
   }
 
   claim forced.all_distinct(legs => legs)
@@ -150,7 +150,9 @@ proof fn lists_each_once(
     here = listed[nodes - 1]
     prove here.all_distinct(each => (each.first, each.second))
     prove every each in here {
-      if each.is_unavoidable { is_unavoidable(network, ours, (each.first, each.second)) }
+      if each.is_unavoidable {
+        is_called_unavoidable(network, ours, (each.first, each.second))
+      }
     } by {
       prove rules.is_clear(network, ours, nodes - 1)
       if network.are_simple(each.first, each.second) {
@@ -159,13 +161,14 @@ proof fn lists_each_once(
     }
 
     prove every legs in unavoidable_here(here) {
-      is_unavoidable(network, ours, legs) and network.node_of(network.leaving(legs.0)) == nodes - 1
+      is_called_unavoidable(network, ours, legs)
+        and network.node_of(network.leaving(legs.0)) == nodes - 1
     }
   }
 }
 
 // What's known of any crossing in a finished layout.
-spec fn is_listed(network: Network, ours: [List<Int>], legs: Meeting) -> Bool {
+spec fn is_finished_crossing(network: Network, ours: [List<Int>], legs: Meeting) -> Bool {
   opaque
 
   require are_slots_for(network, ours)
@@ -175,10 +178,10 @@ spec fn is_listed(network: Network, ours: [List<Int>], legs: Meeting) -> Bool {
 }
 
 // And of one that's called unavoidable.
-spec fn is_unavoidable(network: Network, ours: [List<Int>], legs: Meeting) -> Bool {
+spec fn is_called_unavoidable(network: Network, ours: [List<Int>], legs: Meeting) -> Bool {
   require are_slots_for(network, ours)
 
-  is_listed(network, ours, legs)
+  is_finished_crossing(network, ours, legs)
     and turns_meet(network, legs.0, legs.1)
     and if network.are_simple(legs.0, legs.1) {
       always_cross(network, legs.0, legs.1)
@@ -217,7 +220,7 @@ spec fn counterpart(
 proof fn has_a_counterpart(network: Network, ours: [List<Int>], slots: [List<Int>], legs: Meeting) {
   require are_slots_for(network, ours),
     are_slots_for(network, slots),
-    is_listed(network, ours, legs)
+    is_finished_crossing(network, ours, legs)
   require also_cross(network, ours, slots, legs)
 
   spec found = counterpart(network, ours, slots, legs)
@@ -242,7 +245,7 @@ proof fn counterparts_differ(
   other: Meeting,
 ) {
   require are_slots_for(network, ours), are_slots_for(network, slots), one != other
-  require is_listed(network, ours, one), is_listed(network, ours, other)
+  require is_finished_crossing(network, ours, one), is_finished_crossing(network, ours, other)
   require also_cross(network, ours, slots, one), also_cross(network, ours, slots, other)
 
   claim counterpart(network, ours, slots, one) != counterpart(network, ours, slots, other)
@@ -325,7 +328,7 @@ spec fn is_tip_of(network: Network, tip: Tip, leg: Leg) -> Bool {
     and (tip == network.leaving(leg) or tip == network.arriving(leg))
 }
 
-spec fn leads(network: Network, walk: Walk, from: (Leg, Leg), to: (Leg, Leg)) -> Bool {
+spec fn walks_to(network: Network, walk: Walk, from: (Leg, Leg), to: (Leg, Leg)) -> Bool {
   walk.distance >= 0
     and is_tip_of(network, walk.a, from.0)
     and is_tip_of(network, walk.b, from.1)
@@ -388,7 +391,7 @@ proof fn finds_a_crossing(
 
   spec found = on_same_stretch(network, slots, legs)
 
-  claim leads(network, walk_to_crossing(network, slots, legs), legs, found)
+  claim walks_to(network, walk_to_crossing(network, slots, legs), legs, found)
   claim turns_cross(network, slots, found.0, found.1) and have_same_routes(found, legs)
 
   walk = walk_to_crossing(network, slots, legs)
@@ -471,8 +474,8 @@ proof fn one_stretch_has_one_crossing(
   require are_slots_for(network, slots),
     is_alone(network, slots, near),
     is_alone(network, slots, far)
-  require leads(network, short, near, to),
-    leads(network, long, far, to),
+  require walks_to(network, short, near, to),
+    walks_to(network, long, far, to),
     short.distance <= long.distance
 
   claim near == far
@@ -526,7 +529,7 @@ proof fn leads_nowhere_else(
   require are_slots_for(network, slots),
     is_alone(network, slots, from),
     is_alone(network, slots, to)
-  require leads(network, walk, from, to)
+  require walks_to(network, walk, from, to)
 
   claim from == to
 

@@ -66,7 +66,7 @@ proof fn main_run_repeats_no_turn(
   }
 }
 
-spec fn is_done(leg: Leg, run: Int, step: Int) -> Bool {
+spec fn is_before_step(leg: Leg, run: Int, step: Int) -> Bool {
   leg.run() < run or (leg.run() == run and leg.step < step)
 }
 
@@ -83,7 +83,7 @@ spec fn turns_so_far(
     and is_ascending(turns)
     and (every turn in turns {
       makes_a_turn(turn, route, runs)
-        and is_done(turn, run, step)
+        and is_before_step(turn, run, step)
         and seen.has(either_way(ends(runs, turn)))
     })
     and (every tips in seen {
@@ -93,7 +93,9 @@ spec fn turns_so_far(
       every i in 0..j { not are_alike(runs, turns[i], later) }
     })
     and every leg: Leg {
-      if makes_a_turn(leg, route, runs) and is_done(leg, run, step) { is_named(runs, turns, leg) }
+      if makes_a_turn(leg, route, runs) and is_before_step(leg, run, step) {
+        is_named(runs, turns, leg)
+      }
     }
 }
 

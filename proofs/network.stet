@@ -2,12 +2,17 @@
 
 part of network
 
-// Whether these are the passes of the lines before this one, and of its first few turns.
-spec fn passes_so_far(passes: [List<Leg>], lines: [Line], route: Int, done: Int) -> Bool {
-  every node, legs in passes {
+// Whether these are the turns of the lines before this one, and its own first few.
+spec fn turns_by_node_so_far(
+  turns_by_node: [List<Leg>],
+  lines: [Line],
+  route: Int,
+  done: Int,
+) -> Bool {
+  every node, legs in turns_by_node {
     is_ascending(legs) and every leg: Leg {
       legs.has(leg)
-        == (is_pass(lines, leg, node)
+        == (is_turn_in_node(lines, leg, node)
           and (leg.route < route
             or (leg.route == route
               and 0 <= done <= lines[route].turns.size
@@ -23,17 +28,17 @@ internal proof fn is_in_its_node(network: Network, turn: Leg) {
 
   claim network.node_of(arriving) == network.node_of(leaving)
   claim network.edge_of(arriving.piece) != network.edge_of(leaving.piece)
-  claim 0 <= network.node_of(leaving) < network.passes.size
-  claim network.passes[network.node_of(leaving)].has(turn)
+  claim 0 <= network.node_of(leaving) < network.turns_by_node.size
+  claim network.turns_by_node[network.node_of(leaving)].has(turn)
 
   line.has_two_tips(network.lines[turn.route], turn)
 }
 
-internal proof fn passes_are_turns(network: Network, node: Int) {
-  require 0 <= node < network.passes.size
+internal proof fn node_lists_its_turns(network: Network, node: Int) {
+  require 0 <= node < network.turns_by_node.size
 
-  claim is_ascending(network.passes[node])
-  claim every turn in network.passes[node] {
+  claim is_ascending(network.turns_by_node[node])
+  claim every turn in network.turns_by_node[node] {
     network.is_turn(turn) and network.node_of(network.leaving(turn)) == node
   }
 }

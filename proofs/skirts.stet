@@ -165,7 +165,7 @@ proof fn inner_line_leaves_to_cross(
 }
 
 // Whether two lines are in one layer, if they set out beside a kept route.
-spec fn are_alike(network: Network, kept: Kept, a: Tip, b: Tip) -> Bool {
+spec fn are_in_one_layer(network: Network, kept: Kept, a: Tip, b: Tip) -> Bool {
   every route: Tip {
     every side: Side {
       if are_beside(network, kept, a, b, route, side) {
@@ -175,7 +175,7 @@ spec fn are_alike(network: Network, kept: Kept, a: Tip, b: Tip) -> Bool {
   }
 }
 
-proof fn are_alike_between_crossings(
+proof fn are_in_one_layer_between_crossings(
   network: Network,
   slots: [List<Int>],
   kept: Kept,
@@ -190,7 +190,7 @@ proof fn are_alike_between_crossings(
   require cross_ahead(network, slots, a, b, ahead),
     cross_ahead(network, slots, a.opposite(), b.opposite(), behind)
 
-  claim are_alike(network, kept, a, b)
+  claim are_in_one_layer(network, kept, a, b)
 
   walks.crossing_is_mutual(network, slots, a, b, ahead)
   walks.crossing_is_mutual(network, slots, a.opposite(), b.opposite(), behind)
@@ -250,7 +250,8 @@ proof fn swap_keeps_layers(
   b: Tip,
 ) {
   require is_swap(network, before, now, a, b), is_layered(network, before, kept)
-  require are_alike(network, kept, a, b), are_alike(network, kept, a.opposite(), b.opposite())
+  require are_in_one_layer(network, kept, a, b),
+    are_in_one_layer(network, kept, a.opposite(), b.opposite())
 
   claim is_layered(network, now, kept)
 
@@ -283,7 +284,7 @@ proof fn stays_in_its_layer(
   require is_swap(network, before, now, a, b),
     is_layered(network, before, kept),
     keeps(kept, route, side)
-  require are_alike(network, kept, a, b), not are_side_by_side(network, a.opposite(), route)
+  require are_in_one_layer(network, kept, a, b), not are_side_by_side(network, a.opposite(), route)
 
   claim is_in_its_layer(network, now, line, route, side)
 
@@ -342,8 +343,16 @@ proof fn rest_of_trade_keeps_layers(
   claim is_layered(network, traded(network, now, a, b, distance), kept)
 
   once = swapped(now, a.piece, b.piece)
-  are_alike_between_crossings(network, before, kept, a, b, ahead, behind)
-  are_alike_between_crossings(network, before, kept, a.opposite(), b.opposite(), behind, ahead)
+  are_in_one_layer_between_crossings(network, before, kept, a, b, ahead, behind)
+  are_in_one_layer_between_crossings(
+    network,
+    before,
+    kept,
+    a.opposite(),
+    b.opposite(),
+    behind,
+    ahead,
+  )
   swap_exchanges_slots(network, now, a, b)
   swap_keeps_layers(network, now, once, kept, a, b)
   if distance > 1 and network.onward(a) is some(next_a) and network.onward(b) is some(next_b) {

@@ -13,13 +13,13 @@ pub spec fn tally(network: Network, slots: [List<Int>]) -> Int {
 
   claim result >= 0
 
-  range_list(0, network.passes.size).sum(node => tally_at(network, slots, node))
+  range_list(0, network.turns_by_node.size).sum(node => tally_at(network, slots, node))
 }
 
 pub spec fn tally_at(network: Network, slots: [List<Int>], node: Int) -> Int {
   opaque
 
-  require are_slots_for(network, slots), 0 <= node < network.passes.size
+  require are_slots_for(network, slots), 0 <= node < network.turns_by_node.size
 
   claim result >= 0
 
@@ -28,17 +28,17 @@ pub spec fn tally_at(network: Network, slots: [List<Int>], node: Int) -> Int {
 
 // A row and a column for each turn in a node, with a 1 wherever those two cross.
 spec fn chart(network: Network, slots: [List<Int>], node: Int) -> List<List<Int>> {
-  require are_slots_for(network, slots), 0 <= node < network.passes.size
+  require are_slots_for(network, slots), 0 <= node < network.turns_by_node.size
 
-  spec passes = network.passes[node]
+  spec turns = network.turns_by_node[node]
 
-  claim is_square(result, passes.size)
+  claim is_square(result, turns.size)
   claim every i, row in result {
-    every j, cell in row { cell == mark(network, slots, passes[i], passes[j]) }
+    every j, cell in row { cell == mark(network, slots, turns[i], turns[j]) }
   }
 
-  network.passes[node].map(
-    first => network.passes[node].map(second => mark(network, slots, first, second))
+  network.turns_by_node[node].map(
+    first => network.turns_by_node[node].map(second => mark(network, slots, first, second))
   )
 }
 
@@ -64,22 +64,22 @@ pub proof fn each_crossing_makes_two_marks(
   node: Int,
   pairs: [(Leg, Leg)],
 ) {
-  require are_slots_for(network, slots), 0 <= node < network.passes.size
+  require are_slots_for(network, slots), 0 <= node < network.turns_by_node.size
   require every pair: (Leg, Leg) {
     if is_crossing(network, slots, node, pair.0, pair.1) { pairs.has(pair) }
   }
 
   claim tally_at(network, slots, node) <= 2 * pairs.size
 
-  passes = network.passes[node]
+  turns = network.turns_by_node[node]
 
-  pairs_cover_two_marks_each(chart(network, slots, node), passes, pairs)
+  pairs_cover_two_marks_each(chart(network, slots, node), turns, pairs)
 }
 
-proof fn pairs_cover_two_marks_each(rows: [List<Int>], passes: [Leg], pairs: [(Leg, Leg)]) {
-  require is_square(rows, passes.size), passes.all_distinct(leg => leg)
-  require every x, first in passes {
-    every y, second in passes {
+proof fn pairs_cover_two_marks_each(rows: [List<Int>], turns: [Leg], pairs: [(Leg, Leg)]) {
+  require is_square(rows, turns.size), turns.all_distinct(leg => leg)
+  require every x, first in turns {
+    every y, second in turns {
       rows[x][y] == 0
         or (rows[x][y] == 1 and (pairs.has((first, second)) or pairs.has((second, first))))
     }
@@ -91,10 +91,10 @@ proof fn pairs_cover_two_marks_each(rows: [List<Int>], passes: [Leg], pairs: [(L
 
   if pairs.last() is some(last) {
     earlier = pairs[..pairs.size - 1]
-    if passes.find(last.0) is some(i) and passes.find(last.1) is some(j) {
-      pairs_cover_two_marks_each(erased(erased(rows, i, j), j, i), passes, earlier)
+    if turns.find(last.0) is some(i) and turns.find(last.1) is some(j) {
+      pairs_cover_two_marks_each(erased(erased(rows, i, j), j, i), turns, earlier)
     } else {
-      pairs_cover_two_marks_each(rows, passes, earlier)
+      pairs_cover_two_marks_each(rows, turns, earlier)
     }
   } else {
     prove every row in rows { row.sum() == 0 }
@@ -160,40 +160,40 @@ pub proof fn exchange_adds_nothing(
   claim tally_at(network, now, node)
     <= tally_at(network, before, node) - if exchange.is_on_both_sides { 0 } else { 2 }
 
-  passes = network.passes[node]
+  turns = network.turns_by_node[node]
   (first, second) = (turn_at(network, exchange.a), turn_at(network, exchange.b))
-  networks.passes_are_turns(network, node)
-  are_two_passes(network, exchange.a, exchange.b)
-  if passes.find(first) is some(i) and passes.find(second) is some(j) {
+  networks.node_lists_its_turns(network, node)
+  are_two_turns(network, exchange.a, exchange.b)
+  if turns.find(first) is some(i) and turns.find(second) is some(j) {
     (was, is_now) = (chart(network, before, node), chart(network, now, node))
-    prove every x in 0..passes.size {
-      every y in 0..passes.size {
+    prove every x in 0..turns.size {
+      every y in 0..turns.size {
         was[x][y] == was[y][x]
           and is_now[x][y] == is_now[y][x]
           and was[x][x] == 0
           and is_now[x][x] == 0
       }
     } by {
-      marks_are_mutual(network, before, passes[x], passes[y])
-      marks_are_mutual(network, now, passes[x], passes[y])
+      marks_are_mutual(network, before, turns[x], turns[y])
+      marks_are_mutual(network, now, turns[x], turns[y])
     }
 
-    prove every x in 0..passes.size {
-      if x != i and x != j { is_bystander(network, exchange, passes[x]) }
+    prove every x in 0..turns.size {
+      if x != i and x != j { is_bystander(network, exchange, turns[x]) }
     }
 
-    prove every x in 0..passes.size {
-      every y in 0..passes.size {
+    prove every x in 0..turns.size {
+      every y in 0..turns.size {
         if x != i and x != j and y != i and y != j { is_now[x][y] == was[x][y] }
       }
     } by {
-      bystanders_are_unchanged(network, before, now, exchange, passes[x], passes[y])
+      bystanders_are_unchanged(network, before, now, exchange, turns[x], turns[y])
     }
 
-    prove every x in 0..passes.size {
+    prove every x in 0..turns.size {
       if x != i and x != j { is_now[x][i] + is_now[x][j] <= was[x][i] + was[x][j] }
     } by {
-      bystander_gains_nothing(network, before, now, exchange, passes[x])
+      bystander_gains_nothing(network, before, now, exchange, turns[x])
     }
 
     pair_gains_nothing(network, before, now, exchange)
@@ -201,14 +201,16 @@ pub proof fn exchange_adds_nothing(
   }
 }
 
-proof fn are_two_passes(network: Network, a: Tip, b: Tip) {
+proof fn are_two_turns(network: Network, a: Tip, b: Tip) {
   require meet(network, a, b)
 
   spec node = network.node_of(a)
 
-  claim 0 <= node < network.passes.size and turn_at(network, a) != turn_at(network, b)
-  claim is_in(network, turn_at(network, a), node) and network.passes[node].has(turn_at(network, a))
-  claim is_in(network, turn_at(network, b), node) and network.passes[node].has(turn_at(network, b))
+  claim 0 <= node < network.turns_by_node.size and turn_at(network, a) != turn_at(network, b)
+  claim is_in(network, turn_at(network, a), node)
+    and network.turns_by_node[node].has(turn_at(network, a))
+  claim is_in(network, turn_at(network, b), node)
+    and network.turns_by_node[node].has(turn_at(network, b))
 
   networks.is_in_its_node(network, turn_at(network, a))
 }
@@ -221,7 +223,7 @@ pub proof fn only_two_nodes_change(
   far: Int,
 ) {
   require are_slots_for(network, before), are_slots_for(network, now)
-  require 0 <= near < network.passes.size, 0 <= far < network.passes.size, near != far
+  require 0 <= near < network.turns_by_node.size, 0 <= far < network.turns_by_node.size, near != far
   require every tip: Tip {
     if network.has(tip.piece) and network.node_of(tip) != near and network.node_of(tip) != far {
       spot(network, now, tip) == spot(network, before, tip)
@@ -231,7 +233,7 @@ pub proof fn only_two_nodes_change(
   claim tally(network, now) - tally_at(network, now, near) - tally_at(network, now, far)
     <= tally(network, before) - tally_at(network, before, near) - tally_at(network, before, far)
 
-  nodes = range_list(0, network.passes.size)
+  nodes = range_list(0, network.turns_by_node.size)
   prove every node in nodes {
     if node != near and node != far {
       tally_at(network, now, node) == tally_at(network, before, node)
@@ -253,7 +255,7 @@ proof fn same_spots_have_the_same_tally(
 ) {
   require are_slots_for(network, before),
     are_slots_for(network, now),
-    0 <= node < network.passes.size
+    0 <= node < network.turns_by_node.size
   require every tip: Tip {
     if network.has(tip.piece) and network.node_of(tip) == node {
       spot(network, now, tip) == spot(network, before, tip)
@@ -262,9 +264,11 @@ proof fn same_spots_have_the_same_tally(
 
   claim tally_at(network, now, node) == tally_at(network, before, node)
 
-  networks.passes_are_turns(network, node)
-  prove every a in network.passes[node] {
-    every b in network.passes[node] { mark(network, now, a, b) == mark(network, before, a, b) }
+  networks.node_lists_its_turns(network, node)
+  prove every a in network.turns_by_node[node] {
+    every b in network.turns_by_node[node] {
+      mark(network, now, a, b) == mark(network, before, a, b)
+    }
   } by {
     networks.is_in_its_node(network, a)
     networks.is_in_its_node(network, b)

@@ -270,7 +270,7 @@ pub proof fn crossing_is_mutual(network: Network, slots: [List<Int>], a: Tip, b:
   }
 }
 
-// Either of its tips stands for a route's pass through a node.
+// Either of its tips stands for a route's turn in a node.
 pub proof fn either_tip_will_do(network: Network, slots: [List<Int>], a: Tip, b: Tip) {
   require are_slots_for(network, slots), passes_through(network, a), passes_through(network, b)
 
