@@ -3,9 +3,9 @@
 
 import ./knots { are_knots_for, find_knots }
 import ./line { Line }
-import ./network as networks { Network, Piece, Tip }
+import ./network as networks { Network, Piece, Side, Tip }
 import ./rules
-import ./stretches { Side }
+import ./stretches
 
 internal type Board {
   pub readonly network: read Network,

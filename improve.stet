@@ -7,11 +7,10 @@
 
 import ./board { Board }
 import ./crossings { Crossing, are_crossings_of, count_all }
-import ./network { is_route }
+import ./network { Side, is_route }
 import ./redraw { Tie, redraw }
 import ./rules { is_outermost, never_cross_twice }
 import ./sides { Holds }
-import ./stretches { Side }
 import ./untangle { untangle_all }
 
 // Nearly all networks settle within `plain_rounds`, however large they are. If one doesn't, that's

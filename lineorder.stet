@@ -14,7 +14,6 @@ import ./improve { improve, improve_around }
 import ./network as networks
 import ./rules
 import ./sides { Holds }
-import ./stretches
 
 pub type Edge = networks.Edge
 pub type Route = networks.Route
@@ -24,7 +23,7 @@ pub type Problem = networks.Problem
 pub type BadBranch = networks.BadBranch
 pub type Leg = networks.Leg
 pub type Crossing = crossings.Crossing
-pub type Side = stretches.Side
+pub type Side = networks.Side
 
 pub data Layout {
   // For each edge, the routes on it from left to right, looking from its `from` to its `to`.

@@ -17,6 +17,13 @@ pub data Route { start: Int, edges: List<Int>, is_ring: Bool = false }
 // They may overlap in either direction, rejoin or never touch.
 pub data BranchedRoute { main: Route, branches: List<Route> = [] }
 
+// A side of a line, looking the way that it heads.
+pub type Side = left | right
+
+internal fn Side.opposite(self) -> Side {
+  if self == :left { :right } else { :left }
+}
+
 // One step of a route: `routes[route].edges[step]`, or `branches[route][branch].edges[step]`.
 pub data Leg { route: Int, step: Int, branch: Size? = none }
 

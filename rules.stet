@@ -1,8 +1,7 @@
 // What it means for two routes to cross, in terms of a network and a slot for each piece. These
 // definitions are only for claims, and the code that finds crossings doesn't use them.
 
-import ./network { Leg, Network, Piece, Tip, comes_before, passes_through }
-import ./stretches { Side }
+import ./network { Leg, Network, Piece, Side, Tip, comes_before, passes_through }
 
 // Whether there's a slot for each piece, and no two pieces have the same slot on the same edge.
 internal spec fn are_slots_for(network: Network, slots: [List<Int>]) -> Bool {

@@ -8,14 +8,14 @@
 part proofs/sides
 
 import ./board { Board, has_moved, has_same_edges }
-import ./network as networks { Leg, Network, Piece, Tip }
+import ./network as networks { Leg, Network, Piece, Side, Tip }
 import ./proofs/outermost { is_main_run_layered }
 import ./proofs/skirts {
   Kept, goes_on, is_carried_on, is_in_its_layer, is_layered, keeps, skirts, skirts_all_along,
 }
 import ./proofs/walks
 import ./rules { are_side_by_side, are_slots_for }
-import ./stretches { Pair, Side }
+import ./stretches { Pair }
 
 // A line has to be on this side of the kept route, which sets out beside it.
 data Hold { line: Tip, kept: Tip, side: Side }

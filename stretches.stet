@@ -3,7 +3,7 @@
 
 part proofs/stretches
 
-import ./network as networks { Leg, Network, Piece, Tip, passes_through }
+import ./network as networks { Leg, Network, Piece, Side, Tip, passes_through }
 import ./rules {
   always_cross, are_side_by_side, are_slots_for, cross_ahead, cross_at, cross_elsewhere,
   cross_on_stretch, meet, turns_cross, turns_meet,
@@ -69,14 +69,8 @@ internal fn next_edge(network: Network, pair: Pair) -> Pair? {
   if share_an_edge(network, next.a, next.b) { next } else { none }
 }
 
-pub type Side = left | right
-
-internal fn Side.opposite(self) -> Side {
-  if self == :left { :right } else { :left }
-}
-
-// Returns the side that `a` takes where the pair parts. There's none if either route ends first, or
-// if they're rings that never part.
+// Returns the side that `a` takes where the pair parts. There's none if either route ends or forks
+// first, or if they're rings that never part.
 internal fn parting(network: Network, pair: Pair) -> Side? {
   spec side = side_ahead(network, pair.a, pair.b, network.edges.size)
 

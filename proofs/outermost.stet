@@ -2,12 +2,12 @@
 // the inside, such a line would cross it at or before each end of their stretch. This is only for
 // proofs.
 
-import ../network as networks { Network, Piece, Tip }
+import ../network as networks { Network, Piece, Side, Tip }
 import ../rules {
   always_lies_beyond, are_side_by_side, are_slots_for, cross_ahead, cross_at, is_clear, is_crossing,
   is_outermost, lies_beyond, meet, never_cross_twice,
 }
-import ../stretches { Side, side_here }
+import ../stretches { side_here }
 import ./skirts { is_in_its_layer, skirts }
 import ./walks { after, next_crossing, turn_at }
 

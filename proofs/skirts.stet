@@ -4,9 +4,9 @@
 // directions, the inner one would skirt the route too. This is only for proofs.
 
 import ../board { swapped }
-import ../network { Network, Tip }
+import ../network { Network, Side, Tip }
 import ../rules { are_side_by_side, are_slots_for, cross_ahead, cross_at, meet }
-import ../stretches { Side, crossing_changes_sides, share_an_edge, side_ahead, side_here }
+import ../stretches { crossing_changes_sides, share_an_edge, side_ahead, side_here }
 import ./trades { is_swap, swap_exchanges_slots, traded }
 import ./walks { next_crossing }
 
