@@ -7,10 +7,10 @@
 
 import ./board { Board }
 import ./crossings { Crossing, are_crossings_of, count_all }
-import ./network { Side, is_route }
+import ./holds { Holds }
+import ./network { is_route }
 import ./redraw { Tie, redraw }
-import ./rules { is_outermost, never_cross_twice }
-import ./sides { Holds }
+import ./rules { never_cross_twice }
 import ./untangle { untangle_all }
 
 // Nearly all networks settle within `plain_rounds`, however large they are. If one doesn't, that's
@@ -26,29 +26,6 @@ const most_rounds = 30
 const thick_width = 32.0
 const many_crossings = 1_000
 const least_share = 200
-
-// Moves a route to one side, and improves the orders around it. Returns the crossings.
-internal fn improve_around(edit board: Board, route: Int, side: Side) -> List<List<Crossing>> {
-  proved require is_route(board.network, route)
-  claim identical(board.network, old board.network)
-  claim are_crossings_of(result, board) and never_cross_twice(board.network, board.slots)
-  claim is_outermost(board.network, board.slots, route, side)
-
-  tips = sides.kept_tips(board.network, route, side)
-  holds = Holds(board, route, tips)
-  eased = holds.eased(board.network)
-  eased.enforce(edit board)
-  var found = improve(edit board, eased)
-
-  // Very rarely, untangling a line that was let go pushes another across the main run.
-  if not holds.are_met_on_main_run(board) {
-    holds.enforce(edit board)
-    found = improve(edit board, holds)
-  }
-
-  proof sides.main_run_is_outermost(holds, board, tips, route, side)
-  found
-}
 
 // Returns the crossings that are left.
 internal fn improve(edit board: Board, holds: Holds) -> ignorable List<List<Crossing>> {

@@ -10,10 +10,11 @@ import ./compare
 import ./crossings { are_crossings_of }
 import ./proofs/fewest
 import ./proofs/layouts
-import ./improve { improve, improve_around }
+import ./holds { Holds }
+import ./improve { improve }
 import ./network as networks
 import ./rules
-import ./sides { Holds }
+import ./sides { keep_to_side }
 
 pub type Edge = networks.Edge
 pub type Route = networks.Route
@@ -75,7 +76,7 @@ pub fn order_lines_keeping(network: Network, route: Int, side: Side) -> Layout f
   if not 0 <= route < network.routes.size { fail UnknownRoute { route } }
   var board = Board(network)
   compare.sort_edges(edit board)
-  found = improve_around(edit board, route, side)
+  found = keep_to_side(edit board, route, side)
   layout_of(board, found)
 }
 

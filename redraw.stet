@@ -2,11 +2,11 @@
 
 import ./board { Board, has_same_edges }
 import ./course { Limb }
+import ./holds { Holds }
 import ./junction { Junction }
 import ./loops
 import ./network { Piece, is_route }
 import ./outline { Place, are_places, unfold }
-import ./sides { Holds }
 import ./survey { Gap, gap_at, is_gap, survey }
 
 // What to do with a route that can't gain by moving: leave it, or move it as far to one side as it

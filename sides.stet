@@ -1,37 +1,51 @@
-// Keeps one route to a side, by holding the lines that run beside it on the inside. The exception
-// is a line that skirts it, by joining it from the outside and leaving to the outside again. On the
-// inside that line would cross it twice on one stretch, so it's held on the outside.
+// Keeps one route to a side, and has the other lines ordered around it.
+//
+// Lines are held to their sides of its main run (holds.stet), and of any branch that carries that
+// run on without forking. A branch is meant to be ordered as usual, though, so the lines there are
+// let go again, except for those that could then cross the route twice on one stretch. Very rarely,
+// untangling a line that was let go pushes another across the main run. Then there's a second try,
+// in which nothing is let go.
 //
 // Keeping right is keeping left for someone who travels the other way. So the kept route's tips
 // here always head so that the outside is on their left.
 
 part proofs/sides
 
-import ./board { Board, has_moved, has_same_edges }
-import ./network as networks { Leg, Network, Piece, Side, Tip }
-import ./proofs/outermost { is_main_run_layered }
-import ./proofs/skirts {
-  Kept, goes_on, is_carried_on, is_in_its_layer, is_layered, keeps, skirts, skirts_all_along,
-}
+import ./board { Board }
+import ./crossings { Crossing, are_crossings_of }
+import ./holds { Hold, Holds, are_tips_of, met_hold_leaves_a_layer }
+import ./improve { improve }
+import ./network as networks { Leg, Network, Piece, Side, Tip, is_route }
+import ./proofs/outermost
+import ./proofs/skirts { Kept, goes_on, is_carried_on, is_in_its_layer, is_layered, keeps }
 import ./proofs/walks
-import ./rules { are_side_by_side, are_slots_for }
+import ./rules { are_side_by_side, is_outermost, never_cross_twice }
 import ./stretches { Pair }
 
-// A line has to be on this side of the kept route, which sets out beside it.
-data Hold { line: Tip, kept: Tip, side: Side }
+// Moves a route to one side, and improves the orders around it. Returns the crossings.
+internal fn keep_to_side(edit board: Board, route: Int, side: Side) -> List<List<Crossing>> {
+  proved require is_route(board.network, route)
+  claim identical(board.network, old board.network)
+  claim are_crossings_of(result, board) and never_cross_twice(board.network, board.slots)
+  claim is_outermost(board.network, board.slots, route, side)
 
-internal type Holds { route: Int?, by_piece: Map<Piece, Hold> }
+  tips = kept_tips(board.network, route, side)
+  holds = Holds(board, route, tips)
+  eased = holds.without(pieces_to_let_go(board.network, holds))
+  eased.enforce(edit board)
+  var found = improve(edit board, eased)
+  if not are_met_on_main_run(board, holds) {
+    holds.enforce(edit board)
+    found = improve(edit board, holds)
+  }
 
-// With no route chosen, every line is free.
-internal fn Holds.empty() -> Holds {
-  claim every network: Network { result.fit(network) }
-
-  Holds { route: none, by_piece: Map() }
+  proof main_run_is_outermost(holds, board, tips, route, side)
+  found
 }
 
 // Returns the pieces of a route's main run, and of any branch that carries it on without forking.
 // So each stretch that has one of these has only these, and untangling can't break their holds.
-internal fn kept_tips(network: Network, route: Int, side: Side) -> Kept {
+fn kept_tips(network: Network, route: Int, side: Side) -> Kept {
   proved require 0 <= route < network.routes.size
   claim are_tips_of(result, network, route) and is_carried_on(network, result)
   claim has_main_run(result, network, route, side)
@@ -79,64 +93,13 @@ fn carry_on(network: Network, edit tips: Kept, end: Tip, side: Side, _other_end:
   proof pigeonhole_in_range(tips.keys(), index => index, 0, network.length(route))
 }
 
-// Holds every line beside these pieces of a route.
-internal fn Holds.new(board: Board, route: Int, tips: Kept) -> Holds {
-  spec network = board.network
-
-  proved require are_tips_of(tips, network, route), is_carried_on(network, tips)
-  claim result.fit(network) and result.are_for(network, tips)
-
-  var by_piece = Map<Piece, Hold>()
-  for _, kept in tips {
-    invariant are_right(by_piece, network, tips)
-    invariant every at, done in tips { _rest.has(at) or has_all_beside(by_piece, network, done) }
-
-    spec before = by_piece
-    lines = board.neighbors(kept)
-    for done, line in lines {
-      invariant every piece, _ in before { by_piece.has(piece) }
-      invariant every at in 0..done { by_piece.has(lines[at].piece) }
-
-      side = side_for(board.network, by_piece, tips, Pair { a: line, b: kept })
-      by_piece[line.piece] = Hold { line, kept, side }
-    }
-  }
-
-  Holds { route, by_piece }
-}
-
-// A line has one side all along a stretch, so each stretch is only walked from its first edge.
-fn side_for(network: Network, known: Map<Piece, Hold>, _tips: Kept, pair: Pair) -> Side {
-  proved require are_side_by_side(network, pair.a, pair.b), keeps(_tips, pair.b, :left)
-  proved require are_right(known, network, _tips), is_carried_on(network, _tips)
-  proved require are_tips_of(_tips, network, pair.b.piece.route)
-  claim (result == :left) == skirts(network, pair.a, pair.b, :left)
-
-  // A hold on the next edge in either direction is on the same stretch.
-  proof next_hold_agrees(network, known, _tips, pair, :left)
-  proof next_hold_agrees(network, known, _tips, pair.opposite(), :right)
-  if side_on_next_edge(network, known, pair) is some(side) { return side }
-  if side_on_next_edge(network, known, pair.opposite()) is some(side) { return side }
-  is_skirting = stretches.parting(network, pair) == :left
-    and stretches.parting(network, pair.opposite()) == :right
-  if is_skirting { :left } else { :right }
-}
-
-fn side_on_next_edge(network: Network, known: Map<Piece, Hold>, pair: Pair) -> Side? {
-  proved require are_side_by_side(network, pair.a, pair.b)
-
-  next = try stretches.next_edge(network, pair)
-  known.get(next.a.piece)?.side
-}
-
-// Lets go of the lines beside a branch, so that its edges are ordered as usual. One that comes from
-// the main run stays held if crossing there could be its second crossing on the stretch.
-internal fn Holds.eased(self, network: Network) -> Holds {
-  proved require @fit(network)
-  claim result.fit(network)
+// Returns the held pieces beside a branch. A line that comes from the main run is left out if
+// crossing there could be its second crossing on the stretch.
+fn pieces_to_let_go(network: Network, holds: Holds) -> Set<Piece> {
+  proved require holds.fit(network)
 
   var stay_held = Set<Piece>()
-  for _, hold in @by_piece {
+  for _, hold in holds.by_piece {
     for (pair, outside) in exits_of(network, hold) {
       if could_cross_twice(network, pair, outside) {
         stay_held.extend(pieces_beyond(network, pair))
@@ -144,12 +107,12 @@ internal fn Holds.eased(self, network: Network) -> Holds {
     }
   }
 
-  var by_piece = Map<Piece, Hold>()
-  for piece, hold in @by_piece {
-    if is_on_main_run(network, hold.kept) or stay_held.has(piece) { by_piece[piece] = hold }
+  var let_go = Set<Piece>()
+  for piece, hold in holds.by_piece {
+    if not is_on_main_run(network, hold.kept) and not stay_held.has(piece) { let_go.add(piece) }
   }
 
-  Holds { route: @route, by_piece }
+  let_go
 }
 
 // The ways that a held pair heads off the main run onto a branch, each with the side that's
@@ -207,81 +170,13 @@ fn is_on_main_run(network: Network, tip: Tip) -> Bool {
   tip.piece.index < network.routes[tip.piece.route].edges.size
 }
 
-internal fn Holds.are_met_on_main_run(self, board: Board) -> Bool {
-  proved require @fit(board.network)
-  claim result == @keep_main_run(board)
+fn are_met_on_main_run(board: Board, holds: Holds) -> Bool {
+  proved require holds.fit(board.network)
+  claim result == is_main_run_held(board, holds)
 
-  for _, hold in @by_piece {
+  for _, hold in holds.by_piece {
     if is_on_main_run(board.network, hold.kept) and not hold.is_met(board) { return false }
   }
 
   true
-}
-
-fn Hold.is_met(self, board: Board) -> Bool {
-  proved require are_side_by_side(board.network, @line, @kept)
-
-  board.side(@line, @kept) == @side
-}
-
-// Moves each line that's on the wrong side to just across the kept route.
-internal fn Holds.enforce(self, edit board: Board) {
-  proved require @fit(board.network)
-  claim has_same_edges(board, old board)
-  claim @leave_layers(board.network, board.slots)
-
-  broken = @broken(board)
-  for done, hold in broken {
-    // A move meets its own hold, and leaves the others as they were.
-    invariant has_same_edges(board, old board) and @are_broken(board, broken, done)
-
-    spec before = board
-    proof first_is_broken(self, board, broken, done)
-    board.move(hold.line, board.lane(hold.kept))
-    proof move_meets_one_more(self, before, board, broken, done)
-  }
-
-  proof met_holds_leave_layers(self, board, broken)
-}
-
-// The lines nearest to the kept route come first, so that moving them leaves them in their order.
-fn Holds.broken(self, board: Board) -> List<Hold> {
-  proved require @fit(board.network)
-  claim @are_broken(board, result, 0)
-
-  var broken = List<Hold>()
-  for _, hold in @by_piece {
-    invariant broken.all_distinct(each => each)
-    invariant every each in broken { @by_piece.get(each.line.piece) == each }
-    invariant every piece, each in @by_piece {
-      broken.has(each) == not (_rest.has(piece) or each.is_met(board))
-    }
-
-    if not hold.is_met(board) { broken.push(hold) }
-  }
-
-  // If the sort's key looked the lanes up, a program that imports the package couldn't prove this.
-  var keyed = broken.map(hold => ((board.lane(hold.line) - board.lane(hold.kept)).abs(), hold))
-  keyed.sort_by(each => each.0)
-  keyed.map(each => each.1)
-}
-
-// The first and the last slot that a piece may move to. A held line and the kept route can't pass
-// each other.
-internal fn Holds.room(self, board: Board, piece: Piece) -> (Int, Int) {
-  proved require board.network.has(piece)
-  claim 0 <= result.0 <= board.slot(piece) <= result.1 < board.width(piece)
-
-  (slot, last) = (board.slot(piece), board.width(piece) - 1)
-  if @route != piece.route and not @by_piece.has(piece) { return (0, last) }
-  order = board.orders[board.network.edge_of(piece)]
-  walls = order.map(other => @is_held_by(piece, other) or @is_held_by(other, piece))
-  (
-    if walls[..slot].find_last_where(is_wall => is_wall) is some(at) { at + 1 } else { 0 },
-    if walls[slot + 1..].find(true) is some(at) { slot + at } else { last },
-  )
-}
-
-fn Holds.is_held_by(self, piece: Piece, other: Piece) -> Bool {
-  @route == other.route and @by_piece.has(piece)
 }

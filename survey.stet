@@ -2,10 +2,10 @@
 // pieces.
 
 import ./board { Board }
+import ./holds { Holds }
 import ./junction { Bearing, Bundle, Junction }
 import ./line { most_turns }
 import ./network { Piece, Tip }
-import ./sides { Holds }
 
 // Where a route is lifted out of an edge, and where it may go back. It's looked up once for all the
 // lines beside it.
