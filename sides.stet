@@ -20,7 +20,7 @@ import ./proofs/outermost
 import ./proofs/skirts { Kept, goes_on, is_carried_on, is_in_its_layer, is_layered, keeps }
 import ./proofs/walks
 import ./rules { are_side_by_side, is_outermost, never_cross_twice }
-import ./stretches { Pair }
+import ./stretches { Pair, next_edge, pairs_ahead, parting }
 
 // Moves a route to one side, and improves the orders around it. Returns the crossings.
 internal fn keep_to_side(edit board: Board, route: Int, side: Side) -> List<List<Crossing>> {
@@ -100,9 +100,9 @@ fn pieces_to_let_go(network: Network, holds: Holds) -> Set<Piece> {
 
   var stay_held = Set<Piece>()
   for _, hold in holds.by_piece {
-    for (pair, outside) in exits_of(network, hold) {
-      if could_cross_twice(network, pair, outside) {
-        stay_held.extend(pieces_beyond(network, pair))
+    for (exit, outside) in exits_of(network, hold) {
+      if could_cross_twice(network, exit, outside) {
+        stay_held.extend(pairs_ahead(network, exit).map(pair => pair.a.piece))
       }
     }
   }
@@ -124,44 +124,22 @@ fn exits_of(network: Network, hold: Hold) -> List<(Pair, Side)> {
   if not is_on_main_run(network, hold.kept) { return [] }
   pair = Pair { a: hold.line, b: hold.kept }
   [(pair, Side.left), (pair.opposite(), Side.right)].filter(
-    exit => not pieces_beyond(network, exit.0).is_empty()
+    exit => next_edge(network, exit.0) is some(next) and not is_on_main_run(network, next.b)
   )
 }
 
 // Whether a pair that heads off the main run might cross both there and at the other end of their
-// stretch. Where they part, the way that the line leaves settles whether it crosses.
+// stretch.
 fn could_cross_twice(network: Network, exit: Pair, outside: Side) -> Bool {
   proved require are_side_by_side(network, exit.a, exit.b)
 
-  if stretches.parting(network, exit.opposite()) is some(side) { return side == outside.opposite() }
-  stretches.parting(network, exit) is none and reaches_a_branch(network, exit.opposite())
-}
+  // If they part back there, only a line that leaves to the outside has a reason to cross.
+  back = exit.opposite()
+  if parting(network, back) is some(side) { return side == outside.opposite() }
 
-// Whether a pair's stretch leaves the kept route's main run, somewhere ahead.
-fn reaches_a_branch(network: Network, start: Pair) -> Bool {
-  proved require are_side_by_side(network, start.a, start.b)
-
-  var pair = start
-  for _ in 0..network.edges.size {
-    pair = stretches.next_edge(network, pair) else break
-    if not is_on_main_run(network, pair.b) { return true }
-  }
-
-  false
-}
-
-// If the kept route's main run ends ahead, returns the line's pieces on the rest of their stretch.
-fn pieces_beyond(network: Network, end: Pair) -> List<Piece> {
-  proved require are_side_by_side(network, end.a, end.b)
-
-  var pair = end, pieces = List<Piece>()
-  for _ in 0..network.edges.size {
-    pair = stretches.next_edge(network, pair) else break
-    if is_on_main_run(network, pair.b) { break }
-    pieces.push(pair.a.piece)
-  }
-
-  pieces
+  // If they part at neither end, it might gain by crossing on a branch at each.
+  parting(network, exit) is none
+    and pairs_ahead(network, back).any(pair => not is_on_main_run(network, pair.b))
 }
 
 fn is_on_main_run(network: Network, tip: Tip) -> Bool {

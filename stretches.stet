@@ -69,6 +69,22 @@ internal fn next_edge(network: Network, pair: Pair) -> Pair? {
   if share_an_edge(network, next.a, next.b) { next } else { none }
 }
 
+// Returns the pair on each further edge of its stretch. Rings that never part are followed once
+// round.
+internal fn pairs_ahead(network: Network, start: Pair) -> List<Pair> {
+  proved require are_side_by_side(network, start.a, start.b)
+  claim every pair in result { are_side_by_side(network, pair.a, pair.b) }
+
+  var pair = start, pairs = List<Pair>()
+  for _ in 0..network.edges.size {
+    pair = next_edge(network, pair) else break
+    if pair == start { break }
+    pairs.push(pair)
+  }
+
+  pairs
+}
+
 // Returns the side that `a` takes where the pair parts. There's none if either route ends or forks
 // first, or if they're rings that never part.
 internal fn parting(network: Network, pair: Pair) -> Side? {
