@@ -1,7 +1,8 @@
 // Finds the cheapest lanes for a route's pieces, when its junctions join them in a tree. A route
 // without branches is a chain, and a loop is cut open by giving one of its pieces two places.
 
-import ./junction { Junction, most_per_junction }
+import ./bounds { most_cost, most_per_junction, most_places }
+import ./junction { Junction }
 
 // The tree's root is at place 0. Limb i leads from place i + 1 into `parent`, which is an earlier
 // one.
@@ -111,7 +112,7 @@ fn search(limbs: [Limb], pins: [Int?]) -> Search {
 
 fn add_costs(edit costs: [i128], more: [i128]) {
   proved require more.size <= costs.size,
-    every lane, cost in more { -(1 << 126) <= costs[lane] + cost <= 1 << 126 }
+    every lane, cost in more { -2 * most_cost <= costs[lane] + cost <= 2 * most_cost }
 
   claim every lane, cost in costs { cost == (old costs)[lane] + (more.get(lane) else 0) }
 
@@ -143,7 +144,7 @@ internal fn lane_count(limbs: [Limb], place: Int) -> Int {
 
 // Whether there's a limb, and each one leads onto the edge of an earlier place.
 internal spec fn is_tree(limbs: [Limb]) -> Bool {
-  0 < limbs.size <= 1 << 34 and every at, limb in limbs {
+  0 < limbs.size <= most_places and every at, limb in limbs {
     0 <= limb.parent <= at and limb.junction.outgoing.size + 1 == lane_count(limbs, limb.parent)
   }
 }

@@ -1,6 +1,7 @@
 // Counts what it costs one route to go through a node, from any lane into any lane, while the other
 // lines stay put. A route in lane i has i of the other lines to its left.
 
+import ./bounds { most_cost, most_per_junction, most_per_line }
 import ./line { most_turns }
 
 // Where the other lines on the edge before the node go, and where those on the edge after it came
@@ -27,6 +28,11 @@ internal data Bearing {
 
 type Lean = Int where -most_turns <= it <= most_turns
 
+// A turn onto the route's other edge adds 1 to a lean, since passing its line makes them cross. But
+// if that line is on the route's left on the other edge, passing it undoes a crossing instead. This
+// is the difference between the two.
+const swing = 2
+
 // An empty one, with room for the bands that this many lines usually make.
 internal inline fn Bundle.new(lines: Size) -> Bundle {
   var bundle = Bundle {}
@@ -46,11 +52,8 @@ internal inline fn Bundle.add(edit self, first: Bearing, size: Size) {
 // How the number of crossings changes if the route moves right, past one of a band's lines, while
 // it's in `far_lane` on the node's other side.
 fn Band.cost_to_pass(self, line: Size, far_lane: Size) -> Int {
-  @first.lean - 2 * Int(@first.alongside < far_lane - line)
+  @first.lean - swing * Int(@first.alongside < far_lane - line)
 }
-
-// Each line that a route passes adds or removes one crossing for each turn at most.
-const most_per_line = 2 * most_turns
 
 // The same, for a move from the leftmost lane to this one.
 fn Bundle.cost_to_reach(self, lane: Size, far_lane: Size) -> i128 {
@@ -67,7 +70,7 @@ fn Bundle.cost_to_reach(self, lane: Size, far_lane: Size) -> i128 {
       max(far_lane - first.alongside, 0)
     }
 
-    cost += i128(passed) * first.lean - 2 * uncrossed
+    cost += i128(passed) * first.lean - swing * uncrossed
     left -= passed
   }
 
@@ -90,9 +93,10 @@ internal data Ways { sources: List<Int>, costs: List<i128> }
 // Given the costs of the lanes before the node, returns the cheapest way into each lane after it.
 // Of equally cheap ones, it takes the leftmost.
 //
-// It tries every source for the last lane, and then works leftward. Passing a line changes the cost
-// from every source alike, except that those left of the same line gain 2 on the rest. So it only
-// has to keep track of their leads, and the best source is the last one that still has a lead.
+// It tries every source for the last lane, and then works leftward. Moving back past a line takes
+// its lean off the cost from every source. If that line also comes in by the route's edge, the
+// sources on its right there cost a swing more, and those on its left catch up. So it only has to
+// keep track of their leads, and the best source is the last one that still has a lead.
 internal fn Junction.cheapest_ways(self, before: [i128]) -> Ways {
   proved require before.size == @incoming.size + 1, have_room(before)
   claim result.costs.size == @outgoing.size + 1 and come_from(result, before)
@@ -114,12 +118,17 @@ internal fn Junction.cheapest_ways(self, before: [i128]) -> Ways {
       invariant (cost - earlier).abs() <= (most_passed - lane) * most_per_line
       invariant every each in sources { 0 <= each < before.size }
 
-      cost += 2 - first.lean
+      // This line comes in at `first.alongside + line`, a sum that would overflow if it doesn't.
+      cost -= first.lean
       if first.alongside >= source - line {
-        cost -= 2
+        // It comes in to the right of the best source, or by another edge, so there's no swing.
       } else if first.alongside >= -line {
-        cost -= catch_up(edit leads[..source], first.alongside + line)
+        // It comes in to the left of the best source, and one on its own left may now be better.
+        cost += catch_up(edit leads[..source], first.alongside + line)
         source = last_leader(leads[..source])
+      } else {
+        // A hold keeps it to the left of every source, so they all pay alike.
+        cost += swing
       }
 
       lane -= 1
@@ -174,8 +183,9 @@ fn straight_ways(before: [i128]) -> Ways {
 // left, or else 0. No line between this one and `skip_to` has a lead.
 data Lead { amount: Size = 0, skip_to: Size = 0 }
 
-// No junction has enough lines to use up a lead of this much, so it can stand for any larger one.
-const safe_lead = 1 << 50
+// Each outgoing line uses up one swing of a lead at most. So no junction can use up a lead of this
+// much, and it can stand for any larger one.
+const safe_lead = 2 * swing * Size.max_items()
 
 fn Junction.leads_into_last_lane(self, before: [i128]) -> List<Lead> {
   proved require before.size == @incoming.size + 1, have_room(before)
@@ -186,7 +196,7 @@ fn Junction.leads_into_last_lane(self, before: [i128]) -> List<Lead> {
     invariant passed == lines_in(@incoming.bands, at)
 
     for line in 0..band.size {
-      invariant to_beat.abs() <= (1 << 125) + passed * most_per_line
+      invariant to_beat.abs() <= most_cost + passed * most_per_line
 
       to_beat -= band.cost_to_pass(line, @outgoing.size)
       passed += 1
@@ -208,12 +218,12 @@ fn last_leader(leads: [Lead]) -> Size {
   source
 }
 
-// Lets the sources left of a line gain 2 on the rest. Returns how much of that remains once the
-// leads ahead of them are used up, which is how much cheaper the best source has become.
+// Adds a swing to the sources right of a line, by taking it out of their leads. Returns how much of
+// it the leads covered, which is how much more the best source now costs.
 inline fn catch_up(edit leads: [Lead], line: Size) -> Int {
-  claim 0 <= result <= 2
+  claim 0 <= result <= swing
 
-  var gain = 2, at = line
+  var gain = swing, at = line
   while at < leads.size {
     used = min(gain, leads[at].amount)
     leads[at].amount -= used
@@ -227,7 +237,7 @@ inline fn catch_up(edit leads: [Lead], line: Size) -> Int {
     at = next
   }
 
-  gain
+  swing - gain
 }
 
 // The same as `cheapest_ways`, where the route has to come from one lane.
@@ -254,9 +264,6 @@ internal fn Junction.ways_from(self, before: [i128], from: Int) -> Ways {
   Ways { sources: List.filled(costs.size, from), costs }
 }
 
-// The most that one junction can change a cost by, since a list has at most 2^48 items.
-internal const most_per_junction: i128 = 1 << 83
-
 // Whether these ways come from some of those lanes, by one more junction.
 internal spec fn come_from(ways: Ways, before: [i128]) -> Bool {
   ways.sources.size == ways.costs.size
@@ -277,8 +284,9 @@ spec fn move_at_most(sources: [Int], costs: [i128], before: [i128], most: Int) -
   }
 }
 
+// Whether the search can work with these costs, without overflowing.
 spec fn have_room(costs: [i128]) -> Bool {
-  every cost in costs { -(1 << 125) <= cost <= 1 << 125 }
+  every cost in costs { -most_cost <= cost <= most_cost }
 }
 
 // How many lines the first few bands have.

@@ -44,6 +44,7 @@ internal type Line {
   }
 
 // A run's edges and a line's turns each go into a Set as they're checked, and none holds more.
+// The bounds in bounds.stet follow from this.
 internal const most_turns = 1 << 32
 
 // The line of a route that has only a main run, and so has a piece for each step.

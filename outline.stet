@@ -1,5 +1,6 @@
 // Unfolds the pieces that a route's turns join together into a tree, so that they can be redrawn.
 
+import ./bounds { most_places }
 import ./network { Network, Tip }
 
 internal data Place {
@@ -62,7 +63,7 @@ internal fn unfold(network: Network, root: Tip) -> List<Place> {
 
 // Whether these are places of a route's pieces, each joined to an earlier one.
 internal spec fn are_places(places: [Place], network: Network, route: Int) -> Bool {
-  places.size <= 1 << 34 and every at, place in places {
+  places.size <= most_places and every at, place in places {
     can_follow(place, at, network, route)
       and 0 <= place.original <= at
       and places[place.original].tip.piece == place.tip.piece
