@@ -1,5 +1,5 @@
 import ./tests/boards { count_crossings, has_double_crossing, shuffled_board }
-import ./tests/samples { random_network, visited_trunk }
+import ./tests/generators { random_network, visited_trunk }
 import ./untangle { untangle_all }
 
 test "the first orders have no double crossings, even before they're improved" (seed: u64) {

@@ -1,8 +1,8 @@
 // A finished layout seldom has a crossing that could be avoided, so these orders are shuffled.
 
 import ./tests/boards { route_orders, shuffled_board }
+import ./tests/generators { Kind, drawn, random_network }
 import ./tests/model
-import ./tests/samples { Kind, drawn, random_network }
 
 test "in any orders, the crossings and their verdicts are the model's" (seed: u64) {
   roads = random_network(seed, 8, 7)

@@ -1,7 +1,8 @@
 import ./compare
 import ./network { Network }
 import ./tests/boards { count_crossings }
-import ./tests/samples { Kind, drawn, edges_of, route, thick_cable, trunk }
+import ./tests/drawings { edges_of, route, trunk }
+import ./tests/generators { Kind, drawn, thick_cable }
 
 test "a route that ends midway moves to the side where it crosses nothing" {
   roads = trunk([route(0, [0, 2, 3, 4]), route(1, [1, 2])])

@@ -1,6 +1,6 @@
 import ./tests/boards { route_orders, shuffled_board }
+import ./tests/generators { forked_network }
 import ./tests/model
-import ./tests/samples { forked_network }
 
 // Two simple routes that have to cross may do so three times in shuffled orders, which no finished
 // layout has, so their crossings are given to this module too.

@@ -1,6 +1,6 @@
 import ./network { Network }
 import ./tests/boards { count_crossings, shuffled_board }
-import ./tests/samples { drawn }
+import ./tests/generators { drawn }
 
 // Tries every lane for each of a route's pieces from `step` on.
 fn fewest_crossings(edit state: Board, number: Int, step: Int) -> Int {

@@ -1,7 +1,7 @@
 import random
 import ./compare
 import ./crossings
-import ./tests/samples { Kind, drawn }
+import ./tests/generators { Kind, drawn }
 
 // The orders are sorted, since shuffled ones have few lines that go along together.
 test "a junction's bands cost what its lines do" (seed: u64) {

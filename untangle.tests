@@ -1,5 +1,6 @@
 import ./tests/boards { count_crossings, has_double_crossing, shuffled_board }
-import ./tests/samples { drawn, route, trunk }
+import ./tests/drawings { route, trunk }
+import ./tests/generators { drawn }
 
 test "a route that swerves around another is put back" {
   roads = trunk([route(0, [0, 2, 3, 4]), route(1, [1, 2, 3, 5])])

@@ -5,7 +5,7 @@ set -eu
 
 # Prints the work that laying out a network takes.
 work() {
-  report=$(stet eval tests/samples.tests --for 10m --cost "order_lines($1).slots.size > 0" 2>&1)
+  report=$(stet eval tests/workloads.tests --for 10m --cost "lineorder.order_lines($1).slots.size > 0" 2>&1)
   if ! echo "$report" | grep -q '=> true'; then
     echo "$report" >&2
     return 1

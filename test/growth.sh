@@ -7,7 +7,7 @@ set -eu
 most_work() {
   line="$1.slots.size > 0"
   status=0
-  report=$(stet eval tests/samples.tests --for 10m --cost "$line" 2>&1) || status=$?
+  report=$(stet eval tests/workloads.tests --for 10m --cost "$line" 2>&1) || status=$?
   work=$(echo "$report" | sed -n 's/.*: \([0-9]*\) units of work.*/\1/p' | sort -n | tail -n 1)
   if [ $status -ne 0 ] || [ -z "$work" ] || echo "$report" | grep '=>' | grep -qv '=> true'; then
     echo "$report" >&2
@@ -17,12 +17,12 @@ most_work() {
   echo "$work"
 }
 
-# Takes a function of samples.tests, some seeds, a length and perhaps a route to keep to each side.
+# Takes a function of workloads.tests, some seeds, a length and perhaps a route to keep to each side.
 # At four times that length, work that grows with the square is 16 times as much, and 6 times leaves
 # room for a logarithm.
 check() {
-  call=order_lines${4:+_keeping}
-  choice=${4:+, $4, each(Side.all)}
+  call=lineorder.order_lines${4:+_keeping}
+  choice=${4:+, $4, each(lineorder.Side.all)}
   short=$(most_work "$call($1(u64(each($2)), $3)$choice)")
   long=$(most_work "$call($1(u64(each($2)), 4 * $3)$choice)")
   echo "$call of $1, seeds $2: $short units of work, and $long at four times the length"

@@ -2,11 +2,10 @@
 
 import lineorder { BadBranch, BranchedRoute, Leg, Network, Problem, order_lines }
 import random
+import ./drawings { east, edges_of, forked, middle, ring, route, tridents, west }
+import ./generators { Kind, drawn, section_of }
+import ./layouts { kept_layout, summary }
 import ./model
-import ./samples {
-  Kind, drawn, east, edges_of, forked, kept_layout, middle, part_of, ring, route, summary, tridents,
-  west,
-}
 
 test "a forked route has one slot on its trunk" {
   network = tridents([
@@ -136,7 +135,7 @@ fn with_repeats(network: Network, seed: u64) -> Network {
       earlier = runs[rng.below(at)]
       runs.insert(
         at,
-        if rng.chance(0.2) { earlier } else { part_of(edit rng, network.edges, earlier) },
+        if rng.chance(0.2) { earlier } else { section_of(edit rng, network.edges, earlier) },
       )
     }
 

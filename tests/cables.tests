@@ -2,7 +2,7 @@
 
 import lineorder { Layout, Network, order_lines, order_lines_keeping }
 import ../bench/cables { spliced_cable }
-import ./samples { forked, route }
+import ./drawings { forked, route }
 
 fn cable() -> Network { spliced_cable(100, 60, 3) }
 

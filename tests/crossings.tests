@@ -1,6 +1,8 @@
 import lineorder { Layout, Leg, Network, Route, order_lines }
+import ./drawings { edges_of, ring, route, trunk }
+import ./generators { Kind, drawn }
+import ./layouts { either_layout }
 import ./model
-import ./samples { Kind, drawn, edges_of, either_layout, ring, route, trunk }
 
 // Each crossing's node and routes.
 fn summary(layout: Layout) -> List<(Int, Int, Int)> {

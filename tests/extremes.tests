@@ -1,6 +1,7 @@
 import lineorder { Edge, Network, Route, order_lines }
 import random
-import ./samples { edges_of, random_network, route }
+import ./drawings { edges_of, route }
+import ./generators { random_network }
 
 // Each wire has its own edge into a trunk, and its own edge out, the `exits[wire]`th from the left.
 fn cable(exits: [Int]) -> Network {

@@ -1,11 +1,13 @@
 // Compares finished layouts with the best that there are.
 
 import lineorder { Network, order_lines }
-import ./model
-import ./samples {
-  choice, corridor, cut_short, forked_corridor, forked_network, hard_corridor, kept_layout,
-  random_network, repeating_corridor, squeeze,
+import ./drawings { squeeze }
+import ./generators {
+  corridor, cut_short, forked_corridor, forked_network, hard_corridor, random_network,
+  repeating_corridor,
 }
+import ./layouts { choice, kept_layout }
+import ./model
 
 // How many crossings a network's layout has, and how many of them are called unavoidable.
 fn counts(network: Network) -> (Int, Int) {

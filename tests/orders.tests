@@ -1,8 +1,8 @@
 import lineorder { Network, order_lines }
+import ./drawings { edges_of, route, trunk }
+import ./generators { forked_network, hard_network, random_network }
+import ./layouts { either_layout, summary }
 import ./model
-import ./samples {
-  edges_of, summary, either_layout, forked_network, hard_network, random_network, route, trunk,
-}
 
 test "routes keep to the sides that they come from and leave by" {
   south = route(1, [1, 2, 3, 5])

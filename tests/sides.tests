@@ -1,11 +1,10 @@
 // One route kept to a side. Most of these are on the network that `tridents` draws.
 
 import lineorder { Leg, Network, Route, Side, UnknownRoute, order_lines, order_lines_keeping }
+import ./drawings { east, edges_of, forked, middle, ring, route, tridents, west }
+import ./generators { Kind, cut_short, drawn, followed_trunk, forked_corridor }
+import ./layouts { summary }
 import ./model
-import ./samples {
-  Kind, cut_short, drawn, followed_trunk, forked_corridor, east, edges_of, forked, middle, ring,
-  route, summary, tridents, west,
-}
 
 fn unforked(routes: List<Route>) -> Network { tridents(routes.map(main => forked(main))) }
 

@@ -1,9 +1,8 @@
 import lineorder { Network, Route, order_lines }
+import ./drawings { edges_of, ring, route, squeeze, trunk }
+import ./generators { forked_network, hard_network, random_network }
+import ./layouts { either_layout }
 import ./model
-import ./samples {
-  edges_of, either_layout, forked_network, hard_network, random_network, ring, route, squeeze,
-  trunk,
-}
 
 // Whether each of a network's crossings is called unavoidable.
 fn verdicts(network: Network) -> List<Bool> {

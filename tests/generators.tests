@@ -1,73 +1,8 @@
-// Networks for the other tests.
+// Draws random networks for the other tests. The same seed always gives the same network.
 
-import lineorder {
-  BranchedRoute, Edge, Layout, Network, Route, Side, order_lines, order_lines_keeping,
-}
+import lineorder { BranchedRoute, Edge, Network, Route, order_lines }
 import random
-import ../bench/cables { runs_as_routes }
-
-// A trunk that forks at both ends. Every edge points east.
-//
-//   (0) -0-.                     .-4- (5)
-//           (2) -2- (3) -3- (4)
-//   (1) -1-'                     '-5- (6)
-pub fn trunk(routes: List<Route>) -> Network {
-  edges = edges_of([(0, 2), (1, 2), (2, 3), (3, 4), (4, 5), (4, 6)])
-  Network(edges, [[0], [1], [0, 2, 1], [2, 3], [3, 4, 5], [4], [5]], routes)
-}
-
-// Routes 0 and 1 change sides on edge 0. Route 2 comes in between them, and route 3 leaves between
-// them, so wherever they cross, one of those is in the way.
-//
-//   (2) -1-.           .-4- (5)
-//   (3) -2- (0) -0- (1) -5- (6)
-//   (4) -3-'           '-6- (7)
-pub fn squeeze() -> Network {
-  Network(
-    edges_of([(0, 1), (2, 0), (3, 0), (4, 0), (1, 5), (1, 6), (1, 7)]),
-    [[0, 3, 2, 1], [0, 4, 5, 6], [1], [2], [3], [4], [5], [6]],
-    [route(2, [1, 0, 6]), route(4, [3, 0, 4]), route(3, [2, 0]), route(0, [0, 5])],
-  )
-}
-
-// Every edge points east. W, M and E are nodes 3, 4 and 5.
-//
-//   (0) -0-.                 .-5- (6)
-//   (1) -1-(W) -3- (M) -4- (E)-6- (7)
-//   (2) -2-'                 '-7- (8)
-pub fn tridents(routes: List<BranchedRoute>) -> Network {
-  Network.with_branches(
-    edges_of([(0, 3), (1, 3), (2, 3), (3, 4), (4, 5), (5, 6), (5, 7), (5, 8)]),
-    [[0], [1], [2], [0, 3, 2, 1], [3, 4], [4, 5, 6, 7], [5], [6], [7]],
-    routes,
-  )
-}
-
-pub const west = 3
-pub const middle = 4
-pub const east = 5
-
-// Each crossing's node, routes and verdict.
-pub fn summary(layout: Layout) -> List<(Int, Int, Int, Bool)> {
-  var found = List<(Int, Int, Int, Bool)>()
-  for node, here in layout.crossings {
-    for each in here {
-      found.push((node, each.first.route, each.second.route, each.is_unavoidable))
-    }
-  }
-
-  found
-}
-
-pub fn forked(main: Route, branches: List<Route> = []) -> BranchedRoute {
-  BranchedRoute { main, branches }
-}
-
-pub fn edges_of(pairs: [(Int, Int)]) -> List<Edge> { pairs.map(((from, to)) => Edge { from, to }) }
-
-pub fn route(start: Int, edges: List<Int>) -> Route { Route { start, edges } }
-
-pub fn ring(start: Int, edges: List<Int>) -> Route { Route { start, edges, is_ring: true } }
+import ./drawings { forked, ring, route }
 
 // A tree with a few more edges, so that routes share long stretches. It may have parallel edges,
 // rings and routes that come back to a node, and it needn't be planar.
@@ -102,7 +37,7 @@ pub fn forked_network(seed: u64, most_nodes: Int, most_routes: Int) -> Network {
         if rng.chance(0.3) {
           random_route(edit rng, plain.edges, plain.clockwise)
         } else {
-          carried_on(edit rng, plain, part_of(edit rng, plain.edges, earlier))
+          carried_on(edit rng, plain, section_of(edit rng, plain.edges, earlier))
         }
       )
     }
@@ -118,19 +53,21 @@ pub fn forked_network(seed: u64, most_nodes: Int, most_routes: Int) -> Network {
 pub fn cut_short(seed: u64, network: Network) -> Network {
   var rng = random.new(~seed), routes = List<BranchedRoute>()
   for number, whole in network.routes {
-    routes.push(forked(part_of(edit rng, network.edges, whole), [whole] + network.branches[number]))
+    routes.push(
+      forked(section_of(edit rng, network.edges, whole), [whole] + network.branches[number])
+    )
   }
 
   Network.with_branches(network.edges, network.clockwise, routes)
 }
 
 // Some consecutive steps of a run, in either direction.
-pub fn part_of(edit rng: random.Rng, edges: [Edge], run: Route) -> Route {
+pub fn section_of(edit rng: random.Rng, edges: [Edge], run: Route) -> Route {
   first = rng.between(0, max(run.edges.size - 1, 0))
   last = rng.between(first, run.edges.size)
   stop = end_of(edges, route(run.start, copy run.edges[..first]))
-  part = route(stop, copy run.edges[first..last])
-  if rng.chance(0.5) { part } else { route(end_of(edges, part), part.edges.reversed()) }
+  section = route(stop, copy run.edges[first..last])
+  if rng.chance(0.5) { section } else { route(end_of(edges, section), section.edges.reversed()) }
 }
 
 fn carried_on(edit rng: random.Rng, network: Network, take run: Route) -> Route {
@@ -171,22 +108,6 @@ pub fn drawn(kind: Kind, seed: u64, most_nodes: Int, most_routes: Int) -> Networ
     :forked => forked_network(seed, most_nodes, most_routes)
     :cut_short => cut_short(seed, corridor(seed, most_nodes / 2, most_routes / 2))
   }
-}
-
-// One of a network's routes and a side.
-pub fn choice(network: Network, seed: u64) -> (Int, Side) {
-  var rng = random.new(seed ^ 1)
-  (rng.below(network.routes.size), if rng.chance(0.5) { Side.left } else { Side.right })
-}
-
-pub fn kept_layout(network: Network, seed: u64) -> Layout {
-  (number, side) = choice(network, seed)
-  order_lines_keeping(network, number, side)
-}
-
-// Has a test try a network both with no choice and with one.
-pub fn either_layout(network: Network, seed: u64) -> Layout {
-  if each(false, true) { kept_layout(network, seed) } else { order_lines(network) }
 }
 
 // Few drawn networks end up with an avoidable crossing, so this draws until one does. It may be a
@@ -250,33 +171,9 @@ pub fn forked_corridor(seed: u64, length: Int) -> Network {
   with_spurs(seed, corridor(seed, length, 4))
 }
 
-pub fn forked_repeating_corridor(seed: u64, repeats: Int) -> Network {
-  with_spurs(seed, repeating_corridor(seed, repeats))
-}
-
-// A few routes run the length of a trunk. At each node most of them also take the same spur, or
-// the same siding that rejoins at the next node, so each two have one large shared part.
-pub fn combs(seed: u64, length: Int) -> Network {
-  var rng = random.new(seed), trunk = Trunk.new(edit rng, length)
-  var routes = List.filled(3, forked(route(0, List.filled_by(length, edge => edge))))
-  for node in 1..length - 1 {
-    branch = if rng.chance(0.7) {
-      route(node - 1, [node - 1, trunk.add_spur(edit rng, node)])
-    } else {
-      route(node - 1, [node - 1, trunk.add_edge(edit rng, node, node + 1), node + 1])
-    }
-
-    for edit each in routes {
-      if rng.chance(0.8) { each.branches.push(branch) }
-    }
-  }
-
-  Network.with_branches(trunk.edges, trunk.clockwise, routes)
-}
-
 // Gives the routes of a corridor up to two branches each. A branch follows its route for one edge
 // of the trunk, and leaves by a spur of its own.
-fn with_spurs(seed: u64, corridor: Network) -> Network {
+pub fn with_spurs(seed: u64, corridor: Network) -> Network {
   var rng = random.new(~seed), routes = List<BranchedRoute>()
   var trunk = Trunk { edges: corridor.edges, clockwise: corridor.clockwise }
   for main in corridor.routes {
@@ -339,10 +236,6 @@ pub fn visited_trunk(seed: u64, length: Int) -> Network {
   Network(trunk.edges, trunk.clockwise, routes)
 }
 
-pub fn short_trunk(seed: u64, length: Int) -> Network {
-  cut_short(seed, visited_trunk(seed, length))
-}
-
 // Two routes run the length of a trunk, and may take spurs at its ends. Route 0 may fork there, and
 // its main run is some of its middle. Route 1 may leave it by sidings, and may fork anywhere.
 pub fn followed_trunk(seed: u64) -> Network {
@@ -350,7 +243,7 @@ pub fn followed_trunk(seed: u64) -> Network {
   length = rng.between(3, 6)
   var trunk = Trunk.new(edit rng, length)
   whole = route(0, List.filled_by(length, edge => edge))
-  main = part_of(edit rng, trunk.edges, route(1, copy whole.edges[1..length - 1]))
+  main = section_of(edit rng, trunk.edges, route(1, copy whole.edges[1..length - 1]))
   var kept = forked(main, [whole]), other = forked(route(0, []))
   for edge in whole.edges {
     other.main.edges.push(
@@ -401,14 +294,10 @@ pub fn thick_cable(seed: u64, wires: Int, length: Int) -> Network {
   Network.with_branches(trunk.edges, trunk.clockwise, routes)
 }
 
-pub fn thick_cable_of_runs(seed: u64, wires: Int, length: Int) -> Network {
-  runs_as_routes(thick_cable(seed, wires, length))
-}
-
 // Edge i joins nodes i and i + 1, and may point either way. The spurs come after those.
-type Trunk { edges: List<Edge>, clockwise: List<List<Int>> }
+pub data Trunk { edges: List<Edge>, clockwise: List<List<Int>> }
 
-fn Trunk.new(edit rng: random.Rng, length: Int) -> Trunk {
+pub fn Trunk.new(edit rng: random.Rng, length: Int) -> Trunk {
   var edges = List<Edge>(), clockwise = List.filled(length + 1, List<Int>())
   for at in 0..length {
     edges.push(
@@ -422,7 +311,7 @@ fn Trunk.new(edit rng: random.Rng, length: Int) -> Trunk {
 }
 
 // Returns a new edge, which leads from this node to a new one.
-fn Trunk.add_spur(edit self, edit rng: random.Rng, node: Int) -> Int {
+pub fn Trunk.add_spur(edit self, edit rng: random.Rng, node: Int) -> Int {
   spur = @edges.size
   @edges.push(Edge { from: node, to: @clockwise.size })
   @clockwise.push([spur])
@@ -430,7 +319,7 @@ fn Trunk.add_spur(edit self, edit rng: random.Rng, node: Int) -> Int {
   spur
 }
 
-fn Trunk.add_edge(edit self, edit rng: random.Rng, from: Int, to: Int) -> Int {
+pub fn Trunk.add_edge(edit self, edit rng: random.Rng, from: Int, to: Int) -> Int {
   edge = @edges.size
   @edges.push(Edge { from, to })
   for node in [from, to] {
