@@ -1,27 +1,13 @@
 #!/bin/sh
 # Checks that a longer network with as many lines abreast takes work in step with its length.
-# `stet eval --cost` counts the work, so the answer doesn't depend on the machine or its load.
 set -eu
+. test/work.sh
 
-# Prints the most work that any of these layouts takes.
-most_work() {
-  line="$1.slots.size > 0"
-  status=0
-  report=$(stet eval tests/workloads.tests --for 10m --cost "$line" 2>&1) || status=$?
-  work=$(echo "$report" | sed -n 's/.*: \([0-9]*\) units of work.*/\1/p' | sort -n | tail -n 1)
-  if [ $status -ne 0 ] || [ -z "$work" ] || echo "$report" | grep '=>' | grep -qv '=> true'; then
-    echo "$report" >&2
-    return 1
-  fi
-
-  echo "$work"
-}
-
-# Takes a function of workloads.tests, some seeds, a length and perhaps a route to keep to each side.
-# At four times that length, work that grows with the square is 16 times as much, and 6 times leaves
-# room for a logarithm.
+# Takes a generator, some seeds, a length and perhaps a route to keep to each side. At four times
+# that length, work that grows with the square is 16 times as much, and 6 times leaves room for a
+# logarithm.
 check() {
-  call=lineorder.order_lines${4:+_keeping}
+  call=order_lines${4:+_keeping}
   choice=${4:+, $4, each(lineorder.Side.all)}
   short=$(most_work "$call($1(u64(each($2)), $3)$choice)")
   long=$(most_work "$call($1(u64(each($2)), 4 * $3)$choice)")

@@ -1,16 +1,11 @@
 // A spliced cable that's thick enough for improving to stop early.
 
-import lineorder { Layout, Network, order_lines, order_lines_keeping }
+import lineorder { Network, order_lines, order_lines_keeping }
 import ../bench/cables { spliced_cable }
 import ./drawings { forked, route }
+import ./layouts { counts }
 
 fn cable() -> Network { spliced_cable(100, 60, 3) }
-
-// How many crossings there are, and how many of them are called unavoidable.
-fn counts(layout: Layout) -> (Int, Int) {
-  crossings = layout.crossings.flat_map(here => here)
-  (crossings.size, crossings.count(each => each.is_unavoidable))
-}
 
 test "a thick spliced cable has few more crossings than are unavoidable" {
   expect counts(order_lines(cable())) == (3_522, 3_382)

@@ -1,20 +1,8 @@
-import lineorder { Layout, Leg, Network, Route, order_lines }
+import lineorder { Leg, Network, Route, order_lines }
 import ./drawings { edges_of, ring, route, trunk }
 import ./generators { Kind, drawn }
-import ./layouts { either_layout }
+import ./layouts { either_layout, summary }
 import ./model
-
-// Each crossing's node and routes.
-fn summary(layout: Layout) -> List<(Int, Int, Int)> {
-  var found = List<(Int, Int, Int)>()
-  for node, here in layout.crossings {
-    for crossing in here {
-      found.push((node, crossing.first.route, crossing.second.route))
-    }
-  }
-
-  found
-}
 
 // Edges 0 to 3 lead north, east, south and west from node 0.
 fn crossroads(routes: List<Route>) -> Network {
@@ -27,12 +15,12 @@ test "routes that keep their sides don't cross" {
 
 test "routes that change sides cross once" {
   layout = order_lines(trunk([route(0, [0, 2, 3, 5]), route(1, [1, 2, 3, 4])]))
-  expect summary(layout) == [(4, 0, 1)]
+  expect summary(layout) == [(4, 0, 1, true)]
   expect layout.crossings[4][0].first == Leg { route: 0, step: 3 }
 }
 
 test "routes can cross or touch at a node without sharing an edge" {
-  expect summary(order_lines(crossroads([route(1, [0, 2]), route(2, [1, 3])]))) == [(0, 0, 1)]
+  expect summary(order_lines(crossroads([route(1, [0, 2]), route(2, [1, 3])]))) == [(0, 0, 1, true)]
   expect summary(order_lines(crossroads([route(1, [0, 1]), route(3, [2, 3])]))) == []
 }
 
@@ -43,7 +31,8 @@ test "a route that ends at a node crosses nothing there" {
 test "a figure of eight crosses itself, unless it's cut open there" {
   edges = edges_of([(0, 1), (1, 0), (0, 2), (2, 0)])
   clockwise: List<List<Int>> = [[0, 1, 3, 2], [0, 1], [2, 3]]
-  expect summary(order_lines(Network(edges, clockwise, [ring(0, [0, 1, 2, 3])]))) == [(0, 0, 0)]
+  expect summary(order_lines(Network(edges, clockwise, [ring(0, [0, 1, 2, 3])])))
+    == [(0, 0, 0, true)]
   expect summary(order_lines(Network(edges, clockwise, [route(0, [0, 1, 2, 3])]))) == []
 }
 

@@ -15,6 +15,12 @@ pub fn summary(layout: Layout) -> List<(Int, Int, Int, Bool)> {
   found
 }
 
+// How many crossings there are, and how many of them are called unavoidable.
+pub fn counts(layout: Layout) -> (Int, Int) {
+  crossings = layout.crossings.flat_map(here => here)
+  (crossings.size, crossings.count(each => each.is_unavoidable))
+}
+
 // One of a network's routes and a side.
 pub fn choice(network: Network, seed: u64) -> (Int, Side) {
   var rng = random.new(seed ^ 1)
