@@ -9,7 +9,7 @@ test "the first orders have no double crossings, even before they're improved" (
   expect not has_double_crossing(state)
 }
 
-test "nor have they on stretches so long that pairs are followed both ways" (seed: u64) {
+test "the first orders have no double crossings where pairs are followed both ways" (seed: u64) {
   roads = visited_trunk(seed, 4 * head_start)
   var state = shuffled_board(roads, seed)
   sort_edges(edit state)

@@ -65,7 +65,7 @@ test "a thick cable with branches stops within 2% of where more sweeps would tak
   expect 100 * count <= 102 * count_all(found)
 }
 
-test "one with few crossings is improved until no route could do better alone" {
+test "a thick cable with few crossings is improved until no route could do better alone" {
   set_time_limit(120s)
   roads = thick_cable(u64(each(0..20)), 44, 14)
   var state = Board(roads)

@@ -104,7 +104,7 @@ test "a route that joins and leaves on the kept side stays outside, and isn't cr
   expect summary(layout) == [(west, 1, 2, false)]
 }
 
-test "it is crossed twice if either route forks there, since that breaks no rule" {
+test "a route that joins and leaves on the kept side is crossed twice if either route forks there" {
   (upper, lower) = (route(0, [0, 3, 4, 5]), route(2, [2, 3, 4, 7]))
   branches = [route(middle, [4, 6])]
   network = tridents(
@@ -171,14 +171,14 @@ test "a line may cross one branch, though it follows another on a separate stret
   expect summary(layout) == [(4, 0, 1, true)]
 }
 
-test "so may each of twenty such lines" {
+test "twenty lines may each cross one branch, though they follow another on a separate stretch" {
   network = with_a_siding(route(1, [1, 2, 3]), List.filled(20, route(0, [0, 1, 8, 3, 4, 5])))
   layout = order_lines_keeping(network, 0, :left)
   expect layout.orders[each(1, 3)][0] == 0 and layout.orders[4][20] == 0
   expect summary(layout) == List.filled_by(20, at => (4, 0, at + 1, true))
 }
 
-test "so may one that follows no other branch" {
+test "a line that leaves the main run and rejoins it may cross the branch beyond" {
   network = with_a_siding(route(1, [1, 2, 3]), [route(1, [1, 8, 3, 4, 5])])
   layout = order_lines_keeping(network, 0, :left)
   expect layout.orders[each(1, 3)] == [0, 1] and layout.orders[4] == [1, 0]
@@ -206,7 +206,7 @@ test "only the routes that it would cross twice lie beyond a kept route" (seed: 
 }
 
 // A search found this one. It takes a rare mix of forks and main runs that turn back early.
-test "that holds even if untangling on a branch pushes a line across the main run" {
+test "a route is kept even if untangling on a branch pushes a line across its main run" {
   expect_kept(cut_short(5547, forked_corridor(5547, 12)), 8, :right)
 }
 
