@@ -120,6 +120,17 @@ fn harness(length: Int, wire_count: Int, ring_count: Int) -> Network {
   Network(edges, clockwise, routes)
 }
 
+// Identical wires run along a trunk, so nothing has to cross. Route 0 follows them halfway, and
+// then takes a spur to the right.
+fn parallel_wires(length: Int, wire_count: Int) -> Network {
+  trunk = harness(length, 0, 0)
+  along = List.filled_by(length - 1, edge => edge)
+  half = length / 2 + 1
+  leaver = Route { start: 0, edges: along[..half] + [length + half] }
+  wires = List.filled(wire_count, Route { start: 0, edges: along })
+  Network(trunk.edges, trunk.clockwise, [leaver] + wires)
+}
+
 // Gives each route this many branches. Each follows it from its start to some node, as a
 // timetable's service would, and then wanders on for a few edges.
 fn with_forks(network: Network, branch_count: fn(Int) -> Int) -> Network {
@@ -155,11 +166,12 @@ fn measure(name: Str, network: Network) {
   report(name, network, layout, Clock.monotonic() - started)
 }
 
-fn measure_kept(name: Str, network: Network) {
-  longest = network.routes.find_max_by(route => route.edges.size) else 0
+// Keeps the longest route, unless it's given another.
+fn measure_kept(name: Str, network: Network, given: Int? = none) {
+  kept = given else (network.routes.find_max_by(route => route.edges.size) else 0)
   started = Clock.monotonic()
-  layout = order_lines_keeping(network, longest, :left)
-  report("{name}, with its longest route kept left", network, layout, Clock.monotonic() - started)
+  layout = order_lines_keeping(network, kept, :left)
+  report("{name}, with route {kept} kept left", network, layout, Clock.monotonic() - started)
 }
 
 fn report(name: Str, network: Network, layout: Layout, elapsed: Duration) {
@@ -181,11 +193,16 @@ fn main() {
   measure_kept("harness", harness(100, 200, 0))
   measure("thick harness", harness(100, 1_000, 0))
   measure("rings", harness(100, 100, 50))
+  measure("many rings", harness(100, 200, 200))
+  measure("very many rings", harness(100, 800, 800))
+  measure("parallel wires", parallel_wires(100, 1_000))
+  measure_kept("parallel wires", parallel_wires(100, 1_000), 0)
   measure("long trunk", harness(50_000, 20, 2))
   measure_kept("long trunk", harness(50_000, 20, 2))
   measure_forked("town", with_forks(city(30, 300, 40), _route => 2))
   measure_forked("busy town", with_forks(busy_city(45, 500), route => Int(route % 3 == 0)))
   measure_forked("harness", with_forks(harness(100, 200, 0), _route => 2))
+  measure_forked("thin cable", spliced_cable(30, 200, 3))
   measure_forked("cable", spliced_cable(200, 200, 3))
   measure_forked("thick cable", spliced_cable(500, 200, 3))
   measure_forked("thick cable, with few splices", spliced_cable(500, 200, 20))
