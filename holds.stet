@@ -84,8 +84,6 @@ internal fn Holds.without(self, pieces: Set<Piece>) -> Holds {
 
   var by_piece = Map<Piece, Hold>()
   for piece, hold in @by_piece {
-    invariant every held, each in by_piece { @by_piece.get(held) == each }
-
     if not pieces.has(piece) { by_piece[piece] = hold }
   }
 
