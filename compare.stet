@@ -3,7 +3,7 @@
 // Two lines on an edge are followed until they part, or reach an edge that's already sorted, and
 // they take the sides that they have there. So along a shared stretch each edge copies a neighbor
 // or an end, and the pair changes sides once if the two ends disagree, and otherwise never.
-// A fork counts as an end here, and it's left to improve.stet to weigh its arms.
+// A fork counts as an end here, and it's left to redraw.stet to weigh its arms.
 
 import ./board { Board, has_same_edges }
 import ./network { Network, Piece, Tip }
